@@ -1,0 +1,51 @@
+const header = "title: Leek soup\ndate: 2027-01-03\n"
+
+fn problem(contents: [u8]) -> Text {
+  _ = parse("leek", contents) catch e { return e.message }
+  "none"
+}
+
+test "a field is both a text and a list of items" {
+  leek = parse("leek", "{header}Tags: soup,  dinner,\nneeds:\n- 2 leeks, sliced\n- salt\nnote:\n")
+  expect leek.fields["tags"] == Field { text: "soup,  dinner,", items: ["soup", "dinner"] }
+  expect leek.fields["needs"]
+    == Field { text: "2 leeks, sliced, salt", items: ["2 leeks, sliced", "salt"] }
+  expect not leek.fields.has("note") and not leek.fields.has("body")
+}
+
+test "the body's items are its paragraphs, which aren't searched" {
+  leek = parse("leek", "{header}\nChop.\ntags: nuts\n\n \nBoil.\n")
+  expect leek.fields["body"].items == ["Chop.\ntags: nuts", "Boil."]
+  expect leek.labels == Set.of(["title:leek soup", "date:2027-01-03", "id:leek"])
+}
+
+test "a recipe is in each folder above it" {
+  expect parse("soups/cold/leek", header).fields["folder"]
+    == Field { text: "soups/cold", items: ["soups", "soups/cold"] }
+  expect not parse("leek", header).fields.has("folder")
+}
+
+test "a tag is found however it's typed" {
+  tags = each("tags: nuts", "TAGS : Nuts ", "tags: a,\u{a0}NUTS\r\n", "tags: a\n  - nuts")
+  expect parse("leek", "\u{feff}{header}{tags}").labels.has(label("tags", "nuts"))
+}
+
+test "a recipe that can't be understood is refused" {
+  expect problem("") == "it has no title"
+  expect problem("title:\ndate: 2027-01-03") == "it has no title"
+  expect problem("title: a") == "it has no date"
+  expect problem("title: a\ndate: 2027-02-30") == "its date isn't a real YYYY-MM-DD"
+  expect problem([0xff]) == "it isn't UTF-8"
+  expect problem("- salt") == "line 1: this item has no field above it"
+  expect problem("{header}tags nuts") == "line 3: expected `name: value`"
+  expect problem("{header}my tags: nuts") == "line 3: a name has only letters, digits and _"
+  expect problem("{header}url: x") == "line 3: a recipe can't set `url`"
+  expect problem("{header}tags: nuts\ntags: soup") == "line 4: `tags` is given twice"
+}
+
+test "damaged text is read or refused, and never panics" (position: u8, new_byte: u8?) {
+  var contents = concat([header, "tags: é, b\n- c\n\nBoil.\n"])
+  at = Int(position) % contents.size
+  if new_byte is some(byte) { contents[at] = byte } else { contents.truncate(at) }
+  _ = problem(contents)
+}
