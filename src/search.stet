@@ -22,8 +22,8 @@ pub fn Query.matches(self, found: Recipe) -> Bool {
 }
 
 // Returns where a source would stand in the list, or none if it doesn't belong there.
-pub fn Query.rank(self, path: Str, source: Source) -> Rank? {
-  :recipe(found) = source else return none
+pub fn Query.rank(self, path: Str, source: read Source?) -> Rank? {
+  some(:recipe(found)) = source else return none
   if not @matches(found) { return none }
   match @order {
     :by_path => (0, "", path)

@@ -1,0 +1,80 @@
+import ./recipe
+import ./search { Order, Query }
+import ./sources { Source }
+
+fn dish(title: Str, day: Int, tags: Str) -> Source {
+  :recipe(recipe.parse("dish", "title: {title}\ndate: 2027-01-0{day}\ntags: {tags}"))
+}
+
+// Changes one source, and returns the pages that are told of it.
+fn Memory.put(edit self, path: Str, source: Source?) -> Text {
+  var updates = Updates()
+  updates[path] = source
+  (_, shifts) = @update(updates)
+  shifts.flat_map(shift => shift.pages.keys()).sorted().join(" ")
+}
+
+fn two_newest_soups() -> Lookup {
+  :search(Query { wanted: ["tags:soup"], order: :newest, limit: 2 })
+}
+
+test "a lookup that found nothing is remembered" {
+  var memory = Memory.new()
+  expect memory.ask("home", :file("banner")) == :nothing
+  expect memory.ask("pick", :field("leek", "title")) == :nothing
+  expect memory.ask("soups", two_newest_soups()) is :recipes([])
+
+  expect memory.put("banner", :file(Frozen.of(List<u8>()))) == "home"
+  expect memory.put("leek", dish("Leek", 1, "soup")) == "pick soups"
+}
+
+test "a top two only changes with its members or their order" {
+  var memory = Memory.new()
+  for day in 2..=4 { _ = memory.put("soup{day}", dish("Soup", day, "soup")) }
+  expect memory.ask("soups", two_newest_soups()) is :recipes(["soup4", "soup3"])
+
+  expect memory.put("stew", dish("Stew", 9, "dinner")) == ""
+  expect memory.put("soup1", dish("Too old", 1, "soup")) == ""
+  expect memory.put("soup4", dish("Renamed", 5, "soup, dinner")) == ""
+  expect memory.put("soup4", none) == "soups"
+  expect memory.ask("soups", two_newest_soups()) is :recipes(["soup3", "soup2"])
+}
+
+test "forgetting a page keeps what other pages asked" {
+  var memory = Memory.new()
+  for page in ["a", "b"] { _ = memory.ask(page, two_newest_soups()) }
+  memory.forget("a")
+  expect memory.put("leek", dish("Leek", 1, "soup")) == "b"
+  memory.forget("b")
+  expect memory.entries.is_empty() and memory.asked_by.is_empty()
+}
+
+type Small = Int where 1 <= it <= 3
+data Dish { title: Small, day: Small, is_soup: Bool }
+
+test "just the answers that differ from fresh ones are reported" (
+  batches: List<List<(Small, Dish?)>>,
+  order: Order,
+) {
+  asked: List<Lookup> = [
+    :search(Query { wanted: ["tags:soup"], order, limit: 2 }),
+    :search(Query { unwanted: ["tags:soup"], order }),
+    :field("1", "title"),
+  ]
+  var memory = Memory.new()
+  for batch in batches {
+    before = asked.map(lookup => memory.ask("page", lookup))
+    var updates = Updates()
+    for (path, wanted) in batch {
+      updates["{path}"] =
+        wanted.map(d => dish("{d.title}", d.day, if d.is_soup { "soup" } else { "" }))
+    }
+
+    (_, shifts) = memory.update(updates)
+    for at, lookup in asked {
+      fresh = lookup.answer(memory.sources)
+      expect memory.ask("page", lookup) == fresh
+      expect shifts.any(shift => shift.lookup == lookup) == (fresh != before[at])
+    }
+  }
+}
