@@ -1,0 +1,161 @@
+// Parses a template into a tree. README.md describes the language.
+import scan
+import ./recipe
+import ./search { Order }
+
+pub data Node { offset: Size, kind: Kind }
+
+pub type Kind =
+  | text(Text)
+  | show(name: Text)
+  | count(Search)
+  | include(part: Text, is_optional: Bool)
+  | block(Head, body: List<Node>, otherwise: List<Node>)
+
+pub type Head = search(Search) | recipe(id: Value) | items(name: Text) | has(name: Text)
+
+// `$course` is a variable, which stands for that field of the recipe at hand.
+pub type Value = literal(Text) | variable(name: Text)
+
+pub data Term { field: Text, value: Value, is_wanted: Bool }
+
+pub data Search {
+  terms: List<Term> = [],
+  order: Order = :by_path,
+  limit: Limit? = none,
+  others: Bool = false,  // Leave out the recipe at hand.
+}
+
+// One less than a Size allows, since `others` has to ask for one more.
+pub type Limit = Int where 0 <= it < 1 << 56
+
+// What stopped a run of nodes.
+type Closer = end_of_text | else_tag | end_tag
+
+pub fn parse(text: Str) -> List<Node> {
+  var input = scan.new(text)
+  (nodes, closer) = parse_nodes(edit input)
+  if closer is not :end_of_text { fail input.error("there's no block for this tag to end") }
+  nodes
+}
+
+fn parse_nodes(edit input: scan.Scanner) -> (List<Node>, Closer) {
+  max_depth 200
+
+  var nodes = List<Node>()
+  while not input.is_at_end() {
+    offset = input.offset()
+    if input.eat("\{\{") {
+      name = parse_name(edit input)
+      input.expect_token("}}")
+      nodes.push(Node { offset, kind: :show(name) })
+    } else if input.eat("\{%") {
+      keyword = input.eat_word(keyword_letters)
+      if keyword is "else" | "end" {
+        input.expect_token("%}")
+        return (nodes, if keyword == "else" { :else_tag } else { :end_tag })
+      }
+
+      var kind = parse_tag(edit input, keyword)
+      input.expect_token("%}")
+      if edit kind is :block(_, body, otherwise) {
+        var closer = Closer.end_of_text
+        (body, closer) = parse_nodes(edit input)
+        if closer is :else_tag { (otherwise, closer) = parse_nodes(edit input) }
+        if closer is not :end_tag {
+          fail input.error_at(offset, "this `{keyword}` needs its `end`")
+        }
+      }
+
+      nodes.push(Node { offset, kind })
+    } else {
+      _ = input.eat("\{")
+      _ = input.eat_until('{')
+      nodes.push(Node { offset, kind: :text(input.text_since(offset)) })
+    }
+  }
+
+  (nodes, :end_of_text)
+}
+
+const keyword_letters = ascii_set_where(c => c is 'a'..='z' | '?')
+const digits = ascii_set("0123456789")
+const value_ends = ascii_set(" \t\r\n%")
+
+// Reads the rest of a tag. A block is returned empty, for the caller to fill.
+fn parse_tag(edit input: scan.Scanner, keyword: Str) -> Kind {
+  match keyword {
+    "each" => :block(:search(parse_search(edit input)), [], [])
+    "recipe" => :block(:recipe(parse_value(edit input)), [], [])
+    "items" => :block(:items(parse_name(edit input)), [], [])
+    "if" => :block(:has(parse_name(edit input)), [], [])
+    "count" => :count(parse_search(edit input))
+    "include" | "include?" => :include(parse_literal(edit input), keyword == "include?")
+    else => fail input.error("expected each, count, recipe, items, if, include, else or end")
+  }
+}
+
+fn parse_search(edit input: scan.Scanner) -> Search {
+  var wanted = Search {}
+  while input.skip_to_token() is some(next) and next != '%' {
+    is_wanted = not input.eat("-")
+    word = parse_name(edit input)
+    if input.eat(":") {
+      if input.peek_byte() is some(byte) and byte.is_space() {
+        fail input.error("expected a value")
+      }
+
+      if word is "body" | "url" | "root" | "item" { fail input.error("`{word}` can't be searched") }
+      wanted.terms.push(Term { field: word, value: parse_value(edit input), is_wanted })
+      continue
+    }
+
+    match word {
+      "newest" if is_wanted => wanted.order = :newest
+      "oldest" if is_wanted => wanted.order = :oldest
+      "alphabetical" if is_wanted => wanted.order = :by_title
+      "others" if is_wanted => wanted.others = true
+      "first" if is_wanted => wanted.limit = parse_limit(edit input)
+      else => fail input.error("expected a term such as tags:{word}")
+    }
+  }
+
+  wanted
+}
+
+fn parse_limit(edit input: scan.Scanner) -> Limit {
+  number = input.eat_word(digits).to_int() else fail input.error("`first` needs a number")
+  Limit.of(number) else fail input.error("this number is too large")
+}
+
+fn parse_name(edit input: scan.Scanner) -> Text {
+  name = input.eat_word(recipe.name_letters)
+  if name.is_empty() { fail input.error("expected a name in lower case") }
+  name
+}
+
+fn parse_value(edit input: scan.Scanner) -> Value {
+  if input.eat_token("$") {
+    :variable(parse_name(edit input))
+  } else {
+    :literal(parse_literal(edit input))
+  }
+}
+
+fn parse_literal(edit input: scan.Scanner) -> Text {
+  if input.eat_token("\"") {
+    quoted = input.eat_until('"')
+    input.expect_token("\"")
+    return quoted
+  }
+
+  word = input.eat_until_one_of(value_ends)
+  if word.is_empty() { fail input.error("expected a value") }
+
+  // No item has a comma from `a, b`, so -tags:nuts,eggs would quietly leave out nothing.
+  if word.has(',') {
+    fail input.error("write a term for each value, or put this one in quotes")
+  }
+
+  word
+}
