@@ -1,0 +1,68 @@
+// What each file in the source folder is for, and where its page goes in the site.
+//
+//     recipes/soups/leek.recipe   is rendered by parts/recipe.html, to recipes/soups/leek.html
+//     pages/soups.html            is rendered to soups.html
+//     pages/style.css             is copied to style.css
+//     parts/header.html           is only there to be included
+import system
+
+pub type Role =
+  | recipe(id: Text)
+  | template(page: Text)
+  | asset(page: Text)
+  | part
+  | misplaced(reason: Text)
+
+pub const recipe_template = "parts/recipe.html"
+
+pub fn recipe_path(id: Str) -> Text { "recipes/{id}.recipe" }
+pub fn part_path(name: Str) -> Text { "parts/{name}" }
+
+// Returns false for a file or a folder that has nothing to do with the site, such as an editor's
+// backup. That holds for everything below it too.
+pub fn is_relevant(path: Str) -> Bool {
+  path.cut('/').0 is "recipes" | "pages" | "parts"
+    and not path.split('/')
+      .any(name => name.starts_with(".") or name.starts_with("#") or name.ends_with("~"))
+}
+
+// Returns none for a file that's ignored. The misplaced ones are those whose page could need the
+// same name as another page, or as another page's folder.
+pub fn role_of(path: Str) -> Role? {
+  if not is_relevant(path) { return none }
+  (folder, some(rest)) = path.cut('/') else return :misplaced("it should be a folder")
+  match folder {
+    "recipes" => {
+      id = try rest.strip_suffix(".recipe")
+      if id.contains(".html/") {
+        :misplaced("a folder of recipes can't end in .html")
+      } else {
+        :recipe(id)
+      }
+    }
+    "pages" if rest.cut('/').0 == "recipes" => :misplaced("the site's recipes/ is for recipes")
+    "pages" if rest.ends_with(".html") or rest.ends_with(".xml") => :template(rest)
+    "pages" => :asset(rest)
+    else => :part
+  }
+}
+
+// Returns the path in the site of the page that a source makes, if it makes one.
+pub fn page_of(path: Str) -> Text? {
+  match try role_of(path) {
+    :recipe(id) => "recipes/{id}.html"
+    :template(page) | :asset(page) => page
+    :part | :misplaced(_) => none
+  }
+}
+
+// Returns a relative link to the top of the site. Links are relative so that the site works from
+// any folder.
+pub fn link_to_root(page: Str) -> Text {
+  if page.has('/') { "../".repeat(page.count("/")) } else { "./" }
+}
+
+pub fn link(page: Str, target: Str) -> Text {
+  names = target.split('/').map(name => system.raw_name_bytes(name).percent_encode())
+  link_to_root(page) + names.join("/")
+}

@@ -1,0 +1,27 @@
+expect page_of("recipes/soups/leek.recipe") == "recipes/soups/leek.html"
+expect role_of("pages/a/feed.xml") == :template("a/feed.xml")
+expect role_of("pages/style.css") == :asset("style.css")
+expect role_of("parts/header.html") == :part
+expect link("a/b/c.html", "recipes/crème #1.html") == "../../recipes/cr%C3%A8me%20%231.html"
+
+test "backups, hidden files and other folders are ignored" {
+  path = each("pages/a.html~", "pages/#a.html#", "recipes/.old/a.recipe", "recipes/a.txt", "site/a")
+  expect role_of(path) is none
+}
+
+test "no page can take another's name, or the name of another's folder" {
+  names: List<Text> = ["recipes", "pages", "a", "a.html", "a.recipe"]
+  var paths = copy names
+  for _ in 0..2 {
+    paths = names + paths.flat_map(path => names.map(name => "{path}/{name}"))
+  }
+
+  for a in paths {
+    page = page_of(a) else continue
+    for b in paths {
+      if a == b or b.starts_with("{a}/") { continue }  // A disk can't hold both of these.
+      other = page_of(b) else continue
+      expect other != page and not other.starts_with("{page}/")
+    }
+  }
+}

@@ -1,0 +1,74 @@
+import ./sources { Sources }
+
+const kitchen: [(Str, Str)] = [
+  ("soups/leek", "title: Leek & <b>\ndate: 2027-01-03\ntags: soup\nwith: bread, gone\n\nA\n\nB"),
+  ("soups/pea", "title: Pea\ndate: 2027-01-02\ntags: soup, dinner"),
+  ("satay", "title: Satay\ndate: 2027-01-04\ntags: Dinner, nuts"),
+  ("bread", "title: Bread\ndate: 2027-01-01"),
+]
+
+// Renders the source at `path`, with `text` as the template of both a page and each recipe.
+fn rendered(text: Str, path: Str = "pages/a.html") -> Text {
+  var all = Sources()
+  for (id, contents) in kitchen {
+    all[layout.recipe_path(id)] = :recipe(recipe.parse(id, contents))
+  }
+
+  for file in ["pages/a.html", "pages/a.css", "parts/recipe.html"] {
+    all[file] = :file(Frozen.of(copy text.bytes))
+  }
+
+  all["parts/card"] = :file(Frozen.of(copy `[{{ title }}]`.bytes))
+  page = render(path, lookup => lookup.answer(all)) catch e { return e.message }
+  page.value.utf8_lossy()
+}
+
+fn leek(text: Str) -> Text { rendered(text, "recipes/soups/leek.recipe") }
+
+test "a list shows what its search finds, or its else" {
+  expect rendered(`{% each tags:dinner -tags:Nuts %}{{ title }} {{ url }}{% end %}`)
+    == "Pea ./recipes/soups/pea.html"
+  expect rendered(`{% each newest first 2 %}{{ id }} {% end %}`) == "satay soups/leek "
+  expect rendered(`{% each tags:cake %}x{% else %}No cakes{% end %}`) == "No cakes"
+  expect rendered(`{% count %} {% count folder:soups %}`) == "4 2"
+}
+
+test "a recipe's page shows its fields, escaped" {
+  expect leek(`{{ title }}|{{ serves }}|{{ root }}`) == "Leek &amp; &lt;b&gt;||../../"
+  expect leek(`{% items body %}<p>{{ item }}{% end %}`) == "<p>A<p>B"
+  expect leek(`{% if tags %}a{% end %}{% if serves %}b{% else %}c{% end %}`) == "ac"
+}
+
+test "a recipe can be named, and may not exist" {
+  expect rendered(`{% recipe bread %}{{ title }}{% end %}{% recipe x %}{% else %}!{% end %}`)
+    == "Bread!"
+  expect leek(
+    `{% items with %}{% recipe $item %}{{ title }}{% else %}{{ item }}?{% end %}{% end %}`
+  ) == "Breadgone?"
+}
+
+test "a search can use the recipe at hand" {
+  expect leek(`{% each tags:$tags others %}{{ id }}{% end %}`) == "soups/pea"
+  expect leek(`{% each others newest first 2 %}{{ id }} {% end %}`) == "satay soups/pea "
+  expect leek(`{% each others oldest first 1 %}{{ id }}{% end %}`) == "bread"
+  expect leek(`{% count tags:$serves %} {% count -tags:$serves %}`) == "0 4"
+  expect rendered(`{% count -tags:$tags %}`, "recipes/soups/pea.recipe") == "1"
+}
+
+test "a part is included with the recipe at hand, and may be optional" {
+  expect rendered(`{% recipe bread %}{% include card %}{% end %}{% include? banner %}`) == "[Bread]"
+  expect rendered(`{% include banner %}`) == "pages/a.html: line 1: parts/banner is missing"
+}
+
+test "a file that isn't a template is copied" {
+  expect rendered(`{{ a }}`, "pages/a.css") == `{{ a }}`
+}
+
+test "a mistake names the file that it's in" {
+  expect rendered(`{% include card %}`)
+    == "parts/card: line 1: `title` needs a recipe, so put it inside `each` or `recipe`"
+  expect leek("\n\{\{ item }}") == "parts/recipe.html: line 2: `item` is only known inside `items`"
+  expect leek(`{% if a %}`) == "parts/recipe.html: line 1: this `if` needs its `end`"
+  expect leek(`{% include recipe.html %}`)
+    == "parts/recipe.html: blocks or includes nest too deeply, or include themselves"
+}
