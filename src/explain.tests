@@ -1,0 +1,46 @@
+import ./lookups { Lookup }
+import ./memory { Memory }
+import ./recipe
+import ./sources { Source, Updates }
+
+fn dish(day: Int, tags: Str) -> Source {
+  :recipe(recipe.parse("dish", "title: Dish\ndate: 2027-01-0{day}\ntags: {tags}"))
+}
+
+// Explains what one update does to a lookup.
+fn explanation(lookup: Lookup, path: Str, source: Source?) -> Text {
+  var known = Memory.new(), updates = Updates()
+  for (name, day) in [("a", 6), ("b", 4), ("c", 2)] { updates[name] = dish(day, "soup") }
+  updates["stew"] = dish(9, "dinner")
+  _ = known.update(updates)
+  _ = known.ask("page", lookup)
+
+  updates[path] = source
+  (edits, shifts) = known.update(updates)
+  shifts.filter_map(shift => shifted(shift, edits)).join("; ")
+}
+
+fn top_two(path: Str, source: Source?) -> Text {
+  lookup: Lookup = :search(Query { wanted: ["tags:soup"], order: :newest, limit: 2 })
+  explanation(lookup, path, source).trim_prefix("the search [tags:soup newest first 2] ")
+}
+
+test "a list says what it gained and lost, and why" {
+  expect top_two("d", dish(5, "soup")) == "gained d (new) and lost b (pushed out)"
+  expect top_two("a", none) == "gained c (next in line) and lost a (gone)"
+  expect top_two("a", dish(6, "")) == "gained c (next in line) and lost a (no longer matches)"
+  expect top_two("a", dish(1, "soup")) == "gained c (next in line) and lost a (moved down)"
+  expect top_two("c", dish(5, "soup")) == "gained c (moved up) and lost b (pushed out)"
+  expect top_two("stew", dish(9, "soup")) == "gained stew (now matches) and lost b (pushed out)"
+  expect top_two("b", dish(7, "soup")) == "has a new order"
+}
+
+test "a file or a field is named" {
+  expect explanation(:file("banner"), "banner", :file(Frozen.of(List<u8>()))) == "banner is new"
+  expect explanation(:field("a", "tags"), "a", dish(6, "")) == "the tags of a changed"
+  expect explanation(:field("a", "id"), "a", none) == "a is gone"
+  expect explanation(:field("a", "tags"), "a", none) == ""
+}
+
+expect first_few(["a", "b", "c", "d", "e"], ", ") == "a, b, c, d, e"
+expect first_few(["a", "b", "c", "d", "e", "f", "g"], ", ") == "a, b, c, d, e, and 2 more"
