@@ -1,0 +1,113 @@
+// The site as it should be, held in memory and kept in step with what's read from the sources.
+import ./explain
+import ./layout
+import ./memory { Memory }
+import ./recipe
+import ./render
+import ./sources { Source, Updates }
+
+// `special` is a link, a pipe or a device.
+pub type Found = file(Frozen<List<u8>>) | special
+
+// What was found at and below some paths. Any other source at or below them is gone.
+pub data Snapshot { roots: Set<Text>, found: Map<Text, Found> }
+
+// Why a page has to be written or removed.
+pub type Reasons = Set<Text>
+
+pub type Site {
+  memory: Memory = Memory.new(),
+  pub readonly pages: Map<Text, Frozen<List<u8>>> = Map(),  // by their paths in the site
+  // Why a source is left out, and why a source's page couldn't be rendered, by the source's path.
+  rejected: Map<Text, Text> = Map(),
+  unrendered: Map<Text, Text> = Map(),
+}
+
+data Rejected { reason: Text }
+
+pub fn Site.new() -> Site { Site {} }
+
+// One mistake in a shared template is one problem, however many pages it breaks.
+pub fn Site.problems(self) -> List<Text> {
+  Set.of(@rejected.values() + @unrendered.values()).keys().sorted()
+}
+
+// Takes in what was read, and renders the pages whose answers have changed. Returns the pages that
+// are now different, new or gone.
+pub fn Site.update(edit self, snapshot: Snapshot) -> Map<Text, Reasons> {
+  updates = @interpret(snapshot)
+  (edits, shifts) = @memory.update(updates)
+
+  var stale = Map<Text, Reasons>()
+  for path, change in edits {
+    if change.before is none or change.after is none {
+      stale.get_or_insert(path, Set()).add(explain.edited(path, change))
+    }
+  }
+
+  for shift in shifts {
+    reason = explain.shifted(shift, edits)
+    for path in shift.pages {
+      edit reasons = stale.get_or_insert(path, Set())
+      if reason is some(text) { reasons.add(text) }
+    }
+  }
+
+  var touched = Map<Text, Reasons>()
+  for path, reasons in stale {
+    page = layout.page_of(path) else continue
+    contents = @render_again(path)
+    if @pages.get(page) == contents { continue }
+
+    if contents is some(bytes) { @pages[page] = bytes } else { @pages.swap_remove(page) }
+    touched[page] = reasons
+    if @unrendered.has(path) { touched[page].add("it can't be rendered") }
+  }
+
+  touched
+}
+
+// Returns none if the source is gone, or its page can't be rendered. The lookups that led to a
+// mistake are remembered like any others, so the page comes back when that's mended.
+fn Site.render_again(edit self, path: Str) -> Frozen<List<u8>>? {
+  @memory.forget(path)
+  @unrendered.swap_remove(path)
+  if not @memory.sources.has(path) { return none }
+
+  render.render(path, lookup => @memory.ask(path, lookup)) catch e {
+    @unrendered[path] = e.message
+    return none
+  }
+}
+
+fn Site.interpret(edit self, snapshot: Snapshot) -> Updates {
+  var updates = Updates()
+  for path, _ in @memory.sources {
+    if snapshot.covers(path) { updates[path] = none }
+  }
+
+  @rejected.retain((path, _) => not snapshot.covers(path))
+  for path, found in snapshot.found {
+    updates[path] = source_of(path, found) catch e {
+      @rejected[path] = "{path}: {e.reason}"
+      continue
+    }
+  }
+
+  updates
+}
+
+fn Snapshot.covers(self, path: Str) -> Bool {
+  @roots.has(path) or recipe.folders_above(path).any(folder => @roots.has(folder))
+}
+
+fn source_of(path: Str, found: Found) -> Source? {
+  // A change behind a link would go unreported.
+  :file(contents) = found else fail Rejected { reason: "it's a link or a special file" }
+  match try layout.role_of(path) {
+    :recipe(id) =>
+      :recipe(recipe.parse(id, contents.value) catch e { fail Rejected { reason: e.message } })
+    :template(_) | :asset(_) | :part => :file(contents)
+    :misplaced(reason) => fail Rejected { reason }
+  }
+}

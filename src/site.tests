@@ -1,0 +1,149 @@
+fn file(text: Str) -> Found { :file(Frozen.of(copy text.bytes)) }
+
+// Tells the site what's now at or below `root`, and returns a line for each page that's touched.
+fn Site.see(edit self, root: Str, files: [(Str, Str)]) -> List<Text> {
+  found = Map.of(files, ((path, text)) => (copy path, file(text)))
+  touched = @update(Snapshot { roots: Set.of([copy root]), found })
+  touched.map((page, reasons) => "{page}: {reasons.keys().join("; ")}").sorted()
+}
+
+fn Site.put(edit self, path: Str, text: Str) -> List<Text> { @see(path, [(path, text)]) }
+fn Site.text(self, page: Str) -> Text { @pages[page].value.utf8_lossy() }
+
+const leek = "title: Leek\ndate: 2027-01-02\ntags: soup\n"
+
+fn kitchen() -> Site {
+  var site = Site.new()
+  _ = site.put("parts/recipe.html", `{{ title }}: {{ body }}`)
+  _ = site.put("pages/soups.html", `{% each tags:soup %}{{ title }}{% end %}`)
+  _ = site.put("pages/cakes.html", `{% include? banner %}{% count tags:cake %}`)
+  _ = site.put("recipes/soups/leek.recipe", leek)
+  site
+}
+
+test "a change touches only the pages that asked about it" {
+  var site = kitchen()
+  expect site.put("recipes/soups/leek.recipe", leek).is_empty()
+  expect site.put("recipes/soups/leek.recipe", "{leek}\nBoil.")
+    == ["recipes/soups/leek.html: the body of recipes/soups/leek.recipe changed"]
+  expect site.put("parts/banner", "Hello") == ["cakes.html: parts/banner is new"]
+  expect site.text("recipes/soups/leek.html") == "Leek: Boil."
+    and site.text("cakes.html") == "Hello0"
+}
+
+test "a page that comes out the same isn't touched" {
+  var site = kitchen()
+  expect site.put("parts/banner", "").is_empty()
+}
+
+test "a folder that's gone takes its recipes with it, and no others" {
+  var site = kitchen()
+  expect site.see("recipes/soup", []).is_empty()
+  expect site.see("recipes/soups", []) == [
+    "recipes/soups/leek.html: recipes/soups/leek.recipe is gone",
+    "soups.html: the search [tags:soup] lost recipes/soups/leek.recipe (gone)",
+  ]
+}
+
+test "a broken template leaves its pages out until it's mended" {
+  var site = kitchen()
+  _ = site.put("recipes/pea.recipe", leek)
+  expect site.put("parts/recipe.html", `{% include top %}`)[0]
+    == "recipes/pea.html: parts/recipe.html changed; it can't be rendered"
+  expect site.problems() == ["parts/recipe.html: line 1: parts/top is missing"]
+  expect site.pages.keys().sorted() == ["cakes.html", "soups.html"]
+
+  expect site.put("parts/top", "x")[0] == "recipes/pea.html: parts/top is new"
+  expect site.problems().is_empty() and site.pages.size == 4
+}
+
+test "a broken recipe is left out of every list until it's mended" {
+  var site = kitchen()
+  _ = site.put("recipes/soups/leek.recipe", "title: Leek\ntags: soup")
+  expect site.problems() == ["recipes/soups/leek.recipe: it has no date"]
+  expect site.text("soups.html") == ""
+  _ = site.put("recipes/soups/leek.recipe", leek)
+  expect site.problems().is_empty() and site.text("soups.html") == "Leek"
+}
+
+// The generated histories below use few paths and values, so that they often overlap.
+table Place | path: Str {
+  a         | "recipes/a.recipe"
+  b         | "recipes/b.recipe"
+  soups_a   | "recipes/soups/a.recipe"
+  soups_b   | "recipes/soups/b.recipe"
+}
+
+table Template | path: Str {
+  home         | "pages/index.html"
+  other        | "pages/more/other.html"
+  dish         | "parts/recipe.html"
+  card         | "parts/card"
+}
+
+table Body | text: Str {
+  top      | `{% each tags:soup newest first 2 %}{{ title }}{% end %}`
+  no_nuts  | `{% each -tags:nuts alphabetical %}{% include card %}{% else %}none{% end %}`
+  folder   | `{% count folder:soups %}{% include? card %}`
+  named    | `{% recipe soups/a %}{{ date }}{% end %}`
+  related  | `{{ title }}{% each tags:$tags others oldest first 1 %}{{ url }}{% end %}`
+  broken   | `{% end %}`
+}
+
+type Small = Int where 0 <= it <= 2
+
+type Step =
+  | cook(Place, title: Small, day: Small, tags: Small)
+  | write(Template, Body)
+  | drop_recipe(Place)
+  | drop_template(Template)
+  | drop_soups
+
+// Takes a step in `files`, and returns the path that it changed.
+fn Step.take_in(self, edit files: Map<Text, Found>) -> Text {
+  (path, text): (Text, Text?) = match self {
+    // Day 0 makes a broken recipe.
+    :cook(place, title, day, tags) => (
+      place.path,
+      "title: {title}\ndate: 2027-01-0{day}\ntags: {["soup", "nuts", "soup, nuts"][tags]}",
+    )
+    :write(template, body) => (template.path, body.text)
+    :drop_recipe(place) => (place.path, none)
+    :drop_template(template) => (template.path, none)
+    :drop_soups => ("recipes/soups", none)
+  }
+
+  files.retain((other, _) => not other.starts_with(path))
+  if text is some(contents) { files[path] = file(contents) }
+  path
+}
+
+test "after any history, the site equals a fresh one, and each change was explained" (
+  batches: List<List<Step>>,
+) {
+  var site = Site.new(), files = Map<Text, Found>()
+  first: List<Step> = [
+    :write(:home, :top),
+    :write(:other, :no_nuts),
+    :write(:dish, :related),
+    :write(:card, :named),
+  ]
+  for batch in [first] + batches {
+    var roots = Set<Text>()
+    for step in batch { roots.add(step.take_in(edit files)) }
+    var found = copy files
+    found.retain((path, _) => roots.any(root => path.starts_with(root)))
+    before = copy site.pages
+    touched = site.update(Snapshot { roots, found })
+
+    var fresh = Site.new()
+    _ = fresh.update(Snapshot { roots: Set(), found: files })
+    expect site.pages == fresh.pages and site.problems() == fresh.problems()
+    expect site.memory.entries == fresh.memory.entries
+    for page in before.keys() + site.pages.keys() + touched.keys() {
+      expect touched.has(page) == (before.get(page) != site.pages.get(page))
+    }
+
+    expect touched.all((_, reasons) => not reasons.is_empty())
+  }
+}
