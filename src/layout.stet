@@ -13,6 +13,7 @@ pub type Role =
   | part
   | misplaced(reason: Text)
 
+pub const top_folders: List<Text> = ["recipes", "pages", "parts"]
 pub const recipe_template = "parts/recipe.html"
 
 pub fn recipe_path(id: Str) -> Text { "recipes/{id}.recipe" }
@@ -21,7 +22,7 @@ pub fn part_path(name: Str) -> Text { "parts/{name}" }
 // Returns false for a file or a folder that has nothing to do with the site, such as an editor's
 // backup. That holds for everything below it too.
 pub fn is_relevant(path: Str) -> Bool {
-  path.cut('/').0 is "recipes" | "pages" | "parts"
+  top_folders.has(path.cut('/').0)
     and not path.split('/')
       .any(name => name.starts_with(".") or name.starts_with("#") or name.ends_with("~"))
 }

@@ -97,7 +97,7 @@ fn Site.interpret(edit self, snapshot: Snapshot) -> Updates {
   updates
 }
 
-fn Snapshot.covers(self, path: Str) -> Bool {
+pub fn Snapshot.covers(self, path: Str) -> Bool {
   @roots.has(path) or recipe.folders_above(path).any(folder => @roots.has(folder))
 }
 
