@@ -1,0 +1,108 @@
+// The folder that the site is written to. Nothing here is synced: a run begins by comparing every
+// page, which also mends whatever a power cut left.
+import file_trees
+import io
+import ./recipe
+
+// Marks a folder as one that this program may remove files from.
+const marker = ".larder"
+
+pub type SiteFolder { folder: io.Folder, lock: io.Lock }
+
+pub type Refusal = in_use | has_other_files
+
+// Makes the folder if it's missing, and keeps other runs out of it until the result is dropped.
+pub fn SiteFolder.take_over(path: Path) -> SiteFolder {
+  folder = io.Folder.open_or_create(path)
+  lock = folder.lock(0s) catch io.Error { reason: :busy, .. } { fail Refusal.in_use }
+  if not folder.exists(marker) and folder.list_names().any(name => not name.starts_with(".")) {
+    fail Refusal.has_other_files
+  }
+
+  taken = SiteFolder { folder, lock }
+  taken.mark()
+  taken
+}
+
+pub fn SiteFolder.mark(self) {
+  if not @folder.exists(marker) {
+    @folder.save(marker, "larder removes other files from this folder.\n")
+  }
+}
+
+// Returns false if the folder has been removed or moved, or `path` now leads to another.
+pub fn SiteFolder.is_at(self, path: Path) -> Bool {
+  there = io.stat(path) else return false
+  @folder.stat() is some(held) and held.is_same_file(there)
+}
+
+// Hidden names at the top, such as .git, are the user's, unless a killed save left them.
+fn is_left_alone(path: Str) -> Bool {
+  path.starts_with(".") and (path.has('/') or not file_trees.is_unfinished(path))
+}
+
+pub table Fault | reason: Str {
+  missing       | "it was missing from the site"
+  different     | "the site had another version"
+  stray         | "no source makes it"
+}
+
+// Compares the whole folder with the pages that it should have.
+pub fn SiteFolder.faults(self, pages: Map<Text, Frozen<List<u8>>>) -> Map<Text, Fault> {
+  var needed_folders = Set<Text>()
+  for page, _ in pages { needed_folders.extend(recipe.folders_above(page)) }
+
+  var faults = Map<Text, Fault>(), seen = Set<Text>()
+  for entry in @folder.walk("", below => not below.starts_with(".")) {
+    if pages.get(entry.name) is some(contents) {
+      seen.add(entry.name)
+      if not @holds(entry.name, contents.value) { faults[entry.name] = :different }
+    } else if not is_left_alone(entry.name) {
+      if entry.stat.kind is not :folder or not needed_folders.has(entry.name) {
+        faults[entry.name] = :stray
+      }
+    }
+  }
+
+  for page, _ in pages {
+    if not seen.has(page) { faults[page] = :missing }
+  }
+
+  faults
+}
+
+fn SiteFolder.holds(self, page: Str, contents: [u8]) -> Bool {
+  stat = @folder.stat(page) else return false
+  stat.kind is :file and stat.size == contents.size and @folder.read(page) == contents
+}
+
+// Replaces a page in one step. Returns false if it was already right.
+pub fn SiteFolder.write(self, page: Str, contents: [u8]) -> Bool {
+  if @holds(page, contents) { return false }
+
+  if @folder.stat(page) is some(stat) {
+    if stat.kind is not :file { @folder.remove_tree(page, durable: false) }
+  } else if page.cut_last('/') is (parent, some(_)) {
+    @folder.make_folders(parent, durable: false)
+  }
+
+  @folder.save(page, contents, durable: false)
+  true
+}
+
+// Removes a file or an empty folder, and any folders that this leaves empty, since a full rebuild
+// wouldn't make them. Returns false if there was nothing to remove.
+pub fn SiteFolder.remove(self, path: Str) -> Bool {
+  stat = @folder.stat(path) else return false
+  if stat.kind is not :folder {
+    @folder.remove(path, durable: false)
+  } else if not @folder.remove_folder_if_empty(path, durable: false) {
+    return false
+  }
+
+  for above in reverse recipe.folders_above(path) {
+    if not @folder.remove_folder_if_empty(above, durable: false) { break }
+  }
+
+  true
+}
