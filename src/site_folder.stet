@@ -1,11 +1,12 @@
-// The folder that the site is written to. Nothing here is synced: a run begins by comparing every
-// page, which also mends whatever a power cut left.
+// The folder that the site is written to. A page is drafted under another name, synced, and then
+// renamed into place, so that it's whole whatever fails. One sync serves a whole batch of drafts.
 import file_trees
 import io
 import ./recipe
 
 // Marks a folder as one that this program may remove files from.
 const marker = ".larder"
+const drafts_folder = ".larder-drafts"
 
 pub type SiteFolder { folder: io.Folder, lock: io.Lock }
 
@@ -21,6 +22,7 @@ pub fn SiteFolder.take_over(path: Path) -> SiteFolder {
 
   taken = SiteFolder { folder, lock }
   taken.mark()
+  taken.discard_drafts()
   taken
 }
 
@@ -76,9 +78,12 @@ fn SiteFolder.holds(self, page: Str, contents: [u8]) -> Bool {
   stat.kind is :file and stat.size == contents.size and @folder.read(page) == contents
 }
 
-// Replaces a page in one step. Returns false if it was already right.
-pub fn SiteFolder.write(self, page: Str, contents: [u8]) -> Bool {
-  if @holds(page, contents) { return false }
+pub type Draft { pub readonly page: Text, file: Text }
+
+// `number` has to be new since the drafts were last discarded. Returns none if the page is already
+// right.
+pub fn SiteFolder.draft(self, number: Int, page: Str, contents: [u8]) -> Draft? {
+  if @holds(page, contents) { return none }
 
   if @folder.stat(page) is some(stat) {
     if stat.kind is not :file { @folder.remove_tree(page, durable: false) }
@@ -86,9 +91,24 @@ pub fn SiteFolder.write(self, page: Str, contents: [u8]) -> Bool {
     @folder.make_folders(parent, durable: false)
   }
 
-  @folder.save(page, contents, durable: false)
-  true
+  file = "{drafts_folder}/{number}"
+  @folder.make_folders(drafts_folder, durable: false)
+  @folder.stage(page, contents, at: file, durable: false)
+  Draft { page, file }
 }
+
+pub fn SiteFolder.sync_drafts(self, drafts: [Draft]) {
+  @folder.sync_all(drafts.map(draft => draft.file))
+}
+
+pub fn SiteFolder.install(self, draft: Draft) {
+  @folder.rename(draft.file, draft.page, durable: false)
+}
+
+pub fn SiteFolder.discard_drafts(self) { @folder.remove_tree(drafts_folder, durable: false) }
+
+// Until this is called, a power cut may bring back older pages.
+pub fn SiteFolder.sync(self) { @folder.sync_tree() }
 
 // Removes a file or an empty folder, and any folders that this leaves empty, since a full rebuild
 // wouldn't make them. Returns false if there was nothing to remove.

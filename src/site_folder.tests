@@ -8,6 +8,14 @@ fn listing() -> Text {
   io.walk("site", _ => true).map(entry => entry.name).join(" ")
 }
 
+fn SiteFolder.write(self, page: Str, contents: [u8]) -> Bool {
+  draft = @draft(0, page, contents) else return false
+  @sync_drafts([draft])
+  @install(draft)
+  @discard_drafts()
+  true
+}
+
 test "a folder of other files is refused, but a site can be taken over again" {
   Fs.files["mine/letter.txt"] = []
   expect SiteFolder.take_over("mine") fails Refusal.has_other_files

@@ -1,0 +1,143 @@
+// Carries changes from the source folder to the site's folder, and says what it did and why.
+import io
+import printf
+import tasks
+import ./explain
+import ./layout
+import ./site { Reasons, Site }
+import ./site_folder { Draft, Refusal, SiteFolder }
+import ./source_folder { NotASource }
+
+pub type Trouble = overlap | stopped
+
+pub type Rebuilder {
+  pub readonly source: Path,
+  target: Path,
+  folder: SiteFolder,
+  pub readonly site: Site = Site.new(),
+  // The paths in the site that may be wrong on the disk. One stays here until it has been put
+  // right.
+  pending: Map<Text, Reasons> = Map(),
+  reported_problems: Set<Text> = Set(),
+  has_read_sources: Bool = false,
+}
+
+pub fn Rebuilder.start(source: Path, target: Path) -> Rebuilder {
+  check_folders(source, target)
+  Rebuilder { source, target, folder: SiteFolder.take_over(target) }
+}
+
+fn check_folders(source: Path, target: Path) {
+  _ = source_folder.open(source)
+  if io.is_within(source, target)
+      or layout.top_folders.any(name => io.is_within(target, "{source}/{name}")) {
+    fail Trouble.overlap
+  }
+}
+
+// Reads every source and compares every page, so it's right whatever happened before it.
+pub fn Rebuilder.sweep(edit self) {
+  @read_sources(layout.top_folders)
+
+  // At first every page is new to this run, which isn't why any of them is written.
+  if not @has_read_sources { @pending.clear() }
+  @has_read_sources = true
+
+  faults = @folder.faults(@site.pages)
+  for path, fault in faults {
+    _ = @pending.get_or_insert(path, Set.of([copy fault.reason]))
+  }
+
+  @publish()
+}
+
+fn Rebuilder.read_sources(edit self, paths: [Text]) {
+  snapshot = source_folder.read(@source, paths)
+  for page, reasons in @site.update(snapshot) {
+    @pending.get_or_insert(page, Set()).add_all(reasons)
+  }
+
+  problems = @site.problems()
+  for problem in problems {
+    if not @reported_problems.has(problem) { complain(problem) }
+  }
+
+  @reported_problems = Set.of(problems)
+}
+
+// A page that can't be written doesn't hold up the others.
+fn Rebuilder.publish(edit self) {
+  paths = @pending.keys().sorted()
+  var failure: io.Error? = none
+
+  // Removals go first, from the deepest, since a new page may need the name of an old folder.
+  for path in reverse paths {
+    if @site.pages.has(path) { continue }
+    was_removed = @folder.remove(path) catch e {
+      failure = failure else e
+      continue
+    }
+
+    @settle(path, if was_removed { "removed" } else { none })
+  }
+
+  @folder.discard_drafts()
+  var drafts = List<Draft>()
+  for number, path in paths {
+    contents = @site.pages.get(path) else continue
+    if not tasks.yield_now() {
+      @folder.discard_drafts()
+      fail Trouble.stopped
+    }
+
+    draft = @folder.draft(number, path, contents.value) catch e {
+      failure = failure else e
+      continue
+    }
+
+    if draft is some(made) { drafts.push(made) } else { @settle(path, none) }
+  }
+
+  @folder.sync_drafts(drafts)
+  for draft in drafts {
+    @folder.install(draft) catch e {
+      failure = failure else e
+      continue
+    }
+
+    @settle(draft.page, "wrote")
+  }
+
+  @folder.discard_drafts()
+  if failure is some(e) { fail e }
+}
+
+// Records that a path is now right, and says what was done to it, if anything.
+fn Rebuilder.settle(edit self, path: Str, action: Str?) {
+  reasons = @pending.swap_remove(path) else panic("only a pending path is published")
+  verb = action else return
+  why = explain.first_few(reasons.keys(), "; ")
+  Console.print(printf.replace_control_chars("{verb} {path}: {why}"))
+}
+
+pub fn Rebuilder.sync(self) { @folder.sync() }
+
+pub fn complain(message: Str) {
+  io.print_error("larder: {printf.replace_control_chars(message)}")
+}
+
+// Does some work on the folders, and returns a message for the user if it fails.
+pub fn attempt(work: fn() fails io.Error | NotASource | Refusal | Trouble) -> Text? {
+  work() catch e {
+    return match e {
+      io.Error(error) => error.unquoted()
+      NotASource(_) => "the source folder has no recipes/ or pages/"
+      Refusal(:in_use) => "another larder is writing this site"
+      Refusal(:has_other_files) => "the site's folder has other files, so name a new or empty one"
+      Trouble(:overlap) => "the site and its sources can't be inside one another"
+      Trouble(:stopped) => "stopped before the site was complete"
+    }
+  }
+
+  none
+}
