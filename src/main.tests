@@ -1,6 +1,7 @@
 // These tests run the real main on a simulated machine.
 import server/scenarios {
-  CommandResult, check_concurrent, main_host, read_file, remove_file, run_command, write_file,
+  CommandResult, HostProcess, check_concurrent, main_host, read_file, remove_file, run_command,
+  start_command, wait, write_file,
 }
 
 const kitchen: [(Str, [u8])] = [
@@ -110,5 +111,110 @@ test "a kill, a power cut or a failing disk never leaves half a page" with scena
     change_the_soups()
     _ = simulate(() => run_command("build in site"))
     expect read_file("site/soups.html") is some("Leek Pea " | "Miso Leek ")
+  })
+}
+
+// Starts a watcher, and lets it finish its first sweep.
+fn start_watching() -> HostProcess {
+  process = start_command("watch in site")
+  wait(2s)
+  process
+}
+
+// Returns what the watcher prints in the two seconds after a change, long before the next sweep.
+fn after(process: HostProcess, change: fn()) -> List<Text> {
+  seen = process.stdout().size
+  change()
+  wait(2s)
+  process.stdout()[seen..].lines().map(line => copy line)
+}
+
+const soups = "wrote soups.html: the search [tags:soup newest first 2]"
+
+test "the watcher rewrites just the pages whose answers changed" with scenarios {
+  in_kitchen(() => {
+    process = start_watching()
+    satay = "title: Satay\ndate: 2027-01-05\ntags: dinner"
+    expect after(process, () => write_file("in/recipes/satay.recipe", "{satay}, nuts"))
+      == ["wrote recipes/satay.html: recipes/satay.recipe is new"]
+    expect after(process, () => write_file("in/recipes/satay.recipe", satay)) == [
+      "wrote safe.html: the search [tags:dinner -tags:nuts] gained recipes/satay.recipe (now matches)",
+    ]
+    expect after(process, () => remove_file("in/recipes/pea.recipe")) == [
+      "removed recipes/pea.html: recipes/pea.recipe is gone",
+      "{soups} gained recipes/old/onion.recipe (next in line) and lost recipes/pea.recipe (gone)",
+    ]
+    expect after(process, () => write_file("in/recipes/satay.recipe", satay)).is_empty()
+    expect after(process, () => wait(5m)).is_empty() and process.stderr() == ""
+    expect_site_to_match_a_rebuild()
+
+    expect run_command("build in site") == refusal("another larder is writing this site")
+    process.signal(:term)
+    expect process.wait_for_exit(1s) == 143
+  })
+}
+
+test "a sweep finds a change that had no event, and damage to the site" with scenarios {
+  in_kitchen(() => {
+    process = start_watching()
+    expect after(process, () => {
+      main_host().edit_disk(disk => { _ = disk.files.swap_remove("in/recipes/leek.recipe") })
+      write_file("site/safe.html", "Oops")
+    }).is_empty()
+
+    expect after(process, () => wait(1m)) == [
+      "removed recipes/leek.html: recipes/leek.recipe is gone",
+      "wrote safe.html: the site had another version",
+      "{soups} gained recipes/old/onion.recipe (next in line) and lost recipes/leek.recipe (gone)",
+    ]
+    expect_site_to_match_a_rebuild()
+  })
+}
+
+test "a system with no watches to spare still gets sweeps" with scenarios {
+  in_kitchen(() => {
+    main_host().edit_disk(disk => { disk.max_watches = 1 })
+    process = start_watching()
+    change_the_soups()
+    wait(3m)
+    expect process.stderr().lines() is [only] and only.contains("can't watch")
+    expect_site_to_match_a_rebuild()
+  })
+}
+
+test "the site waits for a source that can't be read, or a page that can't be written"
+    with scenarios {
+  in_kitchen(() => {
+    (path, folder) = each(("in/recipes/pea.recipe", "in/recipes"), ("site/soups.html", "site"))
+    process = start_watching()
+    write_file("in/recipes/pea.recipe", "title: Split pea\ndate: 2027-01-02\ntags: soup")
+    wait(10ms)  // The fake disk reports no event for a path that's already denied.
+    main_host().edit_disk(disk => { disk.denied = [path] })
+
+    wait(10s)
+    expect read_file("site/soups.html") == "Leek Pea "
+
+    // The later tries are sweeps, which fail as they list the folder. They only say so once.
+    denied = "access is denied (will try again)"
+    expect process.stderr() == "larder: {path}: {denied}\nlarder: {folder}: {denied}\n"
+
+    main_host().edit_disk(disk => { disk.denied = [] })
+    wait(20s)
+    expect process.stdout().ends_with("wrote soups.html: the title of recipes/pea.recipe changed\n")
+    expect_site_to_match_a_rebuild()
+  })
+}
+
+test "whatever fails while it watches, the site settles to a full rebuild" with scenarios {
+  in_kitchen(() => {
+    process = start_watching()
+    simulate(() => {
+      change_the_soups()
+      wait(2s)
+    })
+
+    if process.exit_code() is not none { _ = start_watching() }
+    wait(2m)
+    expect_site_to_match_a_rebuild()
   })
 }

@@ -37,6 +37,8 @@ fn check_folders(source: Path, target: Path) {
 
 // Reads every source and compares every page, so it's right whatever happened before it.
 pub fn Rebuilder.sweep(edit self) {
+  check_folders(@source, @target)
+  if @folder.is_at(@target) { @folder.mark() } else { @folder = SiteFolder.take_over(@target) }
   @read_sources(layout.top_folders)
 
   // At first every page is new to this run, which isn't why any of them is written.
@@ -48,6 +50,13 @@ pub fn Rebuilder.sweep(edit self) {
     _ = @pending.get_or_insert(path, Set.of([copy fault.reason]))
   }
 
+  @publish()
+}
+
+// Reads only what's at and below these paths, and touches only the pages that this changes.
+pub fn Rebuilder.refresh(edit self, paths: [Text]) {
+  if not @folder.is_at(@target) { return @sweep() }
+  @read_sources(paths)
   @publish()
 }
 

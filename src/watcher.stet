@@ -1,0 +1,98 @@
+// Keeps the site up to date until the task is canceled.
+//
+// Events make that quick, and sweeps make it right. Linux says when its queue overflows, but not
+// when a file is written through a hard link elsewhere, a mapping or a network disk, or when the
+// source's path comes to mean another folder. So there's a sweep after any loss or failure, and
+// also at regular intervals.
+import file_watch { TreeWatch }
+import system
+import tasks
+import ./layout
+import ./rebuilder { Rebuilder }
+
+// An editor's save or a checkout is many events. They're taken together once there's a pause, or
+// after `longest_batch` if there's none.
+const pause = 50ms
+const longest_batch = 1s
+
+const first_retry = 1s
+
+type News = changed(List<Text>) | lost | nothing
+
+pub fn run(edit builder: Rebuilder, interval: Duration) {
+  var retry = first_retry, reported = List<Text>()
+  while not tasks.is_canceled() {
+    // Each sweep gets a new watch, which starts first so that nothing can slip in between.
+    var watch: TreeWatch? = none, messages = List<Text>()
+    watch = file_watch.watch_tree_filtered(builder.source, [], skips) catch e {
+      messages.push("can't watch for changes, so only sweeps will find them: {e.unquoted()}")
+      none
+    }
+
+    trouble = rebuilder.attempt(() => {
+      builder.sweep()
+      report_new(edit reported, messages)
+      retry = first_retry
+      follow(edit builder, edit watch, Clock.monotonic() + interval)
+    })
+
+    if trouble is some(message) and not tasks.is_canceled() {
+      report_new(edit reported, ["{message} (will try again)"])
+      _ = wait_for_news(edit watch, Clock.monotonic() + min(retry, interval))
+      retry = min(retry * 2, interval)
+    }
+  }
+}
+
+// Trouble that lasts is only reported when it begins.
+fn report_new(edit reported: List<Text>, messages: [Text]) {
+  for message in messages {
+    if not reported.has(message) { rebuilder.complain(message) }
+  }
+
+  reported = messages
+}
+
+// Acts on events, and returns when a sweep is due.
+fn follow(edit builder: Rebuilder, edit watch: TreeWatch?, next_sweep: MonotonicTime) {
+  while Clock.monotonic() < next_sweep and not tasks.is_canceled() {
+    match wait_for_news(edit watch, next_sweep) {
+      :changed(paths) => builder.refresh(paths)
+      :lost => return rebuilder.complain("events were lost, so everything will be read again")
+      :nothing => {}
+    }
+  }
+}
+
+fn wait_for_news(edit watch: TreeWatch?, deadline: MonotonicTime) -> News {
+  some(events) = edit watch else {
+    _ = tasks.sleep(deadline - Clock.monotonic())
+    return :nothing
+  }
+
+  var paths = Set<Text>(), is_lost = false
+  var end = deadline, patience = deadline - Clock.monotonic()
+  while patience > 0s {
+    received = tasks.limit_waits(patience, () => events.next_skipping(skips)) catch _ {
+      // The sweep's new watch will report this if it lasts. The pause keeps that from spinning.
+      _ = tasks.sleep(pause)
+      return :lost
+    }
+
+    changes = received else break
+    for change in changes {
+      if change.kind is :events_lost | :watch_ended { is_lost = true }
+      paths.add(system.decode_file_name(change.name))
+    }
+
+    now = Clock.monotonic()
+    end = min(end, now + longest_batch)
+    patience = min(pause, end - now)
+  }
+
+  if is_lost { :lost } else if paths.is_empty() { :nothing } else { :changed(paths.keys()) }
+}
+
+fn skips(path: [u8], _is_folder: Bool) -> Bool {
+  not layout.is_relevant(system.decode_file_name(path))
+}
