@@ -185,7 +185,11 @@ test "a system with no watches to spare still gets sweeps" with scenarios {
 test "the site waits for a source that can't be read, or a page that can't be written"
     with scenarios {
   in_kitchen(() => {
-    (path, folder) = each(("in/recipes/pea.recipe", "in/recipes"), ("site/soups.html", "site"))
+    // The later tries are sweeps, which meet the denied source as they list its folder.
+    (path, complaints): (Str, List<Text>) = each(
+      ("in/recipes/pea.recipe", ["in/recipes/pea.recipe", "in/recipes"]),
+      ("site/soups.html", ["site/soups.html"]),
+    )
     process = start_watching()
     write_file("in/recipes/pea.recipe", "title: Split pea\ndate: 2027-01-02\ntags: soup")
     wait(10ms)  // The fake disk reports no event for a path that's already denied.
@@ -193,15 +197,24 @@ test "the site waits for a source that can't be read, or a page that can't be wr
 
     wait(10s)
     expect read_file("site/soups.html") == "Leek Pea "
-
-    // The later tries are sweeps, which fail as they list the folder. They only say so once.
-    denied = "access is denied (will try again)"
-    expect process.stderr() == "larder: {path}: {denied}\nlarder: {folder}: {denied}\n"
+    lines = complaints.map(at => "larder: {at}: access is denied (will try again)\n")
+    expect process.stderr() == lines.join("")
 
     main_host().edit_disk(disk => { disk.denied = [] })
     wait(20s)
     expect process.stdout().ends_with("wrote soups.html: the title of recipes/pea.recipe changed\n")
     expect_site_to_match_a_rebuild()
+  })
+}
+
+test "something unreadable in the site doesn't stop its pages from changing" with scenarios {
+  in_kitchen(() => {
+    process = start_watching()
+    write_file("site/locked/file", "")
+    main_host().edit_disk(disk => { disk.denied = ["site/locked"] })
+    wait(2m)
+    _ = after(process, change_the_soups)
+    expect read_file("site/soups.html") == "Miso Leek "
   })
 }
 

@@ -45,7 +45,12 @@ pub fn Rebuilder.sweep(edit self) {
   if not @has_read_sources { @pending.clear() }
   @has_read_sources = true
 
-  faults = @folder.faults(@site.pages)
+  // Something unreadable in the site shouldn't hold up the changes that are already known.
+  faults = @folder.faults(@site.pages) catch e {
+    @publish()
+    fail e
+  }
+
   for path, fault in faults {
     _ = @pending.get_or_insert(path, Set.of([copy fault.reason]))
   }
