@@ -23,6 +23,12 @@ pub fn Query.matches(self, found: Recipe) -> Bool {
 
 // Returns where a source would stand in the list, or none if it doesn't belong there.
 pub fn Query.rank(self, path: Str, source: read Source?) -> Rank? {
+  claim if result is some(place) { place.2 == path }
+  claim (result is not none)
+    == (source is some(:recipe(found))
+      and (every label in @wanted { found.labels.has(label) })
+      and (every label in @unwanted { not found.labels.has(label) }))
+
   some(:recipe(found)) = source else return none
   if not @matches(found) { return none }
   match @order {
@@ -33,12 +39,97 @@ pub fn Query.rank(self, path: Str, source: read Source?) -> Rank? {
   }
 }
 
+pub spec fn Query.belongs(self, all: Sources, path: Text) -> Bool {
+  @rank(path, all.get(path)) is not none
+}
+
+// Whether both recipes belong in the list, and the first comes before the second.
+pub spec fn Query.precedes(self, all: Sources, first: Text, second: Text) -> Bool {
+  @rank(first, all.get(first)) is some(a) and @rank(second, all.get(second)) is some(b) and a < b
+}
+
+// Whether `paths` is the right answer. A recipe that belongs is only left out of a list that's full
+// of recipes that come before it.
+pub spec fn Query.finds(self, all: Sources, paths: [Text]) -> Bool {
+  (every path in paths { @belongs(all, path) })
+    and (every j in 0..paths.size {
+      every i in 0..j { @precedes(all, paths[i], paths[j]) }
+    })
+    and (if @limit is some(limit) { paths.size <= limit } else { true })
+    and (every other: Text {
+      if @belongs(all, other) and not paths.has(other) {
+        @limit == some(paths.size) and every path in paths { @precedes(all, path, other) }
+      }
+    })
+}
+
 // Returns the paths of the recipes that the query finds.
 pub fn Query.run(self, all: Sources) -> List<Text> {
+  claim @finds(all, result)
+
   var ranks = all.filter_map((path, source) => @rank(path, source))
+  prove every place in ranks { @rank(place.2, all.get(place.2)) == some(place) }
+  prove every j in 0..ranks.size {
+    every i in 0..j { ranks[i].2 != ranks[j].2 }
+  }
+
+  prove every path: Text {
+    if @rank(path, all.get(path)) is some(place) { ranks.has(place) }
+  }
+
   ranks.sort()
+  prove every place in ranks { @rank(place.2, all.get(place.2)) == some(place) }
+  prove every j in 0..ranks.size {
+    every i in 0..j { ranks[i].2 != ranks[j].2 }
+  }
+
+  prove every path: Text {
+    if @rank(path, all.get(path)) is some(place) { ranks.has(place) }
+  }
+
+  prove every j in 0..ranks.size {
+    every i in 0..j { ranks[i] < ranks[j] }
+  }
+
   if @limit is some(limit) { ranks.truncate(limit) }
   ranks.map(rank => rank.2)
+}
+
+// A search has only one right answer, so any right answer is the one that a full rebuild gets.
+pub proof fn answer_is_unique(query: Query, all: Sources, a: [Text], b: [Text]) {
+  require query.finds(all, a), query.finds(all, b)
+  claim a == b
+
+  answers_begin_alike(query, all, a, b, min(a.size, b.size))
+  prove if a.size < b.size { query.belongs(all, b[a.size]) and not a.has(b[a.size]) }
+  prove if b.size < a.size { query.belongs(all, a[b.size]) and not b.has(a[b.size]) }
+}
+
+proof fn answers_begin_alike(query: Query, all: Sources, a: [Text], b: [Text], count: Int) {
+  require query.finds(all, a), query.finds(all, b), 0 <= count <= min(a.size, b.size)
+  claim every i in 0..count { a[i] == b[i] }
+
+  if count > 0 {
+    last = count - 1
+    answers_begin_alike(query, all, a, b, last)
+    prove query.belongs(all, a[last]) and query.belongs(all, b[last])
+    prove every i in 0..last { a[i] != b[last] and b[i] != a[last] }
+    prove a[last] == b[last] or query.precedes(all, a[last], b[last])
+    prove a[last] == b[last] or query.precedes(all, b[last], a[last])
+  }
+}
+
+// What a reader would mind, said without ranks: a list never shows a recipe with a label that it
+// leaves out, and a list of the newest never passes over a recipe for an older one.
+pub proof fn lists_do_no_harm(query: Query, all: Sources, paths: [Text], shown: Text, other: Text) {
+  require query.finds(all, paths), paths.has(shown)
+  claim all.get(shown) is some(:recipe(dish))
+    and every label in query.unwanted { not dish.labels.has(label) }
+  claim if query.order is :newest and query.belongs(all, other) and not paths.has(other) {
+    all.get(shown) is some(:recipe(dish))
+      and all.get(other) is some(:recipe(passed_over))
+      and dish.day >= passed_over.day
+  }
 }
 
 // Writes the query as a template would.
