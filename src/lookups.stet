@@ -9,7 +9,35 @@ pub type Lookup = file(path: Text) | field(path: Text, name: Text) | search(Quer
 
 pub type Answer = nothing | file(Frozen<List<u8>>) | field(Field) | recipes(Frozen<List<Text>>)
 
+pub spec fn Lookup.is_answered_by(self, all: Sources, given: Answer) -> Bool {
+  match self {
+    :file(path) => if all.get(path) is some(:file(contents)) {
+      given == :file(contents)
+    } else {
+      given is :nothing
+    }
+    :field(path, name) => if all.get(path) is some(:recipe(dish))
+        and dish.fields.get(name) is some(field) {
+      given == :field(field)
+    } else {
+      given is :nothing
+    }
+    :search(query) => given is :recipes(paths) and query.finds(all, paths.value)
+  }
+}
+
+pub proof fn answer_is_unique(lookup: Lookup, all: Sources, a: Answer, b: Answer) {
+  require lookup.is_answered_by(all, a), lookup.is_answered_by(all, b)
+  claim a == b
+
+  if lookup is :search(query) and a is :recipes(first) and b is :recipes(second) {
+    search.answer_is_unique(query, all, first.value, second.value)
+  }
+}
+
 pub fn Lookup.answer(self, all: Sources) -> Answer {
+  claim @is_answered_by(all, result)
+
   match self {
     :file(path) => contents_of(all.get(path))
     :field(path, name) => field_of(all.get(path), name)
@@ -34,5 +62,24 @@ pub fn Lookup.is_in_doubt(self, edits: Edits) -> Bool {
     :search(query) => edits.any((path, change) => {
       query.rank(path, change.before) != query.rank(path, change.after)
     })
+  }
+}
+
+// An answer that isn't in doubt is still right.
+pub proof fn answer_survives(
+  lookup: Lookup,
+  given: Answer,
+  edits: Edits,
+  before: Sources,
+  after: Sources,
+) {
+  require sources.accounts_for(edits, before, after)
+  require lookup.is_answered_by(before, given), not lookup.is_in_doubt(edits)
+  claim lookup.is_answered_by(after, given)
+
+  if lookup is :search(query) {
+    prove every path: Text {
+      query.rank(path, before.get(path)) == query.rank(path, after.get(path))
+    }
   }
 }

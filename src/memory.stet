@@ -11,6 +11,12 @@ pub type Memory {
   pub readonly entries: Map<Lookup, Entry> = Map(),
   asked_by: Map<Text, List<Lookup>> = Map(),
 }
+  // No remembered answer is ever out of date.
+  claim every lookup, entry in @entries { lookup.is_answered_by(@sources, entry.answer) }
+
+pub spec fn Memory.remembers(self, page: Text, lookup: Lookup) -> Bool {
+  @entries.get(lookup) is some(entry) and entry.pages.has(page)
+}
 
 // A lookup whose answer has changed, and the pages that were given the earlier one.
 pub data Shift { lookup: Lookup, before: Answer, after: Answer, pages: Set<Text> }
@@ -18,6 +24,14 @@ pub data Shift { lookup: Lookup, before: Answer, after: Answer, pages: Set<Text>
 pub fn Memory.new() -> Memory { Memory {} }
 
 pub fn Memory.ask(edit self, page: Str, lookup: Lookup) -> Answer {
+  claim lookup.is_answered_by(@sources, result) and identical(@sources, old @sources)
+  claim every asker: Text {
+    every other: Lookup {
+      @remembers(asker, other)
+        == ((old self).remembers(asker, other) or (asker == page and other == lookup))
+    }
+  }
+
   if not @entries.has(lookup) {
     @entries[lookup] = Entry { answer: lookup.answer(@sources), pages: Set() }
   }
@@ -29,6 +43,15 @@ pub fn Memory.ask(edit self, page: Str, lookup: Lookup) -> Answer {
 // Call this when a page is removed, and before it's rendered again, since it may then ask other
 // questions.
 pub fn Memory.forget(edit self, page: Str) {
+  claim identical(@sources, old @sources)
+  claim every asker: Text {
+    every other: Lookup {
+      if asker != page {
+        @remembers(asker, other) == (old self).remembers(asker, other)
+      }
+    }
+  }
+
   asked = @asked_by.swap_remove(page) else return
   for lookup in asked {
     edit entry = @entries.get(lookup) else panic("a page's lookups are all remembered")
@@ -39,16 +62,82 @@ pub fn Memory.forget(edit self, page: Str) {
 
 // Changes the sources, and brings every remembered answer up to date.
 pub fn Memory.update(edit self, updates: Updates) -> (Edits, List<Shift>) {
-  edits = sources.apply(edit @sources, updates)
-  var shifts = List<Shift>()
-  for lookup, entry in @entries {
-    if not lookup.is_in_doubt(edits) { continue }
-    after = lookup.answer(@sources)
-    if after != entry.answer {
-      shifts.push(Shift { lookup, before: entry.answer, after, pages: entry.pages })
+  claim sources.accounts_for(result.0, old @sources, @sources)
+  claim are_all_shifts(result.1, old @entries, @sources)
+  claim every asker: Text {
+    every other: Lookup {
+      @remembers(asker, other) == (old self).remembers(asker, other)
     }
   }
 
-  for shift in shifts { @entries[shift.lookup].answer = shift.after }
+  edits = sources.apply(edit @sources, updates)
+  prove every lookup, entry in @entries {
+    lookup.is_in_doubt(edits) or lookup.is_answered_by(@sources, entry.answer)
+  } by {
+    if not lookup.is_in_doubt(edits) {
+      lookups.answer_survives(lookup, entry.answer, edits, old @sources, @sources)
+    }
+  }
+
+  shifts = find_shifts(@entries, @sources, edits)
+  for at, shift in shifts {
+    invariant every other: Lookup {
+      identical(@entries.get(other)?.pages, (old @entries).get(other)?.pages)
+    }
+
+    invariant every lookup, entry in @entries {
+      lookup.is_answered_by(@sources, entry.answer)
+        or any i in at..shifts.size { shifts[i].lookup == lookup }
+    }
+
+    @entries[shift.lookup].answer = shift.after
+  }
+
   (edits, shifts)
+}
+
+// Whether `shifts` has just the lookups whose remembered answers are wrong for these sources.
+pub spec fn are_all_shifts(shifts: [Shift], entries: Map<Lookup, Entry>, all: Sources) -> Bool {
+  (every shift in shifts { is_shift(shift, entries, all) }) and every lookup, entry in entries {
+    lookup.is_answered_by(all, entry.answer) or any shift in shifts { shift.lookup == lookup }
+  }
+}
+
+pub spec fn is_shift(shift: Shift, entries: Map<Lookup, Entry>, all: Sources) -> Bool {
+  entries.get(shift.lookup) is some(entry)
+    and identical(shift.pages, entry.pages)
+    and shift.before == entry.answer
+    and not shift.lookup.is_answered_by(all, shift.before)
+    and shift.lookup.is_answered_by(all, shift.after)
+}
+
+fn find_shifts(entries: Map<Lookup, Entry>, all: Sources, edits: Edits) -> List<Shift> {
+  proved require every lookup, entry in entries {
+    lookup.is_in_doubt(edits) or lookup.is_answered_by(all, entry.answer)
+  }
+
+  claim are_all_shifts(result, entries, all)
+
+  var shifts = List<Shift>()
+  for lookup, entry in entries {
+    invariant every shift in shifts { is_shift(shift, entries, all) }
+    invariant every other, known in entries {
+      _rest.has(other)
+        or other.is_answered_by(all, known.answer)
+        or any shift in shifts { shift.lookup == other }
+    }
+
+    if not lookup.is_in_doubt(edits) { continue }
+    after = lookup.answer(all)
+    if after == entry.answer { continue }
+    prove not lookup.is_answered_by(all, entry.answer) by {
+      if lookup.is_answered_by(all, entry.answer) {
+        lookups.answer_is_unique(lookup, all, after, entry.answer)
+      }
+    }
+
+    shifts.push(Shift { lookup, before: entry.answer, after, pages: entry.pages })
+  }
+
+  shifts
 }

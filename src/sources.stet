@@ -12,10 +12,40 @@ pub type Updates = Map<Text, Source?>
 pub data Edit { before: Source?, after: Source? }
 pub type Edits = Map<Text, Edit>
 
+// Whether `edits` has every difference between two versions of the sources.
+pub spec fn accounts_for(edits: Edits, before: Sources, after: Sources) -> Bool {
+  every path: Text {
+    if edits.get(path) is some(change) {
+      identical(change.before, before.get(path)) and identical(change.after, after.get(path))
+    } else {
+      identical(before.get(path), after.get(path))
+    }
+  }
+}
+
 // Makes the updates, and returns those that changed something.
 pub fn apply(edit all: Sources, updates: Updates) -> Edits {
+  claim accounts_for(result, old all, all)
+  claim every path: Text {
+    all.get(path) == if updates.get(path) is some(wanted) { wanted } else { (old all).get(path) }
+  }
+
   var edits = Edits()
   for path, after in updates {
+    invariant accounts_for(edits, old all, all)
+    invariant every other: Text {
+      if edits.has(other) { updates.has(other) and not _rest.has(other) }
+    }
+
+    invariant every other: Text {
+      all.get(other)
+        == if updates.get(other) is some(wanted) and not _rest.has(other) {
+          wanted
+        } else {
+          (old all).get(other)
+        }
+    }
+
     if all.get(path) == after { continue }
     edits[path] = Edit { before: all.get(path), after }
     if after is some(source) { all[path] = source } else { all.swap_remove(path) }
