@@ -81,6 +81,8 @@ fn Rebuilder.read_sources(edit self, paths: [Text]) {
 
 // A page that can't be written doesn't hold up the others.
 fn Rebuilder.publish(edit self) {
+  claim before io.Folder.rename(_, _, _) { io.Folder.sync_all returned _ }
+
   paths = @pending.keys().sorted()
   var failure: io.Error? = none
 

@@ -1,10 +1,10 @@
 // The site as it should be, held in memory and kept in step with what's read from the sources.
 import ./explain
 import ./layout
-import ./memory { Memory }
+import ./memory { Memory, Shift }
 import ./recipe
 import ./render
-import ./sources { Source, Updates }
+import ./sources { Edits, Source, Updates }
 
 // `special` is a link, a pipe or a device.
 pub type Found = file(Frozen<List<u8>>) | special
@@ -38,23 +38,8 @@ pub fn Site.update(edit self, snapshot: Snapshot) -> Map<Text, Reasons> {
   updates = @interpret(snapshot)
   (edits, shifts) = @memory.update(updates)
 
-  var stale = Map<Text, Reasons>()
-  for path, change in edits {
-    if change.before is none or change.after is none {
-      stale.get_or_insert(path, Set()).add(explain.edited(path, change))
-    }
-  }
-
-  for shift in shifts {
-    reason = explain.shifted(shift, edits)
-    for path in shift.pages {
-      edit reasons = stale.get_or_insert(path, Set())
-      if reason is some(text) { reasons.add(text) }
-    }
-  }
-
   var touched = Map<Text, Reasons>()
-  for path, reasons in stale {
+  for path, reasons in stale_sources(edits, shifts) {
     page = layout.page_of(path) else continue
     contents = @render_again(path)
     if @pages.get(page) == contents { continue }
@@ -65,6 +50,49 @@ pub fn Site.update(edit self, snapshot: Snapshot) -> Map<Text, Reasons> {
   }
 
   touched
+}
+
+// Returns the sources whose pages have to be rendered again, or removed.
+fn stale_sources(edits: Edits, shifts: [Shift]) -> Map<Text, Reasons> {
+  claim every path: Text {
+    result.has(path) == (came_or_went(edits, path) or shifts.any(shift => shift.pages.has(path)))
+  }
+
+  var stale = Map<Text, Reasons>()
+  for path, change in edits {
+    invariant every other: Text {
+      stale.has(other) == (came_or_went(edits, other) and not _rest.has(other))
+    }
+
+    if change.before is none or change.after is none {
+      stale.get_or_insert(path, Set()).add(explain.edited(path, change))
+    }
+  }
+
+  for at, shift in shifts {
+    invariant every other: Text {
+      stale.has(other)
+        == (came_or_went(edits, other) or shifts[..at].any(done => done.pages.has(other)))
+    }
+
+    spec earlier = stale
+    reason = explain.shifted(shift, edits)
+    for path in shift.pages {
+      invariant every other: Text {
+        stale.has(other)
+          == (earlier.has(other) or (shift.pages.has(other) and not _rest.has(other)))
+      }
+
+      edit reasons = stale.get_or_insert(path, Set())
+      if reason is some(text) { reasons.add(text) }
+    }
+  }
+
+  stale
+}
+
+spec fn came_or_went(edits: Edits, path: Text) -> Bool {
+  edits.get(path) is some(change) and (change.before is none or change.after is none)
 }
 
 // Returns none if the source is gone, or its page can't be rendered. The lookups that led to a
