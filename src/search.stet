@@ -101,6 +101,8 @@ pub proof fn answer_is_unique(query: Query, all: Sources, a: [Text], b: [Text]) 
   claim a == b
 
   answers_begin_alike(query, all, a, b, min(a.size, b.size))
+
+  // Neither is longer, since the other would then have left out a recipe while it had room.
   prove if a.size < b.size { query.belongs(all, b[a.size]) and not a.has(b[a.size]) }
   prove if b.size < a.size { query.belongs(all, a[b.size]) and not b.has(a[b.size]) }
 }
@@ -114,6 +116,8 @@ proof fn answers_begin_alike(query: Query, all: Sources, a: [Text], b: [Text], c
     answers_begin_alike(query, all, a, b, last)
     prove query.belongs(all, a[last]) and query.belongs(all, b[last])
     prove every i in 0..last { a[i] != b[last] and b[i] != a[last] }
+
+    // If they differed here, each would have to come before the other.
     prove a[last] == b[last] or query.precedes(all, a[last], b[last])
     prove a[last] == b[last] or query.precedes(all, b[last], a[last])
   }
