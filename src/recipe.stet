@@ -56,7 +56,11 @@ pub fn parse(id: Str, contents: [u8]) -> Recipe {
 
   var labels = Set<Text>()
   for name, field in fields {
-    for item in field.items { labels.add(label(name, item)) }
+    // The line `- nuts, eggs` is one item, but a search that leaves out nuts must still see them.
+    for item in field.items {
+      labels.add(label(name, item))
+      for piece in item.split(',') { labels.add(label(name, piece)) }
+    }
   }
 
   paragraphs = paragraphs_of(lines[header_size..])

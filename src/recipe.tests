@@ -26,7 +26,13 @@ test "a recipe is in each folder above it" {
 }
 
 test "a tag is found however it's typed" {
-  tags = each("tags: nuts", "TAGS : Nuts ", "tags: a,\u{a0}NUTS\r\n", "tags: a\n  - nuts")
+  tags = each(
+    "tags: nuts",
+    "TAGS : Nuts ",
+    "tags: a,\u{a0}NUTS\r\n",
+    "tags: a\n  - nuts",
+    "tags:\n- eggs, nuts",
+  )
   expect parse("leek", "\u{feff}{header}{tags}").labels.has(label("tags", "nuts"))
 }
 
