@@ -12,3 +12,22 @@
 5. I'm told why each page was touched.
 6. A visitor never gets half a page.
 7. Nothing is changed outside the site's folder, and a folder of my own files is never taken for a site.
+
+## Other rules
+- A page that's rendered again and comes out the same isn't written.
+- Changes are taken together once there has been no event for 50 ms, or after a second at most. A file that takes longer to write may be published as it stands meanwhile, so write it under a hidden name and rename it.
+- After a failure the watcher sweeps again in a second, and then at doubling intervals up to `--sweep`, or sooner if a source changes. A problem is reported when it begins, and not at each try.
+- A page that can't be written doesn't hold up the others.
+- If the system has no inotify watches to spare, the watcher says so, and goes on with sweeps alone.
+- Once `build` has exited with 0 or 1, its pages survive a power cut. The watcher's latest pages may go back to their earlier versions until it runs again.
+- Only one run can write a site at a time. Another exits with 2.
+- SOURCE needs a recipes/ or a pages/ folder, or the site is left alone. SITE may be inside SOURCE, but not inside recipes/, pages/ or parts/, and SOURCE can't be inside SITE.
+- A source whose name, or whose folder's name, begins with `.` or `#` or ends with `~` is ignored. So is a file in recipes/ that doesn't end in .recipe.
+- A link or a special file among the sources is reported and left out. So are pages/recipes and a recipe in a folder whose name ends in .html, since their pages could collide with others.
+- A recipe that gives a field twice, or sets `id`, `folder`, `body`, `url`, `root` or `item`, is broken. A field with no value counts as missing, and a missing field shows as nothing.
+- A search also matches each comma-separated piece of a `- ` line. It can't search the body.
+- `field:$other` finds nothing if the recipe at hand has no such other field, and `-field:$other` then leaves out nothing.
+- A date in the future is an ordinary date. Nothing in the site depends on the clock.
+- `alphabetical` ignores case, and otherwise goes by Unicode's numbering, so é comes after z.
+- Blocks and includes can nest 200 deep. A page that goes deeper, as by including itself, is broken.
+- A moved recipe is explained as one that's gone and one that's new. An explanation names five reasons or recipes, and counts the rest. It shows a search that has `others` with a limit that's one higher.

@@ -32,3 +32,9 @@ test $code = 1
 test "$(cat err)" = "larder: recipes/pipe.recipe: it's a link or a special file"
 test "$(cat mine/leek.html)" = precious
 test "$(cat site/recipes/soups/leek.html)" = Dish
+
+# The example has no mistakes.
+cp -r "$(dirname "$0")/../example" kitchen
+"$PROGRAM" build kitchen example-site > out
+grep -q 'Red lentil dal' example-site/nut-free.html
+test "$(grep -c 'Ajo blanco' example-site/nut-free.html)" = 0

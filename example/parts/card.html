@@ -1,0 +1,1 @@
+<li><a href="{{ url }}">{{ title }}</a> <time>{{ date }}</time></li>

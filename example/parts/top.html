@@ -1,0 +1,8 @@
+<meta charset="utf-8">
+<link rel="stylesheet" href="{{ root }}style.css">
+<nav>
+  <a href="{{ root }}index.html">All recipes</a>
+  <a href="{{ root }}soups.html">Newest soups</a>
+  <a href="{{ root }}nut-free.html">Dinners without nuts</a>
+</nav>
+{% include? banner.html %}
