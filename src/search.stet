@@ -123,6 +123,19 @@ proof fn answers_begin_alike(query: Query, all: Sources, a: [Text], b: [Text], c
   }
 }
 
+// Each order is what its name says, and ties go by path.
+pub proof fn orders_are_as_named(query: Query, all: Sources, first: Text, second: Text) {
+  require query.precedes(all, first, second)
+  claim all.get(first) is some(:recipe(a))
+    and all.get(second) is some(:recipe(b))
+    and match query.order {
+      :by_path => first < second
+      :by_title => a.title_key < b.title_key or (a.title_key == b.title_key and first < second)
+      :newest => a.day > b.day or (a.day == b.day and first < second)
+      :oldest => a.day < b.day or (a.day == b.day and first < second)
+    }
+}
+
 // What a reader would mind, said without ranks: a list never shows a recipe with a label that it
 // leaves out, and a list of the newest never passes over a recipe for an older one.
 pub proof fn lists_do_no_harm(query: Query, all: Sources, paths: [Text], shown: Text, other: Text) {

@@ -12,11 +12,13 @@ pub type Updates = Map<Text, Source?>
 pub data Edit { before: Source?, after: Source? }
 pub type Edits = Map<Text, Edit>
 
-// Whether `edits` has every difference between two versions of the sources.
+// Whether `edits` has just the differences between two versions of the sources.
 pub spec fn accounts_for(edits: Edits, before: Sources, after: Sources) -> Bool {
   every path: Text {
     if edits.get(path) is some(change) {
-      identical(change.before, before.get(path)) and identical(change.after, after.get(path))
+      change.before != change.after
+        and identical(change.before, before.get(path))
+        and identical(change.after, after.get(path))
     } else {
       identical(before.get(path), after.get(path))
     }
