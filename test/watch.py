@@ -30,7 +30,8 @@ def tree(top):
 def wait_for(what, is_done):
     deadline = time.monotonic() + 30
     while time.monotonic() < deadline:
-        with contextlib.suppress(FileNotFoundError):
+        # The site may change as it's being listed, and then the next look decides.
+        with contextlib.suppress(FileNotFoundError, IsADirectoryError, NotADirectoryError):
             if is_done():
                 return
         time.sleep(0.02)
