@@ -109,4 +109,4 @@ promise, that the site settles to a full rebuild byte for byte and other pages a
 
 With 10,000 recipes (test/large.py), the first build took about 1.5 s, a sweep 0.5 s, and an edit
 reached the site in under 0.1 s. Each distinct search reads every recipe, and the whole site is held
-in memory, including the files that are copied.
+in memory, including the files that are copied. Those 10,000 recipes take about 170 MB.
