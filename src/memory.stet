@@ -13,6 +13,10 @@ pub type Memory {
 }
   // No remembered answer is ever out of date.
   claim every lookup, entry in @entries { lookup.is_answered_by(@sources, entry.answer) }
+  // `asked_by` leads to all of a page's entries.
+  claim every lookup, entry in @entries {
+    every page in entry.pages { @asked_by.get(page) is some(asked) and asked.has(lookup) }
+  }
 
 pub spec fn Memory.remembers(self, page: Text, lookup: Lookup) -> Bool {
   @entries.get(lookup) is some(entry) and entry.pages.has(page)
@@ -46,14 +50,23 @@ pub fn Memory.forget(edit self, page: Str) {
   claim identical(@sources, old @sources)
   claim every asker: Text {
     every other: Lookup {
-      if asker != page {
-        @remembers(asker, other) == (old self).remembers(asker, other)
-      }
+      @remembers(asker, other) == (asker != page and (old self).remembers(asker, other))
     }
   }
 
   asked = @asked_by.swap_remove(page) else return
-  for lookup in asked {
+  for at, lookup in asked {
+    invariant every other, entry in @entries {
+      (old @entries).get(other) is some(earlier) and entry.answer == earlier.answer
+    }
+
+    invariant every asker: Text {
+      every other: Lookup {
+        (@entries.get(other) is some(entry) and entry.pages.has(asker))
+          == ((old self).remembers(asker, other) and not (asker == page and asked[..at].has(other)))
+      }
+    }
+
     edit entry = @entries.get(lookup) else panic("a page's lookups are all remembered")
     entry.pages.swap_remove(page)
     if entry.pages.is_empty() { @entries.swap_remove(lookup) }
@@ -62,6 +75,7 @@ pub fn Memory.forget(edit self, page: Str) {
 
 // Changes the sources, and brings every remembered answer up to date.
 pub fn Memory.update(edit self, updates: Updates) -> (Edits, List<Shift>) {
+  claim sources.are_made(updates, old @sources, @sources)
   claim sources.accounts_for(result.0, old @sources, @sources)
   claim are_all_shifts(result.1, old @entries, @sources)
   claim every asker: Text {

@@ -25,12 +25,17 @@ pub spec fn accounts_for(edits: Edits, before: Sources, after: Sources) -> Bool 
   }
 }
 
+// Whether `after` is `before` with each of the updates made, and no other change.
+pub spec fn are_made(updates: Updates, before: Sources, after: Sources) -> Bool {
+  every path: Text {
+    after.get(path) == if updates.get(path) is some(wanted) { wanted } else { before.get(path) }
+  }
+}
+
 // Makes the updates, and returns those that changed something.
 pub fn apply(edit all: Sources, updates: Updates) -> Edits {
   claim accounts_for(result, old all, all)
-  claim every path: Text {
-    all.get(path) == if updates.get(path) is some(wanted) { wanted } else { (old all).get(path) }
-  }
+  claim are_made(updates, old all, all)
 
   var edits = Edits()
   for path, after in updates {
