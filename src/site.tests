@@ -1,3 +1,6 @@
+import ./kitchens
+import ./model { Kitchen }
+
 fn file(text: Str) -> Found { :file(Frozen.of(copy text.bytes)) }
 
 // Tells the site what's now at or below `root`, and returns a line for each page that's touched.
@@ -145,5 +148,28 @@ test "after any history, the site equals a fresh one, and each change was explai
     }
 
     expect touched.all((_, reasons) => not reasons.is_empty())
+  }
+}
+
+// What a reader of the kitchen would find at and below `roots`.
+fn snapshot_of(kitchen: Kitchen, roots: [Text]) -> Snapshot {
+  var found = Map<Text, Found>()
+  for path, source in kitchen.files {
+    if roots.any(root => path == root or path.starts_with("{root}/")) {
+      found[path] = file(source.text)
+    }
+  }
+
+  Snapshot { roots: Set.of(roots), found }
+}
+
+fn Site.texts(self) -> Map<Text, Text> { Map.of(@pages.keys(), page => (page, @text(page))) }
+
+test "generated recipes and templates give the model's pages, through any history" (length: u32) {
+  var site = Site.new(), now = kitchens.any_kitchen(), changed = copy layout.top_folders
+  for _ in 0..=length % 8 {
+    _ = site.update(snapshot_of(now, changed))
+    expect site.texts() == now.site()
+    changed = kitchens.change_some(edit now)
   }
 }

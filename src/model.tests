@@ -1,0 +1,180 @@
+// A slow, plain model of a site, written from README.md and NOTES.md. It uses none of the program's
+// code, and parses nothing: kitchens.tests makes each source's text and its meaning side by side.
+
+pub data Field { text: Text, items: List<Text> }
+pub type Dish = Map<Text, Field>
+
+// In a term, or in the head of a `recipe` block, a value that begins with $ names a field.
+pub data Term { is_wanted: Bool, field: Text, value: Text }
+pub data Search { terms: List<Term>, order: Text?, limit: Int?, others: Bool }
+
+pub type Head = search(Search) | recipe(Text) | items(Text) | has(Text)
+
+pub type Piece =
+  | text(Text)
+  | show(Text)
+  | count(Search)
+  | include(Text, is_optional: Bool)
+  | block(Head, body: List<Piece>, otherwise: List<Piece>)
+
+pub type Meaning = dish(Dish) | template(List<Piece>) | asset | broken_recipe | broken_template
+pub data File { text: Text, meaning: Meaning }
+
+// The source folder, by path.
+pub data Kitchen { files: Map<Text, File> = Map() }
+
+pub fn Kitchen.dish(self, path: Str) -> Dish? {
+  if @files.get(path)?.meaning is some(:dish(dish)) { dish } else { none }
+}
+
+// This only knows the spellings that kitchens.tests uses.
+fn plain(word: Str) -> Text {
+  word.lower_ascii().replace("È", "è").replace("e\u{300}", "è")
+}
+
+// From here on, a search's values are all plain words.
+pub fn Search.matches(self, dish: Dish) -> Bool {
+  @terms.all(term => {
+    items = dish.get(term.field)?.items else []
+    has_value = items.any(item => {
+      plain(item) == term.value or plain(item).split_text(", ").has(term.value)
+    })
+
+    has_value == term.is_wanted
+  })
+}
+
+pub fn Search.prefers(self, a: Dish, b: Dish) -> Bool {
+  match @order else "" {
+    "newest" => a["date"].text > b["date"].text
+    "oldest" => a["date"].text < b["date"].text
+    "alphabetical" => plain(a["title"].text) < plain(b["title"].text)
+    else => false
+  }
+}
+
+pub fn Kitchen.list(self, search: Search, without: Str? = none) -> List<Text> {
+  var found = List<(Text, Dish)>()
+  for path in @files.keys().sorted() {
+    dish = @dish(path) else continue
+    if path == without or not search.matches(dish) { continue }
+    place = found.find_where(((_, other)) => search.prefers(dish, other)) else found.size
+    found.insert(place, (path, dish))
+  }
+
+  found.first_items(search.limit else found.size).map(((path, _)) => path)
+}
+
+data Broken {}
+
+// One rendering of one page. It has no text if the page is broken.
+pub data Page { name: Text, text: Text? = none }
+
+data Place { recipe: Text? = none, item: Text? = none, depth: Int = 0 }
+
+pub fn Kitchen.page(self, path: Str) -> Page? {
+  meaning = try @files.get(path)?.meaning
+  if meaning is :asset {
+    return Page { name: path.trim_prefix("pages/"), text: @files[path].text }
+  }
+
+  (name, template, place): (Text, Text, Place) = if meaning is :dish(_) {
+    (path.replace(".recipe", ".html"), "parts/recipe.html", Place { recipe: path })
+  } else {
+    (try path.strip_prefix("pages/"), path, Place {})
+  }
+
+  var page = Page { name }
+  text: Text? = page.include(self, template, place) catch _ { none }
+  Page { ..page, text }
+}
+
+// Returns the text of each page that isn't broken.
+pub fn Kitchen.site(self) -> Map<Text, Text> {
+  var site = Map<Text, Text>()
+  for path, _ in @files {
+    if @page(path) is some(page) and page.text is some(text) { site[page.name] = text }
+  }
+
+  site
+}
+
+fn Page.include(edit self, kitchen: Kitchen, path: Str, place: Place) -> Text? {
+  :template(pieces) = try kitchen.files.get(path)?.meaning else fail Broken {}
+  @show(kitchen, pieces, place)
+}
+
+fn Page.show(edit self, kitchen: Kitchen, pieces: [Piece], outside: Place) -> Text {
+  if outside.depth == 200 { fail Broken {} }
+  place = Place { ..outside, depth: outside.depth + 1 }
+  var out = ""
+  for piece in pieces {
+    match piece {
+      :text(text) => out += text
+      :show(name) => out += escaped(@field(kitchen, name, place)?.text else "")
+      :count(search) => out += "{@search(kitchen, search, place).size}"
+      :include(name, is_optional) => {
+        text = @include(kitchen, "parts/{name}", place)
+        if text is none and not is_optional { fail Broken {} }
+        out += text else ""
+      }
+      :block(head, body, otherwise) => {
+        places = @places(kitchen, head, place)
+        for inside in places { out += @show(kitchen, body, inside) }
+        if places.is_empty() { out += @show(kitchen, otherwise, place) }
+      }
+    }
+  }
+
+  out
+}
+
+fn escaped(text: Str) -> Text {
+  text.replace("&", "&amp;").replace("<", "&lt;").replace(">", "&gt;").replace(`"`, "&quot;")
+}
+
+fn Page.places(edit self, kitchen: Kitchen, head: Head, place: Place) -> List<Place> {
+  match head {
+    :search(search) => @search(kitchen, search, place).map(path => Place { ..place, recipe: path })
+    :recipe(value) => {
+      paths = @values(kitchen, value, place).map(id => "recipes/{id}.recipe")
+      paths
+        .filter(path => kitchen.dish(path) is not none)
+        .map(path => Place { ..place, recipe: path })
+    }
+    :items(name) => @values(kitchen, "${name}", place).map(item => Place { ..place, item })
+    :has(name) => if @field(kitchen, name, place) is none { [] } else { [place] }
+  }
+}
+
+fn Page.search(edit self, kitchen: Kitchen, written: Search, place: Place) -> List<Text> {
+  var search = Search { ..written, terms: [] }
+  for term in written.terms {
+    values = @values(kitchen, term.value, place)
+    if term.is_wanted and values.is_empty() { return [] }
+    search.terms += values.map(value => Term { ..term, value: plain(value) })
+  }
+
+  if search.others and place.recipe is none { fail Broken {} }
+  kitchen.list(search, without: if search.others { place.recipe } else { none })
+}
+
+fn Page.values(edit self, kitchen: Kitchen, value: Str, place: Place) -> List<Text> {
+  name = value.strip_prefix("$") else return [value]
+  @field(kitchen, name, place)?.items else []
+}
+
+fn Page.field(edit self, kitchen: Kitchen, name: Str, place: Place) -> Field? {
+  root = ["./", "../", "../../", "../../../"][@name.count("/")]
+  if name == "root" { return single(root) }
+  if name == "item" { return single(place.item else fail Broken {}) }
+
+  path = place.recipe else fail Broken {}
+  if name == "url" {
+    return single(root + path.replace(".recipe", ".html").replace(" ", "%20"))
+  }
+
+  (try kitchen.dish(path)).get(name)
+}
+
+pub fn single(text: Str) -> Field { Field { text, items: [text] } }
