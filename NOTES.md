@@ -30,4 +30,4 @@
 - A date in the future is an ordinary date. Nothing in the site depends on the clock.
 - `alphabetical` ignores case, and otherwise goes by Unicode's numbering, so é comes after z.
 - Blocks and includes can nest 200 deep. A page that goes deeper, as by including itself, is broken.
-- A moved recipe is explained as one that's gone and one that's new. An explanation names five reasons or recipes, and counts the rest. It shows a search that has `others` with a limit that's one higher.
+- A moved recipe is explained as one that's gone and one that's new. A recipe that breaks is explained as gone, and as new once it's mended. An explanation names five reasons or recipes, and counts the rest. It shows a search that has `others` with a limit that's one higher.

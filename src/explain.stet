@@ -36,17 +36,22 @@ table Cause | of_gain: Str   | of_loss: Str {
   others    | "next in line" | "pushed out"
 }
 
-fn cause(query: Query, path: Str, edits: Edits) -> Cause {
+fn cause(query: Query, path: Str, edits: Edits, is_gain: Bool) -> Cause {
   change = edits.get(path) else return :others
   if change.before is none or change.after is none { return :presence }
-  (before, after) = (query.rank(path, change.before), query.rank(path, change.after))
-  if before is none or after is none { return :labels }
-  if before == after { :others } else { :rank }
+  before = query.rank(path, change.before) else return :labels
+  after = query.rank(path, change.after) else return :labels
+
+  // Other changes can carry a recipe into or out of a list, though it moved the opposite way.
+  is_own_move = if is_gain { after < before } else { after > before }
+  if is_own_move { :rank } else { :others }
 }
 
 fn difference(query: Query, before: [Text], after: [Text], edits: Edits) -> Text {
-  gained = without(after, before).map(path => "{path} ({cause(query, path, edits).of_gain})")
-  lost = without(before, after).map(path => "{path} ({cause(query, path, edits).of_loss})")
+  gained = without(after, before)
+    .map(path => "{path} ({cause(query, path, edits, is_gain: true).of_gain})")
+  lost = without(before, after)
+    .map(path => "{path} ({cause(query, path, edits, is_gain: false).of_loss})")
   var parts = List<Text>()
   if not gained.is_empty() { parts.push("gained {first_few(gained, ", ")}") }
   if not lost.is_empty() { parts.push("lost {first_few(lost, ", ")}") }

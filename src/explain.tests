@@ -7,15 +7,19 @@ fn dish(day: Int, tags: Str) -> Source {
   :recipe(recipe.parse("dish", "title: Dish\ndate: 2027-01-0{day}\ntags: {tags}"))
 }
 
-// Explains what one update does to a lookup.
 fn explanation(lookup: Lookup, path: Str, source: Source?) -> Text {
+  batch_explanation(lookup, [(path, source)])
+}
+
+// Explains what some updates, taken together, do to a lookup.
+fn batch_explanation(lookup: Lookup, batch: [(Str, Source?)]) -> Text {
   var known = Memory.new(), updates = Updates()
   for (name, day) in [("a", 6), ("b", 4), ("c", 2)] { updates[name] = dish(day, "soup") }
   updates["stew"] = dish(9, "dinner")
   _ = known.update(updates)
   _ = known.ask("page", lookup)
 
-  updates[path] = source
+  for (path, source) in batch { updates[path] = source }
   (edits, shifts) = known.update(updates)
   shifts.filter_map(shift => shifted(shift, edits)).join("; ")
 }
@@ -33,6 +37,16 @@ test "a list says what it gained and lost, and why" {
   expect top_two("c", dish(5, "soup")) == "gained c (moved up) and lost b (pushed out)"
   expect top_two("stew", dish(9, "soup")) == "gained stew (now matches) and lost b (pushed out)"
   expect top_two("b", dish(7, "soup")) == "has a new order"
+}
+
+test "a recipe isn't said to have moved a way that it didn't" {
+  newest: Lookup = :search(Query { order: :newest, limit: 1 })
+  expect batch_explanation(newest, [("stew", none), ("a", dish(5, "soup"))])
+    == "the search [newest first 1] gained a (next in line) and lost stew (gone)"
+
+  oldest: Lookup = :search(Query { order: :oldest, limit: 2 })
+  expect batch_explanation(oldest, [("b", dish(3, "soup")), ("d", dish(1, "soup"))])
+    == "the search [oldest first 2] gained d (new) and lost b (pushed out)"
 }
 
 test "a file or a field is named" {

@@ -67,15 +67,21 @@ pub fn Kitchen.list(self, search: Search, without: Str? = none) -> List<Text> {
 
 data Broken {}
 
+pub type Question =
+  | file(path: Text)
+  | exists(path: Text)
+  | field(path: Text, name: Text)
+  | search(Search)
+
 // One rendering of one page. It has no text if the page is broken.
-pub data Page { name: Text, text: Text? = none }
+pub data Page { name: Text, text: Text? = none, asked: List<Question> = [] }
 
 data Place { recipe: Text? = none, item: Text? = none, depth: Int = 0 }
 
 pub fn Kitchen.page(self, path: Str) -> Page? {
   meaning = try @files.get(path)?.meaning
   if meaning is :asset {
-    return Page { name: path.trim_prefix("pages/"), text: @files[path].text }
+    return Page { name: path.trim_prefix("pages/"), text: @files[path].text, asked: [:file(path)] }
   }
 
   (name, template, place): (Text, Text, Place) = if meaning is :dish(_) {
@@ -100,6 +106,7 @@ pub fn Kitchen.site(self) -> Map<Text, Text> {
 }
 
 fn Page.include(edit self, kitchen: Kitchen, path: Str, place: Place) -> Text? {
+  @asked.push_unique(:file(path))
   :template(pieces) = try kitchen.files.get(path)?.meaning else fail Broken {}
   @show(kitchen, pieces, place)
 }
@@ -138,6 +145,7 @@ fn Page.places(edit self, kitchen: Kitchen, head: Head, place: Place) -> List<Pl
     :search(search) => @search(kitchen, search, place).map(path => Place { ..place, recipe: path })
     :recipe(value) => {
       paths = @values(kitchen, value, place).map(id => "recipes/{id}.recipe")
+      for path in paths { @asked.push_unique(:exists(path)) }
       paths
         .filter(path => kitchen.dish(path) is not none)
         .map(path => Place { ..place, recipe: path })
@@ -156,6 +164,8 @@ fn Page.search(edit self, kitchen: Kitchen, written: Search, place: Place) -> Li
   }
 
   if search.others and place.recipe is none { fail Broken {} }
+  limit = search.limit.map(shown => if search.others { shown + 1 } else { shown })
+  @asked.push_unique(:search(Search { ..search, limit, others: false }))
   kitchen.list(search, without: if search.others { place.recipe } else { none })
 }
 
@@ -174,6 +184,7 @@ fn Page.field(edit self, kitchen: Kitchen, name: Str, place: Place) -> Field? {
     return single(root + path.replace(".recipe", ".html").replace(" ", "%20"))
   }
 
+  @asked.push_unique(if name == "id" { :exists(path) } else { :field(path, name) })
   (try kitchen.dish(path)).get(name)
 }
 

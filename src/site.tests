@@ -1,5 +1,6 @@
 import ./kitchens
 import ./model { Kitchen }
+import ./true_reasons
 
 fn file(text: Str) -> Found { :file(Frozen.of(copy text.bytes)) }
 
@@ -170,6 +171,27 @@ test "generated recipes and templates give the model's pages, through any histor
   for _ in 0..=length % 8 {
     _ = site.update(snapshot_of(now, changed))
     expect site.texts() == now.site()
+    changed = kitchens.change_some(edit now)
+  }
+}
+
+test "through any history, a touched page is given all its true reasons, and no others" (
+  length: u32,
+) {
+  var site = Site.new(), before = Kitchen {}
+  var now = kitchens.any_kitchen(), changed = copy layout.top_folders
+  for _ in 0..=length % 16 {
+    touched = site.update(snapshot_of(now, changed))
+    var expected = Map<Text, Reasons>()
+    for path in Set.of(before.files.keys() + now.files.keys()) {
+      (was, page) = (before.page(path), now.page(path))
+      if was?.text != page?.text and (was else page) is some(either) {
+        expected[either.name] = true_reasons.of_page(path, before, now)
+      }
+    }
+
+    expect touched == expected
+    before = now
     changed = kitchens.change_some(edit now)
   }
 }

@@ -1,0 +1,74 @@
+// Works out what can truly be said of a page, from the whole kitchen before and after a change.
+import ./model { Kitchen, Question, Search }
+
+// `path` is the page's source.
+pub fn of_page(path: Str, before: Kitchen, after: Kitchen) -> Set<Text> {
+  var asked: List<Question> = before.page(path)?.asked else []
+  asked.push(:exists(path))
+  var reasons = Set.of(asked.filter_map(question => news(question, before, after)))
+  if after.page(path) is some(page) and page.text is none { reasons.add("it can't be rendered") }
+  reasons
+}
+
+fn has_source(kitchen: Kitchen, path: Str) -> Bool {
+  kitchen.files.get(path) is some(file) and file.meaning is not :broken_recipe
+}
+
+fn news(question: Question, before: Kitchen, after: Kitchen) -> Text? {
+  match question {
+    :file(path) | :exists(path) => match (has_source(before, path), has_source(after, path)) {
+      (false, true) => "{path} is new"
+      (true, false) => "{path} is gone"
+      (true, true) if question is :file(_) and before.files[path].text != after.files[path].text =>
+        "{path} changed"
+      else => none
+    }
+    :field(path, name) => {
+      is_same = (try before.dish(path)).get(name) == (try after.dish(path)).get(name)
+      if is_same { none } else { "the {name} of {path} changed" }
+    }
+    :search(search) => "the search [{named(search)}] {try list_news(search, before, after)}"
+  }
+}
+
+fn named(search: Search) -> Text {
+  terms = search.terms.sorted_by(term => not term.is_wanted)
+  var words = terms.map(term => "{if term.is_wanted { "" } else { "-" }}{term.field}:{term.value}")
+  if search.order is some(order) { words.push(order) }
+  if search.limit is some(limit) { words.push("first {limit}") }
+  if words.is_empty() { "all" } else { words.join(" ") }
+}
+
+fn list_news(search: Search, before: Kitchen, after: Kitchen) -> Text? {
+  if before.list(search) == after.list(search) { return none }
+
+  // A loss is a gain, if time runs backward.
+  gained = entrants(search, before, after, ["new", "now matches", "moved up", "next in line"])
+  lost = entrants(search, after, before, ["gone", "no longer matches", "moved down", "pushed out"])
+  match (gained.is_empty(), lost.is_empty()) {
+    (true, true) => "has a new order"
+    (false, true) => "gained {gained}"
+    (true, false) => "lost {lost}"
+    (false, false) => "gained {gained} and lost {lost}"
+  }
+}
+
+// A kitchen has at most five recipes, so all of them are named.
+fn entrants(search: Search, outside: Kitchen, inside: Kitchen, words: [Str; 4]) -> Text {
+  [arrived, now_matches, overtook, was_let_in] = words
+  var told = List<Text>()
+  for path in inside.list(search) {
+    if outside.list(search).has(path) { continue }
+    listed = inside.dish(path) else panic("a list only has recipes")
+    why = match outside.dish(path) {
+      none => arrived
+      some(unlisted) if not search.matches(unlisted) => now_matches
+      some(unlisted) if search.prefers(listed, unlisted) => overtook
+      else => was_let_in
+    }
+
+    told.push("{path} ({why})")
+  }
+
+  told.join(", ")
+}
