@@ -11,16 +11,25 @@
 import time
 import unicode
 
+part recipe_rules
+
 // A field can be shown whole, or an item at a time. The body's items are its paragraphs.
 pub data Field { text: Text, items: List<Text> }
 
-pub data Recipe {
-  fields: Map<Text, Field>,
+pub type Recipe {
+  pub readonly fields: Map<Text, Field>,
   // What a search can find it by: a `label` for each item, apart from the body's.
-  labels: Set<Text>,
-  day: time.DayNumber,
-  title_key: Text,
+  pub readonly labels: Set<Text>,
+  pub readonly day: time.DayNumber,
+  pub readonly title_key: Text,
 }
+  // It's ordered by its own title and date, and labeled by just its own items.
+  claim @fields.get("title") is some(title) and key_of(title.text) == @title_key
+  claim @fields.get("date") is some(date) and time.Date.parse(date.text)?.day_number() == @day
+  claim every name, _ in @fields { not name.has(':') }
+  claim every text: Text {
+    @labels.has(text) == any name, field in @fields { name != "body" and field.earns(name, text) }
+  }
 
 pub data BadRecipe { message: Text }
 
@@ -38,6 +47,18 @@ pub fn label(field: Str, item: Str) -> Text { "{field}:{unicode.name_key(item)}"
 
 // `id` is the file's path below recipes/, without its extension, such as soups/leek.
 pub fn parse(id: Str, contents: [u8]) -> Recipe {
+  // A field's items are just those that are typed for it, above the first blank line.
+  claim if succeeds and contents.utf8() is some(typed) {
+    spec lines = typed.lines()
+    spec header = lines[..lines.find_where(line => line.is_blank()) else lines.size]
+    every name: Text {
+      every item: Text {
+        name is "id" | "folder" | "body"
+          or has_item(result.fields, name, item) == is_typed(name, item, header, header.size)
+      }
+    }
+  }
+
   text = contents.utf8() else fail BadRecipe { message: "it isn't UTF-8" }
   lines = text.lines()
   header_size = lines.find_where(line => line.is_blank()) else lines.size
@@ -54,21 +75,63 @@ pub fn parse(id: Str, contents: [u8]) -> Recipe {
     fields["folder"] = Field { text: folder, items: folders_above(id) }
   }
 
-  var labels = Set<Text>()
-  for name, field in fields {
-    // The line `- nuts, eggs` is one item, but a search that leaves out nuts must still see them.
-    for item in field.items {
-      labels.add(label(name, item))
-      for piece in item.split(',') { labels.add(label(name, piece)) }
-    }
-  }
-
+  labels = labels_of(fields)
   paragraphs = paragraphs_of(lines[header_size..])
   if not paragraphs.is_empty() {
     fields["body"] = Field { text: paragraphs.join("\n\n"), items: paragraphs }
   }
 
   Recipe { fields, labels, day, title_key }
+}
+
+fn labels_of(fields: Map<Text, Field>) -> Set<Text> {
+  claim every text: Text {
+    result.has(text) == any name, field in fields { field.earns(name, text) }
+  }
+
+  var labels = Set<Text>()
+  for name, field in fields {
+    invariant every text: Text {
+      labels.has(text)
+        == any done, other in fields { not _rest.has(done) and other.earns(done, text) }
+    }
+
+    spec earlier = labels
+    for at, item in field.items {
+      invariant every text: Text {
+        labels.has(text)
+          == (earlier.has(text) or any done in field.items[..at] { item_earns(name, done, text) })
+      }
+
+      add_labels(edit labels, name, item)
+    }
+
+    prove every text: Text {
+      labels.has(text) == (earlier.has(text) or field.earns(name, text))
+    }
+  }
+
+  labels
+}
+
+// The line `- nuts, eggs` is one item, but a search that leaves out nuts must still see them.
+fn add_labels(edit labels: Set<Text>, name: Str, item: Str) {
+  claim every text: Text {
+    labels.has(text) == ((old labels).has(text) or item_earns(name, item, text))
+  }
+
+  labels.add(label(name, item))
+  for at, piece in item.split(',') {
+    invariant _rest.remaining() == item.parts(',')[at..]
+    invariant every text: Text {
+      labels.has(text)
+        == ((old labels).has(text)
+          or is_label(text, name, key_of(item))
+          or any i, done in item.split(',') { i < at and is_label(text, name, key_of(done)) })
+    }
+
+    labels.add(label(name, piece))
+  }
 }
 
 // Returns a, and then a/b, for a/b/c.
@@ -83,8 +146,29 @@ pub fn folders_above(path: Str) -> List<Text> {
 
 // Returns the fields that have a value.
 fn parse_header(lines: [Str]) -> Map<Text, Field> {
+  claim if succeeds {
+    every name, _ in result { not name.has(':') and name != "body" }
+  }
+
+  claim if succeeds {
+    every name: Text {
+      every item: Text {
+        has_item(result, name, item) == is_typed(name, item, lines, lines.size)
+      }
+    }
+  }
+
   var fields = Map<Text, Field>(), latest: Text? = none
   for index, line in lines {
+    invariant every name, _ in fields { not name.has(':') and name != "body" }
+    invariant if latest is some(name) { name == last_name(lines, index) }
+    invariant every _, field in fields { field.items.is_empty() or not field.text.is_empty() }
+    invariant every name: Text {
+      every item: Text {
+        has_item(fields, name, item) == is_typed(name, item, lines, index)
+      }
+    }
+
     if line.trim_start().strip_prefix("- ") is some(rest) {
       name = latest else fail bad_line(index, "this item has no field above it")
       fields[name].add_item(unicode.trim(rest))
@@ -102,14 +186,22 @@ fn parse_header(lines: [Str]) -> Map<Text, Field> {
     // Letting a second `tags` line win could drop an allergen from the first.
     if fields.has(name) { fail bad_line(index, "`{name}` is given twice") }
 
-    value = unicode.trim(rest)
-    items = value.split(',').map(item => copy unicode.trim(item))
-    fields[name] = Field { text: value, items: items.filter(item => not item.is_empty()) }
+    fields[name] = Field.of_value(unicode.trim(rest))
     latest = name
   }
 
   fields.retain((_, field) => not field.text.is_empty())
   fields
+}
+
+fn Field.of_value(value: Str) -> Field {
+  claim result.items.is_empty() or not result.text.is_empty()
+  claim every item: Text {
+    result.items.has(item) == (not item.is_empty() and is_between_commas(item, value))
+  }
+
+  items = value.split(',').map(item => copy unicode.trim(item))
+  Field { text: value, items: items.filter(item => not item.is_empty()) }
 }
 
 fn Field.add_item(edit self, item: Str) {
