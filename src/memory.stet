@@ -22,6 +22,22 @@ pub spec fn Memory.remembers(self, page: Text, lookup: Lookup) -> Bool {
   @entries.get(lookup) is some(entry) and entry.pages.has(page)
 }
 
+// Whether `all` would give the page every answer that's remembered for it.
+pub spec fn Memory.fits(self, page: Text, all: Sources) -> Bool {
+  opaque
+  every lookup, entry in @entries {
+    if entry.pages.has(page) { lookup.is_answered_by(all, entry.answer) }
+  }
+}
+
+pub spec fn Memory.keeps_others(self, page: Text, earlier: Memory) -> Bool {
+  every other: Text {
+    every all: Sources {
+      other == page or @fits(other, all) == earlier.fits(other, all)
+    }
+  }
+}
+
 // A lookup whose answer has changed, and the pages that were given the earlier one.
 pub data Shift { lookup: Lookup, before: Answer, after: Answer, pages: Set<Text> }
 
@@ -34,6 +50,11 @@ pub fn Memory.ask(edit self, page: Str, lookup: Lookup) -> Answer {
       @remembers(asker, other)
         == ((old self).remembers(asker, other) or (asker == page and other == lookup))
     }
+  }
+
+  claim @keeps_others(page, old self)
+  claim every all: Sources {
+    @fits(page, all) == ((old self).fits(page, all) and lookup.is_answered_by(all, result))
   }
 
   if not @entries.has(lookup) {
@@ -53,6 +74,8 @@ pub fn Memory.forget(edit self, page: Str) {
       @remembers(asker, other) == (asker != page and (old self).remembers(asker, other))
     }
   }
+
+  claim @keeps_others(page, old self)
 
   asked = @asked_by.swap_remove(page) else return
   for at, lookup in asked {

@@ -1,4 +1,5 @@
-import ./sources { Sources }
+import ./memory { Memory }
+import ./sources { Updates }
 
 const kitchen: [(Str, Str)] = [
   ("soups/leek", "title: Leek & <b>\ndate: 2027-01-03\ntags: soup\nwith: bread, gone\n\nA\n\nB"),
@@ -9,7 +10,7 @@ const kitchen: [(Str, Str)] = [
 
 // Renders the source at `path`, with `text` as the template of both a page and each recipe.
 fn rendered(text: Str, path: Str = "pages/a.html") -> Text {
-  var all = Sources()
+  var all = Updates()
   for (id, contents) in kitchen {
     all[layout.recipe_path(id)] = :recipe(recipe.parse(id, contents))
   }
@@ -19,7 +20,10 @@ fn rendered(text: Str, path: Str = "pages/a.html") -> Text {
   }
 
   all["parts/card"] = :file(Frozen.of(copy `[{{ title }}]`.bytes))
-  page = render(path, lookup => lookup.answer(all)) catch e { return e.message }
+  var known = Memory.new()
+  _ = known.update(all)
+  var asker = Asker(known, path)
+  page = render(path, edit asker) catch e { return e.message }
   page.value.utf8_lossy()
 }
 

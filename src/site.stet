@@ -1,4 +1,5 @@
 // The site as it should be, held in memory and kept in step with what's read from the sources.
+import ./asker { Asker }
 import ./explain
 import ./layout
 import ./memory { Memory, Shift }
@@ -102,10 +103,14 @@ fn Site.render_again(edit self, path: Str) -> Frozen<List<u8>>? {
   @unrendered.swap_remove(path)
   if not @memory.sources.has(path) { return none }
 
-  render.render(path, lookup => @memory.ask(path, lookup)) catch e {
+  var asker = Asker(replace(edit @memory, Memory.new()), path)
+  contents: Frozen<List<u8>>? = render.render(path, edit asker) catch e {
     @unrendered[path] = e.message
-    return none
+    none
   }
+
+  @memory = asker.into_memory()
+  contents
 }
 
 fn Site.interpret(edit self, snapshot: Snapshot) -> Updates {

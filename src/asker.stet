@@ -1,0 +1,40 @@
+// A page's only way to the sources while it's rendered. It holds the memory meanwhile.
+import ./lookups { Answer, Lookup }
+import ./memory { Memory }
+import ./sources { Sources }
+
+pub type Asker { memory: Memory, page: Text }
+
+// Whether these sources would have given the page every answer that it has had.
+pub spec fn Asker.fits(self, all: Sources) -> Bool {
+  opaque
+  @memory.fits(@page, all)
+}
+
+// Whether nothing has happened since `earlier`, but that the page has asked more.
+pub spec fn Asker.follows(self, earlier: Asker) -> Bool {
+  opaque
+  @page == earlier.page
+    and identical(@memory.sources, earlier.memory.sources)
+    and @memory.keeps_others(@page, earlier.memory)
+}
+
+pub proof fn follows_on(first: Asker, second: Asker, third: Asker) {
+  require second.follows(first), third.follows(second)
+
+  about second.follows(first), third.follows(second)
+  claim third.follows(first)
+}
+
+pub fn Asker.new(take memory: Memory, page: Str) -> Asker { Asker { memory, page } }
+
+pub fn Asker.ask(edit self, lookup: Lookup) -> Answer {
+  claim @follows(old self)
+  claim every all: Sources {
+    @fits(all) == ((old self).fits(all) and lookup.is_answered_by(all, result))
+  }
+
+  @memory.ask(@page, lookup)
+}
+
+pub fn Asker.into_memory(take self) -> Memory { take @memory }
