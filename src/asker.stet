@@ -17,6 +17,21 @@ pub spec fn Asker.follows(self, earlier: Asker) -> Bool {
   @page == earlier.page
     and identical(@memory.sources, earlier.memory.sources)
     and @memory.keeps_others(@page, earlier.memory)
+    and every all: Sources {
+      if @fits(all) { earlier.fits(all) }
+    }
+}
+
+pub proof fn fits_earlier(earlier: Asker, later: Asker, all: Sources) {
+  require later.follows(earlier), later.fits(all)
+
+  about later.follows(earlier), later.fits(all)
+  claim earlier.fits(all)
+}
+
+pub proof fn follows_itself(asker: Asker) {
+  about asker.follows(asker)
+  claim asker.follows(asker)
 }
 
 pub proof fn follows_on(first: Asker, second: Asker, third: Asker) {

@@ -54,6 +54,7 @@ fn key_of(word: Str) -> Text? { unicode.name_key(word) }
 
 // Whether the field has this word as an item, or between the commas of one, whatever its case.
 pub spec fn Recipe.lists(self, name: Text, word: Text) -> Bool {
+  opaque
   name != "body"
     and key_of(word) is some(key)
     and @fields.get(name) is some(field)

@@ -3,14 +3,17 @@
 import scan
 import ./asker { Asker }
 import ./layout
-import ./recipe { Field }
+import ./recipe { Field, Recipe }
 import ./search { Query }
-import ./template { Head, Node, Search, Value }
+import ./sources { Sources }
+import ./template { Head, Node, Search, Term, Value }
+
+part render_rules, render_lemmas
 
 pub data BadPage { message: Text }
 
 // Where in a page the rendering has got to. Sources are named by their paths.
-data Scope { page: Str, file: Str = "", text: Str = "", recipe: Str? = none, item: Str? = none }
+pub data Scope { page: Str, file: Str = "", text: Str = "", recipe: Str? = none, item: Str? = none }
 
 // Returns the contents of the page that the source at `path` makes.
 pub fn render(path: Str, edit asker: Asker) -> Frozen<List<u8>> uses nothing {
@@ -99,29 +102,128 @@ fn Scope.enter(self, head: Head, subject: Str) -> Scope {
 }
 
 fn Scope.find(self, node: Node, wanted: Search, edit asker: Asker) -> List<Text> {
-  var query = Query { order: wanted.order, limit: wanted.limit }
-  for term in wanted.terms {
-    labels = @values(node, term.value, edit asker).map(item => recipe.label(term.field, item))
-    if term.is_wanted and labels.is_empty() { return [] }
-    if term.is_wanted { query.wanted.append(labels) } else { query.unwanted.append(labels) }
+  claim asker.follows(old asker)
+  claim every all: Sources {
+    if asker.fits(all) {
+      succeeds == @can_search(all, wanted, 0) and if succeeds { result == @list_in(all, wanted) }
+    }
   }
 
-  if not wanted.others { return run(query, edit asker) }
+  var query = @query(node, wanted, edit asker) else {
+    prove every all: Sources {
+      if asker.fits(all) { @list_in(all, wanted).is_empty() }
+    } by {
+      filter_none(search.in_order(wanted.order, all), path => @wants(all, wanted.terms, path))
+    }
+
+    return []
+  }
 
   // Asking for one more, and not for all but this one, lets many recipes' pages share one search.
-  this = @subject(node, "others")
-  query.limit = wanted.limit.map(limit => limit + 1)
-  var paths = run(query, edit asker).filter(path => path != this)
-  if wanted.limit is some(limit) { paths.truncate(limit) }
+  left_out: Text? = if wanted.others { @subject(node, "others") } else { none }
+  if wanted.others { query.limit = wanted.limit.map(limit => limit + 1) }
+  var paths = run(query, edit asker)
+  spec found = paths
+  if left_out is some(this) {
+    paths = paths.filter(path => path != this)
+    if wanted.limit is some(limit) { paths.truncate(limit) }
+    prove paths == search.at_most(wanted.limit, all_but(this, found))
+  }
+
+  prove every all: Sources {
+    if asker.fits(all) { paths == @list_in(all, wanted) }
+  } by {
+    list_is_found(self, all, wanted, query, found)
+  }
+
   paths
 }
 
+// Turns a search's terms into labels. Returns none if no recipe can meet them.
+fn Scope.query(self, node: Node, wanted: Search, edit asker: Asker) -> Query? {
+  claim asker.follows(old asker)
+  claim if succeeds and result is some(made) {
+    made.order == wanted.order and made.limit == wanted.limit
+  }
+
+  claim every all: Sources {
+    if asker.fits(all) {
+      if fails {
+        not @can_search(all, wanted, 0)
+      } else if result is some(made) {
+        @can_search(all, wanted, 0) == (not wanted.others or @recipe is not none)
+          and @means(all, wanted.terms, made)
+      } else {
+        @can_search(all, wanted, 0) and any term in wanted.terms { @is_hopeless(all, term) }
+      }
+    }
+  }
+
+  var query = Query { order: wanted.order, limit: wanted.limit }
+  for at, term in wanted.terms {
+    invariant asker.follows(old asker)
+      and query.order == wanted.order
+      and query.limit == wanted.limit
+    invariant every all: Sources {
+      if asker.fits(all) {
+        @can_search(all, wanted, 0) == @can_search(all, wanted, at)
+          and @means(all, wanted.terms[..at], query)
+      }
+    }
+
+    words = @values(node, term.value, edit asker)
+    if term.is_wanted and words.is_empty() { return none }
+    spec before = query
+    add_term(edit query, term, words)
+    prove every all: Sources {
+      if asker.fits(all) { @means(all, wanted.terms[..at + 1], query) }
+    } by {
+      prove words == @values_in(all, term.value)
+      means_one_more(self, all, wanted.terms, at, before, query)
+    }
+  }
+
+  query
+}
+
+fn add_term(edit query: Query, term: Term, words: [Text]) {
+  claim query.order == old query.order and query.limit == old query.limit
+  claim every dish: Recipe {
+    query.matches(dish) == ((old query).matches(dish) and suits(dish, term, words))
+  }
+
+  labels = words.map(word => recipe.label(term.field, word))
+  prove every dish: Recipe {
+    suits(dish, term, words) == every label in labels { dish.labels.has(label) == term.is_wanted }
+  } by {
+    prove every at, word in words {
+      dish.labels.has(labels[at]) == dish.lists(term.field, word)
+    } by {
+      recipe.labels_are_as_listed(dish, term.field, word)
+    }
+
+    labels_suit(dish, term, words, labels)
+  }
+
+  query.narrow(labels, term.is_wanted)
+}
+
 fn run(query: Query, edit asker: Asker) -> List<Text> {
+  claim asker.follows(old asker)
+  claim every all: Sources {
+    if asker.fits(all) { query.finds(all, result) }
+  }
+
   :recipes(paths) = asker.ask(:search(query)) else panic("a search is answered with recipes")
   paths.value
 }
 
 fn Scope.values(self, node: Node, value: Value, edit asker: Asker) -> List<Text> {
+  claim asker.follows(old asker) and succeeds == @knows_value(value)
+  claim every all: Sources {
+    if succeeds and asker.fits(all) { result == @values_in(all, value) }
+  }
+
   match value {
     :literal(text) => [text]
     :variable(name) => @field(node, name, edit asker)?.items else []
@@ -129,13 +231,15 @@ fn Scope.values(self, node: Node, value: Value, edit asker: Asker) -> List<Text>
 }
 
 fn Scope.field(self, node: Node, name: Str, edit asker: Asker) -> Field? {
+  claim asker.follows(old asker) and succeeds == @knows(name)
+  claim every all: Sources {
+    if succeeds and asker.fits(all) { result == @field_in(all, name) }
+  }
+
   match name {
-    "root" => single(layout.link_to_root(@page))
+    "root" => root_field(@page)
     "item" => single(@item else fail @mistake(node, "`item` is only known inside `items`"))
-    "url" => {
-      target = layout.page_of(@subject(node, name)) else panic("every recipe has a page")
-      single(layout.link(@page, target))
-    }
+    "url" => url_field(@page, @subject(node, name)) else panic("every recipe has a page")
     else => if asker.ask(:field(@subject(node, name), name)) is :field(field) {
       field
     } else {
@@ -143,6 +247,10 @@ fn Scope.field(self, node: Node, name: Str, edit asker: Asker) -> Field? {
     }
   }
 }
+
+fn root_field(page: Str) -> Field { single(layout.link_to_root(page)) }
+
+fn url_field(page: Str, path: Str) -> Field? { single(layout.link(page, try layout.page_of(path))) }
 
 fn single(text: Str) -> Field { Field { text, items: [text] } }
 

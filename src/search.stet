@@ -21,6 +21,17 @@ pub fn Query.matches(self, found: Recipe) -> Bool {
     and not @unwanted.any(label => found.labels.has(label))
 }
 
+pub fn Query.narrow(edit self, take labels: List<Text>, are_wanted: Bool) {
+  claim @order == old @order and @limit == old @limit
+  claim every dish: Recipe {
+    @matches(dish)
+      == ((old self).matches(dish)
+        and every label in labels { dish.labels.has(label) == are_wanted })
+  }
+
+  if are_wanted { @wanted.append(labels) } else { @unwanted.append(labels) }
+}
+
 // Returns where a source would stand in the list, or none if it doesn't belong there.
 pub fn Query.rank(self, path: Str, source: read Source?) -> Rank? {
   claim if result is some(place) { place.2 == path }
@@ -66,6 +77,8 @@ pub spec fn Query.finds(self, all: Sources, paths: [Text]) -> Bool {
 // Returns the paths of the recipes that the query finds.
 pub fn Query.run(self, all: Sources) -> List<Text> {
   claim @finds(all, result)
+  claim never panics
+  claim terminates
 
   var ranks = all.filter_map((path, source) => @rank(path, source))
   prove every place in ranks { @rank(place.2, all.get(place.2)) == some(place) }
@@ -121,6 +134,51 @@ proof fn answers_begin_alike(query: Query, all: Sources, a: [Text], b: [Text], c
     prove a[last] == b[last] or query.precedes(all, a[last], b[last])
     prove a[last] == b[last] or query.precedes(all, b[last], a[last])
   }
+}
+
+pub proof fn has_no_repeats(query: Query, all: Sources, paths: [Text]) {
+  require query.finds(all, paths)
+  claim every j in 0..paths.size {
+    every i in 0..j { paths[i] != paths[j] }
+  }
+}
+
+// Every recipe, in this order.
+pub spec fn in_order(order: Order, all: Sources) -> [Text] {
+  opaque
+
+  claim Query { order }.finds(all, result)
+
+  Query { order }.run(all)
+}
+
+// Any search's answer can be had by going through all the recipes in its order.
+pub proof fn answer_is_sifted(query: Query, all: Sources, paths: [Text]) {
+  require query.finds(all, paths)
+
+  spec sifted = in_order(query.order, all).filter(path => query.belongs(all, path))
+  claim paths == at_most(query.limit, sifted)
+
+  spec every_recipe = in_order(query.order, all)
+  prove every path: Text { sifted.has(path) == query.belongs(all, path) } by {
+    prove if query.belongs(all, path) { Query { order: query.order }.belongs(all, path) }
+  }
+
+  prove every j in 0..sifted.size {
+    every i in 0..j {
+      Query { order: query.order }.precedes(all, sifted[i], sifted[j])
+    }
+  }
+
+  prove every j in 0..sifted.size {
+    every i in 0..j { query.precedes(all, sifted[i], sifted[j]) }
+  }
+
+  answer_is_unique(query, all, paths, at_most(query.limit, sifted))
+}
+
+pub spec fn at_most(limit: Int?, paths: [Text]) -> [Text] {
+  if limit is some(count) and 0 <= count < paths.size { paths[..count] } else { paths }
 }
 
 // Each order is what its name says, and ties go by path.

@@ -17,7 +17,10 @@ pub type Head = search(Search) | recipe(id: Value) | items(name: Text) | has(nam
 // `$course` is a variable, which stands for that field of the recipe at hand.
 pub type Value = literal(Text) | variable(name: Text)
 
-pub data Term { field: Text, value: Value, is_wanted: Bool }
+// A colon in the name would let a label stand for two things.
+pub type FieldName = Text where not it.has(':')
+
+pub data Term { field: FieldName, value: Value, is_wanted: Bool }
 
 pub data Search {
   terms: List<Term> = [],
