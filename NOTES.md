@@ -29,5 +29,5 @@
 - `field:$other` finds nothing if the recipe at hand has no such other field, and `-field:$other` then leaves out nothing.
 - A date in the future is an ordinary date. Nothing in the site depends on the clock.
 - `alphabetical` ignores case, and otherwise goes by Unicode's numbering, so é comes after z.
-- Blocks and includes can nest 200 deep. A page that goes deeper, as by including itself, is broken.
+- Blocks and includes can nest 200 deep, counting the page's own template. A page that goes deeper, as by including itself, is broken.
 - A moved recipe is explained as one that's gone and one that's new. A recipe that breaks is explained as gone, and as new once it's mended. An explanation names five reasons or recipes, and counts the rest. It shows a search that has `others` with a limit that's one higher.

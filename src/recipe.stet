@@ -26,7 +26,7 @@ pub type Recipe {
   // It's ordered by its own title and date, and labeled by just its own items.
   claim @fields.get("title") is some(title) and key_of(title.text) == @title_key
   claim @fields.get("date") is some(date) and time.Date.parse(date.text)?.day_number() == @day
-  claim every name, _ in @fields { not name.has(':') }
+  claim @fields.has("id") and every name, _ in @fields { not name.has(':') }
   claim every text: Text {
     @labels.has(text) == any name, field in @fields { name != "body" and field.earns(name, text) }
   }

@@ -12,11 +12,26 @@ part render_rules, render_lemmas
 
 pub data BadPage { message: Text }
 
+const max_nesting = 200
+
 // Where in a page the rendering has got to. Sources are named by their paths.
 pub data Scope { page: Str, file: Str = "", text: Str = "", recipe: Str? = none, item: Str? = none }
 
 // Returns the contents of the page that the source at `path` makes.
 pub fn render(path: Str, edit asker: Asker) -> Frozen<List<u8>> uses nothing {
+  claim asker.follows(old asker)
+
+  // The page is right for any sources that would give the same answers, and not only for these.
+  claim every all: Sources {
+    if asker.fits(all) {
+      if succeeds {
+        page_in(all, path) is some(bytes) and bytes == result.value
+      } else {
+        page_in(all, path) is none
+      }
+    }
+  }
+
   page = layout.page_of(path) else panic("only a source that makes a page is rendered")
   role = layout.role_of(path)
   (file, subject): (Str, Str?) = if role is some(:recipe(_)) {
@@ -29,52 +44,99 @@ pub fn render(path: Str, edit asker: Asker) -> Frozen<List<u8>> uses nothing {
   if role is some(:asset(_)) { return contents }
 
   var out = ""
-  add_file(
-    edit out,
-    file,
-    contents.value,
-    Scope { page, recipe: subject },
-    edit asker,
-  ) catch TooDeep(_) {
+  scope = Scope { page, recipe: subject }
+  add_file(edit out, file, contents.value, scope, max_nesting, edit asker) catch TooDeep(_) {
     fail BadPage { message: "{file}: blocks or includes nest too deeply, or include themselves" }
   }
 
   Frozen.of(out.into_bytes())
 }
 
-fn add_file(edit out: Text, file: Str, contents: [u8], scope: Scope, edit asker: Asker) {
+// `room` is how many more levels of blocks and includes may begin.
+fn add_file(
+  edit out: Text,
+  file: Str,
+  contents: [u8],
+  scope: Scope,
+  room: Size,
+  edit asker: Asker,
+) {
+  claim asker.follows(old asker)
+  claim every all: Sources {
+    if asker.fits(all) {
+      is_outcome(scope.after_file(all, old out, file, contents, room), succeeds, out)
+    }
+  }
+
   text = contents.utf8() else fail BadPage { message: "{file}: it isn't UTF-8" }
   nodes = template.parse(text) catch scan.ParseError(e) {
     fail BadPage { message: "{file}: line {e.line}: {e.message}" }
   }
 
-  add_nodes(edit out, nodes, Scope { ..scope, file, text }, edit asker)
+  add_nodes(edit out, nodes, Scope { ..scope, file, text }, room, edit asker)
 }
 
-fn add_nodes(edit out: Text, nodes: [Node], scope: Scope, edit asker: Asker) {
-  max_depth 200
+fn add_nodes(edit out: Text, nodes: [Node], scope: Scope, room: Size, edit asker: Asker) {
+  claim asker.follows(old asker)
+  claim every all: Sources {
+    if asker.fits(all) {
+      is_outcome(scope.after_nodes(all, old out, nodes, 0, room), succeeds, out)
+    }
+  }
 
-  for node in nodes {
-    match node.kind {
-      :text(text) => out.add(text)
-      :show(name) => if scope.field(node, name, edit asker) is some(field) {
-        out.add_html_escaped(field.text)
+  if room == 0 { fail TooDeep {} }
+  for at, node in nodes {
+    invariant asker.follows(old asker)
+    invariant every all: Sources {
+      if asker.fits(all) {
+        scope.after_nodes(all, old out, nodes, 0, room)
+          == scope.after_nodes(all, out, nodes, at, room)
       }
-      :count(wanted) => out.add_int(scope.find(node, wanted, edit asker).size)
-      :include(name, is_optional) => {
-        file = layout.part_path(name)
-        if asker.ask(:file(file)) is :file(contents) {
-          add_file(edit out, file, contents.value, scope, edit asker)
-        } else if not is_optional {
-          fail scope.mistake(node, "{file} is missing")
-        }
+    }
+
+    add_node(edit out, node, scope, room - 1, edit asker)
+  }
+}
+
+fn add_node(edit out: Text, node: Node, scope: Scope, room: Size, edit asker: Asker) {
+  claim asker.follows(old asker)
+  claim every all: Sources {
+    if asker.fits(all) {
+      is_outcome(scope.after_node(all, old out, node, room), succeeds, out)
+    }
+  }
+
+  match node.kind {
+    :text(text) => out.add(text)
+    :show(name) => if scope.field(node, name, edit asker) is some(field) {
+      out.add_html_escaped(field.text)
+    }
+    :count(wanted) => out.add_int(scope.find(node, wanted, edit asker).size)
+    :include(name, is_optional) => {
+      file = layout.part_path(name)
+      if asker.ask(:file(file)) is :file(contents) {
+        add_file(edit out, file, contents.value, scope, room, edit asker)
+      } else if not is_optional {
+        fail scope.mistake(node, "{file} is missing")
       }
-      :block(head, body, otherwise) => {
-        subjects = scope.subjects(node, head, edit asker)
-        if subjects.is_empty() { add_nodes(edit out, otherwise, scope, edit asker) }
-        for subject in subjects {
-          add_nodes(edit out, body, scope.enter(head, subject), edit asker)
+    }
+    :block(head, body, otherwise) => {
+      subjects = scope.subjects(node, head, edit asker)
+      if subjects.is_empty() {
+        return add_nodes(edit out, otherwise, scope, room, edit asker)
+      }
+
+      spec settled = asker
+      for at, subject in subjects {
+        invariant asker.follows(settled)
+        invariant every all: Sources {
+          if asker.fits(all) {
+            scope.after_each(all, old out, head, body, subjects, 0, room)
+              == scope.after_each(all, out, head, body, subjects, at, room)
+          }
         }
+
+        add_nodes(edit out, body, scope.enter(head, subject), room, edit asker)
       }
     }
   }
@@ -82,15 +144,43 @@ fn add_nodes(edit out: Text, nodes: [Node], scope: Scope, edit asker: Asker) {
 
 // Returns what a block's body is rendered for: each of some recipes, or of some items.
 fn Scope.subjects(self, node: Node, head: Head, edit asker: Asker) -> List<Text> {
+  claim asker.follows(old asker)
+  claim every all: Sources {
+    if asker.fits(all) {
+      if succeeds {
+        @subjects_in(all, head) is some(meant) and meant == result
+      } else {
+        @subjects_in(all, head) is none
+      }
+    }
+  }
+
   match head {
     :search(wanted) => @find(node, wanted, edit asker)
-    :recipe(id) => {
-      paths = @values(node, id, edit asker).map(each => layout.recipe_path(each))
-      paths.filter(path => asker.ask(:field(path, "id")) is not :nothing)
-    }
+    :recipe(id) => existing_recipes(@values(node, id, edit asker), edit asker)
     :items(name) => @values(node, :variable(name), edit asker)
     :has(name) => if @field(node, name, edit asker) is none { [] } else { [name] }
   }
+}
+
+fn existing_recipes(ids: [Text], edit asker: Asker) -> List<Text> {
+  claim asker.follows(old asker)
+  claim every all: Sources {
+    if asker.fits(all) { result == recipes_in(all, ids, ids.size) }
+  }
+
+  var paths = List<Text>()
+  for at, id in ids {
+    invariant asker.follows(old asker)
+    invariant every all: Sources {
+      if asker.fits(all) { paths == recipes_in(all, ids, at) }
+    }
+
+    path = layout.recipe_path(id)
+    if asker.ask(:field(path, "id")) is not :nothing { paths.push(path) }
+  }
+
+  paths
 }
 
 fn Scope.enter(self, head: Head, subject: Str) -> Scope {

@@ -9,14 +9,14 @@ const kitchen: [(Str, Str)] = [
 ]
 
 // Renders the source at `path`, with `text` as the template of both a page and each recipe.
-fn rendered(text: Str, path: Str = "pages/a.html") -> Text {
+fn rendered(text: [u8], path: Str = "pages/a.html") -> Text {
   var all = Updates()
   for (id, contents) in kitchen {
     all[layout.recipe_path(id)] = :recipe(recipe.parse(id, contents))
   }
 
   for file in ["pages/a.html", "pages/a.css", "parts/recipe.html"] {
-    all[file] = :file(Frozen.of(copy text.bytes))
+    all[file] = :file(Frozen.of(copy text))
   }
 
   all["parts/card"] = :file(Frozen.of(copy `[{{ title }}]`.bytes))
@@ -75,4 +75,17 @@ test "a mistake names the file that it's in" {
   expect leek(`{% if a %}`) == "parts/recipe.html: line 1: this `if` needs its `end`"
   expect leek(`{% include recipe.html %}`)
     == "parts/recipe.html: blocks or includes nest too deeply, or include themselves"
+}
+
+expect rendered([0xff]) == "pages/a.html: it isn't UTF-8"
+
+fn nested(blocks: Int, inside: Str) -> Text {
+  rendered(`{% recipe bread %}`.repeat(blocks) + inside + `{% end %}`.repeat(blocks))
+}
+
+test "a page can nest 200 deep, counting its own template, and no deeper" {
+  too_deep = "pages/a.html: blocks or includes nest too deeply, or include themselves"
+  expect nested(199, "x") == "x" and nested(200, "x") == too_deep
+  expect nested(198, `{% include card %}`) == "[Bread]"
+  expect nested(199, `{% include card %}`) == too_deep
 }

@@ -1,6 +1,147 @@
 // What a template means, said straight from the sources, with no lookups and no labels.
 part of render
 
+// The page that the source at `path` makes, or none if a template has a mistake.
+pub spec fn page_in(all: Sources, path: Str) -> [u8]? {
+  opaque
+  page = try layout.page_of(path)
+  match try layout.role_of(path) {
+    :asset(_) => file_in(all, path)
+    :recipe(_) => Scope { page, recipe: path }.whole(all, layout.recipe_template)
+    else => Scope { page }.whole(all, path)
+  }
+}
+
+spec fn Scope.whole(self, all: Sources, file: Str) -> [u8]? {
+  @after_file(all, [], file, try file_in(all, file), 200)
+}
+
+spec fn file_in(all: Sources, path: Str) -> [u8]? {
+  if all.get(path) is some(:file(contents)) { contents.value } else { none }
+}
+
+// Each `after_` function gives the page so far, with more added to `out`, or none at a mistake.
+spec fn Scope.after_file(
+  self,
+  all: Sources,
+  out: [u8],
+  file: Str,
+  contents: [u8],
+  room: Size,
+) -> [u8]? {
+  decreases (room, 1, 0)
+
+  text = try text_of(contents)
+  Scope { ..self, file, text }.after_nodes(all, out, try nodes_of(text), 0, room)
+}
+
+spec fn Scope.after_nodes(
+  self,
+  all: Sources,
+  out: [u8],
+  nodes: [Node],
+  from: Int,
+  room: Size,
+) -> [u8]? {
+  decreases (room, 0, nodes.size - from)
+
+  if room == 0 { return none }
+  node = nodes.get(from) else return out
+  @after_nodes(all, try @after_node(all, out, node, room - 1), nodes, from + 1, room)
+}
+
+spec fn Scope.after_node(self, all: Sources, out: [u8], node: Node, room: Size) -> [u8]? {
+  decreases (room, 2, 0)
+
+  match node.kind {
+    :text(text) => out + text
+    :show(name) if not @knows(name) => none
+    :show(name) => if @field_in(all, name) is some(field) {
+      out + field.text.html_escaped()
+    } else {
+      out
+    }
+    :count(wanted) if not @can_search(all, wanted, 0) => none
+    :count(wanted) => out + signed_decimal(@list_in(all, wanted).size)
+    :include(name, is_optional) => {
+      file = try part_of(name)
+      contents = file_in(all, file) else return if is_optional { out } else { none }
+      @after_file(all, out, file, contents, room)
+    }
+    :block(head, body, otherwise) => {
+      subjects = try @subjects_in(all, head)
+      if subjects.is_empty() { return @after_nodes(all, out, otherwise, 0, room) }
+      @after_each(all, out, head, body, subjects, 0, room)
+    }
+  }
+}
+
+spec fn Scope.after_each(
+  self,
+  all: Sources,
+  out: [u8],
+  head: Head,
+  body: [Node],
+  subjects: [Text],
+  from: Int,
+  room: Size,
+) -> [u8]? {
+  decreases (room, 1, subjects.size - from)
+
+  next = subjects.get(from) else return out
+  subject = try text_of(next)
+  inside = match head {
+    :search(_) | :recipe(_) => Scope { ..self, recipe: subject }
+    :items(_) => Scope { ..self, item: subject }
+    :has(_) => self
+  }
+
+  @after_each(
+    all,
+    try inside.after_nodes(all, out, body, 0, room),
+    head,
+    body,
+    subjects,
+    from + 1,
+    room,
+  )
+}
+
+spec fn Scope.subjects_in(self, all: Sources, head: Head) -> [Text]? {
+  opaque
+  match head {
+    :search(wanted) if @can_search(all, wanted, 0) => @list_in(all, wanted)
+    :recipe(id) if @knows_value(id) =>
+      recipes_in(all, @values_in(all, id), @values_in(all, id).size)
+    :items(name) if @knows(name) => @values_in(all, :variable(name))
+    :has(name) if @knows(name) => if @field_in(all, name) is none { [] } else { [name] }
+    else => none
+  }
+}
+
+// The paths of the recipes that the first `count` ids name, if they exist.
+spec fn recipes_in(all: Sources, ids: [Text], count: Int) -> [Text] {
+  id = ids.get(count - 1) else return []
+  path = "recipes/{id}.recipe"
+  recipes_in(all, ids, count - 1) + if all.get(path) is some(:recipe(_)) { [path] } else { [] }
+}
+
+spec fn is_outcome(meant: [u8]?, has_succeeded: Bool, out: [u8]) -> Bool {
+  if has_succeeded { meant == some(out) } else { meant is none }
+}
+
+// A proof's strings have no limit, but those that it stores in a Scope must.
+spec fn text_of(bytes: [u8]) -> [u8]? {
+  if bytes.size <= Size.max_items() and is_utf8(bytes) { bytes } else { none }
+}
+
+// A proof takes these as none if they don't return.
+fn nodes_of(text: Str) -> List<Node>? {
+  template.parse(text) catch _ { none }
+}
+
+fn part_of(name: Str) -> Text? { layout.part_path(name) }
+
 // Whether it's no mistake to use the name here.
 spec fn Scope.knows(self, name: Str) -> Bool {
   match name {
