@@ -52,4 +52,8 @@ pub fn Asker.ask(edit self, lookup: Lookup) -> Answer {
   @memory.ask(@page, lookup)
 }
 
-pub fn Asker.into_memory(take self) -> Memory { take @memory }
+pub fn Asker.into_memory(take self) -> Memory {
+  claim identical(result, @memory) and every all: Sources { result.fits(@page, all) == @fits(all) }
+
+  take @memory
+}

@@ -57,6 +57,24 @@ pub fn page_of(path: Str) -> Text? {
   }
 }
 
+pub proof fn no_page_has_two_sources(a: Text, b: Text) {
+  require page_of(a) is some(page) and page_of(b) == some(page)
+  claim a == b
+
+  page_is_named_for_its_source(a)
+  page_is_named_for_its_source(b)
+}
+
+proof fn page_is_named_for_its_source(path: Text) {
+  claim if page_of(path) is some(page) {
+    if page.starts_with("recipes/") {
+      page.size >= 5 and path == page[..page.size - 5] + ".recipe"
+    } else {
+      path == "pages/" + page
+    }
+  }
+}
+
 // Returns a relative link to the top of the site. Links are relative so that the site works from
 // any folder.
 pub fn link_to_root(page: Str) -> Text {

@@ -83,3 +83,14 @@ pub proof fn answer_survives(
     }
   }
 }
+
+pub proof fn equal_sources_agree(lookup: Lookup, given: Answer, a: Sources, b: Sources) {
+  require lookup.is_answered_by(a, given), every path: Text { b.get(path) == a.get(path) }
+  claim lookup.is_answered_by(b, given)
+
+  if lookup is :search(query) {
+    prove every path: Text {
+      query.rank(path, a.get(path)) == query.rank(path, b.get(path))
+    }
+  }
+}

@@ -38,6 +38,16 @@ pub spec fn Memory.keeps_others(self, page: Text, earlier: Memory) -> Bool {
   }
 }
 
+// The order in which the sources arrived doesn't matter.
+pub proof fn fits_its_sources(known: Memory, page: Text, all: Sources) {
+  require every path: Text { all.get(path) == known.sources.get(path) }
+  claim known.fits(page, all)
+
+  prove every lookup, entry in known.entries { lookup.is_answered_by(all, entry.answer) } by {
+    lookups.equal_sources_agree(lookup, entry.answer, known.sources, all)
+  }
+}
+
 // A lookup whose answer has changed, and the pages that were given the earlier one.
 pub data Shift { lookup: Lookup, before: Answer, after: Answer, pages: Set<Text> }
 
@@ -107,6 +117,16 @@ pub fn Memory.update(edit self, updates: Updates) -> (Edits, List<Shift>) {
     }
   }
 
+  claim every page: Text {
+    result.1.any(shift => shift.pages.has(page)) == not (old self).fits(page, @sources)
+  }
+
+  claim every page: Text {
+    every all: Sources {
+      if (old self).fits(page, @sources) and @fits(page, all) { (old self).fits(page, all) }
+    }
+  }
+
   edits = sources.apply(edit @sources, updates)
   prove every lookup, entry in @entries {
     lookup.is_in_doubt(edits) or lookup.is_answered_by(@sources, entry.answer)
@@ -128,6 +148,16 @@ pub fn Memory.update(edit self, updates: Updates) -> (Edits, List<Shift>) {
     }
 
     @entries[shift.lookup].answer = shift.after
+  }
+
+  prove every lookup, entry in old @entries {
+    if lookup.is_answered_by(@sources, entry.answer) {
+      @entries.get(lookup)?.answer == some(entry.answer)
+    }
+  } by {
+    if @entries.get(lookup) is some(now) {
+      lookups.answer_is_unique(lookup, @sources, now.answer, entry.answer)
+    }
   }
 
   (edits, shifts)

@@ -136,8 +136,15 @@ fn add_labels(edit labels: Set<Text>, name: Str, item: Str) {
 
 // Returns a, and then a/b, for a/b/c.
 pub fn folders_above(path: Str) -> List<Text> {
+  claim every folder: Text { result.has(folder) == path.starts_with(folder + "/") }
+
   var folders = List<Text>()
   for at, byte in path.bytes {
+    invariant every folder: Text {
+      folders.has(folder)
+        == (folder.size < at and path[folder.size] == '/' and folder == path[..folder.size])
+    }
+
     if byte == '/' { folders.push(path[..at]) }
   }
 

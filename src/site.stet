@@ -5,7 +5,9 @@ import ./layout
 import ./memory { Memory, Shift }
 import ./recipe
 import ./render
-import ./sources { Edits, Source, Updates }
+import ./sources { Edits, Source, Sources, Updates }
+
+part site_rules
 
 // `special` is a link, a pipe or a device.
 pub type Found = file(Frozen<List<u8>>) | special
@@ -23,6 +25,11 @@ pub type Site {
   rejected: Map<Text, Text> = Map(),
   unrendered: Map<Text, Text> = Map(),
 }
+  // No page is out of date, missing or left over.
+  claim every path: Text {
+    if layout.page_of(path) is some(page) { is_current(@memory, path, @pages.get(page)) }
+  }
+  claim every page, _ in @pages { has_a_source(page) }
 
 data Rejected { reason: Text }
 
@@ -36,13 +43,50 @@ pub fn Site.problems(self) -> List<Text> {
 // Takes in what was read, and renders the pages whose answers have changed. Returns the pages that
 // are now different, new or gone.
 pub fn Site.update(edit self, snapshot: Snapshot) -> Map<Text, Reasons> {
+  claim every page: Text {
+    result.has(page) == (@pages.get(page) != (old @pages).get(page))
+  }
+
+  claim every path: Text {
+    if layout.page_of(path) is some(page) and is_undisturbed(path, old @memory, @memory.sources) {
+      not result.has(page)
+    }
+  }
+
   updates = @interpret(snapshot)
   (edits, shifts) = @memory.update(updates)
+  stale = stale_sources(edits, shifts)
+  spec now = @memory.sources
+  prove every path: Text { stale.has(path) != is_undisturbed(path, old @memory, now) }
 
   var touched = Map<Text, Reasons>()
-  for path, reasons in stale_sources(edits, shifts) {
+  for path, reasons in stale {
+    invariant identical(@memory.sources, now)
+    invariant every name, _ in @pages { has_a_source(name) }
+    invariant every name: Text {
+      touched.has(name) == (@pages.get(name) != (old @pages).get(name))
+    }
+
+    invariant every other: Text {
+      if layout.page_of(other) is some(name) {
+        _rest.has(other) or is_current(@memory, other, @pages.get(name))
+      }
+    }
+
+    invariant every other: Text {
+      if layout.page_of(other) is some(name) and touched.has(name) {
+        stale.has(other) and not _rest.has(other)
+      }
+    }
+
     page = layout.page_of(path) else continue
-    contents = @render_again(path)
+    prove every other: Text {
+      if layout.page_of(other) == some(page) { other == path }
+    } by {
+      layout.no_page_has_two_sources(path, other)
+    }
+
+    contents = render_again(edit @memory, edit @unrendered, path)
     if @pages.get(page) == contents { continue }
 
     if contents is some(bytes) { @pages[page] = bytes } else { @pages.swap_remove(page) }
@@ -98,22 +142,35 @@ spec fn came_or_went(edits: Edits, path: Text) -> Bool {
 
 // Returns none if the source is gone, or its page can't be rendered. The lookups that led to a
 // mistake are remembered like any others, so the page comes back when that's mended.
-fn Site.render_again(edit self, path: Str) -> Frozen<List<u8>>? {
-  @memory.forget(path)
-  @unrendered.swap_remove(path)
-  if not @memory.sources.has(path) { return none }
+fn render_again(
+  edit known: Memory,
+  edit unrendered: Map<Text, Text>,
+  path: Str,
+) -> Frozen<List<u8>>? {
+  claim identical(known.sources, old known.sources) and is_current(known, path, result)
+  claim every other: Text {
+    every kept: Frozen<List<u8>>? {
+      if other != path and is_current(old known, other, kept) { is_current(known, other, kept) }
+    }
+  }
 
-  var asker = Asker(replace(edit @memory, Memory.new()), path)
+  known.forget(path)
+  unrendered.swap_remove(path)
+  if not known.sources.has(path) { return none }
+
+  var asker = Asker(replace(edit known, Memory.new()), path)
   contents: Frozen<List<u8>>? = render.render(path, edit asker) catch e {
-    @unrendered[path] = e.message
+    unrendered[path] = e.message
     none
   }
 
-  @memory = asker.into_memory()
+  known = asker.into_memory()
   contents
 }
 
 fn Site.interpret(edit self, snapshot: Snapshot) -> Updates {
+  claim identical(@memory, old @memory) and identical(@pages, old @pages)
+
   var updates = Updates()
   for path, _ in @memory.sources {
     if snapshot.covers(path) { updates[path] = none }
