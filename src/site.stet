@@ -30,6 +30,8 @@ pub type Site {
     if layout.page_of(path) is some(page) { is_current(@memory, path, @pages.get(page)) }
   }
   claim every page, _ in @pages { has_a_source(page) }
+  // A sweep reaches every source.
+  claim every path, _ in @memory.sources { is_in_top_folder(path) }
 
 data Rejected { reason: Text }
 
@@ -43,6 +45,7 @@ pub fn Site.problems(self) -> List<Text> {
 // Takes in what was read, and renders the pages whose answers have changed. Returns the pages that
 // are now different, new or gone.
 pub fn Site.update(edit self, snapshot: Snapshot) -> Map<Text, Reasons> {
+  claim snapshot.is_taken_in(old @memory.sources, @memory.sources)
   claim every page: Text {
     result.has(page) == (@pages.get(page) != (old @pages).get(page))
   }
@@ -57,6 +60,7 @@ pub fn Site.update(edit self, snapshot: Snapshot) -> Map<Text, Reasons> {
   (edits, shifts) = @memory.update(updates)
   stale = stale_sources(edits, shifts)
   spec now = @memory.sources
+  proof updates_take_it_in(snapshot, updates, old @memory.sources, now)
   prove every path: Text { stale.has(path) != is_undisturbed(path, old @memory, now) }
 
   var touched = Map<Text, Reasons>()
@@ -170,25 +174,48 @@ fn render_again(
 
 fn Site.interpret(edit self, snapshot: Snapshot) -> Updates {
   claim identical(@memory, old @memory) and identical(@pages, old @pages)
+  claim snapshot.calls_for(result, @memory.sources)
 
   var updates = Updates()
   for path, _ in @memory.sources {
+    invariant every other: Text {
+      updates.has(other)
+          == (@memory.sources.has(other) and snapshot.reaches(other) and not _rest.has(other))
+        and updates.get(other) is not some(some(_))
+    }
+
     if snapshot.covers(path) { updates[path] = none }
   }
 
   @rejected.retain((path, _) => not snapshot.covers(path))
+  spec removals = updates
   for path, found in snapshot.found {
-    updates[path] = source_of(path, found) catch e {
-      @rejected[path] = "{path}: {e.reason}"
-      continue
+    invariant every other: Text {
+      if snapshot.found.get(other) is some(there) and not _rest.has(other) {
+        updates.get(other) is some(source) and identical(source, accepted(other, there))
+      } else {
+        identical(updates.get(other), removals.get(other))
+      }
     }
+
+    source: Source? = source_of(path, found) catch e {
+      @rejected[path] = "{path}: {e.reason}"
+      none
+    }
+
+    updates[path] = source
   }
 
   updates
 }
 
 pub fn Snapshot.covers(self, path: Str) -> Bool {
-  @roots.has(path) or recipe.folders_above(path).any(folder => @roots.has(folder))
+  claim result == @reaches(path)
+
+  if @roots.has(path) { return true }
+  folders = recipe.folders_above(path)
+  prove every root in @roots { folders.has(root) == path.starts_with(root + "/") }
+  folders.any(folder => @roots.has(folder))
 }
 
 fn source_of(path: Str, found: Found) -> Source? {

@@ -28,6 +28,63 @@ spec fn is_undisturbed(path: Text, before: Memory, now: Sources) -> Bool {
   before.fits(path, now) and before.sources.has(path) == now.has(path)
 }
 
+// Whether `after` has what the snapshot found where it looked, and is as `before` elsewhere.
+spec fn Snapshot.is_taken_in(self, before: Sources, after: Sources) -> Bool {
+  opaque
+  every path: Text {
+    if @found.get(path) is some(found) {
+      after.get(path) == accepted(path, found)
+    } else if @reaches(path) {
+      not after.has(path)
+    } else {
+      after.get(path) == before.get(path)
+    }
+  }
+}
+
+spec fn Snapshot.reaches(self, path: Text) -> Bool {
+  opaque
+  @roots.has(path) or any root in @roots { path.starts_with(root + "/") }
+}
+
+fn accepted(path: Str, found: Found) -> Source? {
+  source_of(path, found) catch _ { none }
+}
+
+spec fn is_in_top_folder(path: Text) -> Bool {
+  opaque
+  layout.top_folders.has(path.cut('/').0)
+}
+
+spec fn Snapshot.calls_for(self, updates: Updates, before: Sources) -> Bool {
+  opaque
+  every path: Text {
+    if @found.get(path) is some(found) {
+      updates.get(path) is some(source) and identical(source, accepted(path, found))
+    } else {
+      updates.has(path) == (before.has(path) and @reaches(path))
+        and updates.get(path) is not some(some(_))
+    }
+  }
+}
+
+proof fn updates_take_it_in(snapshot: Snapshot, updates: Updates, before: Sources, after: Sources) {
+  require snapshot.calls_for(updates, before), sources.are_made(updates, before, after)
+  require every path, _ in before { is_in_top_folder(path) }
+  claim snapshot.is_taken_in(before, after)
+  claim every path, _ in after { is_in_top_folder(path) }
+
+  prove every path, found in snapshot.found {
+    accepted(path, found) is none or is_in_top_folder(path)
+  } by {
+    only_top_folders_count(path, found)
+  }
+}
+
+proof fn only_top_folders_count(path: Text, found: Found) {
+  claim accepted(path, found) is none or is_in_top_folder(path)
+}
+
 pub proof fn pages_are_fresh(site: Site, all: Sources, path: Text, page: Text) {
   require every other: Text { all.get(other) == site.memory.sources.get(other) }
   require layout.page_of(path) == some(page)
@@ -54,4 +111,41 @@ pub proof fn history_leaves_no_mark(a: Site, b: Site) {
       pages_are_fresh(b, a.memory.sources, path, page)
     }
   }
+}
+
+// Whatever a site had missed, once it takes in a sweep it's the same as any other that does.
+pub proof fn a_sweep_mends_everything(
+  sweep: Snapshot,
+  stale: Site,
+  watched: Site,
+  empty: Site,
+  rebuilt: Site,
+) {
+  require every top in layout.top_folders { sweep.roots.has(top) }
+  require sweep.is_taken_in(stale.memory.sources, watched.memory.sources)
+  require sweep.is_taken_in(empty.memory.sources, rebuilt.memory.sources)
+  claim every page: Text { watched.pages.get(page) == rebuilt.pages.get(page) }
+
+  prove every path: Text {
+    if is_in_top_folder(path) { sweep.reaches(path) }
+  }
+
+  prove every path: Text {
+    watched.memory.sources.get(path) == rebuilt.memory.sources.get(path)
+  } by {
+    spec source: Source? = if sweep.found.get(path) is some(found) {
+      accepted(path, found)
+    } else {
+      none
+    }
+
+    both_equal(watched.memory.sources.get(path), rebuilt.memory.sources.get(path), source)
+  }
+
+  history_leaves_no_mark(watched, rebuilt)
+}
+
+proof fn both_equal(a: Source?, b: Source?, source: Source?) {
+  require a == source, b == source
+  claim a == b
 }
