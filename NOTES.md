@@ -17,7 +17,7 @@
 - A page that's rendered again and comes out the same isn't written.
 - Changes are taken together once there has been no event for 50 ms, or after a second at most. A file that takes longer to write may be published as it stands meanwhile, so write it under a hidden name and rename it.
 - After a failure the watcher sweeps again in a second, and then at doubling intervals up to `--sweep`, or sooner if a source changes. A problem is reported when it begins, and not at each try.
-- A page that can't be written doesn't hold up the others.
+- A page that can't be written doesn't hold up the others. Nor does something in SITE that can't be read, though stray files then stay until it can be.
 - If the system has no inotify watches to spare, the watcher says so, and goes on with sweeps alone.
 - Once `build` has exited with 0 or 1, its pages survive a power cut. The watcher's latest pages may go back to their earlier versions until it runs again.
 - Only one run can write a site at a time. Another exits with 2.

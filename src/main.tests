@@ -85,6 +85,24 @@ test "a page that can't be written doesn't hold up the others" with scenarios {
   })
 }
 
+test "something unreadable in the site doesn't hold up a build's other pages" with scenarios {
+  in_kitchen(() => {
+    expect run_command("build in site").exit_code == 0
+    write_file("site/locked/file", "")
+    change_the_soups()
+    locked = each("site/safe.html", "site/locked")
+    main_host().edit_disk(disk => { disk.denied = [locked] })
+
+    result = run_command("build in site")
+    expect result.exit_code == 2 and result.stderr.contains("access is denied")
+    expect read_file("site/soups.html") == "Miso Leek "
+    expect result.stdout.lines() == [
+      "wrote recipes/new/miso.html: it was missing from the site",
+      "wrote soups.html: the site had another version",
+    ]
+  })
+}
+
 test "two builds at once act as if one ran after the other" with scenarios {
   set_time_limit(120s)
   in_kitchen(() => check_concurrent("build in site", "build in site", busy: ["another larder"]))

@@ -5,7 +5,7 @@ import tasks
 import ./explain
 import ./layout
 import ./site { Reasons, Site }
-import ./site_folder { Draft, Refusal, SiteFolder }
+import ./site_folder { Draft, Fault, Refusal, SiteFolder }
 import ./source_folder { NotASource }
 
 pub type Trouble = overlap | stopped
@@ -45,12 +45,16 @@ pub fn Rebuilder.sweep(edit self) {
   if not @has_read_sources { @pending.clear() }
   @has_read_sources = true
 
-  // Something unreadable in the site shouldn't hold up the changes that are already known.
+  // Something unreadable in the site shouldn't hold up the pages that can be reached.
   faults = @folder.faults(@site.pages) catch e {
-    @publish()
+    @mend(@folder.faults_by_name(@site.pages))
     fail e
   }
 
+  @mend(faults)
+}
+
+fn Rebuilder.mend(edit self, faults: Map<Text, Fault>) {
   for path, fault in faults {
     _ = @pending.get_or_insert(path, Set.of([copy fault.reason]))
   }

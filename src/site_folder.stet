@@ -73,6 +73,23 @@ pub fn SiteFolder.faults(self, pages: Map<Text, Frozen<List<u8>>>) -> Map<Text, 
   faults
 }
 
+// For a folder that can't be listed in full. This finds no strays, and passes over a page that
+// can't be read.
+pub fn SiteFolder.faults_by_name(self, pages: Map<Text, Frozen<List<u8>>>) -> Map<Text, Fault> {
+  var faults = Map<Text, Fault>()
+  for page, contents in pages {
+    fault = @fault_of(page, contents.value) catch _ { continue }
+    if fault is some(found) { faults[page] = found }
+  }
+
+  faults
+}
+
+fn SiteFolder.fault_of(self, page: Str, contents: [u8]) -> Fault? {
+  if @holds(page, contents) { return none }
+  if @folder.stat(page) is none { :missing } else { :different }
+}
+
 fn SiteFolder.holds(self, page: Str, contents: [u8]) -> Bool {
   stat = @folder.stat(page) else return false
   stat.kind is :file and stat.size == contents.size and @folder.read(page) == contents
