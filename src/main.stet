@@ -3,9 +3,35 @@
 //
 // Renders the recipes and templates in SOURCE into a site. README.md has the details.
 import cli
+import io
 import sockets
 import ./rebuilder { Rebuilder }
+import ./site_folder { SiteFolder }
 import ./watcher
+
+// No page is ever written in place. Bytes only go to the marker or to a draft, and only `publish`
+// renames anything.
+claim before io.Folder.save(_, path, _) { path == ".larder" }
+claim before io.Folder.stage(_, _, _, at) { at.starts_with(".larder-drafts/") }
+claim never uses io.Folder.rename except [Rebuilder.publish]
+
+claim never uses files except [
+  files.read,
+  io.Folder.open_or_create,
+  io.Folder.lock,
+  io.Folder.save,
+  io.Folder.stage,
+  io.Folder.sync_all,
+  io.Folder.sync_tree,
+  io.Folder.rename,
+  io.Folder.make_folders,
+  io.Folder.remove,
+  io.Folder.remove_tree,
+  io.Folder.remove_folder_if_empty,
+]
+
+// The only folder that's opened for changes is one that `take_over` has looked at.
+claim never uses io.Folder.open_or_create except [SiteFolder.take_over]
 
 // Renders a recipe site, and rewrites only the pages that need it.
 data Larder { command: Command }

@@ -1,4 +1,5 @@
 // These tests run the real main on a simulated machine.
+import io
 import server/scenarios {
   CommandResult, HostProcess, check_concurrent, main_host, read_file, remove_file, run_command,
   start_command, wait, write_file,
@@ -245,6 +246,29 @@ test "whatever fails while it watches, the site settles to a full rebuild" with 
     })
 
     if process.exit_code() is not none { _ = start_watching() }
+    wait(2m)
+    expect_site_to_match_a_rebuild()
+  })
+}
+
+test "a folder of my own that takes the site's place is left alone" with scenarios {
+  in_kitchen(() => {
+    process = start_watching()
+    write_file("mine/letter.txt", "Dear")
+    mine = files_in("mine")
+    moved = files_in("site")
+    io.rename("site", "moved")
+    io.rename("mine", "site")
+
+    // Either an event or a sweep is the first to meet it.
+    if each(true, false) { wait(1m) }
+    change_the_soups()
+    wait(3m)
+    expect files_in("site") == mine and files_in("moved") == moved
+    expect process.stderr()
+      == "larder: the site's folder has other files, so name a new or empty one (will try again)\n"
+
+    io.rename("site", "mine")
     wait(2m)
     expect_site_to_match_a_rebuild()
   })

@@ -85,7 +85,12 @@ fn Rebuilder.read_sources(edit self, paths: [Text]) {
 
 // A page that can't be written doesn't hold up the others.
 fn Rebuilder.publish(edit self) {
-  claim before io.Folder.rename(_, _, _) { io.Folder.sync_all returned _ }
+  // A draft only takes a page's place once it has itself been synced, with no draft written since.
+  claim before io.Folder.rename(_, from, _) {
+    last io.Folder.sync_all(_, synced) returned _ and synced.has(from)
+  }
+
+  claim before io.Folder.stage(_, _, _, _) { io.Folder.sync_all never called }
 
   paths = @pending.keys().sorted()
   var failure: io.Error? = none

@@ -14,6 +14,10 @@ pub type Refusal = in_use | has_other_files
 
 // Makes the folder if it's missing, and keeps other runs out of it until the result is dropped.
 pub fn SiteFolder.take_over(path: Path) -> SiteFolder {
+  claim if succeeds { was_seen_to_be_a_site() }
+  claim before io.Folder.save(_, _, _) { was_seen_to_be_a_site() }
+  claim before io.Folder.remove_tree(_, _) { was_seen_to_be_a_site() }
+
   folder = io.Folder.open_or_create(path)
   lock = folder.lock(0s) catch io.Error { reason: :busy, .. } { fail Refusal.in_use }
   if not folder.exists(marker) and folder.list_names().any(name => not name.starts_with(".")) {
@@ -24,6 +28,13 @@ pub fn SiteFolder.take_over(path: Path) -> SiteFolder {
   taken.mark()
   taken.discard_drafts()
   taken
+}
+
+spec fn was_seen_to_be_a_site() -> Bool {
+  io.Folder.exists(_, ".larder") returned true
+    or any io.Folder.list_names(_, below) returned names {
+      below == "" and every name in names { name.starts_with(".") }
+    }
 }
 
 pub fn SiteFolder.mark(self) {
