@@ -5,6 +5,10 @@ import server/scenarios {
   start_command, wait, write_file,
 }
 
+import ./kitchens
+import ./model { Kitchen }
+import ./true_reasons
+
 const kitchen: [(Str, [u8])] = [
   ("in/parts/recipe.html", `<h1>{{ title }}</h1>{{ body }}`),
   ("in/pages/soups.html", `{% each tags:soup newest first 2 %}{{ title }} {% end %}`),
@@ -271,5 +275,68 @@ test "a folder of my own that takes the site's place is left alone" with scenari
     io.rename("site", "mine")
     wait(2m)
     expect_site_to_match_a_rebuild()
+  })
+}
+
+// Makes the source folder hold `now`. A change that's made on the fake disk itself has no event.
+fn lay_out(before: Kitchen, now: Kitchen, has_events: Bool) {
+  for path in Set.of(before.files.keys() + now.files.keys()) {
+    text = now.files.get(path)?.text
+    if text == before.files.get(path)?.text { continue }
+    file = "in/{path}"
+    match (text, has_events) {
+      (some(contents), true) => write_file(file, contents)
+      (none, true) => remove_file(file)
+      (some(contents), false) =>
+        main_host().edit_disk(disk => { disk.files[file] = copy contents.bytes })
+      (none, false) => main_host().edit_disk(disk => { _ = disk.files.swap_remove(file) })
+    }
+  }
+}
+
+// Checks that just the pages that differ were reported, each with what was done and why.
+fn expect_true_report(lines: [Text], before: Kitchen, now: Kitchen) {
+  changes = true_reasons.of_site(before, now)
+  expect lines.size == changes.size
+  for page, reasons in changes {
+    start = "{if now.site().has(page) { "wrote" } else { "removed" }} {page}: "
+    line = lines.first_where(each => each.starts_with(start)) else panic("{start} is missing")
+    given = line.trim_prefix(start).split_text("; ").map(reason => copy reason)
+    named = Set.of(given.first_items(5))
+    expect reasons.has_all(named) and named.size == min(reasons.size, 5)
+    rest: List<Text> = if reasons.size > 5 { ["and {reasons.size - 5} more"] } else { [] }
+    expect given[named.size..] == rest
+  }
+}
+
+test "with events or without, the watcher gives the model's site, and touches no other page" (
+  rounds: [Bool; 4],
+) with scenarios {
+  set_time_limit(120s)
+  scenarios.run(main, autostart: false, files: [("in/pages/.keep", "")], () => {
+    var now = kitchens.any_kitchen()
+    lay_out(Kitchen {}, now, true)
+    process = start_watching()
+    for has_events in rounds {
+      before = copy now
+      files = io.walk("site", _ => true)
+      _ = kitchens.change_some(edit now)
+      lines = after(process, () => {
+        lay_out(before, now, has_events)
+        if not has_events { wait(1m) }
+      })
+
+      (was, pages) = (before.site(), now.site())
+      expect files_in("site").size == pages.size + 1  // It also has the marker.
+      for page, text in pages { expect read_file("site/{page}") == text }
+      expect_true_report(lines, before, now)
+      for file in files {
+        if was.has(file.name) and was.get(file.name) == pages.get(file.name) {
+          expect io.stat(file.path) is some(stat)
+            and stat.is_same_file(file.stat)
+            and stat.modified == file.stat.modified
+        }
+      }
+    }
   })
 }

@@ -70,6 +70,23 @@ test "a broken recipe is left out of every list until it's mended" {
   expect site.problems().is_empty() and site.text("soups.html") == "Leek"
 }
 
+test "a link or a misplaced file is reported and left out, until it's gone" {
+  var site = kitchen()
+  link: Text = "recipes/soups/leek.recipe"
+  _ = site.update(Snapshot { roots: Set.of([link]), found: Map.of_pairs([(link, Found.special)]) })
+  expect site.put("pages/recipes/soups/leek.html", "mine").is_empty()
+  expect site.pages.keys().sorted() == ["cakes.html", "soups.html"]
+    and site.text("soups.html") == ""
+  expect site.problems() == [
+    "pages/recipes/soups/leek.html: the site's recipes/ is for recipes",
+    "{link}: it's a link or a special file",
+  ]
+
+  _ = site.see("pages/recipes", [])
+  _ = site.see(link, [])
+  expect site.problems().is_empty()
+}
+
 // The generated histories below use few paths and values, so that they often overlap.
 table Place | path: Str {
   a         | "recipes/a.recipe"
@@ -182,15 +199,7 @@ test "through any history, a touched page is given all its true reasons, and no 
   var now = kitchens.any_kitchen(), changed = copy layout.top_folders
   for _ in 0..=length % 16 {
     touched = site.update(snapshot_of(now, changed))
-    var expected = Map<Text, Reasons>()
-    for path in Set.of(before.files.keys() + now.files.keys()) {
-      (was, page) = (before.page(path), now.page(path))
-      if was?.text != page?.text and (was else page) is some(either) {
-        expected[either.name] = true_reasons.of_page(path, before, now)
-      }
-    }
-
-    expect touched == expected
+    expect touched == true_reasons.of_site(before, now)
     before = now
     changed = kitchens.change_some(edit now)
   }

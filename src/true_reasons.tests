@@ -1,8 +1,21 @@
 // Works out what can truly be said of a page, from the whole kitchen before and after a change.
 import ./model { Kitchen, Question, Search }
 
+// Returns the pages that differ, are new or are gone.
+pub fn of_site(before: Kitchen, after: Kitchen) -> Map<Text, Set<Text>> {
+  var changes = Map<Text, Set<Text>>()
+  for path in Set.of(before.files.keys() + after.files.keys()) {
+    (was, page) = (before.page(path), after.page(path))
+    if was?.text != page?.text and (was else page) is some(either) {
+      changes[either.name] = of_page(path, before, after)
+    }
+  }
+
+  changes
+}
+
 // `path` is the page's source.
-pub fn of_page(path: Str, before: Kitchen, after: Kitchen) -> Set<Text> {
+fn of_page(path: Str, before: Kitchen, after: Kitchen) -> Set<Text> {
   var asked: List<Question> = before.page(path)?.asked else []
   asked.push(:exists(path))
   var reasons = Set.of(asked.filter_map(question => news(question, before, after)))
