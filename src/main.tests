@@ -1,4 +1,5 @@
 // These tests run the real main on a simulated machine.
+import file_details
 import io
 import server/scenarios {
   CommandResult, HostProcess, check_concurrent, main_host, read_file, remove_file, run_command,
@@ -275,6 +276,52 @@ test "a folder of my own that takes the site's place is left alone" with scenari
     io.rename("site", "mine")
     wait(2m)
     expect_site_to_match_a_rebuild()
+  })
+}
+
+test "sources that are moved into the site aren't taken for strays" with scenarios {
+  in_kitchen(() => {
+    process = start_watching()
+    sources = files_in("in")
+    io.rename("in", "site/in")
+    file_details.make_symlink("site/in", "in")
+    wait(3m)
+    expect files_in("site/in") == sources
+    expect process.stderr().contains("the site and its sources can't be inside one another")
+  })
+}
+
+fn soup(title: Str, day: Int) -> Text { "title: {title}\ndate: 2027-01-0{day}\ntags: soup" }
+
+test "a page that had to wait is given the reasons from meanwhile, and only once" with scenarios {
+  in_kitchen(() => {
+    process = start_watching()
+    (pea, leek) = ("recipes/pea.recipe", "recipes/leek.recipe")
+    main_host().edit_disk(disk => { disk.denied = ["site/soups.html"] })
+    _ = after(process, () => write_file("in/{pea}", soup("Split pea", 2)))
+    is_undone = each(false, true)
+    if is_undone {
+      _ = after(process, () => write_file("in/{pea}", soup("Pea", 2)))
+    }
+
+    main_host().edit_disk(disk => { disk.denied = [] })
+    if is_undone { expect after(process, () => wait(2m)).is_empty() }
+    earlier = if is_undone { "" } else { "the title of {pea} changed; " }
+    expect after(process, () => write_file("in/{leek}", soup("Cawl", 3))).last()
+      == "wrote soups.html: {earlier}the title of {leek} changed"
+  })
+}
+
+test "a source that never stops changing doesn't hold up the site" with scenarios {
+  in_kitchen(() => {
+    _ = start_watching()
+    change_the_soups()
+    for tick in 0..100 {
+      write_file("in/parts/clock", "{tick}")
+      wait(20ms)
+    }
+
+    expect read_file("site/soups.html") == "Miso Leek "
   })
 }
 
