@@ -19,6 +19,7 @@ pub data Scope { page: Str, file: Str = "", text: Str = "", recipe: Str? = none,
 
 // Returns the contents of the page that the source at `path` makes.
 pub fn render(path: Str, edit asker: Asker) -> Frozen<List<u8>> uses nothing {
+  proved require layout.page_of(path) is not none
   claim asker.follows(old asker)
 
   // The page is right for any sources that would give the same answers, and not only for these.

@@ -151,6 +151,7 @@ fn render_again(
   edit unrendered: Map<Text, Text>,
   path: Str,
 ) -> Frozen<List<u8>>? {
+  proved require layout.page_of(path) is not none
   claim identical(known.sources, old known.sources) and is_current(known, path, result)
   claim every other: Text {
     every kept: Frozen<List<u8>>? {
