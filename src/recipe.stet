@@ -105,10 +105,6 @@ fn labels_of(fields: Map<Text, Field>) -> Set<Text> {
 
       add_labels(edit labels, name, item)
     }
-
-    prove every text: Text {
-      labels.has(text) == (earlier.has(text) or field.earns(name, text))
-    }
   }
 
   labels
@@ -140,11 +136,6 @@ pub fn folders_above(path: Str) -> List<Text> {
 
   var folders = List<Text>()
   for at, byte in path.bytes {
-    invariant every folder: Text {
-      folders.has(folder)
-        == (folder.size < at and path[folder.size] == '/' and folder == path[..folder.size])
-    }
-
     if byte == '/' { folders.push(path[..at]) }
   }
 

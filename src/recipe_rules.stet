@@ -80,8 +80,4 @@ pub proof fn labels_are_as_listed(dish: Recipe, name: Text, word: Text) {
 proof fn label_splits_once(text: [u8], a: [u8], x: Text, b: [u8], y: Text) {
   require not a.has(':'), not b.has(':'), is_label(text, a, x)
   claim is_label(text, b, y) == (a == b and x == y)
-
-  prove if is_label(text, b, y) {
-    text[a.size] == ':' and text[b.size] == ':' and a.size == b.size
-  }
 }

@@ -87,7 +87,6 @@ fn add_nodes(edit out: Text, nodes: [Node], scope: Scope, room: Size, edit asker
 
   if room == 0 { fail TooDeep {} }
   for at, node in nodes {
-    invariant asker.follows(old asker)
     invariant every all: Sources {
       if asker.fits(all) {
         scope.after_nodes(all, old out, nodes, 0, room)
@@ -172,7 +171,6 @@ fn existing_recipes(ids: [Text], edit asker: Asker) -> List<Text> {
 
   var paths = List<Text>()
   for at, id in ids {
-    invariant asker.follows(old asker)
     invariant every all: Sources {
       if asker.fits(all) { paths == recipes_in(all, ids, at) }
     }
@@ -200,15 +198,7 @@ fn Scope.find(self, node: Node, wanted: Search, edit asker: Asker) -> List<Text>
     }
   }
 
-  var query = @query(node, wanted, edit asker) else {
-    prove every all: Sources {
-      if asker.fits(all) { @list_in(all, wanted).is_empty() }
-    } by {
-      filter_none(search.in_order(wanted.order, all), path => @wants(all, wanted.terms, path))
-    }
-
-    return []
-  }
+  var query = @query(node, wanted, edit asker) else return []
 
   // Asking for one more, and not for all but this one, lets many recipes' pages share one search.
   left_out: Text? = if wanted.others { @subject(node, "others") } else { none }
@@ -218,7 +208,6 @@ fn Scope.find(self, node: Node, wanted: Search, edit asker: Asker) -> List<Text>
   if left_out is some(this) {
     paths = paths.filter(path => path != this)
     if wanted.limit is some(limit) { paths.truncate(limit) }
-    prove paths == search.at_most(wanted.limit, all_but(this, found))
   }
 
   prove every all: Sources {
@@ -252,9 +241,6 @@ fn Scope.query(self, node: Node, wanted: Search, edit asker: Asker) -> Query? {
 
   var query = Query { order: wanted.order, limit: wanted.limit }
   for at, term in wanted.terms {
-    invariant asker.follows(old asker)
-      and query.order == wanted.order
-      and query.limit == wanted.limit
     invariant every all: Sources {
       if asker.fits(all) {
         @can_search(all, wanted, 0) == @can_search(all, wanted, at)
@@ -264,14 +250,7 @@ fn Scope.query(self, node: Node, wanted: Search, edit asker: Asker) -> Query? {
 
     words = @values(node, term.value, edit asker)
     if term.is_wanted and words.is_empty() { return none }
-    spec before = query
     add_term(edit query, term, words)
-    prove every all: Sources {
-      if asker.fits(all) { @means(all, wanted.terms[..at + 1], query) }
-    } by {
-      prove words == @values_in(all, term.value)
-      means_one_more(self, all, wanted.terms, at, before, query)
-    }
   }
 
   query

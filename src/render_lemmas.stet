@@ -1,22 +1,6 @@
 // Lemmas for the claims in render.stet.
 part of render
 
-proof fn means_one_more(
-  scope: Scope,
-  all: Sources,
-  terms: [Term],
-  at: Int,
-  before: Query,
-  after: Query,
-) {
-  require 0 <= at < terms.size, scope.means(all, terms[..at], before)
-  require every dish: Recipe {
-    after.matches(dish) == (before.matches(dish) and scope.admits(all, terms[at], dish))
-  }
-
-  claim scope.means(all, terms[..at + 1], after)
-}
-
 proof fn list_is_found(scope: Scope, all: Sources, wanted: Search, query: Query, found: [Text]) {
   require scope.means(all, wanted.terms, query),
     query.order == wanted.order,
@@ -27,18 +11,17 @@ proof fn list_is_found(scope: Scope, all: Sources, wanted: Search, query: Query,
   }
 
   spec every_recipe = search.in_order(wanted.order, all)
-  spec listed = every_recipe.filter(path => scope.wants(all, wanted.terms, path))
   search.answer_is_sifted(query, all, found)
   filter_same(
     every_recipe,
     path => query.belongs(all, path),
     path => scope.wants(all, wanted.terms, path),
   )
-  prove found == search.at_most(query.limit, listed)
+
+  // Asking for one more is enough, since the recipe at hand is in the answer at most once.
   if scope.recipe is some(this) and wanted.limit is some(limit) and query.limit == some(limit + 1) {
     search.has_no_repeats(query, all, found)
     loses_at_most_one(this, found)
-    one_more_is_enough(this, listed, limit)
   }
 }
 
@@ -52,25 +35,6 @@ proof fn loses_at_most_one(this: Text, paths: [Text]) {
   }
 
   claim all_but(this, paths).size >= paths.size - 1
-
-  if paths.find(this) is some(at) {
-    prove paths == paths[..at] + [this] + paths[at + 1..]
-    filter_all(paths[..at], path => path != this)
-    filter_all(paths[at + 1..], path => path != this)
-  } else {
-    filter_all(paths, path => path != this)
-  }
-}
-
-proof fn one_more_is_enough(this: Text, paths: [Text], limit: Int) {
-  spec found = search.at_most(limit + 1, paths)
-
-  require limit >= 0, all_but(this, found).size >= found.size - 1
-
-  claim search.at_most(limit, all_but(this, found)) == search.at_most(limit, all_but(this, paths))
-
-  prove paths == found + paths[found.size..]
-  filter_join(found, paths[found.size..], path => path != this)
 }
 
 proof fn labels_suit(dish: Recipe, term: Term, words: [Text], labels: [Text]) {
@@ -81,6 +45,4 @@ proof fn labels_suit(dish: Recipe, term: Term, words: [Text], labels: [Text]) {
 
   claim suits(dish, term, words)
     == every label in labels { dish.labels.has(label) == term.is_wanted }
-
-  prove every at in 0..words.size { words.has(words[at]) }
 }

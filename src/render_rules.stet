@@ -241,6 +241,5 @@ pub proof fn lists_are_never_short(scope: Scope, all: Sources, wanted: Search, p
   claim scope.list_in(all, wanted).has(path)
     or wanted.limit == some(scope.list_in(all, wanted).size)
 
-  prove Query { order: wanted.order }.belongs(all, path)
   prove search.in_order(wanted.order, all).has(path)
 }

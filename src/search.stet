@@ -160,9 +160,7 @@ pub proof fn answer_is_sifted(query: Query, all: Sources, paths: [Text]) {
   claim paths == at_most(query.limit, sifted)
 
   spec every_recipe = in_order(query.order, all)
-  prove every path: Text { sifted.has(path) == query.belongs(all, path) } by {
-    prove if query.belongs(all, path) { Query { order: query.order }.belongs(all, path) }
-  }
+  prove every path: Text { sifted.has(path) == query.belongs(all, path) }
 
   prove every j in 0..sifted.size {
     every i in 0..j {

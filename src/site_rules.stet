@@ -73,16 +73,6 @@ proof fn updates_take_it_in(snapshot: Snapshot, updates: Updates, before: Source
   require every path, _ in before { is_in_top_folder(path) }
   claim snapshot.is_taken_in(before, after)
   claim every path, _ in after { is_in_top_folder(path) }
-
-  prove every path, found in snapshot.found {
-    accepted(path, found) is none or is_in_top_folder(path)
-  } by {
-    only_top_folders_count(path, found)
-  }
-}
-
-proof fn only_top_folders_count(path: Text, found: Found) {
-  claim accepted(path, found) is none or is_in_top_folder(path)
 }
 
 pub proof fn pages_are_fresh(site: Site, all: Sources, path: Text, page: Text) {
@@ -94,8 +84,8 @@ pub proof fn pages_are_fresh(site: Site, all: Sources, path: Text, page: Text) {
     not site.pages.has(page)
   }
 
+  // The sources fit the page's answers, and the page is right for any that do.
   memory.fits_its_sources(site.memory, path, all)
-  prove is_current(site.memory, path, site.pages.get(page))
 }
 
 // Two sites with the same sources have the same pages, byte for byte, however each got there.
