@@ -82,27 +82,51 @@ Any block can have an `{% else %}`, for when there's nothing to show. A search i
 
 ## What's proved
 
-These hold for the recipes as they've been read into memory, and a search as it's been parsed.
+**The site, as larder holds it in memory** (src/site_rules.stet, src/render_rules.stet)
 
-- A search finds only recipes that match, in order. It leaves one out only if the list is full of
-  recipes that come before it, so removing one from a top ten brings in the next.
-- A list never has a recipe with a tag that its search leaves out, and a list of the newest never
-  passes over a matching recipe for an older one.
-- After any change, every remembered answer is the one that a fresh lookup would give, though only
-  some searches are run again.
-- A page's lookup is remembered even if it found nothing, and forgetting one page's lookups leaves
-  the others' alone.
-- The pages picked for rendering again are just those that were given an answer that has changed, and
-  those whose own source came or went.
+- After any history of changes, each page is byte for byte what its template means for the sources
+  that have been read. No page is missing or left over, and no two sources make the same one.
+- Once it has taken in a reading of the whole source folder, its pages are those of a new run that's
+  given the same reading, whatever it had missed before.
+- A page depends only on the answers to its lookups, including those that found nothing. Each is
+  remembered until that page is rendered again or removed, and no remembered answer is out of date.
+- The pages that a change hands on for writing or removal are just those that differ. A page isn't
+  among them if its lookups give the same answers, and its source hasn't come or gone.
 
-The limits in package.stet, which are enforced at run time, only let it read SOURCE and write SITE.
+**Lists** (src/recipe_rules.stet, src/render_rules.stet)
+
+- In a recipe that's accepted, a field's items are just those that are typed for it, between commas
+  or on `- ` lines. A search's term matches just those, and the pieces between a `- ` line's commas.
+- A search shows just the recipes that meet its terms, in its order and up to its limit, with
+  `$field` and `others` too. It only does without one if the list is full of earlier ones, so
+  removing a recipe from a top ten brings in the next.
+- A list with `-tags:nuts` never shows a recipe that has nuts among its tags.
+
+**The site's folder** (src/main.stet, src/rebuilder.stet, src/site_folder.stet)
+
+- No page is written in place. Bytes only go to a draft or the .larder file, and a draft is only
+  renamed once it has been synced.
+- A folder is only taken for a site once it's been seen to have .larder, or only hidden names.
+
+**Where the proofs stop.** They start from a template as it's been parsed. They also take these from
+the code, so a slip in one is left to the tests: which files are sources and which recipes are
+broken, the names of pages and parts, links, a field's text as it's shown whole, the values of `id`,
+`folder` and `body`, and the libraries' ideas of a date and of ignoring case. They don't rule out a
+panic, or running out of memory.
+
+## What's checked at run time
+
+The limits in package.stet only let it read SOURCE and write SITE.
 
 ## What's only tested
 
-Parsing, rendering, the explanations, and everything to do with the disk and events. So the whole
-promise, that the site settles to a full rebuild byte for byte and other pages are untouched, is tested:
+What the proofs take from the code, the explanations and error messages, reading the sources,
+following events, and bringing the disk into line with the pages in memory. So the whole promise, that
+the site on the disk settles to a full rebuild and other pages are untouched, is tested:
 
-- on generated histories, against a fresh build;
+- on generated recipes, templates and histories, against a model that shares no code with the program
+  (src/model.tests). Tags are typed in many ways, and a touched page has to be given just the reasons
+  that are true of it. Such histories also go through the watcher, with events and without;
 - under simulated kills, power cuts and disk failures, none of which may leave half a page;
 - on real inotify (test/watch.py), with a queue overflow, changes that have no event, and three
   writers at once.
