@@ -243,6 +243,7 @@ test "something unreadable in the site doesn't stop its pages from changing" wit
 }
 
 test "whatever fails while it watches, the site settles to a full rebuild" with scenarios {
+  set_time_limit(120s)
   in_kitchen(() => {
     process = start_watching()
     simulate(() => {

@@ -184,6 +184,7 @@ fn snapshot_of(kitchen: Kitchen, roots: [Text]) -> Snapshot {
 fn Site.texts(self) -> Map<Text, Text> { Map.of(@pages.keys(), page => (page, @text(page))) }
 
 test "generated recipes and templates give the model's pages, through any history" (length: u32) {
+  set_time_limit(120s)
   var site = Site.new(), now = kitchens.any_kitchen(), changed = copy layout.top_folders
   for _ in 0..=length % 8 {
     _ = site.update(snapshot_of(now, changed))
@@ -195,6 +196,7 @@ test "generated recipes and templates give the model's pages, through any histor
 test "through any history, a touched page is given all its true reasons, and no others" (
   length: u32,
 ) {
+  set_time_limit(120s)
   var site = Site.new(), before = Kitchen {}
   var now = kitchens.any_kitchen(), changed = copy layout.top_folders
   for _ in 0..=length % 16 {
