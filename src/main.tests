@@ -83,6 +83,17 @@ test "the wrong folders are refused, and nothing is changed" with scenarios {
   })
 }
 
+test "a .larder of my own doesn't make my folder a site" with scenarios {
+  in_kitchen(() => {
+    write_file(each("mine/.larder", "mine/.larder/stock"), "eggs: 6")
+    if each(true, false) { write_file("mine/letter.txt", "Dear") }
+    before = files_in("mine")
+    expect run_command("build in mine")
+      == refusal("the site's folder has other files, so name a new or empty one")
+    expect files_in("mine") == before
+  })
+}
+
 test "a page that can't be written doesn't hold up the others" with scenarios {
   in_kitchen(() => {
     main_host().edit_disk(disk => { disk.denied = ["site/safe.html"] })
