@@ -6,6 +6,7 @@ import ./recipe
 
 // Marks a folder as one that this program may remove files from.
 const marker = ".larder"
+const marker_text = "larder removes other files from this folder.\n"
 const drafts_folder = ".larder-drafts"
 
 pub type SiteFolder { folder: io.Folder, lock: io.Lock }
@@ -30,17 +31,18 @@ pub fn SiteFolder.take_over(path: Path) -> SiteFolder {
   taken
 }
 
+// Either larder wrote its .larder, or it has none and nothing that larder would remove.
 spec fn was_seen_to_be_a_site() -> Bool {
-  io.Folder.exists(_, ".larder") returned true
+  (any io.Folder.read(_, path, _) returned bytes {
+    path == ".larder" and bytes == marker_text.bytes
+  })
     or any io.Folder.list_names(_, below) returned names {
-      below == "" and every name in names { name.starts_with(".") }
+      below == "" and every name in names { name.starts_with(".") and name != ".larder" }
     }
 }
 
 pub fn SiteFolder.mark(self) {
-  if not @folder.exists(marker) {
-    @folder.save(marker, "larder removes other files from this folder.\n")
-  }
+  if not @folder.exists(marker) { @folder.save(marker, marker_text) }
 }
 
 // Returns false if the folder has been removed or moved, or `path` now leads to another.
