@@ -20,6 +20,7 @@
 - A page that can't be written doesn't hold up the others. Nor does something in SITE that can't be read, though stray files then stay until it can be.
 - If the system has no inotify watches to spare, the watcher says so, and goes on with sweeps alone.
 - Once `build` has exited with 0 or 1, its pages survive a power cut. The watcher's latest pages may go back to their earlier versions until it runs again.
+- A folder whose .larder isn't exactly as larder writes it is refused. A watcher puts back the .larder of the site that it holds.
 - Only one run can write a site at a time. Another exits with 2.
 - SOURCE needs a recipes/ or a pages/ folder, or the site is left alone. SITE may be inside SOURCE, but not inside recipes/, pages/ or parts/, and SOURCE can't be inside SITE.
 - A source whose name, or whose folder's name, begins with `.` or `#` or ends with `~` is ignored. So is a file in recipes/ that doesn't end in .recipe.

@@ -106,7 +106,8 @@ Any block can have an `{% else %}`, for when there's nothing to show. A search i
 
 - No page is written in place. Bytes only go to a draft or the .larder file, and a draft is only
   renamed once it has been synced.
-- A folder is only taken for a site once it's been seen to have .larder, or only hidden names.
+- A folder is only taken for a site once it's been seen to have the .larder that larder writes, or
+  no .larder and only hidden names.
 
 **Where the proofs stop.** They start from a template as it's been parsed. They also take these from
 the code, so a slip in one is left to the tests: which files are sources and which recipes are

@@ -206,6 +206,16 @@ test "a sweep finds a change that had no event, and damage to the site" with sce
   })
 }
 
+test "the watcher mends a damaged .larder, so that the next run still knows the site"
+    with scenarios {
+  in_kitchen(() => {
+    _ = start_watching()
+    write_file("site/.larder", "Oops")
+    wait(2m)
+    expect_site_to_match_a_rebuild()
+  })
+}
+
 test "a system with no watches to spare still gets sweeps" with scenarios {
   in_kitchen(() => {
     main_host().edit_disk(disk => { disk.max_watches = 1 })

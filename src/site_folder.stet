@@ -21,11 +21,12 @@ pub fn SiteFolder.take_over(path: Path) -> SiteFolder {
 
   folder = io.Folder.open_or_create(path)
   lock = folder.lock(0s) catch io.Error { reason: :busy, .. } { fail Refusal.in_use }
-  if not folder.exists(marker) and folder.list_names().any(name => not name.starts_with(".")) {
+  taken = SiteFolder { folder, lock }
+  if not taken.is_marked()
+      and taken.folder.list_names().any(name => name == marker or not name.starts_with(".")) {
     fail Refusal.has_other_files
   }
 
-  taken = SiteFolder { folder, lock }
   taken.mark()
   taken.discard_drafts()
   taken
@@ -41,8 +42,10 @@ spec fn was_seen_to_be_a_site() -> Bool {
     }
 }
 
+fn SiteFolder.is_marked(self) -> Bool { @holds(marker, marker_text) }
+
 pub fn SiteFolder.mark(self) {
-  if not @folder.exists(marker) { @folder.save(marker, marker_text) }
+  if not @is_marked() { @folder.save(marker, marker_text) }
 }
 
 // Returns false if the folder has been removed or moved, or `path` now leads to another.
