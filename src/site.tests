@@ -87,6 +87,19 @@ test "a link or a misplaced file is reported and left out, until it's gone" {
   expect site.problems().is_empty()
 }
 
+// Whether a list that leaves out `word` shows a recipe that has `tag`.
+fn slips_through(tag: Str, word: Str) -> Bool {
+  var site = Site.new()
+  _ = site.put("pages/safe.html", "\{% count -tags:\"{word}\" %}")
+  _ = site.put("recipes/pesto.recipe", "title: Pesto\ndate: 2027-01-01\ntags: dinner, {tag}")
+  site.text("safe.html") != "0"
+}
+
+test "a tag that was pasted from a web page is still left out" {
+  pasted = each("pine\u{a0}nuts", "pine  nuts", "pine nuts\u{200b}", "pi\u{ad}ne nuts")
+  expect not slips_through(pasted, "pine nuts")
+}
+
 // The generated histories below use few paths and values, so that they often overlap.
 table Place | path: Str {
   a         | "recipes/a.recipe"
