@@ -1,3 +1,4 @@
+import unicode
 import ./kitchens
 import ./model { Kitchen }
 import ./true_reasons
@@ -98,6 +99,37 @@ fn slips_through(tag: Str, word: Str) -> Bool {
 test "a tag that was pasted from a web page is still left out" {
   pasted = each("pine\u{a0}nuts", "pine  nuts", "pine nuts\u{200b}", "pi\u{ad}ne nuts")
   expect not slips_through(pasted, "pine nuts")
+}
+
+fn every_char(is_wanted: fn(Char) -> Bool) -> List<Char> {
+  var chars = List<Char>()
+  for code in 0..=0x10ffff {
+    if Char.of(u32(code)) is some(c) and is_wanted(c) { chars.push(c) }
+  }
+
+  chars
+}
+
+test "a tag and a term that read alike match, whatever can't be seen in either" {
+  set_time_limit(120s)
+  plain = "pine nuts"
+  var spellings = List<Text>()
+  for space in every_char(c => c.is_space() and c != '\n') {
+    spellings += ["pine{space}nuts", "{space}pine {space}nuts{space}"]
+  }
+
+  for number, unseen in every_char(unicode.is_default_ignorable) {
+    at = number % (plain.size + 1)
+    spellings += ["{plain[..at]}{unseen}{plain[at..]}", "{unseen} pine {unseen} nuts {unseen}"]
+  }
+
+  for spelling in spellings {
+    expect not slips_through(spelling, plain) and not slips_through(plain, spelling)
+  }
+}
+
+test "a tag that reads differently is another tag" {
+  expect slips_through(each("pinenuts", "pine", "pine nut", "piné nuts"), "pine nuts")
 }
 
 // The generated histories below use few paths and values, so that they often overlap.
