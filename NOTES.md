@@ -26,6 +26,7 @@
 - A source whose name, or whose folder's name, begins with `.` or `#` or ends with `~` is ignored. So is a file in recipes/ that doesn't end in .recipe.
 - A link or a special file among the sources is reported and left out. So are pages/recipes and a recipe in a folder whose name ends in .html, since their pages could collide with others.
 - A recipe that gives a field twice, or sets `id`, `folder`, `body`, `url`, `root` or `item`, is broken. A field with no value counts as missing, and a missing field shows as nothing.
+- A search ignores characters that can't be seen, such as a soft hyphen, and takes any run of spaces, including no-break ones, as one space.
 - A search also matches each comma-separated piece of a `- ` line. It can't search the body.
 - `field:$other` finds nothing if the recipe at hand has no such other field, and `-field:$other` then leaves out nothing.
 - A date in the future is an ordinary date. Nothing in the site depends on the clock.

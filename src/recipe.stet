@@ -24,7 +24,7 @@ pub type Recipe {
   pub readonly title_key: Text,
 }
   // It's ordered by its own title and date, and labeled by just its own items.
-  claim @fields.get("title") is some(title) and key_of(title.text) == @title_key
+  claim @fields.get("title") is some(title) and title_key_of(title.text) == @title_key
   claim @fields.get("date") is some(date) and time.Date.parse(date.text)?.day_number() == @day
   claim @fields.has("id") and every name, _ in @fields { not name.has(':') }
   claim every text: Text {
@@ -42,8 +42,14 @@ pub fn is_field_name(name: Str) -> Bool {
   not name.is_empty() and name.skip(0, name_letters) == name.size
 }
 
-// Case is ignored, so that a search that leaves out "nuts" also leaves out "Nuts".
-pub fn label(field: Str, item: Str) -> Text { "{field}:{unicode.name_key(item)}" }
+pub fn label(field: Str, item: Str) -> Text { "{field}:{item_key(item)}" }
+
+// Items that read alike have one key, so that a search that leaves out "pine nuts" also leaves out
+// "Pine Nuts", and a pasted one with a no-break space or a soft hyphen in it.
+fn item_key(item: Str) -> Text {
+  visible = unicode.split_where(item, unicode.is_default_ignorable).join("")
+  unicode.name_key(unicode.words(visible).join(" "))
+}
 
 // `id` is the file's path below recipes/, without its extension, such as soups/leek.
 pub fn parse(id: Str, contents: [u8]) -> Recipe {

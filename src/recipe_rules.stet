@@ -49,10 +49,11 @@ spec fn is_label(text: [u8], name: [u8], key: Text?) -> Bool {
   key is some(word) and text == name + [':'] + word
 }
 
-// For claims. A proof can't tell that `name_key` returns, and takes this as none if it doesn't.
-fn key_of(word: Str) -> Text? { unicode.name_key(word) }
+// For claims. A proof can't tell that `name_key` returns, and takes these as none if it doesn't.
+fn key_of(word: Str) -> Text? { item_key(word) }
+fn title_key_of(title: Str) -> Text? { unicode.name_key(title) }
 
-// Whether the field has this word as an item, or between the commas of one, whatever its case.
+// Whether the field has this word as an item, or between the commas of one, however it's typed.
 pub spec fn Recipe.lists(self, name: Text, word: Text) -> Bool {
   opaque
   name != "body"
@@ -70,10 +71,10 @@ pub proof fn labels_are_as_listed(dish: Recipe, name: Text, word: Text) {
 
   prove every other, _ in dish.fields {
     every key: Text {
-      is_label(label(name, word), other, key) == (other == name and key == unicode.name_key(word))
+      is_label(label(name, word), other, key) == (other == name and key == item_key(word))
     }
   } by {
-    label_splits_once(label(name, word), name, unicode.name_key(word), other, key)
+    label_splits_once(label(name, word), name, item_key(word), other, key)
   }
 }
 
