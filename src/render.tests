@@ -37,6 +37,15 @@ test "a list shows what its search finds, or its else" {
   expect rendered(`{% count %} {% count folder:soups %}`) == "4 2"
 }
 
+test "a term that only looks like -tags:nuts is refused" {
+  advice = "pages/a.html: line 1: write a term for each value, or put this one in quotes"
+  expect rendered("\{% each -tags:nuts\u{a0}newest %}\{\{ title }}\{% end %}") == advice
+
+  quoted = each("'nuts'", "\u{201c}nuts\u{201d}")
+  expect rendered("\{% each -tags:{quoted} %}\{\{ title }}\{% end %}")
+    == "pages/a.html: line 1: only straight double quotes can go around a value"
+}
+
 test "a recipe's page shows its fields, escaped" {
   expect leek(`{{ title }}|{{ serves }}|{{ root }}`) == "Leek &amp; &lt;b&gt;||../../"
   expect leek(`{% items body %}<p>{{ item }}{% end %}`) == "<p>A<p>B"
