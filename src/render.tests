@@ -1,3 +1,4 @@
+import unicode
 import ./memory { Memory }
 import ./sources { Updates }
 
@@ -44,6 +45,40 @@ test "a term that only looks like -tags:nuts is refused" {
   quoted = each("'nuts'", "\u{201c}nuts\u{201d}")
   expect rendered("\{% each -tags:{quoted} %}\{\{ title }}\{% end %}")
     == "pages/a.html: line 1: only straight double quotes can go around a value"
+}
+
+fn chars_with(property: Str) -> List<Char> {
+  ranges = unicode.property_ranges(property) else panic("Unicode has this property")
+  var chars = List<Char>()
+  for ends in ranges.chunks(2) {
+    for code in ends[0]..=ends[1] {
+      chars.push(Char.of(u32(code)) else panic("it's a character"))
+    }
+  }
+
+  chars
+}
+
+test "whatever quotes or spaces are around a value, it means the same or is refused" {
+  (before, value, after) = each(
+    (`{% each -tags:`, "nuts", `newest %}{{ title }}{% end %}`),
+    (`{% recipe `, "bread", `%}{{ title }}{% end %}`),
+    (`{% recipe bread %}{% include? `, "card", `%}{% end %}`),
+  )
+
+  quotes = chars_with("Quotation_Mark") + ['`']
+  var spellings = quotes.flat_map(left => quotes.map(right => "{left}{value}{right} "))
+  for space in chars_with("White_Space") { spellings += ["{value}{space}", "{space}{value} "] }
+
+  meant = rendered("{before}{value} {after}")
+  for spelling in spellings {
+    page = rendered(before + spelling + after)
+    expect page == meant or page.starts_with("pages/a.html: line ")
+  }
+}
+
+test "a value can have an apostrophe, or have quotes inside straight double ones" {
+  expect rendered(`{% count -tags:'nduja -tags:kids' -tags:"'hot'" %}`) == "4"
 }
 
 test "a recipe's page shows its fields, escaped" {
