@@ -28,6 +28,7 @@
 - A recipe that gives a field twice, or sets `id`, `folder`, `body`, `url`, `root` or `item`, is broken. A field with no value counts as missing, and a missing field shows as nothing.
 - A search ignores characters that can't be seen, such as a soft hyphen, and takes any run of spaces, including no-break ones, as one space.
 - A search also matches each comma-separated piece of a `- ` line. It can't search the body.
+- A template is broken if a value is in single or curly quotes, or if one without quotes has a comma or a no-break space inside it. `'nduja` and `kids'` are ordinary values.
 - `field:$other` finds nothing if the recipe at hand has no such other field, and `-field:$other` then leaves out nothing.
 - A date in the future is an ordinary date. Nothing in the site depends on the clock.
 - `alphabetical` ignores case, and otherwise goes by Unicode's numbering, so é comes after z.

@@ -1,5 +1,6 @@
 // Parses a template into a tree. README.md describes the language.
 import scan
+import unicode
 import ./recipe
 import ./search { Order }
 
@@ -152,13 +153,27 @@ fn parse_literal(edit input: scan.Scanner) -> Text {
     return quoted
   }
 
-  word = input.eat_until_one_of(value_ends)
+  word = unicode.trim(input.eat_until_one_of(value_ends))
   if word.is_empty() { fail input.error("expected a value") }
 
-  // No item has a comma from `a, b`, so -tags:nuts,eggs would quietly leave out nothing.
-  if word.has(',') {
+  // Taken as one value, `nuts,eggs` would quietly leave out nothing. So would `nuts newest` with a
+  // no-break space, and `'nuts'`.
+  chars = word.char_list()
+  if chars.any(c => c == ',' or c.is_space()) {
     fail input.error("write a term for each value, or put this one in quotes")
   }
 
+  if chars is [first, .., last] and is_quote(first) and is_quote(last) {
+    fail input.error("only straight double quotes can go around a value")
+  }
+
   word
+}
+
+// The first and last code point of each range.
+const quotation_marks: List<Int> =
+  unicode.property_ranges("Quotation_Mark") else panic("Unicode has this property")
+
+fn is_quote(c: Char) -> Bool {
+  c == '`' or quotation_marks.chunks(2).any(ends => ends[0] <= Int(c) <= ends[1])
 }
