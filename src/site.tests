@@ -88,6 +88,20 @@ test "a link or a misplaced file is reported and left out, until it's gone" {
   expect site.problems().is_empty()
 }
 
+test "a comma in the name of a folder or a file doesn't make it two names" {
+  var site = kitchen()
+  _ = site.put("recipes/soups, stews/beef.recipe", leek)
+  _ = site.put("recipes/pasta, peas.recipe", leek)
+  (search, found) = each(
+    (`folder:soups`, "soups/leek;"),
+    (`folder:"soups, stews"`, "soups, stews/beef;"),
+    (`-id:pasta`, "pasta, peas;soups, stews/beef;soups/leek;"),
+  )
+
+  _ = site.put("pages/list.html", "\{% each {search} %}\{\{ id }};\{% end %}")
+  expect site.text("list.html") == found
+}
+
 // Whether a list that leaves out `word` shows a recipe that has `tag`.
 fn slips_through(tag: Str, word: Str) -> Bool {
   var site = Site.new()
