@@ -33,7 +33,10 @@ spec fn has_item(fields: Map<Text, Field>, name: Text, item: Text) -> Bool {
   fields.get(name) is some(field) and field.items.has(item)
 }
 
-// Whether one of the field's items, or a piece of one between commas, has this label.
+// An id or a folder is a path, where a comma is only part of a name.
+spec fn is_from_path(name: Text) -> Bool { name is "id" | "folder" }
+
+// Whether one of the field's items, or a piece of a typed one between commas, has this label.
 spec fn Field.earns(self, name: Text, text: Text) -> Bool {
   opaque
   any item in @items { item_earns(name, item, text) }
@@ -42,7 +45,8 @@ spec fn Field.earns(self, name: Text, text: Text) -> Bool {
 spec fn item_earns(name: Text, item: Text, text: Text) -> Bool {
   opaque
   is_label(text, name, key_of(item))
-    or any piece in item.split(',') { is_label(text, name, key_of(piece)) }
+    or (not is_from_path(name)
+      and any piece in item.split(',') { is_label(text, name, key_of(piece)) })
 }
 
 spec fn is_label(text: [u8], name: [u8], key: Text?) -> Bool {
@@ -53,14 +57,15 @@ spec fn is_label(text: [u8], name: [u8], key: Text?) -> Bool {
 fn key_of(word: Str) -> Text? { item_key(word) }
 fn title_key_of(title: Str) -> Text? { unicode.name_key(title) }
 
-// Whether the field has this word as an item, or between the commas of one, however it's typed.
+// Whether the field has an item that reads as this word, or a typed one has it between commas.
 pub spec fn Recipe.lists(self, name: Text, word: Text) -> Bool {
   opaque
   name != "body"
     and key_of(word) is some(key)
     and @fields.get(name) is some(field)
     and any item in field.items {
-      key_of(item) == key or any piece in item.split(',') { key_of(piece) == key }
+      key_of(item) == key
+        or (not is_from_path(name) and any piece in item.split(',') { key_of(piece) == key })
     }
 }
 
