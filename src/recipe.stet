@@ -117,12 +117,15 @@ fn labels_of(fields: Map<Text, Field>) -> Set<Text> {
 }
 
 // The line `- nuts, eggs` is one item, but a search that leaves out nuts must still see them.
+// The folder `soups, stews` is just one name.
 fn add_labels(edit labels: Set<Text>, name: Str, item: Str) {
   claim every text: Text {
     labels.has(text) == ((old labels).has(text) or item_earns(name, item, text))
   }
 
   labels.add(label(name, item))
+  if name is "id" | "folder" { return }
+
   for at, piece in item.split(',') {
     invariant _rest.remaining() == item.parts(',')[at..]
     invariant every text: Text {
