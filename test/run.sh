@@ -33,6 +33,16 @@ test "$(cat err)" = "larder: recipes/pipe.recipe: it's a link or a special file"
 test "$(cat mine/leek.html)" = precious
 test "$(cat site/recipes/soups/leek.html)" = Dish
 
+# A link to parts that are shared with another site is left out like any other.
+mkdir -p linked/pages
+echo Hello > linked/pages/index.html
+ln -s ../in/parts linked/parts
+code=0
+"$PROGRAM" build linked linked-site > out 2> err || code=$?
+test $code = 1
+test "$(cat err)" = "larder: parts: it's a link or a special file"
+test "$(cat linked-site/index.html)" = Hello
+
 # The example has no mistakes.
 cp -r "$(dirname "$0")/../example" kitchen
 "$PROGRAM" build kitchen example-site > out
