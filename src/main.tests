@@ -1,6 +1,7 @@
 // These tests run the real main on a simulated machine.
 import file_details
 import io
+import system
 import server/scenarios {
   CommandResult, HostProcess, check_concurrent, main_host, read_file, remove_file, run_command,
   start_command, wait, write_file,
@@ -91,6 +92,25 @@ test "a .larder of my own doesn't make my folder a site" with scenarios {
     expect run_command("build in mine")
       == refusal("the site's folder has other files, so name a new or empty one")
     expect files_in("mine") == before
+  })
+}
+
+test "wherever a link is and leads, it's reported, and the site is as if it weren't there"
+    with scenarios {
+  set_time_limit(120s)
+  in_kitchen(() => {
+    place: Text = each("recipes", "pages", "parts", "recipes/old", "parts/recipe.html")
+    link = system.any_path("in/{place}")
+    io.remove_tree(link)
+    _ = run_command("build in fresh")
+
+    write_file("shared/file", "")
+    target: Text = each(".", "../shared", "/nowhere", "nowhere", place)
+    file_details.make_symlink(system.any_path(target), link)
+    result = run_command("build in site")
+    expect result.exit_code == 1
+      and result.stderr.contains("larder: {place}: it's a link or a special file\n")
+    expect files_in("site") == files_in("fresh")
   })
 }
 
