@@ -28,10 +28,12 @@ pub fn Rebuilder.start(source: Path, target: Path) -> Rebuilder {
 }
 
 fn check_folders(source: Path, target: Path) {
-  _ = source_folder.open(source)
-  if io.is_within(source, target)
-      or layout.top_folders.any(name => io.is_within(target, "{source}/{name}")) {
-    fail Trouble.overlap
+  folder = source_folder.open(source)
+  if io.is_within(source, target) { fail Trouble.overlap }
+  for name in layout.top_folders {
+    // Nothing is read through a link, and it may lead where the program isn't allowed to look.
+    if folder.stat(name)?.kind is some(:link) { continue }
+    if io.is_within(target, "{source}/{name}") { fail Trouble.overlap }
   }
 }
 
