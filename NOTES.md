@@ -3,6 +3,13 @@
 ## Open questions
 - **What should a page with a broken template become?** Keeping its last good version would make the site depend on its history, and a full rebuild could not match it. So the page is left out of the site until the template is mended, and the problem is reported. A broken recipe is left out in the same way.
 - **What if a source can't be read at all,** as with a failing disk or a missing permission? That isn't taken for a removal. The whole site stays as it is, and the watcher says why and keeps trying.
+- **Should a word that nothing is tagged with be reported?** Today it just matches nothing, so a list without nuts shows them, with no warning, after any of these slips. A list of the allowed fields and tags would catch most of them.
+  - In the template: `-tag:nuts`, `-tags:"nuts, eggs"`, or `-tags:$avoid` where `avoid` has the one line `- nuts, eggs`.
+  - In the recipe: `tags: [dinner, nuts]`, `tags: dinner; nuts`, or a field that comes after the first blank line.
+- **Should the watcher wait for a file to be closed?** It doesn't, so a recipe whose writer pauses after `tags: dinner` is on the list without nuts until `, nuts` arrives. Waiting would hold back a file that's kept open.
+- **May one site be inside another,** as with www and www/fr? Today the inner run is accepted, and the outer one removes all its files as strays, hidden ones too. Two watchers go on undoing each other. The outer one could refuse, or leave a folder alone if it has a .larder.
+- **Should removing .larder make a running watcher let go?** Today that's damage, which it mends. So if I empty the site's folder and put my own files there while it runs, it removes them. Letting go would stop the site whenever .larder was removed by accident.
+- **How large a site has to be quick?** A search that differs for each recipe, or many photographs, can cost far more than a plain site (README.md has the figures). An index of the tags, and copying files without holding them, would help.
 
 ## Rules that must always hold
 1. Once things settle, my site is byte for byte what a full rebuild would make, even if events were lost.
@@ -24,10 +31,11 @@
 - Only one run can write a site at a time. Another exits with 2.
 - SOURCE needs a recipes/ or a pages/ folder, or the site is left alone. SITE may be inside SOURCE, but not inside recipes/, pages/ or parts/, and SOURCE can't be inside SITE.
 - A source whose name, or whose folder's name, begins with `.` or `#` or ends with `~` is ignored. So is a file in recipes/ that doesn't end in .recipe.
-- A link or a special file among the sources is reported and left out. So are pages/recipes and a recipe in a folder whose name ends in .html, since their pages could collide with others.
+- A hidden file at the top of SITE is removed if it's named like an unfinished save, such as .partial-tree-of-site.
+- A link or a special file among the sources is reported and left out, even if it's recipes/, pages/ or parts/ itself. So are pages/recipes and a recipe in a folder whose name ends in .html, since their pages could collide with others.
 - A recipe that gives a field twice, or sets `id`, `folder`, `body`, `url`, `root` or `item`, is broken. A field with no value counts as missing, and a missing field shows as nothing.
 - A search ignores characters that can't be seen, such as a soft hyphen, and takes any run of spaces, including no-break ones, as one space.
-- A search also matches each comma-separated piece of a `- ` line. It can't search the body.
+- A search also matches each comma-separated piece of a `- ` line, but not of an id or a folder. It can't search the body.
 - A template is broken if a value is in single or curly quotes, or if one without quotes has a comma or a no-break space inside it. `'nduja` and `kids'` are ordinary values.
 - `field:$other` finds nothing if the recipe at hand has no such other field, and `-field:$other` then leaves out nothing.
 - A date in the future is an ordinary date. Nothing in the site depends on the clock.

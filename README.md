@@ -85,7 +85,8 @@ Any block can have an `{% else %}`, for when there's nothing to show. A search i
 **The site, as larder holds it in memory** (src/site_rules.stet, src/render_rules.stet)
 
 - After any history of changes, each page is byte for byte what its template means for the sources
-  that have been read. No page is missing or left over, and no two sources make the same one.
+  that have been read. Only a broken page is missing, none is left over, and no two sources make the
+  same one.
 - Once it has taken in a reading of the whole source folder, its pages are those of a new run that's
   given the same reading, whatever it had missed before.
 - A page depends only on the answers to its lookups, including those that found nothing. Each is
@@ -112,8 +113,8 @@ Any block can have an `{% else %}`, for when there's nothing to show. A search i
 **Where the proofs stop.** They start from a template as it's been parsed. They also take these from
 the code, so a slip in one is left to the tests: which files are sources and which recipes are
 broken, the names of pages and parts, links, a field's text as it's shown whole, the values of `id`,
-`folder` and `body`, and the libraries' ideas of a date and of ignoring case. They don't rule out a
-panic, or running out of memory.
+`folder` and `body`, what a date is, and which spellings count as the same word. They don't say which
+files are removed from SITE, or rule out a panic or running out of memory.
 
 ## What's checked at run time
 
@@ -132,6 +133,16 @@ the site on the disk settles to a full rebuild and other pages are untouched, is
 - on real inotify (test/watch.py), with a queue overflow, changes that have no event, and three
   writers at once.
 
+Every space, invisible character and quotation mark that Unicode lists is tried in a search.
+
+## Speed and memory
+
 With 10,000 recipes (test/large.py), the first build took about 1.5 s, a sweep 0.5 s, and an edit
-reached the site in under 0.1 s. Each distinct search reads every recipe, and the whole site is held
-in memory, including the files that are copied. Those 10,000 recipes take about 170 MB.
+reached the site in under 0.1 s. They take about 170 MB. Two things cost much more:
+
+- **A search that differs on each recipe's page,** since each distinct search reads every recipe.
+  With 10,000 recipes that nearly all have different tags, a build took about 5 s with
+  `tags:$tags`, and 15 to 20 s with `-tags:$avoid newest first 3`, as did adding one recipe. With
+  `count -tags:$avoid`, which remembers each whole list, it needed 6 GB.
+- **Large files in pages/,** since the whole site is held in memory, and a sweep reads it all again.
+  Watching 900 MB of photographs took 1.8 GB.
