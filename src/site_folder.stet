@@ -32,7 +32,7 @@ pub fn SiteFolder.take_over(path: Path) -> SiteFolder {
   taken
 }
 
-// Either larder wrote its .larder, or it has none and nothing that larder would remove.
+// Either larder wrote its .larder, or it has none, and only hidden names.
 spec fn was_seen_to_be_a_site() -> Bool {
   (any io.Folder.read(_, path, _) returned bytes {
     path == ".larder" and bytes == marker_text.bytes
