@@ -429,3 +429,33 @@ test "with events or without, the watcher gives the model's site, and touches no
     }
   })
 }
+
+const marker = "larder removes other files from this folder.\n"
+
+test "a site inside another is left alone, even if a page would go there" with scenarios {
+  files: [(Str, [u8])] = [
+    ("in/pages/index.html", "Hello"),
+    ("site/.larder", marker),
+    ("site/fr/.larder", marker),
+    ("site/fr/index.html", "Bonjour"),
+    ("site/fr/.git/HEAD", "mine\n"),
+  ]
+  scenarios.run(main, autostart: false, files: files, () => {
+    french = files_in("site/fr")
+    wrote = "wrote index.html: it was missing from the site\n"
+    if each(true, false) {
+      write_file("site/old.html", "old")
+      expect run_command("build in site")
+        == CommandResult { stdout: "removed old.html: no source makes it\n{wrote}" }
+    } else {
+      write_file("in/pages/fr/index.html", "Salut")
+      expect run_command("build in site") == CommandResult {
+        exit_code: 2,
+        stdout: wrote,
+        stderr: "larder: fr/index.html: it can't be written, since fr is another site\n",
+      }
+    }
+
+    expect files_in("site/fr") == french
+  })
+}
