@@ -9,6 +9,7 @@ import server/scenarios {
 
 import ./kitchens
 import ./model { Kitchen }
+import ./recipe
 import ./true_reasons
 
 const kitchen: [(Str, [u8])] = [
@@ -457,5 +458,123 @@ test "a site inside another is left alone, even if a page would go there" with s
     }
 
     expect files_in("site/fr") == french
+  })
+}
+
+// Gives another site the names that the outer one uses too. Returns all that it then has.
+fn make_inner_site(place: Str) -> (List<Text>, Map<Text, List<u8>>) {
+  for above in recipe.folders_above("{place}/") {
+    if read_file(above) is not none { remove_file(above) }
+  }
+
+  write_file("{place}/.larder", marker)
+  for name in [".git/HEAD", "0", "leek.html", "onion.html", "old/onion.html"] {
+    write_file("{place}/{name}", "<h1>Leek</h1>")
+  }
+
+  io.make_folders(system.any_path("{place}/empty"))
+  tree_of(place)
+}
+
+fn tree_of(place: Str) -> (List<Text>, Map<Text, List<u8>>) {
+  (io.walk(system.any_path(place), _ => true).map(entry => entry.name), files_in(place))
+}
+
+test "wherever another site is, it's untouched, and holds up just the pages that it's in the way of"
+    with scenarios {
+  set_time_limit(120s)
+  in_kitchen(() => {
+    place: Text = each(
+      "fr",
+      "a/b/fr",
+      "a/.fr",
+      ".fr",
+      ".partial-tree-of-site",
+      "recipes",
+      "recipes/old",
+      "recipes/old/fr",
+      "recipes/old/onion.html",
+      "recipes/new",
+      "soups.html",
+      "soups.html/a/fr",
+      "soups.html/.fr",
+      "soups",
+    )
+    process: HostProcess? = if each(true, false) { start_watching() } else { none }
+    if process is none { expect run_command("build in site").exit_code == 0 }
+    inner = make_inner_site("site/{place}")
+    if each(true, false) {
+      main_host().edit_disk(disk => { disk.denied = ["site/{place}/.git"] })
+    }
+
+    change_the_soups()
+    expect run_command("build in fresh").exit_code == 0
+    var pages = files_in("fresh")
+    held_up = pages.keys()
+      .sorted()
+      .filter(page => page.starts_with("{place}/") or "{place}/".starts_with("{page}/"))
+    complaints =
+      held_up.map(page => "larder: {page}: it can't be written, since {place} is another site")
+
+    said = if process is some(watching) {
+      lines = after(watching, () => wait(2m))
+      expect watching.stderr().lines().map(line => copy line).sorted()
+        == complaints.map(line => "{line} (will try again)")
+      lines.join("\n")
+    } else {
+      result = run_command("build in site")
+      expect result.stderr == complaints.map(line => "{line}\n").join("")
+      expect result.exit_code == if held_up.is_empty() { 0 } else { 2 }
+      result.stdout
+    }
+
+    main_host().edit_disk(disk => { disk.denied = [] })
+    expect tree_of("site/{place}") == inner
+    for verb in ["wrote", "removed"] {
+      expect not said.contains("{verb} {place}/") and not said.contains("{verb} {place}:")
+    }
+
+    var outer = files_in("site")
+    outer.retain((path, _) => not path.starts_with("{place}/"))
+    pages.retain((page, _) => not held_up.has(page))
+    expect outer == pages
+  })
+}
+
+test "a site where the drafts would go isn't discarded with them" with scenarios {
+  in_kitchen(() => {
+    place: Text = each(".larder-drafts", ".larder-drafts/fr")
+    inner = make_inner_site("site/{place}")
+    expect run_command("build in site")
+      == refusal(".larder-drafts: it can't be written, since {place} is another site")
+    expect tree_of("site/{place}") == inner
+  })
+}
+
+test "a folder with any other .larder is no site, and is removed" with scenarios {
+  in_kitchen(() => {
+    expect run_command("build in site").exit_code == 0
+    write_file("site/fr/index.html", "Bonjour")
+    match each(0..4) {
+      0 => write_file("site/fr/.larder", marker.trim())
+      1 => write_file("site/fr/.larder", marker.upper_ascii())
+      2 => write_file("site/fr/.larder/stock", marker)
+      else => file_details.make_symlink("../.larder", "site/fr/.larder")
+    }
+
+    expect run_command("build in site").exit_code == 0 and not io.exists("site/fr")
+  })
+}
+
+test "two watchers, with one's site inside the other's, each keep to their own" with scenarios {
+  in_kitchen(() => {
+    outer = start_watching()
+    inner = start_command("watch in site/fr")
+    wait(2s)
+    change_the_soups()
+    wait(3m)
+    expect outer.stdout() == inner.stdout() and outer.stderr() + inner.stderr() == ""
+    expect run_command("build in fresh").exit_code == 0
+    expect files_in("site/fr") == files_in("fresh")
   })
 }
