@@ -33,8 +33,12 @@ The watcher touches one page:
 **larder removes any other file from SITE,** apart from hidden ones at its top, such as .git. So it
 only accepts a folder that's new, has nothing else in it, or has the .larder file from an earlier run.
 
+A folder inside SITE that has such a .larder is *another site*, and is left alone. A page that would go
+inside it or replace it can't be written: it's reported, and the others are written.
+
 A broken recipe, or a page whose template is broken, is reported and left out until it's mended.
-`build` then exits with 1. It exits with 2 if the command is wrong, or a folder can't be read or written.
+`build` then exits with 1. It exits with 2 if the command is wrong, or a folder or a page can't be read or
+written.
 
 The watcher follows inotify's events. It also *sweeps*, by reading every source and comparing every
 page: at the start, after an overflow or a failure, and once a minute unless `--sweep` says otherwise.

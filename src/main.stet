@@ -33,6 +33,9 @@ claim never uses files except [
 // The only folder that's opened for changes is one that `take_over` has looked at.
 claim never uses io.Folder.open_or_create except [SiteFolder.take_over]
 
+// A whole tree is only removed by `clear`, which looks in it for another site.
+claim never uses io.Folder.remove_tree except [SiteFolder.clear]
+
 // Renders a recipe site, and rewrites only the pages that need it.
 data Larder { command: Command }
 
@@ -65,9 +68,8 @@ fn run(command: Command) -> u8 {
     }
   })
 
-  message = trouble else return exit_code
-  rebuilder.complain(message)
-  2
+  for message in trouble { rebuilder.complain(message) }
+  if trouble.is_empty() { exit_code } else { 2 }
 }
 
 fn main() -> u8 {

@@ -5,10 +5,23 @@ import tasks
 import ./explain
 import ./layout
 import ./site { Reasons, Site }
-import ./site_folder { Draft, Fault, Refusal, SiteFolder }
+import ./site_folder { Blocked, Draft, Fault, Refusal, SiteFolder }
 import ./source_folder { NotASource }
 
 pub type Trouble = overlap | stopped
+
+// Why a batch left some pages as they were. A full disk fails every page alike, so only the first
+// of the disk's errors is kept.
+pub data Setbacks { error: io.Error? = none, blocked: List<Blocked> = [] }
+
+fn Setbacks.catching(edit self, work: fn() fails io.Error | Blocked) {
+  work() catch e {
+    match e {
+      io.Error(error) => @error = @error else error
+      Blocked(blocked) => @blocked.push(blocked)
+    }
+  }
+}
 
 pub type Rebuilder {
   pub readonly source: Path,
@@ -95,21 +108,16 @@ fn Rebuilder.publish(edit self) {
   claim before io.Folder.stage(_, _, _, _) { io.Folder.sync_all never called }
 
   paths = @pending.keys().sorted()
-  var failure: io.Error? = none
+  var setbacks = Setbacks {}
 
   // Removals go first, from the deepest, since a new page may need the name of an old folder.
   for path in reverse paths {
     if @site.pages.has(path) { continue }
-    was_removed = @folder.remove(path) catch e {
-      failure = failure else e
-      continue
-    }
-
-    @settle(path, if was_removed { "removed" } else { none })
+    setbacks.catching(() => @settle(path, if @folder.remove(path) { "removed" } else { none }))
   }
 
   @folder.discard_drafts()
-  var drafts = List<Draft>()
+  var drafts = List<Draft>(), made_folders = Set<Text>()
   for number, path in paths {
     contents = @site.pages.get(path) else continue
     if not tasks.yield_now() {
@@ -117,26 +125,22 @@ fn Rebuilder.publish(edit self) {
       fail Trouble.stopped
     }
 
-    draft = @folder.draft(number, path, contents.value) catch e {
-      failure = failure else e
-      continue
-    }
-
-    if draft is some(made) { drafts.push(made) } else { @settle(path, none) }
+    setbacks.catching(() => {
+      draft = @folder.draft(number, path, contents.value, edit made_folders)
+      if draft is some(made) { drafts.push(made) } else { @settle(path, none) }
+    })
   }
 
   @folder.sync_drafts(drafts)
   for draft in drafts {
-    @folder.install(draft) catch e {
-      failure = failure else e
-      continue
-    }
-
-    @settle(draft.page, "wrote")
+    setbacks.catching(() => {
+      @folder.install(draft)
+      @settle(draft.page, "wrote")
+    })
   }
 
   @folder.discard_drafts()
-  if failure is some(e) { fail e }
+  if setbacks.error is not none or not setbacks.blocked.is_empty() { fail setbacks }
 }
 
 // Records that a path is now right, and says what was done to it, if anything.
@@ -153,18 +157,30 @@ pub fn complain(message: Str) {
   io.print_error("larder: {printf.replace_control_chars(message)}")
 }
 
-// Does some work on the folders, and returns a message for the user if it fails.
-pub fn attempt(work: fn() fails io.Error | NotASource | Refusal | Trouble) -> Text? {
+// Does some work on the folders, and returns what to tell the user if it fails.
+pub fn attempt(
+  work: fn() fails io.Error | Blocked | NotASource | Refusal | Setbacks | Trouble,
+) -> List<Text> {
   work() catch e {
     return match e {
-      io.Error(error) => error.unquoted()
-      NotASource(_) => "the source folder has no recipes/ or pages/"
-      Refusal(:in_use) => "another larder is writing this site"
-      Refusal(:has_other_files) => "the site's folder has other files, so name a new or empty one"
-      Trouble(:overlap) => "the site and its sources can't be inside one another"
-      Trouble(:stopped) => "stopped before the site was complete"
+      io.Error(error) => [error.unquoted()]
+      Blocked(blocked) => [why_blocked(blocked)]
+      NotASource(_) => ["the source folder has no recipes/ or pages/"]
+      Refusal(:in_use) => ["another larder is writing this site"]
+      Refusal(:has_other_files) => ["the site's folder has other files, so name a new or empty one"]
+      Setbacks(setbacks) => {
+        var messages = setbacks.blocked.map(why_blocked)
+        if setbacks.error is some(error) { messages.push(error.unquoted()) }
+        messages
+      }
+      Trouble(:overlap) => ["the site and its sources can't be inside one another"]
+      Trouble(:stopped) => ["stopped before the site was complete"]
     }
   }
 
-  none
+  []
+}
+
+fn why_blocked(blocked: Blocked) -> Text {
+  "{blocked.path}: it can't be written, since {blocked.site} is another site"
 }

@@ -13,6 +13,9 @@ pub type SiteFolder { folder: io.Folder, lock: io.Lock }
 
 pub type Refusal = in_use | has_other_files
 
+// Writing at `path` would go inside another site, or replace it.
+pub data Blocked { path: Text, site: Text }
+
 // Makes the folder if it's missing, and keeps other runs out of it until the result is dropped.
 pub fn SiteFolder.take_over(path: Path) -> SiteFolder {
   claim if succeeds { was_seen_to_be_a_site() }
@@ -54,6 +57,32 @@ pub fn SiteFolder.is_at(self, path: Path) -> Bool {
   @folder.stat() is some(held) and held.is_same_file(there)
 }
 
+fn SiteFolder.is_another_site(self, path: Str) -> Bool { @holds("{path}/{marker}", marker_text) }
+
+// Returns the other site that a path is inside, if any. One can be made at any time, so this is
+// asked before each change.
+fn SiteFolder.site_above(self, path: Str) -> Text? {
+  for above in recipe.folders_above(path) {
+    if @is_another_site(above) { return above }
+  }
+
+  none
+}
+
+// Removes whatever is at and below `path`, or nothing if that takes in another site.
+fn SiteFolder.clear(self, path: Str) {
+  if @folder.stat(path)?.kind is some(:folder) {
+    if @is_another_site(path) { fail Blocked { path, site: path } }
+    _ = @folder.walk(path, below => {
+      site = "{path}/{below}"
+      if @is_another_site(site) { fail Blocked { path, site } }
+      true
+    })
+  }
+
+  @folder.remove_tree(path, durable: false)
+}
+
 // Hidden names at the top, such as .git, are the user's, unless a killed save left them.
 fn is_left_alone(path: Str) -> Bool {
   path.starts_with(".") and (path.has('/') or not file_trees.is_unfinished(path))
@@ -65,13 +94,16 @@ pub table Fault | reason: Str {
   stray         | "no source makes it"
 }
 
-// Compares the whole folder with the pages that it should have.
+// Compares the whole folder, apart from what's in other sites, with the pages that it should have.
 pub fn SiteFolder.faults(self, pages: Map<Text, Frozen<List<u8>>>) -> Map<Text, Fault> {
   var needed_folders = Set<Text>()
   for page, _ in pages { needed_folders.extend(recipe.folders_above(page)) }
 
   var faults = Map<Text, Fault>(), seen = Set<Text>()
-  for entry in @folder.walk("", below => not below.starts_with(".")) {
+  for entry in @folder.walk(
+    "",
+    below => not below.starts_with(".") and not @is_another_site(below),
+  ) {
     if pages.get(entry.name) is some(contents) {
       seen.add(entry.name)
       if not @holds(entry.name, contents.value) { faults[entry.name] = :different }
@@ -113,21 +145,35 @@ fn SiteFolder.holds(self, page: Str, contents: [u8]) -> Bool {
 
 pub type Draft { pub readonly page: Text, file: Text }
 
-// `number` has to be new since the drafts were last discarded. Returns none if the page is already
-// right.
-pub fn SiteFolder.draft(self, number: Int, page: Str, contents: [u8]) -> Draft? {
-  if @holds(page, contents) { return none }
+// `number` and `made_folders` have to be new since the drafts were last discarded. Returns none if
+// the page is already right.
+pub fn SiteFolder.draft(
+  self,
+  number: Int,
+  page: Str,
+  contents: [u8],
+  edit made_folders: Set<Text>,
+) -> Draft? {
+  if @site_above(page) is some(site) { fail Blocked { path: page, site } }
 
   if @folder.stat(page) is some(stat) {
-    if stat.kind is not :file { @folder.remove_tree(page, durable: false) }
+    if @holds(page, contents) { return none }
+    if stat.kind is not :file { @clear(page) }
   } else if page.cut_last('/') is (parent, some(_)) {
-    @folder.make_folders(parent, durable: false)
+    @make_folder(parent, edit made_folders)
   }
 
   file = "{drafts_folder}/{number}"
-  @folder.make_folders(drafts_folder, durable: false)
+  @make_folder(drafts_folder, edit made_folders)
   @folder.stage(page, contents, at: file, durable: false)
   Draft { page, file }
+}
+
+// A batch's pages share a few folders, so each is only made once.
+fn SiteFolder.make_folder(self, path: Str, edit made: Set<Text>) {
+  if made.has(path) { return }
+  @folder.make_folders(path, durable: false)
+  made.add(path)
 }
 
 pub fn SiteFolder.sync_drafts(self, drafts: [Draft]) {
@@ -135,17 +181,19 @@ pub fn SiteFolder.sync_drafts(self, drafts: [Draft]) {
 }
 
 pub fn SiteFolder.install(self, draft: Draft) {
+  if @site_above(draft.page) is some(site) { fail Blocked { path: draft.page, site } }
   @folder.rename(draft.file, draft.page, durable: false)
 }
 
-pub fn SiteFolder.discard_drafts(self) { @folder.remove_tree(drafts_folder, durable: false) }
+pub fn SiteFolder.discard_drafts(self) { @clear(drafts_folder) }
 
 // Until this is called, a power cut may bring back older pages.
 pub fn SiteFolder.sync(self) { @folder.sync_tree() }
 
 // Removes a file or an empty folder, and any folders that this leaves empty, since a full rebuild
-// wouldn't make them. Returns false if there was nothing to remove.
+// wouldn't make them. Returns false if there was nothing of this site's to remove.
 pub fn SiteFolder.remove(self, path: Str) -> Bool {
+  if @site_above(path) is not none { return false }
   stat = @folder.stat(path) else return false
   if stat.kind is not :folder {
     @folder.remove(path, durable: false)

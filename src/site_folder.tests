@@ -9,7 +9,8 @@ fn listing() -> Text {
 }
 
 fn SiteFolder.write(self, page: Str, contents: [u8]) -> Bool {
-  draft = @draft(0, page, contents) else return false
+  var made_folders = Set<Text>()
+  draft = @draft(0, page, contents, edit made_folders) else return false
   @sync_drafts([draft])
   @install(draft)
   @discard_drafts()

@@ -36,8 +36,8 @@ pub fn run(edit builder: Rebuilder, interval: Duration) {
       follow(edit builder, edit watch, Clock.monotonic() + interval)
     })
 
-    if trouble is some(message) and not tasks.is_canceled() {
-      report_new(edit reported, ["{message} (will try again)"])
+    if not trouble.is_empty() and not tasks.is_canceled() {
+      report_new(edit reported, trouble.map(message => "{message} (will try again)"))
       _ = wait_for_news(edit watch, Clock.monotonic() + min(retry, interval))
       retry = min(retry * 2, interval)
     }
