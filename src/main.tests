@@ -322,6 +322,26 @@ test "a folder of my own that takes the site's place is left alone" with scenari
   })
 }
 
+const still_refused =
+  "larder: the site's folder has other files, so name a new or empty one (will try again)\n"
+
+test "my own files are left alone if I empty the site while it's watched" with scenarios {
+  in_kitchen(() => {
+    process = start_watching()
+    for name in io.list_names("site") { io.remove_tree("site/{name}") }
+    for name in ["mine.txt", "soups.html"] { write_file("site/{name}", "Mine") }
+    mine = files_in("site")
+    write_file("in/recipes/leek.recipe", soup("Cawl", 3))
+    wait(3m)
+    expect files_in("site") == mine and process.stderr() == still_refused
+
+    for name in mine.keys() { remove_file("site/{name}") }
+    wait(1m)
+    expect read_file("site/soups.html") == "Cawl Pea "
+    expect_site_to_match_a_rebuild()
+  })
+}
+
 test "sources that are moved into the site aren't taken for strays" with scenarios {
   in_kitchen(() => {
     process = start_watching()

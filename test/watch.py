@@ -172,3 +172,26 @@ with watching("300ms"):
     settles("damage to the site")
     os.rename("site", "old site")
     settles("moving the site away")
+
+# The site is emptied, and used for something else, while the example is being watched.
+for folder in ("in", "site", "fresh"):
+    shutil.rmtree(folder)
+shutil.copytree(Path(__file__).parent.parent / "example", "in")
+with watching("2s"):
+    wait_for("the example is built", lambda: "wrote style.css" in Path("log").read_text())
+    wait_for("its drafts are gone", lambda: not Path("site/.larder-drafts").exists())
+    for path in list(Path("site").iterdir()):
+        shutil.rmtree(path) if path.is_dir() else path.unlink()
+    mine = {Path("mine.txt"): b"mine", Path("index.html"): b"mine"}
+    for name in mine:
+        put("site" / name, "mine")
+    put("in/recipes/soups/leek.recipe", "title: Cawl\ndate: 2027-01-03\ntags: soup")
+    wait_for("the folder is refused", lambda: "has other files" in Path("log").read_text())
+    time.sleep(2.5)
+    assert tree("site") == mine and Path("log").read_text().count("has other files") == 1
+
+    for name in mine:
+        os.remove("site" / name)
+    subprocess.run([PROGRAM, "build", "in", "fresh"], check=True, stdout=subprocess.DEVNULL)
+    wait_for("the site is back", lambda: tree("site") == tree("fresh"))
+    assert "Cawl" in Path("site/index.html").read_text()
