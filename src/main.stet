@@ -33,6 +33,15 @@ claim never uses files except [
 // The only folder that's opened for changes is one that `take_over` has looked at.
 claim never uses io.Folder.open_or_create except [SiteFolder.take_over]
 
+// Only these change it, and each has claims that it first sees the folder to be a site.
+claim never uses files except [
+  files.read,
+  io.Folder.sync_tree,
+  SiteFolder.take_over,
+  SiteFolder.mark,
+  Rebuilder.publish,
+]
+
 // A whole tree is only removed by `clear`, which looks in it for another site.
 claim never uses io.Folder.remove_tree except [SiteFolder.clear]
 

@@ -342,6 +342,40 @@ test "my own files are left alone if I empty the site while it's watched" with s
   })
 }
 
+test "whatever becomes of .larder, the watcher does with the folder what a new run does"
+    with scenarios {
+  set_time_limit(120s)
+  in_kitchen(() => {
+    process = start_watching()
+    expect run_command("build in twin").exit_code == 0
+    (damage, is_emptied) = (each(0..5), each(true, false))
+    mine = each("mine.txt", "soups.html", ".git/HEAD", ".larder-drafts/0")
+    for top in ["site", "twin"] {
+      for name in io.list_names("./{top}") {
+        if is_emptied or name == ".larder" { io.remove_tree("./{top}/{name}") }
+      }
+
+      write_file("{top}/{mine}", "Mine")
+      match damage {
+        0 => {}
+        1 => write_file("{top}/.larder", marker.upper_ascii())
+        2 => write_file("{top}/.larder/stock", marker)
+        3 => file_details.make_symlink("nowhere", "./{top}/.larder")
+        else => write_file("{top}/.larder", marker)
+      }
+    }
+
+    // Either an event or a sweep is the first to meet it.
+    if each(true, false) { wait(1m) }
+    _ = after(process, change_the_soups)
+    is_refused = run_command("build in twin").exit_code == 2
+    expect tree_of("site") == tree_of("twin")
+    wait(2m)
+    expect tree_of("site") == tree_of("twin")
+    expect process.stderr() == if is_refused { still_refused } else { "" }
+  })
+}
+
 test "sources that are moved into the site aren't taken for strays" with scenarios {
   in_kitchen(() => {
     process = start_watching()

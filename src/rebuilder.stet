@@ -5,7 +5,7 @@ import tasks
 import ./explain
 import ./layout
 import ./site { Reasons, Site }
-import ./site_folder { Blocked, Draft, Fault, Refusal, SiteFolder }
+import ./site_folder { Blocked, Draft, Fault, Refusal, SiteFolder, was_seen_to_be_a_site }
 import ./source_folder { NotASource }
 
 pub type Trouble = overlap | stopped
@@ -106,6 +106,15 @@ fn Rebuilder.publish(edit self) {
   }
 
   claim before io.Folder.stage(_, _, _, _) { io.Folder.sync_all never called }
+
+  // Each batch sees for itself that the folder is still a site, before it changes anything there.
+  claim before io.Folder.save(_, _, _) { was_seen_to_be_a_site() }
+  claim before io.Folder.stage(_, _, _, _) { was_seen_to_be_a_site() }
+  claim before io.Folder.rename(_, _, _) { was_seen_to_be_a_site() }
+  claim before io.Folder.make_folders(_, _) { was_seen_to_be_a_site() }
+  claim before io.Folder.remove(_, _) { was_seen_to_be_a_site() }
+  claim before io.Folder.remove_tree(_, _) { was_seen_to_be_a_site() }
+  claim before io.Folder.remove_folder_if_empty(_, _) { was_seen_to_be_a_site() }
 
   paths = @pending.keys().sorted()
   var setbacks = Setbacks {}

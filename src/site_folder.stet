@@ -36,7 +36,7 @@ pub fn SiteFolder.take_over(path: Path) -> SiteFolder {
 }
 
 // Either larder wrote its .larder, or it has none, and only hidden names.
-spec fn was_seen_to_be_a_site() -> Bool {
+pub spec fn was_seen_to_be_a_site() -> Bool {
   (any io.Folder.read(_, path, _) returned bytes {
     path == ".larder" and bytes == marker_text.bytes
   })
@@ -48,6 +48,8 @@ spec fn was_seen_to_be_a_site() -> Bool {
 fn SiteFolder.is_marked(self) -> Bool { @holds(marker, marker_text) }
 
 pub fn SiteFolder.mark(self) {
+  claim before io.Folder.save(_, _, _) { was_seen_to_be_a_site() }
+
   if not @is_marked() { @folder.save(marker, marker_text) }
 }
 
