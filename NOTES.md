@@ -7,7 +7,6 @@
   - In the template: `-tag:nuts`, `-tags:"nuts, eggs"`, or `-tags:$avoid` where `avoid` has the one line `- nuts, eggs`.
   - In the recipe: `tags: [dinner, nuts]`, `tags: dinner; nuts`, or a field that comes after the first blank line.
 - **Should the watcher wait for a file to be closed?** It doesn't, so a recipe whose writer pauses after `tags: dinner` is on the list without nuts until `, nuts` arrives. Waiting would hold back a file that's kept open.
-- **Should removing .larder make a running watcher let go?** Today that's damage, which it mends. So if I empty the site's folder and put my own files there while it runs, it removes them. Letting go would stop the site whenever .larder was removed by accident.
 - **How large a site has to be quick?** A search that differs for each recipe, or many photographs, can cost far more than a plain site (README.md has the figures). An index of the tags, and copying files without holding them, would help.
 
 ## Rules that must always hold
@@ -17,7 +16,7 @@
 4. A lookup that found nothing is remembered too, so a page changes when the recipe or file that it wanted arrives.
 5. I'm told why each page was touched.
 6. A visitor never gets half a page.
-7. Nothing is changed outside the site's folder, or in another site that's inside it, and a folder of my own files is never taken for a site.
+7. Nothing is changed outside the site's folder, in another site that's inside it, or in a folder that a new run would refuse. A folder of my own files is never taken for a site.
 
 ## Other rules
 - A page that's rendered again and comes out the same isn't written.
@@ -27,7 +26,7 @@
 - Each page that another site is in the way of is named. A site at or below SITE/.larder-drafts is in the way of them all, and nothing is written.
 - If the system has no inotify watches to spare, the watcher says so, and goes on with sweeps alone.
 - Once `build` has exited with 0 or 1, its pages survive a power cut. The watcher's latest pages may go back to their earlier versions until it runs again.
-- A folder whose .larder isn't exactly as larder writes it is refused. A watcher puts back the .larder of the site that it holds.
+- A folder whose .larder isn't exactly as larder writes it is refused. Inside SITE, such a folder is no site, and is removed like any other.
 - Only one run can write a site at a time. Another exits with 2.
 - SOURCE needs a recipes/ or a pages/ folder, or the site is left alone. SITE may be inside SOURCE, but not inside recipes/, pages/ or parts/, and SOURCE can't be inside SITE.
 - A source whose name, or whose folder's name, begins with `.` or `#` or ends with `~` is ignored. So is a file in recipes/ that doesn't end in .recipe.

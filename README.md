@@ -44,6 +44,9 @@ The watcher follows inotify's events. It also *sweeps*, by reading every source 
 page: at the start, after an overflow or a failure, and once a minute unless `--sweep` says otherwise.
 That finds the changes that have no event, and damage to SITE.
 
+If .larder goes missing or is altered, the watcher judges SITE as a new run would, before it next
+touches it. If that's a refusal, it changes nothing, says so once, and keeps trying.
+
 ## Recipes
 
     title: Leek soup

@@ -227,12 +227,16 @@ test "a sweep finds a change that had no event, and damage to the site" with sce
   })
 }
 
-test "the watcher mends a damaged .larder, so that the next run still knows the site"
-    with scenarios {
+test "the watcher leaves a damaged .larder, and goes on once it's mended" with scenarios {
   in_kitchen(() => {
-    _ = start_watching()
+    process = start_watching()
     write_file("site/.larder", "Oops")
+    change_the_soups()
     wait(2m)
+    expect read_file("site/.larder") == "Oops" and process.stderr() == still_refused
+
+    write_file("site/.larder", marker)
+    wait(1m)
     expect_site_to_match_a_rebuild()
   })
 }
@@ -313,8 +317,7 @@ test "a folder of my own that takes the site's place is left alone" with scenari
     change_the_soups()
     wait(3m)
     expect files_in("site") == mine and files_in("moved") == moved
-    expect process.stderr()
-      == "larder: the site's folder has other files, so name a new or empty one (will try again)\n"
+    expect process.stderr() == still_refused
 
     io.rename("site", "mine")
     wait(2m)
@@ -369,7 +372,9 @@ test "whatever becomes of .larder, the watcher does with the folder what a new r
     if each(true, false) { wait(1m) }
     _ = after(process, change_the_soups)
     is_refused = run_command("build in twin").exit_code == 2
-    expect tree_of("site") == tree_of("twin")
+
+    // With its .larder whole, the site has only been damaged, and that waits for a sweep.
+    if damage != 4 { expect tree_of("site") == tree_of("twin") }
     wait(2m)
     expect tree_of("site") == tree_of("twin")
     expect process.stderr() == if is_refused { still_refused } else { "" }

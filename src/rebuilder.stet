@@ -79,7 +79,7 @@ fn Rebuilder.mend(edit self, faults: Map<Text, Fault>) {
 
 // Reads only what's at and below these paths, and touches only the pages that this changes.
 pub fn Rebuilder.refresh(edit self, paths: [Text]) {
-  if not @folder.is_at(@target) { return @sweep() }
+  if not @folder.is_at(@target) or not @folder.is_marked() { return @sweep() }
   @read_sources(paths)
   @publish()
 }
@@ -116,6 +116,9 @@ fn Rebuilder.publish(edit self) {
   claim before io.Folder.remove_tree(_, _) { was_seen_to_be_a_site() }
   claim before io.Folder.remove_folder_if_empty(_, _) { was_seen_to_be_a_site() }
 
+  // The folder may have been put to another use while the pages were being rendered.
+  @folder.mark()
+
   paths = @pending.keys().sorted()
   var setbacks = Setbacks {}
 
@@ -141,6 +144,7 @@ fn Rebuilder.publish(edit self) {
   }
 
   @folder.sync_drafts(drafts)
+  @folder.mark()  // Drafting and syncing can take seconds too.
   for draft in drafts {
     setbacks.catching(() => {
       @folder.install(draft)

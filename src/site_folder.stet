@@ -25,11 +25,6 @@ pub fn SiteFolder.take_over(path: Path) -> SiteFolder {
   folder = io.Folder.open_or_create(path)
   lock = folder.lock(0s) catch io.Error { reason: :busy, .. } { fail Refusal.in_use }
   taken = SiteFolder { folder, lock }
-  if not taken.is_marked()
-      and taken.folder.list_names().any(name => name == marker or not name.starts_with(".")) {
-    fail Refusal.has_other_files
-  }
-
   taken.mark()
   taken.discard_drafts()
   taken
@@ -45,12 +40,19 @@ pub spec fn was_seen_to_be_a_site() -> Bool {
     }
 }
 
-fn SiteFolder.is_marked(self) -> Bool { @holds(marker, marker_text) }
+pub fn SiteFolder.is_marked(self) -> Bool { @holds(marker, marker_text) }
 
+// Marks the folder as a site, unless it is one already. Refuses one that may be the user's own.
 pub fn SiteFolder.mark(self) {
+  claim if succeeds { was_seen_to_be_a_site() }
   claim before io.Folder.save(_, _, _) { was_seen_to_be_a_site() }
 
-  if not @is_marked() { @folder.save(marker, marker_text) }
+  if @is_marked() { return }
+  if @folder.list_names().any(name => name == marker or not name.starts_with(".")) {
+    fail Refusal.has_other_files
+  }
+
+  @folder.save(marker, marker_text)
 }
 
 // Returns false if the folder has been removed or moved, or `path` now leads to another.
