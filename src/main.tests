@@ -637,3 +637,31 @@ test "two watchers, with one's site inside the other's, each keep to their own" 
     expect files_in("site/fr") == files_in("fresh")
   })
 }
+
+test "a recipe with tags in another notation is broken, and stays off the list" with scenarios {
+  files: [(Str, [u8])] = [
+    ("in/parts/recipe.html", `{{ title }}`),
+    ("in/pages/free.html", `{% each -tags:nuts %}{{ title }};{% end %}`),
+    ("in/recipes/a.recipe", "title: A\ndate: 2027-01-05\ntags: [mild, dinner, nuts]\n"),
+    ("in/recipes/b.recipe", "title: B\ndate: 2027-01-05\ntags: dinner, nuts; spicy\n"),
+    ("in/recipes/c.recipe", "title: C\ndate: 2027-01-05\ntags:\n- dinner, 'nuts'\n"),
+    ("in/recipes/d.recipe", "title: D\ndate: 2027-01-05\n\nTags: nuts\n"),
+    ("in/recipes/e.recipe", "title: E\ndate: 2027-01-05\ntags: 'nduja, kids'\nnote: [hot]; see #2"),
+    ("in/recipes/f.recipe", "title: F\ndate: 2027-01-05\ntags: dinner, \"nuts\"\n"),
+    ("site/.larder", marker),
+    ("site/free.html", "E;"),
+  ]
+  scenarios.run(main, autostart: false, files: files, () => {
+    result = run_command("build in site")
+    expect read_file("site/free.html") == "E;" and result.exit_code == 1
+    expect result.stdout == "wrote recipes/e.html: it was missing from the site\n"
+    marks = `tags go between commas, and can't have any of [ ] ; # "`
+    expect result.stderr.lines() == [
+      "larder: recipes/a.recipe: line 3: {marks}",
+      "larder: recipes/b.recipe: line 3: {marks}",
+      "larder: recipes/c.recipe: line 4: a tag can't be in quotation marks",
+      "larder: recipes/d.recipe: line 4: `tags` has to be above the first blank line",
+      "larder: recipes/f.recipe: line 3: {marks}",
+    ]
+  })
+}
