@@ -65,6 +65,15 @@ pub fn parse(id: Str, contents: [u8]) -> Recipe {
     }
   }
 
+  // No tag is hidden in another notation, or in the body.
+  claim if succeeds { has_plain_tags(result.fields) }
+  claim if succeeds and contents.utf8() is some(typed) {
+    spec lines = typed.lines()
+    every at in (lines.find_where(line => line.is_blank()) else lines.size)..lines.size {
+      not lines[at].bytes.first_items(5).equals_no_case_ascii("tags:")
+    }
+  }
+
   text = contents.utf8() else fail BadRecipe { message: "it isn't UTF-8" }
   lines = text.lines()
   header_size = lines.find_where(line => line.is_blank()) else lines.size

@@ -55,3 +55,43 @@ test "damaged text is read or refused, and never panics" (position: u8, new_byte
   if new_byte is some(byte) { contents[at] = byte } else { contents.truncate(at) }
   _ = problem(contents)
 }
+
+// Each kind of place that a tag can be typed in, and its line.
+fn placings(name: Str, tag: Str) -> List<(Text, Int)> {
+  [
+    ("{header}{name}: {tag}", 3),
+    ("{header} {name.upper_ascii()} : a,\u{a0}{tag} , b\r\n", 3),
+    ("{header}{name}:\n- {tag}\n- b", 4),
+    ("{header}{name}: a\n- b\n  - c, \u{200b} {tag}\u{ad}, d\nserves: 2", 5),
+  ]
+}
+
+test "a tag with any sign in it or quotes around it is refused, just if that's another notation" {
+  var tags = List<(Text, Bool)>()
+  for code in 0x21..0x7f {
+    sign = Char(u8(code))
+    is_refused = sign is '[' | ']' | ';' | '#' | '"'
+    tags += [("a{sign}nuts", is_refused), ("{sign}nuts", is_refused), ("nuts{sign}", is_refused)]
+  }
+
+  quotes = "'`«»‘’‚‛“”„\u{201f}‹›⹂「」『』\u{301d}\u{301e}\u{301f}﹁﹂﹃﹄\u{ff02}＇｢｣"
+  for left in quotes.chars {
+    tags += [("{left}", false), ("{left}nduja, kids{left}", false), ("a{left}n{left}b", false)]
+    for right in quotes.chars { tags.push(("{left}nuts{right}", true)) }
+  }
+
+  for (tag, is_refused) in tags {
+    for (text, line) in placings("tags", tag) {
+      expect problem(text).starts_with(if is_refused { "line {line}: " } else { "none" })
+    }
+
+    for (text, _) in placings("hashtags", tag) { expect problem(text) == "none" }
+  }
+}
+
+test "tags are refused anywhere in the body, but other mentions of them aren't" {
+  (above, line) = each(("\n", 4), ("tags: soup\n \nChop.\n", 6), ("\r\nChop.\r\n\r\n", 6))
+  expect problem(header + above + each("tags: nuts", "Tags:", "tAGS:nuts\n\nBoil."))
+    == "line {line}: `tags` has to be above the first blank line"
+  expect problem("{header}{above}Its tags: [nuts]\ntags\ntagsé\ndiet: vegan") == "none"
+}

@@ -33,6 +33,17 @@ spec fn has_item(fields: Map<Text, Field>, name: Text, item: Text) -> Bool {
   fields.get(name) is some(field) and field.items.has(item)
 }
 
+spec fn has_plain_tags(fields: Map<Text, Field>) -> Bool {
+  every tag: Text {
+    if has_item(fields, "tags", tag) { is_plain(tag) }
+  }
+}
+
+spec fn is_plain(tag: [u8]) -> Bool {
+  opaque
+  every byte in tag { byte is not '[' | ']' | ';' | '#' | '"' }
+}
+
 // An id or a folder is a path, where a comma is only part of a name.
 spec fn is_from_path(name: Text) -> Bool { name is "id" | "folder" }
 
