@@ -5,7 +5,6 @@
 - **What if a source can't be read at all,** as with a failing disk or a missing permission? That isn't taken for a removal. The whole site stays as it is, and the watcher says why and keeps trying.
 - **Should a word that nothing is tagged with be reported?** Today it just matches nothing, so a list without nuts shows them, with no warning, after any of these slips. A list of the allowed fields and tags would catch most of them.
   - In the template: `-tag:nuts`, `-tags:"nuts, eggs"`, or `-tags:$avoid` where `avoid` has the one line `- nuts, eggs`.
-  - In the recipe: `tags: [dinner, nuts]`, `tags: dinner; nuts`, or a field that comes after the first blank line.
 - **Should the watcher wait for a file to be closed?** It doesn't, so a recipe whose writer pauses after `tags: dinner` is on the list without nuts until `, nuts` arrives. Waiting would hold back a file that's kept open.
 - **How large a site has to be quick?** A search that differs for each recipe, or many photographs, can cost far more than a plain site (README.md has the figures). An index of the tags, and copying files without holding them, would help.
 

@@ -60,7 +60,13 @@ touches it. If that's a refusal, it changes nothing, says so once, and keeps try
 
 `title` and `date` are required, and you can add any other fields. A field's *items* are separated by
 commas, or are on `- ` lines. A recipe also has an `id`, a `url`, a `body` whose items are its
-paragraphs, and a `folder` whose items are all the folders above it.
+paragraphs, and a `folder` whose items are all the folders above it. **Anything below the first blank
+line is body,** even if it looks like a field.
+
+There's no list of allowed tags, so **`nut` or `nuts (cashew)` is another tag than `nuts`,** and
+`-tags:nuts` doesn't leave it out. But a recipe is broken if its `tags` have any of `[ ] ; # "`, if a
+tag is in quotation marks of any kind, or if a line of its body begins with `tags:`, in any case.
+`'nduja` and `kids'` are ordinary tags.
 
 ## Templates
 

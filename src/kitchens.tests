@@ -53,9 +53,11 @@ fn any_recipe(id: Str) -> File {
   }
 
   is_broken = one_in(10)
-  if is_broken { lines.push(pick(["tags: nuts", "nuts", "id: a"])) }
+  if is_broken {
+    lines.push(pick(["tags: nuts", "nuts", "id: a", "\ntags: nuts"]))
+  }
 
-  paragraphs = List.filled_by(Sim.below(3), _ => pick(["Boil.", "tags: nuts"]))
+  paragraphs = List.filled_by(Sim.below(3), _ => pick(["Boil.", "diet: nuts"]))
   for paragraph in paragraphs { lines += [pick(["", " "]), paragraph] }
   if not paragraphs.is_empty() {
     dish["body"] = Field { text: paragraphs.join("\n\n"), items: paragraphs }

@@ -46,9 +46,23 @@ pub fn label(field: Str, item: Str) -> Text { "{field}:{item_key(item)}" }
 
 // Items that read alike have one key, so that a search that leaves out "pine nuts" also leaves out
 // "Pine Nuts", and a pasted one with a no-break space or a soft hyphen in it.
-fn item_key(item: Str) -> Text {
+fn item_key(item: Str) -> Text { unicode.name_key(as_read(item)) }
+
+fn as_read(item: Str) -> Text {
   visible = unicode.split_where(item, unicode.is_default_ignorable).join("")
-  unicode.name_key(unicode.words(visible).join(" "))
+  unicode.words(visible).join(" ")
+}
+
+pub fn is_in_quotes(word: Str) -> Bool {
+  word.char_list() is [first, .., last] and is_quote(first) and is_quote(last)
+}
+
+// The first and last code point of each range.
+const quotation_marks: List<Int> =
+  unicode.property_ranges("Quotation_Mark") else panic("Unicode has this property")
+
+fn is_quote(c: Char) -> Bool {
+  c == '`' or quotation_marks.chunks(2).any(ends => ends[0] <= Int(c) <= ends[1])
 }
 
 // `id` is the file's path below recipes/, without its extension, such as soups/leek.
@@ -85,6 +99,10 @@ pub fn parse(id: Str, contents: [u8]) -> Recipe {
   day = time.Date.parse(date.text)?.day_number()
     else fail BadRecipe { message: "its date isn't a real YYYY-MM-DD" }
 
+  if lines[header_size..].find_where(begins_like_tags) is some(at) {
+    fail bad_line(header_size + at, "`tags` has to be above the first blank line")
+  }
+
   fields["id"] = Field { text: id, items: [id] }
   if id.cut_last('/') is (folder, some(_)) {
     fields["folder"] = Field { text: folder, items: folders_above(id) }
@@ -98,6 +116,8 @@ pub fn parse(id: Str, contents: [u8]) -> Recipe {
 
   Recipe { fields, labels, day, title_key }
 }
+
+fn begins_like_tags(line: Str) -> Bool { line.bytes.first_items(5).equals_no_case_ascii("tags:") }
 
 fn labels_of(fields: Map<Text, Field>) -> Set<Text> {
   claim every text: Text {
@@ -174,10 +194,13 @@ fn parse_header(lines: [Str]) -> Map<Text, Field> {
     }
   }
 
+  claim if succeeds { has_plain_tags(result) }
+
   var fields = Map<Text, Field>(), latest: Text? = none
   for index, line in lines {
     invariant every name, _ in fields { not name.has(':') and name != "body" }
     invariant if latest is some(name) { name == last_name(lines, index) }
+    invariant has_plain_tags(fields)
     invariant every _, field in fields { field.items.is_empty() or not field.text.is_empty() }
     invariant every name: Text {
       every item: Text {
@@ -187,7 +210,9 @@ fn parse_header(lines: [Str]) -> Map<Text, Field> {
 
     if line.trim_start().strip_prefix("- ") is some(rest) {
       name = latest else fail bad_line(index, "this item has no field above it")
-      fields[name].add_item(unicode.trim(rest))
+      item = unicode.trim(rest)
+      if name == "tags" { check_tags(index, [item]) }
+      fields[name].add_item(item)
       continue
     }
 
@@ -202,12 +227,31 @@ fn parse_header(lines: [Str]) -> Map<Text, Field> {
     // Letting a second `tags` line win could drop an allergen from the first.
     if fields.has(name) { fail bad_line(index, "`{name}` is given twice") }
 
-    fields[name] = Field.of_value(unicode.trim(rest))
+    field = Field.of_value(unicode.trim(rest))
+    if name == "tags" { check_tags(index, field.items) }
+    fields[name] = field
     latest = name
   }
 
   fields.retain((_, field) => not field.text.is_empty())
   fields
+}
+
+const foreign_marks = ascii_set(`[];#"`)
+
+// Taken as they stand, `nuts]` and `'nuts'` would be tags that -tags:nuts doesn't leave out.
+fn check_tags(index: Int, items: [Text]) {
+  claim if succeeds {
+    every item in items { is_plain(item) }
+  }
+
+  if items.any(item => item.bytes.find_in(foreign_marks) is not none) {
+    fail bad_line(index, `tags go between commas, and can't have any of [ ] ; # "`)
+  }
+
+  if items.any(item => item.split(',').any(piece => is_in_quotes(as_read(piece)))) {
+    fail bad_line(index, "a tag can't be in quotation marks")
+  }
 }
 
 fn Field.of_value(value: Str) -> Field {

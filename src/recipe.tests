@@ -14,8 +14,8 @@ test "a field is both a text and a list of items" {
 }
 
 test "the body's items are its paragraphs, which aren't searched" {
-  leek = parse("leek", "{header}\nChop.\ntags: nuts\n\n \nBoil.\n")
-  expect leek.fields["body"].items == ["Chop.\ntags: nuts", "Boil."]
+  leek = parse("leek", "{header}\nChop.\ndiet: vegan\n\n \nBoil.\n")
+  expect leek.fields["body"].items == ["Chop.\ndiet: vegan", "Boil."]
   expect leek.labels == Set.of(["title:leek soup", "date:2027-01-03", "id:leek"])
 }
 

@@ -158,22 +158,13 @@ fn parse_literal(edit input: scan.Scanner) -> Text {
 
   // Taken as one value, `nuts,eggs` would quietly leave out nothing. So would `nuts newest` with a
   // no-break space, and `'nuts'`.
-  chars = word.char_list()
-  if chars.any(c => c == ',' or c.is_space()) {
+  if word.char_list().any(c => c == ',' or c.is_space()) {
     fail input.error("write a term for each value, or put this one in quotes")
   }
 
-  if chars is [first, .., last] and is_quote(first) and is_quote(last) {
+  if recipe.is_in_quotes(word) {
     fail input.error("only straight double quotes can go around a value")
   }
 
   word
-}
-
-// The first and last code point of each range.
-const quotation_marks: List<Int> =
-  unicode.property_ranges("Quotation_Mark") else panic("Unicode has this property")
-
-fn is_quote(c: Char) -> Bool {
-  c == '`' or quotation_marks.chunks(2).any(ends => ends[0] <= Int(c) <= ends[1])
 }
