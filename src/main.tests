@@ -665,3 +665,34 @@ test "a recipe with tags in another notation is broken, and stays off the list" 
     ]
   })
 }
+
+test "a value stands for its pieces between commas, unless it's a folder's" with scenarios {
+  files: [(Str, [u8])] = [
+    ("in/parts/recipe.html", `{{ title }}`),
+    ("in/pages/both.html", `{% each tags:"nuts, eggs" %}{{ title }};{% end %}`),
+    ("in/pages/neither.html", `{% each -tags:"nuts, eggs," %}{{ title }};{% end %}`),
+    ("in/pages/folder.html", `{% each folder:"soups, stews" %}{{ title }};{% end %}`),
+    ("in/recipes/cake.recipe", "title: Cake\ndate: 2027-01-05\ntags: eggs, nuts\n"),
+    ("in/recipes/satay.recipe", "title: Satay\ndate: 2027-01-05\ntags: dinner, nuts\n"),
+    ("in/recipes/soups, stews/leek.recipe", "title: Leek\ndate: 2027-01-05\ntags: dinner\n"),
+  ]
+  scenarios.run(main, autostart: false, files: files, () => {
+    expect run_command("build in site").exit_code == 0
+    expect read_file("site/neither.html") == "Leek;" and read_file("site/both.html") == "Cake;"
+    expect read_file("site/folder.html") == "Leek;"
+  })
+}
+
+test "a field's one line can name several tags to leave out" with scenarios {
+  files: [(Str, [u8])] = [
+    ("in/parts/recipe.html", `{% each -tags:$avoid others %}{{ title }};{% end %}`),
+    ("in/recipes/menu.recipe", "title: Menu\ndate: 2027-01-05\navoid:\n- nuts, eggs\n"),
+    ("in/recipes/satay.recipe", "title: Satay\ndate: 2027-01-05\ntags: dinner, nuts\n"),
+    ("in/recipes/dal.recipe", "title: Dal\ndate: 2027-01-05\ntags: dinner\n"),
+  ]
+  scenarios.run(main, autostart: false, files: files, () => {
+    expect run_command("build in site").exit_code == 0
+    expect read_file("site/recipes/menu.html") == "Dal;"
+    expect read_file("site/recipes/dal.html") == "Menu;Satay;"
+  })
+}
