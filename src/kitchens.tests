@@ -95,8 +95,10 @@ fn Known.any_term(self) -> Term {
     if one_in(3) { "${@any_name()}" } else { "${field}" }
   } else {
     match field {
-      "folder" => pick(["soups", "Soups/cold", "cold"])
-      "id" => pick(ids)
+      "folder" => pick(["soups", "Soups/cold", "cold", "soups,"])
+      "id" => pick(ids + ["a, a b"])
+      _ if one_in(3) =>
+        List.filled_by(Sim.below(4), _ => pick([any_tag(), any_tag(), ""])).join(pick([",", " , "]))
       else => any_tag()
     }
   }
@@ -138,7 +140,8 @@ fn Known.any_block(self, head: Head) -> Piece {
 }
 
 fn typed_value(value: Str) -> Text {
-  if value.has(' ') or (not value.starts_with("$") and one_in(3)) { "\"{value}\"" } else { value }
+  needs_quotes = value.is_empty() or value.has(' ') or value.has(',')
+  if needs_quotes or (not value.starts_with("$") and one_in(3)) { "\"{value}\"" } else { value }
 }
 
 fn typed_search(search: Search) -> Text {

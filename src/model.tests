@@ -158,7 +158,12 @@ fn Page.places(edit self, kitchen: Kitchen, head: Head, place: Place) -> List<Pl
 fn Page.search(edit self, kitchen: Kitchen, written: Search, place: Place) -> List<Text> {
   var search = Search { ..written, terms: [] }
   for term in written.terms {
-    values = @values(kitchen, term.value, place)
+    var values = @values(kitchen, term.value, place)
+    if term.field is not "id" | "folder" {
+      pieces = values.join(",").split(',').map(piece => copy piece.trim())
+      values = pieces.filter(piece => not piece.is_empty())
+    }
+
     if term.is_wanted and values.is_empty() { return [] }
     search.terms += values.map(value => Term { ..term, value: plain(value) })
   }

@@ -68,6 +68,9 @@ spec fn is_label(text: [u8], name: [u8], key: Text?) -> Bool {
 fn key_of(word: Str) -> Text? { item_key(word) }
 fn title_key_of(title: Str) -> Text? { unicode.name_key(title) }
 
+// Whether anything is left of a word, without its spaces and what can't be seen.
+pub spec fn has_a_key(word: Text) -> Bool { key_of(word) is some(key) and not key.is_empty() }
+
 // Whether the field has an item that reads as this word, or a typed one has it between commas.
 pub spec fn Recipe.lists(self, name: Text, word: Text) -> Bool {
   opaque

@@ -103,6 +103,12 @@ test "a search can use the recipe at hand" {
   expect rendered(`{% count -tags:$tags %}`, "recipes/soups/pea.recipe") == "1"
 }
 
+test "a value's empty pieces don't count, and one with no others is like a missing field" {
+  nothing = each("", " ", ",", " ,\u{a0}, \u{200b}")
+  expect leek("\{% count tags:\"{nothing}\" %} \{% count -tags:\"{nothing}\" %}") == "0 4"
+  expect leek("\{% count tags:\"soup,{nothing},dinner\" %}") == "1"
+}
+
 test "a part is included with the recipe at hand, and may be optional" {
   expect rendered(`{% recipe bread %}{% include card %}{% end %}{% include? banner %}`) == "[Bread]"
   expect rendered(`{% include banner %}`) == "pages/a.html: line 1: parts/banner is missing"

@@ -173,6 +173,13 @@ spec fn Scope.values_in(self, all: Sources, value: Value) -> [Text] {
   }
 }
 
+// A term's values stand for their pieces between commas, unless they're for a path.
+spec fn stands_for(term: Term, values: [Text], word: Text) -> Bool {
+  opaque
+  if term.field is "id" | "folder" { return values.has(word) }
+  recipe.has_a_key(word) and any value in values { value.parts(',').has(word) }
+}
+
 // Whether a recipe meets one term of a search.
 spec fn Scope.admits(self, all: Sources, term: Term, dish: Recipe) -> Bool {
   opaque
@@ -180,15 +187,15 @@ spec fn Scope.admits(self, all: Sources, term: Term, dish: Recipe) -> Bool {
 }
 
 // Whether it has all of the words that the term wants, or none of those that it doesn't.
-spec fn suits(dish: Recipe, term: Term, words: [Text]) -> Bool {
+spec fn suits(dish: Recipe, term: Term, values: [Text]) -> Bool {
   opaque
   every word: Text {
-    if words.has(word) { dish.lists(term.field, word) == term.is_wanted }
+    if stands_for(term, values, word) { dish.lists(term.field, word) == term.is_wanted }
   }
 }
 
 spec fn Scope.is_hopeless(self, all: Sources, term: Term) -> Bool {
-  term.is_wanted and @values_in(all, term.value).is_empty()
+  term.is_wanted and not any word: Text { stands_for(term, @values_in(all, term.value), word) }
 }
 
 spec fn Scope.wants(self, all: Sources, terms: [Term], path: Text) -> Bool {
@@ -221,18 +228,25 @@ spec fn Scope.means(self, all: Sources, terms: [Term], query: Query) -> Bool {
 }
 
 // What a reader would mind: a list with -tags:nuts never shows a recipe that has nuts among its
-// tags, and a list of others never shows the recipe at hand.
+// tags, whatever else its value names. A list of others never shows the recipe at hand.
 pub proof fn lists_hide_the_unwanted(scope: Scope, all: Sources, wanted: Search, shown: Text) {
   require scope.list_in(all, wanted).has(shown)
   claim not (wanted.others and scope.recipe == some(shown))
   claim all.get(shown) is some(:recipe(dish)) and every term in wanted.terms {
-    if not term.is_wanted and term.value is :literal(word) { not dish.lists(term.field, word) }
+    term.is_wanted or every value in scope.values_in(all, term.value) {
+      every word: Text {
+        spec is_named = if term.field is "id" | "folder" {
+          value == word
+        } else {
+          value.parts(',').has(word) and recipe.has_a_key(word)
+        }
+
+        if is_named { not dish.lists(term.field, word) }
+      }
+    }
   }
 
   prove scope.wants(all, wanted.terms, shown)
-  prove every term in wanted.terms {
-    if term.value is :literal(word) { scope.values_in(all, term.value).has(word) }
-  }
 }
 
 // A list only does without a recipe that belongs in it if it's full, even with `others`.

@@ -102,6 +102,19 @@ test "a comma in the name of a folder or a file doesn't make it two names" {
   expect site.text("list.html") == found
 }
 
+test "an item with a comma is split for a term on tags, but not for a path" {
+  var site = kitchen()
+  _ = site.put("recipes/soup, stew.recipe", "{leek}with:\n- soup, stew")
+  (inside, shown) = each(
+    (`{% count -tags:$item %}`, "0"),
+    (`{% count id:$item %}`, "1"),
+    (`{% recipe $item %}{{ title }}{% end %}`, "Leek"),
+  )
+
+  _ = site.put("parts/recipe.html", "\{% items with %}{inside}\{% end %}")
+  expect site.text("recipes/soup, stew.html") == shown
+}
+
 // Whether a list that leaves out `word` shows a recipe that has `tag`.
 fn slips_through(tag: Str, word: Str) -> Bool {
   var site = Site.new()
