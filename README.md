@@ -88,10 +88,14 @@ Any block can have an `{% else %}`, for when there's nothing to show. A search i
 |-|-|
 | `tags:soup`, `folder:soups`, `diet:"gluten free"` | recipes with that item in that field, whatever its case |
 | `-tags:nuts` | recipes without it |
+| `tags:"soup, dinner"`, `-tags:"nuts, eggs"` | recipes with all, or none, of these |
 | `tags:$tags`, `-tags:$tags` | recipes with all, or none, of the items of that field of the recipe at hand |
 | `others` | all but the recipe at hand |
 | `newest`, `oldest`, `alphabetical` | an order. Ties, and searches with no order, go by path |
 | `first 10` | at most that many |
+
+A term's value, whether it's quoted or from a `$field` or `$item`, stands for its pieces between
+commas, without the empty ones. Terms on `id` and `folder` are never split.
 
 ## What's proved
 

@@ -53,6 +53,12 @@ fn as_read(item: Str) -> Text {
   unicode.words(visible).join(" ")
 }
 
+pub fn is_visible(word: Str) -> Bool {
+  claim result == has_a_key(word)
+
+  not item_key(word).is_empty()
+}
+
 pub fn is_in_quotes(word: Str) -> Bool {
   word.char_list() is [first, .., last] and is_quote(first) and is_quote(last)
 }

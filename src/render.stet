@@ -248,23 +248,25 @@ fn Scope.query(self, node: Node, wanted: Search, edit asker: Asker) -> Query? {
       }
     }
 
-    words = @values(node, term.value, edit asker)
-    if term.is_wanted and words.is_empty() { return none }
-    add_term(edit query, term, words)
+    values = @values(node, term.value, edit asker)
+    if not add_term(edit query, term, values) { return none }
   }
 
   query
 }
 
-fn add_term(edit query: Query, term: Term, words: [Text]) {
+// Returns false if the term wants its words, and has none.
+fn add_term(edit query: Query, term: Term, values: [Text]) -> Bool {
+  claim result == (not term.is_wanted or has_words(term, values))
   claim query.order == old query.order and query.limit == old query.limit
   claim every dish: Recipe {
-    query.matches(dish) == ((old query).matches(dish) and suits(dish, term, words))
+    query.matches(dish) == ((old query).matches(dish) and suits(dish, term, values))
   }
 
+  words = words_of(term, values)
   labels = words.map(word => recipe.label(term.field, word))
   prove every dish: Recipe {
-    suits(dish, term, words) == every label in labels { dish.labels.has(label) == term.is_wanted }
+    suits(dish, term, values) == every label in labels { dish.labels.has(label) == term.is_wanted }
   } by {
     prove every at, word in words {
       dish.labels.has(labels[at]) == dish.lists(term.field, word)
@@ -272,10 +274,20 @@ fn add_term(edit query: Query, term: Term, words: [Text]) {
       recipe.labels_are_as_listed(dish, term.field, word)
     }
 
-    labels_suit(dish, term, words, labels)
+    labels_suit(dish, term, values, words, labels)
   }
 
   query.narrow(labels, term.is_wanted)
+  not (term.is_wanted and words.is_empty())
+}
+
+// `nuts, eggs` is two tags, but the folder `soups, stews` is just one name.
+fn words_of(term: Term, values: [Text]) -> List<Text> {
+  claim every word: Text { result.has(word) == stands_for(term, values, word) }
+
+  if term.field is "id" | "folder" { return values }
+  pieces = values.flat_map(value => value.split(',').map(piece => copy piece))
+  pieces.filter(piece => recipe.is_visible(piece))
 }
 
 fn run(query: Query, edit asker: Asker) -> List<Text> {

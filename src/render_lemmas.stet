@@ -37,12 +37,13 @@ proof fn loses_at_most_one(this: Text, paths: [Text]) {
   claim all_but(this, paths).size >= paths.size - 1
 }
 
-proof fn labels_suit(dish: Recipe, term: Term, words: [Text], labels: [Text]) {
+proof fn labels_suit(dish: Recipe, term: Term, values: [Text], words: [Text], labels: [Text]) {
+  require every word: Text { words.has(word) == stands_for(term, values, word) }
   require labels.size == words.size
   require every at in 0..words.size {
     dish.labels.has(labels[at]) == dish.lists(term.field, words[at])
   }
 
-  claim suits(dish, term, words)
+  claim suits(dish, term, values)
     == every label in labels { dish.labels.has(label) == term.is_wanted }
 }

@@ -180,6 +180,11 @@ spec fn stands_for(term: Term, values: [Text], word: Text) -> Bool {
   recipe.has_a_key(word) and any value in values { value.parts(',').has(word) }
 }
 
+spec fn has_words(term: Term, values: [Text]) -> Bool {
+  opaque
+  any word: Text { stands_for(term, values, word) }
+}
+
 // Whether a recipe meets one term of a search.
 spec fn Scope.admits(self, all: Sources, term: Term, dish: Recipe) -> Bool {
   opaque
@@ -195,7 +200,7 @@ spec fn suits(dish: Recipe, term: Term, values: [Text]) -> Bool {
 }
 
 spec fn Scope.is_hopeless(self, all: Sources, term: Term) -> Bool {
-  term.is_wanted and not any word: Text { stands_for(term, @values_in(all, term.value), word) }
+  term.is_wanted and not has_words(term, @values_in(all, term.value))
 }
 
 spec fn Scope.wants(self, all: Sources, terms: [Term], path: Text) -> Bool {
