@@ -45,7 +45,7 @@ pub fn SiteFolder.is_marked(self) -> Bool { @holds(marker, marker_text) }
 // Marks the folder as a site, unless it is one already. Refuses one that may be the user's own.
 pub fn SiteFolder.mark(self) {
   claim if succeeds { was_seen_to_be_a_site() }
-  claim before io.Folder.save(_, _, _) { was_seen_to_be_a_site() }
+  claim before io.Folder.save(_, path, _) { path == ".larder" and was_seen_to_be_a_site() }
 
   if @is_marked() { return }
   if @folder.list_names().any(name => name == marker or not name.starts_with(".")) {
