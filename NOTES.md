@@ -3,8 +3,6 @@
 ## Open questions
 - **What should a page with a broken template become?** Keeping its last good version would make the site depend on its history, and a full rebuild could not match it. So the page is left out of the site until the template is mended, and the problem is reported. A broken recipe is left out in the same way.
 - **What if a source can't be read at all,** as with a failing disk or a missing permission? That isn't taken for a removal. The whole site stays as it is, and the watcher says why and keeps trying.
-- **Should a word that nothing is tagged with be reported?** Today it just matches nothing, so a list without nuts shows them, with no warning, after any of these slips. A list of the allowed fields and tags would catch most of them.
-  - In the template: `-tag:nuts`.
 - **Should the watcher wait for a file to be closed?** It doesn't, so a recipe whose writer pauses after `tags: dinner` is on the list without nuts until `, nuts` arrives. Waiting would hold back a file that's kept open.
 - **How large a site has to be quick?** A search that differs for each recipe, or many photographs, can cost far more than a plain site (README.md has the figures). An index of the tags, and copying files without holding them, would help.
 
@@ -36,6 +34,7 @@
 - A search also matches each comma-separated piece of a `- ` line, but not of an id or a folder. It can't search the body.
 - A template is broken if a value is in single or curly quotes, or if one without quotes has a comma or a no-break space inside it. `'nduja` and `kids'` are ordinary values.
 - `field:$other` finds nothing if the recipe at hand has no such other field, and `-field:$other` then leaves out nothing. So it is with a value that has no pieces, such as `","`. A piece is empty if nothing in it can be seen.
+- A `-` term on a field that no recipe has is warned of even if its value has no pieces, but not if it's in a block that the page skips.
 - A date in the future is an ordinary date. Nothing in the site depends on the clock.
 - `alphabetical` ignores case, and otherwise goes by Unicode's numbering, so é comes after z.
 - Blocks and includes can nest 200 deep, counting the page's own template. A page that goes deeper, as by including itself, is broken.

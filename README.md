@@ -97,6 +97,9 @@ Any block can have an `{% else %}`, for when there's nothing to show. A search i
 A term's value, whether it's quoted or from a `$field` or `$item`, stands for its pieces between
 commas, without the empty ones. Terms on `id` and `folder` are never split.
 
+If a page makes a search with a `-` term on a field that no accepted recipe has, such as `-tag:nuts`,
+larder warns of that field once. Pages and the exit code are unaffected. `id` and `folder` are exempt.
+
 ## What's proved
 
 **The site, as larder holds it in memory** (src/site_rules.stet, src/render_rules.stet)

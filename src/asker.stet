@@ -2,8 +2,15 @@
 import ./lookups { Answer, Lookup }
 import ./memory { Memory }
 import ./sources { Sources }
+import ./template { Term }
 
-pub type Asker { memory: Memory, page: Text }
+pub type Asker {
+  memory: Memory,
+  page: Text,
+  // The fields of the `-` terms in the page's searches. Its lookups don't have them all, since a
+  // term may come to no words.
+  pub readonly excluding: List<Text> = [],
+}
 
 // Whether these sources would have given the page every answer that it has had.
 pub spec fn Asker.fits(self, all: Sources) -> Bool {
@@ -50,6 +57,14 @@ pub fn Asker.ask(edit self, lookup: Lookup) -> Answer {
   }
 
   @memory.ask(@page, lookup)
+}
+
+pub fn Asker.note_exclusions(edit self, terms: [Term]) {
+  claim @follows(old self)
+
+  for term in terms {
+    if not term.is_wanted { @excluding.push_unique(term.field) }
+  }
 }
 
 pub fn Asker.into_memory(take self) -> Memory {

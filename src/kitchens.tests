@@ -90,7 +90,7 @@ fn Known.any_name(self) -> Text {
 }
 
 fn Known.any_term(self) -> Term {
-  field = pick(["tags", "tags", "tags", "diet", "folder", "id"])
+  field = if one_in(12) { "tag" } else { pick(["tags", "tags", "tags", "diet", "folder", "id"]) }
   value: Text = if @has_recipe and one_in(2) {
     if one_in(3) { "${@any_name()}" } else { "${field}" }
   } else {

@@ -696,3 +696,37 @@ test "a field's one line can name several tags to leave out" with scenarios {
     expect read_file("site/recipes/dal.html") == "Menu;Satay;"
   })
 }
+
+const no_tag_field =
+  "larder: warning: a `-` term leaves out nothing, since no recipe has the field tag\n"
+
+test "leaving out by a field that no recipe has gets one warning, and no other effect"
+    with scenarios {
+  files: [(Str, [u8])] = [
+    ("in/parts/recipe.html", `{{ title }}`),
+    ("in/pages/a.html", `{% each -tag:nuts %}{{ title }};{% end %}`),
+    ("in/pages/b.html", `{% each -tag:eggs %}{{ title }};{% end %}`),
+    ("in/recipes/satay.recipe", "title: Satay\ndate: 2027-01-05\ntags: nuts\n"),
+  ]
+  scenarios.run(main, autostart: false, files: files, () => {
+    result = run_command("build in site")
+    expect result.exit_code == 0 and result.stderr == no_tag_field
+    expect result.stdout.lines().size == 3 and read_file("site/a.html") == "Satay;"
+  })
+}
+
+test "the watcher warns of a field once, and again if it comes and goes" with scenarios {
+  in_kitchen(() => {
+    process = start_watching()
+    for page in ["a", "b"] {
+      _ = after(process, () => write_file("in/pages/{page}.html", `{% count -tag:nuts %}`))
+    }
+
+    wait(2m)
+    _ = after(process, () => write_file("in/recipes/pea.recipe", "{soup("Pea", 2)}\ntag: green"))
+    expect process.stderr() == no_tag_field
+
+    _ = after(process, () => remove_file("in/recipes/pea.recipe"))
+    expect process.stderr() == no_tag_field.repeat(2)
+  })
+}

@@ -74,7 +74,7 @@ pub type Question =
   | search(Search)
 
 // One rendering of one page. It has no text if the page is broken.
-pub data Page { name: Text, text: Text? = none, asked: List<Question> = [] }
+pub data Page { name: Text, text: Text? = none, asked: List<Question> = [], terms: List<Term> = [] }
 
 data Place { recipe: Text? = none, item: Text? = none, depth: Int = 0 }
 
@@ -103,6 +103,15 @@ pub fn Kitchen.site(self) -> Map<Text, Text> {
   }
 
   site
+}
+
+// Returns the fields to warn of.
+pub fn Kitchen.unknown_fields(self) -> List<Text> {
+  paths = @files.keys()
+  known = paths.filter_map(path => @dish(path)).flat_map(dish => dish.keys()) + ["id", "folder"]
+  terms = paths.filter_map(path => @page(path)).flat_map(page => copy page.terms)
+  idle = terms.filter(term => not term.is_wanted and not known.has(term.field))
+  Set.of(idle.map(term => copy term.field)).keys().sorted()
 }
 
 fn Page.include(edit self, kitchen: Kitchen, path: Str, place: Place) -> Text? {
@@ -156,6 +165,7 @@ fn Page.places(edit self, kitchen: Kitchen, head: Head, place: Place) -> List<Pl
 }
 
 fn Page.search(edit self, kitchen: Kitchen, written: Search, place: Place) -> List<Text> {
+  @terms += written.terms
   var search = Search { ..written, terms: [] }
   for term in written.terms {
     var values = @values(kitchen, term.value, place)

@@ -90,7 +90,9 @@ fn Rebuilder.read_sources(edit self, paths: [Text]) {
     @pending.get_or_insert(page, Set()).add_all(reasons)
   }
 
-  problems = @site.problems()
+  warnings = @site.unknown_fields()
+    .map(name => "warning: a `-` term leaves out nothing, since no recipe has the field {name}")
+  problems = @site.problems() + warnings
   for problem in problems {
     if not @reported_problems.has(problem) { complain(problem) }
   }

@@ -198,6 +198,7 @@ fn Scope.find(self, node: Node, wanted: Search, edit asker: Asker) -> List<Text>
     }
   }
 
+  asker.note_exclusions(wanted.terms)
   var query = @query(node, wanted, edit asker) else return []
 
   // Asking for one more, and not for all but this one, lets many recipes' pages share one search.

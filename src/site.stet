@@ -24,6 +24,7 @@ pub type Site {
   // Why a source is left out, and why a source's page couldn't be rendered, by the source's path.
   rejected: Map<Text, Text> = Map(),
   unrendered: Map<Text, Text> = Map(),
+  excluding: Map<Text, List<Text>> = Map(),  // the fields of a page's `-` terms, by its source
 }
   // No page is out of date, missing or left over.
   claim every path: Text {
@@ -40,6 +41,17 @@ pub fn Site.new() -> Site { Site {} }
 // One mistake in a shared template is one problem, however many pages it breaks.
 pub fn Site.problems(self) -> List<Text> {
   Set.of(@rejected.values() + @unrendered.values()).keys().sorted()
+}
+
+// The fields that some page leaves out recipes by, though no recipe has them.
+pub fn Site.unknown_fields(self) -> List<Text> {
+  var names = Set<Text>()
+  for _, fields in @excluding { names.extend(fields) }
+  names.keys().filter(name => name is not "id" | "folder" and not @has_field(name)).sorted()
+}
+
+fn Site.has_field(self, name: Str) -> Bool {
+  @memory.sources.any((_, source) => source is :recipe(dish) and dish.fields.has(name))
 }
 
 // Takes in what was read, and renders the pages whose answers have changed. Returns the pages that
@@ -90,7 +102,7 @@ pub fn Site.update(edit self, snapshot: Snapshot) -> Map<Text, Reasons> {
       layout.no_page_has_two_sources(path, other)
     }
 
-    contents = render_again(edit @memory, edit @unrendered, path)
+    contents = render_again(edit @memory, edit @unrendered, edit @excluding, path)
     if @pages.get(page) == contents { continue }
 
     if contents is some(bytes) { @pages[page] = bytes } else { @pages.swap_remove(page) }
@@ -149,6 +161,7 @@ spec fn came_or_went(edits: Edits, path: Text) -> Bool {
 fn render_again(
   edit known: Memory,
   edit unrendered: Map<Text, Text>,
+  edit excluding: Map<Text, List<Text>>,
   path: Str,
 ) -> Frozen<List<u8>>? {
   proved require layout.page_of(path) is not none
@@ -161,6 +174,7 @@ fn render_again(
 
   known.forget(path)
   unrendered.swap_remove(path)
+  excluding.swap_remove(path)
   if not known.sources.has(path) { return none }
 
   var asker = Asker(replace(edit known, Memory.new()), path)
@@ -169,6 +183,7 @@ fn render_again(
     none
   }
 
+  if not asker.excluding.is_empty() { excluding[path] = asker.excluding }
   known = asker.into_memory()
   contents
 }

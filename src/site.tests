@@ -115,6 +115,20 @@ test "an item with a comma is split for a term on tags, but not for a path" {
   expect site.text("recipes/soup, stew.html") == shown
 }
 
+test "a field is unknown if a search that's made leaves out by it, and no good recipe has it" {
+  var site = kitchen()
+  _ = site.put("recipes/broken.recipe", "a: 1")
+  _ = site.put(
+    "parts/recipe.html",
+    `{% count -a:1 -tags:1 z:1 %}{% count tags:$none -b:$none %}{% if y %}{% count -y:1 %}{% end %}`,
+  )
+  expect site.unknown_fields() == ["a", "b"]
+
+  _ = site.put("pages/paths.html", `{% count -id:a -folder:b %}`)
+  _ = site.see("recipes", [])
+  expect site.unknown_fields().is_empty()
+}
+
 // Whether a list that leaves out `word` shows a recipe that has `tag`.
 fn slips_through(tag: Str, word: Str) -> Bool {
   var site = Site.new()
@@ -260,7 +274,7 @@ test "generated recipes and templates give the model's pages, through any histor
   var site = Site.new(), now = kitchens.any_kitchen(), changed = copy layout.top_folders
   for _ in 0..=length % 8 {
     _ = site.update(snapshot_of(now, changed))
-    expect site.texts() == now.site()
+    expect site.texts() == now.site() and site.unknown_fields() == now.unknown_fields()
     changed = kitchens.change_some(edit now)
   }
 }
