@@ -730,3 +730,27 @@ test "the watcher warns of a field once, and again if it comes and goes" with sc
     expect process.stderr() == no_tag_field.repeat(2)
   })
 }
+
+test "a page that's left out as broken isn't said to have no source" with scenarios {
+  files: [(Str, [u8])] = [
+    ("in/parts/recipe.html", `{{ title }}`),
+    ("in/pages/index.html", `{% include top.html %}`),
+    ("in/parts/top.html", `{% end %}`),
+    ("in/recipes/dal.recipe", "title: Dal\ndate: 2027-01-05\n"),
+    ("in/recipes/leek.recipe", "title: Leek\n"),
+    ("site/.larder", marker),
+    ("site/index.html", "old"),
+    ("site/old.html", "old"),
+    ("site/recipes/dal.html", "Dal"),
+    ("site/recipes/leek.html", "Leek"),
+  ]
+  scenarios.run(main, autostart: false, files: files, () => {
+    result = run_command("build in site")
+    expect result.exit_code == 1 and result.stderr.contains("parts/top.html")
+    expect result.stdout.lines() == [
+      "removed recipes/leek.html: its recipe is broken",
+      "removed old.html: no source makes it",
+      "removed index.html: its template is broken",
+    ]
+  })
+}
