@@ -754,3 +754,22 @@ test "a page that's left out as broken isn't said to have no source" with scenar
     ]
   })
 }
+
+test "through any history, a build gives the true reason for each page that it touches" (
+  length: u32,
+) with scenarios {
+  set_time_limit(120s)
+  scenarios.run(main, autostart: false, files: [("in/pages/.keep", "")], () => {
+    var before = Kitchen {}, now = kitchens.any_kitchen()
+    for _ in 0..2 + length % 4 {
+      lay_out(before, now, true)
+      pages = now.site()
+      lines = true_reasons.of_build(before, now)
+        .map((page, why) => "{if pages.has(page) { "wrote" } else { "removed" }} {page}: {why}")
+      expect run_command("build in site").stdout.lines().map(line => copy line).sorted()
+        == lines.sorted()
+      before = now
+      _ = kitchens.change_some(edit now)
+    }
+  })
+}

@@ -14,6 +14,25 @@ pub fn of_site(before: Kitchen, after: Kitchen) -> Map<Text, Set<Text>> {
   changes
 }
 
+// The same for a build, which knows only the pages that were there before.
+pub fn of_build(before: Kitchen, after: Kitchen) -> Map<Text, Text> {
+  var changes = Map<Text, Text>()
+  for path in Set.of(before.files.keys() + after.files.keys()) {
+    (was, page) = (before.page(path), after.page(path))
+    if was?.text != page?.text and (was else page) is some(either) {
+      changes[either.name] = match after.files.get(path)?.meaning {
+        _ if was?.text is none => "it was missing from the site"
+        _ if page?.text is not none => "the site had another version"
+        none => "no source makes it"
+        some(:broken_recipe) => "its recipe is broken"
+        else => "its template is broken"
+      }
+    }
+  }
+
+  changes
+}
+
 // `path` is the page's source.
 fn of_page(path: Str, before: Kitchen, after: Kitchen) -> Set<Text> {
   var asked: List<Question> = before.page(path)?.asked else []
