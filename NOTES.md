@@ -39,3 +39,4 @@
 - `alphabetical` ignores case, and otherwise goes by Unicode's numbering, so é comes after z.
 - Blocks and includes can nest 200 deep, counting the page's own template. A page that goes deeper, as by including itself, is broken.
 - A moved recipe is explained as one that's gone and one that's new. A recipe that breaks is explained as gone, and as new once it's mended. An explanation names five reasons or recipes, and counts the rest. It shows a search that has `others` with a limit that's one higher.
+- When a build or a sweep finds a page in SITE that's left out as broken, the reason is "its recipe is broken" if it is, and otherwise "its template is broken". A link or a special file is no source, so its page gets "no source makes it".

@@ -70,8 +70,10 @@ pub fn Rebuilder.sweep(edit self) {
 }
 
 fn Rebuilder.mend(edit self, faults: Map<Text, Fault>) {
+  broken = @site.broken_pages()
   for path, fault in faults {
-    _ = @pending.get_or_insert(path, Set.of([copy fault.reason]))
+    reason: Text = broken.get(path) else fault.reason
+    _ = @pending.get_or_insert(path, Set.of([reason]))
   }
 
   @publish()

@@ -22,7 +22,7 @@ pub type Site {
   memory: Memory = Memory.new(),
   pub readonly pages: Map<Text, Frozen<List<u8>>> = Map(),  // by their paths in the site
   // Why a source is left out, and why a source's page couldn't be rendered, by the source's path.
-  rejected: Map<Text, Text> = Map(),
+  rejected: Map<Text, Rejected> = Map(),
   unrendered: Map<Text, Text> = Map(),
   excluding: Map<Text, List<Text>> = Map(),  // the fields of a page's `-` terms, by its source
 }
@@ -34,13 +34,30 @@ pub type Site {
   // A sweep reaches every source.
   claim every path, _ in @memory.sources { is_in_top_folder(path) }
 
-data Rejected { reason: Text }
+data Rejected { reason: Text, is_broken_recipe: Bool = false }
 
 pub fn Site.new() -> Site { Site {} }
 
 // One mistake in a shared template is one problem, however many pages it breaks.
 pub fn Site.problems(self) -> List<Text> {
-  Set.of(@rejected.values() + @unrendered.values()).keys().sorted()
+  rejections = @rejected.map((path, rejected) => "{path}: {rejected.reason}")
+  Set.of(rejections + @unrendered.values()).keys().sorted()
+}
+
+// Returns why each broken page is left out, by its path in the site.
+pub fn Site.broken_pages(self) -> Map<Text, Text> {
+  var broken = Map<Text, Text>()
+  for path, rejected in @rejected {
+    if rejected.is_broken_recipe and layout.page_of(path) is some(page) {
+      broken[page] = "its recipe is broken"
+    }
+  }
+
+  for path, _ in @unrendered {
+    if layout.page_of(path) is some(page) { broken[page] = "its template is broken" }
+  }
+
+  broken
 }
 
 // The fields that some page leaves out recipes by, though no recipe has them.
@@ -215,7 +232,7 @@ fn Site.interpret(edit self, snapshot: Snapshot) -> Updates {
     }
 
     source: Source? = source_of(path, found) catch e {
-      @rejected[path] = "{path}: {e.reason}"
+      @rejected[path] = e
       none
     }
 
@@ -238,8 +255,9 @@ fn source_of(path: Str, found: Found) -> Source? {
   // A change behind a link would go unreported.
   :file(contents) = found else fail Rejected { reason: "it's a link or a special file" }
   match try layout.role_of(path) {
-    :recipe(id) =>
-      :recipe(recipe.parse(id, contents.value) catch e { fail Rejected { reason: e.message } })
+    :recipe(id) => :recipe(recipe.parse(id, contents.value) catch e {
+      fail Rejected { reason: e.message, is_broken_recipe: true }
+    })
     :template(_) | :asset(_) | :part => :file(contents)
     :misplaced(reason) => fail Rejected { reason }
   }
