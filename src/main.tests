@@ -773,3 +773,15 @@ test "through any history, a build gives the true reason for each page that it t
     }
   })
 }
+
+test "a page that waited for another site to go isn't said to have been missing" with scenarios {
+  in_kitchen(() => {
+    expect run_command("build in site").exit_code == 0
+    write_file("site/fr/.larder", marker)
+    write_file("site/fr/index.html", "Bonjour")
+    write_file("in/pages/fr/index.html", "Salut")
+    process = start_watching()
+    remove_file("site/fr/.larder")
+    expect after(process, () => wait(1m)) == ["wrote fr/index.html: the site had another version"]
+  })
+}
