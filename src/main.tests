@@ -785,3 +785,41 @@ test "a page that waited for another site to go isn't said to have been missing"
     expect after(process, () => wait(1m)) == ["wrote fr/index.html: the site had another version"]
   })
 }
+
+fn set_file(path: Str, text: Str?) {
+  if text is some(contents) { write_file(path, contents) } else { remove_file(path) }
+}
+
+test "whatever changes while a page waits, what's said of it is true when it's touched"
+    with scenarios {
+  set_time_limit(120s)
+  in_kitchen(() => {
+    sources: List<Text?> = [none, "Good", `{% end %}`]
+    copies: List<Text?> = [none, "Old"]
+    write_file("in/pages/a/page.html", "First")
+    write_file("in/pages/a/other.html", "")
+    expect run_command("build in site").exit_code == 0
+
+    earlier: HostProcess? = if each(true, false) { start_watching() } else { none }
+    set_file("site/a/page.html", each(copies))
+    file_details.chmod("site/a", 0o555)
+    set_file("in/pages/a/page.html", each(sources))
+    process = earlier else start_watching()
+    wait(2m)
+    (source, found) = (each(sources), each(copies))
+    expect after(process, () => set_file("in/pages/a/page.html", source)).is_empty()
+
+    file_details.chmod("site/a", 0o755)
+    set_file("site/a/page.html", found)
+    said = after(process, () => wait(2m)).join("\n")
+    truths = [
+      ("it was missing from the site", found is none),
+      ("the site had another version", found is not none and source == "Good"),
+      ("no source makes it", source is none),
+      ("its template is broken", source == `{% end %}`),
+      ("it can't be rendered", source == `{% end %}`),
+    ]
+    for (reason, is_true) in truths { expect is_true or not said.contains(reason) }
+    expect read_file("site/a/page.html") == if source == "Good" { source } else { none }
+  })
+}
