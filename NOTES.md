@@ -11,7 +11,7 @@
 2. A list shows just the recipes that belong in it, in order. A list without nuts never shows a recipe that's tagged nuts, and taking a recipe out of a top ten brings in the next one.
 3. A page whose lookups give the same answers is left untouched.
 4. A lookup that found nothing is remembered too, so a page changes when the recipe or file that it wanted arrives.
-5. I'm told why each page was touched.
+5. I'm told why each page was touched, and the reason is true.
 6. A visitor never gets half a page.
 7. Nothing is changed outside the site's folder, in another site that's inside it, or in a folder that a new run would refuse. A folder of my own files is never taken for a site.
 

@@ -28,8 +28,8 @@ pub type Rebuilder {
   target: Path,
   folder: SiteFolder,
   pub readonly site: Site = Site.new(),
-  // The paths in the site that may be wrong on the disk. One stays here until it has been put
-  // right.
+  // The paths in the site that may be wrong on the disk. One whose sources have changed stays here
+  // until it has been put right.
   pending: Map<Text, Reasons> = Map(),
   reported_problems: Set<Text> = Set(),
   has_read_sources: Bool = false,
@@ -71,12 +71,17 @@ pub fn Rebuilder.sweep(edit self) {
 
 fn Rebuilder.mend(edit self, faults: Map<Text, Fault>) {
   broken = @site.broken_pages()
-  for path, fault in faults {
-    reason: Text = broken.get(path) else fault.reason
-    _ = @pending.get_or_insert(path, Set.of([reason]))
+  paths = faults.keys().filter(path => not @pending.has(path))
+  for path in paths {
+    reason: Text = broken.get(path) else faults[path].reason
+    @pending[path] = Set.of([reason])
   }
 
-  @publish()
+  @publish() catch e {
+    // The next try is a sweep, which finds what's wrong with these by then.
+    for path in paths { @pending.swap_remove(path) }
+    fail e
+  }
 }
 
 // Reads only what's at and below these paths, and touches only the pages that this changes.
@@ -90,6 +95,12 @@ fn Rebuilder.read_sources(edit self, paths: [Text]) {
   snapshot = source_folder.read(@source, paths)
   for page, reasons in @site.update(snapshot) {
     @pending.get_or_insert(page, Set()).add_all(reasons)
+  }
+
+  // A page may have been mended while it waited to be removed.
+  broken = @site.broken_pages()
+  for page, edit reasons in @pending {
+    if not broken.has(page) { reasons.retain(reason => reason != site.unrenderable) }
   }
 
   warnings = @site.unknown_fields()

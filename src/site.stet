@@ -18,6 +18,8 @@ pub data Snapshot { roots: Set<Text>, found: Map<Text, Found> }
 // Why a page has to be written or removed.
 pub type Reasons = Set<Text>
 
+pub const unrenderable = "it can't be rendered"
+
 pub type Site {
   memory: Memory = Memory.new(),
   pub readonly pages: Map<Text, Frozen<List<u8>>> = Map(),  // by their paths in the site
@@ -124,7 +126,7 @@ pub fn Site.update(edit self, snapshot: Snapshot) -> Map<Text, Reasons> {
 
     if contents is some(bytes) { @pages[page] = bytes } else { @pages.swap_remove(page) }
     touched[page] = reasons
-    if @unrendered.has(path) { touched[page].add("it can't be rendered") }
+    if @unrendered.has(path) { touched[page].add(unrenderable) }
   }
 
   touched
