@@ -177,14 +177,20 @@ with watching("300ms"):
 for folder in ("in", "site", "fresh"):
     shutil.rmtree(folder)
 shutil.copytree(Path(__file__).parent.parent / "example", "in")
-with watching("2s"):
+with watching("2s") as watcher:
     wait_for("the example is built", lambda: "wrote style.css" in Path("log").read_text())
     wait_for("its drafts are gone", lambda: not Path("site/.larder-drafts").exists())
+
+    # A sweep that came between these steps would rightly take the empty folder back.
+    watcher.send_signal(signal.SIGSTOP)
+    os.waitpid(watcher.pid, os.WUNTRACED)
     for path in list(Path("site").iterdir()):
         shutil.rmtree(path) if path.is_dir() else path.unlink()
     mine = {Path("mine.txt"): b"mine", Path("index.html"): b"mine"}
     for name in mine:
         put("site" / name, "mine")
+    watcher.send_signal(signal.SIGCONT)
+
     put("in/recipes/soups/leek.recipe", "title: Cawl\ndate: 2027-01-03\ntags: soup")
     wait_for("the folder is refused", lambda: "has other files" in Path("log").read_text())
     time.sleep(2.5)
