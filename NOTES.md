@@ -1,10 +1,8 @@
 # Notes
 
 ## Open questions
-- **What should a page with a broken template become?** Keeping its last good version would make the site depend on its history, and a full rebuild could not match it. So the page is left out of the site until the template is mended, and the problem is reported. A broken recipe is left out in the same way.
-- **What if a source can't be read at all,** as with a failing disk or a missing permission? That isn't taken for a removal. The whole site stays as it is, and the watcher says why and keeps trying.
-- **Should the watcher wait for a file to be closed?** It doesn't, so a recipe whose writer pauses after `tags: dinner` is on the list without nuts until `, nuts` arrives. Waiting would hold back a file that's kept open.
-- **How large a site has to be quick?** A search that differs for each recipe, or many photographs, can cost far more than a plain site (README.md has the figures). An index of the tags, and copying files without holding them, would help.
+- **Should more ways of typing tags be refused?** These are accepted, and the recipe is on a list with `-tags:nuts`: `tags: 'dinner, nuts'`, which can't be told from `'nduja, kids'`; `tags: {dinner, nuts}`; and in the body, a `tags:` that's indented or has a space before its colon.
+- **Should the watcher say "its recipe is broken" too?** When a recipe breaks while it's watched, its pages are told that it "is gone", though the file is there. The mistake itself is reported at the same time.
 
 ## Rules that must always hold
 1. Once things settle, my site is byte for byte what a full rebuild would make, even if events were lost.
@@ -17,8 +15,9 @@
 
 ## Other rules
 - A page that's rendered again and comes out the same isn't written.
-- Changes are taken together once there has been no event for 50 ms, or after a second at most. A file that takes longer to write may be published as it stands meanwhile, so write it under a hidden name and rename it.
+- Changes are taken together once there has been no event for 50 ms, or after a second at most. The watcher doesn't wait for a file to be closed. One that takes longer to write may be published as it stands meanwhile, so write it under a hidden name and rename it.
 - After a failure the watcher sweeps again in a second, and then at doubling intervals up to `--sweep`, or sooner if a source changes. A problem is reported when it begins, and not at each try.
+- A source that can't be read isn't taken for a removal. The whole site stays as it is, and the watcher says why and keeps trying.
 - A page that can't be written doesn't hold up the others. Nor does something in SITE that can't be read, though stray files then stay until it can be.
 - Each page that another site is in the way of is named. A site at or below SITE/.larder-drafts is in the way of them all, and nothing is written.
 - If the system has no inotify watches to spare, the watcher says so, and goes on with sweeps alone.

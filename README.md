@@ -121,20 +121,24 @@ larder warns of that field once. Pages and the exit code are unaffected. `id` an
 - A search shows just the recipes that meet its terms, in its order and up to its limit, with
   `$field` and `others` too. It only does without one if the list is full of earlier ones, so
   removing a recipe from a top ten brings in the next.
-- A list with `-tags:nuts` never shows a recipe that has nuts among its tags.
+- A list with `-tags:nuts` never shows a recipe that has nuts among its tags. Nor does one whose value
+  has nuts as any of its pieces between commas, whether that's quoted or from a `$field` or `$item`.
+- No accepted recipe has a tag with any of `[ ] ; # "`, or a line of its body that begins with `tags:`.
 
 **The site's folder** (src/main.stet, src/rebuilder.stet, src/site_folder.stet)
 
 - No page is written in place. Bytes only go to a draft or the .larder file, and a draft is only
   renamed once it has been synced.
 - A folder is only taken for a site once it's been seen to have the .larder that larder writes, or
-  no .larder and only hidden names.
+  no .larder and only hidden names. Each sweep or batch of changes sees that afresh, before it writes
+  or removes anything there.
 
 **Where the proofs stop.** They start from a template as it's been parsed. They also take these from
 the code, so a slip in one is left to the tests: which files are sources and which recipes are
 broken, the names of pages and parts, links, a field's text as it's shown whole, the values of `id`,
-`folder` and `body`, what a date is, and which spellings count as the same word. They don't say which
-files are removed from SITE, or rule out a panic or running out of memory.
+`folder` and `body`, what a date is, and which spellings count as the same word, or as an empty one.
+They don't say which files are removed from SITE, or cover a change to a folder just after larder has
+looked at it. Nor do they rule out a panic or running out of memory.
 
 ## What's checked at run time
 
@@ -152,6 +156,9 @@ the site on the disk settles to a full rebuild and other pages are untouched, is
 - under simulated kills, power cuts and disk failures, none of which may leave half a page;
 - on real inotify (test/watch.py), with a queue overflow, changes that have no event, and three
   writers at once.
+
+That another site is left alone is tested, with one in each kind of place, under `build` and `watch`.
+So are the refusal of a tag in quotation marks, and the warning about a field that no recipe has.
 
 Every space, invisible character and quotation mark that Unicode lists is tried in a search.
 
