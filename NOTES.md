@@ -1,8 +1,8 @@
 # Notes
 
 ## Open questions
-- **Should more ways of typing tags be refused?** These are accepted, and the recipe is on a list with `-tags:nuts`: `tags: 'dinner, nuts'`, which can't be told from `'nduja, kids'`; `tags: {dinner, nuts}`; and in the body, a `tags:` that's indented or has a space before its colon.
-- **Should the watcher say "its recipe is broken" too?** When a recipe breaks while it's watched, its pages are told that it "is gone", though the file is there. The mistake itself is reported at the same time.
+- **Should an empty folder in pages/ clash with a made page?** It makes nothing in the site, so I took a folder to count only if it has a source in it, at any depth.
+- **Should there be a way to link to each piece of a `- ` line?** `{% items tags %}` gives `- soup, cold` as one item, so `{% slug %}` shows soup-cold there, while the pages are soup.html and cold.html.
 
 ## Rules that must always hold
 1. Once things settle, my site is byte for byte what a full rebuild would make, even if events were lost.
@@ -12,6 +12,9 @@
 5. I'm told why each page was touched, and the reason is true.
 6. A visitor never gets half a page.
 7. Nothing is changed outside the site's folder, in another site that's inside it, or in a folder that a new run would refuse. A folder of my own files is never taken for a site.
+8. Across a paged list, each recipe that belongs appears exactly once, in order. Once things settle, `previous` and `next` never lead to a missing page.
+9. Once things settle, no page is missing or left over, whatever tags came and went, even if events were lost.
+10. No value puts a page outside its template's folder, or over another page.
 
 ## Other rules
 - A page that's rendered again and comes out the same isn't written.
@@ -37,5 +40,11 @@
 - A date in the future is an ordinary date. Nothing in the site depends on the clock.
 - `alphabetical` ignores case, and otherwise goes by Unicode's numbering, so é comes after z.
 - Blocks and includes can nest 200 deep, counting the page's own template. A page that goes deeper, as by including itself, is broken.
-- A moved recipe is explained as one that's gone and one that's new. A recipe that breaks is explained as gone, and as new once it's mended. An explanation names five reasons or recipes, and counts the rest. It shows a search that has `others` with a limit that's one higher.
-- When a build or a sweep finds a page in SITE that's left out as broken, the reason is "its recipe is broken" if it is, and otherwise "its template is broken". A link or a special file is no source, so its page gets "no source makes it".
+- A moved recipe is explained as one that's gone and one that's new. A recipe that breaks is explained as broken, and as new once it's mended. An explanation names five reasons or recipes, and counts the rest. It shows a search that has `others` with a limit that's one higher.
+- When a build or a sweep finds a page in SITE that's left out, the reason is "its recipe is broken", or names the clash, or else is "its template is broken". A link or a special file is no source, so its page gets "no source makes it".
+- A page of a paged list is given the reasons for its own lookups, and for the list's search and template. If the list is left out or comes back, each page is also told of the first page that was at fault.
+- `[Tags].html` is a broken template, since templates name fields in lower case. If what's in the brackets can't be a field's name, as in `[old notes].html`, it's an ordinary page. A `[FIELD]` template that can't be parsed is reported even if the field has no values.
+- A slug is made from the spelling that searches compare, so `Straße` gives strasse, however it's typed. Its letters, accents and digits are those of any script, and ½ isn't one.
+- A value that gets no page makes `build` exit with 1, and is only reported if a `[FIELD]` template wanted one. `values` still lists it, as it does one whose page is left out, and `slug` still shows its slug.
+- Clashes go by names alone. A broken template still keeps its own name, replaces a value's pages, and clashes with another. A link or a special file does none of these.
+- A file that replaces a value's pages replaces those of every value and template that wanted its name, so they don't clash.
