@@ -68,6 +68,10 @@ There's no list of allowed tags, so **`nut` or `nuts (cashew)` is another tag th
 tag is in quotation marks of any kind, or if a line of its body begins with `tags:`, in any case.
 `'nduja` and `kids'` are ordinary tags.
 
+**No other way of typing tags is refused.** So `-tags:nuts` doesn't leave out a recipe with
+`tags: 'dinner, nuts'` or `tags: {dinner, nuts}`, or one whose `tags:` is in its body and is indented
+or has a space before its colon.
+
 ## Templates
 
 | Write | To |

@@ -1,29 +1,34 @@
 // Puts into words why a page was touched.
 import ./memory { Shift }
 import ./search { Query }
-import ./sources { Edit, Edits }
+import ./sources { Edits }
 
 // How many reasons or recipes are named, before the rest are only counted.
 const max_named = 5
 
-pub fn edited(path: Str, change: Edit) -> Text {
+// What became of the sources in one batch. A broken recipe is no source, though its file is there.
+pub data News { edits: Edits, broken: Set<Text> = Set() }
+
+pub fn News.of_source(self, path: Str) -> Text {
+  change = @edits[path]
   if change.before is none { return "{path} is new" }
-  if change.after is none { "{path} is gone" } else { "{path} changed" }
+  if change.after is not none { return "{path} changed" }
+  if @broken.has(path) { "{path} is broken" } else { "{path} is gone" }
 }
 
 // Returns none if the shift follows from another one that the same pages are told of.
-pub fn shifted(shift: Shift, edits: Edits) -> Text? {
+pub fn shifted(shift: Shift, news: News) -> Text? {
   match shift.lookup {
-    :file(path) => edited(path, edits[path])
+    :file(path) => news.of_source(path)
     // This is how a page asks whether a recipe exists.
-    :field(path, "id") => edited(path, edits[path])
-    // The page got this recipe from a search or by its id, which says that it's gone.
-    :field(path, _) if edits[path].after is none => none
+    :field(path, "id") => news.of_source(path)
+    // The page got this recipe from a search or by its id, which says that it's gone or broken.
+    :field(path, _) if news.edits[path].after is none => none
     :field(path, name) => "the {name} of {path} changed"
     :search(query) => {
       (:recipes(before), :recipes(after)) =
         (shift.before, shift.after) else panic("a search is answered with recipes")
-      "the search [{query.describe()}] {difference(query, before.value, after.value, edits)}"
+      "the search [{query.describe()}] {difference(query, before.value, after.value, news)}"
     }
   }
 }
@@ -31,13 +36,15 @@ pub fn shifted(shift: Shift, edits: Edits) -> Text? {
 // Why a recipe entered or left a list.
 table Cause | of_gain: Str   | of_loss: Str {
   presence  | "new"          | "gone"
+  mistake   | "new"          | "broken"
   labels    | "now matches"  | "no longer matches"
   rank      | "moved up"     | "moved down"
   others    | "next in line" | "pushed out"
 }
 
-fn cause(query: Query, path: Str, edits: Edits, is_gain: Bool) -> Cause {
-  change = edits.get(path) else return :others
+fn cause(query: Query, path: Str, news: News, is_gain: Bool) -> Cause {
+  change = news.edits.get(path) else return :others
+  if news.broken.has(path) { return :mistake }
   if change.before is none or change.after is none { return :presence }
   before = query.rank(path, change.before) else return :labels
   after = query.rank(path, change.after) else return :labels
@@ -47,11 +54,11 @@ fn cause(query: Query, path: Str, edits: Edits, is_gain: Bool) -> Cause {
   if is_own_move { :rank } else { :others }
 }
 
-fn difference(query: Query, before: [Text], after: [Text], edits: Edits) -> Text {
-  gained = without(after, before)
-    .map(path => "{path} ({cause(query, path, edits, is_gain: true).of_gain})")
+fn difference(query: Query, before: [Text], after: [Text], news: News) -> Text {
+  gained =
+    without(after, before).map(path => "{path} ({cause(query, path, news, is_gain: true).of_gain})")
   lost = without(before, after)
-    .map(path => "{path} ({cause(query, path, edits, is_gain: false).of_loss})")
+    .map(path => "{path} ({cause(query, path, news, is_gain: false).of_loss})")
   var parts = List<Text>()
   if not gained.is_empty() { parts.push("gained {first_few(gained, ", ")}") }
   if not lost.is_empty() { parts.push("lost {first_few(lost, ", ")}") }

@@ -21,7 +21,7 @@ fn batch_explanation(lookup: Lookup, batch: [(Str, Source?)]) -> Text {
 
   for (path, source) in batch { updates[path] = source }
   (edits, shifts) = known.update(updates)
-  shifts.filter_map(shift => shifted(shift, edits)).join("; ")
+  shifts.filter_map(shift => shifted(shift, News { edits })).join("; ")
 }
 
 fn top_two(path: Str, source: Source?) -> Text {

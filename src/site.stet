@@ -1,6 +1,6 @@
 // The site as it should be, held in memory and kept in step with what's read from the sources.
 import ./asker { Asker }
-import ./explain
+import ./explain { News }
 import ./layout
 import ./memory { Memory, Shift }
 import ./recipe
@@ -49,10 +49,8 @@ pub fn Site.problems(self) -> List<Text> {
 // Returns why each broken page is left out, by its path in the site.
 pub fn Site.broken_pages(self) -> Map<Text, Text> {
   var broken = Map<Text, Text>()
-  for path, rejected in @rejected {
-    if rejected.is_broken_recipe and layout.page_of(path) is some(page) {
-      broken[page] = "its recipe is broken"
-    }
+  for path in broken_recipes(@rejected) {
+    if layout.page_of(path) is some(page) { broken[page] = "its recipe is broken" }
   }
 
   for path, _ in @unrendered {
@@ -60,6 +58,10 @@ pub fn Site.broken_pages(self) -> Map<Text, Text> {
   }
 
   broken
+}
+
+fn broken_recipes(rejected: Map<Text, Rejected>) -> Set<Text> {
+  Set.of(rejected.keys().filter(path => rejected[path].is_broken_recipe))
 }
 
 // The fields that some page leaves out recipes by, though no recipe has them.
@@ -89,7 +91,7 @@ pub fn Site.update(edit self, snapshot: Snapshot) -> Map<Text, Reasons> {
 
   updates = @interpret(snapshot)
   (edits, shifts) = @memory.update(updates)
-  stale = stale_sources(edits, shifts)
+  stale = stale_sources(News { edits, broken: broken_recipes(@rejected) }, shifts)
   spec now = @memory.sources
   proof updates_take_it_in(snapshot, updates, old @memory.sources, now)
   prove every path: Text { stale.has(path) != is_undisturbed(path, old @memory, now) }
@@ -133,30 +135,31 @@ pub fn Site.update(edit self, snapshot: Snapshot) -> Map<Text, Reasons> {
 }
 
 // Returns the sources whose pages have to be rendered again, or removed.
-fn stale_sources(edits: Edits, shifts: [Shift]) -> Map<Text, Reasons> {
+fn stale_sources(news: News, shifts: [Shift]) -> Map<Text, Reasons> {
   claim every path: Text {
-    result.has(path) == (came_or_went(edits, path) or shifts.any(shift => shift.pages.has(path)))
+    result.has(path)
+      == (came_or_went(news.edits, path) or shifts.any(shift => shift.pages.has(path)))
   }
 
   var stale = Map<Text, Reasons>()
-  for path, change in edits {
+  for path, change in news.edits {
     invariant every other: Text {
-      stale.has(other) == (came_or_went(edits, other) and not _rest.has(other))
+      stale.has(other) == (came_or_went(news.edits, other) and not _rest.has(other))
     }
 
     if change.before is none or change.after is none {
-      stale.get_or_insert(path, Set()).add(explain.edited(path, change))
+      stale.get_or_insert(path, Set()).add(news.of_source(path))
     }
   }
 
   for at, shift in shifts {
     invariant every other: Text {
       stale.has(other)
-        == (came_or_went(edits, other) or shifts[..at].any(done => done.pages.has(other)))
+        == (came_or_went(news.edits, other) or shifts[..at].any(done => done.pages.has(other)))
     }
 
     spec earlier = stale
-    reason = explain.shifted(shift, edits)
+    reason = explain.shifted(shift, news)
     for path in shift.pages {
       invariant every other: Text {
         stale.has(other)

@@ -64,7 +64,10 @@ test "a broken template leaves its pages out until it's mended" {
 
 test "a broken recipe is left out of every list until it's mended" {
   var site = kitchen()
-  _ = site.put("recipes/soups/leek.recipe", "title: Leek\ntags: soup")
+  expect site.put("recipes/soups/leek.recipe", "title: Leek\ntags: soup") == [
+    "recipes/soups/leek.html: recipes/soups/leek.recipe is broken",
+    "soups.html: the search [tags:soup] lost recipes/soups/leek.recipe (broken)",
+  ]
   expect site.problems() == ["recipes/soups/leek.recipe: it has no date"]
   expect site.text("soups.html") == ""
   _ = site.put("recipes/soups/leek.recipe", leek)

@@ -50,7 +50,7 @@ fn news(question: Question, before: Kitchen, after: Kitchen) -> Text? {
   match question {
     :file(path) | :exists(path) => match (has_source(before, path), has_source(after, path)) {
       (false, true) => "{path} is new"
-      (true, false) => "{path} is gone"
+      (true, false) => if after.files.has(path) { "{path} is broken" } else { "{path} is gone" }
       (true, true) if question is :file(_) and before.files[path].text != after.files[path].text =>
         "{path} changed"
       else => none
@@ -75,8 +75,9 @@ fn list_news(search: Search, before: Kitchen, after: Kitchen) -> Text? {
   if before.list(search) == after.list(search) { return none }
 
   // A loss is a gain, if time runs backward.
-  gained = entrants(search, before, after, ["new", "now matches", "moved up", "next in line"])
-  lost = entrants(search, after, before, ["gone", "no longer matches", "moved down", "pushed out"])
+  gains: [Str; 5] = ["new", "new", "now matches", "moved up", "next in line"]
+  losses: [Str; 5] = ["gone", "broken", "no longer matches", "moved down", "pushed out"]
+  (gained, lost) = (entrants(search, before, after, gains), entrants(search, after, before, losses))
   match (gained.is_empty(), lost.is_empty()) {
     (true, true) => "has a new order"
     (false, true) => "gained {gained}"
@@ -86,14 +87,14 @@ fn list_news(search: Search, before: Kitchen, after: Kitchen) -> Text? {
 }
 
 // A kitchen has at most five recipes, so all of them are named.
-fn entrants(search: Search, outside: Kitchen, inside: Kitchen, words: [Str; 4]) -> Text {
-  [arrived, now_matches, overtook, was_let_in] = words
+fn entrants(search: Search, outside: Kitchen, inside: Kitchen, words: [Str; 5]) -> Text {
+  [arrived, was_mended, now_matches, overtook, was_let_in] = words
   var told = List<Text>()
   for path in inside.list(search) {
     if outside.list(search).has(path) { continue }
     listed = inside.dish(path) else panic("a list only has recipes")
     why = match outside.dish(path) {
-      none => arrived
+      none => if outside.files.has(path) { was_mended } else { arrived }
       some(unlisted) if not search.matches(unlisted) => now_matches
       some(unlisted) if search.prefers(listed, unlisted) => overtook
       else => was_let_in
