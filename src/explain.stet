@@ -1,5 +1,6 @@
 // Puts into words why a page was touched.
 import ./memory { Shift }
+import ./recipe
 import ./search { Query }
 import ./sources { Edits }
 
@@ -30,7 +31,26 @@ pub fn shifted(shift: Shift, news: News) -> Text? {
         (shift.before, shift.after) else panic("a search is answered with recipes")
       "the search [{query.describe()}] {difference(query, before.value, after.value, news)}"
     }
+    :values(field) => {
+      (:values(before), :values(after)) =
+        (shift.before, shift.after) else panic("that's answered with values")
+      values_changed(field, before.value, after.value)
+    }
   }
+}
+
+pub fn values_changed(field: Str, before: [Text], after: [Text]) -> Text {
+  went = Map.of(without(before, after), value => (recipe.item_key(value), value))
+  came = Map.of(without(after, before), value => (recipe.item_key(value), value))
+  gained = came.filter_map((key, value) => if went.has(key) { none } else { copy value })
+  lost = went.filter_map((key, value) => if came.has(key) { none } else { copy value })
+  respelled = went.filter_map((key, value) => "{value} as {try came.get(key)}")
+  changes = listed("gained", gained) + listed("lost", lost) + listed("now spell", respelled)
+  "the values of {field} {changes.join(" and ")}"
+}
+
+fn listed(verb: Str, names: [Text]) -> List<Text> {
+  if names.is_empty() { [] } else { ["{verb} {first_few(names, ", ")}"] }
 }
 
 // Why a recipe entered or left a list.
@@ -59,9 +79,7 @@ fn difference(query: Query, before: [Text], after: [Text], news: News) -> Text {
     without(after, before).map(path => "{path} ({cause(query, path, news, is_gain: true).of_gain})")
   lost = without(before, after)
     .map(path => "{path} ({cause(query, path, news, is_gain: false).of_loss})")
-  var parts = List<Text>()
-  if not gained.is_empty() { parts.push("gained {first_few(gained, ", ")}") }
-  if not lost.is_empty() { parts.push("lost {first_few(lost, ", ")}") }
+  parts = listed("gained", gained) + listed("lost", lost)
   if parts.is_empty() { "has a new order" } else { parts.join(" and ") }
 }
 

@@ -56,5 +56,13 @@ test "a file or a field is named" {
   expect explanation(:field("a", "tags"), "a", none) == ""
 }
 
+test "a value that came or went is named, and one that's spelled anew did neither" {
+  expect explanation(:values("tags"), "stew", dish(9, "cold, hot"))
+    == "the values of tags gained cold, hot and lost dinner"
+  expect explanation(:values("tags"), "a", dish(6, "Soup"))
+    == "the values of tags now spell soup as Soup"
+  expect explanation(:values("tags"), "b", dish(4, "Soup, dinner")) == ""
+}
+
 expect first_few(["a", "b", "c", "d", "e"], ", ") == "a, b, c, d, e"
 expect first_few(["a", "b", "c", "d", "e", "f", "g"], ", ") == "a, b, c, d, e, and 2 more"

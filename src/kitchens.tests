@@ -91,7 +91,9 @@ fn Known.any_name(self) -> Text {
 
 fn Known.any_term(self) -> Term {
   field = if one_in(12) { "tag" } else { pick(["tags", "tags", "tags", "diet", "folder", "id"]) }
-  value: Text = if @has_recipe and one_in(2) {
+  value: Text = if @has_item and one_in(3) {
+    "$item"
+  } else if @has_recipe and one_in(2) {
     if one_in(3) { "${@any_name()}" } else { "${field}" }
   } else {
     match field {
@@ -116,14 +118,16 @@ fn Known.any_search(self) -> Search {
 }
 
 fn Known.any_pieces(self) -> List<Piece> {
-  List.filled_by(1 + Sim.below(3), _ => match Sim.below(if @depth < 2 { 10 } else { 5 }) {
+  List.filled_by(1 + Sim.below(3), _ => match Sim.below(if @depth < 2 { 11 } else { 5 }) {
     0 => :text(pick([".", "<p>\n", "a \{ b }"]))
+    1 if (@has_item and one_in(2)) or one_in(60) => :slug
     1 | 2 => :show(@any_name())
     3 => :count(@any_search())
     4 => if one_in(2) { :include(pick(parts), not one_in(4)) } else { :show(@any_name()) }
     5 | 6 => @any_block(:search(@any_search()))
     7 => @any_block(:recipe(if @has_recipe and one_in(2) { "$with" } else { pick(ids) }))
     8 => @any_block(:items(@any_name()))
+    9 => @any_block(:values(pick(["tags", "tags", "diet", "folder", "serves"])))
     else => @any_block(:has(@any_name()))
   })
 }
@@ -132,7 +136,7 @@ fn Known.any_block(self, head: Head) -> Piece {
   outside = Known { ..self, depth: @depth + 1 }
   inside = Known {
     has_recipe: @has_recipe or head is :search(_) | :recipe(_),
-    has_item: @has_item or head is :items(_),
+    has_item: @has_item or head is :items(_) | :values(_),
     depth: outside.depth,
   }
 
@@ -165,12 +169,14 @@ fn typed(pieces: [Piece]) -> Text {
       :text(text) => text
       :show(name) => "\{\{{pick([" ", ""])}{name} }}"
       :count(search) => tag("count {typed_search(search)}")
+      :slug => tag("slug")
       :include(name, is_optional) => tag("include{if is_optional { "?" } else { "" }} {name}")
       :block(head, body, otherwise) => {
         opening = match head {
           :search(search) => "each {typed_search(search)}"
           :recipe(value) => "recipe {typed_value(value)}"
           :items(name) => "items {name}"
+          :values(field) => "values {field}"
           :has(name) => "if {name}"
         }
 

@@ -1,13 +1,23 @@
 // The questions that a page can ask about the sources, and which changes can alter their answers.
+import ./field_values
 import ./recipe { Field }
 import ./search { Query }
 import ./sources { Edits, Source, Sources }
 
 // A page asks for each field separately, so that mending a recipe's method doesn't disturb a list
 // that only shows its title.
-pub type Lookup = file(path: Text) | field(path: Text, name: Text) | search(Query)
+pub type Lookup =
+  | file(path: Text)
+  | field(path: Text, name: Text)
+  | search(Query)
+  | values(field: Text)
 
-pub type Answer = nothing | file(Frozen<List<u8>>) | field(Field) | recipes(Frozen<List<Text>>)
+pub type Answer =
+  | nothing
+  | file(Frozen<List<u8>>)
+  | field(Field)
+  | recipes(Frozen<List<Text>>)
+  | values(Frozen<List<Text>>)
 
 pub spec fn Lookup.is_answered_by(self, all: Sources, given: Answer) -> Bool {
   match self {
@@ -23,6 +33,7 @@ pub spec fn Lookup.is_answered_by(self, all: Sources, given: Answer) -> Bool {
       given is :nothing
     }
     :search(query) => given is :recipes(paths) and query.finds(all, paths.value)
+    :values(field) => given is :values(found) and found.value == field_values.in_field(all, field)
   }
 }
 
@@ -42,6 +53,7 @@ pub fn Lookup.answer(self, all: Sources) -> Answer {
     :file(path) => contents_of(all.get(path))
     :field(path, name) => field_of(all.get(path), name)
     :search(query) => :recipes(Frozen.of(query.run(all)))
+    :values(field) => :values(Frozen.of(field_values.of_field(all, field)))
   }
 }
 
@@ -61,6 +73,9 @@ pub fn Lookup.is_in_doubt(self, edits: Edits) -> Bool {
     :file(path) | :field(path, _) => edits.has(path)
     :search(query) => edits.any((path, change) => {
       query.rank(path, change.before) != query.rank(path, change.after)
+    })
+    :values(field) => edits.any((_, change) => {
+      field_values.items_of(change.before, field) != field_values.items_of(change.after, field)
     })
   }
 }

@@ -8,12 +8,13 @@ pub type Dish = Map<Text, Field>
 pub data Term { is_wanted: Bool, field: Text, value: Text }
 pub data Search { terms: List<Term>, order: Text?, limit: Int?, others: Bool }
 
-pub type Head = search(Search) | recipe(Text) | items(Text) | has(Text)
+pub type Head = search(Search) | recipe(Text) | items(Text) | values(Text) | has(Text)
 
 pub type Piece =
   | text(Text)
   | show(Text)
   | count(Search)
+  | slug
   | include(Text, is_optional: Bool)
   | block(Head, body: List<Piece>, otherwise: List<Piece>)
 
@@ -28,8 +29,31 @@ pub fn Kitchen.dish(self, path: Str) -> Dish? {
 }
 
 // This only knows the spellings that kitchens.tests uses.
-fn plain(word: Str) -> Text {
+pub fn plain(word: Str) -> Text {
   word.lower_ascii().replace("È", "è").replace("e\u{300}", "è")
+}
+
+pub fn slug(value: Str) -> Text {
+  var spaced = ""
+  for c in plain(value).chars {
+    spaced.push_char(if c is 'a'..='z' | '0'..='9' | 'è' { c } else { ' ' })
+  }
+
+  spaced.words().list().join("-")
+}
+
+pub fn Kitchen.values_of(self, field: Str) -> List<Text> {
+  var found = List<Text>()
+  for path in @files.keys().sorted() {
+    dish = @dish(path) else continue
+    for item in dish.get(field)?.items else [] {
+      for value in item.split_text(", ") {
+        if not found.any(known => plain(known) == plain(value)) { found.push(value) }
+      }
+    }
+  }
+
+  found.sorted_by(value => plain(value))
 }
 
 // From here on, a search's values are all plain words.
@@ -72,6 +96,7 @@ pub type Question =
   | exists(path: Text)
   | field(path: Text, name: Text)
   | search(Search)
+  | values(field: Text)
 
 // One rendering of one page. It has no text if the page is broken.
 pub data Page { name: Text, text: Text? = none, asked: List<Question> = [], terms: List<Term> = [] }
@@ -129,6 +154,7 @@ fn Page.show(edit self, kitchen: Kitchen, pieces: [Piece], outside: Place) -> Te
       :text(text) => out += text
       :show(name) => out += escaped(@field(kitchen, name, place)?.text else "")
       :count(search) => out += "{@search(kitchen, search, place).size}"
+      :slug => out += slug(place.item else fail Broken {}).replace("è", "%C3%A8")
       :include(name, is_optional) => {
         text = @include(kitchen, "parts/{name}", place)
         if text is none and not is_optional { fail Broken {} }
@@ -160,6 +186,10 @@ fn Page.places(edit self, kitchen: Kitchen, head: Head, place: Place) -> List<Pl
         .map(path => Place { ..place, recipe: path })
     }
     :items(name) => @values(kitchen, "${name}", place).map(item => Place { ..place, item })
+    :values(field) => {
+      @asked.push_unique(:values(field))
+      kitchen.values_of(field).map(item => Place { ..place, item })
+    }
     :has(name) => if @field(kitchen, name, place) is none { [] } else { [place] }
   }
 }

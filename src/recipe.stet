@@ -46,7 +46,7 @@ pub fn label(field: Str, item: Str) -> Text { "{field}:{item_key(item)}" }
 
 // Items that read alike have one key, so that a search that leaves out "pine nuts" also leaves out
 // "Pine Nuts", and a pasted one with a no-break space or a soft hyphen in it.
-fn item_key(item: Str) -> Text { unicode.name_key(as_read(item)) }
+pub fn item_key(item: Str) -> Text { unicode.name_key(as_read(item)) }
 
 fn as_read(item: Str) -> Text {
   visible = unicode.split_where(item, unicode.is_default_ignorable).join("")

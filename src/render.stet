@@ -2,6 +2,7 @@
 // so a page can't depend on anything that isn't remembered.
 import scan
 import ./asker { Asker }
+import ./field_values
 import ./layout
 import ./recipe { Field, Recipe }
 import ./search { Query }
@@ -112,6 +113,7 @@ fn add_node(edit out: Text, node: Node, scope: Scope, room: Size, edit asker: As
       out.add_html_escaped(field.text)
     }
     :count(wanted) => out.add_int(scope.find(node, wanted, edit asker).size)
+    :slug => out.add(slug_for_link(scope.item_at_hand(node, "slug")))
     :include(name, is_optional) => {
       file = layout.part_path(name)
       if asker.ask(:file(file)) is :file(contents) {
@@ -159,6 +161,10 @@ fn Scope.subjects(self, node: Node, head: Head, edit asker: Asker) -> List<Text>
     :search(wanted) => @find(node, wanted, edit asker)
     :recipe(id) => existing_recipes(@values(node, id, edit asker), edit asker)
     :items(name) => @values(node, :variable(name), edit asker)
+    :values(field) => {
+      :values(found) = asker.ask(:values(field)) else panic("that's answered with values")
+      found.value
+    }
     :has(name) => if @field(node, name, edit asker) is none { [] } else { [name] }
   }
 }
@@ -185,7 +191,7 @@ fn existing_recipes(ids: [Text], edit asker: Asker) -> List<Text> {
 fn Scope.enter(self, head: Head, subject: Str) -> Scope {
   match head {
     :search(_) | :recipe(_) => Scope { ..self, recipe: subject }
-    :items(_) => Scope { ..self, item: subject }
+    :items(_) | :values(_) => Scope { ..self, item: subject }
     :has(_) => self
   }
 }
@@ -321,7 +327,7 @@ fn Scope.field(self, node: Node, name: Str, edit asker: Asker) -> Field? {
 
   match name {
     "root" => root_field(@page)
-    "item" => single(@item else fail @mistake(node, "`item` is only known inside `items`"))
+    "item" => single(@item_at_hand(node, name))
     "url" => url_field(@page, @subject(node, name)) else panic("every recipe has a page")
     else => if asker.ask(:field(@subject(node, name), name)) is :field(field) {
       field
@@ -335,11 +341,17 @@ fn root_field(page: Str) -> Field { single(layout.link_to_root(page)) }
 
 fn url_field(page: Str, path: Str) -> Field? { single(layout.link(page, try layout.page_of(path))) }
 
+fn slug_for_link(item: Str) -> Text { field_values.slug(item).percent_encode() }
+
 fn single(text: Str) -> Field { Field { text, items: [text] } }
 
 // Returns the path of the recipe at hand, which `word` needs.
 fn Scope.subject(self, node: Node, word: Str) -> Text {
   @recipe else fail @mistake(node, "`{word}` needs a recipe, so put it inside `each` or `recipe`")
+}
+
+fn Scope.item_at_hand(self, node: Node, word: Str) -> Text {
+  @item else fail @mistake(node, "`{word}` is only known inside `items` or `values`")
 }
 
 fn Scope.mistake(self, node: Node, message: Str) -> BadPage {

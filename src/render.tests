@@ -109,6 +109,19 @@ test "a value's empty pieces don't count, and one with no others is like a missi
   expect leek("\{% count tags:\"soup,{nothing},dinner\" %}") == "1"
 }
 
+test "`values` goes through all the site's, with the recipe at hand left as it is" {
+  expect rendered(`{% values tags %}{{ item }}={% count tags:$item %};{% end %}`)
+    == "Dinner=2;nuts=1;soup=2;"
+  expect leek(`{% values folder %}{{ item }} {{ id }}{% end %}`) == "soups soups/leek"
+  expect rendered(`{% values diet %}x{% else %}none{% end %}`) == "none"
+}
+
+test "`slug` is encoded for a link, and needs an item" {
+  expect leek(`{% items title %}{% slug %}{% end %}`) == "leek-b"
+  expect slug_for_link("Crème Brûlée!") == "cr%C3%A8me-br%C3%BBl%C3%A9e"
+  expect leek(`{% slug %}`).starts_with("parts/recipe.html: line 1: `slug` is only known inside")
+}
+
 test "a part is included with the recipe at hand, and may be optional" {
   expect rendered(`{% recipe bread %}{% include card %}{% end %}{% include? banner %}`) == "[Bread]"
   expect rendered(`{% include banner %}`) == "pages/a.html: line 1: parts/banner is missing"
@@ -121,7 +134,8 @@ test "a file that isn't a template is copied" {
 test "a mistake names the file that it's in" {
   expect rendered(`{% include card %}`)
     == "parts/card: line 1: `title` needs a recipe, so put it inside `each` or `recipe`"
-  expect leek("\n\{\{ item }}") == "parts/recipe.html: line 2: `item` is only known inside `items`"
+  expect leek("\n\{\{ item }}")
+    == "parts/recipe.html: line 2: `item` is only known inside `items` or `values`"
   expect leek(`{% if a %}`) == "parts/recipe.html: line 1: this `if` needs its `end`"
   expect leek(`{% include recipe.html %}`)
     == "parts/recipe.html: blocks or includes nest too deeply, or include themselves"

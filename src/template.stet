@@ -10,10 +10,16 @@ pub type Kind =
   | text(Text)
   | show(name: Text)
   | count(Search)
+  | slug
   | include(part: Text, is_optional: Bool)
   | block(Head, body: List<Node>, otherwise: List<Node>)
 
-pub type Head = search(Search) | recipe(id: Value) | items(name: Text) | has(name: Text)
+pub type Head =
+  | search(Search)
+  | recipe(id: Value)
+  | items(name: Text)
+  | values(field: Text)
+  | has(name: Text)
 
 // `$course` is a variable, which stands for that field of the recipe at hand.
 pub type Value = literal(Text) | variable(name: Text)
@@ -92,11 +98,30 @@ fn parse_tag(edit input: scan.Scanner, keyword: Str) -> Kind {
     "each" => :block(:search(parse_search(edit input)), [], [])
     "recipe" => :block(:recipe(parse_value(edit input)), [], [])
     "items" => :block(:items(parse_name(edit input)), [], [])
+    "values" => {
+      field = parse_name(edit input)
+      if why_no_values(field) is some(mistake) { fail input.error(mistake) }
+      :block(:values(field), [], [])
+    }
     "if" => :block(:has(parse_name(edit input)), [], [])
     "count" => :count(parse_search(edit input))
+    "slug" => :slug
     "include" | "include?" => :include(parse_literal(edit input), keyword == "include?")
-    else => fail input.error("expected each, count, recipe, items, if, include, else or end")
+    else => fail input.error(
+      "expected each, count, recipe, items, values, slug, if, include, else or end"
+    )
   }
+}
+
+fn can_be_searched(field: Str) -> Bool { field is not "body" | "url" | "root" | "item" }
+
+// Returns why a template can't go through a field's values, or none if it can.
+pub fn why_no_values(field: Str) -> Text? {
+  if field == "id" {
+    return "`id` has no values to go through, since each is one recipe's"
+  }
+
+  if can_be_searched(field) { none } else { "`{field}` can't be searched" }
 }
 
 fn parse_search(edit input: scan.Scanner) -> Search {
@@ -109,7 +134,7 @@ fn parse_search(edit input: scan.Scanner) -> Search {
         fail input.error("expected a value")
       }
 
-      if word is "body" | "url" | "root" | "item" { fail input.error("`{word}` can't be searched") }
+      if not can_be_searched(word) { fail input.error("`{word}` can't be searched") }
       wanted.terms.push(Term { field: word, value: parse_value(edit input), is_wanted })
       continue
     }

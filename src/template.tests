@@ -36,7 +36,8 @@ test "a mistake is reported with its line" {
   expect problem("a\n\{% each %}\nb") == "2: this `each` needs its `end`"
   expect problem(`{% if a %}{% else %}{% else %}{% end %}`) == "1: this `if` needs its `end`"
   expect problem(`{% end %}`) == "1: there's no block for this tag to end"
-  expect problem(`{% for %}`) == "1: expected each, count, recipe, items, if, include, else or end"
+  expect problem(`{% for %}`)
+    == "1: expected each, count, recipe, items, values, slug, if, include, else or end"
   expect problem(`{{ Title }}`) == "1: expected a name in lower case"
   expect problem(`{% count first %}`) == "1: `first` needs a number"
   expect problem(`{% count first 99999999999999999 %}`) == "1: this number is too large"
@@ -56,4 +57,11 @@ test "a damaged template is read or refused, and never panics" (position: u8, ne
   at = Int(position) % text.size
   if new_byte is some(byte) { text[at] = byte } else { text.truncate(at) }
   _ = problem(text.utf8_lossy())
+}
+
+test "only a field that can be searched has values, and `id` hasn't" {
+  field = each("body", "url", "root", "item")
+  expect problem("\{% values {field} %}\{% end %}") == "1: `{field}` can't be searched"
+  expect problem(`{% values id %}{% end %}`).starts_with("1: `id` has no values")
+  expect problem(`{% values Tags %}{% end %}`) == "1: expected a name in lower case"
 }

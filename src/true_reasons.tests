@@ -1,5 +1,5 @@
 // Works out what can truly be said of a page, from the whole kitchen before and after a change.
-import ./model { Kitchen, Question, Search }
+import ./model { Kitchen, Question, Search, plain }
 
 // Returns the pages that differ, are new or are gone.
 pub fn of_site(before: Kitchen, after: Kitchen) -> Map<Text, Set<Text>> {
@@ -60,7 +60,23 @@ fn news(question: Question, before: Kitchen, after: Kitchen) -> Text? {
       if is_same { none } else { "the {name} of {path} changed" }
     }
     :search(search) => "the search [{named(search)}] {try list_news(search, before, after)}"
+    :values(field) => values_news(field, before.values_of(field), after.values_of(field))
   }
+}
+
+// A field has at most five values, so all of them are named.
+fn values_news(field: Str, before: [Text], after: [Text]) -> Text? {
+  gained = after.filter(value => not before.any(other => plain(other) == plain(value)))
+  lost = before.filter(value => not after.any(other => plain(other) == plain(value)))
+  respelled = before.filter_map(was => {
+    "{was} as {try after.first_where(now => now != was and plain(now) == plain(was))}"
+  })
+
+  var told = List<Text>()
+  if not gained.is_empty() { told.push("gained {gained.join(", ")}") }
+  if not lost.is_empty() { told.push("lost {lost.join(", ")}") }
+  if not respelled.is_empty() { told.push("now spell {respelled.join(", ")}") }
+  if told.is_empty() { none } else { "the values of {field} {told.join(" and ")}" }
 }
 
 fn named(search: Search) -> Text {
