@@ -1,12 +1,12 @@
 // A page's only way to the sources while it's rendered. It holds the memory meanwhile.
 import ./lookups { Answer, Lookup }
-import ./memory { Memory }
+import ./memory { Memory, PageId }
 import ./sources { Sources }
 import ./template { Term }
 
 pub type Asker {
   memory: Memory,
-  page: Text,
+  page: PageId,
   // The fields of the `-` terms in the page's searches. Its lookups don't have them all, since a
   // term may come to no words.
   pub readonly excluding: List<Text> = [],
@@ -48,7 +48,7 @@ pub proof fn follows_on(first: Asker, second: Asker, third: Asker) {
   claim third.follows(first)
 }
 
-pub fn Asker.new(take memory: Memory, page: Str) -> Asker { Asker { memory, page } }
+pub fn Asker.new(take memory: Memory, take page: PageId) -> Asker { Asker { memory, page } }
 
 pub fn Asker.ask(edit self, lookup: Lookup) -> Answer {
   claim @follows(old self)

@@ -1,4 +1,5 @@
 // Puts into words why a page was touched.
+import ./makers { Maker }
 import ./memory { Shift }
 import ./recipe
 import ./search { Query }
@@ -15,6 +16,12 @@ pub fn News.of_source(self, path: Str) -> Text {
   if change.before is none { return "{path} is new" }
   if change.after is not none { return "{path} changed" }
   if @broken.has(path) { "{path} is broken" } else { "{path} is gone" }
+}
+
+// Says why a page has other makers than it had.
+pub fn News.of_makers(self, before: [Maker], after: [Maker]) -> Set<Text> {
+  if before == after { return Set() }
+  Set.of((before + after).map(maker => @of_source(maker.source)))
 }
 
 // Returns none if the shift follows from another one that the same pages are told of.
@@ -36,6 +43,8 @@ pub fn shifted(shift: Shift, news: News) -> Text? {
         (shift.before, shift.after) else panic("that's answered with values")
       values_changed(field, before.value, after.value)
     }
+    // The pages are told that a clash began or ended.
+    :taken(_) => none
   }
 }
 

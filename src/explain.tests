@@ -1,5 +1,5 @@
 import ./lookups { Lookup }
-import ./memory { Memory }
+import ./memory { Memory, PageId }
 import ./recipe
 import ./sources { Source, Updates }
 
@@ -17,7 +17,7 @@ fn batch_explanation(lookup: Lookup, batch: [(Str, Source?)]) -> Text {
   for (name, day) in [("a", 6), ("b", 4), ("c", 2)] { updates[name] = dish(day, "soup") }
   updates["stew"] = dish(9, "dinner")
   _ = known.update(updates)
-  _ = known.ask("page", lookup)
+  _ = known.ask(PageId { series: "page" }, lookup)
 
   for (path, source) in batch { updates[path] = source }
   (edits, shifts) = known.update(updates)

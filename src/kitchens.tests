@@ -132,6 +132,14 @@ fn Known.any_pieces(self) -> List<Piece> {
   })
 }
 
+// Most of these are long enough for several pages.
+fn Known.any_paged_list(self) -> Piece {
+  var search = Search { ..@any_search(), paged: 1 + Sim.below(2) }
+  if one_in(2) { search.terms.clear() }
+  if one_in(2) { search.limit = none }
+  @any_block(:search(search))
+}
+
 fn Known.any_block(self, head: Head) -> Piece {
   outside = Known { ..self, depth: @depth + 1 }
   inside = Known {
@@ -156,6 +164,7 @@ fn typed_search(search: Search) -> Text {
   var extras = List<Text>()
   if search.order is some(order) { extras.push(order) }
   if search.limit is some(limit) { extras.push("first {limit}") }
+  if search.paged is some(size) { extras.push("paged {size}") }
   if search.others { extras.push("others") }
   for extra in extras { words.insert(Sim.below(words.size + 1), extra) }
   words.join(pick([" ", "\n", " \t"]))
@@ -188,7 +197,16 @@ fn typed(pieces: [Piece]) -> Text {
 }
 
 fn any_template(path: Str) -> File {
-  pieces = Known { has_recipe: path is "parts/recipe.html" | "parts/card" }.any_pieces()
+  known = Known { has_recipe: path is "parts/recipe.html" | "parts/card" }
+  var pieces = known.any_pieces()
+  is_part = path.starts_with("parts/")
+  if one_in(if is_part { 40 } else { 2 }) {
+    pieces.insert(Sim.below(pieces.size + 1), known.any_paged_list())
+    if is_part {
+      return File { text: typed(pieces), meaning: :broken_template }
+    }
+  }
+
   if one_in(20) {
     return File { text: typed(pieces) + tag("end"), meaning: :broken_template }
   }
@@ -221,12 +239,18 @@ fn change_one(edit kitchen: Kitchen) -> List<Text> {
     return [origin, recipe]
   }
 
-  (path, file): (Text, File?) = match Sim.below(16) {
+  (path, file): (Text, File?) = match Sim.below(18) {
     0..=8 => (recipe, any_recipe(id))
     9 | 10 => (recipe, none)
     11 | 12 => (template, any_template(template))
     13 => (template, none)
     14 => ("pages/style.css", File { text: pick(["", `{{ title }}`]), meaning: :asset })
+    15 => if one_in(2) {
+      ("pages/index.2.html", any_template("pages/index.2.html"))
+    } else {
+      ("pages/more/feed.3.xml/a.css", File { text: "", meaning: :asset })
+    }
+    16 => (pick(["pages/index.2.html", "pages/more/feed.3.xml"]), none)
     else => (pick(["recipes/soups", "pages/more", "pages/style.css"]), none)
   }
 

@@ -2,6 +2,7 @@
 //
 //     recipes/soups/leek.recipe   is rendered by parts/recipe.html, to recipes/soups/leek.html
 //     pages/soups.html            is rendered to soups.html
+//                                 and if it's paged, to soups.2.html and so on
 //     pages/style.css             is copied to style.css
 //     parts/header.html           is only there to be included
 import system
@@ -55,6 +56,34 @@ pub fn page_of(path: Str) -> Text? {
     :template(page) | :asset(page) => page
     :part | :misplaced(_) => none
   }
+}
+
+// Returns the path of the source that would make this page under its own name.
+pub fn source_for(page: Str) -> Text? {
+  claim every path: Text { (result == some(path)) == (page_of(path) == some(page)) }
+
+  path = if page.starts_with("recipes/") {
+    "{try page.strip_suffix(".html")}.recipe"
+  } else {
+    "pages/{page}"
+  }
+
+  if page_of(path) == page { path } else { none }
+}
+
+// Returns the name of one page of a list, whose first page is `first`.
+pub fn numbered(first: Str, number: Int) -> Text {
+  if number == 1 { return first }
+  (stem, some(extension)) = first.cut_last('.') else panic("only a template has a second page")
+  "{stem}.{number}.{extension}"
+}
+
+// Returns soups.html and 2 for soups.2.html, and none for a name that no later page could have.
+pub fn without_number(page: Str) -> (Text, Int)? {
+  (rest, some(extension)) = page.cut_last('.') else return none
+  (stem, some(digits)) = rest.cut_last('.') else return none
+  (first, number) = ("{stem}.{extension}", try digits.to_int())
+  if number >= 2 and numbered(first, number) == page { (first, number) } else { none }
 }
 
 pub proof fn no_page_has_two_sources(a: Text, b: Text) {

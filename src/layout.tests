@@ -25,3 +25,10 @@ test "no page can take another's name, or the name of another's folder" {
     }
   }
 }
+
+test "a later page's name leads back to its list, and no other name does" {
+  expect numbered("a.b/soups.html", 1) == "a.b/soups.html"
+  expect numbered("a.b/v.2.xml", 10) == "a.b/v.2.10.xml"
+  expect without_number("a.b/v.2.10.xml") == ("a.b/v.2.xml", 10)
+  expect without_number(each("a.html", "a.1.html", "a.02.html", "a.+2.html", "a.2/b.html")) is none
+}

@@ -11,6 +11,7 @@ pub type Lookup =
   | field(path: Text, name: Text)
   | search(Query)
   | values(field: Text)
+  | taken(path: Text)  // Is there a source at this path, or below it?
 
 pub type Answer =
   | nothing
@@ -18,6 +19,7 @@ pub type Answer =
   | field(Field)
   | recipes(Frozen<List<Text>>)
   | values(Frozen<List<Text>>)
+  | taken
 
 pub spec fn Lookup.is_answered_by(self, all: Sources, given: Answer) -> Bool {
   match self {
@@ -34,7 +36,16 @@ pub spec fn Lookup.is_answered_by(self, all: Sources, given: Answer) -> Bool {
     }
     :search(query) => given is :recipes(paths) and query.finds(all, paths.value)
     :values(field) => given is :values(found) and found.value == field_values.in_field(all, field)
+    :taken(path) => given == if is_taken(all, path) { :taken } else { :nothing }
   }
+}
+
+pub spec fn is_taken(all: Sources, path: Text) -> Bool {
+  any other, _ in all { is_within(other, path) }
+}
+
+fn is_within(path: Str, top: Str) -> Bool {
+  path.starts_with(top) and (path.size == top.size or path[top.size] == '/')
 }
 
 pub proof fn answer_is_unique(lookup: Lookup, all: Sources, a: Answer, b: Answer) {
@@ -54,6 +65,7 @@ pub fn Lookup.answer(self, all: Sources) -> Answer {
     :field(path, name) => field_of(all.get(path), name)
     :search(query) => :recipes(Frozen.of(query.run(all)))
     :values(field) => :values(Frozen.of(field_values.of_field(all, field)))
+    :taken(path) => if all.any((other, _) => is_within(other, path)) { :taken } else { :nothing }
   }
 }
 
@@ -77,6 +89,7 @@ pub fn Lookup.is_in_doubt(self, edits: Edits) -> Bool {
     :values(field) => edits.any((_, change) => {
       field_values.items_of(change.before, field) != field_values.items_of(change.after, field)
     })
+    :taken(path) => edits.any((other, _) => is_within(other, path))
   }
 }
 

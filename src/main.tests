@@ -823,3 +823,47 @@ test "whatever changes while a page waits, what's said of it is true when it's t
     expect read_file("site/a/page.html") == if source == "Good" { source } else { none }
   })
 }
+
+// Builds a site that already has `kept`, and checks that it then has just those and `written`.
+fn build_with(sources: [(Str, Str)], kept: [(Str, Str)], written: [(Str, Str)]) -> CommandResult {
+  write_file("site/.larder", marker)
+  for (path, text) in sources { write_file("in/{path}", text) }
+  for (page, text) in kept { write_file("site/{page}", text) }
+
+  result = run_command("build in site")
+  expect result.stdout.lines().filter(line => line.starts_with("wrote ")).map(line => copy line)
+    == written.map(((page, _)) => "wrote {page}: it was missing from the site")
+  expect files_in("site").size == kept.size + written.size + 1  // It also has the marker.
+  for (page, text) in kept + written { expect read_file("site/{page}") == text }
+  result
+}
+
+fn with_no_files(scene: fn()) { scenarios.run(main, autostart: false, scene) }
+
+test "a list that wants the name of a file in pages/ is left out, and no other is" with scenarios {
+  with_no_files(() => {
+    result = build_with(
+      sources: [
+        ("parts/recipe.html", `{{ title }}`),
+        ("pages/all.html", `{% each paged 1 %}{{ title }}{% end %}`),
+        ("pages/all.3.html", "Mine"),
+        ("pages/two.html", `{% each paged 2 %}{{ title }}{% end %}`),
+        ("pages/two.3.html", "Mine too"),
+        ("recipes/a.recipe", "title: A\ndate: 2027-01-01\n"),
+        ("recipes/b.recipe", "title: B\ndate: 2027-01-01\n"),
+        ("recipes/c.recipe", "title: C\ndate: 2027-01-01\n"),
+      ],
+      kept: [
+        ("recipes/a.html", "A"),
+        ("recipes/b.html", "B"),
+        ("recipes/c.html", "C"),
+        ("all.3.html", "Mine"),
+        ("two.3.html", "Mine too"),
+      ],
+      written: [("two.2.html", "C"), ("two.html", "AB")],
+    )
+    expect result.exit_code == 1
+      and result.stderr
+        == "larder: all.3.html: pages/all.html would make it, but pages/ has that name\n"
+  })
+}

@@ -2,14 +2,17 @@
 import ./lookups { Answer, Lookup }
 import ./sources { Edits, Sources, Updates }
 
+// A page, by the name of the first in its series. Two series may want the same name for a page.
+pub data PageId { series: Text, number: Int = 1 }
+
 // Pages that make the same lookup share one entry, so a list in every page's sidebar is only
 // worked out once.
-pub data Entry { answer: Answer, pages: Set<Text> }
+pub data Entry { answer: Answer, pages: Set<PageId> }
 
 pub type Memory {
   pub readonly sources: Sources = Map(),
   pub readonly entries: Map<Lookup, Entry> = Map(),
-  asked_by: Map<Text, List<Lookup>> = Map(),
+  asked_by: Map<PageId, List<Lookup>> = Map(),
 }
   // No remembered answer is ever out of date.
   claim every lookup, entry in @entries { lookup.is_answered_by(@sources, entry.answer) }
@@ -18,20 +21,20 @@ pub type Memory {
     every page in entry.pages { @asked_by.get(page) is some(asked) and asked.has(lookup) }
   }
 
-pub spec fn Memory.remembers(self, page: Text, lookup: Lookup) -> Bool {
+pub spec fn Memory.remembers(self, page: PageId, lookup: Lookup) -> Bool {
   @entries.get(lookup) is some(entry) and entry.pages.has(page)
 }
 
 // Whether `all` would give the page every answer that's remembered for it.
-pub spec fn Memory.fits(self, page: Text, all: Sources) -> Bool {
+pub spec fn Memory.fits(self, page: PageId, all: Sources) -> Bool {
   opaque
   every lookup, entry in @entries {
     if entry.pages.has(page) { lookup.is_answered_by(all, entry.answer) }
   }
 }
 
-pub spec fn Memory.keeps_others(self, page: Text, earlier: Memory) -> Bool {
-  every other: Text {
+pub spec fn Memory.keeps_others(self, page: PageId, earlier: Memory) -> Bool {
+  every other: PageId {
     every all: Sources {
       other == page or @fits(other, all) == earlier.fits(other, all)
     }
@@ -39,7 +42,7 @@ pub spec fn Memory.keeps_others(self, page: Text, earlier: Memory) -> Bool {
 }
 
 // The order in which the sources arrived doesn't matter.
-pub proof fn fits_its_sources(known: Memory, page: Text, all: Sources) {
+pub proof fn fits_its_sources(known: Memory, page: PageId, all: Sources) {
   require every path: Text { all.get(path) == known.sources.get(path) }
   claim known.fits(page, all)
 
@@ -49,13 +52,13 @@ pub proof fn fits_its_sources(known: Memory, page: Text, all: Sources) {
 }
 
 // A lookup whose answer has changed, and the pages that were given the earlier one.
-pub data Shift { lookup: Lookup, before: Answer, after: Answer, pages: Set<Text> }
+pub data Shift { lookup: Lookup, before: Answer, after: Answer, pages: Set<PageId> }
 
 pub fn Memory.new() -> Memory { Memory {} }
 
-pub fn Memory.ask(edit self, page: Str, lookup: Lookup) -> Answer {
+pub fn Memory.ask(edit self, page: PageId, lookup: Lookup) -> Answer {
   claim lookup.is_answered_by(@sources, result) and identical(@sources, old @sources)
-  claim every asker: Text {
+  claim every asker: PageId {
     every other: Lookup {
       @remembers(asker, other)
         == ((old self).remembers(asker, other) or (asker == page and other == lookup))
@@ -77,9 +80,9 @@ pub fn Memory.ask(edit self, page: Str, lookup: Lookup) -> Answer {
 
 // Call this when a page is removed, and before it's rendered again, since it may then ask other
 // questions.
-pub fn Memory.forget(edit self, page: Str) {
+pub fn Memory.forget(edit self, page: PageId) {
   claim identical(@sources, old @sources)
-  claim every asker: Text {
+  claim every asker: PageId {
     every other: Lookup {
       @remembers(asker, other) == (asker != page and (old self).remembers(asker, other))
     }
@@ -93,7 +96,7 @@ pub fn Memory.forget(edit self, page: Str) {
       (old @entries).get(other) is some(earlier) and entry.answer == earlier.answer
     }
 
-    invariant every asker: Text {
+    invariant every asker: PageId {
       every other: Lookup {
         (@entries.get(other) is some(entry) and entry.pages.has(asker))
           == ((old self).remembers(asker, other) and not (asker == page and asked[..at].has(other)))
@@ -111,17 +114,17 @@ pub fn Memory.update(edit self, updates: Updates) -> (Edits, List<Shift>) {
   claim sources.are_made(updates, old @sources, @sources)
   claim sources.accounts_for(result.0, old @sources, @sources)
   claim are_all_shifts(result.1, old @entries, @sources)
-  claim every asker: Text {
+  claim every asker: PageId {
     every other: Lookup {
       @remembers(asker, other) == (old self).remembers(asker, other)
     }
   }
 
-  claim every page: Text {
+  claim every page: PageId {
     result.1.any(shift => shift.pages.has(page)) == not (old self).fits(page, @sources)
   }
 
-  claim every page: Text {
+  claim every page: PageId {
     every all: Sources {
       if (old self).fits(page, @sources) and @fits(page, all) { (old self).fits(page, all) }
     }

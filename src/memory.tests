@@ -11,7 +11,7 @@ fn Memory.put(edit self, path: Str, source: Source?) -> Text {
   var updates = Updates()
   updates[path] = source
   (_, shifts) = @update(updates)
-  shifts.flat_map(shift => shift.pages.keys()).sorted().join(" ")
+  shifts.flat_map(shift => shift.pages.map(page => copy page.series)).sorted().join(" ")
 }
 
 fn two_newest_soups() -> Lookup {
@@ -20,9 +20,9 @@ fn two_newest_soups() -> Lookup {
 
 test "a lookup that found nothing is remembered" {
   var memory = Memory.new()
-  expect memory.ask("home", :file("banner")) == :nothing
-  expect memory.ask("pick", :field("leek", "title")) == :nothing
-  expect memory.ask("soups", two_newest_soups()) is :recipes([])
+  expect memory.ask(PageId { series: "home" }, :file("banner")) == :nothing
+  expect memory.ask(PageId { series: "pick" }, :field("leek", "title")) == :nothing
+  expect memory.ask(PageId { series: "soups" }, two_newest_soups()) is :recipes([])
 
   expect memory.put("banner", :file(Frozen.of(List<u8>()))) == "home"
   expect memory.put("leek", dish("Leek", 1, "soup")) == "pick soups"
@@ -31,21 +31,21 @@ test "a lookup that found nothing is remembered" {
 test "a top two only changes with its members or their order" {
   var memory = Memory.new()
   for day in 2..=4 { _ = memory.put("soup{day}", dish("Soup", day, "soup")) }
-  expect memory.ask("soups", two_newest_soups()) is :recipes(["soup4", "soup3"])
+  expect memory.ask(PageId { series: "soups" }, two_newest_soups()) is :recipes(["soup4", "soup3"])
 
   expect memory.put("stew", dish("Stew", 9, "dinner")) == ""
   expect memory.put("soup1", dish("Too old", 1, "soup")) == ""
   expect memory.put("soup4", dish("Renamed", 5, "soup, dinner")) == ""
   expect memory.put("soup4", none) == "soups"
-  expect memory.ask("soups", two_newest_soups()) is :recipes(["soup3", "soup2"])
+  expect memory.ask(PageId { series: "soups" }, two_newest_soups()) is :recipes(["soup3", "soup2"])
 }
 
 test "forgetting a page keeps what other pages asked" {
   var memory = Memory.new()
-  for page in ["a", "b"] { _ = memory.ask(page, two_newest_soups()) }
-  memory.forget("a")
+  for page in ["a", "b"] { _ = memory.ask(PageId { series: page }, two_newest_soups()) }
+  memory.forget(PageId { series: "a" })
   expect memory.put("leek", dish("Leek", 1, "soup")) == "b"
-  memory.forget("b")
+  memory.forget(PageId { series: "b" })
   expect memory.entries.is_empty() and memory.asked_by.is_empty()
 }
 
@@ -63,7 +63,7 @@ test "just the answers that differ from fresh ones are reported" (
   ]
   var memory = Memory.new()
   for batch in batches {
-    before = asked.map(lookup => memory.ask("page", lookup))
+    before = asked.map(lookup => memory.ask(PageId { series: "page" }, lookup))
     var updates = Updates()
     for (path, wanted) in batch {
       updates["{path}"] =
@@ -73,7 +73,7 @@ test "just the answers that differ from fresh ones are reported" (
     (_, shifts) = memory.update(updates)
     for at, lookup in asked {
       fresh = lookup.answer(memory.sources)
-      expect memory.ask("page", lookup) == fresh
+      expect memory.ask(PageId { series: "page" }, lookup) == fresh
       expect shifts.any(shift => shift.lookup == lookup) == (fresh != before[at])
     }
   }

@@ -6,7 +6,7 @@ pub type Dish = Map<Text, Field>
 
 // In a term, or in the head of a `recipe` block, a value that begins with $ names a field.
 pub data Term { is_wanted: Bool, field: Text, value: Text }
-pub data Search { terms: List<Term>, order: Text?, limit: Int?, others: Bool }
+pub data Search { terms: List<Term>, order: Text?, limit: Int?, others: Bool, paged: Int? = none }
 
 pub type Head = search(Search) | recipe(Text) | items(Text) | values(Text) | has(Text)
 
@@ -98,33 +98,104 @@ pub type Question =
   | search(Search)
   | values(field: Text)
 
-// One rendering of one page. It has no text if the page is broken.
-pub data Page { name: Text, text: Text? = none, asked: List<Question> = [], terms: List<Term> = [] }
+// One rendering of one page. It has no text if the page is broken, or clashes.
+pub data Page {
+  name: Text,
+  number: Int = 1,
+  text: Text? = none,
+  has_clash: Bool = false,
+  asked: List<Question> = [],
+  terms: List<Term> = [],
+}
+
+// All that a source makes. `counting` asks how many pages that is, and has no text if it can't
+// tell.
+pub data Batch { source: Text, counting: Page, pages: List<Page> = [] }
+
+// The first page that keeps them all out of the site.
+pub fn Batch.culprit(self) -> Page? {
+  ([@counting] + @pages).first_where(page => page.text is none)
+}
+
+pub fn Batch.published(self) -> List<Page> {
+  if @culprit() is none { @pages } else { [] }
+}
 
 data Place { recipe: Text? = none, item: Text? = none, depth: Int = 0 }
 
-pub fn Kitchen.page(self, path: Str) -> Page? {
-  meaning = try @files.get(path)?.meaning
-  if meaning is :asset {
-    return Page { name: path.trim_prefix("pages/"), text: @files[path].text, asked: [:file(path)] }
+// Returns them by the name of each one's first page.
+pub fn Kitchen.batches(self) -> Map<Text, Batch> {
+  var batches = Map<Text, Batch>()
+  for path, file in @files {
+    if file.meaning is :dish(_) {
+      name = path.replace(".recipe", ".html")
+      batches[name] = @batch(path, name, "parts/recipe.html", Place { recipe: path })
+    } else if path.strip_prefix("pages/") is some(name) {
+      batches[name] = @batch(path, name, path, Place {})
+    }
   }
 
-  (name, template, place): (Text, Text, Place) = if meaning is :dish(_) {
-    (path.replace(".recipe", ".html"), "parts/recipe.html", Place { recipe: path })
-  } else {
-    (try path.strip_prefix("pages/"), path, Place {})
-  }
-
-  var page = Page { name }
-  text: Text? = page.include(self, template, place) catch _ { none }
-  Page { ..page, text }
+  batches
 }
 
-// Returns the text of each page that isn't broken.
+fn Kitchen.batch(self, source: Str, first: Str, template: Str, place: Place) -> Batch {
+  var batch = Batch { source, counting: Page { name: first, number: 0, text: "" } }
+  if @files[source].meaning is :asset {
+    batch.pages.push(Page { name: first, text: @files[source].text, asked: [:file(source)] })
+    return batch
+  }
+
+  count = (if source == template {
+    batch.counting.count(self, template, place)
+  } else {
+    1
+  }) catch _ {
+    batch.counting.text = none
+    0
+  }
+
+  for number in 1..=count {
+    var page = Page { name: name_of(first, number), number }
+    rival = "pages/{page.name}"
+    page.has_clash = rival != source
+      and template == source
+      and @files.any((path, _) => path == rival or path.starts_with("{rival}/"))
+    if not page.has_clash {
+      text: Text? = page.include(self, template, place) catch _ { none }
+      page.text = text
+    }
+
+    batch.pages.push(page)
+  }
+
+  batch
+}
+
+pub fn name_of(first: Str, number: Int) -> Text {
+  if number == 1 { return first }
+  first.replace(".html", ".{number}.html").replace(".xml", ".{number}.xml")
+}
+
+fn Page.count(edit self, kitchen: Kitchen, template: Str, place: Place) -> Int {
+  @asked.push(:file(template))
+  :template(pieces) = kitchen.files[template].meaning else fail Broken {}
+  for piece in pieces {
+    if piece is :block(:search(search), _, _) and search.paged is some(size) {
+      return max(@search(kitchen, search, place).chunks(size).count(), 1)
+    }
+  }
+
+  1
+}
+
+// Returns the text of each page that isn't left out.
 pub fn Kitchen.site(self) -> Map<Text, Text> {
   var site = Map<Text, Text>()
-  for path, _ in @files {
-    if @page(path) is some(page) and page.text is some(text) { site[page.name] = text }
+  for _, batch in @batches() {
+    for page in batch.published() {
+      expect not site.has(page.name)
+      if page.text is some(text) { site[page.name] = text }
+    }
   }
 
   site
@@ -134,7 +205,7 @@ pub fn Kitchen.site(self) -> Map<Text, Text> {
 pub fn Kitchen.unknown_fields(self) -> List<Text> {
   paths = @files.keys()
   known = paths.filter_map(path => @dish(path)).flat_map(dish => dish.keys()) + ["id", "folder"]
-  terms = paths.filter_map(path => @page(path)).flat_map(page => copy page.terms)
+  terms = @batches().values().flat_map(batch => copy batch.pages).flat_map(page => copy page.terms)
   idle = terms.filter(term => not term.is_wanted and not known.has(term.field))
   Set.of(idle.map(term => copy term.field)).keys().sorted()
 }
@@ -177,7 +248,11 @@ fn escaped(text: Str) -> Text {
 
 fn Page.places(edit self, kitchen: Kitchen, head: Head, place: Place) -> List<Place> {
   match head {
-    :search(search) => @search(kitchen, search, place).map(path => Place { ..place, recipe: path })
+    :search(search) => {
+      var paths = @search(kitchen, search, place)
+      if search.paged is some(size) { paths = paths.chunks(size).get(@number - 1) else [] }
+      paths.map(path => Place { ..place, recipe: path })
+    }
     :recipe(value) => {
       paths = @values(kitchen, value, place).map(id => "recipes/{id}.recipe")
       for path in paths { @asked.push_unique(:exists(path)) }
@@ -210,7 +285,7 @@ fn Page.search(edit self, kitchen: Kitchen, written: Search, place: Place) -> Li
 
   if search.others and place.recipe is none { fail Broken {} }
   limit = search.limit.map(shown => if search.others { shown + 1 } else { shown })
-  @asked.push_unique(:search(Search { ..search, limit, others: false }))
+  @asked.push_unique(:search(Search { ..search, limit, others: false, paged: none }))
   kitchen.list(search, without: if search.others { place.recipe } else { none })
 }
 

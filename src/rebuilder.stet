@@ -4,7 +4,8 @@ import printf
 import tasks
 import ./explain
 import ./layout
-import ./site { Reasons, Site }
+import ./series { Reasons }
+import ./site { Site }
 import ./site_folder { Blocked, Draft, Fault, Refusal, SiteFolder, was_seen_to_be_a_site }
 import ./source_folder { NotASource }
 
@@ -70,10 +71,9 @@ pub fn Rebuilder.sweep(edit self) {
 }
 
 fn Rebuilder.mend(edit self, faults: Map<Text, Fault>) {
-  broken = @site.broken_pages()
   paths = faults.keys().filter(path => not @pending.has(path))
   for path in paths {
-    reason: Text = broken.get(path) else faults[path].reason
+    reason: Text = @site.why_left_out(path) else faults[path].reason
     @pending[path] = Set.of([reason])
   }
 
@@ -98,9 +98,8 @@ fn Rebuilder.read_sources(edit self, paths: [Text]) {
   }
 
   // A page may have been mended while it waited to be removed.
-  broken = @site.broken_pages()
   for page, edit reasons in @pending {
-    if not broken.has(page) { reasons.retain(reason => reason != site.unrenderable) }
+    if not @site.is_unrenderable(page) { reasons.retain(reason => reason != site.unrenderable) }
   }
 
   warnings = @site.unknown_fields()

@@ -4,10 +4,12 @@ import scan
 import ./asker { Asker }
 import ./field_values
 import ./layout
+import ./lookups
+import ./makers { Maker }
 import ./recipe { Field, Recipe }
 import ./search { Query }
 import ./sources { Sources }
-import ./template { Head, Node, Search, Term, Value }
+import ./template { Head, Node, PageSize, Search, Term, Value }
 
 part render_rules, render_lemmas
 
@@ -15,26 +17,72 @@ pub data BadPage { message: Text }
 
 const max_nesting = 200
 
-// Where in a page the rendering has got to. Sources are named by their paths.
-pub data Scope { page: Str, file: Str = "", text: Str = "", recipe: Str? = none, item: Str? = none }
+// pages/ has a file or a folder with the name that this page needs.
+pub data Clash { page: Text }
 
-// Returns the contents of the page that the source at `path` makes.
-pub fn render(path: Str, edit asker: Asker) -> Frozen<List<u8>> uses nothing {
-  proved require layout.page_of(path) is not none
+// One page to render, of the `count` in the series that begins with the page `first`.
+pub data Job { first: Text, maker: Maker, number: Int = 1, count: Int = 1 }
+
+// Where in a page the rendering has got to. Sources are named by their paths.
+pub data Scope {
+  first: Str,
+  number: Int = 1,
+  count: Int = 1,
+  file: Str = "",
+  text: Str = "",
+  recipe: Str? = none,
+  item: Str? = none,
+}
+
+// Returns how many pages are in the series that begins with the page `first`.
+pub fn count_pages(first: Str, maker: Maker, edit asker: Asker) -> Size uses nothing {
+  claim asker.follows(old asker)
+  claim every all: Sources {
+    if asker.fits(all) {
+      count_in(all, first, maker) == if succeeds { some(result) } else { none }
+    }
+  }
+
+  file = maker.source
+  if layout.role_of(file) is some(:recipe(_) | :asset(_)) { return 1 }
+  contents = contents_of(file, edit asker)
+  text = text_in(file, contents.value)
+  nodes = nodes_in(file, text) catch TooDeep(_) { fail too_deep(file) }
+  (node, wanted, size) = paged_list(nodes) else return 1
+  found = Scope { first, file, text }.find(node, wanted, edit asker)
+  max(found.size.ceil_div(size), 1)
+}
+
+fn paged_list(nodes: [Node]) -> (Node, Search, PageSize)? {
+  for node in nodes {
+    if node.kind is :block(:search(wanted), _, _) and wanted.page_size is some(size) {
+      return (node, wanted, size)
+    }
+  }
+
+  none
+}
+
+// Returns the contents of one page.
+pub fn render(job: Job, edit asker: Asker) -> Frozen<List<u8>> uses nothing {
   claim asker.follows(old asker)
 
   // The page is right for any sources that would give the same answers, and not only for these.
   claim every all: Sources {
     if asker.fits(all) {
       if succeeds {
-        page_in(all, path) is some(bytes) and bytes == result.value
+        page_in(all, job) is some(bytes) and bytes == result.value
       } else {
-        page_in(all, path) is none
+        page_in(all, job) is none
       }
     }
   }
 
-  page = layout.page_of(path) else panic("only a source that makes a page is rendered")
+  if rival_of(job) is some(rival) and asker.ask(:taken(rival)) is :taken {
+    fail Clash { page: layout.numbered(job.first, job.number) }
+  }
+
+  path = job.maker.source
   role = layout.role_of(path)
   (file, subject): (Str, Str?) = if role is some(:recipe(_)) {
     (layout.recipe_template, path)
@@ -42,16 +90,40 @@ pub fn render(path: Str, edit asker: Asker) -> Frozen<List<u8>> uses nothing {
     (path, none)
   }
 
-  :file(contents) = asker.ask(:file(file)) else fail BadPage { message: "{file} is missing" }
+  contents = contents_of(file, edit asker)
   if role is some(:asset(_)) { return contents }
 
   var out = ""
-  scope = Scope { page, recipe: subject }
+  scope = Scope { first: job.first, number: job.number, count: job.count, recipe: subject }
   add_file(edit out, file, contents.value, scope, max_nesting, edit asker) catch TooDeep(_) {
-    fail BadPage { message: "{file}: blocks or includes nest too deeply, or include themselves" }
+    fail too_deep(file)
   }
 
   Frozen.of(out.into_bytes())
+}
+
+// Returns the path in pages/ that has first claim to a page's name, unless that's its own source.
+fn rival_of(job: Job) -> Text? {
+  if job.number == 1 { none } else { "pages/{layout.numbered(job.first, job.number)}" }
+}
+
+fn contents_of(file: Str, edit asker: Asker) -> Frozen<List<u8>> {
+  :file(contents) = asker.ask(:file(file)) else fail BadPage { message: "{file} is missing" }
+  contents
+}
+
+fn text_in(file: Str, contents: [u8]) -> Str {
+  contents.utf8() else fail BadPage { message: "{file}: it isn't UTF-8" }
+}
+
+fn nodes_in(file: Str, text: Str) -> List<Node> {
+  template.parse(text, is_in_pages: file.starts_with("pages/")) catch scan.ParseError(e) {
+    fail BadPage { message: "{file}: line {e.line}: {e.message}" }
+  }
+}
+
+fn too_deep(file: Str) -> BadPage {
+  BadPage { message: "{file}: blocks or includes nest too deeply, or include themselves" }
 }
 
 // `room` is how many more levels of blocks and includes may begin.
@@ -70,12 +142,8 @@ fn add_file(
     }
   }
 
-  text = contents.utf8() else fail BadPage { message: "{file}: it isn't UTF-8" }
-  nodes = template.parse(text) catch scan.ParseError(e) {
-    fail BadPage { message: "{file}: line {e.line}: {e.message}" }
-  }
-
-  add_nodes(edit out, nodes, Scope { ..scope, file, text }, room, edit asker)
+  text = text_in(file, contents)
+  add_nodes(edit out, nodes_in(file, text), Scope { ..scope, file, text }, room, edit asker)
 }
 
 fn add_nodes(edit out: Text, nodes: [Node], scope: Scope, room: Size, edit asker: Asker) {
@@ -158,7 +226,7 @@ fn Scope.subjects(self, node: Node, head: Head, edit asker: Asker) -> List<Text>
   }
 
   match head {
-    :search(wanted) => @find(node, wanted, edit asker)
+    :search(wanted) => copy @share_of(@find(node, wanted, edit asker).value, wanted.page_size)
     :recipe(id) => existing_recipes(@values(node, id, edit asker), edit asker)
     :items(name) => @values(node, :variable(name), edit asker)
     :values(field) => {
@@ -167,6 +235,12 @@ fn Scope.subjects(self, node: Node, head: Head, edit asker: Asker) -> List<Text>
     }
     :has(name) => if @field(node, name, edit asker) is none { [] } else { [name] }
   }
+}
+
+// Returns the part of a list that's on this page.
+fn Scope.share_of(self, paths: [Text], page_size: PageSize?) -> [Text] {
+  size = page_size else return paths
+  paths[(@number - 1) * size..].first_items(size)
 }
 
 fn existing_recipes(ids: [Text], edit asker: Asker) -> List<Text> {
@@ -196,29 +270,32 @@ fn Scope.enter(self, head: Head, subject: Str) -> Scope {
   }
 }
 
-fn Scope.find(self, node: Node, wanted: Search, edit asker: Asker) -> List<Text> {
+// The list is shared and not copied, since each page of a long one asks for it all.
+fn Scope.find(self, node: Node, wanted: Search, edit asker: Asker) -> Frozen<List<Text>> {
   claim asker.follows(old asker)
   claim every all: Sources {
     if asker.fits(all) {
-      succeeds == @can_search(all, wanted, 0) and if succeeds { result == @list_in(all, wanted) }
+      succeeds == @can_search(all, wanted, 0)
+        and if succeeds { result.value == @list_in(all, wanted) }
     }
   }
 
   asker.note_exclusions(wanted.terms)
-  var query = @query(node, wanted, edit asker) else return []
+  var query = @query(node, wanted, edit asker) else return Frozen.of([])
 
   // Asking for one more, and not for all but this one, lets many recipes' pages share one search.
   left_out: Text? = if wanted.others { @subject(node, "others") } else { none }
   if wanted.others { query.limit = wanted.limit.map(limit => limit + 1) }
   var paths = run(query, edit asker)
-  spec found = paths
+  spec found = paths.value
   if left_out is some(this) {
-    paths = paths.filter(path => path != this)
-    if wanted.limit is some(limit) { paths.truncate(limit) }
+    var rest = paths.value.filter(path => path != this)
+    if wanted.limit is some(limit) { rest.truncate(limit) }
+    paths = Frozen.of(rest)
   }
 
   prove every all: Sources {
-    if asker.fits(all) { paths == @list_in(all, wanted) }
+    if asker.fits(all) { paths.value == @list_in(all, wanted) }
   } by {
     list_is_found(self, all, wanted, query, found)
   }
@@ -297,14 +374,14 @@ fn words_of(term: Term, values: [Text]) -> List<Text> {
   pieces.filter(piece => recipe.is_visible(piece))
 }
 
-fn run(query: Query, edit asker: Asker) -> List<Text> {
+fn run(query: Query, edit asker: Asker) -> Frozen<List<Text>> {
   claim asker.follows(old asker)
   claim every all: Sources {
-    if asker.fits(all) { query.finds(all, result) }
+    if asker.fits(all) { query.finds(all, result.value) }
   }
 
   :recipes(paths) = asker.ask(:search(query)) else panic("a search is answered with recipes")
-  paths.value
+  paths
 }
 
 fn Scope.values(self, node: Node, value: Value, edit asker: Asker) -> List<Text> {
@@ -326,9 +403,9 @@ fn Scope.field(self, node: Node, name: Str, edit asker: Asker) -> Field? {
   }
 
   match name {
-    "root" => root_field(@page)
+    "root" => root_field(@first)
     "item" => single(@item_at_hand(node, name))
-    "url" => url_field(@page, @subject(node, name)) else panic("every recipe has a page")
+    "url" => url_field(@first, @subject(node, name)) else panic("every recipe has a page")
     else => if asker.ask(:field(@subject(node, name), name)) is :field(field) {
       field
     } else {

@@ -1,5 +1,5 @@
 import unicode
-import ./memory { Memory }
+import ./memory { Memory, PageId }
 import ./sources { Updates }
 
 const kitchen: [(Str, Str)] = [
@@ -23,8 +23,12 @@ fn rendered(text: [u8], path: Str = "pages/a.html") -> Text {
   all["parts/card"] = :file(Frozen.of(copy `[{{ title }}]`.bytes))
   var known = Memory.new()
   _ = known.update(all)
-  var asker = Asker(known, path)
-  page = render(path, edit asker) catch e { return e.message }
+  first = layout.page_of(path) else panic("this source makes a page")
+  var asker = Asker(known, PageId { series: first })
+  page = render(Job { first, maker: Maker { source: path } }, edit asker) catch BadPage(e) {
+    return e.message
+  }
+
   page.value.utf8_lossy()
 }
 

@@ -1,15 +1,40 @@
 // What a template means, said straight from the sources, with no lookups and no labels.
 part of render
 
-// The page that the source at `path` makes, or none if a template has a mistake.
-pub spec fn page_in(all: Sources, path: Str) -> [u8]? {
+// What a page holds, or none if a template has a mistake or pages/ has the page's name.
+pub spec fn page_in(all: Sources, job: Job) -> [u8]? {
   opaque
-  page = try layout.page_of(path)
-  match try layout.role_of(path) {
-    :asset(_) => file_in(all, path)
-    :recipe(_) => Scope { page, recipe: path }.whole(all, layout.recipe_template)
-    else => Scope { page }.whole(all, path)
+  if rival_of(job) is some(rival) and lookups.is_taken(all, rival) { return none }
+  path = job.maker.source
+  scope = Scope { first: job.first, number: job.number, count: job.count }
+  match layout.role_of(path) {
+    some(:asset(_)) => file_in(all, path)
+    some(:recipe(_)) => Scope { ..scope, recipe: path }.whole(all, layout.recipe_template)
+    else => scope.whole(all, path)
   }
+}
+
+// How many pages a series has, or none if a mistake leaves that unknown.
+pub spec fn count_in(all: Sources, first: Text, maker: Maker) -> Int? {
+  opaque
+  file = maker.source
+  if layout.role_of(file) is some(:recipe(_) | :asset(_)) { return 1 }
+  text = try text_of(try file_in(all, file))
+  (_, wanted, size) = paged_list(try nodes_of(file, text)) else return 1
+  scope = Scope { first, file, text }
+  if not scope.can_search(all, wanted, 0) { return none }
+  pages_for(scope.list_in(all, wanted).size, size)
+}
+
+// An empty list still has a page.
+spec fn pages_for(recipes: Int, page_size: Int) -> Int {
+  if recipes <= 0 or page_size <= 0 { 1 } else { (recipes - 1) / page_size + 1 }
+}
+
+spec fn on_page(paths: [Text], page_size: Int?, number: Int) -> [Text] {
+  size = page_size else return paths
+  from = (number - 1) * size
+  if size >= 0 and 0 <= from <= paths.size { paths[from..min(from + size, paths.size)] } else { [] }
 }
 
 spec fn Scope.whole(self, all: Sources, file: Str) -> [u8]? {
@@ -32,7 +57,7 @@ spec fn Scope.after_file(
   decreases (room, 1, 0)
 
   text = try text_of(contents)
-  Scope { ..self, file, text }.after_nodes(all, out, try nodes_of(text), 0, room)
+  Scope { ..self, file, text }.after_nodes(all, out, try nodes_of(file, text), 0, room)
 }
 
 spec fn Scope.after_nodes(
@@ -111,7 +136,8 @@ spec fn Scope.after_each(
 spec fn Scope.subjects_in(self, all: Sources, head: Head) -> [Text]? {
   opaque
   match head {
-    :search(wanted) if @can_search(all, wanted, 0) => @list_in(all, wanted)
+    :search(wanted) if @can_search(all, wanted, 0) =>
+      on_page(@list_in(all, wanted), wanted.page_size, @number)
     :recipe(id) if @knows_value(id) =>
       recipes_in(all, @values_in(all, id), @values_in(all, id).size)
     :items(name) if @knows(name) => @values_in(all, :variable(name))
@@ -138,8 +164,8 @@ spec fn text_of(bytes: [u8]) -> [u8]? {
 }
 
 // A proof takes these as none if they don't return.
-fn nodes_of(text: Str) -> List<Node>? {
-  template.parse(text) catch _ { none }
+fn nodes_of(file: Str, text: Str) -> List<Node>? {
+  template.parse(text, is_in_pages: file.starts_with("pages/")) catch _ { none }
 }
 
 fn part_of(name: Str) -> Text? { layout.part_path(name) }
@@ -161,9 +187,9 @@ spec fn Scope.knows_value(self, value: Value) -> Bool {
 spec fn Scope.field_in(self, all: Sources, name: Str) -> Field? {
   opaque
   match name {
-    "root" => root_field(@page)
+    "root" => root_field(@first)
     "item" => single(try @item)
-    "url" => url_field(@page, try @recipe)
+    "url" => url_field(@first, try @recipe)
     else => if all.get(try @recipe) is some(:recipe(dish)) { dish.fields.get(name) } else { none }
   }
 }

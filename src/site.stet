@@ -1,10 +1,11 @@
 // The site as it should be, held in memory and kept in step with what's read from the sources.
-import ./asker { Asker }
 import ./explain { News }
 import ./layout
-import ./memory { Memory, Shift }
+import ./makers { Maker }
+import ./memory { Memory, PageId, Shift }
 import ./recipe
-import ./render
+import ./render { Job }
+import ./series { Fault, Reasons, Series, Stale }
 import ./sources { Edits, Source, Sources, Updates }
 
 part site_rules
@@ -15,24 +16,17 @@ pub type Found = file(Frozen<List<u8>>) | special
 // What was found at and below some paths. Any other source at or below them is gone.
 pub data Snapshot { roots: Set<Text>, found: Map<Text, Found> }
 
-// Why a page has to be written or removed.
-pub type Reasons = Set<Text>
-
 pub const unrenderable = "it can't be rendered"
 
 pub type Site {
   memory: Memory = Memory.new(),
   pub readonly pages: Map<Text, Frozen<List<u8>>> = Map(),  // by their paths in the site
-  // Why a source is left out, and why a source's page couldn't be rendered, by the source's path.
-  rejected: Map<Text, Rejected> = Map(),
-  unrendered: Map<Text, Text> = Map(),
-  excluding: Map<Text, List<Text>> = Map(),  // the fields of a page's `-` terms, by its source
+  series: Map<Text, Series> = Map(),                        // by the path of each one's first page
+  rejected: Map<Text, Rejected> = Map(),                    // why a source is left out, by its path
 }
   // No page is out of date, missing or left over.
-  claim every path: Text {
-    if layout.page_of(path) is some(page) { is_current(@memory, path, @pages.get(page)) }
-  }
-  claim every page, _ in @pages { has_a_source(page) }
+  claim every first: Text { is_settled(@memory, @series, first) }
+  claim every page: Text { @pages.get(page) == page_among(@series, page) }
   // A sweep reaches every source.
   claim every path, _ in @memory.sources { is_in_top_folder(path) }
 
@@ -43,21 +37,41 @@ pub fn Site.new() -> Site { Site {} }
 // One mistake in a shared template is one problem, however many pages it breaks.
 pub fn Site.problems(self) -> List<Text> {
   rejections = @rejected.map((path, rejected) => "{path}: {rejected.reason}")
-  Set.of(rejections + @unrendered.values()).keys().sorted()
+  var problems = Set.of(rejections)
+  for _, made in @series { problems.extend(made.faults.map(fault => fault.problem)) }
+  problems.keys().sorted()
 }
 
-// Returns why each broken page is left out, by its path in the site.
-pub fn Site.broken_pages(self) -> Map<Text, Text> {
-  var broken = Map<Text, Text>()
-  for path in broken_recipes(@rejected) {
-    if layout.page_of(path) is some(page) { broken[page] = "its recipe is broken" }
+// Returns none if the page isn't left out, or if nothing would make it.
+pub fn Site.why_left_out(self, page: Str) -> Text? {
+  if layout.source_for(page) is some(path) and @rejected.get(path)?.is_broken_recipe == true {
+    return "its recipe is broken"
   }
 
-  for path, _ in @unrendered {
-    if layout.page_of(path) is some(page) { broken[page] = "its template is broken" }
-  }
+  fault = try fault_among(@series, page)
+  if fault.clash is some(name) { "there's a clash at {name}" } else { "its template is broken" }
+}
 
-  broken
+pub fn Site.is_unrenderable(self, page: Str) -> Bool { is_broken_among(@series, page) }
+
+// Returns the series that a page would be in, and its number there.
+fn place_among(all: Map<Text, Series>, page: Str) -> (Text, Int)? {
+  if all.has(page) { (page, 1) } else { layout.without_number(page) }
+}
+
+fn page_among(all: Map<Text, Series>, page: Str) -> Frozen<List<u8>>? {
+  (first, number) = try place_among(all, page)
+  (try all.get(first)).page(number)
+}
+
+fn fault_among(all: Map<Text, Series>, page: Str) -> Fault? {
+  (first, number) = try place_among(all, page)
+  made = try all.get(first)
+  if made.sheets.is_empty() or number <= made.sheets.size { made.faults.first() } else { none }
+}
+
+fn is_broken_among(all: Map<Text, Series>, page: Str) -> Bool {
+  fault_among(all, page) is some(fault) and fault.clash is none
 }
 
 fn broken_recipes(rejected: Map<Text, Rejected>) -> Set<Text> {
@@ -67,7 +81,10 @@ fn broken_recipes(rejected: Map<Text, Rejected>) -> Set<Text> {
 // The fields that some page leaves out recipes by, though no recipe has them.
 pub fn Site.unknown_fields(self) -> List<Text> {
   var names = Set<Text>()
-  for _, fields in @excluding { names.extend(fields) }
+  for _, made in @series {
+    for sheet in made.sheets { names.extend(sheet.excluding) }
+  }
+
   names.keys().filter(name => name is not "id" | "folder" and not @has_field(name)).sorted()
 }
 
@@ -83,90 +100,54 @@ pub fn Site.update(edit self, snapshot: Snapshot) -> Map<Text, Reasons> {
     result.has(page) == (@pages.get(page) != (old @pages).get(page))
   }
 
-  claim every path: Text {
-    if layout.page_of(path) is some(page) and is_undisturbed(path, old @memory, @memory.sources) {
-      not result.has(page)
-    }
+  claim every page: Text {
+    if (old self).leaves_alone(page, @memory.sources) { not result.has(page) }
   }
 
   updates = @interpret(snapshot)
   (edits, shifts) = @memory.update(updates)
-  stale = stale_sources(News { edits, broken: broken_recipes(@rejected) }, shifts)
-  spec now = @memory.sources
-  proof updates_take_it_in(snapshot, updates, old @memory.sources, now)
-  prove every path: Text { stale.has(path) != is_undisturbed(path, old @memory, now) }
+  proof updates_take_it_in(snapshot, updates, old @memory.sources, @memory.sources)
+  news = News { edits, broken: broken_recipes(@rejected) }
+  stale = stale_pages(shifts, news)
 
-  var touched = Map<Text, Reasons>()
-  for path, reasons in stale {
-    invariant identical(@memory.sources, now)
-    invariant every name, _ in @pages { has_a_source(name) }
-    invariant every name: Text {
-      touched.has(name) == (@pages.get(name) != (old @pages).get(name))
+  var suspects = Map<Text, Reasons>()
+  for first in affected_series(news.edits, stale) {
+    was = @series.swap_remove(first) else Series.new()
+    now = was.remake(first, makers.of_page(@memory.sources, first), stale, edit @memory)
+    var shared = news.of_makers(was.makers, now.makers)
+    shared.add_all(series.shared_reasons(first, was, now, stale))
+    for number in 1..=max(max(was.size(), now.size()), 1) {
+      edit reasons = suspects.get_or_insert(layout.numbered(first, number), Set())
+      reasons.add_all(shared)
+      reasons.add_all(series.reasons_of(first, number, stale))
     }
 
-    invariant every other: Text {
-      if layout.page_of(other) is some(name) {
-        _rest.has(other) or is_current(@memory, other, @pages.get(name))
-      }
-    }
-
-    invariant every other: Text {
-      if layout.page_of(other) is some(name) and touched.has(name) {
-        stale.has(other) and not _rest.has(other)
-      }
-    }
-
-    page = layout.page_of(path) else continue
-    prove every other: Text {
-      if layout.page_of(other) == some(page) { other == path }
-    } by {
-      layout.no_page_has_two_sources(path, other)
-    }
-
-    contents = render_again(edit @memory, edit @unrendered, edit @excluding, path)
-    if @pages.get(page) == contents { continue }
-
-    if contents is some(bytes) { @pages[page] = bytes } else { @pages.swap_remove(page) }
-    touched[page] = reasons
-    if @unrendered.has(path) { touched[page].add(unrenderable) }
+    if not now.makers.is_empty() { @series[first] = now }
   }
 
-  touched
+  take_pages(edit @pages, @series, suspects)
 }
 
-// Returns the sources whose pages have to be rendered again, or removed.
-fn stale_sources(news: News, shifts: [Shift]) -> Map<Text, Reasons> {
-  claim every path: Text {
-    result.has(path)
-      == (came_or_went(news.edits, path) or shifts.any(shift => shift.pages.has(path)))
+fn stale_pages(shifts: [Shift], news: News) -> Stale {
+  claim every page: PageId {
+    result.has(page) == shifts.any(shift => shift.pages.has(page))
   }
 
-  var stale = Map<Text, Reasons>()
-  for path, change in news.edits {
-    invariant every other: Text {
-      stale.has(other) == (came_or_went(news.edits, other) and not _rest.has(other))
-    }
-
-    if change.before is none or change.after is none {
-      stale.get_or_insert(path, Set()).add(news.of_source(path))
-    }
-  }
-
+  var stale = Stale()
   for at, shift in shifts {
-    invariant every other: Text {
-      stale.has(other)
-        == (came_or_went(news.edits, other) or shifts[..at].any(done => done.pages.has(other)))
+    invariant every other: PageId {
+      stale.has(other) == shifts[..at].any(done => done.pages.has(other))
     }
 
     spec earlier = stale
     reason = explain.shifted(shift, news)
-    for path in shift.pages {
-      invariant every other: Text {
+    for page in shift.pages {
+      invariant every other: PageId {
         stale.has(other)
           == (earlier.has(other) or (shift.pages.has(other) and not _rest.has(other)))
       }
 
-      edit reasons = stale.get_or_insert(path, Set())
+      edit reasons = stale.get_or_insert(page, Set())
       if reason is some(text) { reasons.add(text) }
     }
   }
@@ -174,40 +155,35 @@ fn stale_sources(news: News, shifts: [Shift]) -> Map<Text, Reasons> {
   stale
 }
 
-spec fn came_or_went(edits: Edits, path: Text) -> Bool {
-  edits.get(path) is some(change) and (change.before is none or change.after is none)
+// Returns the series that have a stale page, or whose makers have come or gone.
+fn affected_series(edits: Edits, stale: Stale) -> Set<Text> {
+  var affected = Set<Text>()
+  for path, change in edits {
+    if change.before is not none and change.after is not none { continue }
+    if layout.page_of(path) is some(page) { affected.add(page) }
+  }
+
+  for page, _ in stale { affected.add(page.series) }
+  affected
 }
 
-// Returns none if the source is gone, or its page can't be rendered. The lookups that led to a
-// mistake are remembered like any others, so the page comes back when that's mended.
-fn render_again(
-  edit known: Memory,
-  edit unrendered: Map<Text, Text>,
-  edit excluding: Map<Text, List<Text>>,
-  path: Str,
-) -> Frozen<List<u8>>? {
-  proved require layout.page_of(path) is not none
-  claim identical(known.sources, old known.sources) and is_current(known, path, result)
-  claim every other: Text {
-    every kept: Frozen<List<u8>>? {
-      if other != path and is_current(old known, other, kept) { is_current(known, other, kept) }
-    }
+// Brings the suspects into line with their series, and returns those that differed.
+fn take_pages(
+  edit pages: Map<Text, Frozen<List<u8>>>,
+  all: Map<Text, Series>,
+  suspects: Map<Text, Reasons>,
+) -> Map<Text, Reasons> {
+  var touched = Map<Text, Reasons>()
+  for page, reasons in suspects {
+    contents = page_among(all, page)
+    if pages.get(page) == contents { continue }
+
+    if contents is some(bytes) { pages[page] = bytes } else { pages.swap_remove(page) }
+    touched[page] = reasons
+    if is_broken_among(all, page) { touched[page].add(unrenderable) }
   }
 
-  known.forget(path)
-  unrendered.swap_remove(path)
-  excluding.swap_remove(path)
-  if not known.sources.has(path) { return none }
-
-  var asker = Asker(replace(edit known, Memory.new()), path)
-  contents: Frozen<List<u8>>? = render.render(path, edit asker) catch e {
-    unrendered[path] = e.message
-    none
-  }
-
-  if not asker.excluding.is_empty() { excluding[path] = asker.excluding }
-  known = asker.into_memory()
-  contents
+  touched
 }
 
 fn Site.interpret(edit self, snapshot: Snapshot) -> Updates {

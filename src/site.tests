@@ -132,6 +132,60 @@ test "a field is unknown if a search that's made leaves out by it, and no good r
   expect site.unknown_fields().is_empty()
 }
 
+// Recipes a to e are soups titled A to E, and all.html lists them in twos.
+fn paged_kitchen() -> Site {
+  var site = Site.new()
+  _ = site.put("parts/recipe.html", "")
+  _ = site.put(
+    "pages/all.html",
+    `{% each paged 2 %}{{ title }}{% if x %}{% include x %}{% end %}{% end %}`,
+  )
+  for id in ["a", "b", "c", "d", "e"] {
+    _ = site.put("recipes/{id}.recipe", soup(id.upper_ascii()))
+  }
+
+  site
+}
+
+fn soup(title: Str) -> Text { "title: {title}\ndate: 2027-01-02\ntags: soup\n" }
+
+test "a list's pages come and go with its length, and an empty one has a page" {
+  var site = paged_kitchen()
+  expect ["all.html", "all.2.html", "all.3.html"].map(page => site.text(page)) == ["AB", "CD", "E"]
+  lost = "the search [all] lost recipes/c.recipe (gone)"
+  expect site.see("recipes/c.recipe", [])[..2] == ["all.2.html: {lost}", "all.3.html: {lost}"]
+  _ = site.see("recipes", [])
+  expect site.pages.keys() == ["all.html"]
+}
+
+test "each page of a list is only told of its own recipes" {
+  var site = paged_kitchen()
+  _ = site.put("pages/all.html", `{% each paged 1 %}{{ title }}{% end %}`)
+  (a, b) = ("recipes/a.recipe", "recipes/b.recipe")
+  expect site.see(a, [(a, soup("X")), (b, soup("Y"))])
+    == ["all.2.html: the title of {b} changed", "all.html: the title of {a} changed"]
+}
+
+test "one broken page keeps its whole list out, until it's mended" {
+  var site = paged_kitchen()
+  why = "the x of recipes/c.recipe changed; it can't be rendered"
+  expect site.put("recipes/c.recipe", "{soup("C")}x: 1")
+    == ["all.2.html: {why}", "all.3.html: {why}", "all.html: {why}"]
+  expect site.why_left_out("all.3.html") == "its template is broken"
+  expect site.why_left_out("all.4.html") is none
+  expect site.put("parts/x", "").size == 3 and site.problems().is_empty()
+}
+
+test "a file or a folder in pages/ keeps its name, and the list that wanted it is left out" {
+  var site = paged_kitchen()
+  mine = each("all.3.html", "all.3.html/a/b.css")
+  expect site.put("pages/{mine}", "Mine").has("all.html: a clash began at all.3.html")
+  expect site.text(mine) == "Mine" and not site.pages.has("all.2.html")
+  expect site.problems() == ["all.3.html: pages/all.html would make it, but pages/ has that name"]
+  expect site.see("pages/{mine}", []).has("all.2.html: the clash at all.3.html ended")
+  expect site.text("all.3.html") == "E" and site.problems().is_empty()
+}
+
 // Whether a list that leaves out `word` shows a recipe that has `tag`.
 fn slips_through(tag: Str, word: Str) -> Bool {
   var site = Site.new()
@@ -186,6 +240,7 @@ table Place | path: Str {
 
 table Template | path: Str {
   home         | "pages/index.html"
+  second       | "pages/index.2.html"
   other        | "pages/more/other.html"
   dish         | "parts/recipe.html"
   card         | "parts/card"
@@ -197,6 +252,7 @@ table Body | text: Str {
   folder   | `{% count folder:soups %}{% include? card %}`
   named    | `{% recipe soups/a %}{{ date }}{% end %}`
   related  | `{{ title }}{% each tags:$tags others oldest first 1 %}{{ url }}{% end %}`
+  paged    | `{% each oldest paged 1 %}{% include card %}{% end %}`
   broken   | `{% end %}`
 }
 

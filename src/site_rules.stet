@@ -1,31 +1,27 @@
 // The terms for the claims that a site is what a full rebuild would make.
 part of site
 
-// Whether the page that's kept for this source is right, and stays so while its answers do.
-spec fn is_current(known: Memory, path: Text, kept: Frozen<List<u8>>?) -> Bool {
+// Whether the series that's kept under this name has the right makers, and the right pages.
+spec fn is_settled(known: Memory, all: Map<Text, Series>, first: Text) -> Bool {
   opaque
-  if not known.sources.has(path) { return kept is none }
-  every all: Sources {
-    if known.fits(path, all) { is_rendered_from(all, path, kept) }
-  }
+  made = all.get(first) else return makers.of_page(known.sources, first).is_empty()
+  made.makers == makers.of_page(known.sources, first) and made.is_current(known, first, Stale())
 }
 
-spec fn is_rendered_from(all: Sources, path: Text, kept: Frozen<List<u8>>?) -> Bool {
-  if kept is some(bytes) {
-    render.page_in(all, path) is some(meant) and meant == bytes.value
-  } else {
-    render.page_in(all, path) is none
-  }
+// Whether the lookups of a series give the same answers as before, and its makers are the same.
+spec fn Site.is_undisturbed(self, first: Text, now: Sources) -> Bool {
+  makers.of_page(@memory.sources, first) == makers.of_page(now, first)
+    and every id: PageId { id.series != first or @memory.fits(id, now) }
 }
 
-spec fn has_a_source(page: Text) -> Bool {
-  opaque
-  any path: Text { layout.page_of(path) == some(page) }
-}
-
-// Whether a page's lookups give the same answers as before, and its source hasn't come or gone.
-spec fn is_undisturbed(path: Text, before: Memory, now: Sources) -> Bool {
-  before.fits(path, now) and before.sources.has(path) == now.has(path)
+// The same for the series that a page is in, or would be.
+spec fn Site.leaves_alone(self, page: Text, now: Sources) -> Bool {
+  @is_undisturbed(page, now)
+    and if place_among(@series, page) is some((first, _)) {
+      @is_undisturbed(first, now)
+    } else {
+      true
+    }
 }
 
 // Whether `after` has what the snapshot found where it looked, and is as `before` elsewhere.
@@ -75,32 +71,37 @@ proof fn updates_take_it_in(snapshot: Snapshot, updates: Updates, before: Source
   claim every path, _ in after { is_in_top_folder(path) }
 }
 
-pub proof fn pages_are_fresh(site: Site, all: Sources, path: Text, page: Text) {
-  require every other: Text { all.get(other) == site.memory.sources.get(other) }
-  require layout.page_of(path) == some(page)
-  claim if all.has(path) {
-    is_rendered_from(all, path, site.pages.get(page))
-  } else {
-    not site.pages.has(page)
-  }
+// Whether a series is in the site: it has just one maker, and none of its pages is at fault.
+spec fn is_whole(all: Sources, first: Text, maker: Maker, count: Size) -> Bool {
+  makers.sole(makers.of_page(all, first)) == some(maker)
+    and render.count_in(all, first, maker) == some(count)
+    and every number in 1..=count {
+      render.page_in(all, Job { first, maker, number, count }) is not none
+    }
+}
 
-  // The sources fit the page's answers, and the page is right for any that do.
-  memory.fits_its_sources(site.memory, path, all)
+// Each page of a whole series is in the site, and is what its template means.
+pub proof fn pages_are_fresh(site: Site, all: Sources, job: Job, count: Size) {
+  require every other: Text { all.get(other) == site.memory.sources.get(other) }
+  require is_whole(all, job.first, job.maker, count), 1 <= job.number <= count, job.count == count
+  claim series.is_rendered_from(all, job, site.pages.get(layout.numbered(job.first, job.number)))
+}
+
+// The site has no other pages.
+pub proof fn no_page_is_left_over(site: Site, page: Text) {
+  require site.pages.has(page)
+  claim any job: Job {
+    Size.of(job.count) is some(count)
+      and is_whole(site.memory.sources, job.first, job.maker, count)
+      and 1 <= job.number <= count
+      and layout.numbered(job.first, job.number) == page
+  }
 }
 
 // Two sites with the same sources have the same pages, byte for byte, however each got there.
 pub proof fn history_leaves_no_mark(a: Site, b: Site) {
   require every path: Text { a.memory.sources.get(path) == b.memory.sources.get(path) }
   claim every page: Text { a.pages.get(page) == b.pages.get(page) }
-
-  prove every path: Text {
-    if layout.page_of(path) is some(page) { a.pages.get(page) == b.pages.get(page) }
-  } by {
-    if layout.page_of(path) is some(page) {
-      pages_are_fresh(a, a.memory.sources, path, page)
-      pages_are_fresh(b, a.memory.sources, path, page)
-    }
-  }
 }
 
 // Whatever a site had missed, once it takes in a sweep it's the same as any other that does.

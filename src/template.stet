@@ -34,7 +34,10 @@ pub data Search {
   order: Order = :by_path,
   limit: Limit? = none,
   others: Bool = false,  // Leave out the recipe at hand.
+  page_size: PageSize? = none,
 }
+
+pub type PageSize = Int where it >= 1
 
 // One less than a Size allows, since `others` has to ask for one more.
 pub type Limit = Int where 0 <= it < 1 << 56
@@ -42,17 +45,18 @@ pub type Limit = Int where 0 <= it < 1 << 56
 // What stopped a run of nodes.
 type Closer = end_of_text | else_tag | end_tag
 
-pub fn parse(text: Str) -> List<Node> {
+// Only a template in pages/ may have a paged list.
+pub fn parse(text: Str, is_in_pages: Bool = false) -> List<Node> {
   var input = scan.new(text)
-  (nodes, closer) = parse_nodes(edit input)
+  (nodes, closer) = parse_nodes(edit input, allows_paging: is_in_pages)
   if closer is not :end_of_text { fail input.error("there's no block for this tag to end") }
   nodes
 }
 
-fn parse_nodes(edit input: scan.Scanner) -> (List<Node>, Closer) {
+fn parse_nodes(edit input: scan.Scanner, allows_paging: Bool = false) -> (List<Node>, Closer) {
   max_depth 200
 
-  var nodes = List<Node>()
+  var nodes = List<Node>(), may_page = allows_paging
   while not input.is_at_end() {
     offset = input.offset()
     if input.eat("\{\{") {
@@ -67,6 +71,11 @@ fn parse_nodes(edit input: scan.Scanner) -> (List<Node>, Closer) {
       }
 
       var kind = parse_tag(edit input, keyword)
+      if kind is :count(wanted) | :block(:search(wanted), _, _) and wanted.page_size is not none {
+        if keyword != "each" or not may_page { fail input.error_at(offset, misplaced_paging) }
+        may_page = false
+      }
+
       input.expect_token("%}")
       if edit kind is :block(_, body, otherwise) {
         var closer = Closer.end_of_text
@@ -88,6 +97,7 @@ fn parse_nodes(edit input: scan.Scanner) -> (List<Node>, Closer) {
   (nodes, :end_of_text)
 }
 
+const misplaced_paging = "`paged` goes once in a template in pages/, in an `each` outside any block"
 const keyword_letters = ascii_set_where(c => c is 'a'..='z' | '?')
 const digits = ascii_set("0123456789")
 const value_ends = ascii_set(" \t\r\n%")
@@ -144,7 +154,12 @@ fn parse_search(edit input: scan.Scanner) -> Search {
       "oldest" if is_wanted => wanted.order = :oldest
       "alphabetical" if is_wanted => wanted.order = :by_title
       "others" if is_wanted => wanted.others = true
-      "first" if is_wanted => wanted.limit = parse_limit(edit input)
+      "first" if is_wanted => wanted.limit = parse_limit(edit input, word)
+      "paged" if is_wanted => {
+        if wanted.page_size is not none { fail input.error(misplaced_paging) }
+        size = parse_limit(edit input, word)
+        wanted.page_size = PageSize.of(size) else fail input.error("`paged` needs at least 1")
+      }
       else => fail input.error("expected a term such as tags:{word}")
     }
   }
@@ -152,8 +167,8 @@ fn parse_search(edit input: scan.Scanner) -> Search {
   wanted
 }
 
-fn parse_limit(edit input: scan.Scanner) -> Limit {
-  number = input.eat_word(digits).to_int() else fail input.error("`first` needs a number")
+fn parse_limit(edit input: scan.Scanner, word: Str) -> Limit {
+  number = input.eat_word(digits).to_int() else fail input.error("`{word}` needs a number")
   Limit.of(number) else fail input.error("this number is too large")
 }
 

@@ -1,7 +1,7 @@
 fn kinds(text: Str) -> List<Kind> { parse(text).map(node => node.kind) }
 
 fn problem(text: Str) -> Text {
-  _ = parse(text) catch e {
+  _ = parse(text, is_in_pages: true) catch e {
     return match e {
       scan.ParseError(error) => "{error.line}: {error.message}"
       TooDeep(_) => "too deep"
@@ -64,4 +64,20 @@ test "only a field that can be searched has values, and `id` hasn't" {
   expect problem("\{% values {field} %}\{% end %}") == "1: `{field}` can't be searched"
   expect problem(`{% values id %}{% end %}`).starts_with("1: `id` has no values")
   expect problem(`{% values Tags %}{% end %}`) == "1: expected a name in lower case"
+}
+
+test "`paged` needs a number, and goes once in an `each` outside any block" {
+  list = `{% each paged 1 %}{% end %}`
+  expect problem(list) == "none" and problem(`{% count paged:1 %}`) == "none"
+  expect problem(`{% each paged 0 %}{% end %}`) == "1: `paged` needs at least 1"
+  expect problem(each(`{% each paged %}`, `{% each paged -1 %}`)) == "1: `paged` needs a number"
+  misplaced = each(
+    list + list,
+    `{% each paged 1 paged 1 %}{% end %}`,
+    `{% count paged 1 %}`,
+    "\{% if a %}{list}\{% end %}",
+    "\{% if a %}\{% else %}{list}\{% end %}",
+  )
+  expect problem(misplaced) == "1: {misplaced_paging}"
+  expect parse(list) fails scan.ParseError { .. }
 }

@@ -1,13 +1,22 @@
 // Works out what can truly be said of a page, from the whole kitchen before and after a change.
-import ./model { Kitchen, Question, Search, plain }
+import ./model { Batch, Kitchen, Page, Question, Search, plain }
 
 // Returns the pages that differ, are new or are gone.
 pub fn of_site(before: Kitchen, after: Kitchen) -> Map<Text, Set<Text>> {
+  (old_site, new_site) = (before.site(), after.site())
+  (old_batches, new_batches) = (before.batches(), after.batches())
   var changes = Map<Text, Set<Text>>()
-  for path in Set.of(before.files.keys() + after.files.keys()) {
-    (was, page) = (before.page(path), after.page(path))
-    if was?.text != page?.text and (was else page) is some(either) {
-      changes[either.name] = of_page(path, before, after)
+  for first in Set.of(old_batches.keys() + new_batches.keys()) {
+    (was, now) = (old_batches.get(first), new_batches.get(first))
+    count = max(was?.published().size else 1, now?.published().size else 1)
+    for number in 1..=max(count, 1) {
+      name = model.name_of(first, number)
+      if old_site.get(name) == new_site.get(name) { continue }
+      edit reasons = changes.get_or_insert(name, Set())
+      reasons.add_all(of_page(number, was, now, before, after))
+      if culprit_for(name, new_batches) is some(page) and not page.has_clash {
+        reasons.add("it can't be rendered")
+      }
     }
   }
 
@@ -16,29 +25,58 @@ pub fn of_site(before: Kitchen, after: Kitchen) -> Map<Text, Set<Text>> {
 
 // The same for a build, which knows only the pages that were there before.
 pub fn of_build(before: Kitchen, after: Kitchen) -> Map<Text, Text> {
+  (old_site, new_site) = (before.site(), after.site())
   var changes = Map<Text, Text>()
-  for path in Set.of(before.files.keys() + after.files.keys()) {
-    (was, page) = (before.page(path), after.page(path))
-    if was?.text != page?.text and (was else page) is some(either) {
-      changes[either.name] = match after.files.get(path)?.meaning {
-        _ if was?.text is none => "it was missing from the site"
-        _ if page?.text is not none => "the site had another version"
-        none => "no source makes it"
-        some(:broken_recipe) => "its recipe is broken"
-        else => "its template is broken"
-      }
+  for name in Set.of(old_site.keys() + new_site.keys()) {
+    if old_site.get(name) == new_site.get(name) { continue }
+    changes[name] = match culprit_for(name, after.batches()) {
+      _ if not old_site.has(name) => "it was missing from the site"
+      _ if new_site.has(name) => "the site had another version"
+      _
+        if after.files.has(name.replace(".html", ".recipe"))
+          and after.dish(name.replace(".html", ".recipe")) is none => "its recipe is broken"
+      some(page) if page.has_clash => "there's a clash at {page.name}"
+      some(_) => "its template is broken"
+      none => "no source makes it"
     }
   }
 
   changes
 }
 
-// `path` is the page's source.
-fn of_page(path: Str, before: Kitchen, after: Kitchen) -> Set<Text> {
-  var asked: List<Question> = before.page(path)?.asked else []
-  asked.push(:exists(path))
-  var reasons = Set.of(asked.filter_map(question => news(question, before, after)))
-  if after.page(path) is some(page) and page.text is none { reasons.add("it can't be rendered") }
+// Returns the page that keeps this one out of the site, which may be itself.
+fn culprit_for(name: Str, batches: Map<Text, Batch>) -> Page? {
+  if batches.get(name) is some(own) { return own.culprit() }
+  for first, batch in batches {
+    // A list that can't be counted may have had a page for each of a kitchen's five recipes.
+    count = if batch.pages.is_empty() { 5 } else { batch.pages.size }
+    for number in 2..=count {
+      if model.name_of(first, number) == name { return batch.culprit() }
+    }
+  }
+
+  none
+}
+
+fn of_page(number: Int, was: Batch?, now: Batch?, before: Kitchen, after: Kitchen) -> Set<Text> {
+  var reasons = Set<Text>(), numbers: List<Int> = [0, number], asked = List<Question>()
+  (old_culprit, new_culprit) = (was?.culprit(), now?.culprit())
+  if (old_culprit is none) != (new_culprit is none)
+      and (old_culprit else new_culprit) is some(page) {
+    numbers.push(page.number)
+    if page.has_clash and old_culprit is none { reasons.add("a clash began at {page.name}") }
+    if page.has_clash and new_culprit is none { reasons.add("the clash at {page.name} ended") }
+  }
+
+  if now is some(batch) { asked.push(:exists(batch.source)) }
+  if was is some(batch) {
+    asked.push(:exists(batch.source))
+    for page in [batch.counting] + batch.pages {
+      if numbers.has(page.number) { asked += page.asked }
+    }
+  }
+
+  reasons.extend(asked.filter_map(question => news(question, before, after)))
   reasons
 }
 

@@ -1,0 +1,138 @@
+// A series is the pages that stand or fall together: all those of a paged list, or else just one.
+// It goes by the name of its first page. Each page remembers its own lookups.
+import ./asker { Asker }
+import ./layout
+import ./makers { Maker }
+import ./memory { Memory, PageId }
+import ./render { BadPage, Clash, Job }
+import ./sources { Sources }
+
+part series_rules
+
+// Why a page has to be written or removed.
+pub type Reasons = Set<Text>
+
+// The pages whose answers have changed.
+pub type Stale = Map<PageId, Reasons>
+
+// What keeps a series out of the site. `clash` is the page whose name is wanted twice, if any is.
+pub data Fault { number: Int, problem: Text, clash: Text? = none }
+
+pub type Outcome = made(Frozen<List<u8>>) | failed(Fault)
+
+// One rendering of one page. `excluding` has the fields of its `-` terms.
+pub data Sheet { outcome: Outcome, excluding: List<Text> }
+
+// It has no sheets if its pages couldn't be counted.
+pub type Series {
+  pub readonly makers: List<Maker> = [],
+  pub readonly sheets: List<Sheet> = [],
+  pub readonly faults: List<Fault> = [],
+}
+  claim @sheets.is_empty()
+    or @faults.is_empty() == every sheet in @sheets { sheet.outcome is :made(_) }
+
+pub fn Series.new() -> Series { Series {} }
+
+// How many pages it has in the site.
+pub fn Series.size(self) -> Int {
+  if @faults.is_empty() { @sheets.size } else { 0 }
+}
+
+pub fn Series.page(self, number: Int) -> Frozen<List<u8>>? {
+  if 1 <= number <= @size() { @sheets[number - 1].contents() } else { none }
+}
+
+fn Sheet.contents(self) -> Frozen<List<u8>>? {
+  if @outcome is :made(contents) { contents } else { none }
+}
+
+// The lookups that say how many pages there are, which are remembered as those of a page 0.
+pub fn counting(first: Str) -> PageId { PageId { series: first, number: 0 } }
+
+// Returns the series as it is now, and only renders the pages that may differ. The lookups that led
+// to a fault are remembered like any others, so the pages come back when that's mended.
+pub fn Series.remake(
+  self,
+  first: Str,
+  take now_made_by: List<Maker>,
+  stale: Stale,
+  edit known: Memory,
+) -> Series {
+  proved require @is_current(known, first, stale)
+  claim result.makers == now_made_by and result.is_current(known, first, Stale())
+  claim keeps_other_series(known, old known, first)
+
+  var sheets = List<Sheet>(), faults = List<Fault>()
+  known.forget(counting(first))
+  if makers.sole(now_made_by) is some(maker) {
+    count = count_pages(first, maker, edit known) catch e {
+      faults.push(Fault { number: 0, problem: e.message })
+      0
+    }
+
+    is_alike = @makers == now_made_by and @sheets.size == count
+    for at in 0..count {
+      job = Job { first, maker, number: at + 1, count }
+      is_kept = is_alike and not stale.has(id_of(job))
+      sheet = if is_kept { @sheets[at] } else { render_again(job, edit known) }
+      if sheet.outcome is :failed(fault) { faults.push(fault) }
+      sheets.push(sheet)
+    }
+  }
+
+  for at in sheets.size..@sheets.size { known.forget(PageId { series: first, number: at + 1 }) }
+  Series { makers: now_made_by, sheets, faults }
+}
+
+fn id_of(job: Job) -> PageId { PageId { series: job.first, number: job.number } }
+
+fn count_pages(first: Str, maker: Maker, edit known: Memory) -> Size {
+  var asker = Asker(replace(edit known, Memory.new()), counting(first))
+  count = render.count_pages(first, maker, edit asker) catch e {
+    known = asker.into_memory()
+    fail e
+  }
+
+  known = asker.into_memory()
+  count
+}
+
+fn render_again(job: Job, edit known: Memory) -> Sheet {
+  known.forget(id_of(job))
+  var asker = Asker(replace(edit known, Memory.new()), id_of(job))
+  outcome: Outcome = (Outcome.made(render.render(job, edit asker))) catch e {
+    :failed(match e {
+      BadPage(bad) => Fault { number: job.number, problem: bad.message }
+      Clash(clash) => Fault {
+        number: job.number,
+        problem: "{clash.page}: {job.maker.describe()} would make it, but pages/ has that name",
+        clash: clash.page,
+      }
+    })
+  }
+
+  sheet = Sheet { outcome, excluding: asker.excluding }
+  known = asker.into_memory()
+  sheet
+}
+
+// Returns the reasons that hold for all the pages of a series, as it goes from `was` to `now`.
+pub fn shared_reasons(first: Str, was: Series, now: Series, stale: Stale) -> Reasons {
+  var reasons = reasons_of(first, 0, stale)
+  if was.faults.is_empty() == now.faults.is_empty() { return reasons }
+
+  fault = was.faults.first() else now.faults[0]
+  reasons.add_all(reasons_of(first, fault.number, stale))
+  if fault.clash is some(page) {
+    reasons.add(
+      if was.faults.is_empty() { "a clash began at {page}" } else { "the clash at {page} ended" }
+    )
+  }
+
+  reasons
+}
+
+pub fn reasons_of(first: Str, number: Int, stale: Stale) -> Reasons {
+  stale.get(PageId { series: first, number }) else Set()
+}
