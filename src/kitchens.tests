@@ -118,7 +118,8 @@ fn Known.any_search(self) -> Search {
 }
 
 fn Known.any_pieces(self) -> List<Piece> {
-  List.filled_by(1 + Sim.below(3), _ => match Sim.below(if @depth < 2 { 11 } else { 5 }) {
+  List.filled_by(1 + Sim.below(3), _ => match Sim.below(if @depth < 2 { 12 } else { 5 }) {
+    0 if one_in(2) => if one_in(2) { :page } else { :pages }
     0 => :text(pick([".", "<p>\n", "a \{ b }"]))
     1 if (@has_item and one_in(2)) or one_in(60) => :slug
     1 | 2 => :show(@any_name())
@@ -128,6 +129,7 @@ fn Known.any_pieces(self) -> List<Piece> {
     7 => @any_block(:recipe(if @has_recipe and one_in(2) { "$with" } else { pick(ids) }))
     8 => @any_block(:items(@any_name()))
     9 => @any_block(:values(pick(["tags", "tags", "diet", "folder", "serves"])))
+    10 => @any_block(if one_in(2) { :previous } else { :next })
     else => @any_block(:has(@any_name()))
   })
 }
@@ -144,7 +146,7 @@ fn Known.any_block(self, head: Head) -> Piece {
   outside = Known { ..self, depth: @depth + 1 }
   inside = Known {
     has_recipe: @has_recipe or head is :search(_) | :recipe(_),
-    has_item: @has_item or head is :items(_) | :values(_),
+    has_item: @has_item or head is :items(_) | :values(_) | :previous | :next,
     depth: outside.depth,
   }
 
@@ -179,6 +181,8 @@ fn typed(pieces: [Piece]) -> Text {
       :show(name) => "\{\{{pick([" ", ""])}{name} }}"
       :count(search) => tag("count {typed_search(search)}")
       :slug => tag("slug")
+      :page => tag("page")
+      :pages => tag("pages")
       :include(name, is_optional) => tag("include{if is_optional { "?" } else { "" }} {name}")
       :block(head, body, otherwise) => {
         opening = match head {
@@ -186,6 +190,8 @@ fn typed(pieces: [Piece]) -> Text {
           :recipe(value) => "recipe {typed_value(value)}"
           :items(name) => "items {name}"
           :values(field) => "values {field}"
+          :previous => "previous"
+          :next => "next"
           :has(name) => "if {name}"
         }
 

@@ -867,3 +867,52 @@ test "a list that wants the name of a file in pages/ is left out, and no other i
         == "larder: all.3.html: pages/all.html would make it, but pages/ has that name\n"
   })
 }
+
+test "each page of a list knows its number and its neighbors, in a part too" with scenarios {
+  with_no_files(() => {
+    ids: List<Text> = ["a", "b", "c", "d", "e", "f", "g"]
+    for at, id in ids {
+      tags = if id == "e" { "tags: nuts\n" } else { "" }
+      write_file(
+        "in/recipes/{id}.recipe",
+        "title: {id.upper_ascii()}\ndate: 2027-01-0{at + 1}\n{tags}",
+      )
+    }
+
+    (top, nav) = (`{% page %}/{% pages %}`, `{% include nav.html %}`)
+    result = build_with(
+      sources: [
+        ("parts/recipe.html", `{{ title }}`),
+        (
+          "parts/nav.html",
+          `{% previous %}({{ item }}){% else %}(){% end %}{% next %}({{ item }}){% else %}(){% end %}`,
+        ),
+        (
+          "pages/free.html",
+          top + `:{% each -tags:nuts newest first 5 paged 2 %}{{ title }};{% end %}` + nav,
+        ),
+        (
+          "pages/none.html",
+          top + `:{% each tags:fish paged 2 %}{{ title }};{% else %}Nothing{% end %}` + nav,
+        ),
+        ("pages/plain.html", top + nav),
+      ],
+      kept: [
+        ("recipes/a.html", "A"),
+        ("recipes/b.html", "B"),
+        ("recipes/c.html", "C"),
+        ("recipes/d.html", "D"),
+        ("recipes/e.html", "E"),
+        ("recipes/f.html", "F"),
+        ("recipes/g.html", "G"),
+        ("free.html", "1/3:G;F;()(./free.2.html)"),
+        ("free.2.html", "2/3:D;C;(./free.html)(./free.3.html)"),
+        ("free.3.html", "3/3:B;(./free.2.html)()"),
+        ("none.html", "1/1:Nothing()()"),
+        ("plain.html", "1/1()()"),
+      ],
+      written: [],
+    )
+    expect result == CommandResult {}
+  })
+}

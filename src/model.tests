@@ -8,13 +8,22 @@ pub type Dish = Map<Text, Field>
 pub data Term { is_wanted: Bool, field: Text, value: Text }
 pub data Search { terms: List<Term>, order: Text?, limit: Int?, others: Bool, paged: Int? = none }
 
-pub type Head = search(Search) | recipe(Text) | items(Text) | values(Text) | has(Text)
+pub type Head =
+  | search(Search)
+  | recipe(Text)
+  | items(Text)
+  | values(Text)
+  | previous
+  | next
+  | has(Text)
 
 pub type Piece =
   | text(Text)
   | show(Text)
   | count(Search)
   | slug
+  | page
+  | pages
   | include(Text, is_optional: Bool)
   | block(Head, body: List<Piece>, otherwise: List<Piece>)
 
@@ -102,6 +111,7 @@ pub type Question =
 pub data Page {
   name: Text,
   number: Int = 1,
+  all_names: List<Text> = [],  // of the pages in its batch
   text: Text? = none,
   has_clash: Bool = false,
   asked: List<Question> = [],
@@ -154,8 +164,9 @@ fn Kitchen.batch(self, source: Str, first: Str, template: Str, place: Place) -> 
     0
   }
 
-  for number in 1..=count {
-    var page = Page { name: name_of(first, number), number }
+  all_names = List.filled_by(count, at => name_of(first, at + 1))
+  for at, name in all_names {
+    var page = Page { name, number: at + 1, all_names }
     rival = "pages/{page.name}"
     page.has_clash = rival != source
       and template == source
@@ -226,6 +237,8 @@ fn Page.show(edit self, kitchen: Kitchen, pieces: [Piece], outside: Place) -> Te
       :show(name) => out += escaped(@field(kitchen, name, place)?.text else "")
       :count(search) => out += "{@search(kitchen, search, place).size}"
       :slug => out += slug(place.item else fail Broken {}).replace("è", "%C3%A8")
+      :page => out += "{@number}"
+      :pages => out += "{@all_names.size}"
       :include(name, is_optional) => {
         text = @include(kitchen, "parts/{name}", place)
         if text is none and not is_optional { fail Broken {} }
@@ -265,6 +278,10 @@ fn Page.places(edit self, kitchen: Kitchen, head: Head, place: Place) -> List<Pl
       @asked.push_unique(:values(field))
       kitchen.values_of(field).map(item => Place { ..place, item })
     }
+    :previous | :next => {
+      name = @all_names.get(if head is :next { @number } else { @number - 2 }) else return []
+      [Place { ..place, item: @root() + name.replace("è", "%C3%A8") }]
+    }
     :has(name) => if @field(kitchen, name, place) is none { [] } else { [place] }
   }
 }
@@ -295,7 +312,7 @@ fn Page.values(edit self, kitchen: Kitchen, value: Str, place: Place) -> List<Te
 }
 
 fn Page.field(edit self, kitchen: Kitchen, name: Str, place: Place) -> Field? {
-  root = ["./", "../", "../../", "../../../"][@name.count("/")]
+  root = @root()
   if name == "root" { return single(root) }
   if name == "item" { return single(place.item else fail Broken {}) }
 
@@ -307,5 +324,7 @@ fn Page.field(edit self, kitchen: Kitchen, name: Str, place: Place) -> Field? {
   @asked.push_unique(if name == "id" { :exists(path) } else { :field(path, name) })
   (try kitchen.dish(path)).get(name)
 }
+
+fn Page.root(self) -> Text { ["./", "../", "../../", "../../../"][@name.count("/")] }
 
 pub fn single(text: Str) -> Field { Field { text, items: [text] } }

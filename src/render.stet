@@ -182,6 +182,8 @@ fn add_node(edit out: Text, node: Node, scope: Scope, room: Size, edit asker: As
     }
     :count(wanted) => out.add_int(scope.find(node, wanted, edit asker).size)
     :slug => out.add(slug_for_link(scope.item_at_hand(node, "slug")))
+    :page_number => out.add_int(scope.number)
+    :page_count => out.add_int(scope.count)
     :include(name, is_optional) => {
       file = layout.part_path(name)
       if asker.ask(:file(file)) is :file(contents) {
@@ -233,6 +235,8 @@ fn Scope.subjects(self, node: Node, head: Head, edit asker: Asker) -> List<Text>
       :values(found) = asker.ask(:values(field)) else panic("that's answered with values")
       found.value
     }
+    :neighbor(:previous) => if @number > 1 { [link_to_page(@first, @number - 1)] } else { [] }
+    :neighbor(:next) => if @number < @count { [link_to_page(@first, @number + 1)] } else { [] }
     :has(name) => if @field(node, name, edit asker) is none { [] } else { [name] }
   }
 }
@@ -265,7 +269,7 @@ fn existing_recipes(ids: [Text], edit asker: Asker) -> List<Text> {
 fn Scope.enter(self, head: Head, subject: Str) -> Scope {
   match head {
     :search(_) | :recipe(_) => Scope { ..self, recipe: subject }
-    :items(_) | :values(_) => Scope { ..self, item: subject }
+    :items(_) | :values(_) | :neighbor(_) => Scope { ..self, item: subject }
     :has(_) => self
   }
 }
@@ -418,6 +422,10 @@ fn root_field(page: Str) -> Field { single(layout.link_to_root(page)) }
 
 fn url_field(page: Str, path: Str) -> Field? { single(layout.link(page, try layout.page_of(path))) }
 
+fn link_to_page(first: Str, number: Int) -> Text {
+  layout.link(first, layout.numbered(first, number))
+}
+
 fn slug_for_link(item: Str) -> Text { field_values.slug(item).percent_encode() }
 
 fn single(text: Str) -> Field { Field { text, items: [text] } }
@@ -428,7 +436,10 @@ fn Scope.subject(self, node: Node, word: Str) -> Text {
 }
 
 fn Scope.item_at_hand(self, node: Node, word: Str) -> Text {
-  @item else fail @mistake(node, "`{word}` is only known inside `items` or `values`")
+  @item else fail @mistake(
+    node,
+    "`{word}` is only known inside `items`, `values`, `previous` or `next`",
+  )
 }
 
 fn Scope.mistake(self, node: Node, message: Str) -> BadPage {

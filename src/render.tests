@@ -126,6 +126,12 @@ test "`slug` is encoded for a link, and needs an item" {
   expect leek(`{% slug %}`).starts_with("parts/recipe.html: line 1: `slug` is only known inside")
 }
 
+test "an unpaged page is 1 of 1, and a recipe can still have a field named page" {
+  expect leek(
+    `{% page %}/{% pages %}{{ page }}{% previous %}p{% end %}{% next %}n{% else %}.{% end %}`
+  ) == "1/1."
+}
+
 test "a part is included with the recipe at hand, and may be optional" {
   expect rendered(`{% recipe bread %}{% include card %}{% end %}{% include? banner %}`) == "[Bread]"
   expect rendered(`{% include banner %}`) == "pages/a.html: line 1: parts/banner is missing"
@@ -139,7 +145,7 @@ test "a mistake names the file that it's in" {
   expect rendered(`{% include card %}`)
     == "parts/card: line 1: `title` needs a recipe, so put it inside `each` or `recipe`"
   expect leek("\n\{\{ item }}")
-    == "parts/recipe.html: line 2: `item` is only known inside `items` or `values`"
+    == "parts/recipe.html: line 2: `item` is only known inside `items`, `values`, `previous` or `next`"
   expect leek(`{% if a %}`) == "parts/recipe.html: line 1: this `if` needs its `end`"
   expect leek(`{% include recipe.html %}`)
     == "parts/recipe.html: blocks or includes nest too deeply, or include themselves"

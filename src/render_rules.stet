@@ -89,6 +89,8 @@ spec fn Scope.after_node(self, all: Sources, out: [u8], node: Node, room: Size) 
     :count(wanted) if not @can_search(all, wanted, 0) => none
     :count(wanted) => out + signed_decimal(@list_in(all, wanted).size)
     :slug => out + try slug_of(try @item)
+    :page_number => out + signed_decimal(@number)
+    :page_count => out + signed_decimal(@count)
     :include(name, is_optional) => {
       file = try part_of(name)
       contents = file_in(all, file) else return if is_optional { out } else { none }
@@ -118,7 +120,7 @@ spec fn Scope.after_each(
   subject = try text_of(next)
   inside = match head {
     :search(_) | :recipe(_) => Scope { ..self, recipe: subject }
-    :items(_) | :values(_) => Scope { ..self, item: subject }
+    :items(_) | :values(_) | :neighbor(_) => Scope { ..self, item: subject }
     :has(_) => self
   }
 
@@ -142,6 +144,8 @@ spec fn Scope.subjects_in(self, all: Sources, head: Head) -> [Text]? {
       recipes_in(all, @values_in(all, id), @values_in(all, id).size)
     :items(name) if @knows(name) => @values_in(all, :variable(name))
     :values(field) => field_values.in_field(all, field)
+    :neighbor(:previous) => if @number > 1 { [try link_of(@first, @number - 1)] } else { [] }
+    :neighbor(:next) => if @number < @count { [try link_of(@first, @number + 1)] } else { [] }
     :has(name) if @knows(name) => if @field_in(all, name) is none { [] } else { [name] }
     else => none
   }
@@ -169,6 +173,7 @@ fn nodes_of(file: Str, text: Str) -> List<Node>? {
 }
 
 fn part_of(name: Str) -> Text? { layout.part_path(name) }
+fn link_of(first: Str, number: Int) -> Text? { link_to_page(first, number) }
 fn slug_of(item: Str) -> Text? { slug_for_link(item) }
 
 // Whether it's no mistake to use the name here.

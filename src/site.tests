@@ -158,6 +158,16 @@ test "a list's pages come and go with its length, and an empty one has a page" {
   expect site.pages.keys() == ["all.html"]
 }
 
+test "links between a list's pages are written as `url` is" {
+  var site = paged_kitchen()
+  _ = site.put(
+    "pages/a b/é#.xml",
+    `{% each paged 3 %}{% end %}{% previous %}{{ item }}{% end %}{% next %}{{ item }}{% end %}`,
+  )
+  expect site.text("a b/é#.xml") == "../a%20b/%C3%A9%23.2.xml"
+  expect site.text("a b/é#.2.xml") == "../a%20b/%C3%A9%23.xml"
+}
+
 test "each page of a list is only told of its own recipes" {
   var site = paged_kitchen()
   _ = site.put("pages/all.html", `{% each paged 1 %}{{ title }}{% end %}`)

@@ -11,6 +11,8 @@ pub type Kind =
   | show(name: Text)
   | count(Search)
   | slug
+  | page_number
+  | page_count
   | include(part: Text, is_optional: Bool)
   | block(Head, body: List<Node>, otherwise: List<Node>)
 
@@ -19,7 +21,10 @@ pub type Head =
   | recipe(id: Value)
   | items(name: Text)
   | values(field: Text)
+  | neighbor(Direction)
   | has(name: Text)
+
+pub type Direction = previous | next
 
 // `$course` is a variable, which stands for that field of the recipe at hand.
 pub type Value = literal(Text) | variable(name: Text)
@@ -114,11 +119,15 @@ fn parse_tag(edit input: scan.Scanner, keyword: Str) -> Kind {
       :block(:values(field), [], [])
     }
     "if" => :block(:has(parse_name(edit input)), [], [])
+    "previous" => :block(:neighbor(:previous), [], [])
+    "next" => :block(:neighbor(:next), [], [])
     "count" => :count(parse_search(edit input))
     "slug" => :slug
+    "page" => :page_number
+    "pages" => :page_count
     "include" | "include?" => :include(parse_literal(edit input), keyword == "include?")
     else => fail input.error(
-      "expected each, count, recipe, items, values, slug, if, include, else or end"
+      "expected each, count, recipe, items, values, slug, page, pages, previous, next, if, include, else or end"
     )
   }
 }

@@ -37,7 +37,7 @@ test "a mistake is reported with its line" {
   expect problem(`{% if a %}{% else %}{% else %}{% end %}`) == "1: this `if` needs its `end`"
   expect problem(`{% end %}`) == "1: there's no block for this tag to end"
   expect problem(`{% for %}`)
-    == "1: expected each, count, recipe, items, values, slug, if, include, else or end"
+    == "1: expected each, count, recipe, items, values, slug, page, pages, previous, next, if, include, else or end"
   expect problem(`{{ Title }}`) == "1: expected a name in lower case"
   expect problem(`{% count first %}`) == "1: `first` needs a number"
   expect problem(`{% count first 99999999999999999 %}`) == "1: this number is too large"
