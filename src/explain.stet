@@ -1,4 +1,5 @@
 // Puts into words why a page was touched.
+import ./layout
 import ./makers { Maker }
 import ./memory { Shift }
 import ./recipe
@@ -21,7 +22,27 @@ pub fn News.of_source(self, path: Str) -> Text {
 // Says why a page has other makers than it had.
 pub fn News.of_makers(self, before: [Maker], after: [Maker]) -> Set<Text> {
   if before == after { return Set() }
-  Set.of((before + after).map(maker => @of_source(maker.source)))
+  all = before + after
+  if all.first_where(maker => maker.value is none) is some(own) {
+    return Set.of([@of_source(own.source)])
+  }
+
+  var reasons = Set<Text>()
+  for path in Set.of(all.map(maker => copy maker.source)) {
+    (was, now) = (values_for(path, before), values_for(path, after))
+    if @edits.get(path) is some(change) and change.came_or_went() {
+      reasons.add(@of_source(path))
+    } else if was != now {
+      pattern = layout.pattern_of(path) else panic("only a [FIELD] template is given values")
+      reasons.add(values_changed(pattern.field, was, now))
+    }
+  }
+
+  reasons
+}
+
+fn values_for(template: Str, all: [Maker]) -> List<Text> {
+  all.filter_map(maker => if maker.source == template { copy maker.value } else { none })
 }
 
 // Returns none if the shift follows from another one that the same pages are told of.
@@ -48,7 +69,7 @@ pub fn shifted(shift: Shift, news: News) -> Text? {
   }
 }
 
-pub fn values_changed(field: Str, before: [Text], after: [Text]) -> Text {
+fn values_changed(field: Str, before: [Text], after: [Text]) -> Text {
   went = Map.of(without(before, after), value => (recipe.item_key(value), value))
   came = Map.of(without(after, before), value => (recipe.item_key(value), value))
   gained = came.filter_map((key, value) => if went.has(key) { none } else { copy value })

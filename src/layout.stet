@@ -3,16 +3,22 @@
 //     recipes/soups/leek.recipe   is rendered by parts/recipe.html, to recipes/soups/leek.html
 //     pages/soups.html            is rendered to soups.html
 //                                 and if it's paged, to soups.2.html and so on
+//     pages/tags/[tags].html      is rendered for each tag, to tags/soup.html and so on
 //     pages/style.css             is copied to style.css
 //     parts/header.html           is only there to be included
 import system
+import ./recipe
 
 pub type Role =
   | recipe(id: Text)
   | template(page: Text)
+  | per_value
   | asset(page: Text)
   | part
   | misplaced(reason: Text)
+
+// The name of a [FIELD] template's page is `folder`, then a slug, and then `extension`.
+pub data Pattern { folder: Text, field: Text, extension: Text }
 
 pub const top_folders: List<Text> = ["recipes", "pages", "parts"]
 pub const recipe_template = "parts/recipe.html"
@@ -43,18 +49,31 @@ pub fn role_of(path: Str) -> Role? {
       }
     }
     "pages" if rest.cut('/').0 == "recipes" => :misplaced("the site's recipes/ is for recipes")
+    "pages" if pattern_of(path) is not none => :per_value
     "pages" if rest.ends_with(".html") or rest.ends_with(".xml") => :template(rest)
     "pages" => :asset(rest)
     else => :part
   }
 }
 
-// Returns the path in the site of the page that a source makes, if it makes one.
+// Returns none unless the path is that of a [FIELD] template.
+pub fn pattern_of(path: Str) -> Pattern? {
+  (folder, some(rest)) = (try path.strip_prefix("pages/")).cut_last('[') else return none
+  (field, some(extension)) = rest.cut(']') else return none
+  if not (folder.is_empty() or folder.ends_with("/")) { return none }
+  if extension is not ".html" | ".xml" or not recipe.is_field_name(field.lower_ascii()) {
+    return none
+  }
+
+  Pattern { folder, field, extension }
+}
+
+// Returns the path in the site of the page that a source makes under its own name, if there's one.
 pub fn page_of(path: Str) -> Text? {
   match try role_of(path) {
     :recipe(id) => "recipes/{id}.html"
     :template(page) | :asset(page) => page
-    :part | :misplaced(_) => none
+    :per_value | :part | :misplaced(_) => none
   }
 }
 

@@ -32,3 +32,13 @@ test "a later page's name leads back to its list, and no other name does" {
   expect without_number("a.b/v.2.10.xml") == ("a.b/v.2.xml", 10)
   expect without_number(each("a.html", "a.1.html", "a.02.html", "a.+2.html", "a.2/b.html")) is none
 }
+
+test "only a template that's named for a field, and nothing more, makes a page for each value" {
+  expect pattern_of("pages/[a]/[b_2].xml")
+    == Pattern { folder: "[a]/", field: "b_2", extension: ".xml" }
+  expect role_of(each("pages/[tags].html", "pages/a/[Tags].html")) == :per_value
+  page = each("[tags].css", "a[tags].html", "[tags].2.html", "[].html", "[a b].html", "[a]/b.html")
+  expect page_of("pages/{page}") == page
+  expect role_of("parts/[tags].html") == :part
+  expect role_of("pages/recipes/[tags].html") is some(:misplaced(_))
+}

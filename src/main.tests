@@ -916,3 +916,163 @@ test "each page of a list knows its number and its neighbors, in a part too" wit
     expect result == CommandResult {}
   })
 }
+
+test "each value gets a page, which `slug` links to" with scenarios {
+  with_no_files(() => {
+    result = build_with(
+      sources: [
+        ("parts/recipe.html", `{% items tags %}{{ root }}tags/{% slug %}.html;{% end %}`),
+        ("pages/tags/[tags].html", `{{ item }}:{% each tags:$item newest %}{{ title }};{% end %}`),
+        (
+          "pages/index.html",
+          `{% values tags %}{{ item }}={% slug %}={% count tags:$item %};{% end %}`
+            + `{% values diet %}x{% else %}none{% end %}`,
+        ),
+        ("recipes/a.recipe", "title: A\ndate: 2027-01-01\ntags: Soup, gluten free, soup\n"),
+        (
+          "recipes/b.recipe",
+          "title: B\ndate: 2027-01-02\ntags: SOUP, Crème Brûlée!, Gluten  Free\n",
+        ),
+      ],
+      kept: [
+        (
+          "index.html",
+          "Crème Brûlée!=cr%C3%A8me-br%C3%BBl%C3%A9e=1;gluten free=gluten-free=2;Soup=soup=2;none",
+        ),
+        ("recipes/a.html", "../tags/soup.html;../tags/gluten-free.html;../tags/soup.html;"),
+        ("tags/soup.html", "Soup:B;A;"),
+        ("tags/gluten-free.html", "gluten free:B;A;"),
+      ],
+      written: [
+        (
+          "recipes/b.html",
+          "../tags/soup.html;../tags/cr%C3%A8me-br%C3%BBl%C3%A9e.html;../tags/gluten-free.html;",
+        ),
+        ("tags/crème-brûlée.html", "Crème Brûlée!:B;"),
+      ],
+    )
+    expect result.exit_code == 0 and result.stdout.lines().size == 2
+  })
+}
+
+test "a build removes the pages of a value that went, and of a list that shrank" with scenarios {
+  with_no_files(() => {
+    for page in ["soup.3.html", "cold.html"] { write_file("site/tags/{page}", "E;") }
+    result = build_with(
+      sources: [
+        ("parts/recipe.html", `{{ title }}`),
+        (
+          "pages/tags/[tags].html",
+          `{% each tags:$item paged 2 %}{{ title }};{% end %}{% next %}{{ item }}{% end %}`,
+        ),
+        ("recipes/a.recipe", "title: A\ndate: 2027-01-01\ntags:\n- soup, soup 2\n"),
+        ("recipes/b.recipe", soup("B", 2)),
+        ("recipes/c.recipe", soup("C", 3)),
+        ("recipes/d.recipe", soup("D", 4)),
+      ],
+      kept: [
+        ("recipes/a.html", "A"),
+        ("recipes/b.html", "B"),
+        ("recipes/c.html", "C"),
+        ("recipes/d.html", "D"),
+        ("tags/soup.html", "A;B;../tags/soup.2.html"),
+        ("tags/soup.2.html", "C;D;"),
+      ],
+      written: [("tags/soup-2.html", "A;")],
+    )
+    expect result.exit_code == 0
+      and result.stdout.lines() == [
+        "removed tags/soup.3.html: no source makes it",
+        "removed tags/cold.html: no source makes it",
+        "wrote tags/soup-2.html: it was missing from the site",
+      ]
+  })
+}
+
+test "each whole folder gets a page, unless I have my own for it" with scenarios {
+  with_no_files(() => {
+    result = build_with(
+      sources: [
+        ("parts/recipe.html", `{{ title }}`),
+        (
+          "pages/in/[folder].html",
+          `{{ item }}:{% each folder:$item paged 1 %}{{ title }};{% end %}`,
+        ),
+        ("pages/in/soups.html", "Mine"),
+        ("pages/in/[folder].xml", `{% count folder:$item %}`),
+        ("recipes/soups/a.recipe", "title: A\ndate: 2027-01-01\n"),
+        ("recipes/soups/cold/b.recipe", "title: B\ndate: 2027-01-02\n"),
+        ("recipes/pies, tarts/c.recipe", "title: C\ndate: 2027-01-03\n"),
+        ("recipes/d.recipe", "title: D\ndate: 2027-01-04\n"),
+      ],
+      kept: [
+        ("recipes/soups/a.html", "A"),
+        ("recipes/soups/cold/b.html", "B"),
+        ("recipes/pies, tarts/c.html", "C"),
+        ("recipes/d.html", "D"),
+        ("in/soups.html", "Mine"),
+        ("in/soups.xml", "2"),
+        ("in/soups-cold.html", "soups/cold:B;"),
+        ("in/pies-tarts.html", "pies, tarts:C;"),
+      ],
+      written: [("in/pies-tarts.xml", "1"), ("in/soups-cold.xml", "1")],
+    )
+    expect result.exit_code == 0 and result.stdout.lines().size == 2
+  })
+}
+
+test "values and templates that clash are reported, as is a value with no slug" with scenarios {
+  with_no_files(() => {
+    (tags, course) = ("pages/tags/[tags].html", "pages/tags/[course].html")
+    result = build_with(
+      sources: [
+        ("parts/recipe.html", `{{ title }}`),
+        (tags, `{{ item }}`),
+        (course, `{{ item }}`),
+        (
+          "recipes/a.recipe",
+          "title: A\ndate: 2027-01-01\ntags: stir fry, ../../up, ../..\ncourse: lunch\n",
+        ),
+        ("recipes/b.recipe", "title: B\ndate: 2027-01-02\ntags: stir-fry, soup\ncourse: Soup\n"),
+      ],
+      kept: [("recipes/a.html", "A"), ("recipes/b.html", "B")],
+      written: [("tags/lunch.html", "lunch"), ("tags/up.html", "../../up")],
+    )
+    clash = "it would be made by each of"
+    expect result.exit_code == 1
+      and result.stderr.lines() == [
+        "larder: {tags}: \"../..\" gets no page, since its slug is empty or over 200 bytes",
+        "larder: tags/soup.html: {clash} {course} for \"Soup\", {tags} for \"soup\"",
+        "larder: tags/stir-fry.html: {clash} {tags} for \"stir fry\", {tags} for \"stir-fry\"",
+      ]
+  })
+}
+
+test "each misuse of `paged` is reported, and a broken page only takes its own list"
+    with scenarios {
+  with_no_files(() => {
+    result = build_with(
+      sources: [
+        ("parts/recipe.html", `{{ title }}`),
+        ("pages/zero.html", `{% each paged 0 %}{% end %}`),
+        ("pages/twice.html", `{% each paged 1 %}{% end %}{% each paged 1 %}{% end %}`),
+        ("pages/inside.html", `{% values tags %}{% each paged 1 %}{% end %}{% end %}`),
+        ("pages/counted.html", `{% count paged 1 %}`),
+        ("pages/x/[id].html", `{{ item }}`),
+        (
+          "pages/tags/[tags].html",
+          `{% each tags:$item paged 1 %}{% if photo %}{% include absent.html %}{% end %}`
+            + `{{ title }}{% end %}`,
+        ),
+        ("recipes/a.recipe", "title: A\ndate: 2027-01-01\ntags: soup, cold\n"),
+        ("recipes/b.recipe", "title: B\ndate: 2027-01-02\ntags: soup\nphoto: b.jpg\n"),
+      ],
+      kept: [("recipes/a.html", "A"), ("recipes/b.html", "B")],
+      written: [("tags/cold.html", "A")],
+    )
+    expect result.exit_code == 1 and result.stderr.lines().size == 6
+    for name in ["zero", "twice", "inside", "counted", "x/[id]", "tags/[tags]"] {
+      expect result.stderr.contains("larder: pages/{name}.html: ")
+    }
+  })
+}

@@ -49,7 +49,7 @@ pub fn count_pages(first: Str, maker: Maker, edit asker: Asker) -> Size uses not
   text = text_in(file, contents.value)
   nodes = nodes_in(file, text) catch TooDeep(_) { fail too_deep(file) }
   (node, wanted, size) = paged_list(nodes) else return 1
-  found = Scope { first, file, text }.find(node, wanted, edit asker)
+  found = Scope { first, file, text, item: maker.value }.find(node, wanted, edit asker)
   max(found.size.ceil_div(size), 1)
 }
 
@@ -94,7 +94,14 @@ pub fn render(job: Job, edit asker: Asker) -> Frozen<List<u8>> uses nothing {
   if role is some(:asset(_)) { return contents }
 
   var out = ""
-  scope = Scope { first: job.first, number: job.number, count: job.count, recipe: subject }
+  scope = Scope {
+    first: job.first,
+    number: job.number,
+    count: job.count,
+    recipe: subject,
+    item: job.maker.value,
+  }
+
   add_file(edit out, file, contents.value, scope, max_nesting, edit asker) catch TooDeep(_) {
     fail too_deep(file)
   }
@@ -104,7 +111,20 @@ pub fn render(job: Job, edit asker: Asker) -> Frozen<List<u8>> uses nothing {
 
 // Returns the path in pages/ that has first claim to a page's name, unless that's its own source.
 fn rival_of(job: Job) -> Text? {
-  if job.number == 1 { none } else { "pages/{layout.numbered(job.first, job.number)}" }
+  if job.number == 1 and job.maker.value is none { return none }
+  "pages/{layout.numbered(job.first, job.number)}"
+}
+
+// Returns the mistake that keeps a template from being parsed, if it has one.
+pub fn why_unparsed(file: Str, contents: [u8]) -> Text? {
+  _ = nodes_in(file, text_in(file, contents)) catch e {
+    return match e {
+      BadPage(bad) => bad.message
+      TooDeep(_) => too_deep(file).message
+    }
+  }
+
+  none
 }
 
 fn contents_of(file: Str, edit asker: Asker) -> Frozen<List<u8>> {
@@ -438,7 +458,7 @@ fn Scope.subject(self, node: Node, word: Str) -> Text {
 fn Scope.item_at_hand(self, node: Node, word: Str) -> Text {
   @item else fail @mistake(
     node,
-    "`{word}` is only known inside `items`, `values`, `previous` or `next`",
+    "`{word}` is only known inside `items`, `values`, `previous` or `next`, or on a value's page",
   )
 }
 

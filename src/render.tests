@@ -145,7 +145,7 @@ test "a mistake names the file that it's in" {
   expect rendered(`{% include card %}`)
     == "parts/card: line 1: `title` needs a recipe, so put it inside `each` or `recipe`"
   expect leek("\n\{\{ item }}")
-    == "parts/recipe.html: line 2: `item` is only known inside `items`, `values`, `previous` or `next`"
+    == "parts/recipe.html: line 2: `item` is only known inside `items`, `values`, `previous` or `next`, or on a value's page"
   expect leek(`{% if a %}`) == "parts/recipe.html: line 1: this `if` needs its `end`"
   expect leek(`{% include recipe.html %}`)
     == "parts/recipe.html: blocks or includes nest too deeply, or include themselves"

@@ -6,7 +6,7 @@ pub spec fn page_in(all: Sources, job: Job) -> [u8]? {
   opaque
   if rival_of(job) is some(rival) and lookups.is_taken(all, rival) { return none }
   path = job.maker.source
-  scope = Scope { first: job.first, number: job.number, count: job.count }
+  scope = Scope { first: job.first, number: job.number, count: job.count, item: job.maker.value }
   match layout.role_of(path) {
     some(:asset(_)) => file_in(all, path)
     some(:recipe(_)) => Scope { ..scope, recipe: path }.whole(all, layout.recipe_template)
@@ -21,7 +21,7 @@ pub spec fn count_in(all: Sources, first: Text, maker: Maker) -> Int? {
   if layout.role_of(file) is some(:recipe(_) | :asset(_)) { return 1 }
   text = try text_of(try file_in(all, file))
   (_, wanted, size) = paged_list(try nodes_of(file, text)) else return 1
-  scope = Scope { first, file, text }
+  scope = Scope { first, file, text, item: maker.value }
   if not scope.can_search(all, wanted, 0) { return none }
   pages_for(scope.list_in(all, wanted).size, size)
 }

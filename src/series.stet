@@ -1,7 +1,7 @@
 // A series is the pages that stand or fall together: all those of a paged list, or else just one.
 // It goes by the name of its first page. Each page remembers its own lookups.
 import ./asker { Asker }
-import ./layout
+import ./explain
 import ./makers { Maker }
 import ./memory { Memory, PageId }
 import ./render { BadPage, Clash, Job }
@@ -79,6 +79,13 @@ pub fn Series.remake(
       if sheet.outcome is :failed(fault) { faults.push(fault) }
       sheets.push(sheet)
     }
+  } else if not now_made_by.is_empty() {
+    rivals = explain.first_few(now_made_by.map(maker => maker.describe()), ", ")
+    faults.push(Fault {
+      number: 0,
+      problem: "{first}: it would be made by each of {rivals}",
+      clash: first,
+    })
   }
 
   for at in sheets.size..@sheets.size { known.forget(PageId { series: first, number: at + 1 }) }

@@ -1,7 +1,7 @@
 // The site as it should be, held in memory and kept in step with what's read from the sources.
 import ./explain { News }
 import ./layout
-import ./makers { Maker }
+import ./makers { Maker, Plan }
 import ./memory { Memory, PageId, Shift }
 import ./recipe
 import ./render { Job }
@@ -21,11 +21,13 @@ pub const unrenderable = "it can't be rendered"
 pub type Site {
   memory: Memory = Memory.new(),
   pub readonly pages: Map<Text, Frozen<List<u8>>> = Map(),  // by their paths in the site
-  series: Map<Text, Series> = Map(),                        // by the path of each one's first page
-  rejected: Map<Text, Rejected> = Map(),                    // why a source is left out, by its path
+  plan: Plan = Plan(Map()),
+  series: Map<Text, Series> = Map(),      // by the path of each one's first page
+  rejected: Map<Text, Rejected> = Map(),  // why a source is left out, by its path
 }
   // No page is out of date, missing or left over.
-  claim every first: Text { is_settled(@memory, @series, first) }
+  claim @plan.is_for(@memory.sources)
+  claim every first: Text { is_settled(@memory, @plan, @series, first) }
   claim every page: Text { @pages.get(page) == page_among(@series, page) }
   // A sweep reaches every source.
   claim every path, _ in @memory.sources { is_in_top_folder(path) }
@@ -37,7 +39,7 @@ pub fn Site.new() -> Site { Site {} }
 // One mistake in a shared template is one problem, however many pages it breaks.
 pub fn Site.problems(self) -> List<Text> {
   rejections = @rejected.map((path, rejected) => "{path}: {rejected.reason}")
-  var problems = Set.of(rejections)
+  var problems = Set.of(rejections + @plan.problems)
   for _, made in @series { problems.extend(made.faults.map(fault => fault.problem)) }
   problems.keys().sorted()
 }
@@ -101,7 +103,7 @@ pub fn Site.update(edit self, snapshot: Snapshot) -> Map<Text, Reasons> {
   }
 
   claim every page: Text {
-    if (old self).leaves_alone(page, @memory.sources) { not result.has(page) }
+    if (old self).leaves_alone(page, self) { not result.has(page) }
   }
 
   updates = @interpret(snapshot)
@@ -109,11 +111,12 @@ pub fn Site.update(edit self, snapshot: Snapshot) -> Map<Text, Reasons> {
   proof updates_take_it_in(snapshot, updates, old @memory.sources, @memory.sources)
   news = News { edits, broken: broken_recipes(@rejected) }
   stale = stale_pages(shifts, news)
+  old_plan = replace(edit @plan, Plan(@memory.sources))
 
   var suspects = Map<Text, Reasons>()
-  for first in affected_series(news.edits, stale) {
+  for first in affected_series(news.edits, stale, old_plan, @plan) {
     was = @series.swap_remove(first) else Series.new()
-    now = was.remake(first, makers.of_page(@memory.sources, first), stale, edit @memory)
+    now = was.remake(first, @plan.makers_of(@memory.sources, first), stale, edit @memory)
     var shared = news.of_makers(was.makers, now.makers)
     shared.add_all(series.shared_reasons(first, was, now, stale))
     for number in 1..=max(max(was.size(), now.size()), 1) {
@@ -156,11 +159,14 @@ fn stale_pages(shifts: [Shift], news: News) -> Stale {
 }
 
 // Returns the series that have a stale page, or whose makers have come or gone.
-fn affected_series(edits: Edits, stale: Stale) -> Set<Text> {
+fn affected_series(edits: Edits, stale: Stale, before: Plan, after: Plan) -> Set<Text> {
   var affected = Set<Text>()
   for path, change in edits {
-    if change.before is not none and change.after is not none { continue }
-    if layout.page_of(path) is some(page) { affected.add(page) }
+    if change.came_or_went() and layout.page_of(path) is some(page) { affected.add(page) }
+  }
+
+  for page in before.wanted.keys() + after.wanted.keys() {
+    if before.wanted.get(page) != after.wanted.get(page) { affected.add(page) }
   }
 
   for page, _ in stale { affected.add(page.series) }
@@ -239,7 +245,7 @@ fn source_of(path: Str, found: Found) -> Source? {
     :recipe(id) => :recipe(recipe.parse(id, contents.value) catch e {
       fail Rejected { reason: e.message, is_broken_recipe: true }
     })
-    :template(_) | :asset(_) | :part => :file(contents)
+    :template(_) | :per_value | :asset(_) | :part => :file(contents)
     :misplaced(reason) => fail Rejected { reason }
   }
 }

@@ -196,6 +196,93 @@ test "a file or a folder in pages/ keeps its name, and the list that wanted it i
   expect site.text("all.3.html") == "E" and site.problems().is_empty()
 }
 
+fn tagged(tags: Str) -> Text { "title: Dish\ndate: 2027-01-02\ntags: {tags}\n" }
+
+fn tag_kitchen() -> Site {
+  var site = Site.new()
+  _ = site.put("parts/recipe.html", "")
+  _ = site.put("pages/t/[tags].html", `{{ item }}{% each tags:$item paged 1 %}{% end %}`)
+  _ = site.put("recipes/a.recipe", tagged("stir fry"))
+  _ = site.put("recipes/b.recipe", tagged("stir fry"))
+  site
+}
+
+test "a value's pages are told that it came, went, was spelled anew or clashed" {
+  var site = tag_kitchen()
+  _ = site.put("pages/t/[tags].html", `{{ item }}`)
+  a = "recipes/a.recipe"
+  expect site.put(a, tagged("Stir Fry, hot")) == [
+    "t/hot.html: the values of tags gained hot",
+    "t/stir-fry.html: the values of tags now spell stir fry as Stir Fry",
+  ]
+  expect site.put(a, tagged("Stir Fry, stir-fry")) == [
+    "t/hot.html: the values of tags lost hot",
+    "t/stir-fry.html: the values of tags gained stir-fry; a clash began at t/stir-fry.html",
+  ]
+  expect site.put(a, tagged("Stir Fry"))
+    == ["t/stir-fry.html: the values of tags lost stir-fry; the clash at t/stir-fry.html ended"]
+}
+
+test "my own page silently replaces all of a value's, even if it's broken or they would clash" {
+  var site = tag_kitchen()
+  if each(true, false) {
+    _ = site.put("recipes/a.recipe", tagged("stir fry, stir-fry"))
+  }
+
+  _ = site.put("pages/t/stir-fry.html", "Mine")
+  expect site.text("t/stir-fry.html") == "Mine" and site.pages.size == 3
+  expect site.problems().is_empty()
+
+  _ = site.put("pages/t/stir-fry.html", `{% end %}`)
+  expect site.pages.size == 2 and site.problems().size == 1
+}
+
+test "any other file or folder in the way of a value's pages is a clash" {
+  var site = tag_kitchen()
+  (mine, page) =
+    each(("t/stir-fry.2.html", "t/stir-fry.2.html"), ("t/stir-fry.html/a.css", "t/stir-fry.html"))
+  _ = site.put("pages/{mine}", "Mine")
+  expect site.pages.keys().sorted() == ["recipes/a.html", "recipes/b.html", mine]
+  expect site.problems()
+    == ["{page}: pages/t/[tags].html for \"stir fry\" would make it, but pages/ has that name"]
+}
+
+test "a slug can have 200 bytes, and no more" {
+  var site = tag_kitchen()
+  longest = "é".repeat(100)
+  _ = site.put("recipes/a.recipe", tagged("{longest}!, {longest}a"))
+  expect site.pages.has("t/{longest}.html") and site.pages.size == 4
+  expect site.problems() is [only] and only.contains("\"{longest}a\" gets no page")
+}
+
+test "a [FIELD] template that's broken is reported, though it has no values" {
+  var site = Site.new()
+  (field, text) = each(("id", ""), ("body", ""), ("url", ""), ("Tags", ""), ("tags", `{% end %}`))
+  expect site.put("pages/[{field}].xml", text).is_empty()
+  expect site.problems() is [only] and only.starts_with("pages/[{field}].xml: ")
+}
+
+test "whatever a tag is, its page is in the template's folder, and is over no other" (tag: Text) {
+  var site = tag_kitchen()
+  _ = site.put("pages/t/[tags].html", `{{ item }}`)
+  _ = site.put("pages/t/up.html", "Mine")
+  before = copy site.pages
+  _ = site.put(
+    "recipes/c.recipe",
+    tagged(each("{tag}", "../{tag}", "{tag}/../up", "up.html/{tag}")),
+  )
+  for page, _ in site.pages {
+    if before.has(page) or page == "recipes/c.html" { continue }
+    expect page.starts_with("t/") and page.count("/") == 1 and page.count(".") == 1
+  }
+
+  // A tag such as "../stir fry" has the slug of another, and then neither gets the page.
+  for page, contents in before {
+    has_clash = site.problems().any(problem => problem.starts_with("{page}: it would be made by"))
+    expect site.pages.get(page) == if has_clash { none } else { contents }
+  }
+}
+
 // Whether a list that leaves out `word` shows a recipe that has `tag`.
 fn slips_through(tag: Str, word: Str) -> Bool {
   var site = Site.new()
@@ -251,6 +338,8 @@ table Place | path: Str {
 table Template | path: Str {
   home         | "pages/index.html"
   second       | "pages/index.2.html"
+  per_tag      | "pages/[tags].html"
+  own_tag      | "pages/soup.html"
   other        | "pages/more/other.html"
   dish         | "parts/recipe.html"
   card         | "parts/card"
@@ -263,6 +352,7 @@ table Body | text: Str {
   named    | `{% recipe soups/a %}{{ date }}{% end %}`
   related  | `{{ title }}{% each tags:$tags others oldest first 1 %}{{ url }}{% end %}`
   paged    | `{% each oldest paged 1 %}{% include card %}{% end %}`
+  tagged   | `{% each tags:$item paged 1 %}{{ title }}{% end %}{% next %}{{ item }}{% end %}`
   broken   | `{% end %}`
 }
 
@@ -302,6 +392,7 @@ test "after any history, the site equals a fresh one, and each change was explai
     :write(:home, :top),
     :write(:other, :no_nuts),
     :write(:dish, :related),
+    :write(:per_tag, :tagged),
     :write(:card, :named),
   ]
   for batch in [first] + batches {

@@ -2,20 +2,20 @@
 part of site
 
 // Whether the series that's kept under this name has the right makers, and the right pages.
-spec fn is_settled(known: Memory, all: Map<Text, Series>, first: Text) -> Bool {
+spec fn is_settled(known: Memory, plan: Plan, all: Map<Text, Series>, first: Text) -> Bool {
   opaque
-  made = all.get(first) else return makers.of_page(known.sources, first).is_empty()
-  made.makers == makers.of_page(known.sources, first) and made.is_current(known, first, Stale())
+  made = all.get(first) else return plan.makers_of(known.sources, first).is_empty()
+  made.makers == plan.makers_of(known.sources, first) and made.is_current(known, first, Stale())
 }
 
 // Whether the lookups of a series give the same answers as before, and its makers are the same.
-spec fn Site.is_undisturbed(self, first: Text, now: Sources) -> Bool {
-  makers.of_page(@memory.sources, first) == makers.of_page(now, first)
-    and every id: PageId { id.series != first or @memory.fits(id, now) }
+spec fn Site.is_undisturbed(self, first: Text, now: Site) -> Bool {
+  @plan.makers_of(@memory.sources, first) == now.plan.makers_of(now.memory.sources, first)
+    and every id: PageId { id.series != first or @memory.fits(id, now.memory.sources) }
 }
 
 // The same for the series that a page is in, or would be.
-spec fn Site.leaves_alone(self, page: Text, now: Sources) -> Bool {
+spec fn Site.leaves_alone(self, page: Text, now: Site) -> Bool {
   @is_undisturbed(page, now)
     and if place_among(@series, page) is some((first, _)) {
       @is_undisturbed(first, now)
@@ -73,7 +73,7 @@ proof fn updates_take_it_in(snapshot: Snapshot, updates: Updates, before: Source
 
 // Whether a series is in the site: it has just one maker, and none of its pages is at fault.
 spec fn is_whole(all: Sources, first: Text, maker: Maker, count: Size) -> Bool {
-  makers.sole(makers.of_page(all, first)) == some(maker)
+  maker.alone_makes(all, first)
     and render.count_in(all, first, maker) == some(count)
     and every number in 1..=count {
       render.page_in(all, Job { first, maker, number, count }) is not none

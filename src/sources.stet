@@ -12,6 +12,8 @@ pub type Updates = Map<Text, Source?>
 pub data Edit { before: Source?, after: Source? }
 pub type Edits = Map<Text, Edit>
 
+pub fn Edit.came_or_went(self) -> Bool { @before is none or @after is none }
+
 // Whether `edits` has just the differences between two versions of the sources.
 pub spec fn accounts_for(edits: Edits, before: Sources, after: Sources) -> Bool {
   every path: Text {

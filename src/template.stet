@@ -136,6 +136,7 @@ fn can_be_searched(field: Str) -> Bool { field is not "body" | "url" | "root" | 
 
 // Returns why a template can't go through a field's values, or none if it can.
 pub fn why_no_values(field: Str) -> Text? {
+  if not recipe.is_field_name(field) { return "a field is named in lower case" }
   if field == "id" {
     return "`id` has no values to go through, since each is one recipe's"
   }
