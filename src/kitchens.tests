@@ -8,6 +8,14 @@ const parts: List<Text> = ["card", "note"]
 
 const templates: List<Text> = [
   "pages/index.html", "pages/more/feed.xml", "parts/recipe.html", "parts/card", "parts/note",
+  "pages/more/[tags].html",
+]
+
+// These get in the way of the others' pages, or are a mistake, so they come and go more rarely.
+const rivals: List<Text> = [
+  "pages/index.2.html", "pages/more/feed.3.xml/a.css", "pages/more/[diet].html",
+  "pages/more/[folder].xml", "pages/more/[id].html", "pages/more/nuts.html",
+  "pages/more/crème.2.html", "pages/more/hot-soup.html/a.css",
 ]
 
 fn one_in(n: Int) -> Bool { Sim.below(n) == n - 1 }
@@ -15,6 +23,7 @@ fn one_in(n: Int) -> Bool { Sim.below(n) == n - 1 }
 fn pick(texts: [Text]) -> Text { one_of(texts) }
 
 fn any_tag() -> Text {
+  if one_in(25) { return pick(["hot-soup", "../.."]) }  // One shares a slug, and one has none.
   match Sim.below(3) {
     0 => pick(["nuts", "Nuts", "NUTS"])
     1 => pick(["hot soup", "Hot Soup"])
@@ -203,7 +212,8 @@ fn typed(pieces: [Piece]) -> Text {
 }
 
 fn any_template(path: Str) -> File {
-  known = Known { has_recipe: path is "parts/recipe.html" | "parts/card" }
+  if path.ends_with(".css") { return File { text: "", meaning: :asset } }
+  known = Known { has_recipe: path is "parts/recipe.html" | "parts/card", has_item: path.has('[') }
   var pieces = known.any_pieces()
   is_part = path.starts_with("parts/")
   if one_in(if is_part { 40 } else { 2 }) {
@@ -245,18 +255,16 @@ fn change_one(edit kitchen: Kitchen) -> List<Text> {
     return [origin, recipe]
   }
 
-  (path, file): (Text, File?) = match Sim.below(18) {
+  (path, file): (Text, File?) = match Sim.below(20) {
     0..=8 => (recipe, any_recipe(id))
     9 | 10 => (recipe, none)
     11 | 12 => (template, any_template(template))
     13 => (template, none)
     14 => ("pages/style.css", File { text: pick(["", `{{ title }}`]), meaning: :asset })
-    15 => if one_in(2) {
-      ("pages/index.2.html", any_template("pages/index.2.html"))
-    } else {
-      ("pages/more/feed.3.xml/a.css", File { text: "", meaning: :asset })
+    15..=18 => {
+      rival = pick(rivals)
+      (rival, if kitchen.files.has(rival) { none } else { any_template(rival) })
     }
-    16 => (pick(["pages/index.2.html", "pages/more/feed.3.xml"]), none)
     else => (pick(["recipes/soups", "pages/more", "pages/style.css"]), none)
   }
 

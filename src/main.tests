@@ -1076,3 +1076,56 @@ test "each misuse of `paged` is reported, and a broken page only takes its own l
     }
   })
 }
+
+test "the watcher makes and removes a tag's pages as its recipes come and go" with scenarios {
+  with_no_files(() => {
+    write_file("in/parts/recipe.html", `{{ title }}`)
+    write_file(
+      "in/pages/tags/[tags].html",
+      `{% each tags:$item oldest paged 2 %}{{ title }};{% end %}{% next %}more{% end %}`,
+    )
+    for at, id in ["a", "b", "c", "d"] {
+      write_file("in/recipes/{id}.recipe", soup(id.upper_ascii(), at + 1))
+    }
+
+    process = start_watching()
+    (e, soups_list) = ("recipes/e.recipe", "the search [tags:soup oldest]")
+    expect after(process, () => write_file("in/{e}", "{soup("E", 5)}, cold")) == [
+      "wrote recipes/e.html: {e} is new",
+      "wrote tags/cold.html: the values of tags gained cold",
+      "wrote tags/soup.2.html: {soups_list} gained {e} (new)",
+      "wrote tags/soup.3.html: {soups_list} gained {e} (new)",
+    ]
+    expect tag_pages() == "cold=E; soup.2=C;D;more soup.3=E; soup=A;B;more"
+
+    expect after(process, () => write_file("in/pages/tags/cold.html", "Mine"))
+      == ["wrote tags/cold.html: pages/tags/cold.html is new"]
+    expect read_file("site/tags/cold.html") == "Mine"
+    expect after(process, () => remove_file("in/pages/tags/cold.html"))
+      == ["wrote tags/cold.html: pages/tags/cold.html is gone"]
+
+    lost_a = "{soups_list} lost recipes/a.recipe (gone)"
+    expect after(process, () => remove_file("in/recipes/a.recipe")) == [
+      "removed tags/soup.3.html: {lost_a}",
+      "removed recipes/a.html: recipes/a.recipe is gone",
+      "wrote tags/soup.2.html: {lost_a}",
+      "wrote tags/soup.html: {lost_a}",
+    ]
+    expect tag_pages() == "cold=E; soup.2=D;E; soup=B;C;more"
+
+    expect after(process, () => write_file("in/{e}", "{soup("E", 0)}, cold")) == [
+      "removed tags/cold.html: the values of tags lost cold; the search [tags:cold oldest] lost {e} (broken)",
+      "removed recipes/e.html: {e} is broken",
+      "wrote tags/soup.2.html: {soups_list} lost {e} (broken)",
+    ]
+    expect tag_pages() == "soup.2=D; soup=B;C;more"
+  })
+}
+
+fn tag_pages() -> Text {
+  pages = files_in("site/tags")
+  pages.keys()
+    .sorted()
+    .map(name => "{name.trim_suffix(".html")}={pages[name].utf8_lossy()}")
+    .join(" ")
+}

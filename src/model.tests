@@ -118,9 +118,12 @@ pub data Page {
   terms: List<Term> = [],
 }
 
-// All that a source makes. `counting` asks how many pages that is, and has no text if it can't
-// tell.
-pub data Batch { source: Text, counting: Page, pages: List<Page> = [] }
+// A source, and for a [FIELD] template the field and one of its values.
+pub data Maker { source: Text, field: Text? = none, value: Text? = none }
+
+// All that a source makes for one value. `counting` asks how many pages that is, and has no text if
+// it can't tell.
+pub data Batch { makers: List<Maker>, counting: Page, pages: List<Page> = [] }
 
 // The first page that keeps them all out of the site.
 pub fn Batch.culprit(self) -> Page? {
@@ -135,21 +138,44 @@ data Place { recipe: Text? = none, item: Text? = none, depth: Int = 0 }
 
 // Returns them by the name of each one's first page.
 pub fn Kitchen.batches(self) -> Map<Text, Batch> {
-  var batches = Map<Text, Batch>()
+  var batches = Map<Text, Batch>(), wanted = Map<Text, List<Maker>>()
   for path, file in @files {
     if file.meaning is :dish(_) {
       name = path.replace(".recipe", ".html")
-      batches[name] = @batch(path, name, "parts/recipe.html", Place { recipe: path })
+      batches[name] = @batch(Maker { source: path }, name)
+    } else if path.cut('[').1 is some(rest) {
+      field = rest.cut(']').0
+      for value in if field == "id" { [] } else { @values_of(field) } {
+        if slug(value).is_empty() { continue }
+        name = path.trim_prefix("pages/").replace("[{field}]", slug(value))
+        wanted.get_or_insert(name, []).push(Maker { source: path, field, value })
+      }
     } else if path.strip_prefix("pages/") is some(name) {
-      batches[name] = @batch(path, name, path, Place {})
+      batches[name] = @batch(Maker { source: path }, name)
+    }
+  }
+
+  for name, makers in wanted {
+    if batches.has(name) { continue }
+    batches[name] = if makers is [only] {
+      @batch(only, name)
+    } else {
+      Batch { makers, counting: Page { name, number: 0, has_clash: true } }
     }
   }
 
   batches
 }
 
-fn Kitchen.batch(self, source: Str, first: Str, template: Str, place: Place) -> Batch {
-  var batch = Batch { source, counting: Page { name: first, number: 0, text: "" } }
+fn Kitchen.batch(self, maker: Maker, first: Str) -> Batch {
+  source = maker.source
+  (template, place): (Str, Place) = if @dish(source) is none {
+    (source, Place { item: maker.value })
+  } else {
+    ("parts/recipe.html", Place { recipe: source })
+  }
+
+  var batch = Batch { makers: [maker], counting: Page { name: first, number: 0, text: "" } }
   if @files[source].meaning is :asset {
     batch.pages.push(Page { name: first, text: @files[source].text, asked: [:file(source)] })
     return batch

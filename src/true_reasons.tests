@@ -1,5 +1,5 @@
 // Works out what can truly be said of a page, from the whole kitchen before and after a change.
-import ./model { Batch, Kitchen, Page, Question, Search, plain }
+import ./model { Batch, Kitchen, Maker, Page, Question, Search, plain }
 
 // Returns the pages that differ, are new or are gone.
 pub fn of_site(before: Kitchen, after: Kitchen) -> Map<Text, Set<Text>> {
@@ -59,7 +59,8 @@ fn culprit_for(name: Str, batches: Map<Text, Batch>) -> Page? {
 }
 
 fn of_page(number: Int, was: Batch?, now: Batch?, before: Kitchen, after: Kitchen) -> Set<Text> {
-  var reasons = Set<Text>(), numbers: List<Int> = [0, number], asked = List<Question>()
+  var reasons = of_makers(was?.makers else [], now?.makers else [], before, after)
+  var numbers: List<Int> = [0, number], asked = List<Question>()
   (old_culprit, new_culprit) = (was?.culprit(), now?.culprit())
   if (old_culprit is none) != (new_culprit is none)
       and (old_culprit else new_culprit) is some(page) {
@@ -68,15 +69,33 @@ fn of_page(number: Int, was: Batch?, now: Batch?, before: Kitchen, after: Kitche
     if page.has_clash and new_culprit is none { reasons.add("the clash at {page.name} ended") }
   }
 
-  if now is some(batch) { asked.push(:exists(batch.source)) }
   if was is some(batch) {
-    asked.push(:exists(batch.source))
     for page in [batch.counting] + batch.pages {
       if numbers.has(page.number) { asked += page.asked }
     }
   }
 
   reasons.extend(asked.filter_map(question => news(question, before, after)))
+  reasons
+}
+
+// While a page has its own source, nothing is said of the values that it replaces.
+fn of_makers(was: [Maker], now: [Maker], before: Kitchen, after: Kitchen) -> Set<Text> {
+  var reasons = Set<Text>()
+  is_own = (was + now).any(maker => maker.value is none)
+  for maker in was + now {
+    if is_own and maker.value is not none { continue }
+    if news(:exists(maker.source), before, after) is some(reason) {
+      reasons.add(reason)
+    } else if maker.field is some(field) {
+      [old_values, new_values] = [copy was, copy now]
+          .map(makers => makers.filter(other => other.source == maker.source))
+          .map(makers => makers.filter_map(other => copy other.value))
+        else panic("there are two")
+      if values_news(field, old_values, new_values) is some(reason) { reasons.add(reason) }
+    }
+  }
+
   reasons
 }
 
