@@ -48,3 +48,6 @@ cp -r "$(dirname "$0")/../example" kitchen
 "$PROGRAM" build kitchen example-site > out
 grep -q 'Red lentil dal' example-site/nut-free.html
 test "$(grep -c 'Ajo blanco' example-site/nut-free.html)" = 0
+grep -q 'href="../tags/dinner.2.html"' example-site/tags/dinner.html
+grep -q 'Ajo blanco' example-site/tags/dinner.2.html
+grep -q 'href="tags/nuts.html"' example-site/tags.html

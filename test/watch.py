@@ -46,7 +46,7 @@ def expected_lists():
         name = str(path.relative_to("in/recipes").with_suffix(""))
         rows.append((name, int(fields["date"][-2:]), fields["tags"].split(", ")))
     rows.sort(key=lambda row: (-row[1], row[0] + ".recipe"))
-    soups = [name for name, _, tags in rows if "soup" in tags][:10]
+    soups = [name for name, _, tags in rows if "soup" in map(str.lower, tags)][:10]
     safe = [name for name, _, tags in rows if "dinner" in tags and "nuts" not in tags]
     return ["".join(name + " " for name in names) + "." for names in (soups, safe)]
 
@@ -85,7 +85,7 @@ def churn(seed):
         with contextlib.suppress(OSError):
             step = rng.random()
             if step < 0.6:
-                tags = rng.choice(["soup", "dinner", "dinner, nuts", "soup, dinner"])
+                tags = rng.choice(["soup", "dinner", "dinner, nuts", "soup, dinner", "Soup, cold"])
                 put(f"in/draft{seed}", recipe(rng.randint(1, 28), tags))
                 target = Path(file())
                 target.parent.mkdir(parents=True, exist_ok=True)
@@ -104,6 +104,7 @@ def churn(seed):
 put("in/parts/recipe.html", "{{ title }} {{ tags }}.")
 put("in/pages/soups.html", LIST.format("tags:soup newest first 10"))
 put("in/pages/safe.html", LIST.format("tags:dinner -tags:nuts newest"))
+put("in/pages/tags/[tags].html", LIST.format("tags:$item paged 3") + "{% next %}{{ item }}{% end %}")
 for day in range(1, 13):
     put(f"in/recipes/soups/{day}.recipe", recipe(day, "soup"))
 
@@ -112,9 +113,10 @@ with watching("1h") as watcher:
     settles("the start")
 
     before = stamps()
+    shifted = {f"site/tags/soup.{n}.html" for n in (2, 3, 4)}  # By path, 12 comes after 1, 10 and 11.
     os.remove("in/recipes/soups/12.recipe")
     settles("removing one of a top ten")
-    assert {path for path, _ in stamps().items() - before.items()} == {"site/soups.html"}
+    assert {path for path, _ in stamps().items() - before.items()} == {"site/soups.html"} | shifted
     reason = "gained recipes/soups/2.recipe (next in line) and lost recipes/soups/12.recipe (gone)"
     wait_for("the reason is printed", lambda: reason in Path("log").read_text())
 
@@ -122,6 +124,18 @@ with watching("1h") as watcher:
     settles("renaming a folder")
     put("in/recipes/broths/1.recipe", recipe(20, "soup, dinner"))
     settles("retagging in the renamed folder")
+
+    # A page that changes hands is never absent meanwhile.
+    def becomes(is_mine):
+        deadline = time.monotonic() + 30
+        while (Path("site/tags/dinner.html").read_text() == "Mine") != is_mine:
+            assert time.monotonic() < deadline
+
+    put("in/pages/tags/dinner.html", "Mine")
+    becomes(is_mine=True)
+    os.remove("in/pages/tags/dinner.html")
+    becomes(is_mine=False)
+    settles("replacing a tag's page, and giving it back")
 
     put("in/pages/about", "a file")
     settles("adding a file")
@@ -138,7 +152,7 @@ with watching("1h") as watcher:
     for n in range(int(Path("/proc/sys/fs/inotify/max_queued_events").read_text()) + 100):
         os.utime(f"in/recipes/broths/{5 + n % 2}.recipe")
     os.remove("in/recipes/broths/11.recipe")
-    put("in/recipes/unseen/stew.recipe", recipe(3, "dinner"))
+    put("in/recipes/unseen/stew.recipe", recipe(3, "dinner, stew"))
     watcher.send_signal(signal.SIGCONT)
     settles("an overflow")
     assert "events were lost" in Path("log").read_text()
@@ -178,7 +192,7 @@ for folder in ("in", "site", "fresh"):
     shutil.rmtree(folder)
 shutil.copytree(Path(__file__).parent.parent / "example", "in")
 with watching("2s") as watcher:
-    wait_for("the example is built", lambda: "wrote style.css" in Path("log").read_text())
+    wait_for("the example is built", lambda: "wrote tags/soup.html" in Path("log").read_text())
     wait_for("its drafts are gone", lambda: not Path("site/.larder-drafts").exists())
 
     # A sweep that came between these steps would rightly take the empty folder back.

@@ -3,6 +3,7 @@
 {% include top.html %}
 <h1>{{ title }}</h1>
 {% if serves %}<p>Serves {{ serves }}.</p>{% end %}
+<p>{% items tags %}<a href="{{ root }}tags/{% slug %}.html">{{ item }}</a> {% end %}</p>
 <ul>{% items ingredients %}<li>{{ item }}</li>{% end %}</ul>
 {% items body %}<p>{{ item }}</p>{% end %}
 {% recipe $goes_with %}<p>Serve it with <a href="{{ url }}">{{ title }}</a>.</p>{% end %}
