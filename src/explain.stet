@@ -12,26 +12,44 @@ const max_named = 5
 // What became of the sources in one batch. A broken recipe is no source, though its file is there.
 pub data News { edits: Edits, broken: Set<Text> = Set() }
 
-pub fn News.of_source(self, path: Str) -> Text {
+fn News.of_source(self, path: Str) -> Text {
   change = @edits[path]
   if change.before is none { return "{path} is new" }
   if change.after is not none { return "{path} changed" }
   if @broken.has(path) { "{path} is broken" } else { "{path} is gone" }
 }
 
+// Says what became of each source that came or went, by its path.
+pub fn News.comings_and_goings(self) -> Map<Text, Text> {
+  claim every path: Text {
+    result.has(path) == (@edits.get(path) is some(change) and change.came_or_went())
+  }
+
+  var told = Map<Text, Text>()
+  for path, change in @edits {
+    if change.came_or_went() { told[path] = @of_source(path) }
+  }
+
+  told
+}
+
 // Says why a page has other makers than it had.
-pub fn News.of_makers(self, before: [Maker], after: [Maker]) -> Set<Text> {
+pub fn makers_changed(
+  comings_and_goings: Map<Text, Text>,
+  before: [Maker],
+  after: [Maker],
+) -> Set<Text> {
   if before == after { return Set() }
   all = before + after
   if all.first_where(maker => maker.value is none) is some(own) {
-    return Set.of([@of_source(own.source)])
+    return Set.of([comings_and_goings[own.source]])
   }
 
   var reasons = Set<Text>()
   for path in Set.of(all.map(maker => copy maker.source)) {
     (was, now) = (values_for(path, before), values_for(path, after))
-    if @edits.get(path) is some(change) and change.came_or_went() {
-      reasons.add(@of_source(path))
+    if comings_and_goings.get(path) is some(reason) {
+      reasons.add(reason)
     } else if was != now {
       pattern = layout.pattern_of(path) else panic("only a [FIELD] template is given values")
       reasons.add(values_changed(pattern.field, was, now))

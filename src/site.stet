@@ -111,13 +111,16 @@ pub fn Site.update(edit self, snapshot: Snapshot) -> Map<Text, Reasons> {
   proof updates_take_it_in(snapshot, updates, old @memory.sources, @memory.sources)
   news = News { edits, broken: broken_recipes(@rejected) }
   stale = stale_pages(shifts, news)
+
+  // The edits hold a copy of each recipe, so only this is kept while pages are rendered.
+  comings_and_goings = news.comings_and_goings()
   old_plan = replace(edit @plan, Plan(@memory.sources))
 
   var suspects = Map<Text, Reasons>()
-  for first in affected_series(news.edits, stale, old_plan, @plan) {
+  for first in affected_series(comings_and_goings.keys(), stale, old_plan, @plan) {
     was = @series.swap_remove(first) else Series.new()
     now = was.remake(first, @plan.makers_of(@memory.sources, first), stale, edit @memory)
-    var shared = news.of_makers(was.makers, now.makers)
+    var shared = explain.makers_changed(comings_and_goings, was.makers, now.makers)
     shared.add_all(series.shared_reasons(first, was, now, stale))
     for number in 1..=max(max(was.size(), now.size()), 1) {
       edit reasons = suspects.get_or_insert(layout.numbered(first, number), Set())
@@ -159,10 +162,10 @@ fn stale_pages(shifts: [Shift], news: News) -> Stale {
 }
 
 // Returns the series that have a stale page, or whose makers have come or gone.
-fn affected_series(edits: Edits, stale: Stale, before: Plan, after: Plan) -> Set<Text> {
+fn affected_series(came_or_went: [Text], stale: Stale, before: Plan, after: Plan) -> Set<Text> {
   var affected = Set<Text>()
-  for path, change in edits {
-    if change.came_or_went() and layout.page_of(path) is some(page) { affected.add(page) }
+  for path in came_or_went {
+    if layout.page_of(path) is some(page) { affected.add(page) }
   }
 
   for page in before.wanted.keys() + after.wanted.keys() {
