@@ -13,7 +13,19 @@ pub fn of_field(all: Sources, field: Str) -> List<Text> {
 
 pub spec fn in_field(all: Sources, field: Text) -> [Text] {
   opaque
-  of_field(all, field)
+  distinct_of(field, typed_in(all, field)) else []
+}
+
+// A proof takes this as none if it doesn't return.
+fn distinct_of(field: Str, typed: [List<Text>]) -> List<Text>? { distinct(field, typed) }
+
+// The values depend on nothing but that field of each recipe.
+pub proof fn equal_items_agree(a: Sources, b: Sources, field: Text) {
+  require every path: Text { items_of(a.get(path), field) == items_of(b.get(path), field) }
+  claim in_field(a, field) == in_field(b, field)
+
+  same_members_sorted(holders(a, field), holders(b, field), (x, y) => x < y)
+  prove typed_in(a, field) == typed_in(b, field)
 }
 
 pub fn items_of(source: read Source?, field: Str) -> [Text] {
@@ -21,10 +33,27 @@ pub fn items_of(source: read Source?, field: Str) -> [Text] {
   if dish.fields.get(field) is some(found) { found.items } else { [] }
 }
 
-// Returns the field's items in each recipe that has some, by path.
+// Returns the paths of the recipes that have items in the field.
+fn holders(all: Sources, field: Str) -> List<Text> {
+  claim every path: Text {
+    result.has(path) == not items_of(all.get(path), field).is_empty()
+  }
+
+  claim every j in 0..result.size {
+    every i in 0..j { result[i] < result[j] }
+  }
+
+  claim never panics
+  claim terminates
+
+  all.keys().filter(path => not items_of(all.get(path), field).is_empty()).sorted()
+}
+
 fn typed_in(all: Sources, field: Str) -> List<List<Text>> {
-  paths = all.keys().filter(path => not items_of(all.get(path), field).is_empty())
-  paths.sorted().map(path => copy items_of(all.get(path), field))
+  claim never panics
+  claim terminates
+
+  holders(all, field).map(path => copy items_of(all.get(path), field))
 }
 
 fn distinct(field: Str, typed: [List<Text>]) -> List<Text> {
@@ -52,8 +81,12 @@ fn pieces_of(field: Str, item: Str) -> List<Text> {
 
 // All the spellings of a value have one slug, since it's made from the one that searches compare.
 pub fn slug(value: Str) -> Text {
+  claim every byte in result { byte is not '.' | '/' }
+
   var made = "", is_after_gap = false
   for c in recipe.item_key(value).chars {
+    invariant every byte in made { byte is not '.' | '/' }
+
     if not is_in_slugs(c) {
       is_after_gap = true
       continue

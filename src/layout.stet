@@ -58,6 +58,12 @@ pub fn role_of(path: Str) -> Role? {
 
 // Returns none unless the path is that of a [FIELD] template.
 pub fn pattern_of(path: Str) -> Pattern? {
+  claim if result is some(found) {
+    path == "pages/" + found.folder + "[" + found.field + "]" + found.extension
+      and (found.folder.is_empty() or found.folder.ends_with("/"))
+      and found.extension is ".html" | ".xml"
+  }
+
   (folder, some(rest)) = (try path.strip_prefix("pages/")).cut_last('[') else return none
   (field, some(extension)) = rest.cut(']') else return none
   if not (folder.is_empty() or folder.ends_with("/")) { return none }
@@ -79,7 +85,7 @@ pub fn page_of(path: Str) -> Text? {
 
 // Returns the path of the source that would make this page under its own name.
 pub fn source_for(page: Str) -> Text? {
-  claim every path: Text { (result == some(path)) == (page_of(path) == some(page)) }
+  claim result == own_source(page)
 
   path = if page.starts_with("recipes/") {
     "{try page.strip_suffix(".html")}.recipe"
@@ -90,19 +96,70 @@ pub fn source_for(page: Str) -> Text? {
   if page_of(path) == page { path } else { none }
 }
 
+pub spec fn own_source(page: Text) -> [u8]? {
+  opaque
+
+  claim every path: Text { (result == some(path)) == (page_of(path) == some(page)) }
+
+  path = if page.starts_with("recipes/") {
+    page[..page.size - 5] + ".recipe"
+  } else {
+    "pages/" + page
+  }
+
+  if path.size <= Size.max_items() and is_utf8(path) and page_of(path) == some(page) {
+    path
+  } else {
+    none
+  }
+}
+
 // Returns the name of one page of a list, whose first page is `first`.
 pub fn numbered(first: Str, number: Int) -> Text {
+  claim result == name_of(first, number)
+
   if number == 1 { return first }
   (stem, some(extension)) = first.cut_last('.') else panic("only a template has a second page")
   "{stem}.{number}.{extension}"
 }
 
+pub spec fn name_of(first: Text, number: Int) -> [u8] {
+  if number != 1 and first.cut_last('.') is (stem, some(extension)) {
+    stem + "." + signed_decimal(number) + "." + extension
+  } else {
+    first
+  }
+}
+
 // Returns soups.html and 2 for soups.2.html, and none for a name that no later page could have.
 pub fn without_number(page: Str) -> (Text, Int)? {
+  claim if result is some((first, number)) { number >= 2 and name_of(first, number) == page }
+  claim never panics
+  claim terminates
+
   (rest, some(extension)) = page.cut_last('.') else return none
   (stem, some(digits)) = rest.cut_last('.') else return none
-  (first, number) = ("{stem}.{extension}", try digits.to_int())
-  if number >= 2 and numbered(first, number) == page { (first, number) } else { none }
+  number = try digits.to_int()
+  if number >= 2 and digits == "{number}" { ("{stem}.{extension}", number) } else { none }
+}
+
+pub proof fn later_pages_lead_back(first: Text, number: Int, page: Text) {
+  require first.has('.'), 2 <= number <= Size.largest(), name_of(first, number) == page
+  claim without_number(page) == some((first, number))
+
+  int_reads_back(number, 0)
+  spec digits = signed_decimal(number)
+  prove not digits.has('.')
+  if first.cut_last('.') is (stem, some(extension)) {
+    prove page == stem + "." + digits + "." + extension
+    prove not extension.has('.') and first == stem + "." + extension
+    prove page.cut_last('.') is (rest, some(last))
+      and rest == stem + "." + digits
+      and last == extension
+    if page.cut_last('.') is (rest, some(_)) {
+      prove rest.cut_last('.') is (front, some(middle)) and front == stem and middle == digits
+    }
+  }
 }
 
 pub proof fn no_page_has_two_sources(a: Text, b: Text) {

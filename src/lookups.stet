@@ -110,6 +110,8 @@ pub proof fn answer_survives(
       query.rank(path, before.get(path)) == query.rank(path, after.get(path))
     }
   }
+
+  if lookup is :values(field) { field_values.equal_items_agree(before, after, field) }
 }
 
 pub proof fn equal_sources_agree(lookup: Lookup, given: Answer, a: Sources, b: Sources) {
@@ -121,4 +123,6 @@ pub proof fn equal_sources_agree(lookup: Lookup, given: Answer, a: Sources, b: S
       query.rank(path, a.get(path)) == query.rank(path, b.get(path))
     }
   }
+
+  if lookup is :values(field) { field_values.equal_items_agree(a, b, field) }
 }

@@ -9,7 +9,7 @@ import ./makers { Maker }
 import ./recipe { Field, Recipe }
 import ./search { Query }
 import ./sources { Sources }
-import ./template { Head, Node, PageSize, Search, Term, Value }
+import ./template { Direction, Head, Node, PageSize, Search, Term, Value }
 
 part render_rules, render_lemmas
 
@@ -54,6 +54,8 @@ pub fn count_pages(first: Str, maker: Maker, edit asker: Asker) -> Size uses not
 }
 
 fn paged_list(nodes: [Node]) -> (Node, Search, PageSize)? {
+  claim if result is some((_, wanted, size)) { wanted.page_size == some(size) }
+
   for node in nodes {
     if node.kind is :block(:search(wanted), _, _) and wanted.page_size is some(size) {
       return (node, wanted, size)
@@ -112,7 +114,7 @@ pub fn render(job: Job, edit asker: Asker) -> Frozen<List<u8>> uses nothing {
 // Returns the path in pages/ that has first claim to a page's name, unless that's its own source.
 fn rival_of(job: Job) -> Text? {
   if job.number == 1 and job.maker.value is none { return none }
-  "pages/{layout.numbered(job.first, job.number)}"
+  layout.source_for(layout.numbered(job.first, job.number))
 }
 
 // Returns the mistake that keeps a template from being parsed, if it has one.

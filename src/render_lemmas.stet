@@ -47,3 +47,51 @@ proof fn labels_suit(dish: Recipe, term: Term, values: [Text], words: [Text], la
   claim suits(dish, term, values)
     == every label in labels { dish.labels.has(label) == term.is_wanted }
 }
+
+pub proof fn no_source_has_its_name(all: Sources, job: Job, page: Text) {
+  require page_in(all, job) is not none,
+    job.number > 1,
+    layout.name_of(job.first, job.number) == page
+  claim not (layout.own_source(page) is some(path) and all.has(path))
+}
+
+// A search finds the same on each page of a series.
+proof fn numbers_dont_matter(a: Scope, b: Scope, all: Sources, wanted: Search) {
+  require a.first == b.first, a.item == b.item, a.recipe == b.recipe
+  claim a.list_in(all, wanted) == b.list_in(all, wanted)
+  claim a.can_search(all, wanted, 0) == b.can_search(all, wanted, 0)
+
+  prove every value: Value { a.values_in(all, value) == b.values_in(all, value) }
+
+  searches_alike(a, b, all, wanted, 0)
+  filter_same(
+    search.in_order(wanted.order, all),
+    path => a.wants(all, wanted.terms, path),
+    path => b.wants(all, wanted.terms, path),
+  )
+}
+
+proof fn searches_alike(a: Scope, b: Scope, all: Sources, wanted: Search, from: Int) {
+  require a.item == b.item, a.recipe == b.recipe, 0 <= from <= wanted.terms.size
+  require every value: Value { a.values_in(all, value) == b.values_in(all, value) }
+  claim a.can_search(all, wanted, from) == b.can_search(all, wanted, from)
+  decreases wanted.terms.size - from
+
+  if from < wanted.terms.size { searches_alike(a, b, all, wanted, from + 1) }
+}
+
+proof fn pages_so_far(scope: Scope, all: Sources, wanted: Search, size: Int, count: Int) {
+  spec listed = scope.list_in(all, wanted)
+
+  require scope.can_search(all, wanted, 0), wanted.page_size == some(size), size >= 1
+  require 0 <= count <= Size.largest(), (count - 1) * size <= listed.size
+
+  claim scope.shown_up_to(all, wanted, count) == listed[..min(count * size, listed.size)]
+
+  if count > 0 {
+    pages_so_far(scope, all, wanted, size, count - 1)
+    spec page = Scope { ..scope, number: count }
+    numbers_dont_matter(scope, page, all, wanted)
+    prove page.subjects_in(all, :search(wanted)) == some(on_page(listed, size, count))
+  }
+}

@@ -4,7 +4,7 @@ part of render
 // What a page holds, or none if a template has a mistake or pages/ has the page's name.
 pub spec fn page_in(all: Sources, job: Job) -> [u8]? {
   opaque
-  if rival_of(job) is some(rival) and lookups.is_taken(all, rival) { return none }
+  if has_lost_its_name(all, job) { return none }
   path = job.maker.source
   scope = Scope { first: job.first, number: job.number, count: job.count, item: job.maker.value }
   match layout.role_of(path) {
@@ -12,6 +12,14 @@ pub spec fn page_in(all: Sources, job: Job) -> [u8]? {
     some(:recipe(_)) => Scope { ..scope, recipe: path }.whole(all, layout.recipe_template)
     else => scope.whole(all, path)
   }
+}
+
+// Only the first page of a source's own series can have a name that pages/ has.
+spec fn has_lost_its_name(all: Sources, job: Job) -> Bool {
+  (job.number != 1 or job.maker.value is not none)
+    and text_of(layout.name_of(job.first, job.number)) is some(page)
+    and layout.own_source(page) is some(path)
+    and lookups.is_taken(all, path)
 }
 
 // How many pages a series has, or none if a mistake leaves that unknown.
@@ -295,4 +303,52 @@ pub proof fn lists_are_never_short(scope: Scope, all: Sources, wanted: Search, p
     or wanted.limit == some(scope.list_in(all, wanted).size)
 
   prove search.in_order(wanted.order, all).has(path)
+}
+
+// What the paged `each` of a template shows on its first `count` pages, one after another.
+spec fn Scope.shown_up_to(self, all: Sources, wanted: Search, count: Int) -> [Text] {
+  number = Size.of(count) else return []
+  if number == 0 { return [] }
+  @shown_up_to(all, wanted, count - 1)
+    + (Scope { ..self, number }.subjects_in(all, :search(wanted)) else [])
+}
+
+// Between them, the pages of a list show each recipe that belongs in it exactly once, in order.
+pub proof fn pages_share_out_the_list(
+  all: Sources,
+  first: Text,
+  maker: Maker,
+  scope: Scope,
+  wanted: Search,
+) {
+  require count_in(all, first, maker) == some(scope.count)
+  require layout.role_of(maker.source) is some(:template(_) | :per_value)
+  require file_in(all, maker.source) == some(scope.text.bytes) and scope.file == maker.source
+  require scope.first == first and scope.item == maker.value and scope.recipe is none
+  require nodes_of(scope.file, scope.text) is some(nodes)
+    and paged_list(nodes) is some((_, paged, _))
+    and paged == wanted
+  claim scope.shown_up_to(all, wanted, scope.count) == scope.list_in(all, wanted)
+
+  spec counting = Scope { ..scope, number: 1, count: 1 }
+  numbers_dont_matter(scope, counting, all, wanted)
+  if wanted.page_size is some(size) {
+    prove scope.count == pages_for(scope.list_in(all, wanted).size, size)
+    pages_so_far(scope, all, wanted, size, scope.count)
+  }
+}
+
+// `previous` and `next` only link to pages that the series has.
+pub proof fn neighbors_are_in_the_series(
+  scope: Scope,
+  all: Sources,
+  direction: Direction,
+  link: Text,
+) {
+  require 1 <= scope.number <= scope.count
+  require scope.subjects_in(all, :neighbor(direction)) is some(links) and links.has(link)
+  claim any number in 1..=scope.count {
+    number == (if direction is :next { scope.number + 1 } else { scope.number - 1 })
+      and link_of(scope.first, number) == some(link)
+  }
 }

@@ -61,10 +61,9 @@ pub fn Series.remake(
 ) -> Series {
   proved require @is_current(known, first, stale)
   claim result.makers == now_made_by and result.is_current(known, first, Stale())
-  claim keeps_other_series(known, old known, first)
+  claim keeps_all_but(known, old known, first, 0, Size.largest())
 
   var sheets = List<Sheet>(), faults = List<Fault>()
-  known.forget(counting(first))
   if makers.sole(now_made_by) is some(maker) {
     count = count_pages(first, maker, edit known) catch e {
       faults.push(Fault { number: 0, problem: e.message })
@@ -72,29 +71,31 @@ pub fn Series.remake(
     }
 
     is_alike = @makers == now_made_by and @sheets.size == count
-    for at in 0..count {
-      job = Job { first, maker, number: at + 1, count }
-      is_kept = is_alike and not stale.has(id_of(job))
-      sheet = if is_kept { @sheets[at] } else { render_again(job, edit known) }
+    sheets =
+      render_all(first, maker, count, if is_alike { @sheets[..] } else { [] }, stale, edit known)
+    for sheet in sheets {
       if sheet.outcome is :failed(fault) { faults.push(fault) }
-      sheets.push(sheet)
     }
-  } else if not now_made_by.is_empty() {
-    rivals = explain.first_few(now_made_by.map(maker => maker.describe()), ", ")
-    faults.push(Fault {
-      number: 0,
-      problem: "{first}: it would be made by each of {rivals}",
-      clash: first,
-    })
+  } else {
+    known.forget(counting(first))
+    if not now_made_by.is_empty() {
+      rivals = explain.first_few(now_made_by.map(maker => maker.describe()), ", ")
+      problem = "{first}: it would be made by each of {rivals}"
+      faults.push(Fault { number: 0, problem, clash: first })
+    }
   }
 
-  for at in sheets.size..@sheets.size { known.forget(PageId { series: first, number: at + 1 }) }
+  forget_pages(first, sheets.size, @sheets.size, edit known)
   Series { makers: now_made_by, sheets, faults }
 }
 
 fn id_of(job: Job) -> PageId { PageId { series: job.first, number: job.number } }
 
 fn count_pages(first: Str, maker: Maker, edit known: Memory) -> Size {
+  claim is_counted(known, first, maker, if succeeds { result } else { 0 })
+  claim keeps_all_but(known, old known, first, 0, 0)
+
+  known.forget(counting(first))
   var asker = Asker(replace(edit known, Memory.new()), counting(first))
   count = render.count_pages(first, maker, edit asker) catch e {
     known = asker.into_memory()
@@ -105,7 +106,36 @@ fn count_pages(first: Str, maker: Maker, edit known: Memory) -> Size {
   count
 }
 
+// A page is taken from `earlier` unless it's stale.
+fn render_all(
+  first: Str,
+  maker: Maker,
+  count: Size,
+  earlier: [Sheet],
+  stale: Stale,
+  edit known: Memory,
+) -> List<Sheet> {
+  proved require are_rendered(known, first, maker, count, earlier, stale)
+  claim result.size == count and are_rendered(known, first, maker, count, result, Stale())
+  claim keeps_all_but(known, old known, first, 1, count)
+
+  var sheets = List<Sheet>()
+  for at in 0..count {
+    invariant sheets.size == at and are_rendered(known, first, maker, count, sheets, Stale())
+    invariant keeps_all_but(known, old known, first, 1, at)
+
+    job = Job { first, maker, number: at + 1, count }
+    is_kept = at < earlier.size and not stale.has(id_of(job))
+    sheets.push(if is_kept { earlier[at] } else { render_again(job, edit known) })
+  }
+
+  sheets
+}
+
 fn render_again(job: Job, edit known: Memory) -> Sheet {
+  claim is_rendered(known, job, result.contents())
+  claim keeps_all_but(known, old known, job.first, job.number, job.number)
+
   known.forget(id_of(job))
   var asker = Asker(replace(edit known, Memory.new()), id_of(job))
   outcome: Outcome = (Outcome.made(render.render(job, edit asker))) catch e {
@@ -122,6 +152,17 @@ fn render_again(job: Job, edit known: Memory) -> Sheet {
   sheet = Sheet { outcome, excluding: asker.excluding }
   known = asker.into_memory()
   sheet
+}
+
+// Forgets the pages that a series no longer has.
+fn forget_pages(first: Str, count: Size, old_count: Size, edit known: Memory) {
+  claim keeps_all_but(known, old known, first, count + 1, old_count)
+
+  for at in count..old_count {
+    invariant keeps_all_but(known, old known, first, count + 1, old_count)
+
+    known.forget(PageId { series: first, number: at + 1 })
+  }
 }
 
 // Returns the reasons that hold for all the pages of a series, as it goes from `was` to `now`.

@@ -19,10 +19,10 @@ pub data Snapshot { roots: Set<Text>, found: Map<Text, Found> }
 pub const unrenderable = "it can't be rendered"
 
 pub type Site {
-  memory: Memory = Memory.new(),
+  memory: Memory,
   pub readonly pages: Map<Text, Frozen<List<u8>>> = Map(),  // by their paths in the site
-  plan: Plan = Plan(Map()),
-  series: Map<Text, Series> = Map(),      // by the path of each one's first page
+  plan: Plan,
+  series: Map<Text, Series>,              // by the path of each one's first page
   rejected: Map<Text, Rejected> = Map(),  // why a source is left out, by its path
 }
   // No page is out of date, missing or left over.
@@ -34,7 +34,15 @@ pub type Site {
 
 data Rejected { reason: Text, is_broken_recipe: Bool = false }
 
-pub fn Site.new() -> Site { Site {} }
+pub fn Site.new() -> Site {
+  (known, all) = (Memory.new(), Map<Text, Series>())
+  plan = Plan(known.sources)
+  prove every first: Text { is_settled(known, plan, all, first) } by {
+    makers.nothing_is_made_from_nothing(plan, known.sources, first)
+  }
+
+  Site { memory: known, plan, series: all }
+}
 
 // One mistake in a shared template is one problem, however many pages it breaks.
 pub fn Site.problems(self) -> List<Text> {
@@ -103,7 +111,7 @@ pub fn Site.update(edit self, snapshot: Snapshot) -> Map<Text, Reasons> {
   }
 
   claim every page: Text {
-    if (old self).leaves_alone(page, self) { not result.has(page) }
+    if (old self).leaves_alone(page, @plan, @memory.sources) { not result.has(page) }
   }
 
   updates = @interpret(snapshot)
@@ -115,23 +123,141 @@ pub fn Site.update(edit self, snapshot: Snapshot) -> Map<Text, Reasons> {
   // The edits hold a copy of each recipe, so only this is kept while pages are rendered.
   comings_and_goings = news.comings_and_goings()
   old_plan = replace(edit @plan, Plan(@memory.sources))
-
-  var suspects = Map<Text, Reasons>()
-  for first in affected_series(comings_and_goings.keys(), stale, old_plan, @plan) {
-    was = @series.swap_remove(first) else Series.new()
-    now = was.remake(first, @plan.makers_of(@memory.sources, first), stale, edit @memory)
-    var shared = explain.makers_changed(comings_and_goings, was.makers, now.makers)
-    shared.add_all(series.shared_reasons(first, was, now, stale))
-    for number in 1..=max(max(was.size(), now.size()), 1) {
-      edit reasons = suspects.get_or_insert(layout.numbered(first, number), Set())
-      reasons.add_all(shared)
-      reasons.add_all(series.reasons_of(first, number, stale))
+  affected = affected_series(@memory.sources, comings_and_goings.keys(), stale, old_plan, @plan)
+  prove every first: Text {
+    is_kept(@memory, @series, first, stale)
+      and (affected.has(first) or is_settled(@memory, @plan, @series, first))
+  } by {
+    prove is_settled(old @memory, old_plan, @series, first)
+    if @series.get(first) is some(made) {
+      series.stays_current(made, first, old @memory, Stale(), @memory, stale)
+      if not affected.has(first) {
+        series.stays_current(made, first, @memory, stale, @memory, Stale())
+      }
     }
-
-    if not now.makers.is_empty() { @series[first] = now }
   }
 
-  take_pages(edit @pages, @series, suspects)
+  prove every first: Text {
+    if (old self).is_undisturbed(first, @plan, @memory.sources) { not affected.has(first) }
+  } by {
+    prove every id, _ in stale { not (old @memory).fits(id, @memory.sources) }
+  }
+
+  suspects = remake_all(edit @series, edit @memory, @plan, affected, stale, comings_and_goings)
+  proof only_suspects_differ(@pages, old @series, @series, suspects)
+  touched = take_pages(edit @pages, @series, suspects)
+  prove every page: Text {
+    if (old self).leaves_alone(page, @plan, @memory.sources) {
+      page_among(@series, page) == page_among(old @series, page)
+    }
+  } by {
+    if (old self).leaves_alone(page, @plan, @memory.sources) {
+      is_in_same_series(old @series, @series, page)
+    }
+  }
+
+  touched
+}
+
+// Returns the pages that may differ now, each with what it's to be told if it does.
+fn remake_all(
+  edit all: Map<Text, Series>,
+  edit known: Memory,
+  plan: Plan,
+  affected: Set<Text>,
+  stale: Stale,
+  comings_and_goings: Map<Text, Text>,
+) -> Map<Text, Reasons> {
+  proved require every first: Text {
+    if affected.has(first) {
+      is_kept(known, all, first, stale)
+    } else {
+      is_settled(known, plan, all, first)
+    }
+  }
+
+  claim identical(known.sources, old known.sources)
+  claim every first: Text { is_settled(known, plan, all, first) }
+  claim every first: Text {
+    affected.has(first) or identical(all.get(first), (old all).get(first))
+  }
+
+  claim every page: Text {
+    result.has(page) or page_among(all, page) == page_among(old all, page)
+  }
+
+  var suspects = Map<Text, Reasons>()
+  for first in affected {
+    invariant identical(known.sources, old known.sources)
+    invariant every other: Text {
+      if _rest.has(other) {
+        is_kept(known, all, other, stale)
+      } else {
+        is_settled(known, plan, all, other)
+      }
+    }
+
+    invariant every other: Text {
+      affected.has(other) or identical(all.get(other), (old all).get(other))
+    }
+
+    invariant every page: Text {
+      suspects.has(page) or page_among(all, page) == page_among(old all, page)
+    }
+
+    spec earlier = all
+    spec knew = known
+    was = all.get(first) else Series.new()
+    now = was.remake(first, plan.makers_of(known.sources, first), stale, edit known)
+    shared = explain.makers_changed(comings_and_goings, was.makers, now.makers)
+    add_suspects(edit suspects, first, was, now, stale, shared)
+    if now.makers.is_empty() { all.swap_remove(first) } else { all[first] = now }
+
+    prove is_settled(known, plan, all, first)
+    prove every other: Text {
+      if other != first {
+        (if is_kept(knew, earlier, other, stale) { is_kept(known, all, other, stale) })
+          and (if is_settled(knew, plan, earlier, other) { is_settled(known, plan, all, other) })
+      }
+    } by {
+      others_are_unharmed(knew, known, plan, earlier, all, first, other, stale)
+    }
+  }
+
+  suspects
+}
+
+// Adds each page that the series had or has. Its first name is added even if it has no pages, since
+// no other series can then have that one.
+fn add_suspects(
+  edit suspects: Map<Text, Reasons>,
+  first: Str,
+  was: Series,
+  now: Series,
+  stale: Stale,
+  take shared: Reasons,
+) {
+  claim suspects.has(first) and every page, _ in old suspects { suspects.has(page) }
+  claim every page: Text {
+    if layout.without_number(page) is some((name, number)) and name == first {
+      suspects.has(page) or number > max(was.size(), now.size())
+    }
+  }
+
+  shared.add_all(series.shared_reasons(first, was, now, stale))
+  for at in 0..max(max(was.size(), now.size()), 1) {
+    invariant (at == 0 or suspects.has(first))
+      and every page, _ in old suspects { suspects.has(page) }
+    invariant every page: Text {
+      if layout.without_number(page) is some((name, number)) and name == first {
+        suspects.has(page) or number > at
+      }
+    }
+
+    edit reasons = suspects.get_or_insert(layout.numbered(first, at + 1), Set())
+    reasons.add_all(shared)
+    reasons.add_all(series.reasons_of(first, at + 1, stale))
+  }
 }
 
 fn stale_pages(shifts: [Shift], news: News) -> Stale {
@@ -161,18 +287,54 @@ fn stale_pages(shifts: [Shift], news: News) -> Stale {
   stale
 }
 
-// Returns the series that have a stale page, or whose makers have come or gone.
-fn affected_series(came_or_went: [Text], stale: Stale, before: Plan, after: Plan) -> Set<Text> {
+// Returns the series that have a stale page, or other makers than they had.
+fn affected_series(
+  all: Sources,
+  came_or_went: [Text],
+  stale: Stale,
+  before: Plan,
+  after: Plan,
+) -> Set<Text> {
+  claim every first: Text {
+    result.has(first)
+      == ((any id, _ in stale { id.series == first })
+        or (layout.own_source(first) is some(path) and came_or_went.has(path))
+        or before.makers_in(all, first) != after.makers_in(all, first))
+  }
+
   var affected = Set<Text>()
-  for path in came_or_went {
+  for at, path in came_or_went {
+    invariant every first: Text {
+      affected.has(first) == (layout.own_source(first) is some(own) and came_or_went[..at].has(own))
+    }
+
     if layout.page_of(path) is some(page) { affected.add(page) }
   }
 
-  for page in before.wanted.keys() + after.wanted.keys() {
-    if before.wanted.get(page) != after.wanted.get(page) { affected.add(page) }
+  spec by_source = affected
+  planned = before.wanted.keys() + after.wanted.keys()
+  for at, page in planned {
+    invariant every first: Text {
+      affected.has(first)
+        == (by_source.has(first)
+          or (planned[..at].has(first)
+            and before.makers_in(all, first) != after.makers_in(all, first)))
+    }
+
+    if before.makers_of(all, page) != after.makers_of(all, page) { affected.add(page) }
   }
 
-  for page, _ in stale { affected.add(page.series) }
+  spec by_maker = affected
+  for id, _ in stale {
+    invariant every first: Text {
+      affected.has(first)
+        == (by_maker.has(first)
+          or any done, _ in stale { done.series == first and not _rest.has(done) })
+    }
+
+    affected.add(id.series)
+  }
+
   affected
 }
 
@@ -182,8 +344,26 @@ fn take_pages(
   all: Map<Text, Series>,
   suspects: Map<Text, Reasons>,
 ) -> Map<Text, Reasons> {
+  proved require every page: Text {
+    suspects.has(page) or pages.get(page) == page_among(all, page)
+  }
+
+  claim every page: Text { pages.get(page) == page_among(all, page) }
+  claim every page: Text {
+    result.has(page) == (pages.get(page) != (old pages).get(page))
+  }
+
   var touched = Map<Text, Reasons>()
   for page, reasons in suspects {
+    invariant every other: Text {
+      touched.has(other) == (pages.get(other) != (old pages).get(other))
+        and if _rest.has(other) {
+          not touched.has(other)
+        } else {
+          pages.get(other) == page_among(all, other)
+        }
+    }
+
     contents = page_among(all, page)
     if pages.get(page) == contents { continue }
 
@@ -196,7 +376,7 @@ fn take_pages(
 }
 
 fn Site.interpret(edit self, snapshot: Snapshot) -> Updates {
-  claim identical(@memory, old @memory) and identical(@pages, old @pages)
+  claim identical(self, Site { ..old self, rejected: @rejected })
   claim snapshot.calls_for(result, @memory.sources)
 
   var updates = Updates()
