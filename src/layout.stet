@@ -147,9 +147,7 @@ pub proof fn later_pages_lead_back(first: Text, number: Int, page: Text) {
   require first.has('.'), 2 <= number <= Size.largest(), name_of(first, number) == page
   claim without_number(page) == some((first, number))
 
-  int_reads_back(number, 0)
   spec digits = signed_decimal(number)
-  prove not digits.has('.')
   if first.cut_last('.') is (stem, some(extension)) {
     prove page == stem + "." + digits + "." + extension
     prove not extension.has('.') and first == stem + "." + extension

@@ -165,7 +165,6 @@ pub proof fn no_value_has_a_number(plan: Plan, all: Sources, page: Text) {
   claim (plan.wanted.get(page) else []).is_empty()
 
   if plan.wanted.get(page) is some(wanting) and wanting.first() is some(maker) {
-    prove plan.lists(page, maker)
     values_stay_in_their_folder(maker, all, page)
   }
 }

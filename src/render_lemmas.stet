@@ -61,23 +61,11 @@ proof fn numbers_dont_matter(a: Scope, b: Scope, all: Sources, wanted: Search) {
   claim a.list_in(all, wanted) == b.list_in(all, wanted)
   claim a.can_search(all, wanted, 0) == b.can_search(all, wanted, 0)
 
-  prove every value: Value { a.values_in(all, value) == b.values_in(all, value) }
-
-  searches_alike(a, b, all, wanted, 0)
   filter_same(
     search.in_order(wanted.order, all),
     path => a.wants(all, wanted.terms, path),
     path => b.wants(all, wanted.terms, path),
   )
-}
-
-proof fn searches_alike(a: Scope, b: Scope, all: Sources, wanted: Search, from: Int) {
-  require a.item == b.item, a.recipe == b.recipe, 0 <= from <= wanted.terms.size
-  require every value: Value { a.values_in(all, value) == b.values_in(all, value) }
-  claim a.can_search(all, wanted, from) == b.can_search(all, wanted, from)
-  decreases wanted.terms.size - from
-
-  if from < wanted.terms.size { searches_alike(a, b, all, wanted, from + 1) }
 }
 
 proof fn pages_so_far(scope: Scope, all: Sources, wanted: Search, size: Int, count: Int) {
@@ -92,6 +80,5 @@ proof fn pages_so_far(scope: Scope, all: Sources, wanted: Search, size: Int, cou
     pages_so_far(scope, all, wanted, size, count - 1)
     spec page = Scope { ..scope, number: count }
     numbers_dont_matter(scope, page, all, wanted)
-    prove page.subjects_in(all, :search(wanted)) == some(on_page(listed, size, count))
   }
 }

@@ -158,11 +158,7 @@ fn render_again(job: Job, edit known: Memory) -> Sheet {
 fn forget_pages(first: Str, count: Size, old_count: Size, edit known: Memory) {
   claim keeps_all_but(known, old known, first, count + 1, old_count)
 
-  for at in count..old_count {
-    invariant keeps_all_but(known, old known, first, count + 1, old_count)
-
-    known.forget(PageId { series: first, number: at + 1 })
-  }
+  for at in count..old_count { known.forget(PageId { series: first, number: at + 1 }) }
 }
 
 // Returns the reasons that hold for all the pages of a series, as it goes from `was` to `now`.

@@ -98,10 +98,6 @@ pub proof fn pages_are_fresh(made: Series, known: Memory, all: Sources, job: Job
 
   // The sources fit each page's answers, and the page is right for any that do.
   prove every id: PageId { known.fits(id, all) } by { memory.fits_its_sources(known, id, all) }
-  prove made.sheets.size == (render.count_in(all, job.first, job.maker) else 0)
-  prove every at, sheet in made.sheets {
-    is_rendered_from(all, Job { ..job, number: at + 1, count: made.sheets.size }, sheet.contents())
-  }
 
   if job.count == made.sheets.size {
     prove every number in 1..=job.count {

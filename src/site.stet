@@ -266,11 +266,7 @@ fn stale_pages(shifts: [Shift], news: News) -> Stale {
   }
 
   var stale = Stale()
-  for at, shift in shifts {
-    invariant every other: PageId {
-      stale.has(other) == shifts[..at].any(done => done.pages.has(other))
-    }
-
+  for shift in shifts {
     spec earlier = stale
     reason = explain.shifted(shift, news)
     for page in shift.pages {

@@ -32,10 +32,6 @@ proof fn others_are_unharmed(
   claim if is_settled(knew, plan, earlier, other) { is_settled(known, plan, all, other) }
 
   if all.get(other) is some(made) {
-    if made.is_current(knew, other, stale) {
-      series.stays_current(made, other, knew, stale, known, stale)
-    }
-
     if made.is_current(knew, other, Stale()) {
       series.stays_current(made, other, knew, Stale(), known, Stale())
     }
@@ -171,8 +167,6 @@ proof fn has_its_makers(site: Site, first: Text) {
   } else {
     wanting.is_empty()
   }
-
-  prove is_settled(site.memory, site.plan, site.series, first)
 }
 
 proof fn has_its_series(site: Site, all: Sources, first: Text, maker: Maker) {
@@ -181,10 +175,7 @@ proof fn has_its_series(site: Site, all: Sources, first: Text, maker: Maker) {
     == (site.series.get(first) is some(made) and makers.sole(made.makers) == some(maker))
   claim if site.series.get(first) is some(made) { made.is_current(site.memory, first, Stale()) }
 
-  has_its_makers(site, first)
   makers.makers_are_as_meant(site.plan, site.memory.sources, all, first, maker)
-  spec wanting = site.plan.makers_in(site.memory.sources, first)
-  prove maker.alone_makes(all, first) == makers.is_only(maker, wanting)
 }
 
 proof fn only_templates_are_paged(all: Sources, job: Job) {
@@ -192,10 +183,6 @@ proof fn only_templates_are_paged(all: Sources, job: Job) {
   claim job.first.has('.')
 
   prove layout.role_of(job.maker.source) is not some(:recipe(_) | :asset(_))
-
-  if job.maker.wants(all, job.first) {
-    makers.values_stay_in_their_folder(job.maker, all, job.first)
-  }
 }
 
 spec fn job_for(site: Site, page: Text) -> Job? {
