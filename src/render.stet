@@ -54,7 +54,16 @@ pub fn count_pages(first: Str, maker: Maker, edit asker: Asker) -> Size uses not
 }
 
 fn paged_list(nodes: [Node]) -> (Node, Search, PageSize)? {
-  claim if result is some((_, wanted, size)) { wanted.page_size == some(size) }
+  claim if result is some((node, wanted, size)) {
+    nodes.has(node)
+      and node.kind is :block(:search(its), _, _)
+      and its == wanted
+      and wanted.page_size == some(size)
+  } else {
+    every node in nodes {
+      not (node.kind is :block(:search(its), _, _) and its.page_size is not none)
+    }
+  }
 
   for node in nodes {
     if node.kind is :block(:search(wanted), _, _) and wanted.page_size is some(size) {
