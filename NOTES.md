@@ -41,7 +41,7 @@
 - `alphabetical` ignores case, and otherwise goes by Unicode's numbering, so é comes after z.
 - Blocks and includes can nest 200 deep, counting the page's own template. A page that goes deeper, as by including itself, is broken.
 - A moved recipe is explained as one that's gone and one that's new. A recipe that breaks is explained as broken, and as new once it's mended. An explanation names five reasons or recipes, and counts the rest. It shows a search that has `others` with a limit that's one higher.
-- When a build or a sweep finds a page in SITE that's left out, the reason is "its recipe is broken", or names the clash, or else is "its template is broken". A link or a special file is no source, so its page gets "no source makes it".
+- When a build or a sweep finds a page in SITE that's left out, the reason is "its recipe is broken", "its template is broken", or that there's a clash. For a list, it's that of the first page at fault. A link or a special file is no source, so its page gets "no source makes it".
 - A page of a paged list is given the reasons for its own lookups, and for the list's search and template. If the list is left out or comes back, each page is also told of the first page that was at fault.
 - `[Tags].html` is a broken template, since templates name fields in lower case. If what's in the brackets can't be a field's name, as in `[old notes].html`, it's an ordinary page. A `[FIELD]` template that can't be parsed is reported even if the field has no values.
 - A slug is made from the spelling that searches compare, so `Straße` gives strasse, however it's typed. Its letters, accents and digits are those of any script, and ½ isn't one.

@@ -17,9 +17,12 @@ Open tmp/site/index.html. Then, in another terminal, take the nuts out of a soup
 
     sed -i 's/, nuts//' tmp/kitchen/recipes/soups/ajo-blanco.recipe
 
-The watcher touches one page:
+The watcher touches four pages, and says why:
 
+    removed tags/nuts.html: the values of tags lost nuts; the search [tags:nuts newest] lost …
     wrote nut-free.html: the search [tags:dinner -tags:nuts alphabetical] gained recipes/soups/ajo-blanco.recipe (now matches)
+    wrote recipes/soups/ajo-blanco.html: the tags of recipes/soups/ajo-blanco.recipe changed
+    wrote tags.html: the values of tags lost nuts; the search [tags:nuts] lost …
 
 ## The folders
 
@@ -27,6 +30,7 @@ The watcher touches one page:
 |-|-|
 | recipes/soups/leek.recipe, whose id is soups/leek | recipes/soups/leek.html, rendered by parts/recipe.html |
 | pages/soups.html, or any other .html or .xml there | soups.html, rendered |
+| pages/tags/[tags].html, or any `[FIELD].html` or `[FIELD].xml` there | tags/soup.html and so on, one for each value |
 | pages/style.css, or any other file there | style.css, copied |
 | parts/top.html | nothing, but templates can include it |
 
@@ -82,6 +86,10 @@ or has a space before its colon.
 | `{% count SEARCH %}` | show how many are found |
 | `{% recipe soups/leek %}…{% end %}` | use a recipe by its id, or those that a `$field` names, if they exist |
 | `{% items tags %}{{ item }}{% end %}` | repeat for each of a field's items |
+| `{% values tags %}{{ item }}{% end %}` | repeat for each value that the site has in a field, in alphabetical order |
+| `{% slug %}` | show the slug of the item at hand, encoded for a link |
+| `{% page %}`, `{% pages %}` | show this page's number, and how many its list has. An unpaged page is 1 of 1 |
+| `{% previous %}…{% end %}`, `{% next %}…{% end %}` | show if there's such a page, with its link as `item` |
 | `{% if serves %}…{% end %}` | test for a field |
 | `{% include top.html %}` | include a file from parts/. With `include?`, it may be missing |
 
@@ -97,6 +105,7 @@ Any block can have an `{% else %}`, for when there's nothing to show. A search i
 | `others` | all but the recipe at hand |
 | `newest`, `oldest`, `alphabetical` | an order. Ties, and searches with no order, go by path |
 | `first 10` | at most that many |
+| `paged 10` | that many on each page |
 
 A term's value, whether it's quoted or from a `$field` or `$item`, stands for its pieces between
 commas, without the empty ones. Terms on `id` and `folder` are never split.
@@ -104,19 +113,48 @@ commas, without the empty ones. Terms on `id` and `folder` are never split.
 If a page makes a search with a `-` term on a field that no accepted recipe has, such as `-tag:nuts`,
 larder warns of that field once. Pages and the exit code are unaffected. `id` and `folder` are exempt.
 
+### A page for each value
+
+pages/tags/[tags].html makes a page in tags/ for each tag that an accepted recipe has. There `item` is
+the tag, as in `{% each tags:$item %}`. Any field that can be searched will do, apart from `id`.
+
+A field's *values* are its pieces between commas, or for `folder` each whole folder above a recipe.
+Spellings that a search takes as the same are one value, spelled as in the first recipe by path.
+
+The page is named by the value's *slug*. That's the value in lower case, with one `-` for each run of
+anything but letters, accents and digits, and none at either end, so `Crème Brûlée!` gives
+crème-brûlée. A value whose slug is empty or over 200 bytes is reported, and gets no page.
+
+### Long lists
+
+With `{% each tags:soup newest paged 10 %}`, soups.html is rendered once for each ten recipes, as
+soups.html, soups.2.html and so on. `first` limits the whole list, and an empty list has one page.
+`paged` can go once in a template in pages/, including a value's, in an `each` outside any block.
+
+### Clashes
+
+A file in pages/ always keeps its own name, and pages/tags/soup.html silently replaces all the pages
+that [tags].html would make for soup. Any other clash is reported, and `build` exits with 1: two values
+with one slug, two templates that make one page, or a made page where pages/ has a file or a folder.
+Made pages that clash are left out. **If one page of a list is broken or clashes, all its pages are
+left out.**
+
 ## What's proved
 
-**The site, as larder holds it in memory** (src/site_rules.stet, src/render_rules.stet)
+**The site, as larder holds it in memory** (src/site_rules.stet, src/makers.stet, src/render_rules.stet)
 
 - After any history of changes, each page is byte for byte what its template means for the sources
-  that have been read. Only a broken page is missing, none is left over, and no two sources make the
-  same one.
+  that have been read. No page is left over, whatever values came and went. A page is only missing
+  if it, or another page of its list, is broken or clashes, or if its value has no usable slug.
+- A value's page is in its template's folder. It's only there if no file or folder in pages/, and no
+  other value or template, has or wants its name.
 - Once it has taken in a reading of the whole source folder, its pages are those of a new run that's
   given the same reading, whatever it had missed before.
 - A page depends only on the answers to its lookups, including those that found nothing. Each is
   remembered until that page is rendered again or removed, and no remembered answer is out of date.
 - The pages that a change hands on for writing or removal are just those that differ. A page isn't
-  among them if its lookups give the same answers, and its source hasn't come or gone.
+  among them if its lookups give the same answers, as do those of the rest of its list if it's paged,
+  and no source or value that would make it has come or gone.
 
 **Lists** (src/recipe_rules.stet, src/render_rules.stet)
 
@@ -127,6 +165,8 @@ larder warns of that field once. Pages and the exit code are unaffected. `id` an
   removing a recipe from a top ten brings in the next.
 - A list with `-tags:nuts` never shows a recipe that has nuts among its tags. Nor does one whose value
   has nuts as any of its pieces between commas, whether that's quoted or from a `$field` or `$item`.
+- Between them, the pages of a paged list show each of its recipes exactly once, in order. If one of
+  them is in the site then all are, and `previous` and `next` only lead to those.
 - No accepted recipe has a tag with any of `[ ] ; # "`, or a line of its body that begins with `tags:`.
 
 **The site's folder** (src/main.stet, src/rebuilder.stet, src/site_folder.stet)
@@ -141,6 +181,8 @@ larder warns of that field once. Pages and the exit code are unaffected. `id` an
 the code, so a slip in one is left to the tests: which files are sources and which recipes are
 broken, the names of pages and parts, links, a field's text as it's shown whole, the values of `id`,
 `folder` and `body`, what a date is, and which spellings count as the same word, or as an empty one.
+The same goes for which values a field has, their spelling and order, and their slugs, of which it's
+only proved that they have no dot or slash.
 They don't say which files are removed from SITE, or cover a change to a folder just after larder has
 looked at it. Nor do they rule out a panic or running out of memory.
 
@@ -155,22 +197,29 @@ following events, and bringing the disk into line with the pages in memory. So t
 the site on the disk settles to a full rebuild and other pages are untouched, is tested:
 
 - on generated recipes, templates and histories, against a model that shares no code with the program
-  (src/model.tests). Tags are typed in many ways, and a touched page has to be given just the reasons
-  that are true of it. Such histories also go through the watcher, with events and without;
+  (src/model.tests). Tags are typed in many ways, values' pages and paged lists come, go and clash,
+  and a touched page has to be given just the reasons that are true of it.
+  Such histories also go through the watcher, with events and without;
 - under simulated kills, power cuts and disk failures, none of which may leave half a page;
 - on real inotify (test/watch.py), with a queue overflow, changes that have no event, and three
   writers at once.
 
 That another site is left alone is tested, with one in each kind of place, under `build` and `watch`.
-So are the refusal of a tag in quotation marks, and the warning about a field that no recipe has.
+So are the refusal of a tag in quotation marks or of a misplaced `paged`, and the warning about a field
+that no recipe has.
 
 Every space, invisible character and quotation mark that Unicode lists is tried in a search.
 
 ## Speed and memory
 
 With 10,000 recipes (test/large.py), the first build took about 1.5 s, a sweep 0.5 s, and an edit
-reached the site in under 0.1 s. They take about 170 MB. Two things cost much more:
+reached the site in under 0.1 s. They take about 170 MB. With 500 tags in pages of 20 as well
+(test/tags.py), the first build took 2 to 3 s, and retagging a recipe 0.1 to 0.3 s. Three things cost
+much more:
 
+- **Listing every tag on every tag's page,** since one change can then rewrite them all. For those
+  1,500 pages, a new tag took about 1 s. With a `count` beside each tag, any retagging took 2 to 3 s,
+  and the site needed 375 MB.
 - **A search that differs on each recipe's page,** since each distinct search reads every recipe.
   With 10,000 recipes that nearly all have different tags, a build took about 5 s with
   `tags:$tags`, and 15 to 20 s with `-tags:$avoid newest first 3`, as did adding one recipe. With
