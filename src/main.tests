@@ -1129,3 +1129,18 @@ fn tag_pages() -> Text {
     .map(name => "{name.trim_suffix(".html")}={pages[name].utf8_lossy()}")
     .join(" ")
 }
+
+test "a value's page takes the place of a folder that it had clashed with" with scenarios {
+  in_kitchen(() => {
+    write_file("in/pages/[tags].html", `{{ item }}`)
+    write_file("in/pages/soup.html/a.css", "")
+    expect run_command("build in site").exit_code == 1
+
+    remove_file("in/pages/soup.html/a.css")
+    expect run_command("build in site").stdout.lines() == [
+      "removed soup.html/a.css: no source makes it",
+      "wrote soup.html: the site had another version",
+    ]
+    expect_site_to_match_a_rebuild()
+  })
+}

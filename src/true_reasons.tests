@@ -30,7 +30,8 @@ pub fn of_build(before: Kitchen, after: Kitchen) -> Map<Text, Text> {
   for name in Set.of(old_site.keys() + new_site.keys()) {
     if old_site.get(name) == new_site.get(name) { continue }
     changes[name] = match culprit_for(name, after.batches()) {
-      _ if not old_site.has(name) => "it was missing from the site"
+      _ if not old_site.any((other, _) => other == name or other.starts_with("{name}/")) =>
+        "it was missing from the site"
       _ if new_site.has(name) => "the site had another version"
       _
         if after.files.has(name.replace(".html", ".recipe"))
