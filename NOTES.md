@@ -1,12 +1,11 @@
 # Notes
 
 ## Open questions
-- **Should an empty folder in pages/ clash with a made page?** It makes nothing in the site, so I took a folder to count only if it has a source in it, at any depth.
-- **Should there be a way to link to each piece of a `- ` line?** `{% items tags %}` gives `- soup, cold` as one item, so `{% slug %}` shows soup-cold there, while the pages are soup.html and cold.html.
+- **Should `fill` offer a recipe that a `-` term leaves out?** The ticket tops up "from the rest of the site", but rule 2 says that a list without nuts never shows a recipe that's tagged nuts. I kept the rule, for every `-` term, since larder can't tell which are about allergies. So `tags:dinner -tags:nuts fill 3` stays short if only recipes with nuts are left.
 
 ## Rules that must always hold
 1. Once things settle, my site is byte for byte what a full rebuild would make, even if events were lost.
-2. A list shows just the recipes that belong in it, in order. A list without nuts never shows a recipe that's tagged nuts, and taking a recipe out of a top ten brings in the next one.
+2. A list shows just the recipes that belong in it, in order, and then any extras that `fill` asks for. A list without nuts never shows a recipe that's tagged nuts, even as an extra, and taking a recipe out of a top ten brings in the next one.
 3. A page whose lookups give the same answers is left untouched.
 4. A lookup that found nothing is remembered too, so a page changes when the recipe or file that it wanted arrives.
 5. I'm told why each page was touched, and the reason is true.
@@ -15,6 +14,7 @@
 8. Across a paged list, each recipe that belongs appears exactly once, in order. Once things settle, `previous` and `next` never lead to a missing page.
 9. Once things settle, no page is missing or left over, whatever tags came and went, even if events were lost.
 10. No value puts a page outside its template's folder, or over another page.
+11. No recipe is in a list twice, and an extra never takes the place of a recipe that the search finds. A search without `fill` has no extras.
 
 ## Other rules
 - A page that's rendered again and comes out the same isn't written.
@@ -37,14 +37,17 @@
 - A template is broken if a value is in single or curly quotes, or if one without quotes has a comma or a no-break space inside it. `'nduja` and `kids'` are ordinary values.
 - `field:$other` finds nothing if the recipe at hand has no such other field, and `-field:$other` then leaves out nothing. So it is with a value that has no pieces, such as `","`. A piece is empty if nothing in it can be seen.
 - A `-` term on a field that no recipe has is warned of even if its value has no pieces, but not if it's in a block that the page skips.
+- A search with `fill` that finds nothing for want of a field or a piece is still topped up. Its `-` terms and `others` all apply to the extras, so the page is broken if they need a recipe or an item and there's none at hand.
 - A date in the future is an ordinary date. Nothing in the site depends on the clock.
 - `alphabetical` ignores case, and otherwise goes by Unicode's numbering, so é comes after z.
 - Blocks and includes can nest 200 deep, counting the page's own template. A page that goes deeper, as by including itself, is broken.
 - A moved recipe is explained as one that's gone and one that's new. A recipe that breaks is explained as broken, and as new once it's mended. An explanation names five reasons or recipes, and counts the rest. It shows a search that has `others` with a limit that's one higher.
+- A change among a list's extras is explained as one in "the search for extras", which is shown with the list's `-` terms and the number of extras that it needed. That search can also gain a recipe that the list doesn't take as an extra, because it's found or is the one at hand.
 - When a build or a sweep finds a page in SITE that's left out, the reason is "its recipe is broken", "its template is broken", or that there's a clash. For a list, it's that of the first page at fault. A link or a special file is no source, so its page gets "no source makes it".
 - A page of a paged list is given the reasons for its own lookups, and for the list's search and template. If the list is left out or comes back, each page is also told of the first page that was at fault.
 - `[Tags].html` is a broken template, since templates name fields in lower case. If what's in the brackets can't be a field's name, as in `[old notes].html`, it's an ordinary page. A `[FIELD]` template that can't be parsed is reported even if the field has no values.
 - A slug is made from the spelling that searches compare, so `Straße` gives strasse, however it's typed. Its letters, accents and digits are those of any script, and ½ isn't one.
 - A value that gets no page makes `build` exit with 1, and is only reported if a `[FIELD]` template wanted one. `values` still lists it, as it does one whose page is left out, and `slug` still shows its slug.
 - Clashes go by names alone. A broken template still keeps its own name, replaces a value's pages, and clashes with another. A link or a special file does none of these.
+- A folder in pages/ only clashes if it has a source in it, at any depth, so an empty one doesn't.
 - A file that replaces a value's pages replaces those of every value and template that wanted its name, so they don't clash.
