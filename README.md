@@ -125,6 +125,9 @@ The page is named by the value's *slug*. That's the value in lower case, with on
 anything but letters, accents and digits, and none at either end, so `Crème Brûlée!` gives
 crème-brûlée. A value whose slug is empty or over 200 bytes is reported, and gets no page.
 
+On `- ` lines, **a tag needs a line to itself for `slug` to lead to its page.** `{% items tags %}` gives
+`- soup, cold` as one item, whose slug is soup-cold, while the pages are soup.html and cold.html.
+
 ### Long lists
 
 With `{% each tags:soup newest paged 10 %}`, soups.html is rendered once for each ten recipes, as
@@ -136,8 +139,8 @@ soups.html, soups.2.html and so on. `first` limits the whole list, and an empty 
 A file in pages/ always keeps its own name, and pages/tags/soup.html silently replaces all the pages
 that [tags].html would make for soup. Any other clash is reported, and `build` exits with 1: two values
 with one slug, two templates that make one page, or a made page where pages/ has a file or a folder.
-Made pages that clash are left out. **If one page of a list is broken or clashes, all its pages are
-left out.**
+An empty folder doesn't clash. Made pages that clash are left out. **If one page of a list is broken or
+clashes, all its pages are left out.**
 
 ## What's proved
 

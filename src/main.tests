@@ -1144,3 +1144,13 @@ test "a value's page takes the place of a folder that it had clashed with" with 
     expect_site_to_match_a_rebuild()
   })
 }
+
+test "an empty folder in pages/ doesn't clash" with scenarios {
+  in_kitchen(() => {
+    write_file("in/pages/[tags].html", `{% each tags:$item paged 2 %}{{ title }};{% end %}`)
+    empty: Text = each("soup.html", "soup.2.html", "soup.html/below")
+    io.make_folders(system.any_path("in/pages/{empty}"))
+    expect run_command("build in site").exit_code == 0
+    expect read_file("site/soup.html") == "Leek;Onion;" and read_file("site/soup.2.html") == "Pea;"
+  })
+}
