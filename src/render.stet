@@ -259,7 +259,11 @@ fn Scope.subjects(self, node: Node, head: Head, edit asker: Asker) -> List<Text>
   }
 
   match head {
-    :search(wanted) => copy @share_of(@find(node, wanted, edit asker).value, wanted.page_size)
+    :search(wanted) => {
+      found = @find(node, wanted, edit asker)
+      if wanted.page_size is some(size) { return @share_of(found.value, size) }
+      found.value + @extras(node, wanted, found.value, edit asker)
+    }
     :recipe(id) => existing_recipes(@values(node, id, edit asker), edit asker)
     :items(name) => @values(node, :variable(name), edit asker)
     :values(field) => {
@@ -273,8 +277,7 @@ fn Scope.subjects(self, node: Node, head: Head, edit asker: Asker) -> List<Text>
 }
 
 // Returns the part of a list that's on this page.
-fn Scope.share_of(self, paths: [Text], page_size: PageSize?) -> [Text] {
-  size = page_size else return paths
+fn Scope.share_of(self, paths: [Text], size: PageSize) -> [Text] {
   paths[(@number - 1) * size..].first_items(size)
 }
 
@@ -336,6 +339,32 @@ fn Scope.find(self, node: Node, wanted: Search, edit asker: Asker) -> Frozen<Lis
   }
 
   paths
+}
+
+// Returns the recipes that `fill` adds to those that were found.
+fn Scope.extras(self, node: Node, wanted: Search, found: [Text], edit asker: Asker) -> List<Text> {
+  fill = wanted.fill else return []
+  count = min(fill, wanted.limit else fill) - found.size
+  if count <= 0 { return [] }
+
+  // The `-` terms still apply, or a list without nuts could be topped up with nuts.
+  wider = Search { terms: wanted.terms.filter(term => not term.is_wanted), order: :newest }
+  query = @query(node, wider, edit asker) else panic("`-` terms can always be met")
+  var skipped = Set.of(found)
+  if wanted.others { skipped.add(@subject(node, "others")) }
+  first_apart_from(skipped, query, count, edit asker)
+}
+
+// Returns the first `count` recipes that a query finds, without the skipped ones.
+fn first_apart_from(
+  skipped: Set<Text>,
+  query: Query,
+  count: Size,
+  edit asker: Asker,
+) -> List<Text> {
+  // Asking for enough to spare, and not for all but these, lets many short lists share one search.
+  candidates = run(Query { ..query, limit: count + skipped.size }, edit asker)
+  candidates.value.filter(path => not skipped.has(path)).first_items(count)
 }
 
 // Turns a search's terms into labels. Returns none if no recipe can meet them.

@@ -113,6 +113,30 @@ test "a value's empty pieces don't count, and one with no others is like a missi
   expect leek("\{% count tags:\"soup,{nothing},dinner\" %}") == "1"
 }
 
+fn ids(search: Str) -> Text {
+  leek("\{% each {search} %}\{\{ id }};\{% else %}none\{% end %}")
+}
+
+test "a list without nuts is never topped up with nuts" {
+  expect ids("tags:dinner -tags:nuts fill 9") == "soups/pea;soups/leek;bread;"
+  expect ids("tags:cake -tags:\"nuts, soup\" -id:bread fill 1") == "none"
+
+  // The search gives up at `$serves`, before it comes to the nuts.
+  expect ids("tags:$serves -tags:nuts -tags:$tags fill 9") == "bread;"
+}
+
+test "a search that finds nothing for want of a field needs a recipe for its extras" {
+  expect ids("tags:$serves others fill 2") == "satay;soups/pea;"
+  (search, word) = each(("others", "others"), ("-tags:$avoid", "avoid"))
+  expect rendered("\{% each tags:\"\" {search} fill 1 %}\{% end %}")
+    .starts_with("pages/a.html: line 1: `{word}` needs a recipe")
+}
+
+test "`fill` can be as large as `first`, which still limits the list" {
+  expect ids("id:bread others fill 72057594037927935") == "bread;satay;soups/pea;"
+  expect ids("tags:soup first 0 fill 3") == "none"
+}
+
 test "`values` goes through all the site's, with the recipe at hand left as it is" {
   expect rendered(`{% values tags %}{{ item }}={% count tags:$item %};{% end %}`)
     == "Dinner=2;nuts=1;soup=2;"

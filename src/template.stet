@@ -40,6 +40,7 @@ pub data Search {
   limit: Limit? = none,
   others: Bool = false,  // Leave out the recipe at hand.
   page_size: PageSize? = none,
+  fill: Limit? = none,  // Top up a shorter list to this many.
 }
 
 pub type PageSize = Int where it >= 1
@@ -81,6 +82,12 @@ fn parse_nodes(edit input: scan.Scanner, allows_paging: Bool = false) -> (List<N
         may_page = false
       }
 
+      if kind is :count(wanted) | :block(:search(wanted), _, _) and wanted.fill is not none {
+        if keyword != "each" or wanted.page_size is not none {
+          fail input.error_at(offset, misplaced_fill)
+        }
+      }
+
       input.expect_token("%}")
       if edit kind is :block(_, body, otherwise) {
         var closer = Closer.end_of_text
@@ -103,6 +110,7 @@ fn parse_nodes(edit input: scan.Scanner, allows_paging: Bool = false) -> (List<N
 }
 
 const misplaced_paging = "`paged` goes once in a template in pages/, in an `each` outside any block"
+const misplaced_fill = "`fill` goes once in an `each` that isn't `paged`"
 const keyword_letters = ascii_set_where(c => c is 'a'..='z' | '?')
 const digits = ascii_set("0123456789")
 const value_ends = ascii_set(" \t\r\n%")
@@ -169,6 +177,11 @@ fn parse_search(edit input: scan.Scanner) -> Search {
         if wanted.page_size is not none { fail input.error(misplaced_paging) }
         size = parse_limit(edit input, word)
         wanted.page_size = PageSize.of(size) else fail input.error("`paged` needs at least 1")
+      }
+      "fill" if is_wanted => {
+        if wanted.fill is not none { fail input.error(misplaced_fill) }
+        wanted.fill = parse_limit(edit input, word)
+        if wanted.fill == 0 { fail input.error("`fill` needs at least 1") }
       }
       else => fail input.error("expected a term such as tags:{word}")
     }

@@ -81,3 +81,18 @@ test "`paged` needs a number, and goes once in an `each` outside any block" {
   expect problem(misplaced) == "1: {misplaced_paging}"
   expect parse(list) fails scan.ParseError { .. }
 }
+
+test "`fill` needs a number, and goes once in an `each` that isn't paged" {
+  expect problem(`{% each paged 1 %}{% each fill 1 %}{% end %}{% end %}`) == "none"
+  expect problem(`{% count fill:1 %}`) == "none"
+  expect problem(`{% each fill 0 %}{% end %}`) == "1: `fill` needs at least 1"
+  expect problem(each(`{% each fill %}`, `{% each fill -1 %}`)) == "1: `fill` needs a number"
+  expect problem(`{% each -fill 1 %}{% end %}`) == "1: expected a term such as tags:fill"
+  misplaced = each(
+    `{% each fill 1 fill 1 %}{% end %}`,
+    `{% each fill 1 paged 1 %}{% end %}`,
+    `{% each paged 1 fill 1 %}{% end %}`,
+    `{% count fill 1 %}`,
+  )
+  expect problem(misplaced) == "1: {misplaced_fill}"
+}
