@@ -72,10 +72,13 @@ pub fn shifted(shift: Shift, news: News) -> Text? {
     // The page got this recipe from a search or by its id, which says that it's gone or broken.
     :field(path, _) if news.edits[path].after is none => none
     :field(path, name) => "the {name} of {path} changed"
+    // If that changes a list's extras, the search for those says so.
+    :search(query) if query.purpose is :candidates => none
     :search(query) => {
       (:recipes(before), :recipes(after)) =
         (shift.before, shift.after) else panic("a search is answered with recipes")
-      "the search [{query.describe()}] {difference(query, before.value, after.value, news)}"
+      name = if query.purpose is :extras { "the search for extras" } else { "the search" }
+      "{name} [{query.describe()}] {difference(query, before.value, after.value, news)}"
     }
     :values(field) => {
       (:values(before), :values(after)) =

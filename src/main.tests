@@ -1309,3 +1309,34 @@ test "each misuse of `fill` is reported, and a broken recipe is no extra" with s
     }
   })
 }
+
+test "the watcher keeps a list's extras up to date, and names those that came or went"
+    with scenarios {
+  with_no_files(() => {
+    write_file("in/parts/recipe.html", `{{ title }}`)
+    write_file("in/pages/box.html", `{% each tags:soup fill 2 %}{{ title }};{% end %}`)
+    write_file("in/recipes/leek.recipe", soup("Leek", each(1, 3, 6)))
+    write_file("in/recipes/bread.recipe", untagged("Bread", 2))
+    write_file("in/recipes/dal.recipe", untagged("Dal", 4))
+    process = start_watching()
+    expect read_file("site/box.html") == "Leek;Dal;"
+
+    expect after(process, () => write_file("in/recipes/cake.recipe", untagged("Cake", 3)))
+      == ["wrote recipes/cake.html: recipes/cake.recipe is new"]
+
+    expect after(process, () => remove_file("in/recipes/dal.recipe")) == [
+      "removed recipes/dal.html: recipes/dal.recipe is gone",
+      "wrote box.html: the search for extras [newest first 1] gained recipes/cake.recipe (next in line) and lost recipes/dal.recipe (gone)",
+    ]
+    expect read_file("site/box.html") == "Leek;Cake;"
+
+    expect after(process, () => write_file("in/recipes/bread.recipe", soup("Bread", 2)))
+      == ["wrote box.html: the search [tags:soup] gained recipes/bread.recipe (now matches)"]
+    expect read_file("site/box.html") == "Bread;Leek;"
+
+    expect after(process, () => write_file("in/recipes/pie.recipe", untagged("Pie", 9)))
+      == ["wrote recipes/pie.html: recipes/pie.recipe is new"]
+  })
+}
+
+fn untagged(title: Str, day: Int) -> Text { "title: {title}\ndate: 2027-01-0{day}" }

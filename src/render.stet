@@ -362,9 +362,11 @@ fn first_apart_from(
   count: Size,
   edit asker: Asker,
 ) -> List<Text> {
-  // Asking for enough to spare, and not for all but these, lets many short lists share one search.
-  candidates = run(Query { ..query, limit: count + skipped.size }, edit asker)
-  candidates.value.filter(path => not skipped.has(path)).first_items(count)
+  // The second search finds just the extras, so a change in it names the ones that came or went. It
+  // only skips recipes that are in its way, which lets many short lists share both searches.
+  candidates = run(Query { ..query, limit: count + skipped.size, purpose: :candidates }, edit asker)
+  in_the_way = candidates.value.filter(path => skipped.has(path))
+  run(Query { ..query, limit: count, skipped: in_the_way, purpose: :extras }, edit asker).value
 }
 
 // Turns a search's terms into labels. Returns none if no recipe can meet them.

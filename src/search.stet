@@ -4,12 +4,18 @@ import ./sources { Source, Sources }
 
 pub type Order = by_path | by_title | newest | oldest
 
+// Why a page makes a search, which decides what it's told when the answer changes. `candidates` are
+// the recipes that a short list picks its extras from.
+pub type Purpose = list | extras | candidates
+
 // `wanted` and `unwanted` hold labels, such as tags:soup.
 pub data Query {
   wanted: List<Text> = [],
   unwanted: List<Text> = [],
   order: Order = :by_path,
   limit: Size? = none,
+  skipped: List<Text> = [],  // paths to leave out
+  purpose: Purpose = :list,
 }
 
 // A lower rank comes first in a list. Ranks end with the path, so no two recipes ever tie, and a
@@ -37,11 +43,12 @@ pub fn Query.rank(self, path: Str, source: read Source?) -> Rank? {
   claim if result is some(place) { place.2 == path }
   claim (result is not none)
     == (source is some(:recipe(found))
+      and not @skipped.has(path)
       and (every label in @wanted { found.labels.has(label) })
       and (every label in @unwanted { not found.labels.has(label) }))
 
   some(:recipe(found)) = source else return none
-  if not @matches(found) { return none }
+  if not @matches(found) or @skipped.has(path) { return none }
   match @order {
     :by_path => (0, "", path)
     :by_title => (0, found.title_key, path)

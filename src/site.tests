@@ -196,6 +196,27 @@ test "a file or a folder in pages/ keeps its name, and the list that wanted it i
   expect site.text("all.3.html") == "E" and site.problems().is_empty()
 }
 
+test "an extra is named when a new date or a tag moves it in or out" {
+  var site = paged_kitchen()
+  _ = site.put("pages/all.html", `{% each id:c -tags:nuts fill 2 %}{{ title }}{% end %}`)
+  (a, b) = ("recipes/a.recipe", "recipes/b.recipe")
+  extras = "all.html: the search for extras [-tags:nuts newest first 1]"
+  expect site.put(b, "title: B\ndate: 2027-01-03")
+    == ["{extras} gained {b} (moved up) and lost {a} (pushed out)"]
+  expect site.put(b, "title: B\ndate: 2027-01-03\ntags: nuts")
+    == ["{extras} gained {a} (next in line) and lost {b} (no longer matches)"]
+  expect site.text("all.html") == "CA"
+}
+
+test "short lists on many pages share their searches for extras" {
+  var site = Site.new()
+  _ = site.put("parts/recipe.html", `{% each folder:$folder others fill 2 %}{{ id }}{% end %}`)
+  for n in 0..20 { _ = site.put("recipes/{n}.recipe", soup("Dish")) }
+
+  // One finds the candidates. The three that it finds each skip themselves, and the rest skip none.
+  expect site.memory.entries.count((lookup, _) => lookup is :search(_)) == 5
+}
+
 fn tagged(tags: Str) -> Text { "title: Dish\ndate: 2027-01-02\ntags: {tags}\n" }
 
 fn tag_kitchen() -> Site {
