@@ -126,6 +126,10 @@ fn Known.any_search(self) -> Search {
   }
 }
 
+fn any_fill() -> Int? {
+  if one_in(2) { one_of([1, 2, 2, 3, 3, 9]) } else { none }
+}
+
 fn Known.any_pieces(self) -> List<Piece> {
   List.filled_by(1 + Sim.below(3), _ => match Sim.below(if @depth < 2 { 12 } else { 5 }) {
     0 if one_in(2) => if one_in(2) { :page } else { :pages }
@@ -134,7 +138,7 @@ fn Known.any_pieces(self) -> List<Piece> {
     1 | 2 => :show(@any_name())
     3 => :count(@any_search())
     4 => if one_in(2) { :include(pick(parts), not one_in(4)) } else { :show(@any_name()) }
-    5 | 6 => @any_block(:search(@any_search()))
+    5 | 6 => @any_block(:search(Search { ..@any_search(), fill: any_fill() }))
     7 => @any_block(:recipe(if @has_recipe and one_in(2) { "$with" } else { pick(ids) }))
     8 => @any_block(:items(@any_name()))
     9 => @any_block(:values(pick(["tags", "tags", "diet", "folder", "serves"])))
@@ -176,6 +180,7 @@ fn typed_search(search: Search) -> Text {
   if search.order is some(order) { extras.push(order) }
   if search.limit is some(limit) { extras.push("first {limit}") }
   if search.paged is some(size) { extras.push("paged {size}") }
+  if search.fill is some(size) { extras.push("fill {size}") }
   if search.others { extras.push("others") }
   for extra in extras { words.insert(Sim.below(words.size + 1), extra) }
   words.join(pick([" ", "\n", " \t"]))

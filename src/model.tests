@@ -6,7 +6,16 @@ pub type Dish = Map<Text, Field>
 
 // In a term, or in the head of a `recipe` block, a value that begins with $ names a field.
 pub data Term { is_wanted: Bool, field: Text, value: Text }
-pub data Search { terms: List<Term>, order: Text?, limit: Int?, others: Bool, paged: Int? = none }
+
+pub data Search {
+  terms: List<Term>,
+  order: Text?,
+  limit: Int?,
+  others: Bool,
+  paged: Int? = none,
+  fill: Int? = none,
+  skipped: List<Text> = [],  // by a search for extras
+}
 
 pub type Head =
   | search(Search)
@@ -90,7 +99,7 @@ pub fn Kitchen.list(self, search: Search, without: Str? = none) -> List<Text> {
   var found = List<(Text, Dish)>()
   for path in @files.keys().sorted() {
     dish = @dish(path) else continue
-    if path == without or not search.matches(dish) { continue }
+    if path == without or search.skipped.has(path) or not search.matches(dish) { continue }
     place = found.find_where(((_, other)) => search.prefers(dish, other)) else found.size
     found.insert(place, (path, dish))
   }
@@ -105,6 +114,7 @@ pub type Question =
   | exists(path: Text)
   | field(path: Text, name: Text)
   | search(Search)
+  | extras(Search)
   | values(field: Text)
 
 // One rendering of one page. It has no text if the page is broken, or clashes.
@@ -289,7 +299,8 @@ fn Page.places(edit self, kitchen: Kitchen, head: Head, place: Place) -> List<Pl
   match head {
     :search(search) => {
       var paths = @search(kitchen, search, place)
-      if search.paged is some(size) { paths = paths.chunks(size).get(@number - 1) else [] }
+      if search.paged is some(size) { paths = copy paths.chunks(size).get(@number - 1) else [] }
+      if search.fill is some(fill) { @top_up(edit paths, kitchen, search, fill, place) }
       paths.map(path => Place { ..place, recipe: path })
     }
     :recipe(value) => {
@@ -314,22 +325,54 @@ fn Page.places(edit self, kitchen: Kitchen, head: Head, place: Place) -> List<Pl
 
 fn Page.search(edit self, kitchen: Kitchen, written: Search, place: Place) -> List<Text> {
   @terms += written.terms
-  var search = Search { ..written, terms: [] }
-  for term in written.terms {
+  search = Search { ..written, terms: @plain_terms(kitchen, written.terms, place) else return [] }
+  if search.others and place.recipe is none { fail Broken {} }
+  limit = search.limit.map(shown => if search.others { shown + 1 } else { shown })
+  @asked.push_unique(:search(Search { ..search, limit, others: false, paged: none, fill: none }))
+  kitchen.list(search, without: if search.others { place.recipe } else { none })
+}
+
+fn Page.top_up(
+  edit self,
+  edit paths: List<Text>,
+  kitchen: Kitchen,
+  written: Search,
+  fill: Int,
+  place: Place,
+) {
+  size = min(fill, written.limit else fill)
+  if paths.size >= size { return }
+  terms = @plain_terms(kitchen, written.terms.filter(term => not term.is_wanted), place)
+    else panic("none of them is wanted")
+  search = Search { terms, order: "newest", limit: none, others: false }
+  at_hand: List<Text> = if written.others { [place.recipe else fail Broken {}] } else { [] }
+  on_offer = kitchen.list(search)
+
+  // The search that's explained only skips what could have been in the way.
+  skipped =
+    on_offer.first_items(size + at_hand.size).filter(path => paths.has(path) or at_hand.has(path))
+  @asked.push_unique(:extras(Search { ..search, limit: size - paths.size, skipped }))
+
+  for path in on_offer {
+    if paths.size < size and not paths.has(path) and not at_hand.has(path) { paths.push(path) }
+  }
+}
+
+// Returns none if a term wants its words, and has none.
+fn Page.plain_terms(edit self, kitchen: Kitchen, written: [Term], place: Place) -> List<Term>? {
+  var terms = List<Term>()
+  for term in written {
     var values = @values(kitchen, term.value, place)
     if term.field is not "id" | "folder" {
       pieces = values.join(",").split(',').map(piece => copy piece.trim())
       values = pieces.filter(piece => not piece.is_empty())
     }
 
-    if term.is_wanted and values.is_empty() { return [] }
-    search.terms += values.map(value => Term { ..term, value: plain(value) })
+    if term.is_wanted and values.is_empty() { return none }
+    terms += values.map(value => Term { ..term, value: plain(value) })
   }
 
-  if search.others and place.recipe is none { fail Broken {} }
-  limit = search.limit.map(shown => if search.others { shown + 1 } else { shown })
-  @asked.push_unique(:search(Search { ..search, limit, others: false, paged: none }))
-  kitchen.list(search, without: if search.others { place.recipe } else { none })
+  terms
 }
 
 fn Page.values(edit self, kitchen: Kitchen, value: Str, place: Place) -> List<Text> {

@@ -208,6 +208,29 @@ test "an extra is named when a new date or a tag moves it in or out" {
   expect site.text("all.html") == "CA"
 }
 
+test "through any history, a topped-up list has no repeats or nuts, and each change names a recipe" (
+  steps: List<(Place, Small, Small)>,
+) {
+  var site = Site.new(), files = Map<Text, Found>()
+  _ = site.put("pages/found.html", `{% each id:a -tags:nuts %}{{ id }} {% end %}`)
+  _ = site.put("pages/safe.html", `{% each -tags:nuts %}{{ id }} {% end %}`)
+  _ = site.put("pages/box.html", `{% each id:a -tags:nuts fill 2 %}{{ id }} {% end %}`)
+  for (place, day, tags) in steps {
+    before = site.ids_in("box.html")
+    path = Step.cook(place, 0, day, tags).take_in(edit files)
+    touched = site.update(Snapshot { roots: Set.of([path]), found: files })
+    (shown, safe) = (site.ids_in("box.html"), site.ids_in("safe.html"))
+    expect shown.size == min(safe.size, 2) and shown.size == Set.of(shown).size
+    expect shown.all(id => safe.has(id))
+      and site.text("box.html").starts_with(site.text("found.html"))
+    if Set.of(shown) != Set.of(before) {
+      expect touched["box.html"].any(reason => reason.contains(path))
+    }
+  }
+}
+
+fn Site.ids_in(self, page: Str) -> List<Text> { @text(page).words().map(id => copy id) }
+
 test "short lists on many pages share their searches for extras" {
   var site = Site.new()
   _ = site.put("parts/recipe.html", `{% each folder:$folder others fill 2 %}{{ id }}{% end %}`)
@@ -374,6 +397,7 @@ table Body | text: Str {
   related  | `{{ title }}{% each tags:$tags others oldest first 1 %}{{ url }}{% end %}`
   paged    | `{% each oldest paged 1 %}{% include card %}{% end %}`
   tagged   | `{% each tags:$item paged 1 %}{{ title }}{% end %}{% next %}{{ item }}{% end %}`
+  filled   | `{% each tags:nuts others fill 2 %}{{ id }};{% end %}`
   broken   | `{% end %}`
 }
 

@@ -118,6 +118,8 @@ fn news(question: Question, before: Kitchen, after: Kitchen) -> Text? {
       if is_same { none } else { "the {name} of {path} changed" }
     }
     :search(search) => "the search [{named(search)}] {try list_news(search, before, after)}"
+    :extras(search) =>
+      "the search for extras [{named(search)}] {try list_news(search, before, after)}"
     :values(field) => values_news(field, before.values_of(field), after.values_of(field))
   }
 }
