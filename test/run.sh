@@ -51,3 +51,7 @@ test "$(grep -c 'Ajo blanco' example-site/nut-free.html)" = 0
 grep -q 'href="../tags/dinner.2.html"' example-site/tags/dinner.html
 grep -q 'Ajo blanco' example-site/tags/dinner.2.html
 grep -q 'href="tags/nuts.html"' example-site/tags.html
+
+# The dal is alone in its folder, so "More like this" is topped up, newest first.
+more=$(sed -n '/More like this/,$p' example-site/recipes/mains/dal.html | grep -o '[a-z-]*\.html')
+test "$(echo $more)" = "leek.html soda-bread.html ajo-blanco.html"

@@ -8,4 +8,4 @@
 {% items body %}<p>{{ item }}</p>{% end %}
 {% recipe $goes_with %}<p>Serve it with <a href="{{ url }}">{{ title }}</a>.</p>{% end %}
 <h2>More like this</h2>
-<ul>{% each folder:$folder others newest first 3 %}{% include card.html %}{% else %}<li>Nothing yet.</li>{% end %}</ul>
+<ul>{% each folder:$folder others newest first 3 fill 3 %}{% include card.html %}{% else %}<li>Nothing yet.</li>{% end %}</ul>
