@@ -343,16 +343,37 @@ fn Scope.find(self, node: Node, wanted: Search, edit asker: Asker) -> Frozen<Lis
 
 // Returns the recipes that `fill` adds to those that were found.
 fn Scope.extras(self, node: Node, wanted: Search, found: [Text], edit asker: Asker) -> List<Text> {
+  claim asker.follows(old asker)
+  claim every all: Sources {
+    if asker.fits(all) and found == @list_in(all, wanted) {
+      succeeds == @can_top_up(all, wanted) and if succeeds { result == @extras_in(all, wanted) }
+    }
+  }
+
   fill = wanted.fill else return []
   count = min(fill, wanted.limit else fill) - found.size
   if count <= 0 { return [] }
 
   // The `-` terms still apply, or a list without nuts could be topped up with nuts.
   wider = Search { terms: wanted.terms.filter(term => not term.is_wanted), order: :newest }
+  prove every all: Sources {
+    @can_search(all, wider, 0)
+      == every term in wanted.terms { term.is_wanted or @knows_value(term.value) }
+  } by {
+    exclusions_never_stop(self, all, wider, 0)
+  }
+
   query = @query(node, wider, edit asker) else panic("`-` terms can always be met")
   var skipped = Set.of(found)
   if wanted.others { skipped.add(@subject(node, "others")) }
-  first_apart_from(skipped, query, count, edit asker)
+  paths = first_apart_from(skipped, query, count, edit asker)
+  prove every all: Sources {
+    if asker.fits(all) and found == @list_in(all, wanted) { paths == @extras_in(all, wanted) }
+  } by {
+    extras_are_found(self, all, wanted, query, skipped)
+  }
+
+  paths
 }
 
 // Returns the first `count` recipes that a query finds, without the skipped ones.
@@ -362,11 +383,32 @@ fn first_apart_from(
   count: Size,
   edit asker: Asker,
 ) -> List<Text> {
+  proved require query.skipped.is_empty()
+  claim asker.follows(old asker)
+  claim every all: Sources {
+    if asker.fits(all) {
+      result == search.at_most(count, query.all_apart_from(all, skipped))
+    }
+  }
+
   // The second search finds just the extras, so a change in it names the ones that came or went. It
   // only skips recipes that are in its way, which lets many short lists share both searches.
-  candidates = run(Query { ..query, limit: count + skipped.size, purpose: :candidates }, edit asker)
+  wide = Query { ..query, limit: count + skipped.size, purpose: :candidates }
+  candidates = run(wide, edit asker)
   in_the_way = candidates.value.filter(path => skipped.has(path))
-  run(Query { ..query, limit: count, skipped: in_the_way, purpose: :extras }, edit asker).value
+  exact = Query { ..query, limit: count, skipped: in_the_way, purpose: :extras }
+  paths = run(exact, edit asker)
+  prove every all: Sources {
+    if asker.fits(all) {
+      paths.value == search.at_most(count, query.all_apart_from(all, skipped))
+    }
+  } by {
+    if asker.fits(all) {
+      both_searches_suffice(query, all, skipped, count, wide, candidates.value, exact, paths.value)
+    }
+  }
+
+  paths.value
 }
 
 // Turns a search's terms into labels. Returns none if no recipe can meet them.
@@ -409,6 +451,7 @@ fn Scope.query(self, node: Node, wanted: Search, edit asker: Asker) -> Query? {
 fn add_term(edit query: Query, term: Term, values: [Text]) -> Bool {
   claim result == (not term.is_wanted or has_words(term, values))
   claim query.order == old query.order and query.limit == old query.limit
+  claim query.skipped == old query.skipped
   claim every dish: Recipe {
     query.matches(dish) == ((old query).matches(dish) and suits(dish, term, values))
   }

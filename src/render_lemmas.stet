@@ -37,6 +37,138 @@ proof fn loses_at_most_one(this: Text, paths: [Text]) {
   claim all_but(this, paths).size >= paths.size - 1
 }
 
+// With only `-` terms, a search comes to each of them.
+proof fn exclusions_never_stop(scope: Scope, all: Sources, wanted: Search, from: Int) {
+  require 0 <= from <= wanted.terms.size, not wanted.others
+  require every term in wanted.terms { not term.is_wanted }
+  claim scope.can_search(all, wanted, from)
+    == every at in from..wanted.terms.size { scope.knows_value(wanted.terms[at].value) }
+  decreases wanted.terms.size - from
+
+  if from < wanted.terms.size { exclusions_never_stop(scope, all, wanted, from + 1) }
+}
+
+proof fn extras_are_found(
+  scope: Scope,
+  all: Sources,
+  wanted: Search,
+  query: Query,
+  skipped: Set<Text>,
+) {
+  require scope.means(all, wanted.terms.filter(term => not term.is_wanted), query),
+    query.order is :newest
+  require every path: Text {
+    skipped.has(path)
+      == (scope.list_in(all, wanted).has(path) or (wanted.others and scope.recipe == some(path)))
+  }
+
+  claim scope.extras_in(all, wanted)
+    == search.at_most(scope.shortfall(all, wanted), query.all_apart_from(all, skipped))
+
+  filter_same(
+    search.in_order(:newest, all),
+    path => query.belongs(all, path) and not skipped.has(path),
+    path => scope.offers(all, wanted, path),
+  )
+}
+
+proof fn both_searches_suffice(
+  query: Query,
+  all: Sources,
+  skipped: Set<Text>,
+  count: Size,
+  wide: Query,
+  candidates: [Text],
+  exact: Query,
+  paths: [Text],
+) {
+  require wide.order == query.order,
+    wide.limit == some(count + skipped.size),
+    wide.finds(all, candidates)
+  require exact.order == query.order, exact.limit == some(count), exact.finds(all, paths)
+  require every path: Text { wide.belongs(all, path) == query.belongs(all, path) }
+  require every path: Text {
+    exact.belongs(all, path)
+      == (query.belongs(all, path) and not (candidates.has(path) and skipped.has(path)))
+  }
+
+  claim paths == search.at_most(count, query.all_apart_from(all, skipped))
+
+  search.answer_is_sifted(wide, all, candidates)
+  search.answer_is_sifted(exact, all, paths)
+  search.has_no_repeats(wide, all, candidates)
+  spec every_recipe = search.in_order(query.order, all)
+  spec pool = every_recipe.filter(path => wide.belongs(all, path))
+  spec in_the_way = candidates.filter(path => skipped.has(path))
+  skips_enough(pool, skipped, count, candidates, in_the_way)
+  filter_twice(
+    every_recipe,
+    path => wide.belongs(all, path),
+    path => not in_the_way.has(path),
+    path => exact.belongs(all, path),
+  )
+  filter_twice(
+    every_recipe,
+    path => wide.belongs(all, path),
+    path => not skipped.has(path),
+    path => query.belongs(all, path) and not skipped.has(path),
+  )
+}
+
+proof fn filter_twice(
+  paths: [Text],
+  first: fn(Text) -> Bool,
+  second: fn(Text) -> Bool,
+  both: fn(Text) -> Bool,
+) {
+  require every path in paths { both(path) == (first(path) and second(path)) }
+  claim paths.filter(first).filter(second) == paths.filter(both)
+}
+
+spec fn is_without_repeats(paths: [Text]) -> Bool {
+  every j in 0..paths.size {
+    every i in 0..j { paths[i] != paths[j] }
+  }
+}
+
+proof fn nothing_is_listed_twice(scope: Scope, all: Sources, wanted: Search) {
+  spec found = scope.list_in(all, wanted)
+  spec extras = scope.extras_in(all, wanted)
+  claim is_without_repeats(found + extras)
+
+  search.has_no_repeats(Query { order: wanted.order }, all, search.in_order(wanted.order, all))
+  search.has_no_repeats(Query { order: :newest }, all, search.in_order(:newest, all))
+  prove is_without_repeats(found)
+  prove is_without_repeats(extras)
+  prove every path in extras { not found.has(path) }
+}
+
+// A skipped recipe that isn't among the candidates comes too late to matter.
+proof fn skips_enough(
+  pool: [Text],
+  skipped: Set<Text>,
+  count: Size,
+  candidates: [Text],
+  in_the_way: [Text],
+) {
+  require candidates == search.at_most(count + skipped.size, pool)
+  require in_the_way == candidates.filter(path => skipped.has(path))
+  require every j in 0..candidates.size {
+    every i in 0..j { candidates[i] != candidates[j] }
+  }
+
+  claim search.at_most(count, pool.filter(path => not in_the_way.has(path)))
+    == search.at_most(count, pool.filter(path => not skipped.has(path)))
+
+  spec rest = pool[candidates.size..]
+  prove pool == candidates + rest
+  filter_join(candidates, rest, path => not in_the_way.has(path))
+  filter_join(candidates, rest, path => not skipped.has(path))
+  filter_same(candidates, path => not in_the_way.has(path), path => not skipped.has(path))
+  pigeonhole(in_the_way, path => path, skipped.keys())
+  prove candidates.filter(path => not skipped.has(path)).size == candidates.size - in_the_way.size
+}
+
 proof fn labels_suit(dish: Recipe, term: Term, values: [Text], words: [Text], labels: [Text]) {
   require every word: Text { words.has(word) == stands_for(term, values, word) }
   require labels.size == words.size

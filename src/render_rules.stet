@@ -39,8 +39,7 @@ spec fn pages_for(recipes: Int, page_size: Int) -> Int {
   if recipes <= 0 or page_size <= 0 { 1 } else { (recipes - 1) / page_size + 1 }
 }
 
-spec fn on_page(paths: [Text], page_size: Int?, number: Int) -> [Text] {
-  size = page_size else return paths
+spec fn on_page(paths: [Text], size: Int, number: Int) -> [Text] {
   from = (number - 1) * size
   if size >= 0 and 0 <= from <= paths.size { paths[from..min(from + size, paths.size)] } else { [] }
 }
@@ -146,8 +145,10 @@ spec fn Scope.after_each(
 spec fn Scope.subjects_in(self, all: Sources, head: Head) -> [Text]? {
   opaque
   match head {
-    :search(wanted) if @can_search(all, wanted, 0) =>
-      on_page(@list_in(all, wanted), wanted.page_size, @number)
+    :search(wanted) if @can_search(all, wanted, 0) and wanted.page_size is some(size) =>
+      on_page(@list_in(all, wanted), size, @number)
+    :search(wanted) if @can_search(all, wanted, 0) and @can_top_up(all, wanted) =>
+      @list_in(all, wanted) + @extras_in(all, wanted)
     :recipe(id) if @knows_value(id) =>
       recipes_in(all, @values_in(all, id), @values_in(all, id).size)
     :items(name) if @knows(name) => @values_in(all, :variable(name))
@@ -249,7 +250,7 @@ spec fn Scope.wants(self, all: Sources, terms: [Term], path: Text) -> Bool {
   all.get(path) is some(:recipe(dish)) and every term in terms { @admits(all, term, dish) }
 }
 
-// The list that a search should show.
+// The list that a search should find, before any extras.
 spec fn Scope.list_in(self, all: Sources, wanted: Search) -> [Text] {
   opaque
   listed = search.in_order(wanted.order, all).filter(path => @wants(all, wanted.terms, path))
@@ -267,17 +268,47 @@ spec fn Scope.can_search(self, all: Sources, wanted: Search, from: Int) -> Bool 
   @knows_value(term.value) and (@is_hopeless(all, term) or @can_search(all, wanted, from + 1))
 }
 
+// How many extras a list has room for.
+spec fn Scope.shortfall(self, all: Sources, wanted: Search) -> Int {
+  fill = wanted.fill else return 0
+  max(min(fill, wanted.limit else fill) - @list_in(all, wanted).size, 0)
+}
+
+// Whether a recipe could be an extra. It needn't have what the search wants, but it can't have what
+// the search leaves out.
+spec fn Scope.offers(self, all: Sources, wanted: Search, path: Text) -> Bool {
+  all.get(path) is some(:recipe(dish))
+    and (every term in wanted.terms { term.is_wanted or @admits(all, term, dish) })
+    and not @list_in(all, wanted).has(path)
+    and not (wanted.others and @recipe == some(path))
+}
+
+spec fn Scope.extras_in(self, all: Sources, wanted: Search) -> [Text] {
+  opaque
+  on_offer = search.in_order(:newest, all).filter(path => @offers(all, wanted, path))
+  search.at_most(@shortfall(all, wanted), on_offer)
+}
+
+// Extras need every `-` term and `others`, even if the search stopped before it came to them.
+spec fn Scope.can_top_up(self, all: Sources, wanted: Search) -> Bool {
+  @shortfall(all, wanted) == 0
+    or ((every term in wanted.terms { term.is_wanted or @knows_value(term.value) })
+      and (not wanted.others or @recipe is not none))
+}
+
 // Whether the query matches just the recipes that meet all these terms.
 spec fn Scope.means(self, all: Sources, terms: [Term], query: Query) -> Bool {
-  every dish: Recipe {
+  query.skipped.is_empty() and every dish: Recipe {
     query.matches(dish) == every term in terms { @admits(all, term, dish) }
   }
 }
 
 // What a reader would mind: a list with -tags:nuts never shows a recipe that has nuts among its
-// tags, whatever else its value names. A list of others never shows the recipe at hand.
+// tags, whatever else its value names. A list of others never shows the recipe at hand. That goes
+// for its extras too.
 pub proof fn lists_hide_the_unwanted(scope: Scope, all: Sources, wanted: Search, shown: Text) {
   require scope.list_in(all, wanted).has(shown)
+    or (scope.subjects_in(all, :search(wanted)) is some(listed) and listed.has(shown))
   claim not (wanted.others and scope.recipe == some(shown))
   claim all.get(shown) is some(:recipe(dish)) and every term in wanted.terms {
     term.is_wanted or every value in scope.values_in(all, term.value) {
@@ -293,7 +324,7 @@ pub proof fn lists_hide_the_unwanted(scope: Scope, all: Sources, wanted: Search,
     }
   }
 
-  prove scope.wants(all, wanted.terms, shown)
+  prove scope.wants(all, wanted.terms, shown) or scope.offers(all, wanted, shown)
 }
 
 // A list only does without a recipe that belongs in it if it's full, even with `others`.
@@ -303,6 +334,50 @@ pub proof fn lists_are_never_short(scope: Scope, all: Sources, wanted: Search, p
     or wanted.limit == some(scope.list_in(all, wanted).size)
 
   prove search.in_order(wanted.order, all).has(path)
+}
+
+// What a reader would mind of `fill`: a recipe that's shown twice, or an extra that's ahead of one
+// that the search finds, or there in its place.
+pub proof fn extras_do_no_harm(scope: Scope, all: Sources, wanted: Search, shown: [Text]) {
+  spec found = scope.list_in(all, wanted)
+
+  require wanted.page_size is none, scope.subjects_in(all, :search(wanted)) == some(shown)
+
+  claim every j in 0..shown.size {
+    every i in 0..j { shown[i] != shown[j] }
+  }
+
+  claim shown.size >= found.size and shown[..found.size] == found
+  claim if wanted.fill is some(fill) { shown.size <= max(fill, found.size) } else { shown == found }
+  claim if wanted.limit is some(limit) { shown.size <= limit }
+  claim every path: Text {
+    if scope.wants(all, wanted.terms, path) and not (wanted.others and scope.recipe == some(path)) {
+      found.has(path) or shown == found
+    }
+  } by {
+    if scope.wants(all, wanted.terms, path) and not (wanted.others and scope.recipe == some(path)) {
+      lists_are_never_short(scope, all, wanted, path)
+    }
+  }
+
+  prove shown == found + scope.extras_in(all, wanted)
+  prove scope.extras_in(all, wanted).size <= scope.shortfall(all, wanted)
+  nothing_is_listed_twice(scope, all, wanted)
+}
+
+// A list with `fill` only stays short if there's nothing left to offer.
+pub proof fn lists_are_topped_up(
+  scope: Scope,
+  all: Sources,
+  wanted: Search,
+  shown: [Text],
+  path: Text,
+) {
+  require wanted.page_size is none, scope.subjects_in(all, :search(wanted)) == some(shown)
+  require scope.offers(all, wanted, path), not shown.has(path)
+  claim if wanted.fill is some(fill) { shown.size >= fill or wanted.limit == some(shown.size) }
+
+  prove search.in_order(:newest, all).has(path)
 }
 
 // What the paged `each` of a template shows on its first `count` pages, one after another.

@@ -28,7 +28,7 @@ pub fn Query.matches(self, found: Recipe) -> Bool {
 }
 
 pub fn Query.narrow(edit self, take labels: List<Text>, are_wanted: Bool) {
-  claim @order == old @order and @limit == old @limit
+  claim @order == old @order and @limit == old @limit and @skipped == old @skipped
   claim every dish: Recipe {
     @matches(dish)
       == ((old self).matches(dish)
@@ -180,6 +180,11 @@ pub proof fn answer_is_sifted(query: Query, all: Sources, paths: [Text]) {
   }
 
   answer_is_unique(query, all, paths, at_most(query.limit, sifted))
+}
+
+// All that the query would find if it had no limit, without the skipped ones.
+pub spec fn Query.all_apart_from(self, all: Sources, skipped: Set<Text>) -> [Text] {
+  in_order(@order, all).filter(path => @belongs(all, path) and not skipped.has(path))
 }
 
 pub spec fn at_most(limit: Int?, paths: [Text]) -> [Text] {
