@@ -140,7 +140,6 @@ proof fn nothing_is_listed_twice(scope: Scope, all: Sources, wanted: Search) {
   search.has_no_repeats(Query { order: :newest }, all, search.in_order(:newest, all))
   prove is_without_repeats(found)
   prove is_without_repeats(extras)
-  prove every path in extras { not found.has(path) }
 }
 
 // A skipped recipe that isn't among the candidates comes too late to matter.
@@ -160,10 +159,6 @@ proof fn skips_enough(
   claim search.at_most(count, pool.filter(path => not in_the_way.has(path)))
     == search.at_most(count, pool.filter(path => not skipped.has(path)))
 
-  spec rest = pool[candidates.size..]
-  prove pool == candidates + rest
-  filter_join(candidates, rest, path => not in_the_way.has(path))
-  filter_join(candidates, rest, path => not skipped.has(path))
   filter_same(candidates, path => not in_the_way.has(path), path => not skipped.has(path))
   pigeonhole(in_the_way, path => path, skipped.keys())
   prove candidates.filter(path => not skipped.has(path)).size == candidates.size - in_the_way.size

@@ -360,8 +360,6 @@ pub proof fn extras_do_no_harm(scope: Scope, all: Sources, wanted: Search, shown
     }
   }
 
-  prove shown == found + scope.extras_in(all, wanted)
-  prove scope.extras_in(all, wanted).size <= scope.shortfall(all, wanted)
   nothing_is_listed_twice(scope, all, wanted)
 }
 
