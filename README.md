@@ -105,6 +105,7 @@ Any block can have an `{% else %}`, for when there's nothing to show. A search i
 | `others` | all but the recipe at hand |
 | `newest`, `oldest`, `alphabetical` | an order. Ties, and searches with no order, go by path |
 | `first 10` | at most that many |
+| `fill 3` | extras from the rest of the site, if fewer than that are found |
 | `paged 10` | that many on each page |
 
 A term's value, whether it's quoted or from a `$field` or `$item`, stands for its pieces between
@@ -133,6 +134,17 @@ On `- ` lines, **a tag needs a line to itself for `slug` to lead to its page.** 
 With `{% each tags:soup newest paged 10 %}`, soups.html is rendered once for each ten recipes, as
 soups.html, soups.2.html and so on. `first` limits the whole list, and an empty list has one page.
 `paged` can go once in a template in pages/, including a value's, in an `each` outside any block.
+
+### Short lists
+
+If `{% each tags:soup alphabetical fill 3 %}` finds one soup, it shows that and then two *extras*: the
+newest of the other recipes, with ties by path. It stops early if there are none left to offer.
+
+**Extras still obey `-` terms and `others`,** so `tags:dinner -tags:nuts fill 3` is never topped up with
+nuts. They needn't meet the other terms, so `diet:vegan fill 3` can show a recipe that isn't vegan.
+
+`fill` never shortens a list, `first` limits the whole of it, and `else` only shows if it's still empty.
+`fill` needs a number of at least 1, and can go once in any `each` that isn't `paged`.
 
 ### Clashes
 
@@ -163,11 +175,15 @@ clashes, all its pages are left out.**
 
 - In a recipe that's accepted, a field's items are just those that are typed for it, between commas
   or on `- ` lines. A search's term matches just those, and the pieces between a `- ` line's commas.
-- A search shows just the recipes that meet its terms, in its order and up to its limit, with
+- A search finds just the recipes that meet its terms, in its order and up to its limit, with
   `$field` and `others` too. It only does without one if the list is full of earlier ones, so
   removing a recipe from a top ten brings in the next.
-- A list with `-tags:nuts` never shows a recipe that has nuts among its tags. Nor does one whose value
-  has nuts as any of its pieces between commas, whether that's quoted or from a `$field` or `$item`.
+- A list shows what its search finds, and with `fill` then the newest recipes that are on offer, until
+  it has enough or there are none left. No recipe is in it twice, an extra never takes the place of
+  one that's found, and `first` and `others` hold for the whole of it.
+- A list with `-tags:nuts` never shows a recipe that has nuts among its tags, even as an extra. Nor
+  does one whose value has nuts as any of its pieces between commas, whether that's quoted or from a
+  `$field` or `$item`.
 - Between them, the pages of a paged list show each of its recipes exactly once, in order. If one of
   them is in the site then all are, and `previous` and `next` only lead to those.
 - No accepted recipe has a tag with any of `[ ] ; # "`, or a line of its body that begins with `tags:`.
@@ -201,15 +217,15 @@ the site on the disk settles to a full rebuild and other pages are untouched, is
 
 - on generated recipes, templates and histories, against a model that shares no code with the program
   (src/model.tests). Tags are typed in many ways, values' pages and paged lists come, go and clash,
-  and a touched page has to be given just the reasons that are true of it.
+  short lists are topped up, and a touched page has to be given just the reasons that are true of it.
   Such histories also go through the watcher, with events and without;
 - under simulated kills, power cuts and disk failures, none of which may leave half a page;
 - on real inotify (test/watch.py), with a queue overflow, changes that have no event, and three
   writers at once.
 
 That another site is left alone is tested, with one in each kind of place, under `build` and `watch`.
-So are the refusal of a tag in quotation marks or of a misplaced `paged`, and the warning about a field
-that no recipe has.
+So are the refusal of a tag in quotation marks or of a misplaced `paged` or `fill`, and the warning
+about a field that no recipe has.
 
 Every space, invisible character and quotation mark that Unicode lists is tried in a search.
 
@@ -217,8 +233,9 @@ Every space, invisible character and quotation mark that Unicode lists is tried 
 
 With 10,000 recipes (test/large.py), the first build took about 1.5 s, a sweep 0.5 s, and an edit
 reached the site in under 0.1 s. They take about 170 MB. With 500 tags in pages of 20 as well
-(test/tags.py), the first build took 2 to 3 s, and retagging a recipe 0.1 to 0.3 s. Three things cost
-much more:
+(test/tags.py), the first build took 2 to 3 s, and retagging a recipe 0.1 to 0.3 s. With a list to
+top up on each recipe's page (test/fill.py), the first build took about 1.5 s, and a new recipe that's
+an extra on them all took 2.5 s. Three things cost much more:
 
 - **Listing every tag on every tag's page,** since one change can then rewrite them all. For those
   1,500 pages, a new tag took about 1 s. With a `count` beside each tag, any retagging took 2 to 3 s,
@@ -226,6 +243,8 @@ much more:
 - **A search that differs on each recipe's page,** since each distinct search reads every recipe.
   With 10,000 recipes that nearly all have different tags, a build took about 5 s with
   `tags:$tags`, and 15 to 20 s with `-tags:$avoid newest first 3`, as did adding one recipe. With
-  `count -tags:$avoid`, which remembers each whole list, it needed 6 GB.
+  `count -tags:$avoid`, which remembers each whole list, it needed 6 GB. Short lists with the
+  same `-` terms share their searches for extras, but topping up `-tags:$avoid` on every page took a
+  minute.
 - **Large files in pages/,** since the whole site is held in memory, and a sweep reads it all again.
   Watching 900 MB of photographs took 1.8 GB.
