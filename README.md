@@ -163,27 +163,28 @@ clashes, all its pages are left out.**
   if it, or another page of its list, is broken or clashes, or if its value has no usable slug.
 - A value's page is in its template's folder. It's only there if no file or folder in pages/, and no
   other value or template, has or wants its name.
-- Once it has taken in a reading of the whole source folder, its pages are those of a new run that's
-  given the same reading, whatever it had missed before.
+- After a sweep, the pages are those of a new run that read the same sources, whatever events were
+  missed before.
 - A page depends only on the answers to its lookups, including those that found nothing. Each is
   remembered until that page is rendered again or removed, and no remembered answer is out of date.
-- The pages that a change hands on for writing or removal are just those that differ. A page isn't
-  among them if its lookups give the same answers, as do those of the rest of its list if it's paged,
-  and no source or value that would make it has come or gone.
+- After a change, just the pages that differ are picked to be written or removed. A page is never
+  picked if its lookups give the same answers, unless a source or value that would make it has come
+  or gone. For a paged list, that means the lookups of all its pages.
 
 **Lists** (src/recipe_rules.stet, src/render_rules.stet)
 
-- In a recipe that's accepted, a field's items are just those that are typed for it, between commas
-  or on `- ` lines. A search's term matches just those, and the pieces between a `- ` line's commas.
+- In a recipe that's accepted, a field's items are just those that are typed for it above the first
+  blank line, between commas or on `- ` lines. A search's term matches just those, and the pieces
+  between a `- ` line's commas.
 - A search finds just the recipes that meet its terms, in its order and up to its limit, with
-  `$field` and `others` too. It only does without one if the list is full of earlier ones, so
+  `$field` and `others` too. It only leaves one out if the list is full of earlier ones, so
   removing a recipe from a top ten brings in the next.
-- A list shows what its search finds, and with `fill` then the newest recipes that are on offer, until
-  it has enough or there are none left. No recipe is in it twice, an extra never takes the place of
-  one that's found, and `first` and `others` hold for the whole of it.
-- A list with `-tags:nuts` never shows a recipe that has nuts among its tags, even as an extra. Nor
-  does one whose value has nuts as any of its pieces between commas, whether that's quoted or from a
-  `$field` or `$item`.
+- An `each` shows what its search finds. With `fill`, the newest of the other recipes follow, until it
+  has enough or there are none left. Those extras obey only `-` terms, `others` and `first`.
+- An `each` never shows a recipe twice, and an extra never takes the place of one that's found.
+- A list with `-tags:nuts` never shows a recipe that has the tag `nuts`, even as an extra. The same
+  goes for `-tags:"nuts, eggs"`, and for a `$field` or `$item` that has nuts in such a list. A
+  mistyped tag is another tag, as "Recipes" says above.
 - Between them, the pages of a paged list show each of its recipes exactly once, in order. If one of
   them is in the site then all are, and `previous` and `next` only lead to those.
 - No accepted recipe has a tag with any of `[ ] ; # "`, or a line of its body that begins with `tags:`.
@@ -192,18 +193,23 @@ clashes, all its pages are left out.**
 
 - No page is written in place. Bytes only go to a draft or the .larder file, and a draft is only
   renamed once it has been synced.
-- A folder is only taken for a site once it's been seen to have the .larder that larder writes, or
-  no .larder and only hidden names. Each sweep or batch of changes sees that afresh, before it writes
-  or removes anything there.
+- A folder is only taken for a site if it has the .larder that larder writes, or no .larder and only
+  hidden names. It's proved that each sweep or batch of changes makes this check before it writes or
+  removes anything. That the folder it checks is SITE is only tested.
 
-**Where the proofs stop.** They start from a template as it's been parsed. They also take these from
-the code, so a slip in one is left to the tests: which files are sources and which recipes are
-broken, the names of pages and parts, links, a field's text as it's shown whole, the values of `id`,
-`folder` and `body`, what a date is, and which spellings count as the same word, or as an empty one.
-The same goes for which values a field has, their spelling and order, and their slugs, of which it's
-only proved that they have no dot or slash.
-They don't say which files are removed from SITE, or cover a change to a folder just after larder has
-looked at it. Nor do they rule out a panic or running out of memory.
+**Where the proofs stop.** They assume that these are right, so a slip in one is left to the tests:
+
+- how a template's text is read, including that `-tags:nuts` is taken as a `-` term;
+- which files are sources, what each is for, and which recipes are broken;
+- the names of pages and parts, and links;
+- a field's text as it's shown whole, the values of `id`, `folder` and `body`, and what a date is;
+- which spellings count as the same word, or as an empty one;
+- which values a field has, their spelling and order, and their slugs. Of a slug, it's only proved
+  that it has no dot or slash.
+
+The proofs don't say that the files in SITE match the pages in memory, which files are removed from
+it, or that a reason is true. They don't cover a change to a folder just after larder has looked at
+it, or rule out a panic or running out of memory.
 
 ## What's checked at run time
 
@@ -211,7 +217,7 @@ The limits in package.stet only let it read SOURCE and write SITE.
 
 ## What's only tested
 
-What the proofs take from the code, the explanations and error messages, reading the sources,
+What the proofs assume, the explanations and error messages, reading the sources,
 following events, and bringing the disk into line with the pages in memory. So the whole promise, that
 the site on the disk settles to a full rebuild and other pages are untouched, is tested:
 
