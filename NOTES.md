@@ -1,7 +1,7 @@
 # Notes
 
 ## Open questions
-- **Should `fill` offer a recipe that a `-` term leaves out?** The ticket tops up "from the rest of the site", but rule 2 says that a list without nuts never shows a recipe that's tagged nuts. I kept the rule, for every `-` term, since larder can't tell which are about allergies. So `tags:dinner -tags:nuts fill 3` stays short if only recipes with nuts are left.
+None.
 
 ## Rules that must always hold
 1. Once things settle, my site is byte for byte what a full rebuild would make, even if events were lost.
@@ -14,7 +14,7 @@
 8. Across a paged list, each recipe that belongs appears exactly once, in order. Once things settle, `previous` and `next` never lead to a missing page.
 9. Once things settle, no page is missing or left over, whatever tags came and went, even if events were lost.
 10. No value puts a page outside its template's folder, or over another page.
-11. No recipe is in a list twice, and an extra never takes the place of a recipe that the search finds. A search without `fill` has no extras.
+11. No recipe is in a list twice, and an extra never takes the place of a recipe that the search finds. `fill` never offers a recipe that a `-` term leaves out, and a search without `fill` has no extras.
 
 ## Other rules
 - A page that's rendered again and comes out the same isn't written.
