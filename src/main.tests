@@ -520,6 +520,42 @@ test "a site inside another is left alone, even if a page would go there" with s
   })
 }
 
+test "an inner site is left alone though its .larder was altered, but can't be built"
+    with scenarios {
+  files: [(Str, [u8])] = [
+    ("in/pages/index.html", "Hello"),
+    ("site/.larder", marker),
+    ("site/fr/.larder", "larder removes other files from this folder.\r\n"),
+    ("site/fr/index.html", "Bonjour"),
+    ("site/fr/.git/HEAD", "mine\n"),
+    ("site/de/.larder", ""),
+    ("site/de/index.html", "Hallo"),
+    ("site/old/es/.larder/notes.txt", "mine\n"),
+    ("site/old/es/index.html", "Hola"),
+    ("site/old/stray.html", "old"),
+  ]
+  scenarios.run(main, autostart: false, files: files, () => {
+    places: List<Text> = ["site/fr", "site/de", "site/old/es"]
+    inner = places.map(place => tree_of(place))
+    expect run_command("build in site") == CommandResult {
+      stdout: "removed old/stray.html: no source makes it\n"
+        + "wrote index.html: it was missing from the site\n",
+    }
+
+    write_file("in/pages/fr/index.html", "Salut")
+    write_file("in/pages/new.html", "New")
+    expect run_command("build in site") == CommandResult {
+      exit_code: 2,
+      stdout: "wrote new.html: it was missing from the site\n",
+      stderr: "larder: fr/index.html: it can't be written, since fr is another site\n",
+    }
+
+    expect run_command("build in site/fr")
+      == refusal("the site's folder has other files, so name a new or empty one")
+    expect places.map(place => tree_of(place)) == inner
+  })
+}
+
 // Gives another site the names that the outer one uses too. Returns all that it then has.
 fn make_inner_site(place: Str) -> (List<Text>, Map<Text, List<u8>>) {
   for above in recipe.folders_above("{place}/") {
