@@ -1,6 +1,7 @@
 // These tests run the real main on a simulated machine.
 import file_details
 import io
+import sim { one_of }
 import system
 import server/scenarios {
   CommandResult, HostProcess, check_concurrent, main_host, read_file, remove_file, run_command,
@@ -633,6 +634,45 @@ test "wherever another site is, it's untouched, and holds up just the pages that
     outer.retain((path, _) => not path.starts_with("{place}/"))
     pages.retain((page, _) => not held_up.has(page))
     expect outer == pages
+  })
+}
+
+// Puts anything at all under the name .larder.
+fn make_any_marker(place: Str, contents: [u8]) {
+  path = "{place}/.larder"
+  remove_file(path)
+  match Sim.below(6) {
+    0 => write_file(path, contents)
+    1 => write_file(path, concat([marker.trim(), contents]))
+    2 => write_file("{path}/stock", contents)
+    3 => io.make_folders(system.any_path(path))
+    4 => file_details.make_symlink("../.larder", system.any_path(path))
+    else => file_details.make_symlink("nowhere", system.any_path(path))
+  }
+
+  if read_file(path) is not none and Sim.below(3) == 0 {
+    file_details.chmod(system.any_path(path), 0)
+  }
+}
+
+test "whatever a folder's .larder is, nothing in that folder is changed" (contents: List<u8>)
+    with scenarios {
+  set_time_limit(120s)
+  in_kitchen(() => {
+    place: Text = one_of([
+      "site/fr", "site/a/b/fr", "site/a/.fr", "site/.partial-tree-of-site", "site/recipes",
+      "site/recipes/old", "site/recipes/new", "site/soups.html", "site/soups.html/a/fr",
+      "site/.larder-drafts", "site/.larder-drafts/fr",
+    ])
+    is_watched = Sim.below(2) == 0
+    if is_watched { _ = start_watching() } else { _ = run_command("build in site") }
+    _ = make_inner_site(place)
+    make_any_marker(place, contents)
+    inner = tree_of(place)
+
+    change_the_soups()
+    if is_watched { wait(2m) } else { _ = run_command("build in site") }
+    expect tree_of(place) == inner
   })
 }
 
