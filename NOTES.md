@@ -10,7 +10,7 @@ None.
 4. A lookup that found nothing is remembered too, so a page changes when the recipe or file that it wanted arrives.
 5. I'm told why each page was touched, and the reason is true.
 6. A visitor never gets half a page.
-7. Nothing is changed outside the site's folder, in another site that's inside it, or in a folder that a new run would refuse. A folder of my own files is never taken for a site.
+7. Nothing is changed outside the site's folder, in a folder inside it that has a .larder, or in a folder that a new run would refuse. A folder of my own files is never taken for a site.
 8. Across a paged list, each recipe that belongs appears exactly once, in order. Once things settle, `previous` and `next` never lead to a missing page.
 9. Once things settle, no page is missing or left over, whatever tags came and went, even if events were lost.
 10. No value puts a page outside its template's folder, or over another page.
@@ -25,7 +25,7 @@ None.
 - Each page that another site is in the way of is named. A site at or below SITE/.larder-drafts is in the way of them all, and nothing is written.
 - If the system has no inotify watches to spare, the watcher says so, and goes on with sweeps alone.
 - Once `build` has exited with 0 or 1, its pages survive a power cut. The watcher's latest pages may go back to their earlier versions until it runs again.
-- A folder whose .larder isn't exactly as larder writes it is refused. Inside SITE, such a folder is no site, and is removed like any other.
+- A run straight into a folder whose .larder isn't exactly as larder writes it is refused.
 - Only one run can write a site at a time. Another exits with 2.
 - SOURCE needs a recipes/ or a pages/ folder, or the site is left alone. SITE may be inside SOURCE, but not inside recipes/, pages/ or parts/, and SOURCE can't be inside SITE.
 - A source whose name, or whose folder's name, begins with `.` or `#` or ends with `~` is ignored. So is a file in recipes/ that doesn't end in .recipe.

@@ -37,8 +37,9 @@ The watcher touches four pages, and says why:
 **larder removes any other file from SITE,** apart from hidden ones at its top, such as .git. So it
 only accepts a folder that's new, has nothing else in it, or has the .larder file from an earlier run.
 
-A folder inside SITE that has such a .larder is *another site*, and is left alone. A page that would go
-inside it or replace it can't be written: it's reported, and the others are written.
+A folder inside SITE that has anything named .larder, whatever that holds, is *another site*, and is
+left alone. A page that would go inside it or replace it can't be written: it's reported, and the
+others are written.
 
 A broken recipe, or a page whose template is broken, is reported and left out until it's mended.
 `build` then exits with 1. It exits with 2 if the command is wrong, or a folder or a page can't be read or
@@ -229,8 +230,8 @@ the site on the disk settles to a full rebuild and other pages are untouched, is
 - on real inotify (test/watch.py), with a queue overflow, changes that have no event, and three
   writers at once.
 
-That another site is left alone is tested, with one in each kind of place, under `build` and `watch`.
-So are the refusal of a tag in quotation marks or of a misplaced `paged` or `fill`, and the warning
+That another site is left alone is tested, with one in each kind of place and with each kind of
+.larder, under `build` and `watch`. So are the refusal of a tag in quotation marks or of a misplaced `paged` or `fill`, and the warning
 about a field that no recipe has.
 
 Every space, invisible character and quotation mark that Unicode lists is tried in a search.

@@ -686,21 +686,6 @@ test "a site where the drafts would go isn't discarded with them" with scenarios
   })
 }
 
-test "a folder with any other .larder is no site, and is removed" with scenarios {
-  in_kitchen(() => {
-    expect run_command("build in site").exit_code == 0
-    write_file("site/fr/index.html", "Bonjour")
-    match each(0..4) {
-      0 => write_file("site/fr/.larder", marker.trim())
-      1 => write_file("site/fr/.larder", marker.upper_ascii())
-      2 => write_file("site/fr/.larder/stock", marker)
-      else => file_details.make_symlink("../.larder", "site/fr/.larder")
-    }
-
-    expect run_command("build in site").exit_code == 0 and not io.exists("site/fr")
-  })
-}
-
 test "two watchers, with one's site inside the other's, each keep to their own" with scenarios {
   in_kitchen(() => {
     outer = start_watching()

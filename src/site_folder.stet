@@ -61,7 +61,10 @@ pub fn SiteFolder.is_at(self, path: Path) -> Bool {
   @folder.stat() is some(held) and held.is_same_file(there)
 }
 
-fn SiteFolder.is_another_site(self, path: Str) -> Bool { @holds("{path}/{marker}", marker_text) }
+// It takes an exact marker to let larder change a folder, but anything of that name spares one.
+fn SiteFolder.is_another_site(self, path: Str) -> Bool {
+  @folder.stat("{path}/{marker}") is not none
+}
 
 // Returns the other site that a path is inside, if any. One can be made at any time, so this is
 // asked before each change.
