@@ -1401,3 +1401,111 @@ test "the watcher keeps a list's extras up to date, and names those that came or
 }
 
 fn untagged(title: Str, day: Int) -> Text { "title: {title}\ndate: 2027-01-0{day}" }
+
+const satay_and_leek: [(Str, [u8])] = [
+  ("in/parts/recipe.html", `{{ title }}`),
+  (
+    "in/recipes/satay.recipe",
+    "title: Satay\ndate: 2027-01-05\ntags: dinner, nuts\nprice: $5\nnote: hot; sweet\n"
+      + "avoid: [x], $item, nuts\n",
+  ),
+  (
+    "in/recipes/soups/cold/leek.recipe",
+    "title: Leek\ndate: 2027-01-03\ntags: dinner, lunch/supper\nprice: $3\n",
+  ),
+]
+
+const their_pages: List<(Str, Str)> = [
+  ("recipes/satay.html", "Satay"),
+  ("recipes/soups/cold/leek.html", "Leek"),
+]
+
+fn titles(search: Str) -> Text { "\{% each {search} %}\{\{ title }};\{% end %}" }
+
+test "each template with a mistyped value is reported with its line" with scenarios {
+  scenarios.run(main, autostart: false, files: satay_and_leek, () => {
+    mistyped: List<(Text, Text)> = [
+      ("without/[tags]", titles(`-tags:"$item"`)),
+      ("braces/[tags]", titles(`-tags:"{{ item }}"`)),
+      ("bare/[tags]", titles(`-tags:{{item}}`)),
+      ("piece", titles(`-note:"eggs, $avoid"`)),
+      ("brackets", titles(`-tags:[nuts]`)),
+      ("semicolon", titles(`-tags:nuts;eggs`)),
+      ("hash", `{% count tags:"#dinner" %}`),
+      ("slash", titles(`-folder:soups/`)),
+      ("rooted", titles(`-id:/satay`)),
+      ("skipped", `{% recipe absent %}` + titles(`-tags:[nuts]`) + `{% end %}`),
+    ]
+    for (name, text) in mistyped { write_file("in/pages/{name}.html", text) }
+    result = build_with(
+      sources: [("pages/good.html", titles("-tags:nuts"))],
+      kept: their_pages,
+      written: [("good.html", "Leek;")],
+    )
+    expect result.exit_code == 1 and result.stdout.lines().size == 1
+    expect result.stderr.lines().size == mistyped.size
+    for (name, _) in mistyped {
+      expect result.stderr.contains("larder: pages/{name}.html: line 1: ")
+    }
+  })
+}
+
+test "a search with two orders or two limits is broken, until it has one" with scenarios {
+  scenarios.run(main, autostart: false, files: satay_and_leek, () => {
+    write_file("site/orders.html", "\nSatay;Leek;")
+    write_file("site/firsts.html", "Satay;")
+    broken = build_with(
+      sources: [
+        ("pages/orders.html", "\n" + titles("alphabetical newest")),
+        ("pages/firsts.html", titles("first 3 first 1")),
+        ("pages/again.html", titles("newest newest")),
+      ],
+      kept: their_pages,
+      written: [],
+    )
+    expect broken == CommandResult {
+      exit_code: 1,
+      stdout: "removed orders.html: its template is broken\n"
+        + "removed firsts.html: its template is broken\n",
+      stderr: "larder: pages/again.html: line 1: a search can only have one order\n"
+        + "larder: pages/firsts.html: line 1: a search can only have one `first`\n"
+        + "larder: pages/orders.html: line 2: a search can only have one order\n",
+    }
+
+    mended = build_with(
+      sources: [
+        ("pages/orders.html", titles("newest")),
+        ("pages/firsts.html", titles("first 1")),
+        ("pages/again.html", titles("oldest first 1 fill 1")),
+      ],
+      kept: their_pages,
+      written: [("again.html", "Leek;"), ("firsts.html", "Satay;"), ("orders.html", "Satay;Leek;")],
+    )
+    expect mended.exit_code == 0 and mended.stdout.lines().size == 3
+  })
+}
+
+test "the same marks are ordinary in other values, and in one from a field" with scenarios {
+  scenarios.run(main, autostart: false, files: satay_and_leek, () => {
+    result = build_with(
+      sources: [
+        ("pages/price.html", titles(`price:"$5"`)),
+        ("pages/note.html", titles(`-note:"hot; sweet"`)),
+        ("pages/folder.html", titles(`folder:soups/cold`)),
+        ("pages/id.html", titles(`-id:soups/cold/leek`)),
+        ("pages/meal.html", titles(`tags:lunch/supper`)),
+        ("pages/avoid.html", `{% recipe satay %}` + titles(`-tags:$avoid`) + `{% end %}`),
+      ],
+      kept: their_pages + [
+        ("price.html", "Satay;"),
+        ("note.html", "Leek;"),
+        ("folder.html", "Leek;"),
+        ("id.html", "Satay;"),
+        ("meal.html", "Leek;"),
+        ("avoid.html", "Leek;"),
+      ],
+      written: [],
+    )
+    expect result == CommandResult {}
+  })
+}
