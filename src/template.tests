@@ -52,6 +52,93 @@ test "a search that would quietly leave out nothing is refused" {
     == "1: write a term for each value, or put this one in quotes"
 }
 
+// Every way to put three of these together, with repeats.
+fn all_spellings(parts: [Text]) -> List<Text> {
+  parts.flat_map(a => parts.flat_map(b => parts.map(c => "{a}{b}{c}")))
+}
+
+fn is_accepted(search: Str) -> Bool { problem("\{% count {search} %}") == "none" }
+
+test "a term on tags is accepted just if a recipe could have that tag" {
+  for tag in all_spellings(["", "nuts", "[", "]", ";", "#", "/", "(", "$5", ",", " "]) {
+    can_be_had = {
+      _ = recipe.parse("a", "title: A\ndate: 2027-01-01\ntags: {tag}")
+      true
+    } catch _ {
+      false
+    }
+
+    expect is_accepted("-tags:\"{tag}\"") == can_be_had
+  }
+}
+
+test "a value in a term is refused for the mistakes that README.md lists, and for no others" {
+  set_time_limit(120s)
+  field = each("tags", "folder", "id", "note")
+  parts: List<Text> = [
+    "",
+    "a",
+    "É",
+    "5",
+    "_",
+    "$",
+    `{`,
+    "}",
+    "[",
+    "]",
+    ";",
+    "#",
+    "/",
+    ",",
+    " ",
+    "\u{a0}",
+    "\u{ad}",
+  ]
+  for value in all_spellings(parts).flat_map(text => [copy text, "a,{text}"]) {
+    seen = value.replace("\u{ad}", "").replace("\u{a0}", " ")
+    is_mistyped = seen.contains(`{{`)
+      or (field == "tags" and seen.char_list().any(c => c is '[' | ']' | ';' | '#'))
+      or (field is "folder" | "id" and (seen.trim().starts_with("/") or seen.trim().ends_with("/")))
+    has_variable = seen.split(',').any(piece => piece.trim().char_list() is ['$', 'a' | 'É', ..])
+    expect is_accepted("{field}:\"{value}\"") == not (is_mistyped or has_variable)
+
+    is_one_word = not value.is_empty() and not seen.has(' ') and not seen.has(',')
+    if is_one_word and not value.starts_with("$") {
+      expect is_accepted("-{field}:{value}") == not is_mistyped
+    }
+
+    // Only a term's value is judged so.
+    expect problem("\{% recipe \"{value}\" %}\{% end %}\{% include? \"{value}\" %}") == "none"
+  }
+}
+
+test "in a search that's accepted, no word is overruled by another" {
+  words: List<Text> = [
+    "", "newest ", "oldest ", "alphabetical ", "first 0 ", "first 2 ", "fill 1 ", "fill 2 ",
+    "paged 1 ",
+  ]
+  meaning = words.map(word => (copy word, search_of(word)))
+  for text in all_spellings(words) {
+    whole = search_of(text) else continue
+    for (word, alone) in meaning {
+      if word.is_empty() or not text.contains(word) { continue }
+      part = alone else panic("each word is a search")
+      expect text.count(word) == 1 and (part.order is :by_path or whole.order == part.order)
+      expect (part.limit else whole.limit, part.fill else whole.fill) == (whole.limit, whole.fill)
+    }
+  }
+}
+
+fn search_of(text: Str) -> Search? {
+  nodes = parse("\{% each {text}%}\{% end %}", is_in_pages: true) catch _ { return none }
+  if nodes[0].kind is :block(:search(wanted), _, _) { wanted } else { none }
+}
+
+test "a mistake in a search is reported at the line that it's on" {
+  mistake = each("-tags:\"[a,\nb]\"", "folder:a/", "oldest", "first\n2")
+  expect problem("\{% count newest first 1\n{mistake}\n%}").starts_with("2: ")
+}
+
 test "a damaged template is read or refused, and never panics" (position: u8, new_byte: u8?) {
   var text = copy `é{% each a:"b" -c:$d first 2 %}{{ e }}{% else %}{% include f %}{% end %}`.bytes
   at = Int(position) % text.size
