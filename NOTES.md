@@ -34,7 +34,7 @@ None.
 - A recipe that gives a field twice, or sets `id`, `folder`, `body`, `url`, `root` or `item`, is broken. A field with no value counts as missing, and a missing field shows as nothing.
 - A search ignores characters that can't be seen, such as a soft hyphen, and takes any run of spaces, including no-break ones, as one space.
 - A search also matches each comma-separated piece of a `- ` line, but not of an id or a folder. It can't search the body.
-- A template is broken if a value is in single or curly quotes, or if one without quotes has a comma or a no-break space inside it. `'nduja` and `kids'` are ordinary values.
+- A term's value is checked for mistakes as a search reads it, so `folder:"soups/ "` ends with `/`. The letter after a `$` can be of any script or case. `'nduja` and `kids'` are ordinary values.
 - `field:$other` finds nothing if the recipe at hand has no such other field, and `-field:$other` then leaves out nothing. So it is with a value that has no pieces, such as `","`. A piece is empty if nothing in it can be seen.
 - A `-` term on a field that no recipe has is warned of even if its value has no pieces, but not if it's in a block that the page skips.
 - A search with `fill` that finds nothing for want of a field or a piece is still topped up. Its `-` terms and `others` all apply to the extras, so the page is broken if they need a recipe or an item and there's none at hand.

@@ -112,6 +112,18 @@ Any block can have an `{% else %}`, for when there's nothing to show. A search i
 A term's value, whether it's quoted or from a `$field` or `$item`, stands for its pieces between
 commas, without the empty ones. Terms on `id` and `folder` are never split.
 
+A template is broken if a search has two orders or two `first`s, or if a value that's written in a term:
+
+- has `{{`;
+- is quoted, and has a piece between commas that begins with `$` and a letter, as `"$item"` does.
+  `price:"$5"` is ordinary;
+- is for `tags`, and has any of `[ ] ; #`;
+- is for `folder` or `id`, and begins or ends with `/`.
+
+So it is if a value is in single or curly quotes, or has a comma or a no-break space and no quotes.
+**No other mistyped value is refused,** and nor is any that comes from a `$field` or `$item`. So
+`-tags:(nuts)`, `-tags:{item}`, `-allergens:[nuts]` and `-folder:./soups` silently leave out nothing.
+
 If a page makes a search with a `-` term on a field that no accepted recipe has, such as `-tag:nuts`,
 larder warns of that field once. Pages and the exit code are unaffected. `id` and `folder` are exempt.
 
@@ -231,8 +243,8 @@ the site on the disk settles to a full rebuild and other pages are untouched, is
   writers at once.
 
 That another site is left alone is tested, with one in each kind of place and with each kind of
-.larder, under `build` and `watch`. So are the refusal of a tag in quotation marks or of a misplaced `paged` or `fill`, and the warning
-about a field that no recipe has.
+.larder, under `build` and `watch`. So are the refusal of a tag in quotation marks, of a mistyped search
+or of a misplaced `paged` or `fill`, and the warning about a field that no recipe has.
 
 Every space, invisible character and quotation mark that Unicode lists is tried in a search.
 

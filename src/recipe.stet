@@ -48,7 +48,8 @@ pub fn label(field: Str, item: Str) -> Text { "{field}:{item_key(item)}" }
 // "Pine Nuts", and a pasted one with a no-break space or a soft hyphen in it.
 pub fn item_key(item: Str) -> Text { unicode.name_key(as_read(item)) }
 
-fn as_read(item: Str) -> Text {
+// Drops what can't be seen, and leaves one plain space between words.
+pub fn as_read(item: Str) -> Text {
   visible = unicode.split_where(item, unicode.is_default_ignorable).join("")
   unicode.words(visible).join(" ")
 }

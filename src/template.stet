@@ -114,6 +114,7 @@ const misplaced_fill = "`fill` goes once in an `each` that isn't `paged`"
 const keyword_letters = ascii_set_where(c => c is 'a'..='z' | '?')
 const digits = ascii_set("0123456789")
 const value_ends = ascii_set(" \t\r\n%")
+const not_in_tags = ascii_set("[];#")
 
 // Reads the rest of a tag. A block is returned empty, for the caller to fill.
 fn parse_tag(edit input: scan.Scanner, keyword: Str) -> Kind {
@@ -155,6 +156,7 @@ pub fn why_no_values(field: Str) -> Text? {
 fn parse_search(edit input: scan.Scanner) -> Search {
   var wanted = Search {}
   while input.skip_to_token() is some(next) and next != '%' {
+    start = input.offset()
     is_wanted = not input.eat("-")
     word = parse_name(edit input)
     if input.eat(":") {
@@ -163,11 +165,21 @@ fn parse_search(edit input: scan.Scanner) -> Search {
       }
 
       if not can_be_searched(word) { fail input.error("`{word}` can't be searched") }
-      wanted.terms.push(Term { field: word, value: parse_value(edit input), is_wanted })
+      is_quoted = input.peek_byte() == '"'
+      value = parse_value(edit input)
+      if value is :literal(text) and why_mistyped(word, text, is_quoted) is some(mistake) {
+        fail input.error_at(start, mistake)
+      }
+
+      wanted.terms.push(Term { field: word, value, is_wanted })
       continue
     }
 
     match word {
+      "newest" | "oldest" | "alphabetical" if is_wanted and wanted.order is not :by_path =>
+        fail input.error("a search can only have one order")
+      "first" if is_wanted and wanted.limit is not none =>
+        fail input.error("a search can only have one `first`")
       "newest" if is_wanted => wanted.order = :newest
       "oldest" if is_wanted => wanted.order = :oldest
       "alphabetical" if is_wanted => wanted.order = :by_title
@@ -188,6 +200,28 @@ fn parse_search(edit input: scan.Scanner) -> Search {
   }
 
   wanted
+}
+
+// Taken as they stand, these values would match nothing, so a `-` term would leave out nothing.
+fn why_mistyped(field: Str, written: Str, is_quoted: Bool) -> Text? {
+  value = recipe.as_read(written)
+  if value.contains(`{{`) or (is_quoted and value.split(',').any(looks_like_a_variable)) {
+    return "in a term, write `$item` or `$field` with no quotes or braces"
+  }
+
+  if field == "tags" and value.bytes.find_in(not_in_tags) is not none {
+    return "no tag has any of [ ] ; #"
+  }
+
+  if field is "folder" | "id" and (value.starts_with("/") or value.ends_with("/")) {
+    return "no {field} begins or ends with /"
+  }
+
+  none
+}
+
+fn looks_like_a_variable(piece: Str) -> Bool {
+  piece.trim().char_list() is ['$', first, ..] and unicode.is_letter(first)
 }
 
 fn parse_limit(edit input: scan.Scanner, word: Str) -> Limit {
