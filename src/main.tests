@@ -1509,3 +1509,55 @@ test "the same marks are ordinary in other values, and in one from a field" with
     expect result == CommandResult {}
   })
 }
+
+const example = embed "../example/"
+
+fn in_example(scene: fn()) {
+  with_no_files(() => {
+    for (name, contents) in example { write_file("in/{name}", contents) }
+    scene()
+  })
+}
+
+fn retype(path: Str, was: Str, now: Str) {
+  text = read_file(path) else panic("{path} is missing")
+  expect text.contains(was)
+  write_file(path, text.replace(was, now))
+}
+
+fn lines_of(text: Str) -> List<Text> { text.lines().map(line => copy line) }
+
+// Leaves out the reasons.
+fn actions(lines: [Text]) -> List<Text> { lines.map(line => copy line.cut(':').0) }
+
+const dal_recipe = "in/recipes/mains/dal.recipe"
+
+test "a page that can't be read is written with the others, however few they are" with scenarios {
+  in_example(() => {
+    process: HostProcess? = if each(false, true) { start_watching() } else { none }
+    if process is none { expect run_command("build in site").exit_code == 0 }
+    mode = each(0, 0o200)
+    file_details.chmod("site/recipes/mains/dal.html", mode)
+    retype(dal_recipe, "tags: dinner", "tags: dinner, nuts")
+
+    lines = if process is some(watching) {
+      after(watching, () => {})
+    } else {
+      result = run_command("build in site")
+      expect result.exit_code == 0 and result.stderr == ""
+      lines_of(result.stdout)
+    }
+
+    expect actions(lines) == [
+      "wrote nut-free.html",
+      "wrote recipes/mains/dal.html",
+      "wrote tags.html",
+      "wrote tags/nuts.html",
+    ]
+    expect not io.exists("site/.larder-drafts")
+    expect_site_to_match_a_rebuild()
+
+    // It's no more public than I had made it.
+    expect file_details.metadata("site/recipes/mains/dal.html", false)?.mode == mode
+  })
+}
