@@ -1561,3 +1561,73 @@ test "a page that can't be read is written with the others, however few they are
     expect file_details.metadata("site/recipes/mains/dal.html", false)?.mode == mode
   })
 }
+
+const troubled: List<Text> = ["b/1.html", "b/2.html", "c/d/3.html"]
+
+// Has something go wrong with a page, or now and then nothing, and changes its source.
+fn trouble_page(page: Str) {
+  file = system.any_path("site/{page}")
+  var text: Text = one_of(["New", "Longer"])
+  match Sim.below(6) {
+    0 | 1 => file_details.chmod(file, one_of([0, 0o200, 0o400, 0o111]))
+    2 => io.remove(file)
+    3 => text = "Too large. ".repeat(100)
+    4 => make_inner_site_at(page)
+    else => {}
+  }
+
+  write_file("in/pages/{page}", text)
+}
+
+fn make_inner_site_at(page: Str) {
+  remove_file("site/{page}")
+  write_file("site/{page}/.larder", marker)
+}
+
+// Changes every page of a site, a few or many, while some are in trouble. Returns the watcher, or
+// else how a build ended.
+fn change_pages_in_trouble() -> (HostProcess?, CommandResult) {
+  others = List.filled_by(one_of([2, 2, 40]), n => "{one_of(["a", "z"])}{n}.html")
+  for page in troubled + others { write_file("in/pages/{page}", "Old") }
+  process: HostProcess? = if Sim.below(2) == 0 { start_watching() } else { none }
+  if process is none { expect run_command("build in site").exit_code == 0 }
+
+  for page in others { write_file("in/pages/{page}", "New") }
+  for page in troubled { trouble_page(page) }
+  for folder in ["site/b", "site/c/d", "site/c"] {
+    if Sim.below(4) == 0 {
+      file_details.chmod(system.any_path(folder), one_of([0, 0o555, 0o444, 0o311]))
+    }
+  }
+
+  main_host().edit_disk(disk => { disk.max_file_size = 1000 })
+  result = if process is none { run_command("build in site") } else { CommandResult {} }
+  wait(2s)
+  (process, result)
+}
+
+fn stale_pages() -> List<Text> {
+  (wanted, site) = (files_in("in/pages"), files_in("site"))
+  wanted.keys().filter(page => site.get(page) != wanted.get(page))
+}
+
+test "whatever goes wrong with some pages, the others are written" (_seed: u32) with scenarios {
+  set_time_limit(120s)
+  with_no_files(() => {
+    _ = change_pages_in_trouble()
+    expect stale_pages().all(page => troubled.has(page)) and not io.exists("site/.larder-drafts")
+  })
+}
+
+test "wherever the disk fails once, at most one page is held up" with scenarios {
+  set_time_limit(120s)
+  with_no_files(() => {
+    for page in troubled { write_file("in/pages/{page}", "Old") }
+    _ = start_watching()
+    for page in troubled { write_file("in/pages/{page}", "New") }
+    passing = each(0..30)
+    main_host().edit_disk(disk => { disk.failing_changes = [passing] })
+    wait(500ms)  // That's before the watcher tries again.
+    expect stale_pages().size <= 1
+  })
+}
