@@ -22,6 +22,7 @@ None.
 - After a failure the watcher sweeps again in a second, and then at doubling intervals up to `--sweep`, or sooner if a source changes. A problem is reported when it begins, and not at each try.
 - A source that can't be read isn't taken for a removal. The whole site stays as it is, and the watcher says why and keeps trying.
 - A page that can't be written doesn't hold up the others. Nor does something in SITE that can't be read, though stray files then stay until it can be.
+- A page that can't be read is written if it's known to have changed, and keeps its mode. `build` only knows that from its size.
 - Each page that another site is in the way of is named. A site at or below SITE/.larder-drafts is in the way of them all, and nothing is written.
 - If the system has no inotify watches to spare, the watcher says so, and goes on with sweeps alone.
 - Once `build` has exited with 0 or 1, its pages survive a power cut. The watcher's latest pages may go back to their earlier versions until it runs again.

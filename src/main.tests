@@ -166,6 +166,7 @@ test "a kill, a power cut or a failing disk never leaves half a page" with scena
   in_kitchen(() => {
     expect run_command("build in site").exit_code == 0
     change_the_soups()
+    if each(false, true) { file_details.chmod("site/soups.html", 0) }
     _ = simulate(() => run_command("build in site"))
     expect read_file("site/soups.html") is some("Leek Pea " | "Miso Leek ")
   })
@@ -1559,6 +1560,16 @@ test "a page that can't be read is written with the others, however few they are
 
     // It's no more public than I had made it.
     expect file_details.metadata("site/recipes/mains/dal.html", false)?.mode == mode
+  })
+}
+
+test "the watcher writes a page that can't be read, even if its size stays the same"
+    with scenarios {
+  in_kitchen(() => {
+    process = start_watching()
+    file_details.chmod("site/soups.html", 0)
+    _ = after(process, () => write_file("in/recipes/leek.recipe", soup("Cawl", 3)))
+    expect read_file("site/soups.html") == "Cawl Pea " and process.stderr() == ""
   })
 }
 

@@ -114,12 +114,14 @@ fn Rebuilder.read_sources(edit self, paths: [Text]) {
 
 // A page that can't be written doesn't hold up the others.
 fn Rebuilder.publish(edit self) {
-  // A draft only takes a page's place once it has itself been synced, with no draft written since.
+  // A draft only takes a page's place once it has itself been synced, either with its batch or as
+  // it was written. None is written without a sync after that.
   claim before io.Folder.rename(_, from, _) {
-    last io.Folder.sync_all(_, synced) returned _ and synced.has(from)
+    (last io.Folder.sync_all(_, synced) returned _ and synced.has(from))
+      or io.Folder.stage(at: from, durable: true) returned _
   }
 
-  claim before io.Folder.stage(_, _, _, _) { io.Folder.sync_all never called }
+  claim before io.Folder.stage(durable: is_synced) { is_synced == (io.Folder.sync_all called) }
 
   // Each batch sees for itself that the folder is still a site, before it changes anything there.
   claim before io.Folder.save(_, _, _) { was_seen_to_be_a_site() }
@@ -142,22 +144,13 @@ fn Rebuilder.publish(edit self) {
     setbacks.catching(() => @settle(path, if @folder.remove(path) { "removed" } else { none }))
   }
 
-  @folder.discard_drafts()
-  var drafts = List<Draft>(), made_folders = Set<Text>()
-  for number, path in paths {
-    contents = @site.pages.get(path) else continue
-    if not tasks.yield_now() {
-      @folder.discard_drafts()
-      fail Trouble.stopped
-    }
-
-    setbacks.catching(() => {
-      draft = @folder.draft(number, path, contents.value, edit made_folders)
-      if draft is some(made) { drafts.push(made) } else { @settle(path, none) }
-    })
+  var drafts = @draft_all(paths, edit setbacks, syncs_each: false)
+  @folder.sync_drafts(drafts) catch _ {
+    // One draft can fail them all, as when it has the mode of a page that can't be read. They're
+    // written again, since a second sync could succeed without saving what the first one lost.
+    drafts = @draft_all(drafts.map(draft => copy draft.page), edit setbacks, syncs_each: true)
   }
 
-  @folder.sync_drafts(drafts)
   @folder.mark()  // Drafting and syncing can take seconds too.
   for draft in drafts {
     setbacks.catching(() => {
@@ -168,6 +161,35 @@ fn Rebuilder.publish(edit self) {
 
   @folder.discard_drafts()
   if setbacks.error is not none or not setbacks.blocked.is_empty() { fail setbacks }
+}
+
+// Replaces any earlier drafts with those of the pages that differ.
+fn Rebuilder.draft_all(
+  edit self,
+  paths: [Text],
+  edit setbacks: Setbacks,
+  syncs_each: Bool,
+) -> List<Draft> {
+  @folder.discard_drafts()
+  var drafts = List<Draft>(), made_folders = Set<Text>()
+  for number, path in paths {
+    invariant every draft in drafts {
+      io.Folder.stage(at: draft.file, durable: syncs_each) returned _
+    }
+
+    contents = @site.pages.get(path) else continue
+    if not tasks.yield_now() {
+      @folder.discard_drafts()
+      fail Trouble.stopped
+    }
+
+    setbacks.catching(() => {
+      draft = @folder.draft(number, path, contents.value, edit made_folders, syncs_each)
+      if draft is some(made) { drafts.push(made) } else { @settle(path, none) }
+    })
+  }
+
+  drafts
 }
 
 // Records that a path is now right, and says what was done to it, if anything.

@@ -150,7 +150,7 @@ fn SiteFolder.holds(self, page: Str, contents: [u8]) -> Bool {
   stat.kind is :file and stat.size == contents.size and @folder.read(page) == contents
 }
 
-pub type Draft { pub readonly page: Text, file: Text }
+pub type Draft { pub readonly page: Text, pub readonly file: Text }
 
 // `number` and `made_folders` have to be new since the drafts were last discarded. Returns none if
 // the page is already right.
@@ -160,11 +160,14 @@ pub fn SiteFolder.draft(
   page: Str,
   contents: [u8],
   edit made_folders: Set<Text>,
+  is_synced: Bool = false,
 ) -> Draft? {
   if @site_above(page) is some(site) { fail Blocked { path: page, site } }
 
   if @folder.stat(page) is some(stat) {
-    if @holds(page, contents) { return none }
+    // Only a page that's known to have changed is drafted, so it needn't be readable.
+    is_right = @holds(page, contents) catch io.Error { reason: :denied, .. } { false }
+    if is_right { return none }
     if stat.kind is not :file { @clear(page) }
   } else if page.cut_last('/') is (parent, some(_)) {
     @make_folder(parent, edit made_folders)
@@ -172,7 +175,7 @@ pub fn SiteFolder.draft(
 
   file = "{drafts_folder}/{number}"
   @make_folder(drafts_folder, edit made_folders)
-  @folder.stage(page, contents, at: file, durable: false)
+  @folder.stage(page, contents, at: file, durable: is_synced)
   Draft { page, file }
 }
 
