@@ -1642,3 +1642,20 @@ test "wherever the disk fails once, at most one page is held up" with scenarios 
     expect stale_pages().size <= 1
   })
 }
+
+test "the watcher names a page that it can't write, once" with scenarios {
+  in_example(() => {
+    process = start_watching()
+    file_details.chmod("site/recipes/mains", 0o555)
+    expect after(process, () => retype(dal_recipe, "serves: 4", "serves: 5")).is_empty()
+    expect actions(after(process, () => retype("in/pages/index.html", "<h1>", "<p>\n<h1>")))
+      == ["wrote index.2.html", "wrote index.html"]
+    wait(3m)
+    expect process.stderr()
+      == "larder: site/recipes/mains/dal.html: access is denied (will try again)\n"
+
+    file_details.chmod("site/recipes/mains", 0o755)
+    expect actions(after(process, () => wait(1m))) == ["wrote recipes/mains/dal.html"]
+    expect_site_to_match_a_rebuild()
+  })
+}
