@@ -1659,3 +1659,89 @@ test "the watcher names a page that it can't write, once" with scenarios {
     expect_site_to_match_a_rebuild()
   })
 }
+
+// Checks that each page that's out of date is named in just one message, and that no draft is.
+fn expect_stale_pages_to_be_named(stderr: Str) {
+  for page in stale_pages() {
+    naming = stderr.lines().count(line => line.contains(" {page}: ") or line.contains("/{page}: "))
+    expect (page, naming) == (page, 1)
+  }
+
+  expect not stderr.contains(".larder-drafts/")
+}
+
+// Changes something, and leaves the pages in the trouble that they were in.
+fn change_something_else(round: Int) {
+  match Sim.below(4) {
+    0 => write_file("in/pages/{one_of(["a", "z"])}-{round}.html", "New")
+    1 => for page in stale_pages() {
+      source = "in/pages/{page}"
+      write_file(source, ((read_file(source) else panic("it has a source")).bytes) + ".")
+    }
+    2 => {
+      write_file("in/parts/secret", "{round}")
+      file_details.chmod("in/parts/secret", 0)
+      wait(2m)
+      remove_file("in/parts/secret")
+    }
+    else => {
+      write_file("site/.larder", "Oops")
+      wait(2m)
+      write_file("site/.larder", marker)
+    }
+  }
+
+  wait(2m)
+}
+
+test "whatever stops a page from being written, it's named, and once while that lasts" (_seed: u32)
+    with scenarios {
+  set_time_limit(120s)
+  with_no_files(() => {
+    (process, result) = change_pages_in_trouble()
+    watching = process else {
+      expect stale_pages().is_empty() or result.exit_code == 2
+      return expect_stale_pages_to_be_named(result.stderr)
+    }
+
+    expect_stale_pages_to_be_named(watching.stderr())
+    for round in 0..2 { change_something_else(round) }
+    expect_stale_pages_to_be_named(watching.stderr())
+  })
+}
+
+test "when no page can be written, each is named" with scenarios {
+  with_no_files(() => {
+    for page in troubled { write_file("in/pages/{page}", "Old") }
+    process: HostProcess? = if each(false, true) { start_watching() } else { none }
+    if process is none { expect run_command("build in site").exit_code == 0 }
+    for page in troubled + ["new.html"] { write_file("in/pages/{page}", "Newer") }
+    match each(0..4) {
+      0 => file_details.chmod("site", 0o555)
+      1 => main_host().edit_disk(disk => { disk.free_bytes = 0 })
+      2 => write_file("site/.larder-drafts/.larder", marker)
+      else => {
+        write_file("site/.larder-drafts/0", "Left by a killed run")
+        file_details.chmod("site/.larder-drafts", 0o555)
+      }
+    }
+
+    wait(3m)
+    expect_stale_pages_to_be_named(process?.stderr() else run_command("build in site").stderr)
+    expect stale_pages().size == 4
+  })
+}
+
+test "a page that's removed is given its reason, though its folder can't be removed"
+    with scenarios {
+  in_kitchen(() => {
+    expect run_command("build in site").exit_code == 0
+    remove_file("in/recipes/old/onion.recipe")
+    file_details.chmod("site/recipes", 0o555)
+    expect run_command("build in site") == CommandResult {
+      exit_code: 2,
+      stdout: "removed recipes/old/onion.html: no source makes it\n",
+      stderr: "larder: site/recipes/old: access is denied\n",
+    }
+  })
+}
