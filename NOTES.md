@@ -15,15 +15,17 @@ None.
 9. Once things settle, no page is missing or left over, whatever tags came and went, even if events were lost.
 10. No value puts a page outside its template's folder, or over another page.
 11. No recipe is in a list twice, and an extra never takes the place of a recipe that the search finds. `fill` never offers a recipe that a `-` term leaves out, and a search without `fill` has no extras.
+12. Trouble with one page never keeps another from being written, and a page that can't be written is named.
 
 ## Other rules
 - A page that's rendered again and comes out the same isn't written.
 - Changes are taken together once there has been no event for 50 ms, or after a second at most. The watcher doesn't wait for a file to be closed. One that takes longer to write may be published as it stands meanwhile, so write it under a hidden name and rename it.
 - After a failure the watcher sweeps again in a second, and then at doubling intervals up to `--sweep`, or sooner if a source changes. A problem is reported when it begins, and not at each try.
 - A source that can't be read isn't taken for a removal. The whole site stays as it is, and the watcher says why and keeps trying.
-- A page that can't be written doesn't hold up the others. Nor does something in SITE that can't be read, though stray files then stay until it can be.
+- A page that can't be read is named like one that can't be written, since it may be out of date. While a folder in SITE can't be listed, stray files stay.
+- If SOURCE can't be read, or SITE can't be opened or is refused, just that is reported, and no page is named.
 - A page that can't be read is written if it's known to have changed, and keeps its mode. `build` only knows that from its size.
-- Each page that another site is in the way of is named. A site at or below SITE/.larder-drafts is in the way of them all, and nothing is written.
+- A site at or below SITE/.larder-drafts is in the way of every page, so none is written.
 - If the system has no inotify watches to spare, the watcher says so, and goes on with sweeps alone.
 - Once `build` has exited with 0 or 1, its pages survive a power cut. The watcher's latest pages may go back to their earlier versions until it runs again.
 - A run straight into a folder whose .larder isn't exactly as larder writes it is refused.

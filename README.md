@@ -43,7 +43,8 @@ others are written.
 
 A broken recipe, or a page whose template is broken, is reported and left out until it's mended.
 `build` then exits with 1. It exits with 2 if the command is wrong, or a folder or a page can't be read or
-written.
+written. Each such page is named, and the others are still written. The watcher names it once while
+the problem lasts, and keeps trying.
 
 The watcher follows inotify's events. It also *sweeps*, by reading every source and comparing every
 page: at the start, after an overflow or a failure, and once a minute unless `--sweep` says otherwise.
@@ -239,6 +240,8 @@ the site on the disk settles to a full rebuild and other pages are untouched, is
   short lists are topped up, and a touched page has to be given just the reasons that are true of it.
   Such histories also go through the watcher, with events and without;
 - under simulated kills, power cuts and disk failures, none of which may leave half a page;
+- with pages and folders that can't be read or written, in batches small and large, where every other
+  page has to be written and each stale one named once. test/permissions.py tries real modes;
 - on real inotify (test/watch.py), with a queue overflow, changes that have no event, and three
   writers at once.
 

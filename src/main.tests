@@ -257,10 +257,10 @@ test "a system with no watches to spare still gets sweeps" with scenarios {
 test "the site waits for a source that can't be read, or a page that can't be written"
     with scenarios {
   in_kitchen(() => {
-    // The later tries are sweeps, which meet the denied source as they list its folder.
+    // The later tries are sweeps, which meet the denied file as they list its folder.
     (path, complaints): (Str, List<Text>) = each(
       ("in/recipes/pea.recipe", ["in/recipes/pea.recipe", "in/recipes"]),
-      ("site/soups.html", ["site/soups.html"]),
+      ("site/soups.html", ["site/soups.html", "site"]),
     )
     process = start_watching()
     write_file("in/recipes/pea.recipe", "title: Split pea\ndate: 2027-01-02\ntags: soup")
@@ -681,8 +681,14 @@ test "a site where the drafts would go isn't discarded with them" with scenarios
   in_kitchen(() => {
     place: Text = each(".larder-drafts", ".larder-drafts/fr")
     inner = make_inner_site("site/{place}")
+    held_up: List<Text> = [
+      "recipes/leek.html", "recipes/old/onion.html", "recipes/pea.html", "safe.html", "soups.html",
+      ".larder-drafts",
+    ]
+    complaints =
+      held_up.map(path => "larder: {path}: it can't be written, since {place} is another site\n")
     expect run_command("build in site")
-      == refusal(".larder-drafts: it can't be written, since {place} is another site")
+      == CommandResult { exit_code: 2, stderr: complaints.join("") }
     expect tree_of("site/{place}") == inner
   })
 }

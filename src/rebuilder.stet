@@ -6,21 +6,24 @@ import ./explain
 import ./layout
 import ./series { Reasons }
 import ./site { Site }
-import ./site_folder { Blocked, Draft, Fault, Refusal, SiteFolder, was_seen_to_be_a_site }
+import ./site_folder {
+  Blocked, Draft, Refusal, SiteFolder, Survey, drafts_folder, was_seen_to_be_a_site,
+}
 import ./source_folder { NotASource }
 
 pub type Trouble = overlap | stopped
 
-// Why a batch left some pages as they were. A full disk fails every page alike, so only the first
-// of the disk's errors is kept.
-pub data Setbacks { error: io.Error? = none, blocked: List<Blocked> = [] }
+// Why a batch left some paths as they were, with a message for each.
+pub data Setbacks { messages: Set<Text> = Set() }
 
-fn Setbacks.catching(edit self, work: fn() fails io.Error | Blocked) {
+// Does some work for one path, and blames any failure on that, and not on a draft or a folder.
+// `name` is the path with the site's folder before it.
+fn Setbacks.catching(edit self, path: Str, name: Str, work: fn() fails io.Error | Blocked) {
   work() catch e {
-    match e {
-      io.Error(error) => @error = @error else error
-      Blocked(blocked) => @blocked.push(blocked)
-    }
+    @messages.add(match e {
+      io.Error(error) => io.Error { path: name, reason: error.reason }.unquoted()
+      Blocked(blocked) => "{path}: it can't be written, since {blocked.site} is another site"
+    })
   }
 }
 
@@ -32,6 +35,8 @@ pub type Rebuilder {
   // The paths in the site that may be wrong on the disk. One whose sources have changed stays here
   // until it has been put right.
   pending: Map<Text, Reasons> = Map(),
+  // Those of the latest batch that got to its end.
+  pub readonly setbacks: Setbacks = Setbacks {},
   reported_problems: Set<Text> = Set(),
   has_read_sources: Bool = false,
 }
@@ -61,23 +66,18 @@ pub fn Rebuilder.sweep(edit self) {
   if not @has_read_sources { @pending.clear() }
   @has_read_sources = true
 
-  // Something unreadable in the site shouldn't hold up the pages that can be reached.
-  faults = @folder.faults(@site.pages) catch e {
-    @mend(@folder.faults_by_name(@site.pages))
-    fail e
-  }
-
-  @mend(faults)
+  @mend(@folder.survey(@site.pages))
 }
 
-fn Rebuilder.mend(edit self, faults: Map<Text, Fault>) {
+fn Rebuilder.mend(edit self, survey: Survey) {
+  faults = survey.faults
   paths = faults.keys().filter(path => not @pending.has(path))
   for path in paths {
     reason: Text = @site.why_left_out(path) else faults[path].reason
     @pending[path] = Set.of([reason])
   }
 
-  @publish() catch e {
+  @publish(Setbacks { messages: Set.of(survey.errors.map(error => error.unquoted())) }) catch e {
     // The next try is a sweep, which finds what's wrong with these by then.
     for path in paths { @pending.swap_remove(path) }
     fail e
@@ -88,7 +88,7 @@ fn Rebuilder.mend(edit self, faults: Map<Text, Fault>) {
 pub fn Rebuilder.refresh(edit self, paths: [Text]) {
   if not @folder.is_at(@target) or not @folder.is_marked() { return @sweep() }
   @read_sources(paths)
-  @publish()
+  @publish(Setbacks {})
 }
 
 fn Rebuilder.read_sources(edit self, paths: [Text]) {
@@ -113,7 +113,7 @@ fn Rebuilder.read_sources(edit self, paths: [Text]) {
 }
 
 // A page that can't be written doesn't hold up the others.
-fn Rebuilder.publish(edit self) {
+fn Rebuilder.publish(edit self, take setbacks: Setbacks) {
   // A draft only takes a page's place once it has itself been synced, either with its batch or as
   // it was written. None is written without a sync after that.
   claim before io.Folder.rename(_, from, _) {
@@ -136,12 +136,13 @@ fn Rebuilder.publish(edit self) {
   @folder.mark()
 
   paths = @pending.keys().sorted()
-  var setbacks = Setbacks {}
 
   // Removals go first, from the deepest, since a new page may need the name of an old folder.
   for path in reverse paths {
     if @site.pages.has(path) { continue }
-    setbacks.catching(() => @settle(path, if @folder.remove(path) { "removed" } else { none }))
+    setbacks.catching(path, @folder.name_of(path), () => {
+      @settle(path, if @folder.remove(path) { "removed" } else { none })
+    })
   }
 
   var drafts = @draft_all(paths, edit setbacks, syncs_each: false)
@@ -153,14 +154,15 @@ fn Rebuilder.publish(edit self) {
 
   @folder.mark()  // Drafting and syncing can take seconds too.
   for draft in drafts {
-    setbacks.catching(() => {
+    setbacks.catching(draft.page, @folder.name_of(draft.page), () => {
       @folder.install(draft)
       @settle(draft.page, "wrote")
     })
   }
 
-  @folder.discard_drafts()
-  if setbacks.error is not none or not setbacks.blocked.is_empty() { fail setbacks }
+  setbacks.catching(drafts_folder, @folder.name_of(drafts_folder), () => @folder.discard_drafts())
+  @setbacks = setbacks
+  if not setbacks.messages.is_empty() { fail setbacks }
 }
 
 // Replaces any earlier drafts with those of the pages that differ.
@@ -170,7 +172,6 @@ fn Rebuilder.draft_all(
   edit setbacks: Setbacks,
   syncs_each: Bool,
 ) -> List<Draft> {
-  @folder.discard_drafts()
   var drafts = List<Draft>(), made_folders = Set<Text>()
   for number, path in paths {
     invariant every draft in drafts {
@@ -179,11 +180,11 @@ fn Rebuilder.draft_all(
 
     contents = @site.pages.get(path) else continue
     if not tasks.yield_now() {
-      @folder.discard_drafts()
+      @folder.discard_drafts() catch _ {}  // If they're in its way, the next run says so.
       fail Trouble.stopped
     }
 
-    setbacks.catching(() => {
+    setbacks.catching(path, @folder.name_of(path), () => {
       draft = @folder.draft(number, path, contents.value, edit made_folders, syncs_each)
       if draft is some(made) { drafts.push(made) } else { @settle(path, none) }
     })
@@ -208,28 +209,19 @@ pub fn complain(message: Str) {
 
 // Does some work on the folders, and returns what to tell the user if it fails.
 pub fn attempt(
-  work: fn() fails io.Error | Blocked | NotASource | Refusal | Setbacks | Trouble,
+  work: fn() fails io.Error | NotASource | Refusal | Setbacks | Trouble,
 ) -> List<Text> {
   work() catch e {
     return match e {
       io.Error(error) => [error.unquoted()]
-      Blocked(blocked) => [why_blocked(blocked)]
       NotASource(_) => ["the source folder has no recipes/ or pages/"]
       Refusal(:in_use) => ["another larder is writing this site"]
       Refusal(:has_other_files) => ["the site's folder has other files, so name a new or empty one"]
-      Setbacks(setbacks) => {
-        var messages = setbacks.blocked.map(why_blocked)
-        if setbacks.error is some(error) { messages.push(error.unquoted()) }
-        messages
-      }
+      Setbacks(setbacks) => setbacks.messages.keys()
       Trouble(:overlap) => ["the site and its sources can't be inside one another"]
       Trouble(:stopped) => ["stopped before the site was complete"]
     }
   }
 
   []
-}
-
-fn why_blocked(blocked: Blocked) -> Text {
-  "{blocked.path}: it can't be written, since {blocked.site} is another site"
 }

@@ -7,26 +7,24 @@ import ./recipe
 // Marks a folder as one that this program may remove files from.
 const marker = ".larder"
 const marker_text = "larder removes other files from this folder.\n"
-const drafts_folder = ".larder-drafts"
+pub const drafts_folder = ".larder-drafts"
 
 pub type SiteFolder { folder: io.Folder, lock: io.Lock }
 
 pub type Refusal = in_use | has_other_files
 
-// Writing at `path` would go inside another site, or replace it.
-pub data Blocked { path: Text, site: Text }
+// A change would go inside another site, or replace it.
+pub data Blocked { site: Text }
 
 // Makes the folder if it's missing, and keeps other runs out of it until the result is dropped.
 pub fn SiteFolder.take_over(path: Path) -> SiteFolder {
   claim if succeeds { was_seen_to_be_a_site() }
   claim before io.Folder.save(_, _, _) { was_seen_to_be_a_site() }
-  claim before io.Folder.remove_tree(_, _) { was_seen_to_be_a_site() }
 
   folder = io.Folder.open_or_create(path)
   lock = folder.lock(0s) catch io.Error { reason: :busy, .. } { fail Refusal.in_use }
   taken = SiteFolder { folder, lock }
   taken.mark()
-  taken.discard_drafts()
   taken
 }
 
@@ -61,6 +59,8 @@ pub fn SiteFolder.is_at(self, path: Path) -> Bool {
   @folder.stat() is some(held) and held.is_same_file(there)
 }
 
+pub fn SiteFolder.name_of(self, path: Str) -> Text { @folder.name_of(path) }
+
 // It takes an exact marker to let larder change a folder, but anything of that name spares one.
 fn SiteFolder.is_another_site(self, path: Str) -> Bool {
   @folder.stat("{path}/{marker}") is not none
@@ -79,10 +79,10 @@ fn SiteFolder.site_above(self, path: Str) -> Text? {
 // Removes whatever is at and below `path`, or nothing if that takes in another site.
 fn SiteFolder.clear(self, path: Str) {
   if @folder.stat(path)?.kind is some(:folder) {
-    if @is_another_site(path) { fail Blocked { path, site: path } }
+    if @is_another_site(path) { fail Blocked { site: path } }
     _ = @folder.walk(path, below => {
       site = "{path}/{below}"
-      if @is_another_site(site) { fail Blocked { path, site } }
+      if @is_another_site(site) { fail Blocked { site } }
       true
     })
   }
@@ -101,43 +101,49 @@ pub table Fault | reason: Str {
   stray         | "no source makes it"
 }
 
-// Compares the whole folder, apart from what's in other sites, with the pages that it should have.
-pub fn SiteFolder.faults(self, pages: Map<Text, Frozen<List<u8>>>) -> Map<Text, Fault> {
-  var needed_folders = Set<Text>()
-  for page, _ in pages { needed_folders.extend(recipe.folders_above(page)) }
+// What's wrong in the folder, by path, and why some of it couldn't be looked at.
+pub data Survey { faults: Map<Text, Fault> = Map(), errors: List<io.Error> = [] }
 
-  var faults = Map<Text, Fault>(), seen = Set<Text>()
-  for entry in @folder.walk(
+// Compares the whole folder, apart from what's in other sites, with the pages that it should have.
+pub fn SiteFolder.survey(self, pages: Map<Text, Frozen<List<u8>>>) -> Survey {
+  var survey = Survey {}
+  entries = @folder.walk(
     "",
     below => not below.starts_with(".") and not @is_another_site(below),
-  ) {
+  ) catch e {
+    // No strays are found then, but the pages that can be reached shouldn't be held up.
+    survey.errors.push(e)
+    for page, contents in pages { @compare(page, contents.value, edit survey) }
+    return survey
+  }
+
+  var needed_folders = Set<Text>(), seen = Set<Text>()
+  for page, _ in pages { needed_folders.extend(recipe.folders_above(page)) }
+
+  for entry in entries {
     if pages.get(entry.name) is some(contents) {
       seen.add(entry.name)
-      if not @holds(entry.name, contents.value) { faults[entry.name] = :different }
+      @compare(entry.name, contents.value, edit survey)
     } else if not is_left_alone(entry.name) {
       if entry.stat.kind is not :folder or not needed_folders.has(entry.name) {
-        faults[entry.name] = :stray
+        survey.faults[entry.name] = :stray
       }
     }
   }
 
   for page, _ in pages {
-    if not seen.has(page) { faults[page] = :missing }
+    if not seen.has(page) { survey.faults[page] = :missing }
   }
 
-  faults
+  survey
 }
 
-// For a folder that can't be listed in full. This finds no strays, and passes over a page that
-// can't be read.
-pub fn SiteFolder.faults_by_name(self, pages: Map<Text, Frozen<List<u8>>>) -> Map<Text, Fault> {
-  var faults = Map<Text, Fault>()
-  for page, contents in pages {
-    fault = @fault_of(page, contents.value) catch _ { continue }
-    if fault is some(found) { faults[page] = found }
+fn SiteFolder.compare(self, page: Str, contents: [u8], edit survey: Survey) {
+  fault = @fault_of(page, contents) catch e {
+    return survey.errors.push(@folder.error(page, e.reason))
   }
 
-  faults
+  if fault is some(found) { survey.faults[page] = found }
 }
 
 fn SiteFolder.fault_of(self, page: Str, contents: [u8]) -> Fault? {
@@ -152,8 +158,8 @@ fn SiteFolder.holds(self, page: Str, contents: [u8]) -> Bool {
 
 pub type Draft { pub readonly page: Text, pub readonly file: Text }
 
-// `number` and `made_folders` have to be new since the drafts were last discarded. Returns none if
-// the page is already right.
+// A batch begins with no `made_folders`, and its first draft discards any earlier ones. Each draft
+// needs its own `number`. Returns none if the page is already right.
 pub fn SiteFolder.draft(
   self,
   number: Int,
@@ -162,19 +168,23 @@ pub fn SiteFolder.draft(
   edit made_folders: Set<Text>,
   is_synced: Bool = false,
 ) -> Draft? {
-  if @site_above(page) is some(site) { fail Blocked { path: page, site } }
+  if @site_above(page) is some(site) { fail Blocked { site } }
 
-  if @folder.stat(page) is some(stat) {
-    // Only a page that's known to have changed is drafted, so it needn't be readable.
-    is_right = @holds(page, contents) catch io.Error { reason: :denied, .. } { false }
-    if is_right { return none }
-    if stat.kind is not :file { @clear(page) }
+  // Only a page that's known to have changed is drafted, so it needn't be readable.
+  stat = @folder.stat(page)
+  is_right =
+    stat is not none and (@holds(page, contents) catch io.Error { reason: :denied, .. } { false })
+  if is_right { return none }
+
+  if not made_folders.has(drafts_folder) { @discard_drafts() }
+  @make_folder(drafts_folder, edit made_folders)
+  if stat is some(there) {
+    if there.kind is not :file { @clear(page) }
   } else if page.cut_last('/') is (parent, some(_)) {
     @make_folder(parent, edit made_folders)
   }
 
   file = "{drafts_folder}/{number}"
-  @make_folder(drafts_folder, edit made_folders)
   @folder.stage(page, contents, at: file, durable: is_synced)
   Draft { page, file }
 }
@@ -191,7 +201,7 @@ pub fn SiteFolder.sync_drafts(self, drafts: [Draft]) {
 }
 
 pub fn SiteFolder.install(self, draft: Draft) {
-  if @site_above(draft.page) is some(site) { fail Blocked { path: draft.page, site } }
+  if @site_above(draft.page) is some(site) { fail Blocked { site } }
   @folder.rename(draft.file, draft.page, durable: false)
 }
 
@@ -212,7 +222,9 @@ pub fn SiteFolder.remove(self, path: Str) -> Bool {
   }
 
   for above in reverse recipe.folders_above(path) {
-    if not @folder.remove_folder_if_empty(above, durable: false) { break }
+    // The path itself is gone either way. A sweep takes a folder that's left for a stray.
+    is_gone = @folder.remove_folder_if_empty(above, durable: false) catch _ { false }
+    if not is_gone { break }
   }
 
   true

@@ -66,7 +66,7 @@ test "every difference from the pages is found, apart from the user's hidden fil
     ("a/.stray", :stray),
     ("empty", :stray),
   ]
-  expect site.faults(pages) == Map.of_pairs(expected)
+  expect site.survey(pages) == Survey { faults: Map.of_pairs(expected) }
 }
 
 test "a folder that has been moved is noticed" {

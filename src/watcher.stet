@@ -20,7 +20,7 @@ const first_retry = 1s
 type News = changed(List<Text>) | lost | nothing
 
 pub fn run(edit builder: Rebuilder, interval: Duration) {
-  var retry = first_retry, reported = List<Text>()
+  var retry = first_retry, reported = Set<Text>()
   while not tasks.is_canceled() {
     // Each sweep gets a new watch, which starts first so that nothing can slip in between.
     var watch: TreeWatch? = none, messages = List<Text>()
@@ -37,7 +37,9 @@ pub fn run(edit builder: Rebuilder, interval: Duration) {
     })
 
     if not trouble.is_empty() and not tasks.is_canceled() {
-      report_new(edit reported, trouble.map(message => "{message} (will try again)"))
+      // A try that fails before it gets to the pages hasn't ended their trouble.
+      lasting = trouble + builder.setbacks.messages.keys()
+      report_new(edit reported, lasting.map(message => "{message} (will try again)"))
       _ = wait_for_news(edit watch, Clock.monotonic() + min(retry, interval))
       retry = min(retry * 2, interval)
     }
@@ -45,12 +47,12 @@ pub fn run(edit builder: Rebuilder, interval: Duration) {
 }
 
 // Trouble that lasts is only reported when it begins.
-fn report_new(edit reported: List<Text>, messages: [Text]) {
+fn report_new(edit reported: Set<Text>, messages: [Text]) {
   for message in messages {
-    if not reported.has(message) { rebuilder.complain(message) }
+    if reported.add(message) { rebuilder.complain(message) }
   }
 
-  reported = messages
+  reported = Set.of(messages)
 }
 
 // Acts on events, and returns when a sweep is due.

@@ -4,6 +4,7 @@ import ctypes
 import os
 import shutil
 import subprocess
+import time
 from pathlib import Path
 
 PROGRAM = os.environ["PROGRAM"]
@@ -34,6 +35,13 @@ def retype(path, was, now):
     Path(path).write_text(Path(path).read_text().replace(was, now))
 
 
+def wait_for(text):
+    deadline = time.monotonic() + 30
+    while text not in Path("log").read_text():
+        assert time.monotonic() < deadline, (text, Path("log").read_text())
+        time.sleep(0.02)
+
+
 for mode in (0o000, 0o200):
     start_afresh()
     DAL.chmod(mode)
@@ -44,3 +52,26 @@ for mode in (0o000, 0o200):
     assert result.stdout.splitlines() == [f"wrote {p}: the site had another version" for p in pages]
     assert not Path("site/.larder-drafts").exists() and DAL.stat().st_mode & 0o777 == mode
     assert "dal" not in Path("site/nut-free.html").read_text()
+
+# A folder that can't be written holds up its own page, which is named once.
+start_afresh()
+with open("log", "w") as log:
+    command = ["timeout", "120", PROGRAM, "watch", "in", "site", "--sweep", "1s"]
+    watcher = subprocess.Popen(command, stdout=log, stderr=log, preexec_fn=obey_modes)
+try:
+    Path("in/pages/new.html").write_text("New")
+    wait_for("wrote new.html")
+    DAL.parent.chmod(0o555)
+    retype("in/recipes/mains/dal.recipe", "serves: 4", "serves: 5")
+    wait_for("dal.html")
+    retype("in/pages/index.html", "<h1>", "<p>\n<h1>")
+    wait_for("wrote index.2.html")
+    wait_for("wrote index.html")
+    time.sleep(2.5)
+    DAL.parent.chmod(0o755)
+    wait_for("wrote recipes/mains/dal.html")
+finally:
+    watcher.terminate()
+    watcher.wait()
+complaints = [line for line in Path("log").read_text().splitlines() if line.startswith("larder")]
+assert complaints == [f"larder: {DAL}: access is denied (will try again)"], complaints
