@@ -1751,3 +1751,55 @@ test "a page that's removed is given its reason, though its folder can't be remo
     }
   })
 }
+
+test "renaming a recipe that's found says nothing of the extras" with scenarios {
+  in_example(() => {
+    process = start_watching()
+    (was, now) = ("recipes/soups/leek.recipe", "recipes/soups/leek-potato.recipe")
+    expect after(process, () => io.rename(system.any_path("in/{was}"), system.any_path("in/{now}")))
+      .has(
+        "wrote recipes/soups/ajo-blanco.html: the search [folder:soups others newest first 3]"
+          + " gained {now} (new) and lost {was} (gone)"
+      )
+  })
+}
+
+test "extras are only said to come or go if they do" with scenarios {
+  with_no_files(() => {
+    write_file("in/parts/recipe.html", `{{ title }}`)
+    write_file("in/pages/box.html", titles("tags:soup fill 3"))
+    write_file("in/recipes/leek.recipe", soup("Leek", 1))
+    for at, title in ["Bread", "Cake", "Dal"] {
+      write_file("in/recipes/{title.lower_ascii()}.recipe", untagged(title, at + 3))
+    }
+
+    process = start_watching()
+    expect read_file("site/box.html") == "Leek;Dal;Cake;"
+    expect after(process, () => write_file("in/recipes/leek.recipe", soup("Leek soup", 9))).first()
+      == "wrote box.html: the title of recipes/leek.recipe changed"
+    expect read_file("site/box.html") == "Leek soup;Dal;Cake;"
+
+    expect after(process, () => write_file("in/recipes/pie.recipe", untagged("Pie", 6))).first()
+      == "wrote box.html: the search for extras [newest fill 3]"
+        + " gained recipes/pie.recipe (new) and lost recipes/cake.recipe (pushed out)"
+    expect read_file("site/box.html") == "Leek soup;Pie;Dal;"
+  })
+}
+
+test "a list of others is explained by what it shows, with my own limit" with scenarios {
+  with_no_files(() => {
+    write_file("in/parts/recipe.html", titles("others newest first 1"))
+    for at, id in ["a", "b", "c"] {
+      write_file("in/recipes/{id}.recipe", untagged(id.upper_ascii(), at + 1))
+    }
+
+    process = start_watching()
+    gained = "the search [others newest first 1] gained recipes/d.recipe (new)"
+    expect after(process, () => write_file("in/recipes/d.recipe", untagged("D", 4))) == [
+      "wrote recipes/a.html: {gained} and lost recipes/c.recipe (pushed out)",
+      "wrote recipes/b.html: {gained} and lost recipes/c.recipe (pushed out)",
+      "wrote recipes/c.html: {gained} and lost recipes/b.recipe (pushed out)",
+      "wrote recipes/d.html: recipes/d.recipe is new",
+    ]
+  })
+}
