@@ -1,3 +1,4 @@
+import sim { one_of }
 import unicode
 import ./kitchens
 import ./model { Kitchen }
@@ -495,5 +496,69 @@ test "through any history, a touched page is given all its true reasons, and no 
     expect touched == true_reasons.of_site(before, now)
     before = now
     changed = kitchens.change_some(edit now)
+  }
+}
+
+// Returns a search, and a template that shows its list and then the same list topped up.
+fn any_twin_lists() -> (Text, Text) {
+  terms: Text = one_of(["", "tags:soup", "tags:$tags", "-tags:nuts", "tags:soup -tags:$tags"])
+  order: Text = one_of(["", "newest", "oldest"])
+  search =
+    "{terms} {one_of(["", "others"])} {order} {one_of(["", "first 1", "first 2", "first 3"])}"
+  lists: List<Text> = [search, "{search} fill {2 + Sim.below(3)}"]
+  (search, lists.map(list => "\{% each {list} %}\{\{ id }} \{% end %}").join("|"))
+}
+
+// Reads what was found, or the extras, off a page of twin lists.
+fn paths_on(page: [u8], are_extras: Bool) -> List<Text> {
+  text = page.utf8_lossy()
+  (found, some(all)) = text.cut('|') else panic("it has two lists")
+  ids = if are_extras { all.trim_prefix(found) } else { found }
+  ids.words().map(id => "recipes/{id}.recipe")
+}
+
+fn expect_true_of_the_list(reason: Str, search: Str, before: [Text], after: [Text]) {
+  (name, some(news)) = reason.cut(']') else panic("a search is shown in brackets")
+  expect name.cut_text("first ").1?.get(0) == search.cut_text("first ").1?.get(0)
+  (gains, losses) = news.cut_text(" lost ")
+  for path in gains.words().filter(word => word.starts_with("recipes/")) {
+    expect after.has(path) and not before.has(path)
+  }
+
+  for path in (losses else "").words().filter(word => word.starts_with("recipes/")) {
+    expect before.has(path) and not after.has(path)
+  }
+
+  expect before != after
+}
+
+test "through any history, what a reason says of a list can be seen on the page" (length: u32) {
+  set_time_limit(120s)
+  var site = Site.new(), files = Map<Text, Found>(), search = ""
+  for round in 0..10 + length % 20 {
+    for _ in 0..=Sim.below(2) {
+      path = "recipes/{Sim.below(6)}.recipe"
+      if round == 0 or Sim.below(8) == 0 {
+        (written, template) = any_twin_lists()
+        (search, files["parts/recipe.html"]) = (written, file(template))
+      } else if Sim.below(5) == 0 {
+        files.swap_remove(path)
+      } else {
+        tags: Text = one_of(["", "soup", "nuts", "soup, nuts"])
+        files[path] = file("title: Dish\ndate: 2027-01-0{1 + Sim.below(6)}\ntags: {tags}")
+      }
+    }
+
+    before = copy site.pages
+    for page, reasons in site.update(Snapshot { roots: Set.of(layout.top_folders), found: files }) {
+      expect not reasons.is_empty()
+      (some(was), some(now)) = (before.get(page), site.pages.get(page)) else continue
+      for reason in reasons {
+        if not reason.starts_with("the search") { continue }
+        are_extras = reason.starts_with("the search for extras")
+        (earlier, later) = (paths_on(was.value, are_extras), paths_on(now.value, are_extras))
+        expect_true_of_the_list(reason, search, earlier, later)
+      }
+    }
   }
 }
