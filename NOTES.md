@@ -8,7 +8,7 @@ None.
 2. A list shows just the recipes that belong in it, in order, and then any extras that `fill` asks for. A list without nuts never shows a recipe that's tagged nuts, even as an extra, and taking a recipe out of a top ten brings in the next one.
 3. A page whose lookups give the same answers is left untouched.
 4. A lookup that found nothing is remembered too, so a page changes when the recipe or file that it wanted arrives.
-5. I'm told why each page was touched, and the reason is true.
+5. I'm told why each page was touched, and the reason is true. What it says of a list is true of the list that I wrote.
 6. A visitor never gets half a page.
 7. Nothing is changed outside the site's folder, in a folder inside it that has a .larder, or in a folder that a new run would refuse. A folder of my own files is never taken for a site.
 8. Across a paged list, each recipe that belongs appears exactly once, in order. Once things settle, `previous` and `next` never lead to a missing page.
@@ -44,8 +44,10 @@ None.
 - A date in the future is an ordinary date. Nothing in the site depends on the clock.
 - `alphabetical` ignores case, and otherwise goes by Unicode's numbering, so é comes after z.
 - Blocks and includes can nest 200 deep, counting the page's own template. A page that goes deeper, as by including itself, is broken.
-- A moved recipe is explained as one that's gone and one that's new. A recipe that breaks is explained as broken, and as new once it's mended. An explanation names five reasons or recipes, and counts the rest. It shows a search that has `others` with a limit that's one higher.
-- A change among a list's extras is explained as one in "the search for extras", which is shown with the list's `-` terms and the number of extras that it needed. That search can also gain a recipe that the list doesn't take as an extra, because it's found or is the one at hand.
+- A moved recipe is explained as one that's gone and one that's new. A recipe that breaks is explained as broken, and as new once it's mended. An explanation names five reasons or recipes, and counts the rest.
+- A change among a list's extras is explained as one in "the search for extras", which is shown with the list's `-` terms, `others`, `first` and `fill`. It leaves out a recipe that went from being found to being an extra, or the reverse. Extras aren't named if the list had no room for any before the change, or has none after it.
+- Nothing is said of a list that the page no longer has, as when its search or a `$field` in it has changed. A page whose source or value has gone is still told of its searches, apart from those with `others`.
+- A page that couldn't be written for a while is given all the reasons from meanwhile, so a search may have both gained and lost one recipe.
 - When a build or a sweep finds a page in SITE that's left out, the reason is "its recipe is broken", "its template is broken", or that there's a clash. For a list, it's that of the first page at fault. A link or a special file is no source, so its page gets "no source makes it".
 - A page of a paged list is given the reasons for its own lookups, and for the list's search and template. If the list is left out or comes back, each page is also told of the first page that was at fault.
 - `[Tags].html` is a broken template, since templates name fields in lower case. If what's in the brackets can't be a field's name, as in `[old notes].html`, it's an ordinary page. A `[FIELD]` template that can't be parsed is reported even if the field has no values.

@@ -239,6 +239,8 @@ the site on the disk settles to a full rebuild and other pages are untouched, is
   (src/model.tests). Tags are typed in many ways, values' pages and paged lists come, go and clash,
   short lists are topped up, and a touched page has to be given just the reasons that are true of it.
   Such histories also go through the watcher, with events and without;
+- by reading a list and its extras off the page, before and after generated changes, to see that they
+  gained and lost what the reason says;
 - under simulated kills, power cuts and disk failures, none of which may leave half a page;
 - with pages and folders that can't be read or written, in batches small and large, where every other
   page has to be written and each stale one named once. test/permissions.py tries real modes;

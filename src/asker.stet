@@ -1,4 +1,5 @@
 // A page's only way to the sources while it's rendered. It holds the memory meanwhile.
+import ./listings { Listing, Listings, Picks }
 import ./lookups { Answer, Lookup }
 import ./memory { Memory, PageId }
 import ./sources { Sources }
@@ -10,6 +11,7 @@ pub type Asker {
   // The fields of the `-` terms in the page's searches. Its lookups don't have them all, since a
   // term may come to no words.
   pub readonly excluding: List<Text> = [],
+  pub readonly listings: Listings = Map(),
 }
 
 // Whether these sources would have given the page every answer that it has had.
@@ -65,6 +67,12 @@ pub fn Asker.note_exclusions(edit self, terms: [Term]) {
   for term in terms {
     if not term.is_wanted { @excluding.push_unique(term.field) }
   }
+}
+
+pub fn Asker.note_listing(edit self, take listing: Listing, take picks: Picks) {
+  claim @follows(old self)
+
+  @listings[listing] = picks
 }
 
 pub fn Asker.into_memory(take self) -> Memory {

@@ -1,5 +1,6 @@
 // Puts into words why a page was touched.
 import ./layout
+import ./listings { Listing, Picks }
 import ./makers { Maker }
 import ./memory { Shift }
 import ./recipe
@@ -72,13 +73,12 @@ pub fn shifted(shift: Shift, news: News) -> Text? {
     // The page got this recipe from a search or by its id, which says that it's gone or broken.
     :field(path, _) if news.edits[path].after is none => none
     :field(path, name) => "the {name} of {path} changed"
-    // If that changes a list's extras, the search for those says so.
+    // If that changes a list that's picked from these, `relisted` says so.
     :search(query) if query.purpose is :candidates => none
     :search(query) => {
       (:recipes(before), :recipes(after)) =
         (shift.before, shift.after) else panic("a search is answered with recipes")
-      name = if query.purpose is :extras { "the search for extras" } else { "the search" }
-      "{name} [{query.describe()}] {difference(query, before.value, after.value, news)}"
+      "the search [{query.describe()}] {difference(query, before.value, after.value, news)}"
     }
     :values(field) => {
       (:values(before), :values(after)) =
@@ -87,6 +87,26 @@ pub fn shifted(shift: Shift, news: News) -> Text? {
     }
     // The pages are told that a clash began or ended.
     :taken(_) => none
+  }
+}
+
+// Says what became of a list with `others`, or of a list's extras. Returns none if it's the same.
+pub fn relisted(listing: Listing, was: Picks, now: Picks, news: News) -> Text? {
+  match listing {
+    :others(query, limit, left_out) => {
+      before = listings.others_among(was.found.value, left_out, limit)
+      after = listings.others_among(now.found.value, left_out, limit)
+      if before == after { return none }
+      name = Query { ..query, limit }.describe(others: true)
+      "the search [{name}] {difference(query, before, after, news)}"
+    }
+    :extras(query, written, _, _) => {
+      // A recipe that went from being an extra to being found, or the reverse, is still shown.
+      (before, after) = (without(was.extras, now.found.value), without(now.extras, was.found.value))
+      if before == after { return none }
+      name = Query { ..query, limit: written.limit }.describe(written.others, written.fill)
+      "the search for extras [{name}] {difference(query, before, after, news)}"
+    }
   }
 }
 
@@ -125,13 +145,23 @@ fn cause(query: Query, path: Str, news: News, is_gain: Bool) -> Cause {
   if is_own_move { :rank } else { :others }
 }
 
-fn difference(query: Query, before: [Text], after: [Text], news: News) -> Text {
+fn difference(query: Query, was: [Text], now: [Text], news: News) -> Text {
+  (before, after) = without_shared_ends(was, now)
   gained =
     without(after, before).map(path => "{path} ({cause(query, path, news, is_gain: true).of_gain})")
   lost = without(before, after)
     .map(path => "{path} ({cause(query, path, news, is_gain: false).of_loss})")
   parts = listed("gained", gained) + listed("lost", lost)
   if parts.is_empty() { "has a new order" } else { parts.join(" and ") }
+}
+
+// Most changes leave most of a long list alone, and with `others` each page has its own to compare.
+fn without_shared_ends(a: [Text], b: [Text]) -> ([Text], [Text]) {
+  most = min(a.size, b.size)
+  var front = 0, back = 0
+  while front < most and a[front] == b[front] { front += 1 }
+  while front + back < most and a[a.size - 1 - back] == b[b.size - 1 - back] { back += 1 }
+  (a[front..a.size - back], b[front..b.size - back])
 }
 
 fn without(paths: [Text], others: [Text]) -> List<Text> {

@@ -1394,7 +1394,7 @@ test "the watcher keeps a list's extras up to date, and names those that came or
 
     expect after(process, () => remove_file("in/recipes/dal.recipe")) == [
       "removed recipes/dal.html: recipes/dal.recipe is gone",
-      "wrote box.html: the search for extras [newest first 1] gained recipes/cake.recipe (next in line) and lost recipes/dal.recipe (gone)",
+      "wrote box.html: the search for extras [newest fill 2] gained recipes/cake.recipe (next in line) and lost recipes/dal.recipe (gone)",
     ]
     expect read_file("site/box.html") == "Leek;Cake;"
 

@@ -21,7 +21,7 @@ pub type Memory {
     every page in entry.pages { @asked_by.get(page) is some(asked) and asked.has(lookup) }
   }
 
-pub spec fn Memory.remembers(self, page: PageId, lookup: Lookup) -> Bool {
+pub fn Memory.remembers(self, page: PageId, lookup: Lookup) -> Bool {
   @entries.get(lookup) is some(entry) and entry.pages.has(page)
 }
 

@@ -14,7 +14,6 @@ pub data Search {
   others: Bool,
   paged: Int? = none,
   fill: Int? = none,
-  skipped: List<Text> = [],  // by a search for extras
 }
 
 pub type Head =
@@ -99,7 +98,7 @@ pub fn Kitchen.list(self, search: Search, without: Str? = none) -> List<Text> {
   var found = List<(Text, Dish)>()
   for path in @files.keys().sorted() {
     dish = @dish(path) else continue
-    if path == without or search.skipped.has(path) or not search.matches(dish) { continue }
+    if path == without or not search.matches(dish) { continue }
     place = found.find_where(((_, other)) => search.prefers(dish, other)) else found.size
     found.insert(place, (path, dish))
   }
@@ -113,9 +112,14 @@ pub type Question =
   | file(path: Text)
   | exists(path: Text)
   | field(path: Text, name: Text)
-  | search(Search)
-  | extras(Search)
   | values(field: Text)
+
+// Tells a page's lists apart. Its `search` has plain words, and for extras only those that they
+// obey.
+pub data Which { search: Search, recipe: Text?, item: Text? = none, written: Search? = none }
+
+// What a list showed.
+pub data Listed { which: Which, found: List<Text>, extras: List<Text>? = none }
 
 // One rendering of one page. It has no text if the page is broken, or clashes.
 pub data Page {
@@ -125,6 +129,7 @@ pub data Page {
   text: Text? = none,
   has_clash: Bool = false,
   asked: List<Question> = [],
+  lists: List<Listed> = [],
   terms: List<Term> = [],
 }
 
@@ -327,9 +332,17 @@ fn Page.search(edit self, kitchen: Kitchen, written: Search, place: Place) -> Li
   @terms += written.terms
   search = Search { ..written, terms: @plain_terms(kitchen, written.terms, place) else return [] }
   if search.others and place.recipe is none { fail Broken {} }
-  limit = search.limit.map(shown => if search.others { shown + 1 } else { shown })
-  @asked.push_unique(:search(Search { ..search, limit, others: false, paged: none, fill: none }))
-  kitchen.list(search, without: if search.others { place.recipe } else { none })
+  shown = Search {
+    ..search,
+    terms: search.terms.sorted_by(term => not term.is_wanted),
+    paged: none,
+    fill: none,
+  }
+
+  left_out: Text? = if search.others { place.recipe } else { none }
+  found = kitchen.list(search, without: left_out)
+  @lists.push(Listed { which: Which { search: shown, recipe: left_out }, found })
+  found
 }
 
 fn Page.top_up(
@@ -346,16 +359,14 @@ fn Page.top_up(
     else panic("none of them is wanted")
   search = Search { terms, order: "newest", limit: none, others: false }
   at_hand: List<Text> = if written.others { [place.recipe else fail Broken {}] } else { [] }
-  on_offer = kitchen.list(search)
-
-  // The search that's explained only skips what could have been in the way.
-  skipped =
-    on_offer.first_items(size + at_hand.size).filter(path => paths.has(path) or at_hand.has(path))
-  @asked.push_unique(:extras(Search { ..search, limit: size - paths.size, skipped }))
-
-  for path in on_offer {
+  found = copy paths
+  for path in kitchen.list(search) {
     if paths.size < size and not paths.has(path) and not at_hand.has(path) { paths.push(path) }
   }
+
+  obeyed = Search { ..search, limit: written.limit, others: written.others, fill }
+  which = Which { search: obeyed, recipe: place.recipe, item: place.item, written }
+  @lists.push(Listed { which, found, extras: paths[found.size..] })
 }
 
 // Returns none if a term wants its words, and has none.

@@ -4,6 +4,7 @@ import scan
 import ./asker { Asker }
 import ./field_values
 import ./layout
+import ./listings { Picks }
 import ./lookups
 import ./makers { Maker }
 import ./recipe { Field, Recipe }
@@ -323,13 +324,16 @@ fn Scope.find(self, node: Node, wanted: Search, edit asker: Asker) -> Frozen<Lis
 
   // Asking for one more, and not for all but this one, lets many recipes' pages share one search.
   left_out: Text? = if wanted.others { @subject(node, "others") } else { none }
-  if wanted.others { query.limit = wanted.limit.map(limit => limit + 1) }
+  if wanted.others {
+    query.limit = wanted.limit.map(limit => limit + 1)
+    query.purpose = :candidates
+  }
+
   var paths = run(query, edit asker)
   spec found = paths.value
   if left_out is some(this) {
-    var rest = paths.value.filter(path => path != this)
-    if wanted.limit is some(limit) { rest.truncate(limit) }
-    paths = Frozen.of(rest)
+    asker.note_listing(:others(copy query, wanted.limit, this), Picks { found: paths })
+    paths = Frozen.of(listings.others_among(paths.value, this, wanted.limit))
   }
 
   prove every all: Sources {
@@ -373,6 +377,8 @@ fn Scope.extras(self, node: Node, wanted: Search, found: [Text], edit asker: Ask
     extras_are_found(self, all, wanted, query, skipped)
   }
 
+  picks = Picks { found: Frozen.of(copy found), extras: paths }
+  asker.note_listing(:extras(query, wanted, @recipe, @item), picks)
   paths
 }
 
@@ -383,7 +389,6 @@ fn first_apart_from(
   count: Size,
   edit asker: Asker,
 ) -> List<Text> {
-  proved require query.skipped.is_empty()
   claim asker.follows(old asker)
   claim every all: Sources {
     if asker.fits(all) {
@@ -391,24 +396,22 @@ fn first_apart_from(
     }
   }
 
-  // The second search finds just the extras, so a change in it names the ones that came or went. It
-  // only skips recipes that are in its way, which lets many short lists share both searches.
+  // Asking for more, and not for all but these, lets many short lists share one search.
   wide = Query { ..query, limit: count + skipped.size, purpose: :candidates }
   candidates = run(wide, edit asker)
-  in_the_way = candidates.value.filter(path => skipped.has(path))
-  exact = Query { ..query, limit: count, skipped: in_the_way, purpose: :extras }
-  paths = run(exact, edit asker)
+  var paths = candidates.value.filter(path => not skipped.has(path))
+  paths.truncate(count)
   prove every all: Sources {
     if asker.fits(all) {
-      paths.value == search.at_most(count, query.all_apart_from(all, skipped))
+      paths == search.at_most(count, query.all_apart_from(all, skipped))
     }
   } by {
     if asker.fits(all) {
-      both_searches_suffice(query, all, skipped, count, wide, candidates.value, exact, paths.value)
+      candidates_suffice(query, all, skipped, count, wide, candidates.value)
     }
   }
 
-  paths.value
+  paths
 }
 
 // Turns a search's terms into labels. Returns none if no recipe can meet them.
@@ -451,7 +454,6 @@ fn Scope.query(self, node: Node, wanted: Search, edit asker: Asker) -> Query? {
 fn add_term(edit query: Query, term: Term, values: [Text]) -> Bool {
   claim result == (not term.is_wanted or has_words(term, values))
   claim query.order == old query.order and query.limit == old query.limit
-  claim query.skipped == old query.skipped
   claim every dish: Recipe {
     query.matches(dish) == ((old query).matches(dish) and suits(dish, term, values))
   }

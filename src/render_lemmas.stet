@@ -72,41 +72,26 @@ proof fn extras_are_found(
   )
 }
 
-proof fn both_searches_suffice(
+proof fn candidates_suffice(
   query: Query,
   all: Sources,
   skipped: Set<Text>,
   count: Size,
   wide: Query,
   candidates: [Text],
-  exact: Query,
-  paths: [Text],
 ) {
   require wide.order == query.order,
     wide.limit == some(count + skipped.size),
     wide.finds(all, candidates)
-  require exact.order == query.order, exact.limit == some(count), exact.finds(all, paths)
   require every path: Text { wide.belongs(all, path) == query.belongs(all, path) }
-  require every path: Text {
-    exact.belongs(all, path)
-      == (query.belongs(all, path) and not (candidates.has(path) and skipped.has(path)))
-  }
 
-  claim paths == search.at_most(count, query.all_apart_from(all, skipped))
+  claim search.at_most(count, candidates.filter(path => not skipped.has(path)))
+    == search.at_most(count, query.all_apart_from(all, skipped))
 
   search.answer_is_sifted(wide, all, candidates)
-  search.answer_is_sifted(exact, all, paths)
   search.has_no_repeats(wide, all, candidates)
   spec every_recipe = search.in_order(query.order, all)
-  spec pool = every_recipe.filter(path => wide.belongs(all, path))
-  spec in_the_way = candidates.filter(path => skipped.has(path))
-  skips_enough(pool, skipped, count, candidates, in_the_way)
-  filter_twice(
-    every_recipe,
-    path => wide.belongs(all, path),
-    path => not in_the_way.has(path),
-    path => exact.belongs(all, path),
-  )
+  skips_enough(every_recipe.filter(path => wide.belongs(all, path)), skipped, count, candidates)
   filter_twice(
     every_recipe,
     path => wide.belongs(all, path),
@@ -142,24 +127,17 @@ proof fn nothing_is_listed_twice(scope: Scope, all: Sources, wanted: Search) {
   prove is_without_repeats(extras)
 }
 
-// A skipped recipe that isn't among the candidates comes too late to matter.
-proof fn skips_enough(
-  pool: [Text],
-  skipped: Set<Text>,
-  count: Size,
-  candidates: [Text],
-  in_the_way: [Text],
-) {
+// A recipe that isn't among the candidates comes too late to matter.
+proof fn skips_enough(pool: [Text], skipped: Set<Text>, count: Size, candidates: [Text]) {
   require candidates == search.at_most(count + skipped.size, pool)
-  require in_the_way == candidates.filter(path => skipped.has(path))
   require every j in 0..candidates.size {
     every i in 0..j { candidates[i] != candidates[j] }
   }
 
-  claim search.at_most(count, pool.filter(path => not in_the_way.has(path)))
+  claim search.at_most(count, candidates.filter(path => not skipped.has(path)))
     == search.at_most(count, pool.filter(path => not skipped.has(path)))
 
-  filter_same(candidates, path => not in_the_way.has(path), path => not skipped.has(path))
+  spec in_the_way = candidates.filter(path => skipped.has(path))
   pigeonhole(in_the_way, path => path, skipped.keys())
   prove candidates.filter(path => not skipped.has(path)).size == candidates.size - in_the_way.size
 }

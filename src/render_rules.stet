@@ -298,7 +298,7 @@ spec fn Scope.can_top_up(self, all: Sources, wanted: Search) -> Bool {
 
 // Whether the query matches just the recipes that meet all these terms.
 spec fn Scope.means(self, all: Sources, terms: [Term], query: Query) -> Bool {
-  query.skipped.is_empty() and every dish: Recipe {
+  every dish: Recipe {
     query.matches(dish) == every term in terms { @admits(all, term, dish) }
   }
 }

@@ -5,8 +5,8 @@ import ./sources { Source, Sources }
 pub type Order = by_path | by_title | newest | oldest
 
 // Why a page makes a search, which decides what it's told when the answer changes. `candidates` are
-// the recipes that a short list picks its extras from.
-pub type Purpose = list | extras | candidates
+// the recipes that a list with `others` or `fill` picks from.
+pub type Purpose = list | candidates
 
 // `wanted` and `unwanted` hold labels, such as tags:soup.
 pub data Query {
@@ -14,7 +14,6 @@ pub data Query {
   unwanted: List<Text> = [],
   order: Order = :by_path,
   limit: Size? = none,
-  skipped: List<Text> = [],  // paths to leave out
   purpose: Purpose = :list,
 }
 
@@ -28,7 +27,7 @@ pub fn Query.matches(self, found: Recipe) -> Bool {
 }
 
 pub fn Query.narrow(edit self, take labels: List<Text>, are_wanted: Bool) {
-  claim @order == old @order and @limit == old @limit and @skipped == old @skipped
+  claim @order == old @order and @limit == old @limit
   claim every dish: Recipe {
     @matches(dish)
       == ((old self).matches(dish)
@@ -43,12 +42,11 @@ pub fn Query.rank(self, path: Str, source: read Source?) -> Rank? {
   claim if result is some(place) { place.2 == path }
   claim (result is not none)
     == (source is some(:recipe(found))
-      and not @skipped.has(path)
       and (every label in @wanted { found.labels.has(label) })
       and (every label in @unwanted { not found.labels.has(label) }))
 
   some(:recipe(found)) = source else return none
-  if not @matches(found) or @skipped.has(path) { return none }
+  if not @matches(found) { return none }
   match @order {
     :by_path => (0, "", path)
     :by_title => (0, found.title_key, path)
@@ -218,8 +216,9 @@ pub proof fn lists_do_no_harm(query: Query, all: Sources, paths: [Text], shown: 
 }
 
 // Writes the query as a template would.
-pub fn Query.describe(self) -> Text {
+pub fn Query.describe(self, others: Bool = false, fill: Size? = none) -> Text {
   var words = @wanted + @unwanted.map(label => "-{label}")
+  if others { words.push("others") }
   match @order {
     :by_path => {}
     :by_title => words.push("alphabetical")
@@ -228,5 +227,6 @@ pub fn Query.describe(self) -> Text {
   }
 
   if @limit is some(limit) { words.push("first {limit}") }
+  if fill is some(size) { words.push("fill {size}") }
   if words.is_empty() { "all" } else { words.join(" ") }
 }

@@ -1,7 +1,9 @@
 // A series is the pages that stand or fall together: all those of a paged list, or else just one.
 // It goes by the name of its first page. Each page remembers its own lookups.
 import ./asker { Asker }
-import ./explain
+import ./explain { News }
+import ./listings { Listings }
+import ./lookups { Lookup }
 import ./makers { Maker }
 import ./memory { Memory, PageId }
 import ./render { BadPage, Clash, Job }
@@ -12,8 +14,11 @@ part series_rules
 // Why a page has to be written or removed.
 pub type Reasons = Set<Text>
 
+// What became of a lookup's answer. It's shared by all the pages that made the lookup.
+pub data Notice { lookup: Lookup, reason: Text }
+
 // The pages whose answers have changed.
-pub type Stale = Map<PageId, Reasons>
+pub type Stale = Map<PageId, List<Frozen<Notice>>>
 
 // What keeps a series out of the site. `clash` is the page whose name is wanted twice, if any is.
 pub data Fault { number: Int, problem: Text, clash: Text? = none }
@@ -21,7 +26,7 @@ pub data Fault { number: Int, problem: Text, clash: Text? = none }
 pub type Outcome = made(Frozen<List<u8>>) | failed(Fault)
 
 // One rendering of one page. `excluding` has the fields of its `-` terms.
-pub data Sheet { outcome: Outcome, excluding: List<Text> }
+pub data Sheet { outcome: Outcome, excluding: List<Text>, listings: Listings }
 
 // It has no sheets if its pages couldn't be counted.
 pub type Series {
@@ -149,7 +154,7 @@ fn render_again(job: Job, edit known: Memory) -> Sheet {
     })
   }
 
-  sheet = Sheet { outcome, excluding: asker.excluding }
+  sheet = Sheet { outcome, excluding: asker.excluding, listings: asker.listings }
   known = asker.into_memory()
   sheet
 }
@@ -161,22 +166,51 @@ fn forget_pages(first: Str, count: Size, old_count: Size, edit known: Memory) {
   for at in count..old_count { known.forget(PageId { series: first, number: at + 1 }) }
 }
 
-// Returns the reasons that hold for all the pages of a series, as it goes from `was` to `now`.
-pub fn shared_reasons(first: Str, was: Series, now: Series, stale: Stale) -> Reasons {
-  var reasons = reasons_of(first, 0, stale)
-  if was.faults.is_empty() == now.faults.is_empty() { return reasons }
+// A series that has just been remade, and what its pages' reasons are worked out from.
+pub data Remade {
+  first: Str,
+  was: read Series,
+  now: read Series,
+  stale: read Stale,
+  known: read Memory,
+  news: read News,
+}
 
-  fault = was.faults.first() else now.faults[0]
-  reasons.add_all(reasons_of(first, fault.number, stale))
+// Returns the reasons that hold for all its pages.
+pub fn Remade.shared_reasons(self) -> Reasons {
+  var reasons = @reasons_of(0)
+  if @was.faults.is_empty() == @now.faults.is_empty() { return reasons }
+
+  fault = @was.faults.first() else @now.faults[0]
+  reasons.add_all(@reasons_of(fault.number))
   if fault.clash is some(page) {
     reasons.add(
-      if was.faults.is_empty() { "a clash began at {page}" } else { "the clash at {page} ended" }
+      if @was.faults.is_empty() { "a clash began at {page}" } else { "the clash at {page} ended" }
     )
   }
 
   reasons
 }
 
-pub fn reasons_of(first: Str, number: Int, stale: Stale) -> Reasons {
-  stale.get(PageId { series: first, number }) else Set()
+// Nothing is said of a list that the page no longer has, as when its template or a `$field` has
+// changed, since that needn't be true of the list in its place.
+pub fn Remade.reasons_of(self, number: Int) -> Reasons {
+  page = PageId { series: @first, number }
+  notices = @stale.get(page) else return Set()
+  var reasons = Reasons()
+  if @was.sheets.get(number - 1) is some(before) and @now.sheets.get(number - 1) is some(after) {
+    for listing, was in before.listings {
+      now = after.listings.get(listing) else continue
+      if explain.relisted(listing, was, now, @news) is some(reason) { reasons.add(reason) }
+    }
+  }
+
+  is_gone = @now.makers.is_empty()
+  for notice in notices {
+    if notice.lookup is not :search(_) or is_gone or @known.remembers(page, notice.lookup) {
+      reasons.add(notice.reason)
+    }
+  }
+
+  reasons
 }

@@ -5,7 +5,7 @@ import ./makers { Maker, Plan }
 import ./memory { Memory, PageId, Shift }
 import ./recipe
 import ./render { Job }
-import ./series { Fault, Reasons, Series, Stale }
+import ./series { Fault, Notice, Reasons, Remade, Series, Stale }
 import ./sources { Edits, Source, Sources, Updates }
 
 part site_rules
@@ -117,11 +117,13 @@ pub fn Site.update(edit self, snapshot: Snapshot) -> Map<Text, Reasons> {
   updates = @interpret(snapshot)
   (edits, shifts) = @memory.update(updates)
   proof updates_take_it_in(snapshot, updates, old @memory.sources, @memory.sources)
-  news = News { edits, broken: broken_recipes(@rejected) }
+  var news = News { edits, broken: broken_recipes(@rejected) }
   stale = stale_pages(shifts, news)
-
-  // The edits hold a copy of each recipe, so only this is kept while pages are rendered.
   comings_and_goings = news.comings_and_goings()
+
+  // The edits hold a copy of each recipe, so a first build lets go of them before it renders.
+  if stale.is_empty() { news = News { edits: Map() } }
+
   old_plan = replace(edit @plan, Plan(@memory.sources))
   affected = affected_series(@memory.sources, comings_and_goings.keys(), stale, old_plan, @plan)
   prove every first: Text {
@@ -143,7 +145,8 @@ pub fn Site.update(edit self, snapshot: Snapshot) -> Map<Text, Reasons> {
     prove every id, _ in stale { not (old @memory).fits(id, @memory.sources) }
   }
 
-  suspects = remake_all(edit @series, edit @memory, @plan, affected, stale, comings_and_goings)
+  suspects =
+    remake_all(edit @series, edit @memory, @plan, affected, stale, news, comings_and_goings)
   proof only_suspects_differ(@pages, old @series, @series, suspects)
   touched = take_pages(edit @pages, @series, suspects)
   prove every page: Text {
@@ -166,6 +169,7 @@ fn remake_all(
   plan: Plan,
   affected: Set<Text>,
   stale: Stale,
+  news: News,
   comings_and_goings: Map<Text, Text>,
 ) -> Map<Text, Reasons> {
   proved require every first: Text {
@@ -210,7 +214,7 @@ fn remake_all(
     was = all.get(first) else Series.new()
     now = was.remake(first, plan.makers_of(known.sources, first), stale, edit known)
     shared = explain.makers_changed(comings_and_goings, was.makers, now.makers)
-    add_suspects(edit suspects, first, was, now, stale, shared)
+    add_suspects(edit suspects, Remade { first, was, now, stale, known, news }, shared)
     if now.makers.is_empty() { all.swap_remove(first) } else { all[first] = now }
 
     prove is_settled(known, plan, all, first)
@@ -229,23 +233,17 @@ fn remake_all(
 
 // Adds each page that the series had or has. Its first name is added even if it has no pages, since
 // no other series can then have that one.
-fn add_suspects(
-  edit suspects: Map<Text, Reasons>,
-  first: Str,
-  was: Series,
-  now: Series,
-  stale: Stale,
-  take shared: Reasons,
-) {
-  claim suspects.has(first) and every page, _ in old suspects { suspects.has(page) }
+fn add_suspects(edit suspects: Map<Text, Reasons>, remade: Remade, take shared: Reasons) {
+  claim suspects.has(remade.first) and every page, _ in old suspects { suspects.has(page) }
   claim every page: Text {
-    if layout.without_number(page) is some((name, number)) and name == first {
-      suspects.has(page) or number > max(was.size(), now.size())
+    if layout.without_number(page) is some((name, number)) and name == remade.first {
+      suspects.has(page) or number > max(remade.was.size(), remade.now.size())
     }
   }
 
-  shared.add_all(series.shared_reasons(first, was, now, stale))
-  for at in 0..max(max(was.size(), now.size()), 1) {
+  first = remade.first
+  shared.add_all(remade.shared_reasons())
+  for at in 0..max(max(remade.was.size(), remade.now.size()), 1) {
     invariant (at == 0 or suspects.has(first))
       and every page, _ in old suspects { suspects.has(page) }
     invariant every page: Text {
@@ -256,7 +254,7 @@ fn add_suspects(
 
     edit reasons = suspects.get_or_insert(layout.numbered(first, at + 1), Set())
     reasons.add_all(shared)
-    reasons.add_all(series.reasons_of(first, at + 1, stale))
+    reasons.add_all(remade.reasons_of(at + 1))
   }
 }
 
@@ -268,15 +266,16 @@ fn stale_pages(shifts: [Shift], news: News) -> Stale {
   var stale = Stale()
   for shift in shifts {
     spec earlier = stale
-    reason = explain.shifted(shift, news)
+    notice =
+      explain.shifted(shift, news).map(reason => Frozen.of(Notice { lookup: shift.lookup, reason }))
     for page in shift.pages {
       invariant every other: PageId {
         stale.has(other)
           == (earlier.has(other) or (shift.pages.has(other) and not _rest.has(other)))
       }
 
-      edit reasons = stale.get_or_insert(page, Set())
-      if reason is some(text) { reasons.add(text) }
+      edit notices = stale.get_or_insert(page, [])
+      if notice is some(told) { notices.push(told) }
     }
   }
 

@@ -201,7 +201,7 @@ test "an extra is named when a new date or a tag moves it in or out" {
   var site = paged_kitchen()
   _ = site.put("pages/all.html", `{% each id:c -tags:nuts fill 2 %}{{ title }}{% end %}`)
   (a, b) = ("recipes/a.recipe", "recipes/b.recipe")
-  extras = "all.html: the search for extras [-tags:nuts newest first 1]"
+  extras = "all.html: the search for extras [-tags:nuts newest fill 2]"
   expect site.put(b, "title: B\ndate: 2027-01-03")
     == ["{extras} gained {b} (moved up) and lost {a} (pushed out)"]
   expect site.put(b, "title: B\ndate: 2027-01-03\ntags: nuts")
@@ -232,13 +232,12 @@ test "through any history, a topped-up list has no repeats or nuts, and each cha
 
 fn Site.ids_in(self, page: Str) -> List<Text> { @text(page).words().map(id => copy id) }
 
-test "short lists on many pages share their searches for extras" {
+test "short lists on many pages share their search for extras" {
   var site = Site.new()
   _ = site.put("parts/recipe.html", `{% each folder:$folder others fill 2 %}{{ id }}{% end %}`)
   for n in 0..20 { _ = site.put("recipes/{n}.recipe", soup("Dish")) }
 
-  // One finds the candidates. The three that it finds each skip themselves, and the rest skip none.
-  expect site.memory.entries.count((lookup, _) => lookup is :search(_)) == 5
+  expect site.memory.entries.count((lookup, _) => lookup is :search(_)) == 1
 }
 
 fn tagged(tags: Str) -> Text { "title: Dish\ndate: 2027-01-02\ntags: {tags}\n" }
@@ -494,6 +493,7 @@ test "through any history, a touched page is given all its true reasons, and no 
   for _ in 0..=length % 16 {
     touched = site.update(snapshot_of(now, changed))
     expect touched == true_reasons.of_site(before, now)
+    expect touched.all((_, reasons) => not reasons.is_empty())
     before = now
     changed = kitchens.change_some(edit now)
   }

@@ -1,5 +1,5 @@
 // Works out what can truly be said of a page, from the whole kitchen before and after a change.
-import ./model { Batch, Kitchen, Maker, Page, Question, Search, plain }
+import ./model { Batch, Kitchen, Listed, Maker, Page, Question, Search, plain }
 
 // Returns the pages that differ, are new or are gone.
 pub fn of_site(before: Kitchen, after: Kitchen) -> Map<Text, Set<Text>> {
@@ -72,12 +72,29 @@ fn of_page(number: Int, was: Batch?, now: Batch?, before: Kitchen, after: Kitche
 
   if was is some(batch) {
     for page in [batch.counting] + batch.pages {
-      if numbers.has(page.number) { asked += page.asked }
+      if not numbers.has(page.number) { continue }
+      asked += page.asked
+      for list in page.lists {
+        later = as_it_is_now(list, page.number, now, after) else continue
+        if list_news(list, later, before, after) is some(reason) { reasons.add(reason) }
+      }
     }
   }
 
   reasons.extend(asked.filter_map(question => news(question, before, after)))
   reasons
+}
+
+// A list is only spoken of if the page still has it. If the page's source or value has gone, a
+// search without `others` is still there to be made.
+fn as_it_is_now(list: Listed, number: Int, now: Batch?, after: Kitchen) -> Listed? {
+  batch = now else {
+    if list.which.search.others or list.extras is not none { return none }
+    return Listed { ..list, found: after.list(list.which.search) }
+  }
+
+  page = try ([batch.counting] + batch.pages).get(number)
+  page.lists.first_where(other => other.which == list.which)
 }
 
 // While a page has its own source, nothing is said of the values that it replaces.
@@ -117,9 +134,6 @@ fn news(question: Question, before: Kitchen, after: Kitchen) -> Text? {
       is_same = (try before.dish(path)).get(name) == (try after.dish(path)).get(name)
       if is_same { none } else { "the {name} of {path} changed" }
     }
-    :search(search) => "the search [{named(search)}] {try list_news(search, before, after)}"
-    :extras(search) =>
-      "the search for extras [{named(search)}] {try list_news(search, before, after)}"
     :values(field) => values_news(field, before.values_of(field), after.values_of(field))
   }
 }
@@ -140,34 +154,49 @@ fn values_news(field: Str, before: [Text], after: [Text]) -> Text? {
 }
 
 fn named(search: Search) -> Text {
-  terms = search.terms.sorted_by(term => not term.is_wanted)
-  var words = terms.map(term => "{if term.is_wanted { "" } else { "-" }}{term.field}:{term.value}")
+  var words =
+    search.terms.map(term => "{if term.is_wanted { "" } else { "-" }}{term.field}:{term.value}")
+  if search.others { words.push("others") }
   if search.order is some(order) { words.push(order) }
   if search.limit is some(limit) { words.push("first {limit}") }
+  if search.fill is some(fill) { words.push("fill {fill}") }
   if words.is_empty() { "all" } else { words.join(" ") }
 }
 
-fn list_news(search: Search, before: Kitchen, after: Kitchen) -> Text? {
-  if before.list(search) == after.list(search) { return none }
+fn list_news(was: Listed, now: Listed, before: Kitchen, after: Kitchen) -> Text? {
+  // An extra that's found at the other time has stayed in the list.
+  earlier = was.extras.map(extras => extras.filter(path => not now.found.has(path))) else was.found
+  later = now.extras.map(extras => extras.filter(path => not was.found.has(path))) else now.found
+  if earlier == later { return none }
+
+  search = was.which.search
 
   // A loss is a gain, if time runs backward.
   gains: [Str; 5] = ["new", "new", "now matches", "moved up", "next in line"]
   losses: [Str; 5] = ["gone", "broken", "no longer matches", "moved down", "pushed out"]
-  (gained, lost) = (entrants(search, before, after, gains), entrants(search, after, before, losses))
-  match (gained.is_empty(), lost.is_empty()) {
+  gained = entrants(later.filter(path => not earlier.has(path)), search, before, after, gains)
+  lost = entrants(earlier.filter(path => not later.has(path)), search, after, before, losses)
+  what: Text = match (gained.is_empty(), lost.is_empty()) {
     (true, true) => "has a new order"
     (false, true) => "gained {gained}"
     (true, false) => "lost {lost}"
     (false, false) => "gained {gained} and lost {lost}"
   }
+
+  "the search {if was.extras is none { "" } else { "for extras " }}[{named(search)}] {what}"
 }
 
 // A kitchen has at most five recipes, so all of them are named.
-fn entrants(search: Search, outside: Kitchen, inside: Kitchen, words: [Str; 5]) -> Text {
+fn entrants(
+  paths: [Text],
+  search: Search,
+  outside: Kitchen,
+  inside: Kitchen,
+  words: [Str; 5],
+) -> Text {
   [arrived, was_mended, now_matches, overtook, was_let_in] = words
   var told = List<Text>()
-  for path in inside.list(search) {
-    if outside.list(search).has(path) { continue }
+  for path in paths {
     listed = inside.dish(path) else panic("a list only has recipes")
     why = match outside.dish(path) {
       none => if outside.files.has(path) { was_mended } else { arrived }
