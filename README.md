@@ -268,7 +268,7 @@ an extra on them all took 2.5 s. Three things cost much more:
   With 10,000 recipes that nearly all have different tags, a build took about 5 s with
   `tags:$tags`, and 15 to 20 s with `-tags:$avoid newest first 3`, as did adding one recipe. With
   `count -tags:$avoid`, which remembers each whole list, it needed 6 GB. Short lists with the
-  same `-` terms share their searches for extras, but topping up `-tags:$avoid` on every page took a
+  same `-` terms share their search for extras, but topping up `-tags:$avoid` on every page took half a
   minute.
 - **Large files in pages/,** since the whole site is held in memory, and a sweep reads it all again.
   Watching 900 MB of photographs took 1.8 GB.
