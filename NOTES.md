@@ -24,7 +24,7 @@ None.
 - A source that can't be read isn't taken for a removal. The whole site stays as it is, and the watcher says why and keeps trying.
 - A page that can't be read is named like one that can't be written, since it may be out of date. While a folder in SITE can't be listed, stray files stay.
 - If SOURCE can't be read, or SITE can't be opened or is refused, just that is reported, and no page is named.
-- A page that can't be read is written if it's known to have changed, and keeps its mode. `build` only knows that from its size.
+- A page that can't be read is written if it's known to have changed, and keeps its mode. `build` only knows that from its size. The watcher's next sweep then names it anew.
 - A site at or below SITE/.larder-drafts is in the way of every page, so none is written.
 - If the system has no inotify watches to spare, the watcher says so, and goes on with sweeps alone.
 - Once `build` has exited with 0 or 1, its pages survive a power cut. The watcher's latest pages may go back to their earlier versions until it runs again.
@@ -46,7 +46,7 @@ None.
 - Blocks and includes can nest 200 deep, counting the page's own template. A page that goes deeper, as by including itself, is broken.
 - A moved recipe is explained as one that's gone and one that's new. A recipe that breaks is explained as broken, and as new once it's mended. An explanation names five reasons or recipes, and counts the rest.
 - A change among a list's extras is explained as one in "the search for extras", which is shown with the list's `-` terms, `others`, `first` and `fill`. It leaves out a recipe that went from being found to being an extra, or the reverse. Extras aren't named if the list had no room for any before the change, or has none after it.
-- Nothing is said of a list that the page no longer has, as when its search or a `$field` in it has changed. A page whose source or value has gone is still told of its searches, apart from those with `others`.
+- Nothing is said of a list that the page no longer has if it had `others`, or if a template or a field that the page used has changed too. Nor is anything said of its extras.
 - A page that couldn't be written for a while is given all the reasons from meanwhile, so a search may have both gained and lost one recipe.
 - When a build or a sweep finds a page in SITE that's left out, the reason is "its recipe is broken", "its template is broken", or that there's a clash. For a list, it's that of the first page at fault. A link or a special file is no source, so its page gets "no source makes it".
 - A page of a paged list is given the reasons for its own lookups, and for the list's search and template. If the list is left out or comes back, each page is also told of the first page that was at fault.

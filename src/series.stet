@@ -192,8 +192,7 @@ pub fn Remade.shared_reasons(self) -> Reasons {
   reasons
 }
 
-// Nothing is said of a list that the page no longer has, as when its template or a `$field` has
-// changed, since that needn't be true of the list in its place.
+// Returns the reasons that come from one page's own lookups.
 pub fn Remade.reasons_of(self, number: Int) -> Reasons {
   page = PageId { series: @first, number }
   notices = @stale.get(page) else return Set()
@@ -205,11 +204,12 @@ pub fn Remade.reasons_of(self, number: Int) -> Reasons {
     }
   }
 
-  is_gone = @now.makers.is_empty()
+  // A template or a `$field` may have put another search in the place of one that's no longer made,
+  // and what became of the old one needn't be true of that.
+  may_be_reworded = notices.any(notice => notice.lookup is :file(_) | :field(_, _))
   for notice in notices {
-    if notice.lookup is not :search(_) or is_gone or @known.remembers(page, notice.lookup) {
-      reasons.add(notice.reason)
-    }
+    is_in_doubt = may_be_reworded and notice.lookup is :search(_)
+    if not is_in_doubt or @known.remembers(page, notice.lookup) { reasons.add(notice.reason) }
   }
 
   reasons

@@ -232,6 +232,20 @@ test "through any history, a topped-up list has no repeats or nuts, and each cha
 
 fn Site.ids_in(self, page: Str) -> List<Text> { @text(page).words().map(id => copy id) }
 
+test "a search that went with its value is still explained, but not one that was reworded" {
+  var site = tag_kitchen()
+  _ = site.put("pages/cloud.html", `{% values tags %}{{ item }}{% count tags:$item %}{% end %}`)
+  _ = site.put("pages/like.html", `{% recipe a %}{% each tags:$tags %}{{ tags }}{% end %}{% end %}`)
+  a = "recipes/a.recipe"
+  _ = site.put(a, tagged("hot"))
+  [cloud, like, ..] = site.put(a, tagged("cold")) else panic("both pages are touched")
+  expect like == "like.html: the tags of {a} changed"
+  expect cloud.trim_prefix("cloud.html: ").split_text("; ").map(reason => copy reason).sorted() == [
+    "the search [tags:hot] lost {a} (no longer matches)",
+    "the values of tags gained cold and lost hot",
+  ]
+}
+
 test "short lists on many pages share their search for extras" {
   var site = Site.new()
   _ = site.put("parts/recipe.html", `{% each folder:$folder others fill 2 %}{{ id }}{% end %}`)

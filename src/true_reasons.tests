@@ -75,7 +75,7 @@ fn of_page(number: Int, was: Batch?, now: Batch?, before: Kitchen, after: Kitche
       if not numbers.has(page.number) { continue }
       asked += page.asked
       for list in page.lists {
-        later = as_it_is_now(list, page.number, now, after) else continue
+        later = as_it_is_now(list, page, now, before, after) else continue
         if list_news(list, later, before, after) is some(reason) { reasons.add(reason) }
       }
     }
@@ -85,16 +85,19 @@ fn of_page(number: Int, was: Batch?, now: Batch?, before: Kitchen, after: Kitche
   reasons
 }
 
-// A list is only spoken of if the page still has it. If the page's source or value has gone, a
-// search without `others` is still there to be made.
-fn as_it_is_now(list: Listed, number: Int, now: Batch?, after: Kitchen) -> Listed? {
-  batch = now else {
-    if list.which.search.others or list.extras is not none { return none }
-    return Listed { ..list, found: after.list(list.which.search) }
+// If the page no longer has the list, it's only spoken of if it's a plain search, and none of the
+// page's templates and fields has changed.
+fn as_it_is_now(list: Listed, was: Page, now: Batch?, before: Kitchen, after: Kitchen) -> Listed? {
+  if now is some(batch) and ([batch.counting] + batch.pages).get(was.number) is some(page) {
+    if page.lists.first_where(other => other.which == list.which) is some(same) { return same }
   }
 
-  page = try ([batch.counting] + batch.pages).get(number)
-  page.lists.first_where(other => other.which == list.which)
+  if list.which.search.others or list.extras is not none { return none }
+  if was.asked.any(asked => asked is not :values(_) and news(asked, before, after) is not none) {
+    return none
+  }
+
+  Listed { ..list, found: after.list(list.which.search) }
 }
 
 // While a page has its own source, nothing is said of the values that it replaces.
