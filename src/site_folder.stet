@@ -21,6 +21,14 @@ pub fn SiteFolder.take_over(path: Path) -> SiteFolder {
   claim if succeeds { was_seen_to_be_a_site() }
   claim before io.Folder.save(_, _, _) { was_seen_to_be_a_site() }
 
+  // It may yet refuse the folder, so it removes nothing, and changes nothing but the marker.
+  claim never uses files except [
+    files.read,
+    io.Folder.open_or_create,
+    io.Folder.lock,
+    io.Folder.save,
+  ]
+
   folder = io.Folder.open_or_create(path)
   lock = folder.lock(0s) catch io.Error { reason: :busy, .. } { fail Refusal.in_use }
   taken = SiteFolder { folder, lock }
