@@ -1,11 +1,7 @@
 import ./lookups { Lookup }
 import ./memory { Memory, PageId }
-import ./recipe
+import ./samples { dish }
 import ./sources { Source, Updates }
-
-fn dish(day: Int, tags: Str) -> Source {
-  :recipe(recipe.parse("dish", "title: Dish\ndate: 2027-01-0{day}\ntags: {tags}"))
-}
 
 fn explanation(lookup: Lookup, path: Str, source: Source?) -> Text {
   batch_explanation(lookup, [(path, source)])

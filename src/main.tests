@@ -11,6 +11,7 @@ import server/scenarios {
 import ./kitchens
 import ./model { Kitchen }
 import ./recipe
+import ./samples { recipe_text, soup }
 import ./true_reasons
 
 const kitchen: [(Str, [u8])] = [
@@ -394,8 +395,6 @@ test "sources that are moved into the site aren't taken for strays" with scenari
     expect process.stderr().contains("the site and its sources can't be inside one another")
   })
 }
-
-fn soup(title: Str, day: Int) -> Text { "title: {title}\ndate: 2027-01-0{day}\ntags: soup" }
 
 test "a page that had to wait is given the reasons from meanwhile, and only once" with scenarios {
   in_kitchen(() => {
@@ -1384,12 +1383,12 @@ test "the watcher keeps a list's extras up to date, and names those that came or
     write_file("in/parts/recipe.html", `{{ title }}`)
     write_file("in/pages/box.html", `{% each tags:soup fill 2 %}{{ title }};{% end %}`)
     write_file("in/recipes/leek.recipe", soup("Leek", each(1, 3, 6)))
-    write_file("in/recipes/bread.recipe", untagged("Bread", 2))
-    write_file("in/recipes/dal.recipe", untagged("Dal", 4))
+    write_file("in/recipes/bread.recipe", recipe_text("Bread", 2))
+    write_file("in/recipes/dal.recipe", recipe_text("Dal", 4))
     process = start_watching()
     expect read_file("site/box.html") == "Leek;Dal;"
 
-    expect after(process, () => write_file("in/recipes/cake.recipe", untagged("Cake", 3)))
+    expect after(process, () => write_file("in/recipes/cake.recipe", recipe_text("Cake", 3)))
       == ["wrote recipes/cake.html: recipes/cake.recipe is new"]
 
     expect after(process, () => remove_file("in/recipes/dal.recipe")) == [
@@ -1402,12 +1401,10 @@ test "the watcher keeps a list's extras up to date, and names those that came or
       == ["wrote box.html: the search [tags:soup] gained recipes/bread.recipe (now matches)"]
     expect read_file("site/box.html") == "Bread;Leek;"
 
-    expect after(process, () => write_file("in/recipes/pie.recipe", untagged("Pie", 9)))
+    expect after(process, () => write_file("in/recipes/pie.recipe", recipe_text("Pie", 9)))
       == ["wrote recipes/pie.html: recipes/pie.recipe is new"]
   })
 }
-
-fn untagged(title: Str, day: Int) -> Text { "title: {title}\ndate: 2027-01-0{day}" }
 
 const satay_and_leek: [(Str, [u8])] = [
   ("in/parts/recipe.html", `{{ title }}`),
@@ -1770,7 +1767,7 @@ test "extras are only said to come or go if they do" with scenarios {
     write_file("in/pages/box.html", titles("tags:soup fill 3"))
     write_file("in/recipes/leek.recipe", soup("Leek", 1))
     for at, title in ["Bread", "Cake", "Dal"] {
-      write_file("in/recipes/{title.lower_ascii()}.recipe", untagged(title, at + 3))
+      write_file("in/recipes/{title.lower_ascii()}.recipe", recipe_text(title, at + 3))
     }
 
     process = start_watching()
@@ -1779,7 +1776,7 @@ test "extras are only said to come or go if they do" with scenarios {
       == "wrote box.html: the title of recipes/leek.recipe changed"
     expect read_file("site/box.html") == "Leek soup;Dal;Cake;"
 
-    expect after(process, () => write_file("in/recipes/pie.recipe", untagged("Pie", 6))).first()
+    expect after(process, () => write_file("in/recipes/pie.recipe", recipe_text("Pie", 6))).first()
       == "wrote box.html: the search for extras [newest fill 3]"
         + " gained recipes/pie.recipe (new) and lost recipes/cake.recipe (pushed out)"
     expect read_file("site/box.html") == "Leek soup;Pie;Dal;"
@@ -1790,12 +1787,12 @@ test "a list of others is explained by what it shows, with my own limit" with sc
   with_no_files(() => {
     write_file("in/parts/recipe.html", titles("others newest first 1"))
     for at, id in ["a", "b", "c"] {
-      write_file("in/recipes/{id}.recipe", untagged(id.upper_ascii(), at + 1))
+      write_file("in/recipes/{id}.recipe", recipe_text(id.upper_ascii(), at + 1))
     }
 
     process = start_watching()
     gained = "the search [others newest first 1] gained recipes/d.recipe (new)"
-    expect after(process, () => write_file("in/recipes/d.recipe", untagged("D", 4))) == [
+    expect after(process, () => write_file("in/recipes/d.recipe", recipe_text("D", 4))) == [
       "wrote recipes/a.html: {gained} and lost recipes/c.recipe (pushed out)",
       "wrote recipes/b.html: {gained} and lost recipes/c.recipe (pushed out)",
       "wrote recipes/c.html: {gained} and lost recipes/b.recipe (pushed out)",

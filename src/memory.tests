@@ -1,10 +1,6 @@
-import ./recipe
+import ./samples { dish }
 import ./search { Order, Query }
 import ./sources { Source }
-
-fn dish(title: Str, day: Int, tags: Str) -> Source {
-  :recipe(recipe.parse("dish", "title: {title}\ndate: 2027-01-0{day}\ntags: {tags}"))
-}
 
 // Changes one source, and returns the pages that are told of it.
 fn Memory.put(edit self, path: Str, source: Source?) -> Text {
@@ -25,17 +21,20 @@ test "a lookup that found nothing is remembered" {
   expect memory.ask(PageId { series: "soups" }, two_newest_soups()) is :recipes([])
 
   expect memory.put("banner", :file(Frozen.of(List<u8>()))) == "home"
-  expect memory.put("leek", dish("Leek", 1, "soup")) == "pick soups"
+  expect memory.put("leek", dish(1, "soup", title: "Leek")) == "pick soups"
 }
 
 test "a top two only changes with its members or their order" {
   var memory = Memory.new()
-  for day in 2..=4 { _ = memory.put("soup{day}", dish("Soup", day, "soup")) }
+  for day in 2..=4 {
+    _ = memory.put("soup{day}", dish(day, "soup", title: "Soup"))
+  }
+
   expect memory.ask(PageId { series: "soups" }, two_newest_soups()) is :recipes(["soup4", "soup3"])
 
-  expect memory.put("stew", dish("Stew", 9, "dinner")) == ""
-  expect memory.put("soup1", dish("Too old", 1, "soup")) == ""
-  expect memory.put("soup4", dish("Renamed", 5, "soup, dinner")) == ""
+  expect memory.put("stew", dish(9, "dinner", title: "Stew")) == ""
+  expect memory.put("soup1", dish(1, "soup", title: "Too old")) == ""
+  expect memory.put("soup4", dish(5, "soup, dinner", title: "Renamed")) == ""
   expect memory.put("soup4", none) == "soups"
   expect memory.ask(PageId { series: "soups" }, two_newest_soups()) is :recipes(["soup3", "soup2"])
 }
@@ -44,7 +43,7 @@ test "forgetting a page keeps what other pages asked" {
   var memory = Memory.new()
   for page in ["a", "b"] { _ = memory.ask(PageId { series: page }, two_newest_soups()) }
   memory.forget(PageId { series: "a" })
-  expect memory.put("leek", dish("Leek", 1, "soup")) == "b"
+  expect memory.put("leek", dish(1, "soup", title: "Leek")) == "b"
   memory.forget(PageId { series: "b" })
   expect memory.entries.is_empty() and memory.asked_by.is_empty()
 }
@@ -67,7 +66,7 @@ test "just the answers that differ from fresh ones are reported" (
     var updates = Updates()
     for (path, wanted) in batch {
       updates["{path}"] =
-        wanted.map(d => dish("{d.title}", d.day, if d.is_soup { "soup" } else { "" }))
+        wanted.map(d => dish(d.day, if d.is_soup { "soup" } else { "" }, title: "{d.title}"))
     }
 
     (_, shifts) = memory.update(updates)

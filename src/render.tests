@@ -1,5 +1,5 @@
-import unicode
 import ./memory { Memory, PageId }
+import ./samples { chars_with }
 import ./sources { Updates }
 
 const kitchen: [(Str, Str)] = [
@@ -49,18 +49,6 @@ test "a term that only looks like -tags:nuts is refused" {
   quoted = each("'nuts'", "\u{201c}nuts\u{201d}")
   expect rendered("\{% each -tags:{quoted} %}\{\{ title }}\{% end %}")
     == "pages/a.html: line 1: only straight double quotes can go around a value"
-}
-
-fn chars_with(property: Str) -> List<Char> {
-  ranges = unicode.property_ranges(property) else panic("Unicode has this property")
-  var chars = List<Char>()
-  for ends in ranges.chunks(2) {
-    for code in ends[0]..=ends[1] {
-      chars.push(Char.of(u32(code)) else panic("it's a character"))
-    }
-  }
-
-  chars
 }
 
 test "whatever quotes or spaces are around a value, it means the same or is refused" {

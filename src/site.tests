@@ -1,7 +1,7 @@
 import sim { one_of }
-import unicode
 import ./kitchens
 import ./model { Kitchen }
+import ./samples { chars_with, recipe_text, soup }
 import ./true_reasons
 
 fn file(text: Str) -> Found { :file(Frozen.of(copy text.bytes)) }
@@ -148,8 +148,6 @@ fn paged_kitchen() -> Site {
   site
 }
 
-fn soup(title: Str) -> Text { "title: {title}\ndate: 2027-01-02\ntags: soup\n" }
-
 test "a list's pages come and go with its length, and an empty one has a page" {
   var site = paged_kitchen()
   expect ["all.html", "all.2.html", "all.3.html"].map(page => site.text(page)) == ["AB", "CD", "E"]
@@ -180,7 +178,7 @@ test "each page of a list is only told of its own recipes" {
 test "one broken page keeps its whole list out, until it's mended" {
   var site = paged_kitchen()
   why = "the x of recipes/c.recipe changed; it can't be rendered"
-  expect site.put("recipes/c.recipe", "{soup("C")}x: 1")
+  expect site.put("recipes/c.recipe", "{soup("C")}\nx: 1")
     == ["all.2.html: {why}", "all.3.html: {why}", "all.html: {why}"]
   expect site.why_left_out("all.3.html") == "its template is broken"
   expect site.why_left_out("all.4.html") is none
@@ -237,8 +235,8 @@ test "a search that went with its value is still explained, but not one that was
   _ = site.put("pages/cloud.html", `{% values tags %}{{ item }}{% count tags:$item %}{% end %}`)
   _ = site.put("pages/like.html", `{% recipe a %}{% each tags:$tags %}{{ tags }}{% end %}{% end %}`)
   a = "recipes/a.recipe"
-  _ = site.put(a, tagged("hot"))
-  [cloud, like, ..] = site.put(a, tagged("cold")) else panic("both pages are touched")
+  _ = site.put(a, recipe_text(tags: "hot"))
+  [cloud, like, ..] = site.put(a, recipe_text(tags: "cold")) else panic("both pages are touched")
   expect like == "like.html: the tags of {a} changed"
   expect cloud.trim_prefix("cloud.html: ").split_text("; ").map(reason => copy reason).sorted() == [
     "the search [tags:hot] lost {a} (no longer matches)",
@@ -254,14 +252,12 @@ test "short lists on many pages share their search for extras" {
   expect site.memory.entries.count((lookup, _) => lookup is :search(_)) == 1
 }
 
-fn tagged(tags: Str) -> Text { "title: Dish\ndate: 2027-01-02\ntags: {tags}\n" }
-
 fn tag_kitchen() -> Site {
   var site = Site.new()
   _ = site.put("parts/recipe.html", "")
   _ = site.put("pages/t/[tags].html", `{{ item }}{% each tags:$item paged 1 %}{% end %}`)
-  _ = site.put("recipes/a.recipe", tagged("stir fry"))
-  _ = site.put("recipes/b.recipe", tagged("stir fry"))
+  _ = site.put("recipes/a.recipe", recipe_text(tags: "stir fry"))
+  _ = site.put("recipes/b.recipe", recipe_text(tags: "stir fry"))
   site
 }
 
@@ -269,22 +265,22 @@ test "a value's pages are told that it came, went, was spelled anew or clashed" 
   var site = tag_kitchen()
   _ = site.put("pages/t/[tags].html", `{{ item }}`)
   a = "recipes/a.recipe"
-  expect site.put(a, tagged("Stir Fry, hot")) == [
+  expect site.put(a, recipe_text(tags: "Stir Fry, hot")) == [
     "t/hot.html: the values of tags gained hot",
     "t/stir-fry.html: the values of tags now spell stir fry as Stir Fry",
   ]
-  expect site.put(a, tagged("Stir Fry, stir-fry")) == [
+  expect site.put(a, recipe_text(tags: "Stir Fry, stir-fry")) == [
     "t/hot.html: the values of tags lost hot",
     "t/stir-fry.html: the values of tags gained stir-fry; a clash began at t/stir-fry.html",
   ]
-  expect site.put(a, tagged("Stir Fry"))
+  expect site.put(a, recipe_text(tags: "Stir Fry"))
     == ["t/stir-fry.html: the values of tags lost stir-fry; the clash at t/stir-fry.html ended"]
 }
 
 test "my own page silently replaces all of a value's, even if it's broken or they would clash" {
   var site = tag_kitchen()
   if each(true, false) {
-    _ = site.put("recipes/a.recipe", tagged("stir fry, stir-fry"))
+    _ = site.put("recipes/a.recipe", recipe_text(tags: "stir fry, stir-fry"))
   }
 
   _ = site.put("pages/t/stir-fry.html", "Mine")
@@ -308,7 +304,7 @@ test "any other file or folder in the way of a value's pages is a clash" {
 test "a slug can have 200 bytes, and no more" {
   var site = tag_kitchen()
   longest = "é".repeat(100)
-  _ = site.put("recipes/a.recipe", tagged("{longest}!, {longest}a"))
+  _ = site.put("recipes/a.recipe", recipe_text(tags: "{longest}!, {longest}a"))
   expect site.pages.has("t/{longest}.html") and site.pages.size == 4
   expect site.problems() is [only] and only.contains("\"{longest}a\" gets no page")
 }
@@ -327,7 +323,7 @@ test "whatever a tag is, its page is in the template's folder, and is over no ot
   before = copy site.pages
   _ = site.put(
     "recipes/c.recipe",
-    tagged(each("{tag}", "../{tag}", "{tag}/../up", "up.html/{tag}")),
+    recipe_text(tags: each("{tag}", "../{tag}", "{tag}/../up", "up.html/{tag}")),
   )
   for page, _ in site.pages {
     if before.has(page) or page == "recipes/c.html" { continue }
@@ -354,24 +350,15 @@ test "a tag that was pasted from a web page is still left out" {
   expect not slips_through(pasted, "pine nuts")
 }
 
-fn every_char(is_wanted: fn(Char) -> Bool) -> List<Char> {
-  var chars = List<Char>()
-  for code in 0..=0x10ffff {
-    if Char.of(u32(code)) is some(c) and is_wanted(c) { chars.push(c) }
-  }
-
-  chars
-}
-
 test "a tag and a term that read alike match, whatever can't be seen in either" {
   set_time_limit(120s)
   plain = "pine nuts"
   var spellings = List<Text>()
-  for space in every_char(c => c.is_space() and c != '\n') {
+  for space in chars_with("White_Space").filter(c => c != '\n') {
     spellings += ["pine{space}nuts", "{space}pine {space}nuts{space}"]
   }
 
-  for number, unseen in every_char(unicode.is_default_ignorable) {
+  for number, unseen in chars_with("Default_Ignorable_Code_Point") {
     at = number % (plain.size + 1)
     spellings += ["{plain[..at]}{unseen}{plain[at..]}", "{unseen} pine {unseen} nuts {unseen}"]
   }
@@ -428,10 +415,8 @@ type Step =
 fn Step.take_in(self, edit files: Map<Text, Found>) -> Text {
   (path, text): (Text, Text?) = match self {
     // Day 0 makes a broken recipe.
-    :cook(place, title, day, tags) => (
-      place.path,
-      "title: {title}\ndate: 2027-01-0{day}\ntags: {["soup", "nuts", "soup, nuts"][tags]}",
-    )
+    :cook(place, title, day, tags) =>
+      (place.path, recipe_text("{title}", day, ["soup", "nuts", "soup, nuts"][tags]))
     :write(template, body) => (template.path, body.text)
     :drop_recipe(place) => (place.path, none)
     :drop_template(template) => (template.path, none)
@@ -559,7 +544,7 @@ test "through any history, what a reason says of a list can be seen on the page"
         files.swap_remove(path)
       } else {
         tags: Text = one_of(["", "soup", "nuts", "soup, nuts"])
-        files[path] = file("title: Dish\ndate: 2027-01-0{1 + Sim.below(6)}\ntags: {tags}")
+        files[path] = file(recipe_text(day: 1 + Sim.below(6), tags: tags))
       }
     }
 
