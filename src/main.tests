@@ -180,12 +180,38 @@ fn start_watching() -> HostProcess {
   process
 }
 
+fn lines_of(text: Str) -> List<Text> { text.lines().map(line => copy line) }
+
 // Returns what the watcher prints in the two seconds after a change, long before the next sweep.
 fn after(process: HostProcess, change: fn()) -> List<Text> {
   seen = process.stdout().size
   change()
   wait(2s)
-  process.stdout()[seen..].lines().map(line => copy line)
+  lines_of(process.stdout()[seen..])
+}
+
+// Many rules hold however the site is kept up to date, so their tests try both ways.
+type Way = building | watching
+data Upkeep { watcher: HostProcess? }
+
+// Brings the site up to date for the first time.
+fn start_upkeep(way: Way) -> Upkeep {
+  if way is :watching { return Upkeep { watcher: start_watching() } }
+  expect run_command("build in site").exit_code == 0
+  Upkeep { watcher: none }
+}
+
+// Runs another build, or waits for the watcher. A watcher's result has the reasons that it gave
+// meanwhile, but all its complaints, since it only makes each one once.
+fn Upkeep.catch_up(self, patience: Duration) -> CommandResult {
+  watcher = @watcher else return run_command("build in site")
+  seen = watcher.stdout().size
+  wait(patience)
+  CommandResult {
+    exit_code: watcher.exit_code() else 0,
+    stdout: watcher.stdout()[seen..],
+    stderr: watcher.stderr(),
+  }
 }
 
 const soups = "wrote soups.html: the search [tags:soup newest first 2]"
@@ -596,8 +622,7 @@ test "wherever another site is, it's untouched, and holds up just the pages that
       "soups.html/.fr",
       "soups",
     )
-    process: HostProcess? = if each(true, false) { start_watching() } else { none }
-    if process is none { expect run_command("build in site").exit_code == 0 }
+    upkeep = start_upkeep(each(Way.all))
     inner = make_inner_site("site/{place}")
     if each(true, false) {
       main_host().edit_disk(disk => { disk.denied = ["site/{place}/.git"] })
@@ -612,20 +637,17 @@ test "wherever another site is, it's untouched, and holds up just the pages that
     complaints =
       held_up.map(page => "larder: {page}: it can't be written, since {place} is another site")
 
-    said = if process is some(watching) {
-      lines = after(watching, () => wait(2m))
-      expect watching.stderr().lines().map(line => copy line).sorted()
-        == complaints.map(line => "{line} (will try again)")
-      lines.join("\n")
-    } else {
-      result = run_command("build in site")
+    result = upkeep.catch_up(2m)
+    if upkeep.watcher is none {
       expect result.stderr == complaints.map(line => "{line}\n").join("")
       expect result.exit_code == if held_up.is_empty() { 0 } else { 2 }
-      result.stdout
+    } else {
+      expect lines_of(result.stderr).sorted() == complaints.map(line => "{line} (will try again)")
     }
 
     main_host().edit_disk(disk => { disk.denied = [] })
     expect tree_of("site/{place}") == inner
+    said = result.stdout
     for verb in ["wrote", "removed"] {
       expect not said.contains("{verb} {place}/") and not said.contains("{verb} {place}:")
     }
@@ -664,14 +686,13 @@ test "whatever a folder's .larder is, nothing in that folder is changed" (conten
       "site/recipes/old", "site/recipes/new", "site/soups.html", "site/soups.html/a/fr",
       "site/.larder-drafts", "site/.larder-drafts/fr",
     ])
-    is_watched = Sim.below(2) == 0
-    if is_watched { _ = start_watching() } else { _ = run_command("build in site") }
+    upkeep = start_upkeep(one_of(Way.all))
     _ = make_inner_site(place)
     make_any_marker(place, contents)
     inner = tree_of(place)
 
     change_the_soups()
-    if is_watched { wait(2m) } else { _ = run_command("build in site") }
+    _ = upkeep.catch_up(2m)
     expect tree_of(place) == inner
   })
 }
@@ -833,8 +854,7 @@ test "through any history, a build gives the true reason for each page that it t
       pages = now.site()
       lines = true_reasons.of_build(before, now)
         .map((page, why) => "{if pages.has(page) { "wrote" } else { "removed" }} {page}: {why}")
-      expect run_command("build in site").stdout.lines().map(line => copy line).sorted()
-        == lines.sorted()
+      expect lines_of(run_command("build in site").stdout).sorted() == lines.sorted()
       before = now
       _ = kitchens.change_some(edit now)
     }
@@ -865,13 +885,12 @@ test "whatever changes while a page waits, what's said of it is true when it's t
     copies: List<Text?> = [none, "Old"]
     write_file("in/pages/a/page.html", "First")
     write_file("in/pages/a/other.html", "")
-    expect run_command("build in site").exit_code == 0
+    upkeep = start_upkeep(each(Way.all))
 
-    earlier: HostProcess? = if each(true, false) { start_watching() } else { none }
     set_file("site/a/page.html", each(copies))
     file_details.chmod("site/a", 0o555)
     set_file("in/pages/a/page.html", each(sources))
-    process = earlier else start_watching()
+    process = upkeep.watcher else start_watching()
     wait(2m)
     (source, found) = (each(sources), each(copies))
     expect after(process, () => set_file("in/pages/a/page.html", source)).is_empty()
@@ -898,7 +917,7 @@ fn build_with(sources: [(Str, Str)], kept: [(Str, Str)], written: [(Str, Str)]) 
   for (page, text) in kept { write_file("site/{page}", text) }
 
   result = run_command("build in site")
-  expect result.stdout.lines().filter(line => line.starts_with("wrote ")).map(line => copy line)
+  expect lines_of(result.stdout).filter(line => line.starts_with("wrote "))
     == written.map(((page, _)) => "wrote {page}: it was missing from the site")
   expect files_in("site").size == kept.size + written.size + 1  // It also has the marker.
   for (page, text) in kept + written { expect read_file("site/{page}") == text }
@@ -1529,8 +1548,6 @@ fn retype(path: Str, was: Str, now: Str) {
   write_file(path, text.replace(was, now))
 }
 
-fn lines_of(text: Str) -> List<Text> { text.lines().map(line => copy line) }
-
 // Leaves out the reasons.
 fn actions(lines: [Text]) -> List<Text> { lines.map(line => copy line.cut(':').0) }
 
@@ -1538,21 +1555,14 @@ const dal_recipe = "in/recipes/mains/dal.recipe"
 
 test "a page that can't be read is written with the others, however few they are" with scenarios {
   in_example(() => {
-    process: HostProcess? = if each(false, true) { start_watching() } else { none }
-    if process is none { expect run_command("build in site").exit_code == 0 }
+    upkeep = start_upkeep(each(Way.all))
     mode = each(0, 0o200)
     file_details.chmod("site/recipes/mains/dal.html", mode)
     retype(dal_recipe, "tags: dinner", "tags: dinner, nuts")
 
-    lines = if process is some(watching) {
-      after(watching, () => {})
-    } else {
-      result = run_command("build in site")
-      expect result.exit_code == 0 and result.stderr == ""
-      lines_of(result.stdout)
-    }
-
-    expect actions(lines) == [
+    result = upkeep.catch_up(2s)
+    expect result.exit_code == 0 and result.stderr == ""
+    expect actions(lines_of(result.stdout)) == [
       "wrote nut-free.html",
       "wrote recipes/mains/dal.html",
       "wrote tags.html",
@@ -1598,13 +1608,12 @@ fn make_inner_site_at(page: Str) {
   write_file("site/{page}/.larder", marker)
 }
 
-// Changes every page of a site, a few or many, while some are in trouble. Returns the watcher, or
-// else how a build ended.
-fn change_pages_in_trouble() -> (HostProcess?, CommandResult) {
+// Changes every page of a site, a few or many, while some are in trouble. Then lets the site catch
+// up.
+fn change_pages_in_trouble() -> (Upkeep, CommandResult) {
   others = List.filled_by(one_of([2, 2, 40]), n => "{one_of(["a", "z"])}{n}.html")
   for page in troubled + others { write_file("in/pages/{page}", "Old") }
-  process: HostProcess? = if Sim.below(2) == 0 { start_watching() } else { none }
-  if process is none { expect run_command("build in site").exit_code == 0 }
+  upkeep = start_upkeep(one_of(Way.all))
 
   for page in others { write_file("in/pages/{page}", "New") }
   for page in troubled { trouble_page(page) }
@@ -1615,9 +1624,8 @@ fn change_pages_in_trouble() -> (HostProcess?, CommandResult) {
   }
 
   main_host().edit_disk(disk => { disk.max_file_size = 1000 })
-  result = if process is none { run_command("build in site") } else { CommandResult {} }
-  wait(2s)
-  (process, result)
+  result = upkeep.catch_up(2s)
+  (upkeep, result)
 }
 
 fn stale_pages() -> List<Text> {
@@ -1701,13 +1709,13 @@ test "whatever stops a page from being written, it's named, and once while that 
     with scenarios {
   set_time_limit(120s)
   with_no_files(() => {
-    (process, result) = change_pages_in_trouble()
-    watching = process else {
+    (upkeep, result) = change_pages_in_trouble()
+    expect_stale_pages_to_be_named(result.stderr)
+    watching = upkeep.watcher else {
       expect stale_pages().is_empty() or result.exit_code == 2
-      return expect_stale_pages_to_be_named(result.stderr)
+      return
     }
 
-    expect_stale_pages_to_be_named(watching.stderr())
     for round in 0..2 { change_something_else(round) }
     expect_stale_pages_to_be_named(watching.stderr())
   })
@@ -1716,8 +1724,7 @@ test "whatever stops a page from being written, it's named, and once while that 
 test "when no page can be written, each is named" with scenarios {
   with_no_files(() => {
     for page in troubled { write_file("in/pages/{page}", "Old") }
-    process: HostProcess? = if each(false, true) { start_watching() } else { none }
-    if process is none { expect run_command("build in site").exit_code == 0 }
+    upkeep = start_upkeep(each(Way.all))
     for page in troubled + ["new.html"] { write_file("in/pages/{page}", "Newer") }
     match each(0..4) {
       0 => file_details.chmod("site", 0o555)
@@ -1729,8 +1736,7 @@ test "when no page can be written, each is named" with scenarios {
       }
     }
 
-    wait(3m)
-    expect_stale_pages_to_be_named(process?.stderr() else run_command("build in site").stderr)
+    expect_stale_pages_to_be_named(upkeep.catch_up(3m).stderr)
     expect stale_pages().size == 4
   })
 }
