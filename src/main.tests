@@ -1,4 +1,4 @@
-// These tests run the real main on a simulated machine.
+// These tests run the real main on a simulated machine. Those in commands/ share their helpers.
 import file_details
 import io
 import sim { one_of }
@@ -7,12 +7,16 @@ import server/scenarios {
   CommandResult, HostProcess, check_concurrent, main_host, read_file, remove_file, run_command,
   start_command, wait, write_file,
 }
-
 import ./kitchens
 import ./model { Kitchen }
-import ./recipe
 import ./samples { recipe_text, soup }
 import ./true_reasons
+
+pub fn with_no_files(scene: fn()) { scenarios.run(main, autostart: false, scene) }
+
+pub fn with_files(files: [(Str, [u8])], scene: fn()) {
+  scenarios.run(main, autostart: false, files: files, scene)
+}
 
 const kitchen: [(Str, [u8])] = [
   ("in/parts/recipe.html", `<h1>{{ title }}</h1>{{ body }}`),
@@ -23,9 +27,93 @@ const kitchen: [(Str, [u8])] = [
   ("in/recipes/old/onion.recipe", "title: Onion\ndate: 2027-01-01\ntags: soup"),
 ]
 
-fn in_kitchen(scene: fn()) { scenarios.run(main, autostart: false, files: kitchen, scene) }
+pub fn in_kitchen(scene: fn()) { with_files(kitchen, scene) }
 
-fn files_in(folder: Str) -> Map<Text, List<u8>> {
+pub fn change_the_soups() {
+  remove_file("in/recipes/old/onion.recipe")
+  write_file("in/recipes/new/miso.recipe", "title: Miso\ndate: 2027-01-04\ntags: soup")
+}
+
+const example = embed "../example/"
+
+pub fn in_example(scene: fn()) {
+  with_no_files(() => {
+    for (name, contents) in example { write_file("in/{name}", contents) }
+    scene()
+  })
+}
+
+pub fn titles(search: Str) -> Text { "\{% each {search} %}\{\{ title }};\{% end %}" }
+
+// Builds a site that already has `kept`, and checks that it then has just those and `written`.
+pub fn build_with(
+  sources: [(Str, Str)],
+  kept: [(Str, Str)],
+  written: [(Str, Str)],
+) -> CommandResult {
+  write_file("site/.larder", marker)
+  for (path, text) in sources { write_file("in/{path}", text) }
+  for (page, text) in kept { write_file("site/{page}", text) }
+
+  result = run_command("build in site")
+  expect lines_of(result.stdout).filter(line => line.starts_with("wrote "))
+    == written.map(((page, _)) => "wrote {page}: it was missing from the site")
+  expect files_in("site").size == kept.size + written.size + 1  // It also has the marker.
+  for (page, text) in kept + written { expect read_file("site/{page}") == text }
+  result
+}
+
+// Starts a watcher, and lets it finish its first sweep.
+pub fn start_watching() -> HostProcess {
+  process = start_command("watch in site")
+  wait(2s)
+  process
+}
+
+// Returns what the watcher prints in the two seconds after a change, long before the next sweep.
+pub fn after(process: HostProcess, change: fn()) -> List<Text> {
+  seen = process.stdout().size
+  change()
+  wait(2s)
+  lines_of(process.stdout()[seen..])
+}
+
+// Many rules hold however the site is kept up to date, so their tests try both ways.
+pub type Way = building | watching
+pub data Upkeep { watcher: HostProcess? }
+
+// Brings the site up to date for the first time.
+pub fn start_upkeep(way: Way) -> Upkeep {
+  if way is :watching { return Upkeep { watcher: start_watching() } }
+  expect run_command("build in site").exit_code == 0
+  Upkeep { watcher: none }
+}
+
+// Runs another build, or waits for the watcher. A watcher's result has the reasons that it gave
+// meanwhile, but all its complaints, since it only makes each one once.
+pub fn Upkeep.catch_up(self, patience: Duration) -> CommandResult {
+  watcher = @watcher else return run_command("build in site")
+  seen = watcher.stdout().size
+  wait(patience)
+  CommandResult {
+    exit_code: watcher.exit_code() else 0,
+    stdout: watcher.stdout()[seen..],
+    stderr: watcher.stderr(),
+  }
+}
+
+pub fn lines_of(text: Str) -> List<Text> { text.lines().map(line => copy line) }
+
+pub fn refusal(message: Str) -> CommandResult {
+  CommandResult { exit_code: 2, stderr: "larder: {message}\n" }
+}
+
+pub const still_refused =
+  "larder: the site's folder has other files, so name a new or empty one (will try again)\n"
+
+pub const marker = "larder removes other files from this folder.\n"
+
+pub fn files_in(folder: Str) -> Map<Text, List<u8>> {
   var found = Map<Text, List<u8>>()
   for path, contents in main_host().edit_disk(disk => copy disk.files) {
     if path.strip_prefix("{folder}/") is some(below) { found[below] = contents }
@@ -34,9 +122,29 @@ fn files_in(folder: Str) -> Map<Text, List<u8>> {
   found
 }
 
-fn expect_site_to_match_a_rebuild() {
+pub fn tree_of(place: Str) -> (List<Text>, Map<Text, List<u8>>) {
+  (io.walk(system.any_path(place), _ => true).map(entry => entry.name), files_in(place))
+}
+
+pub fn expect_site_to_match_a_rebuild() {
   expect run_command("build in fresh").exit_code == 0
   expect files_in("site") == files_in("fresh") and files_in("site").has("soups.html")
+}
+
+// Makes the source folder hold `now`. A change that's made on the fake disk itself has no event.
+pub fn lay_out(before: Kitchen, now: Kitchen, has_events: Bool) {
+  for path in Set.of(before.files.keys() + now.files.keys()) {
+    text = now.files.get(path)?.text
+    if text == before.files.get(path)?.text { continue }
+    file = "in/{path}"
+    match (text, has_events) {
+      (some(contents), true) => write_file(file, contents)
+      (none, true) => remove_file(file)
+      (some(contents), false) =>
+        main_host().edit_disk(disk => { disk.files[file] = copy contents.bytes })
+      (none, false) => main_host().edit_disk(disk => { _ = disk.files.swap_remove(file) })
+    }
+  }
 }
 
 test "a build writes only what differs, and says why" with scenarios {
@@ -63,38 +171,6 @@ test "a mistake in a source gives 1, and the rest is still built" with scenarios
     expect result.exit_code == 1
       and result.stderr == "larder: recipes/leek.recipe: it has no date\n"
     expect read_file("site/soups.html") == "Pea Onion "
-  })
-}
-
-fn refusal(message: Str) -> CommandResult {
-  CommandResult { exit_code: 2, stderr: "larder: {message}\n" }
-}
-
-test "the wrong folders are refused, and nothing is changed" with scenarios {
-  in_kitchen(() => {
-    write_file("mine/letter.txt", "Dear")
-    before = files_in("in")
-    overlap = refusal("the site and its sources can't be inside one another")
-    expect run_command("build in in") == overlap and run_command("build in .") == overlap
-    expect run_command("build in in/pages/site") == overlap
-    expect run_command("build typo site") == refusal("typo: no such file or folder")
-    expect run_command("build mine site") == refusal("the source folder has no recipes/ or pages/")
-    expect run_command("build in mine")
-      == refusal("the site's folder has other files, so name a new or empty one")
-    expect files_in("in") == before and files_in("mine").size == 1 and files_in("site").is_empty()
-
-    expect run_command("build in in/site").exit_code == 0
-  })
-}
-
-test "a .larder of my own doesn't make my folder a site" with scenarios {
-  in_kitchen(() => {
-    write_file(each("mine/.larder", "mine/.larder/stock"), "eggs: 6")
-    if each(true, false) { write_file("mine/letter.txt", "Dear") }
-    before = files_in("mine")
-    expect run_command("build in mine")
-      == refusal("the site's folder has other files, so name a new or empty one")
-    expect files_in("mine") == before
   })
 }
 
@@ -148,11 +224,6 @@ test "two builds at once act as if one ran after the other" with scenarios {
   in_kitchen(() => check_concurrent("build in site", "build in site", busy: ["another larder"]))
 }
 
-fn change_the_soups() {
-  remove_file("in/recipes/old/onion.recipe")
-  write_file("in/recipes/new/miso.recipe", "title: Miso\ndate: 2027-01-04\ntags: soup")
-}
-
 test "after a kill, a power cut or a failing disk, the next build mends the site" with scenarios {
   in_kitchen(() => {
     expect run_command("build in site").exit_code == 0
@@ -171,47 +242,6 @@ test "a kill, a power cut or a failing disk never leaves half a page" with scena
     _ = simulate(() => run_command("build in site"))
     expect read_file("site/soups.html") is some("Leek Pea " | "Miso Leek ")
   })
-}
-
-// Starts a watcher, and lets it finish its first sweep.
-fn start_watching() -> HostProcess {
-  process = start_command("watch in site")
-  wait(2s)
-  process
-}
-
-fn lines_of(text: Str) -> List<Text> { text.lines().map(line => copy line) }
-
-// Returns what the watcher prints in the two seconds after a change, long before the next sweep.
-fn after(process: HostProcess, change: fn()) -> List<Text> {
-  seen = process.stdout().size
-  change()
-  wait(2s)
-  lines_of(process.stdout()[seen..])
-}
-
-// Many rules hold however the site is kept up to date, so their tests try both ways.
-type Way = building | watching
-data Upkeep { watcher: HostProcess? }
-
-// Brings the site up to date for the first time.
-fn start_upkeep(way: Way) -> Upkeep {
-  if way is :watching { return Upkeep { watcher: start_watching() } }
-  expect run_command("build in site").exit_code == 0
-  Upkeep { watcher: none }
-}
-
-// Runs another build, or waits for the watcher. A watcher's result has the reasons that it gave
-// meanwhile, but all its complaints, since it only makes each one once.
-fn Upkeep.catch_up(self, patience: Duration) -> CommandResult {
-  watcher = @watcher else return run_command("build in site")
-  seen = watcher.stdout().size
-  wait(patience)
-  CommandResult {
-    exit_code: watcher.exit_code() else 0,
-    stdout: watcher.stdout()[seen..],
-    stderr: watcher.stderr(),
-  }
 }
 
 const soups = "wrote soups.html: the search [tags:soup newest first 2]"
@@ -252,20 +282,6 @@ test "a sweep finds a change that had no event, and damage to the site" with sce
       "wrote safe.html: the site had another version",
       "{soups} gained recipes/old/onion.recipe (next in line) and lost recipes/leek.recipe (gone)",
     ]
-    expect_site_to_match_a_rebuild()
-  })
-}
-
-test "the watcher leaves a damaged .larder, and goes on once it's mended" with scenarios {
-  in_kitchen(() => {
-    process = start_watching()
-    write_file("site/.larder", "Oops")
-    change_the_soups()
-    wait(2m)
-    expect read_file("site/.larder") == "Oops" and process.stderr() == still_refused
-
-    write_file("site/.larder", marker)
-    wait(1m)
     expect_site_to_match_a_rebuild()
   })
 }
@@ -332,96 +348,6 @@ test "whatever fails while it watches, the site settles to a full rebuild" with 
   })
 }
 
-test "a folder of my own that takes the site's place is left alone" with scenarios {
-  in_kitchen(() => {
-    process = start_watching()
-    write_file("mine/letter.txt", "Dear")
-    mine = files_in("mine")
-    moved = files_in("site")
-    io.rename("site", "moved")
-    io.rename("mine", "site")
-
-    // Either an event or a sweep is the first to meet it.
-    if each(true, false) { wait(1m) }
-    change_the_soups()
-    wait(3m)
-    expect files_in("site") == mine and files_in("moved") == moved
-    expect process.stderr() == still_refused
-
-    io.rename("site", "mine")
-    wait(2m)
-    expect_site_to_match_a_rebuild()
-  })
-}
-
-const still_refused =
-  "larder: the site's folder has other files, so name a new or empty one (will try again)\n"
-
-test "my own files are left alone if I empty the site while it's watched" with scenarios {
-  in_kitchen(() => {
-    process = start_watching()
-    for name in io.list_names("site") { io.remove_tree("site/{name}") }
-    for name in ["mine.txt", "soups.html"] { write_file("site/{name}", "Mine") }
-    mine = files_in("site")
-    write_file("in/recipes/leek.recipe", soup("Cawl", 3))
-    wait(3m)
-    expect files_in("site") == mine and process.stderr() == still_refused
-
-    for name in mine.keys() { remove_file("site/{name}") }
-    wait(1m)
-    expect read_file("site/soups.html") == "Cawl Pea "
-    expect_site_to_match_a_rebuild()
-  })
-}
-
-test "whatever becomes of .larder, the watcher does with the folder what a new run does"
-    with scenarios {
-  set_time_limit(120s)
-  in_kitchen(() => {
-    process = start_watching()
-    expect run_command("build in twin").exit_code == 0
-    (damage, is_emptied) = (each(0..5), each(true, false))
-    mine = each("mine.txt", "soups.html", ".git/HEAD", ".larder-drafts/0")
-    for top in ["site", "twin"] {
-      for name in io.list_names("./{top}") {
-        if is_emptied or name == ".larder" { io.remove_tree("./{top}/{name}") }
-      }
-
-      write_file("{top}/{mine}", "Mine")
-      match damage {
-        0 => {}
-        1 => write_file("{top}/.larder", marker.upper_ascii())
-        2 => write_file("{top}/.larder/stock", marker)
-        3 => file_details.make_symlink("nowhere", "./{top}/.larder")
-        else => write_file("{top}/.larder", marker)
-      }
-    }
-
-    // Either an event or a sweep is the first to meet it.
-    if each(true, false) { wait(1m) }
-    _ = after(process, change_the_soups)
-    is_refused = run_command("build in twin").exit_code == 2
-
-    // With its .larder whole, the site has only been damaged, and that waits for a sweep.
-    if damage != 4 { expect tree_of("site") == tree_of("twin") }
-    wait(2m)
-    expect tree_of("site") == tree_of("twin")
-    expect process.stderr() == if is_refused { still_refused } else { "" }
-  })
-}
-
-test "sources that are moved into the site aren't taken for strays" with scenarios {
-  in_kitchen(() => {
-    process = start_watching()
-    sources = files_in("in")
-    io.rename("in", "site/in")
-    file_details.make_symlink("site/in", "in")
-    wait(3m)
-    expect files_in("site/in") == sources
-    expect process.stderr().contains("the site and its sources can't be inside one another")
-  })
-}
-
 test "a page that had to wait is given the reasons from meanwhile, and only once" with scenarios {
   in_kitchen(() => {
     process = start_watching()
@@ -454,22 +380,6 @@ test "a source that never stops changing doesn't hold up the site" with scenario
   })
 }
 
-// Makes the source folder hold `now`. A change that's made on the fake disk itself has no event.
-fn lay_out(before: Kitchen, now: Kitchen, has_events: Bool) {
-  for path in Set.of(before.files.keys() + now.files.keys()) {
-    text = now.files.get(path)?.text
-    if text == before.files.get(path)?.text { continue }
-    file = "in/{path}"
-    match (text, has_events) {
-      (some(contents), true) => write_file(file, contents)
-      (none, true) => remove_file(file)
-      (some(contents), false) =>
-        main_host().edit_disk(disk => { disk.files[file] = copy contents.bytes })
-      (none, false) => main_host().edit_disk(disk => { _ = disk.files.swap_remove(file) })
-    }
-  }
-}
-
 // Checks that just the pages that differ were reported, each with what was done and why.
 fn expect_true_report(lines: [Text], before: Kitchen, now: Kitchen) {
   changes = true_reasons.of_site(before, now)
@@ -489,7 +399,7 @@ test "with events or without, the watcher gives the model's site, and touches no
   rounds: [Bool; 4],
 ) with scenarios {
   set_time_limit(120s)
-  scenarios.run(main, autostart: false, files: [("in/pages/.keep", "")], () => {
+  with_files([("in/pages/.keep", "")], () => {
     var now = kitchens.any_kitchen()
     lay_out(Kitchen {}, now, true)
     process = start_watching()
@@ -517,215 +427,6 @@ test "with events or without, the watcher gives the model's site, and touches no
   })
 }
 
-const marker = "larder removes other files from this folder.\n"
-
-test "a site inside another is left alone, even if a page would go there" with scenarios {
-  files: [(Str, [u8])] = [
-    ("in/pages/index.html", "Hello"),
-    ("site/.larder", marker),
-    ("site/fr/.larder", marker),
-    ("site/fr/index.html", "Bonjour"),
-    ("site/fr/.git/HEAD", "mine\n"),
-  ]
-  scenarios.run(main, autostart: false, files: files, () => {
-    french = files_in("site/fr")
-    wrote = "wrote index.html: it was missing from the site\n"
-    if each(true, false) {
-      write_file("site/old.html", "old")
-      expect run_command("build in site")
-        == CommandResult { stdout: "removed old.html: no source makes it\n{wrote}" }
-    } else {
-      write_file("in/pages/fr/index.html", "Salut")
-      expect run_command("build in site") == CommandResult {
-        exit_code: 2,
-        stdout: wrote,
-        stderr: "larder: fr/index.html: it can't be written, since fr is another site\n",
-      }
-    }
-
-    expect files_in("site/fr") == french
-  })
-}
-
-test "an inner site is left alone though its .larder was altered, but can't be built"
-    with scenarios {
-  files: [(Str, [u8])] = [
-    ("in/pages/index.html", "Hello"),
-    ("site/.larder", marker),
-    ("site/fr/.larder", "larder removes other files from this folder.\r\n"),
-    ("site/fr/index.html", "Bonjour"),
-    ("site/fr/.git/HEAD", "mine\n"),
-    ("site/de/.larder", ""),
-    ("site/de/index.html", "Hallo"),
-    ("site/old/es/.larder/notes.txt", "mine\n"),
-    ("site/old/es/index.html", "Hola"),
-    ("site/old/stray.html", "old"),
-  ]
-  scenarios.run(main, autostart: false, files: files, () => {
-    places: List<Text> = ["site/fr", "site/de", "site/old/es"]
-    inner = places.map(place => tree_of(place))
-    expect run_command("build in site") == CommandResult {
-      stdout: "removed old/stray.html: no source makes it\n"
-        + "wrote index.html: it was missing from the site\n",
-    }
-
-    write_file("in/pages/fr/index.html", "Salut")
-    write_file("in/pages/new.html", "New")
-    expect run_command("build in site") == CommandResult {
-      exit_code: 2,
-      stdout: "wrote new.html: it was missing from the site\n",
-      stderr: "larder: fr/index.html: it can't be written, since fr is another site\n",
-    }
-
-    expect run_command("build in site/fr")
-      == refusal("the site's folder has other files, so name a new or empty one")
-    expect places.map(place => tree_of(place)) == inner
-  })
-}
-
-// Gives another site the names that the outer one uses too. Returns all that it then has.
-fn make_inner_site(place: Str) -> (List<Text>, Map<Text, List<u8>>) {
-  for above in recipe.folders_above("{place}/") {
-    if read_file(above) is not none { remove_file(above) }
-  }
-
-  write_file("{place}/.larder", marker)
-  for name in [".git/HEAD", "0", "leek.html", "onion.html", "old/onion.html"] {
-    write_file("{place}/{name}", "<h1>Leek</h1>")
-  }
-
-  io.make_folders(system.any_path("{place}/empty"))
-  tree_of(place)
-}
-
-fn tree_of(place: Str) -> (List<Text>, Map<Text, List<u8>>) {
-  (io.walk(system.any_path(place), _ => true).map(entry => entry.name), files_in(place))
-}
-
-test "wherever another site is, it's untouched, and holds up just the pages that it's in the way of"
-    with scenarios {
-  set_time_limit(120s)
-  in_kitchen(() => {
-    place: Text = each(
-      "fr",
-      "a/b/fr",
-      "a/.fr",
-      ".fr",
-      ".partial-tree-of-site",
-      "recipes",
-      "recipes/old",
-      "recipes/old/fr",
-      "recipes/old/onion.html",
-      "recipes/new",
-      "soups.html",
-      "soups.html/a/fr",
-      "soups.html/.fr",
-      "soups",
-    )
-    upkeep = start_upkeep(each(Way.all))
-    inner = make_inner_site("site/{place}")
-    if each(true, false) {
-      main_host().edit_disk(disk => { disk.denied = ["site/{place}/.git"] })
-    }
-
-    change_the_soups()
-    expect run_command("build in fresh").exit_code == 0
-    var pages = files_in("fresh")
-    held_up = pages.keys()
-      .sorted()
-      .filter(page => page.starts_with("{place}/") or "{place}/".starts_with("{page}/"))
-    complaints =
-      held_up.map(page => "larder: {page}: it can't be written, since {place} is another site")
-
-    result = upkeep.catch_up(2m)
-    if upkeep.watcher is none {
-      expect result.stderr == complaints.map(line => "{line}\n").join("")
-      expect result.exit_code == if held_up.is_empty() { 0 } else { 2 }
-    } else {
-      expect lines_of(result.stderr).sorted() == complaints.map(line => "{line} (will try again)")
-    }
-
-    main_host().edit_disk(disk => { disk.denied = [] })
-    expect tree_of("site/{place}") == inner
-    said = result.stdout
-    for verb in ["wrote", "removed"] {
-      expect not said.contains("{verb} {place}/") and not said.contains("{verb} {place}:")
-    }
-
-    var outer = files_in("site")
-    outer.retain((path, _) => not path.starts_with("{place}/"))
-    pages.retain((page, _) => not held_up.has(page))
-    expect outer == pages
-  })
-}
-
-// Puts anything at all under the name .larder.
-fn make_any_marker(place: Str, contents: [u8]) {
-  path = "{place}/.larder"
-  remove_file(path)
-  match Sim.below(6) {
-    0 => write_file(path, contents)
-    1 => write_file(path, concat([marker.trim(), contents]))
-    2 => write_file("{path}/stock", contents)
-    3 => io.make_folders(system.any_path(path))
-    4 => file_details.make_symlink("../.larder", system.any_path(path))
-    else => file_details.make_symlink("nowhere", system.any_path(path))
-  }
-
-  if read_file(path) is not none and Sim.below(3) == 0 {
-    file_details.chmod(system.any_path(path), 0)
-  }
-}
-
-test "whatever a folder's .larder is, nothing in that folder is changed" (contents: List<u8>)
-    with scenarios {
-  set_time_limit(120s)
-  in_kitchen(() => {
-    place: Text = one_of([
-      "site/fr", "site/a/b/fr", "site/a/.fr", "site/.partial-tree-of-site", "site/recipes",
-      "site/recipes/old", "site/recipes/new", "site/soups.html", "site/soups.html/a/fr",
-      "site/.larder-drafts", "site/.larder-drafts/fr",
-    ])
-    upkeep = start_upkeep(one_of(Way.all))
-    _ = make_inner_site(place)
-    make_any_marker(place, contents)
-    inner = tree_of(place)
-
-    change_the_soups()
-    _ = upkeep.catch_up(2m)
-    expect tree_of(place) == inner
-  })
-}
-
-test "a site where the drafts would go isn't discarded with them" with scenarios {
-  in_kitchen(() => {
-    place: Text = each(".larder-drafts", ".larder-drafts/fr")
-    inner = make_inner_site("site/{place}")
-    held_up: List<Text> = [
-      "recipes/leek.html", "recipes/old/onion.html", "recipes/pea.html", "safe.html", "soups.html",
-      ".larder-drafts",
-    ]
-    complaints =
-      held_up.map(path => "larder: {path}: it can't be written, since {place} is another site\n")
-    expect run_command("build in site")
-      == CommandResult { exit_code: 2, stderr: complaints.join("") }
-    expect tree_of("site/{place}") == inner
-  })
-}
-
-test "two watchers, with one's site inside the other's, each keep to their own" with scenarios {
-  in_kitchen(() => {
-    outer = start_watching()
-    inner = start_command("watch in site/fr")
-    wait(2s)
-    change_the_soups()
-    wait(3m)
-    expect outer.stdout() == inner.stdout() and outer.stderr() + inner.stderr() == ""
-    expect run_command("build in fresh").exit_code == 0
-    expect files_in("site/fr") == files_in("fresh")
-  })
-}
-
 test "a recipe with tags in another notation is broken, and stays off the list" with scenarios {
   files: [(Str, [u8])] = [
     ("in/parts/recipe.html", `{{ title }}`),
@@ -739,7 +440,7 @@ test "a recipe with tags in another notation is broken, and stays off the list" 
     ("site/.larder", marker),
     ("site/free.html", "E;"),
   ]
-  scenarios.run(main, autostart: false, files: files, () => {
+  with_files(files, () => {
     result = run_command("build in site")
     expect read_file("site/free.html") == "E;" and result.exit_code == 1
     expect result.stdout == "wrote recipes/e.html: it was missing from the site\n"
@@ -764,7 +465,7 @@ test "a value stands for its pieces between commas, unless it's a folder's" with
     ("in/recipes/satay.recipe", "title: Satay\ndate: 2027-01-05\ntags: dinner, nuts\n"),
     ("in/recipes/soups, stews/leek.recipe", "title: Leek\ndate: 2027-01-05\ntags: dinner\n"),
   ]
-  scenarios.run(main, autostart: false, files: files, () => {
+  with_files(files, () => {
     expect run_command("build in site").exit_code == 0
     expect read_file("site/neither.html") == "Leek;" and read_file("site/both.html") == "Cake;"
     expect read_file("site/folder.html") == "Leek;"
@@ -778,7 +479,7 @@ test "a field's one line can name several tags to leave out" with scenarios {
     ("in/recipes/satay.recipe", "title: Satay\ndate: 2027-01-05\ntags: dinner, nuts\n"),
     ("in/recipes/dal.recipe", "title: Dal\ndate: 2027-01-05\ntags: dinner\n"),
   ]
-  scenarios.run(main, autostart: false, files: files, () => {
+  with_files(files, () => {
     expect run_command("build in site").exit_code == 0
     expect read_file("site/recipes/menu.html") == "Dal;"
     expect read_file("site/recipes/dal.html") == "Menu;Satay;"
@@ -796,7 +497,7 @@ test "leaving out by a field that no recipe has gets one warning, and no other e
     ("in/pages/b.html", `{% each -tag:eggs %}{{ title }};{% end %}`),
     ("in/recipes/satay.recipe", "title: Satay\ndate: 2027-01-05\ntags: nuts\n"),
   ]
-  scenarios.run(main, autostart: false, files: files, () => {
+  with_files(files, () => {
     result = run_command("build in site")
     expect result.exit_code == 0 and result.stderr == no_tag_field
     expect result.stdout.lines().size == 3 and read_file("site/a.html") == "Satay;"
@@ -832,7 +533,7 @@ test "a page that's left out as broken isn't said to have no source" with scenar
     ("site/recipes/dal.html", "Dal"),
     ("site/recipes/leek.html", "Leek"),
   ]
-  scenarios.run(main, autostart: false, files: files, () => {
+  with_files(files, () => {
     result = run_command("build in site")
     expect result.exit_code == 1 and result.stderr.contains("parts/top.html")
     expect result.stdout.lines() == [
@@ -847,7 +548,7 @@ test "through any history, a build gives the true reason for each page that it t
   length: u32,
 ) with scenarios {
   set_time_limit(120s)
-  scenarios.run(main, autostart: false, files: [("in/pages/.keep", "")], () => {
+  with_files([("in/pages/.keep", "")], () => {
     var before = Kitchen {}, now = kitchens.any_kitchen()
     for _ in 0..2 + length % 4 {
       lay_out(before, now, true)
@@ -909,22 +610,6 @@ test "whatever changes while a page waits, what's said of it is true when it's t
     expect read_file("site/a/page.html") == if source == "Good" { source } else { none }
   })
 }
-
-// Builds a site that already has `kept`, and checks that it then has just those and `written`.
-fn build_with(sources: [(Str, Str)], kept: [(Str, Str)], written: [(Str, Str)]) -> CommandResult {
-  write_file("site/.larder", marker)
-  for (path, text) in sources { write_file("in/{path}", text) }
-  for (page, text) in kept { write_file("site/{page}", text) }
-
-  result = run_command("build in site")
-  expect lines_of(result.stdout).filter(line => line.starts_with("wrote "))
-    == written.map(((page, _)) => "wrote {page}: it was missing from the site")
-  expect files_in("site").size == kept.size + written.size + 1  // It also has the marker.
-  for (page, text) in kept + written { expect read_file("site/{page}") == text }
-  result
-}
-
-fn with_no_files(scene: fn()) { scenarios.run(main, autostart: false, scene) }
 
 test "a list that wants the name of a file in pages/ is left out, and no other is" with scenarios {
   with_no_files(() => {
@@ -1443,10 +1128,8 @@ const their_pages: List<(Str, Str)> = [
   ("recipes/soups/cold/leek.html", "Leek"),
 ]
 
-fn titles(search: Str) -> Text { "\{% each {search} %}\{\{ title }};\{% end %}" }
-
 test "each template with a mistyped value is reported with its line" with scenarios {
-  scenarios.run(main, autostart: false, files: satay_and_leek, () => {
+  with_files(satay_and_leek, () => {
     mistyped: List<(Text, Text)> = [
       ("without/[tags]", titles(`-tags:"$item"`)),
       ("braces/[tags]", titles(`-tags:"{{ item }}"`)),
@@ -1474,7 +1157,7 @@ test "each template with a mistyped value is reported with its line" with scenar
 }
 
 test "a search with two orders or two limits is broken, until it has one" with scenarios {
-  scenarios.run(main, autostart: false, files: satay_and_leek, () => {
+  with_files(satay_and_leek, () => {
     write_file("site/orders.html", "\nSatay;Leek;")
     write_file("site/firsts.html", "Satay;")
     broken = build_with(
@@ -1509,7 +1192,7 @@ test "a search with two orders or two limits is broken, until it has one" with s
 }
 
 test "the same marks are ordinary in other values, and in one from a field" with scenarios {
-  scenarios.run(main, autostart: false, files: satay_and_leek, () => {
+  with_files(satay_and_leek, () => {
     result = build_with(
       sources: [
         ("pages/price.html", titles(`price:"$5"`)),
@@ -1530,15 +1213,6 @@ test "the same marks are ordinary in other values, and in one from a field" with
       written: [],
     )
     expect result == CommandResult {}
-  })
-}
-
-const example = embed "../example/"
-
-fn in_example(scene: fn()) {
-  with_no_files(() => {
-    for (name, contents) in example { write_file("in/{name}", contents) }
-    scene()
   })
 }
 
