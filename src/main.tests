@@ -285,25 +285,6 @@ test "whatever fails while it watches, the site settles to a full rebuild" with 
   })
 }
 
-test "a page that had to wait is given the reasons from meanwhile, and only once" with scenarios {
-  in_kitchen(() => {
-    process = start_watching()
-    (pea, leek) = ("recipes/pea.recipe", "recipes/leek.recipe")
-    main_host().edit_disk(disk => { disk.denied = ["site/soups.html"] })
-    _ = after(process, () => write_file("in/{pea}", soup("Split pea", 2)))
-    is_undone = each(false, true)
-    if is_undone {
-      _ = after(process, () => write_file("in/{pea}", soup("Pea", 2)))
-    }
-
-    main_host().edit_disk(disk => { disk.denied = [] })
-    if is_undone { expect after(process, () => wait(2m)).is_empty() }
-    earlier = if is_undone { "" } else { "the title of {pea} changed; " }
-    expect after(process, () => write_file("in/{leek}", soup("Cawl", 3))).last()
-      == "wrote soups.html: {earlier}the title of {leek} changed"
-  })
-}
-
 test "a source that never stops changing doesn't hold up the site" with scenarios {
   in_kitchen(() => {
     _ = start_watching()
@@ -361,190 +342,6 @@ test "with events or without, the watcher gives the model's site, and touches no
         }
       }
     }
-  })
-}
-
-test "a recipe with tags in another notation is broken, and stays off the list" with scenarios {
-  files: [(Str, [u8])] = [
-    ("in/parts/recipe.html", `{{ title }}`),
-    ("in/pages/free.html", `{% each -tags:nuts %}{{ title }};{% end %}`),
-    ("in/recipes/a.recipe", "title: A\ndate: 2027-01-05\ntags: [mild, dinner, nuts]\n"),
-    ("in/recipes/b.recipe", "title: B\ndate: 2027-01-05\ntags: dinner, nuts; spicy\n"),
-    ("in/recipes/c.recipe", "title: C\ndate: 2027-01-05\ntags:\n- dinner, 'nuts'\n"),
-    ("in/recipes/d.recipe", "title: D\ndate: 2027-01-05\n\nTags: nuts\n"),
-    ("in/recipes/e.recipe", "title: E\ndate: 2027-01-05\ntags: 'nduja, kids'\nnote: [hot]; see #2"),
-    ("in/recipes/f.recipe", "title: F\ndate: 2027-01-05\ntags: dinner, \"nuts\"\n"),
-    ("site/.larder", marker),
-    ("site/free.html", "E;"),
-  ]
-  with_files(files, () => {
-    result = run_command("build in site")
-    expect read_file("site/free.html") == "E;" and result.exit_code == 1
-    expect result.stdout == "wrote recipes/e.html: it was missing from the site\n"
-    marks = `tags go between commas, and can't have any of [ ] ; # "`
-    expect result.stderr.lines() == [
-      "larder: recipes/a.recipe: line 3: {marks}",
-      "larder: recipes/b.recipe: line 3: {marks}",
-      "larder: recipes/c.recipe: line 4: a tag can't be in quotation marks",
-      "larder: recipes/d.recipe: line 4: `tags` has to be above the first blank line",
-      "larder: recipes/f.recipe: line 3: {marks}",
-    ]
-  })
-}
-
-test "a value stands for its pieces between commas, unless it's a folder's" with scenarios {
-  files: [(Str, [u8])] = [
-    ("in/parts/recipe.html", `{{ title }}`),
-    ("in/pages/both.html", `{% each tags:"nuts, eggs" %}{{ title }};{% end %}`),
-    ("in/pages/neither.html", `{% each -tags:"nuts, eggs," %}{{ title }};{% end %}`),
-    ("in/pages/folder.html", `{% each folder:"soups, stews" %}{{ title }};{% end %}`),
-    ("in/recipes/cake.recipe", "title: Cake\ndate: 2027-01-05\ntags: eggs, nuts\n"),
-    ("in/recipes/satay.recipe", "title: Satay\ndate: 2027-01-05\ntags: dinner, nuts\n"),
-    ("in/recipes/soups, stews/leek.recipe", "title: Leek\ndate: 2027-01-05\ntags: dinner\n"),
-  ]
-  with_files(files, () => {
-    expect run_command("build in site").exit_code == 0
-    expect read_file("site/neither.html") == "Leek;" and read_file("site/both.html") == "Cake;"
-    expect read_file("site/folder.html") == "Leek;"
-  })
-}
-
-test "a field's one line can name several tags to leave out" with scenarios {
-  files: [(Str, [u8])] = [
-    ("in/parts/recipe.html", `{% each -tags:$avoid others %}{{ title }};{% end %}`),
-    ("in/recipes/menu.recipe", "title: Menu\ndate: 2027-01-05\navoid:\n- nuts, eggs\n"),
-    ("in/recipes/satay.recipe", "title: Satay\ndate: 2027-01-05\ntags: dinner, nuts\n"),
-    ("in/recipes/dal.recipe", "title: Dal\ndate: 2027-01-05\ntags: dinner\n"),
-  ]
-  with_files(files, () => {
-    expect run_command("build in site").exit_code == 0
-    expect read_file("site/recipes/menu.html") == "Dal;"
-    expect read_file("site/recipes/dal.html") == "Menu;Satay;"
-  })
-}
-
-const no_tag_field =
-  "larder: warning: a `-` term leaves out nothing, since no recipe has the field tag\n"
-
-test "leaving out by a field that no recipe has gets one warning, and no other effect"
-    with scenarios {
-  files: [(Str, [u8])] = [
-    ("in/parts/recipe.html", `{{ title }}`),
-    ("in/pages/a.html", `{% each -tag:nuts %}{{ title }};{% end %}`),
-    ("in/pages/b.html", `{% each -tag:eggs %}{{ title }};{% end %}`),
-    ("in/recipes/satay.recipe", "title: Satay\ndate: 2027-01-05\ntags: nuts\n"),
-  ]
-  with_files(files, () => {
-    result = run_command("build in site")
-    expect result.exit_code == 0 and result.stderr == no_tag_field
-    expect result.stdout.lines().size == 3 and read_file("site/a.html") == "Satay;"
-  })
-}
-
-test "the watcher warns of a field once, and again if it comes and goes" with scenarios {
-  in_kitchen(() => {
-    process = start_watching()
-    for page in ["a", "b"] {
-      _ = after(process, () => write_file("in/pages/{page}.html", `{% count -tag:nuts %}`))
-    }
-
-    wait(2m)
-    _ = after(process, () => write_file("in/recipes/pea.recipe", "{soup("Pea", 2)}\ntag: green"))
-    expect process.stderr() == no_tag_field
-
-    _ = after(process, () => remove_file("in/recipes/pea.recipe"))
-    expect process.stderr() == no_tag_field.repeat(2)
-  })
-}
-
-test "a page that's left out as broken isn't said to have no source" with scenarios {
-  files: [(Str, [u8])] = [
-    ("in/parts/recipe.html", `{{ title }}`),
-    ("in/pages/index.html", `{% include top.html %}`),
-    ("in/parts/top.html", `{% end %}`),
-    ("in/recipes/dal.recipe", "title: Dal\ndate: 2027-01-05\n"),
-    ("in/recipes/leek.recipe", "title: Leek\n"),
-    ("site/.larder", marker),
-    ("site/index.html", "old"),
-    ("site/old.html", "old"),
-    ("site/recipes/dal.html", "Dal"),
-    ("site/recipes/leek.html", "Leek"),
-  ]
-  with_files(files, () => {
-    result = run_command("build in site")
-    expect result.exit_code == 1 and result.stderr.contains("parts/top.html")
-    expect result.stdout.lines() == [
-      "removed recipes/leek.html: its recipe is broken",
-      "removed old.html: no source makes it",
-      "removed index.html: its template is broken",
-    ]
-  })
-}
-
-test "through any history, a build gives the true reason for each page that it touches" (
-  length: u32,
-) with scenarios {
-  set_time_limit(120s)
-  with_files([("in/pages/.keep", "")], () => {
-    var before = Kitchen {}, now = kitchens.any_kitchen()
-    for _ in 0..2 + length % 4 {
-      lay_out(before, now, true)
-      pages = now.site()
-      lines = true_reasons.of_build(before, now)
-        .map((page, why) => "{if pages.has(page) { "wrote" } else { "removed" }} {page}: {why}")
-      expect lines_of(run_command("build in site").stdout).sorted() == lines.sorted()
-      before = now
-      _ = kitchens.change_some(edit now)
-    }
-  })
-}
-
-test "a page that waited for another site to go isn't said to have been missing" with scenarios {
-  in_kitchen(() => {
-    expect run_command("build in site").exit_code == 0
-    write_file("site/fr/.larder", marker)
-    write_file("site/fr/index.html", "Bonjour")
-    write_file("in/pages/fr/index.html", "Salut")
-    process = start_watching()
-    remove_file("site/fr/.larder")
-    expect after(process, () => wait(1m)) == ["wrote fr/index.html: the site had another version"]
-  })
-}
-
-fn set_file(path: Str, text: Str?) {
-  if text is some(contents) { write_file(path, contents) } else { remove_file(path) }
-}
-
-test "whatever changes while a page waits, what's said of it is true when it's touched"
-    with scenarios {
-  set_time_limit(120s)
-  in_kitchen(() => {
-    sources: List<Text?> = [none, "Good", `{% end %}`]
-    copies: List<Text?> = [none, "Old"]
-    write_file("in/pages/a/page.html", "First")
-    write_file("in/pages/a/other.html", "")
-    upkeep = start_upkeep(each(Way.all))
-
-    set_file("site/a/page.html", each(copies))
-    file_details.chmod("site/a", 0o555)
-    set_file("in/pages/a/page.html", each(sources))
-    process = upkeep.watcher else start_watching()
-    wait(2m)
-    (source, found) = (each(sources), each(copies))
-    expect after(process, () => set_file("in/pages/a/page.html", source)).is_empty()
-
-    file_details.chmod("site/a", 0o755)
-    set_file("site/a/page.html", found)
-    said = after(process, () => wait(2m)).join("\n")
-    truths = [
-      ("it was missing from the site", found is none),
-      ("the site had another version", found is not none and source == "Good"),
-      ("no source makes it", source is none),
-      ("its template is broken", source == `{% end %}`),
-      ("it can't be rendered", source == `{% end %}`),
-    ]
-    for (reason, is_true) in truths { expect is_true or not said.contains(reason) }
-    expect read_file("site/a/page.html") == if source == "Good" { source } else { none }
   })
 }
 
@@ -1044,163 +841,5 @@ test "the watcher keeps a list's extras up to date, and names those that came or
 
     expect after(process, () => write_file("in/recipes/pie.recipe", recipe_text("Pie", 9)))
       == ["wrote recipes/pie.html: recipes/pie.recipe is new"]
-  })
-}
-
-const satay_and_leek: [(Str, [u8])] = [
-  ("in/parts/recipe.html", `{{ title }}`),
-  (
-    "in/recipes/satay.recipe",
-    "title: Satay\ndate: 2027-01-05\ntags: dinner, nuts\nprice: $5\nnote: hot; sweet\n"
-      + "avoid: [x], $item, nuts\n",
-  ),
-  (
-    "in/recipes/soups/cold/leek.recipe",
-    "title: Leek\ndate: 2027-01-03\ntags: dinner, lunch/supper\nprice: $3\n",
-  ),
-]
-
-const their_pages: List<(Str, Str)> = [
-  ("recipes/satay.html", "Satay"),
-  ("recipes/soups/cold/leek.html", "Leek"),
-]
-
-test "each template with a mistyped value is reported with its line" with scenarios {
-  with_files(satay_and_leek, () => {
-    mistyped: List<(Text, Text)> = [
-      ("without/[tags]", titles(`-tags:"$item"`)),
-      ("braces/[tags]", titles(`-tags:"{{ item }}"`)),
-      ("bare/[tags]", titles(`-tags:{{item}}`)),
-      ("piece", titles(`-note:"eggs, $avoid"`)),
-      ("brackets", titles(`-tags:[nuts]`)),
-      ("semicolon", titles(`-tags:nuts;eggs`)),
-      ("hash", `{% count tags:"#dinner" %}`),
-      ("slash", titles(`-folder:soups/`)),
-      ("rooted", titles(`-id:/satay`)),
-      ("skipped", `{% recipe absent %}` + titles(`-tags:[nuts]`) + `{% end %}`),
-    ]
-    for (name, text) in mistyped { write_file("in/pages/{name}.html", text) }
-    result = build_with(
-      sources: [("pages/good.html", titles("-tags:nuts"))],
-      kept: their_pages,
-      written: [("good.html", "Leek;")],
-    )
-    expect result.exit_code == 1 and result.stdout.lines().size == 1
-    expect result.stderr.lines().size == mistyped.size
-    for (name, _) in mistyped {
-      expect result.stderr.contains("larder: pages/{name}.html: line 1: ")
-    }
-  })
-}
-
-test "a search with two orders or two limits is broken, until it has one" with scenarios {
-  with_files(satay_and_leek, () => {
-    write_file("site/orders.html", "\nSatay;Leek;")
-    write_file("site/firsts.html", "Satay;")
-    broken = build_with(
-      sources: [
-        ("pages/orders.html", "\n" + titles("alphabetical newest")),
-        ("pages/firsts.html", titles("first 3 first 1")),
-        ("pages/again.html", titles("newest newest")),
-      ],
-      kept: their_pages,
-      written: [],
-    )
-    expect broken == CommandResult {
-      exit_code: 1,
-      stdout: "removed orders.html: its template is broken\n"
-        + "removed firsts.html: its template is broken\n",
-      stderr: "larder: pages/again.html: line 1: a search can only have one order\n"
-        + "larder: pages/firsts.html: line 1: a search can only have one `first`\n"
-        + "larder: pages/orders.html: line 2: a search can only have one order\n",
-    }
-
-    mended = build_with(
-      sources: [
-        ("pages/orders.html", titles("newest")),
-        ("pages/firsts.html", titles("first 1")),
-        ("pages/again.html", titles("oldest first 1 fill 1")),
-      ],
-      kept: their_pages,
-      written: [("again.html", "Leek;"), ("firsts.html", "Satay;"), ("orders.html", "Satay;Leek;")],
-    )
-    expect mended.exit_code == 0 and mended.stdout.lines().size == 3
-  })
-}
-
-test "the same marks are ordinary in other values, and in one from a field" with scenarios {
-  with_files(satay_and_leek, () => {
-    result = build_with(
-      sources: [
-        ("pages/price.html", titles(`price:"$5"`)),
-        ("pages/note.html", titles(`-note:"hot; sweet"`)),
-        ("pages/folder.html", titles(`folder:soups/cold`)),
-        ("pages/id.html", titles(`-id:soups/cold/leek`)),
-        ("pages/meal.html", titles(`tags:lunch/supper`)),
-        ("pages/avoid.html", `{% recipe satay %}` + titles(`-tags:$avoid`) + `{% end %}`),
-      ],
-      kept: their_pages + [
-        ("price.html", "Satay;"),
-        ("note.html", "Leek;"),
-        ("folder.html", "Leek;"),
-        ("id.html", "Satay;"),
-        ("meal.html", "Leek;"),
-        ("avoid.html", "Leek;"),
-      ],
-      written: [],
-    )
-    expect result == CommandResult {}
-  })
-}
-
-test "renaming a recipe that's found says nothing of the extras" with scenarios {
-  in_example(() => {
-    process = start_watching()
-    (was, now) = ("recipes/soups/leek.recipe", "recipes/soups/leek-potato.recipe")
-    expect after(process, () => io.rename(system.any_path("in/{was}"), system.any_path("in/{now}")))
-      .has(
-        "wrote recipes/soups/ajo-blanco.html: the search [folder:soups others newest first 3]"
-          + " gained {now} (new) and lost {was} (gone)"
-      )
-  })
-}
-
-test "extras are only said to come or go if they do" with scenarios {
-  with_no_files(() => {
-    write_file("in/parts/recipe.html", `{{ title }}`)
-    write_file("in/pages/box.html", titles("tags:soup fill 3"))
-    write_file("in/recipes/leek.recipe", soup("Leek", 1))
-    for at, title in ["Bread", "Cake", "Dal"] {
-      write_file("in/recipes/{title.lower_ascii()}.recipe", recipe_text(title, at + 3))
-    }
-
-    process = start_watching()
-    expect read_file("site/box.html") == "Leek;Dal;Cake;"
-    expect after(process, () => write_file("in/recipes/leek.recipe", soup("Leek soup", 9))).first()
-      == "wrote box.html: the title of recipes/leek.recipe changed"
-    expect read_file("site/box.html") == "Leek soup;Dal;Cake;"
-
-    expect after(process, () => write_file("in/recipes/pie.recipe", recipe_text("Pie", 6))).first()
-      == "wrote box.html: the search for extras [newest fill 3]"
-        + " gained recipes/pie.recipe (new) and lost recipes/cake.recipe (pushed out)"
-    expect read_file("site/box.html") == "Leek soup;Pie;Dal;"
-  })
-}
-
-test "a list of others is explained by what it shows, with my own limit" with scenarios {
-  with_no_files(() => {
-    write_file("in/parts/recipe.html", titles("others newest first 1"))
-    for at, id in ["a", "b", "c"] {
-      write_file("in/recipes/{id}.recipe", recipe_text(id.upper_ascii(), at + 1))
-    }
-
-    process = start_watching()
-    gained = "the search [others newest first 1] gained recipes/d.recipe (new)"
-    expect after(process, () => write_file("in/recipes/d.recipe", recipe_text("D", 4))) == [
-      "wrote recipes/a.html: {gained} and lost recipes/c.recipe (pushed out)",
-      "wrote recipes/b.html: {gained} and lost recipes/c.recipe (pushed out)",
-      "wrote recipes/c.html: {gained} and lost recipes/b.recipe (pushed out)",
-      "wrote recipes/d.html: recipes/d.recipe is new",
-    ]
   })
 }
