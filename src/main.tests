@@ -1,14 +1,12 @@
-// These tests run the real main on a simulated machine. Those in commands/ share their helpers.
-import file_details
+// Runs the real main on a simulated machine. The tests that do so are in commands/, by subject, and
+// these are the helpers that they share.
 import io
 import system
 import server/scenarios {
-  CommandResult, HostProcess, check_concurrent, main_host, read_file, remove_file, run_command,
-  start_command, wait, write_file,
+  CommandResult, HostProcess, main_host, read_file, remove_file, run_command, start_command, wait,
+  write_file,
 }
-import ./kitchens
 import ./model { Kitchen }
-import ./true_reasons
 
 pub fn with_no_files(scene: fn()) { scenarios.run(main, autostart: false, scene) }
 
@@ -143,203 +141,4 @@ pub fn lay_out(before: Kitchen, now: Kitchen, has_events: Bool) {
       (none, false) => main_host().edit_disk(disk => { _ = disk.files.swap_remove(file) })
     }
   }
-}
-
-test "a build writes only what differs, and says why" with scenarios {
-  in_kitchen(() => {
-    expect run_command("build in site").stdout.lines().size == 5
-    expect read_file("site/soups.html") == "Leek Pea " and read_file("site/safe.html") == "None"
-    expect run_command("build in site") == CommandResult {}
-
-    remove_file("in/recipes/leek.recipe")
-    remove_file("site/safe.html")
-    expect run_command("build in site").stdout.lines() == [
-      "removed recipes/leek.html: no source makes it",
-      "wrote safe.html: it was missing from the site",
-      "wrote soups.html: the site had another version",
-    ]
-    expect read_file("site/soups.html") == "Pea Onion "
-  })
-}
-
-test "a mistake in a source gives 1, and the rest is still built" with scenarios {
-  in_kitchen(() => {
-    write_file("in/recipes/leek.recipe", "title: Leek")
-    result = run_command("build in site")
-    expect result.exit_code == 1
-      and result.stderr == "larder: recipes/leek.recipe: it has no date\n"
-    expect read_file("site/soups.html") == "Pea Onion "
-  })
-}
-
-test "wherever a link is and leads, it's reported, and the site is as if it weren't there"
-    with scenarios {
-  set_time_limit(120s)
-  in_kitchen(() => {
-    place: Text = each("recipes", "pages", "parts", "recipes/old", "parts/recipe.html")
-    link = system.any_path("in/{place}")
-    io.remove_tree(link)
-    _ = run_command("build in fresh")
-
-    write_file("shared/file", "")
-    target: Text = each(".", "../shared", "/nowhere", "nowhere", place)
-    file_details.make_symlink(system.any_path(target), link)
-    result = run_command("build in site")
-    expect result.exit_code == 1
-      and result.stderr.contains("larder: {place}: it's a link or a special file\n")
-    expect files_in("site") == files_in("fresh")
-  })
-}
-
-test "two builds at once act as if one ran after the other" with scenarios {
-  set_time_limit(120s)
-  in_kitchen(() => check_concurrent("build in site", "build in site", busy: ["another larder"]))
-}
-
-test "after a kill, a power cut or a failing disk, the next build mends the site" with scenarios {
-  in_kitchen(() => {
-    expect run_command("build in site").exit_code == 0
-    change_the_soups()
-    _ = simulate(() => run_command("build in site"))
-    expect run_command("build in site").exit_code == 0
-    expect_site_to_match_a_rebuild()
-  })
-}
-
-test "a kill, a power cut or a failing disk never leaves half a page" with scenarios {
-  in_kitchen(() => {
-    expect run_command("build in site").exit_code == 0
-    change_the_soups()
-    if each(false, true) { file_details.chmod("site/soups.html", 0) }
-    _ = simulate(() => run_command("build in site"))
-    expect read_file("site/soups.html") is some("Leek Pea " | "Miso Leek ")
-  })
-}
-
-const soups = "wrote soups.html: the search [tags:soup newest first 2]"
-
-test "the watcher rewrites just the pages whose answers changed" with scenarios {
-  in_kitchen(() => {
-    process = start_watching()
-    satay = "title: Satay\ndate: 2027-01-05\ntags: dinner"
-    expect after(process, () => write_file("in/recipes/satay.recipe", "{satay}, nuts"))
-      == ["wrote recipes/satay.html: recipes/satay.recipe is new"]
-    expect after(process, () => write_file("in/recipes/satay.recipe", satay)) == [
-      "wrote safe.html: the search [tags:dinner -tags:nuts] gained recipes/satay.recipe (now matches)",
-    ]
-    expect after(process, () => remove_file("in/recipes/pea.recipe")) == [
-      "removed recipes/pea.html: recipes/pea.recipe is gone",
-      "{soups} gained recipes/old/onion.recipe (next in line) and lost recipes/pea.recipe (gone)",
-    ]
-    expect after(process, () => write_file("in/recipes/satay.recipe", satay)).is_empty()
-    expect after(process, () => wait(5m)).is_empty() and process.stderr() == ""
-    expect_site_to_match_a_rebuild()
-
-    expect run_command("build in site") == refusal("another larder is writing this site")
-    process.signal(:term)
-    expect process.wait_for_exit(1s) == 143
-  })
-}
-
-test "a sweep finds a change that had no event, and damage to the site" with scenarios {
-  in_kitchen(() => {
-    process = start_watching()
-    expect after(process, () => {
-      main_host().edit_disk(disk => { _ = disk.files.swap_remove("in/recipes/leek.recipe") })
-      write_file("site/safe.html", "Oops")
-    }).is_empty()
-
-    expect after(process, () => wait(1m)) == [
-      "removed recipes/leek.html: recipes/leek.recipe is gone",
-      "wrote safe.html: the site had another version",
-      "{soups} gained recipes/old/onion.recipe (next in line) and lost recipes/leek.recipe (gone)",
-    ]
-    expect_site_to_match_a_rebuild()
-  })
-}
-
-test "a system with no watches to spare still gets sweeps" with scenarios {
-  in_kitchen(() => {
-    main_host().edit_disk(disk => { disk.max_watches = 1 })
-    process = start_watching()
-    change_the_soups()
-    wait(3m)
-    expect process.stderr().lines() is [only] and only.contains("can't watch")
-    expect_site_to_match_a_rebuild()
-  })
-}
-
-test "whatever fails while it watches, the site settles to a full rebuild" with scenarios {
-  set_time_limit(120s)
-  in_kitchen(() => {
-    process = start_watching()
-    simulate(() => {
-      change_the_soups()
-      wait(2s)
-    })
-
-    if process.exit_code() is not none { _ = start_watching() }
-    wait(2m)
-    expect_site_to_match_a_rebuild()
-  })
-}
-
-test "a source that never stops changing doesn't hold up the site" with scenarios {
-  in_kitchen(() => {
-    _ = start_watching()
-    change_the_soups()
-    for tick in 0..100 {
-      write_file("in/parts/clock", "{tick}")
-      wait(20ms)
-    }
-
-    expect read_file("site/soups.html") == "Miso Leek "
-  })
-}
-
-// Checks that just the pages that differ were reported, each with what was done and why.
-fn expect_true_report(lines: [Text], before: Kitchen, now: Kitchen) {
-  changes = true_reasons.of_site(before, now)
-  expect lines.size == changes.size
-  for page, reasons in changes {
-    start = "{if now.site().has(page) { "wrote" } else { "removed" }} {page}: "
-    line = lines.first_where(each => each.starts_with(start)) else panic("{start} is missing")
-    given = line.trim_prefix(start).split_text("; ").map(reason => copy reason)
-    named = Set.of(given.first_items(5))
-    expect reasons.has_all(named) and named.size == min(reasons.size, 5)
-    rest: List<Text> = if reasons.size > 5 { ["and {reasons.size - 5} more"] } else { [] }
-    expect given[named.size..] == rest
-  }
-}
-
-test "with events or without, the watcher gives the model's site, and touches no other page" (
-  rounds: [Bool; 4],
-) with scenarios {
-  set_time_limit(120s)
-  with_files([("in/pages/.keep", "")], () => {
-    var now = kitchens.any_kitchen()
-    lay_out(Kitchen {}, now, true)
-    process = start_watching()
-    for has_events in rounds {
-      before = copy now
-      files = io.walk("site", _ => true)
-      _ = kitchens.change_some(edit now)
-      lines = after(process, () => {
-        lay_out(before, now, has_events)
-        if not has_events { wait(1m) }
-      })
-
-      (was, pages) = (before.site(), now.site())
-      expect files_in("site").size == pages.size + 1  // It also has the marker.
-      for page, text in pages { expect read_file("site/{page}") == text }
-      expect_true_report(lines, before, now)
-      for file in files {
-        if was.has(file.name) and was.get(file.name) == pages.get(file.name) {
-          expect io.stat(file.path) is some(stat)
-            and stat.is_same_file(file.stat)
-            and stat.modified == file.stat.modified
-        }
-      }
-    }
-  })
 }
