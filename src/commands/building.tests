@@ -5,7 +5,9 @@ import system
 import server/scenarios {
   CommandResult, check_concurrent, read_file, remove_file, run_command, write_file,
 }
-import ../main { change_the_soups, expect_site_to_match_a_rebuild, files_in, in_kitchen }
+import ../main {
+  build_with, change_the_soups, expect_site_to_match_a_rebuild, files_in, in_kitchen, with_no_files,
+}
 
 test "a build writes only what differs, and says why" with scenarios {
   in_kitchen(() => {
@@ -31,6 +33,76 @@ test "a mistake in a source gives 1, and the rest is still built" with scenarios
     expect result.exit_code == 1
       and result.stderr == "larder: recipes/leek.recipe: it has no date\n"
     expect read_file("site/soups.html") == "Pea Onion "
+  })
+}
+
+test "hidden files and backups aren't published, and only those at the top of the site are kept"
+    with scenarios {
+  with_no_files(() => {
+    write_file("site/family/.htaccess", "Require valid-user\n")
+    result = build_with(
+      sources: [
+        ("parts/recipe.html", `{{ title }}`),
+        ("pages/style.css", `{{ title }} {% end %}`),
+        ("pages/family/index.html", `{% count %}`),
+        ("pages/family/.htaccess", "Require valid-user\n"),
+        ("pages/index.html~", "backup"),
+        ("pages/#index.html#", "autosave"),
+        ("recipes/dal.recipe", "title: Dal\ndate: 2027-01-05\n"),
+        ("recipes/dal.jpg", "photo"),
+        ("recipes/.drafts/pie.recipe", "title: Pie\ndate: 2027-01-06\n"),
+      ],
+      kept: [
+        (".htaccess", "mine\n"),
+        ("style.css", `{{ title }} {% end %}`),
+        ("family/index.html", "1"),
+      ],
+      written: [("recipes/dal.html", "Dal")],
+    )
+    expect result == CommandResult {
+      stdout: "removed family/.htaccess: no source makes it\n"
+        + "wrote recipes/dal.html: it was missing from the site\n",
+    }
+  })
+}
+
+test "a page shows its recipe's fields, and links to another recipe once that exists"
+    with scenarios {
+  with_no_files(() => {
+    mac = "Mac &amp; &lt;cheese&gt;|4|<p>Boil.<p>Bake.|../../recipes/soda%20bread.html;"
+    result = build_with(
+      sources: [
+        (
+          "parts/recipe.html",
+          `{{ title }}|{% if serves %}{{ serves }}{% else %}any{% end %}|`
+            + `{% items body %}<p>{{ item }}{% end %}|`
+            + `{% recipe $with %}{{ url }};{% else %}alone{% end %}|{% include? note.html %}`,
+        ),
+        (
+          "recipes/mains/mac.recipe",
+          "title: Mac & <cheese>\ndate: 2027-01-05\nserves: 4\nwith: soda bread, salad\n"
+            + "\nBoil.\n\nBake.\n",
+        ),
+        (
+          "recipes/soda bread.recipe",
+          "title: Soda bread\ndate: 2027-01-04\nserves:\nwith: butter\n",
+        ),
+      ],
+      kept: [
+        ("recipes/mains/mac.html", "{mac}|"),
+        ("recipes/soda bread.html", "Soda bread|any||alone|"),
+      ],
+      written: [],
+    )
+    expect result == CommandResult {}
+
+    write_file("in/recipes/salad.recipe", "title: Salad\ndate: 2027-01-06\n")
+    expect run_command("build in site") == CommandResult {
+      stdout: "wrote recipes/mains/mac.html: the site had another version\n"
+        + "wrote recipes/salad.html: it was missing from the site\n",
+    }
+
+    expect read_file("site/recipes/mains/mac.html") == "{mac}../../recipes/salad.html;|"
   })
 }
 

@@ -4,7 +4,7 @@ import io
 import server/scenarios { read_file, remove_file, run_command, wait, write_file }
 import ../main {
   after, change_the_soups, expect_site_to_match_a_rebuild, files_in, in_kitchen, marker, refusal,
-  start_watching, still_refused, tree_of,
+  start_watching, still_refused, tree_of, with_files,
 }
 import ../samples { soup }
 
@@ -22,6 +22,25 @@ test "the wrong folders are refused, and nothing is changed" with scenarios {
     expect files_in("in") == before and files_in("mine").size == 1 and files_in("site").is_empty()
 
     expect run_command("build in in/site").exit_code == 0
+  })
+}
+
+test "a folder that's refused keeps what look like drafts, and isn't made if it's missing"
+    with scenarios {
+  files: [(Str, [u8])] = [
+    ("in/pages/index.html", "Hello"),
+    ("mine/letter.txt", "Dear"),
+    ("mine/.larder-drafts/0", "mine"),
+  ]
+  with_files(files, () => {
+    before = tree_of("mine")
+    expect run_command("build in mine")
+      == refusal("the site's folder has other files, so name a new or empty one")
+    expect tree_of("mine") == before
+
+    expect run_command("build in in/pages/site")
+      == refusal("the site and its sources can't be inside one another")
+    expect not io.exists("in/pages/site")
   })
 }
 

@@ -40,6 +40,35 @@ test "a page that's left out as broken isn't said to have no source" with scenar
   })
 }
 
+test "each way of being left out has its own reason" with scenarios {
+  files: [(Str, [u8])] = [
+    ("in/parts/recipe.html", `{{ title }}`),
+    ("in/parts/loop.html", `{% include loop.html %}`),
+    ("in/pages/loop.html", `{% include loop.html %}`),
+    ("in/pages/recipes/index.html", "Mine"),
+    ("in/pages/tags/[tags].html", `{{ item }}`),
+    ("in/recipes/a.recipe", "title: A\ndate: 2027-01-01\ntags: stir fry, stir-fry\n"),
+    ("in/recipes/b.recipe", "title: B\ndate: 2027-02-30\n"),
+    ("site/.larder", marker),
+    ("site/loop.html", "old"),
+    ("site/recipes/a.html", "A"),
+    ("site/recipes/b.html", "B"),
+    ("site/recipes/index.html", "Mine"),
+    ("site/tags/stir-fry.html", "stir fry"),
+  ]
+  with_files(files, () => {
+    result = run_command("build in site")
+    expect result.exit_code == 1
+      and result.stderr.contains("pages/recipes/index.html: the site's recipes/ is for recipes")
+    expect result.stdout.lines() == [
+      "removed tags/stir-fry.html: there's a clash at tags/stir-fry.html",
+      "removed recipes/index.html: no source makes it",
+      "removed recipes/b.html: its recipe is broken",
+      "removed loop.html: its template is broken",
+    ]
+  })
+}
+
 test "through any history, a build gives the true reason for each page that it touches" (
   length: u32,
 ) with scenarios {

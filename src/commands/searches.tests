@@ -1,6 +1,8 @@
 // How tags and terms are read, which ways of mistyping them are refused, and what's warned of.
 import server/scenarios { CommandResult, read_file, remove_file, run_command, wait, write_file }
-import ../main { after, build_with, in_kitchen, marker, start_watching, titles, with_files }
+import ../main {
+  after, build_with, in_kitchen, marker, start_watching, titles, with_files, with_no_files,
+}
 import ../samples { soup }
 
 const no_tag_field =
@@ -66,6 +68,39 @@ test "a value stands for its pieces between commas, unless it's a folder's" with
     expect run_command("build in site").exit_code == 0
     expect read_file("site/neither.html") == "Leek;" and read_file("site/both.html") == "Cake;"
     expect read_file("site/folder.html") == "Leek;"
+  })
+}
+
+test "an id or a folder with a comma is one name, in a term and among the values" with scenarios {
+  with_no_files(() => {
+    result = build_with(
+      sources: [
+        ("parts/recipe.html", `{{ title }}`),
+        (
+          "recipes/pasta, peas.recipe",
+          "title: Pasta\ndate: 2027-01-05\ntags:\n- Pine\u{a0}Nuts, , eggs\n",
+        ),
+        ("recipes/pies, tarts/pasta.recipe", "title: Tart\ndate: 2027-01-04\ntags: EGGS\n"),
+        ("pages/whole.html", titles(`id:"pasta, peas"`)),
+        ("pages/piece.html", titles(`-id:pasta -folder:pies`)),
+        ("pages/safe.html", titles(`-tags:"fish, pine nuts"`)),
+        (
+          "pages/values.html",
+          `{% values folder %}{{ item }};{% end %}|`
+            + `{% values tags %}{% slug %}={% count tags:$item %};{% end %}`,
+        ),
+      ],
+      kept: [
+        ("recipes/pasta, peas.html", "Pasta"),
+        ("recipes/pies, tarts/pasta.html", "Tart"),
+        ("whole.html", "Pasta;"),
+        ("piece.html", "Pasta;Tart;"),
+        ("safe.html", "Tart;"),
+        ("values.html", "pies, tarts;|eggs=2;pine-nuts=1;"),
+      ],
+      written: [],
+    )
+    expect result == CommandResult {}
   })
 }
 
