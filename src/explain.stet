@@ -94,15 +94,20 @@ pub fn shifted(shift: Shift, news: News) -> Text? {
 pub fn relisted(listing: Listing, was: Picks, now: Picks, news: News) -> Text? {
   match listing {
     :others(query, limit, left_out) => {
-      before = listings.others_among(was.found.value, left_out, limit)
-      after = listings.others_among(now.found.value, left_out, limit)
+      (:among(old_candidates), :among(candidates)) =
+        (was, now) else panic("a list of others is noted with its candidates")
+      before = listings.others_among(old_candidates.value, left_out, limit)
+      after = listings.others_among(candidates.value, left_out, limit)
       if before == after { return none }
       name = Query { ..query, limit }.describe(others: true)
       "the search [{name}] {difference(query, before, after, news)}"
     }
     :extras(query, written, _, _) => {
+      (:topped_up(old_found, old_extras), :topped_up(found, extras)) =
+        (was, now) else panic("a short list is noted with its extras")
+
       // A recipe that went from being an extra to being found, or the reverse, is still shown.
-      (before, after) = (without(was.extras, now.found.value), without(now.extras, was.found.value))
+      (before, after) = (without(old_extras, found.value), without(extras, old_found.value))
       if before == after { return none }
       name = Query { ..query, limit: written.limit }.describe(written.others, written.fill)
       "the search for extras [{name}] {difference(query, before, after, news)}"

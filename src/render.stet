@@ -332,7 +332,7 @@ fn Scope.find(self, node: Node, wanted: Search, edit asker: Asker) -> Frozen<Lis
   var paths = run(query, edit asker)
   spec found = paths.value
   if left_out is some(this) {
-    asker.note_listing(:others(copy query, wanted.limit, this), Picks { found: paths })
+    asker.note_listing(:others(copy query, wanted.limit, this), :among(paths))
     paths = Frozen.of(listings.others_among(paths.value, this, wanted.limit))
   }
 
@@ -377,7 +377,7 @@ fn Scope.extras(self, node: Node, wanted: Search, found: [Text], edit asker: Ask
     extras_are_found(self, all, wanted, query, skipped)
   }
 
-  picks = Picks { found: Frozen.of(copy found), extras: paths }
+  picks = Picks.topped_up(Frozen.of(copy found), paths)
   asker.note_listing(:extras(query, wanted, @recipe, @item), picks)
   paths
 }
