@@ -2,13 +2,15 @@
 import ./layout
 import ./listings { Listing, Picks }
 import ./makers { Maker }
-import ./memory { Shift }
+import ./memory { Memory, PageId, Shift }
+import ./phrases { first_few }
 import ./recipe
 import ./search { Query }
+import ./series { Notice, Series, Stale }
 import ./sources { Edits }
 
-// How many reasons or recipes are named, before the rest are only counted.
-const max_named = 5
+// Why a page has to be written or removed.
+pub type Reasons = Set<Text>
 
 // What became of the sources in one batch. A broken recipe is no source, though its file is there.
 pub data News { edits: Edits, broken: Set<Text> = Set() }
@@ -34,8 +36,59 @@ pub fn News.comings_and_goings(self) -> Map<Text, Text> {
   told
 }
 
+// A series that has just been remade, and what its pages' reasons are worked out from.
+pub data Remade {
+  first: Str,
+  was: read Series,
+  now: read Series,
+  stale: read Stale,
+  known: read Memory,
+  news: read News,
+  comings_and_goings: read Map<Text, Text>,
+}
+
+// Returns the reasons that hold for all its pages.
+pub fn Remade.shared_reasons(self) -> Set<Text> {
+  var reasons = makers_changed(@comings_and_goings, @was.makers, @now.makers)
+  reasons.add_all(@reasons_of(0))
+  if @was.faults.is_empty() == @now.faults.is_empty() { return reasons }
+
+  fault = @was.faults.first() else @now.faults[0]
+  reasons.add_all(@reasons_of(fault.number))
+  if fault.clash is some(page) {
+    reasons.add(
+      if @was.faults.is_empty() { "a clash began at {page}" } else { "the clash at {page} ended" }
+    )
+  }
+
+  reasons
+}
+
+// Returns the reasons that come from one page's own lookups.
+pub fn Remade.reasons_of(self, number: Int) -> Set<Text> {
+  page = PageId { series: @first, number }
+  notices = @stale.get(page) else return Set()
+  var reasons = Set<Text>()
+  if @was.sheets.get(number - 1) is some(before) and @now.sheets.get(number - 1) is some(after) {
+    for listing, was in before.listings {
+      now = after.listings.get(listing) else continue
+      if relisted(listing, was, now, @news) is some(reason) { reasons.add(reason) }
+    }
+  }
+
+  // A template or a `$field` may have put another search in the place of one that's no longer made,
+  // and what became of the old one needn't be true of that.
+  may_be_reworded = notices.any(notice => notice.lookup is :file(_) | :field(_, _))
+  for notice in notices {
+    is_in_doubt = may_be_reworded and notice.lookup is :search(_)
+    if not is_in_doubt or @known.remembers(page, notice.lookup) { reasons.add(notice.reason) }
+  }
+
+  reasons
+}
+
 // Says why a page has other makers than it had.
-pub fn makers_changed(
+fn makers_changed(
   comings_and_goings: Map<Text, Text>,
   before: [Maker],
   after: [Maker],
@@ -64,8 +117,13 @@ fn values_for(template: Str, all: [Maker]) -> List<Text> {
   all.filter_map(maker => if maker.source == template { copy maker.value } else { none })
 }
 
+// Words a shift once, for all the pages that made its lookup.
+pub fn notice_of(shift: Shift, news: News) -> Frozen<Notice>? {
+  Frozen.of(Notice { lookup: shift.lookup, reason: try shifted(shift, news) })
+}
+
 // Returns none if the shift follows from another one that the same pages are told of.
-pub fn shifted(shift: Shift, news: News) -> Text? {
+fn shifted(shift: Shift, news: News) -> Text? {
   match shift.lookup {
     :file(path) => news.of_source(path)
     // This is how a page asks whether a recipe exists.
@@ -91,7 +149,7 @@ pub fn shifted(shift: Shift, news: News) -> Text? {
 }
 
 // Says what became of a list with `others`, or of a list's extras. Returns none if it's the same.
-pub fn relisted(listing: Listing, was: Picks, now: Picks, news: News) -> Text? {
+fn relisted(listing: Listing, was: Picks, now: Picks, news: News) -> Text? {
   match listing {
     :others(query, limit, left_out) => {
       (:among(old_candidates), :among(candidates)) =
@@ -172,9 +230,4 @@ fn without_shared_ends(a: [Text], b: [Text]) -> ([Text], [Text]) {
 fn without(paths: [Text], others: [Text]) -> List<Text> {
   excluded = Set.of(others)
   paths.filter(path => not excluded.has(path))
-}
-
-pub fn first_few(all: [Text], separator: Str) -> Text {
-  named = all.first_items(max_named).join(separator)
-  if all.size <= max_named { named } else { "{named}{separator}and {all.size - max_named} more" }
 }

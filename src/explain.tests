@@ -1,5 +1,4 @@
 import ./lookups { Lookup }
-import ./memory { Memory, PageId }
 import ./samples { dish }
 import ./sources { Source, Updates }
 
@@ -59,6 +58,3 @@ test "a value that came or went is named, and one that's spelled anew did neithe
     == "the values of tags now spell soup as Soup"
   expect explanation(:values("tags"), "b", dish(4, "Soup, dinner")) == ""
 }
-
-expect first_few(["a", "b", "c", "d", "e"], ", ") == "a, b, c, d, e"
-expect first_few(["a", "b", "c", "d", "e", "f", "g"], ", ") == "a, b, c, d, e, and 2 more"

@@ -2,9 +2,9 @@
 import io
 import printf
 import tasks
-import ./explain
+import ./explain { Reasons }
 import ./layout
-import ./series { Reasons }
+import ./phrases
 import ./site { Site }
 import ./site_folder {
   Blocked, Draft, Refusal, SiteFolder, Survey, drafts_folder, was_seen_to_be_a_site,
@@ -197,7 +197,7 @@ fn Rebuilder.draft_all(
 fn Rebuilder.settle(edit self, path: Str, action: Str?) {
   reasons = @pending.swap_remove(path) else panic("only a pending path is published")
   verb = action else return
-  why = explain.first_few(reasons.keys(), "; ")
+  why = phrases.first_few(reasons.keys(), "; ")
   Console.print(printf.replace_control_chars("{verb} {path}: {why}"))
 }
 

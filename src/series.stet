@@ -1,18 +1,15 @@
 // A series is the pages that stand or fall together: all those of a paged list, or else just one.
 // It goes by the name of its first page. Each page remembers its own lookups.
 import ./asker { Asker }
-import ./explain { News }
 import ./listings { Listings }
 import ./lookups { Lookup }
 import ./makers { Maker }
 import ./memory { Memory, PageId }
+import ./phrases
 import ./render { BadPage, Clash, Job }
 import ./sources { Sources }
 
 part series_rules
-
-// Why a page has to be written or removed.
-pub type Reasons = Set<Text>
 
 // What became of a lookup's answer. It's shared by all the pages that made the lookup.
 pub data Notice { lookup: Lookup, reason: Text }
@@ -84,7 +81,7 @@ pub fn Series.remake(
   } else {
     known.forget(counting(first))
     if not now_made_by.is_empty() {
-      rivals = explain.first_few(now_made_by.map(maker => maker.describe()), ", ")
+      rivals = phrases.first_few(now_made_by.map(maker => maker.describe()), ", ")
       problem = "{first}: it would be made by each of {rivals}"
       faults.push(Fault { number: 0, problem, clash: first })
     }
@@ -164,53 +161,4 @@ fn forget_pages(first: Str, count: Size, old_count: Size, edit known: Memory) {
   claim keeps_all_but(known, old known, first, count + 1, old_count)
 
   for at in count..old_count { known.forget(PageId { series: first, number: at + 1 }) }
-}
-
-// A series that has just been remade, and what its pages' reasons are worked out from.
-pub data Remade {
-  first: Str,
-  was: read Series,
-  now: read Series,
-  stale: read Stale,
-  known: read Memory,
-  news: read News,
-}
-
-// Returns the reasons that hold for all its pages.
-pub fn Remade.shared_reasons(self) -> Reasons {
-  var reasons = @reasons_of(0)
-  if @was.faults.is_empty() == @now.faults.is_empty() { return reasons }
-
-  fault = @was.faults.first() else @now.faults[0]
-  reasons.add_all(@reasons_of(fault.number))
-  if fault.clash is some(page) {
-    reasons.add(
-      if @was.faults.is_empty() { "a clash began at {page}" } else { "the clash at {page} ended" }
-    )
-  }
-
-  reasons
-}
-
-// Returns the reasons that come from one page's own lookups.
-pub fn Remade.reasons_of(self, number: Int) -> Reasons {
-  page = PageId { series: @first, number }
-  notices = @stale.get(page) else return Set()
-  var reasons = Reasons()
-  if @was.sheets.get(number - 1) is some(before) and @now.sheets.get(number - 1) is some(after) {
-    for listing, was in before.listings {
-      now = after.listings.get(listing) else continue
-      if explain.relisted(listing, was, now, @news) is some(reason) { reasons.add(reason) }
-    }
-  }
-
-  // A template or a `$field` may have put another search in the place of one that's no longer made,
-  // and what became of the old one needn't be true of that.
-  may_be_reworded = notices.any(notice => notice.lookup is :file(_) | :field(_, _))
-  for notice in notices {
-    is_in_doubt = may_be_reworded and notice.lookup is :search(_)
-    if not is_in_doubt or @known.remembers(page, notice.lookup) { reasons.add(notice.reason) }
-  }
-
-  reasons
 }

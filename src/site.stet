@@ -1,11 +1,11 @@
 // The site as it should be, held in memory and kept in step with what's read from the sources.
-import ./explain { News }
+import ./explain { News, Reasons, Remade }
 import ./layout
 import ./makers { Maker, Plan }
 import ./memory { Memory, PageId, Shift }
 import ./recipe
 import ./render { Job }
-import ./series { Fault, Notice, Reasons, Remade, Series, Stale }
+import ./series { Fault, Series, Stale }
 import ./sources { Edits, Source, Sources, Updates }
 
 part site_rules
@@ -213,8 +213,7 @@ fn remake_all(
     spec knew = known
     was = all.get(first) else Series.new()
     now = was.remake(first, plan.makers_of(known.sources, first), stale, edit known)
-    shared = explain.makers_changed(comings_and_goings, was.makers, now.makers)
-    add_suspects(edit suspects, Remade { first, was, now, stale, known, news }, shared)
+    add_suspects(edit suspects, Remade { first, was, now, stale, known, news, comings_and_goings })
     if now.makers.is_empty() { all.swap_remove(first) } else { all[first] = now }
 
     prove is_settled(known, plan, all, first)
@@ -233,7 +232,7 @@ fn remake_all(
 
 // Adds each page that the series had or has. Its first name is added even if it has no pages, since
 // no other series can then have that one.
-fn add_suspects(edit suspects: Map<Text, Reasons>, remade: Remade, take shared: Reasons) {
+fn add_suspects(edit suspects: Map<Text, Reasons>, remade: Remade) {
   claim suspects.has(remade.first) and every page, _ in old suspects { suspects.has(page) }
   claim every page: Text {
     if layout.without_number(page) is some((name, number)) and name == remade.first {
@@ -242,7 +241,7 @@ fn add_suspects(edit suspects: Map<Text, Reasons>, remade: Remade, take shared: 
   }
 
   first = remade.first
-  shared.add_all(remade.shared_reasons())
+  shared = remade.shared_reasons()
   for at in 0..max(max(remade.was.size(), remade.now.size()), 1) {
     invariant (at == 0 or suspects.has(first))
       and every page, _ in old suspects { suspects.has(page) }
@@ -266,8 +265,7 @@ fn stale_pages(shifts: [Shift], news: News) -> Stale {
   var stale = Stale()
   for shift in shifts {
     spec earlier = stale
-    notice =
-      explain.shifted(shift, news).map(reason => Frozen.of(Notice { lookup: shift.lookup, reason }))
+    notice = explain.notice_of(shift, news)
     for page in shift.pages {
       invariant every other: PageId {
         stale.has(other)
