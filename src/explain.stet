@@ -1,4 +1,4 @@
-// Puts into words why a page was touched.
+// Works out why a page was touched, and puts it into words. Other modules only give it facts.
 import ./layout
 import ./listings { Listing, Picks }
 import ./makers { Maker }
@@ -7,10 +7,48 @@ import ./phrases { first_few }
 import ./recipe
 import ./search { Query }
 import ./series { Notice, Series, Stale }
+import ./site_folder { Mismatch }
 import ./sources { Edits }
 
 // Why a page has to be written or removed.
-pub type Reasons = Set<Text>
+pub data Reasons {
+  sentences: Set<Text> = Set(),
+  // The sentences stay true while a page waits to be published, but this may not.
+  is_unrenderable: Bool = false,
+}
+
+// Adds the reasons for a later change to the same page.
+pub fn Reasons.add_later(edit self, later: Reasons) {
+  @sentences.add_all(later.sentences)
+  @is_unrenderable = later.is_unrenderable
+}
+
+pub fn Reasons.list(self) -> List<Text> {
+  var told = @sentences.keys()
+  if @is_unrenderable { told.push("it can't be rendered") }
+  told
+}
+
+pub fn Reasons.in_brief(self) -> Text { first_few(@list(), "; ") }
+
+// Why the site doesn't have a page that a source would make.
+pub type LeftOut = broken_recipe | broken_template | clash(page: Text)
+
+// Explains a path that a sweep found to be wrong, though it saw no change to the sources.
+pub fn mismatched(mismatch: Mismatch, left_out: LeftOut?) -> Reasons {
+  sentence: Text = match left_out {
+    some(:broken_recipe) => "its recipe is broken"
+    some(:broken_template) => "its template is broken"
+    some(:clash(page)) => "there's a clash at {page}"
+    none => match mismatch {
+      :missing => "it was missing from the site"
+      :different => "the site had another version"
+      :stray => "no source makes it"
+    }
+  }
+
+  Reasons { sentences: Set.of([sentence]) }
+}
 
 // What became of the sources in one batch. A broken recipe is no source, though its file is there.
 pub data News { edits: Edits, broken: Set<Text> = Set() }

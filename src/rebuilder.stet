@@ -4,7 +4,6 @@ import printf
 import tasks
 import ./explain { Reasons }
 import ./layout
-import ./phrases
 import ./site { Site }
 import ./site_folder {
   Blocked, Draft, Refusal, SiteFolder, Survey, drafts_folder, was_seen_to_be_a_site,
@@ -70,11 +69,10 @@ pub fn Rebuilder.sweep(edit self) {
 }
 
 fn Rebuilder.mend(edit self, survey: Survey) {
-  faults = survey.faults
-  paths = faults.keys().filter(path => not @pending.has(path))
+  mismatches = survey.mismatches
+  paths = mismatches.keys().filter(path => not @pending.has(path))
   for path in paths {
-    reason: Text = @site.why_left_out(path) else faults[path].reason
-    @pending[path] = Set.of([reason])
+    @pending[path] = explain.mismatched(mismatches[path], @site.why_left_out(path))
   }
 
   @publish(Setbacks { messages: Set.of(survey.errors.map(error => error.unquoted())) }) catch e {
@@ -94,12 +92,12 @@ pub fn Rebuilder.refresh(edit self, paths: [Text]) {
 fn Rebuilder.read_sources(edit self, paths: [Text]) {
   snapshot = source_folder.read(@source, paths)
   for page, reasons in @site.update(snapshot) {
-    @pending.get_or_insert(page, Set()).add_all(reasons)
+    @pending.get_or_insert(page, Reasons {}).add_later(reasons)
   }
 
   // A page may have been mended while it waited to be removed.
   for page, edit reasons in @pending {
-    if not @site.is_unrenderable(page) { reasons.retain(reason => reason != site.unrenderable) }
+    if reasons.is_unrenderable { reasons.is_unrenderable = @site.is_unrenderable(page) }
   }
 
   warnings = @site.unknown_fields()
@@ -197,8 +195,7 @@ fn Rebuilder.draft_all(
 fn Rebuilder.settle(edit self, path: Str, action: Str?) {
   reasons = @pending.swap_remove(path) else panic("only a pending path is published")
   verb = action else return
-  why = phrases.first_few(reasons.keys(), "; ")
-  Console.print(printf.replace_control_chars("{verb} {path}: {why}"))
+  Console.print(printf.replace_control_chars("{verb} {path}: {reasons.in_brief()}"))
 }
 
 pub fn Rebuilder.sync(self) { @folder.sync() }

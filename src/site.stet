@@ -1,5 +1,5 @@
 // The site as it should be, held in memory and kept in step with what's read from the sources.
-import ./explain { News, Reasons, Remade }
+import ./explain { LeftOut, News, Reasons, Remade }
 import ./layout
 import ./makers { Maker, Plan }
 import ./memory { Memory, PageId, Shift }
@@ -15,8 +15,6 @@ pub type Found = file(Frozen<List<u8>>) | special
 
 // What was found at and below some paths. Any other source at or below them is gone.
 pub data Snapshot { roots: Set<Text>, found: Map<Text, Found> }
-
-pub const unrenderable = "it can't be rendered"
 
 pub type Site {
   memory: Memory,
@@ -53,13 +51,13 @@ pub fn Site.problems(self) -> List<Text> {
 }
 
 // Returns none if the page isn't left out, or if nothing would make it.
-pub fn Site.why_left_out(self, page: Str) -> Text? {
+pub fn Site.why_left_out(self, page: Str) -> LeftOut? {
   if layout.source_for(page) is some(path) and @rejected.get(path)?.is_broken_recipe == true {
-    return "its recipe is broken"
+    return :broken_recipe
   }
 
   fault = try fault_among(@series, page)
-  if fault.clash is some(name) { "there's a clash at {name}" } else { "its template is broken" }
+  if fault.clash is some(name) { :clash(name) } else { :broken_template }
 }
 
 pub fn Site.is_unrenderable(self, page: Str) -> Bool { is_broken_among(@series, page) }
@@ -162,7 +160,9 @@ pub fn Site.update(edit self, snapshot: Snapshot) -> Map<Text, Reasons> {
   touched
 }
 
-// Returns the pages that may differ now, each with what it's to be told if it does.
+// The pages that may differ now, each with what it's to be told if it does.
+type Suspects = Map<Text, Set<Text>>
+
 fn remake_all(
   edit all: Map<Text, Series>,
   edit known: Memory,
@@ -171,7 +171,7 @@ fn remake_all(
   stale: Stale,
   news: News,
   comings_and_goings: Map<Text, Text>,
-) -> Map<Text, Reasons> {
+) -> Suspects {
   proved require every first: Text {
     if affected.has(first) {
       is_kept(known, all, first, stale)
@@ -190,7 +190,7 @@ fn remake_all(
     result.has(page) or page_among(all, page) == page_among(old all, page)
   }
 
-  var suspects = Map<Text, Reasons>()
+  var suspects = Suspects()
   for first in affected {
     invariant identical(known.sources, old known.sources)
     invariant every other: Text {
@@ -232,7 +232,7 @@ fn remake_all(
 
 // Adds each page that the series had or has. Its first name is added even if it has no pages, since
 // no other series can then have that one.
-fn add_suspects(edit suspects: Map<Text, Reasons>, remade: Remade) {
+fn add_suspects(edit suspects: Suspects, remade: Remade) {
   claim suspects.has(remade.first) and every page, _ in old suspects { suspects.has(page) }
   claim every page: Text {
     if layout.without_number(page) is some((name, number)) and name == remade.first {
@@ -251,9 +251,9 @@ fn add_suspects(edit suspects: Map<Text, Reasons>, remade: Remade) {
       }
     }
 
-    edit reasons = suspects.get_or_insert(layout.numbered(first, at + 1), Set())
-    reasons.add_all(shared)
-    reasons.add_all(remade.reasons_of(at + 1))
+    edit sentences = suspects.get_or_insert(layout.numbered(first, at + 1), Set())
+    sentences.add_all(shared)
+    sentences.add_all(remade.reasons_of(at + 1))
   }
 }
 
@@ -335,7 +335,7 @@ fn affected_series(
 fn take_pages(
   edit pages: Map<Text, Frozen<List<u8>>>,
   all: Map<Text, Series>,
-  suspects: Map<Text, Reasons>,
+  suspects: Suspects,
 ) -> Map<Text, Reasons> {
   proved require every page: Text {
     suspects.has(page) or pages.get(page) == page_among(all, page)
@@ -347,7 +347,7 @@ fn take_pages(
   }
 
   var touched = Map<Text, Reasons>()
-  for page, reasons in suspects {
+  for page, sentences in suspects {
     invariant every other: Text {
       touched.has(other) == (pages.get(other) != (old pages).get(other))
         and if _rest.has(other) {
@@ -361,8 +361,7 @@ fn take_pages(
     if pages.get(page) == contents { continue }
 
     if contents is some(bytes) { pages[page] = bytes } else { pages.swap_remove(page) }
-    touched[page] = reasons
-    if is_broken_among(all, page) { touched[page].add(unrenderable) }
+    touched[page] = Reasons { sentences, is_unrenderable: is_broken_among(all, page) }
   }
 
   touched

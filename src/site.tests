@@ -10,7 +10,7 @@ fn file(text: Str) -> Found { :file(Frozen.of(copy text.bytes)) }
 fn Site.see(edit self, root: Str, files: [(Str, Str)]) -> List<Text> {
   found = Map.of(files, ((path, text)) => (copy path, file(text)))
   touched = @update(Snapshot { roots: Set.of([copy root]), found })
-  touched.map((page, reasons) => "{page}: {reasons.keys().join("; ")}").sorted()
+  touched.map((page, reasons) => "{page}: {reasons.list().join("; ")}").sorted()
 }
 
 fn Site.put(edit self, path: Str, text: Str) -> List<Text> { @see(path, [(path, text)]) }
@@ -180,7 +180,7 @@ test "one broken page keeps its whole list out, until it's mended" {
   why = "the x of recipes/c.recipe changed; it can't be rendered"
   expect site.put("recipes/c.recipe", "{soup("C")}\nx: 1")
     == ["all.2.html: {why}", "all.3.html: {why}", "all.html: {why}"]
-  expect site.why_left_out("all.3.html") == "its template is broken"
+  expect site.why_left_out("all.3.html") == :broken_template
   expect site.why_left_out("all.4.html") is none
   expect site.put("parts/x", "").size == 3 and site.problems().is_empty()
 }
@@ -223,7 +223,7 @@ test "through any history, a topped-up list has no repeats or nuts, and each cha
     expect shown.all(id => safe.has(id))
       and site.text("box.html").starts_with(site.text("found.html"))
     if Set.of(shown) != Set.of(before) {
-      expect touched["box.html"].any(reason => reason.contains(path))
+      expect touched["box.html"].list().any(reason => reason.contains(path))
     }
   }
 }
@@ -455,7 +455,7 @@ test "after any history, the site equals a fresh one, and each change was explai
       expect touched.has(page) == (before.get(page) != site.pages.get(page))
     }
 
-    expect touched.all((_, reasons) => not reasons.is_empty())
+    expect touched.all((_, reasons) => not reasons.list().is_empty())
   }
 }
 
@@ -491,8 +491,9 @@ test "through any history, a touched page is given all its true reasons, and no 
   var now = kitchens.any_kitchen(), changed = copy layout.top_folders
   for _ in 0..=length % 16 {
     touched = site.update(snapshot_of(now, changed))
-    expect touched == true_reasons.of_site(before, now)
-    expect touched.all((_, reasons) => not reasons.is_empty())
+    given = Map.of(touched.keys(), page => (page, Set.of(touched[page].list())))
+    expect given == true_reasons.of_site(before, now)
+    expect touched.all((_, reasons) => not reasons.list().is_empty())
     before = now
     changed = kitchens.change_some(edit now)
   }
@@ -550,9 +551,9 @@ test "through any history, what a reason says of a list can be seen on the page"
 
     before = copy site.pages
     for page, reasons in site.update(Snapshot { roots: Set.of(layout.top_folders), found: files }) {
-      expect not reasons.is_empty()
+      expect not reasons.list().is_empty()
       (some(was), some(now)) = (before.get(page), site.pages.get(page)) else continue
-      for reason in reasons {
+      for reason in reasons.list() {
         if not reason.starts_with("the search") { continue }
         are_extras = reason.starts_with("the search for extras")
         (earlier, later) = (paths_on(was.value, are_extras), paths_on(now.value, are_extras))

@@ -103,14 +103,11 @@ fn is_left_alone(path: Str) -> Bool {
   path.starts_with(".") and (path.has('/') or not file_trees.is_unfinished(path))
 }
 
-pub table Fault | reason: Str {
-  missing       | "it was missing from the site"
-  different     | "the site had another version"
-  stray         | "no source makes it"
-}
+// How a path in the folder differs from the site that it should hold.
+pub type Mismatch = missing | different | stray
 
 // What's wrong in the folder, by path, and why some of it couldn't be looked at.
-pub data Survey { faults: Map<Text, Fault> = Map(), errors: List<io.Error> = [] }
+pub data Survey { mismatches: Map<Text, Mismatch> = Map(), errors: List<io.Error> = [] }
 
 // Compares the whole folder, apart from what's in other sites, with the pages that it should have.
 pub fn SiteFolder.survey(self, pages: Map<Text, Frozen<List<u8>>>) -> Survey {
@@ -134,27 +131,27 @@ pub fn SiteFolder.survey(self, pages: Map<Text, Frozen<List<u8>>>) -> Survey {
       @compare(entry.name, contents.value, edit survey)
     } else if not is_left_alone(entry.name) {
       if entry.stat.kind is not :folder or not needed_folders.has(entry.name) {
-        survey.faults[entry.name] = :stray
+        survey.mismatches[entry.name] = :stray
       }
     }
   }
 
   for page, _ in pages {
-    if not seen.has(page) { survey.faults[page] = :missing }
+    if not seen.has(page) { survey.mismatches[page] = :missing }
   }
 
   survey
 }
 
 fn SiteFolder.compare(self, page: Str, contents: [u8], edit survey: Survey) {
-  fault = @fault_of(page, contents) catch e {
+  mismatch = @mismatch_at(page, contents) catch e {
     return survey.errors.push(@folder.error(page, e.reason))
   }
 
-  if fault is some(found) { survey.faults[page] = found }
+  if mismatch is some(found) { survey.mismatches[page] = found }
 }
 
-fn SiteFolder.fault_of(self, page: Str, contents: [u8]) -> Fault? {
+fn SiteFolder.mismatch_at(self, page: Str, contents: [u8]) -> Mismatch? {
   if @holds(page, contents) { return none }
   if @folder.stat(page) is none { :missing } else { :different }
 }

@@ -60,13 +60,13 @@ test "every difference from the pages is found, apart from the user's hidden fil
   io.make_folders("site/empty")
   names: List<Text> = ["a/right", "a/wrong", "b/missing"]
   pages = Map.of(names, name => (copy name, Frozen.of(copy "a/right".bytes)))
-  expected: List<(Text, Fault)> = [
+  expected: List<(Text, Mismatch)> = [
     ("a/wrong", :different),
     ("b/missing", :missing),
     ("a/.stray", :stray),
     ("empty", :stray),
   ]
-  expect site.survey(pages) == Survey { faults: Map.of_pairs(expected) }
+  expect site.survey(pages) == Survey { mismatches: Map.of_pairs(expected) }
 }
 
 test "a folder that has been moved is noticed" {

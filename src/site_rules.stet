@@ -42,7 +42,7 @@ proof fn only_suspects_differ(
   pages: Map<Text, Frozen<List<u8>>>,
   before: Map<Text, Series>,
   after: Map<Text, Series>,
-  suspects: Map<Text, Reasons>,
+  suspects: Suspects,
 ) {
   require every page: Text { pages.get(page) == page_among(before, page) }
   require every page: Text {

@@ -118,6 +118,28 @@ test "a page that waited for another site to go isn't said to have been missing"
   })
 }
 
+test "a page that waits to be removed is said to be unrenderable if that's why, and still so"
+    with scenarios {
+  in_kitchen(() => {
+    (source, broken) = ("pages/a/page.html", `{% end %}`)
+    (first, second, why): (Text?, Text?, Text) = each(
+      (broken, `{% else %}`, "{source} changed; it can't be rendered"),
+      (broken, none, "{source} changed"),
+      (none, broken, "{source} is gone"),
+    )
+    write_file("in/{source}", "First")
+    write_file("in/pages/a/other.html", "")
+    process = start_watching()
+    file_details.chmod("site/a", 0o555)
+    for text in [first, second] {
+      expect after(process, () => set_file("in/{source}", text)).is_empty()
+    }
+
+    file_details.chmod("site/a", 0o755)
+    expect after(process, () => wait(1m)) == ["removed a/page.html: {why}"]
+  })
+}
+
 test "whatever changes while a page waits, what's said of it is true when it's touched"
     with scenarios {
   set_time_limit(120s)
