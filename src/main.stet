@@ -5,6 +5,7 @@
 import cli
 import io
 import sockets
+import ./complaints { complain }
 import ./rebuilder { Rebuilder }
 import ./site_folder { SiteFolder }
 import ./watcher
@@ -77,7 +78,7 @@ fn run(command: Command) -> u8 {
     }
   })
 
-  for message in trouble { rebuilder.complain(message) }
+  for message in trouble { complain(message) }
   if trouble.is_empty() { exit_code } else { 2 }
 }
 

@@ -2,6 +2,7 @@
 import io
 import printf
 import tasks
+import ./complaints { Complaints }
 import ./explain { Reasons }
 import ./layout
 import ./site { Site }
@@ -36,7 +37,7 @@ pub type Rebuilder {
   pending: Map<Text, Reasons> = Map(),
   // Those of the latest batch that got to its end.
   pub readonly setbacks: Setbacks = Setbacks {},
-  reported_problems: Set<Text> = Set(),
+  mistakes: Complaints = Complaints.new(),  // in the sources
   has_read_sources: Bool = false,
 }
 
@@ -102,12 +103,7 @@ fn Rebuilder.read_sources(edit self, paths: [Text]) {
 
   warnings = @site.unknown_fields()
     .map(name => "warning: a `-` term leaves out nothing, since no recipe has the field {name}")
-  problems = @site.problems() + warnings
-  for problem in problems {
-    if not @reported_problems.has(problem) { complain(problem) }
-  }
-
-  @reported_problems = Set.of(problems)
+  @mistakes.update(@site.problems() + warnings)
 }
 
 // A page that can't be written doesn't hold up the others.
@@ -199,10 +195,6 @@ fn Rebuilder.settle(edit self, path: Str, action: Str?) {
 }
 
 pub fn Rebuilder.sync(self) { @folder.sync() }
-
-pub fn complain(message: Str) {
-  io.print_error("larder: {printf.replace_control_chars(message)}")
-}
 
 // Does some work on the folders, and returns what to tell the user if it fails.
 pub fn attempt(

@@ -7,6 +7,7 @@
 import file_watch { TreeWatch }
 import system
 import tasks
+import ./complaints { Complaints, complain }
 import ./layout
 import ./rebuilder { Rebuilder }
 
@@ -20,7 +21,7 @@ const first_retry = 1s
 type News = changed(List<Text>) | lost | nothing
 
 pub fn run(edit builder: Rebuilder, interval: Duration) {
-  var retry = first_retry, reported = Set<Text>()
+  var retry = first_retry, reported = Complaints.new()
   while not tasks.is_canceled() {
     // Each sweep gets a new watch, which starts first so that nothing can slip in between.
     var watch: TreeWatch? = none, messages = List<Text>()
@@ -31,7 +32,7 @@ pub fn run(edit builder: Rebuilder, interval: Duration) {
 
     trouble = rebuilder.attempt(() => {
       builder.sweep()
-      report_new(edit reported, messages)
+      reported.update(messages)
       retry = first_retry
       follow(edit builder, edit watch, Clock.monotonic() + interval)
     })
@@ -39,20 +40,11 @@ pub fn run(edit builder: Rebuilder, interval: Duration) {
     if not trouble.is_empty() and not tasks.is_canceled() {
       // A try that fails before it gets to the pages hasn't ended their trouble.
       lasting = trouble + builder.setbacks.messages.keys()
-      report_new(edit reported, lasting.map(message => "{message} (will try again)"))
+      reported.update(lasting.map(message => "{message} (will try again)"))
       _ = wait_for_news(edit watch, Clock.monotonic() + min(retry, interval))
       retry = min(retry * 2, interval)
     }
   }
-}
-
-// Trouble that lasts is only reported when it begins.
-fn report_new(edit reported: Set<Text>, messages: [Text]) {
-  for message in messages {
-    if reported.add(message) { rebuilder.complain(message) }
-  }
-
-  reported = Set.of(messages)
 }
 
 // Acts on events, and returns when a sweep is due.
@@ -60,7 +52,7 @@ fn follow(edit builder: Rebuilder, edit watch: TreeWatch?, next_sweep: Monotonic
   while Clock.monotonic() < next_sweep and not tasks.is_canceled() {
     match wait_for_news(edit watch, next_sweep) {
       :changed(paths) => builder.refresh(paths)
-      :lost => return rebuilder.complain("events were lost, so everything will be read again")
+      :lost => return complain("events were lost, so everything will be read again")
       :nothing => {}
     }
   }
