@@ -62,24 +62,30 @@ type Interval = Duration where it > 0s, "has to be more than 0s"
 Larder is cli.Cli { command as "COMMAND" }
 Watching is cli.Cli { sweep as "--sweep DURATION" }
 
-// Returns 1 if a source has a mistake, and 2 if the site couldn't be brought up to date.
+// Returns 1 if a source has a mistake, and 2 if a page was held up.
+fn build(source: Path, site: Path) -> u8 {
+  var builder = Rebuilder.start(source, site)
+  setbacks = builder.sweep()
+  for message in setbacks.messages() { complain(message) }
+  if not setbacks.is_empty() { return 2 }
+
+  builder.sync()
+  if builder.site.problems().is_empty() { 0 } else { 1 }
+}
+
 fn run(command: Command) -> u8 {
   var exit_code: u8 = 0
-  trouble = rebuilder.attempt(() => match command {
-    :build(source, site) => {
-      var builder = Rebuilder.start(source.path(), site.path())
-      builder.sweep()
-      builder.sync()
-      if not builder.site.problems().is_empty() { exit_code = 1 }
-    }
+  failure = rebuilder.attempt(() => match command {
+    :build(source, site) => exit_code = build(source.path(), site.path())
     :watch(source, site, options) => {
       var builder = Rebuilder.start(source.path(), site.path())
       watcher.run(edit builder, options.sweep)
     }
   })
 
-  for message in trouble { complain(message) }
-  if trouble.is_empty() { exit_code } else { 2 }
+  message = failure else return exit_code
+  complain(message)
+  2
 }
 
 fn main() -> u8 {

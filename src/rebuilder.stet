@@ -5,27 +5,13 @@ import tasks
 import ./complaints { Complaints }
 import ./explain { Reasons }
 import ./layout
+import ./setbacks { Setbacks }
 import ./site { Site }
-import ./site_folder {
-  Blocked, Draft, Refusal, SiteFolder, Survey, drafts_folder, was_seen_to_be_a_site,
-}
+import ./site_folder { Draft, Mismatch, Refusal, SiteFolder, drafts_folder, was_seen_to_be_a_site }
 import ./source_folder { NotASource }
 
-pub type Trouble = overlap | stopped
-
-// Why a batch left some paths as they were, with a message for each.
-pub data Setbacks { messages: Set<Text> = Set() }
-
-// Does some work for one path, and blames any failure on that, and not on a draft or a folder.
-// `name` is the path with the site's folder before it.
-fn Setbacks.catching(edit self, path: Str, name: Str, work: fn() fails io.Error | Blocked) {
-  work() catch e {
-    @messages.add(match e {
-      io.Error(error) => io.Error { path: name, reason: error.reason }.unquoted()
-      Blocked(blocked) => "{path}: it can't be written, since {blocked.site} is another site"
-    })
-  }
-}
+// Why none of the work could go on.
+pub type Halt = overlap | stopped
 
 pub type Rebuilder {
   pub readonly source: Path,
@@ -35,8 +21,6 @@ pub type Rebuilder {
   // The paths in the site that may be wrong on the disk. One whose sources have changed stays here
   // until it has been put right.
   pending: Map<Text, Reasons> = Map(),
-  // Those of the latest batch that got to its end.
-  pub readonly setbacks: Setbacks = Setbacks {},
   mistakes: Complaints = Complaints.new(),  // in the sources
   has_read_sources: Bool = false,
 }
@@ -48,16 +32,16 @@ pub fn Rebuilder.start(source: Path, target: Path) -> Rebuilder {
 
 fn check_folders(source: Path, target: Path) {
   folder = source_folder.open(source)
-  if io.is_within(source, target) { fail Trouble.overlap }
+  if io.is_within(source, target) { fail Halt.overlap }
   for name in layout.top_folders {
     // Nothing is read through a link, and it may lead where the program isn't allowed to look.
     if folder.stat(name)?.kind is some(:link) { continue }
-    if io.is_within(target, "{source}/{name}") { fail Trouble.overlap }
+    if io.is_within(target, "{source}/{name}") { fail Halt.overlap }
   }
 }
 
 // Reads every source and compares every page, so it's right whatever happened before it.
-pub fn Rebuilder.sweep(edit self) {
+pub fn Rebuilder.sweep(edit self) -> Setbacks {
   check_folders(@source, @target)
   if @folder.is_at(@target) { @folder.mark() } else { @folder = SiteFolder.take_over(@target) }
   @read_sources(layout.top_folders)
@@ -66,28 +50,39 @@ pub fn Rebuilder.sweep(edit self) {
   if not @has_read_sources { @pending.clear() }
   @has_read_sources = true
 
-  @mend(@folder.survey(@site.pages))
+  @mend()
 }
 
-fn Rebuilder.mend(edit self, survey: Survey) {
-  mismatches = survey.mismatches
-  paths = mismatches.keys().filter(path => not @pending.has(path))
-  for path in paths {
-    @pending[path] = explain.mismatched(mismatches[path], @site.why_left_out(path))
+// Publishes what's pending, and whatever else is wrong in the site's folder.
+fn Rebuilder.mend(edit self) -> Setbacks {
+  var setbacks = Setbacks.new()
+  var mismatches = @folder.survey(@site.pages, edit setbacks)
+  mismatches.retain((path, _) => not @pending.has(path))
+  for path, mismatch in mismatches {
+    @pending[path] = explain.mismatched(mismatch, @site.why_left_out(path))
   }
 
-  @publish(Setbacks { messages: Set.of(survey.errors.map(error => error.unquoted())) }) catch e {
-    // The next try is a sweep, which finds what's wrong with these by then.
-    for path in paths { @pending.swap_remove(path) }
+  @publish(edit setbacks) catch e {
+    @forget(mismatches)
     fail e
   }
+
+  @forget(mismatches)
+  setbacks
+}
+
+// If these weren't mended, the next try is a sweep, which finds what's wrong with them by then.
+fn Rebuilder.forget(edit self, mismatches: Map<Text, Mismatch>) {
+  for path, _ in mismatches { @pending.swap_remove(path) }
 }
 
 // Reads only what's at and below these paths, and touches only the pages that this changes.
-pub fn Rebuilder.refresh(edit self, paths: [Text]) {
+pub fn Rebuilder.refresh(edit self, paths: [Text]) -> Setbacks {
   if not @folder.is_at(@target) or not @folder.is_marked() { return @sweep() }
   @read_sources(paths)
-  @publish(Setbacks {})
+  var setbacks = Setbacks.new()
+  @publish(edit setbacks)
+  setbacks
 }
 
 fn Rebuilder.read_sources(edit self, paths: [Text]) {
@@ -107,7 +102,7 @@ fn Rebuilder.read_sources(edit self, paths: [Text]) {
 }
 
 // A page that can't be written doesn't hold up the others.
-fn Rebuilder.publish(edit self, take setbacks: Setbacks) {
+fn Rebuilder.publish(edit self, edit setbacks: Setbacks) {
   // A draft only takes a page's place once it has itself been synced, either with its batch or as
   // it was written. None is written without a sync after that.
   claim before io.Folder.rename(_, from, _) {
@@ -155,8 +150,6 @@ fn Rebuilder.publish(edit self, take setbacks: Setbacks) {
   }
 
   setbacks.catching(drafts_folder, @folder.name_of(drafts_folder), () => @folder.discard_drafts())
-  @setbacks = setbacks
-  if not setbacks.messages.is_empty() { fail setbacks }
 }
 
 // Replaces any earlier drafts with those of the pages that differ.
@@ -175,7 +168,7 @@ fn Rebuilder.draft_all(
     contents = @site.pages.get(path) else continue
     if not tasks.yield_now() {
       @folder.discard_drafts() catch _ {}  // If they're in its way, the next run says so.
-      fail Trouble.stopped
+      fail Halt.stopped
     }
 
     setbacks.catching(path, @folder.name_of(path), () => {
@@ -196,21 +189,18 @@ fn Rebuilder.settle(edit self, path: Str, action: Str?) {
 
 pub fn Rebuilder.sync(self) { @folder.sync() }
 
-// Does some work on the folders, and returns what to tell the user if it fails.
-pub fn attempt(
-  work: fn() fails io.Error | NotASource | Refusal | Setbacks | Trouble,
-) -> List<Text> {
+// Does some work on the folders. If it fails, this returns what to tell the user.
+pub fn attempt(work: fn() fails io.Error | NotASource | Refusal | Halt) -> Text? {
   work() catch e {
     return match e {
-      io.Error(error) => [error.unquoted()]
-      NotASource(_) => ["the source folder has no recipes/ or pages/"]
-      Refusal(:in_use) => ["another larder is writing this site"]
-      Refusal(:has_other_files) => ["the site's folder has other files, so name a new or empty one"]
-      Setbacks(setbacks) => setbacks.messages.keys()
-      Trouble(:overlap) => ["the site and its sources can't be inside one another"]
-      Trouble(:stopped) => ["stopped before the site was complete"]
+      io.Error(error) => error.unquoted()
+      NotASource(_) => "the source folder has no recipes/ or pages/"
+      Refusal(:in_use) => "another larder is writing this site"
+      Refusal(:has_other_files) => "the site's folder has other files, so name a new or empty one"
+      Halt(:overlap) => "the site and its sources can't be inside one another"
+      Halt(:stopped) => "stopped before the site was complete"
     }
   }
 
-  []
+  none
 }

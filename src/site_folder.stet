@@ -3,6 +3,7 @@
 import file_trees
 import io
 import ./recipe
+import ./setbacks { Blocked, Setbacks }
 
 // Marks a folder as one that this program may remove files from.
 const marker = ".larder"
@@ -12,9 +13,6 @@ pub const drafts_folder = ".larder-drafts"
 pub type SiteFolder { folder: io.Folder, lock: io.Lock }
 
 pub type Refusal = in_use | has_other_files
-
-// A change would go inside another site, or replace it.
-pub data Blocked { site: Text }
 
 // Makes the folder if it's missing, and keeps other runs out of it until the result is dropped.
 pub fn SiteFolder.take_over(path: Path) -> SiteFolder {
@@ -106,20 +104,22 @@ fn is_left_alone(path: Str) -> Bool {
 // How a path in the folder differs from the site that it should hold.
 pub type Mismatch = missing | different | stray
 
-// What's wrong in the folder, by path, and why some of it couldn't be looked at.
-pub data Survey { mismatches: Map<Text, Mismatch> = Map(), errors: List<io.Error> = [] }
-
 // Compares the whole folder, apart from what's in other sites, with the pages that it should have.
-pub fn SiteFolder.survey(self, pages: Map<Text, Frozen<List<u8>>>) -> Survey {
-  var survey = Survey {}
+// What can't be looked at is a setback.
+pub fn SiteFolder.survey(
+  self,
+  pages: Map<Text, Frozen<List<u8>>>,
+  edit setbacks: Setbacks,
+) -> Map<Text, Mismatch> {
+  var found = Map<Text, Mismatch>()
   entries = @folder.walk(
     "",
     below => not below.starts_with(".") and not @is_another_site(below),
   ) catch e {
     // No strays are found then, but the pages that can be reached shouldn't be held up.
-    survey.errors.push(e)
-    for page, contents in pages { @compare(page, contents.value, edit survey) }
-    return survey
+    setbacks.add(e)
+    for page, contents in pages { @compare(page, contents.value, edit found, edit setbacks) }
+    return found
   }
 
   var needed_folders = Set<Text>(), seen = Set<Text>()
@@ -128,27 +128,33 @@ pub fn SiteFolder.survey(self, pages: Map<Text, Frozen<List<u8>>>) -> Survey {
   for entry in entries {
     if pages.get(entry.name) is some(contents) {
       seen.add(entry.name)
-      @compare(entry.name, contents.value, edit survey)
+      @compare(entry.name, contents.value, edit found, edit setbacks)
     } else if not is_left_alone(entry.name) {
       if entry.stat.kind is not :folder or not needed_folders.has(entry.name) {
-        survey.mismatches[entry.name] = :stray
+        found[entry.name] = :stray
       }
     }
   }
 
   for page, _ in pages {
-    if not seen.has(page) { survey.mismatches[page] = :missing }
+    if not seen.has(page) { found[page] = :missing }
   }
 
-  survey
+  found
 }
 
-fn SiteFolder.compare(self, page: Str, contents: [u8], edit survey: Survey) {
+fn SiteFolder.compare(
+  self,
+  page: Str,
+  contents: [u8],
+  edit found: Map<Text, Mismatch>,
+  edit setbacks: Setbacks,
+) {
   mismatch = @mismatch_at(page, contents) catch e {
-    return survey.errors.push(@folder.error(page, e.reason))
+    return setbacks.add(@folder.error(page, e.reason))
   }
 
-  if mismatch is some(found) { survey.mismatches[page] = found }
+  if mismatch is some(how) { found[page] = how }
 }
 
 fn SiteFolder.mismatch_at(self, page: Str, contents: [u8]) -> Mismatch? {

@@ -66,7 +66,8 @@ test "every difference from the pages is found, apart from the user's hidden fil
     ("a/.stray", :stray),
     ("empty", :stray),
   ]
-  expect site.survey(pages) == Survey { mismatches: Map.of_pairs(expected) }
+  var setbacks = Setbacks.new()
+  expect site.survey(pages, edit setbacks) == Map.of_pairs(expected) and setbacks.is_empty()
 }
 
 test "a folder that has been moved is noticed" {

@@ -10,6 +10,7 @@ import tasks
 import ./complaints { Complaints, complain }
 import ./layout
 import ./rebuilder { Rebuilder }
+import ./setbacks { Setbacks }
 
 // An editor's save or a checkout is many events. They're taken together once there's a pause, or
 // after `longest_batch` if there's none.
@@ -22,6 +23,9 @@ type News = changed(List<Text>) | lost | nothing
 
 pub fn run(edit builder: Rebuilder, interval: Duration) {
   var retry = first_retry, reported = Complaints.new()
+
+  // These last until a batch gets to its end, so a try that fails sooner doesn't end them.
+  var setbacks = Setbacks.new()
   while not tasks.is_canceled() {
     // Each sweep gets a new watch, which starts first so that nothing can slip in between.
     var watch: TreeWatch? = none, messages = List<Text>()
@@ -30,32 +34,39 @@ pub fn run(edit builder: Rebuilder, interval: Duration) {
       none
     }
 
-    trouble = rebuilder.attempt(() => {
-      builder.sweep()
+    failure = rebuilder.attempt(() => {
+      setbacks = builder.sweep()
+      if not setbacks.is_empty() { return }
       reported.update(messages)
       retry = first_retry
-      follow(edit builder, edit watch, Clock.monotonic() + interval)
+      setbacks = follow(edit builder, edit watch, Clock.monotonic() + interval)
     })
 
+    var trouble = setbacks.messages()
+    if failure is some(message) { trouble.push(message) }
     if not trouble.is_empty() and not tasks.is_canceled() {
-      // A try that fails before it gets to the pages hasn't ended their trouble.
-      lasting = trouble + builder.setbacks.messages.keys()
-      reported.update(lasting.map(message => "{message} (will try again)"))
+      reported.update(trouble.map(message => "{message} (will try again)"))
       _ = wait_for_news(edit watch, Clock.monotonic() + min(retry, interval))
       retry = min(retry * 2, interval)
     }
   }
 }
 
-// Acts on events, and returns when a sweep is due.
-fn follow(edit builder: Rebuilder, edit watch: TreeWatch?, next_sweep: MonotonicTime) {
-  while Clock.monotonic() < next_sweep and not tasks.is_canceled() {
+// Acts on events, until a sweep is due or a batch has setbacks.
+fn follow(edit builder: Rebuilder, edit watch: TreeWatch?, next_sweep: MonotonicTime) -> Setbacks {
+  var setbacks = Setbacks.new()
+  while setbacks.is_empty() and Clock.monotonic() < next_sweep and not tasks.is_canceled() {
     match wait_for_news(edit watch, next_sweep) {
-      :changed(paths) => builder.refresh(paths)
-      :lost => return complain("events were lost, so everything will be read again")
+      :changed(paths) => setbacks = builder.refresh(paths)
+      :lost => {
+        complain("events were lost, so everything will be read again")
+        break
+      }
       :nothing => {}
     }
   }
+
+  setbacks
 }
 
 fn wait_for_news(edit watch: TreeWatch?, deadline: MonotonicTime) -> News {
