@@ -7,7 +7,9 @@ import ./explain { Reasons }
 import ./layout
 import ./setbacks { Setbacks }
 import ./site { Site }
-import ./site_folder { Draft, Mismatch, Refusal, SiteFolder, drafts_folder, was_seen_to_be_a_site }
+import ./site_folder {
+  Draft, Drafting, Mismatch, Refusal, SiteFolder, drafts_folder, was_seen_to_be_a_site,
+}
 import ./source_folder { NotASource }
 
 // Why none of the work could go on.
@@ -110,7 +112,7 @@ fn Rebuilder.publish(edit self, edit setbacks: Setbacks) {
       or io.Folder.stage(at: from, durable: true) returned _
   }
 
-  claim before io.Folder.stage(durable: is_synced) { is_synced == (io.Folder.sync_all called) }
+  claim before io.Folder.stage(durable: syncs_each) { syncs_each == (io.Folder.sync_all called) }
 
   // Each batch sees for itself that the folder is still a site, before it changes anything there.
   claim before io.Folder.save(_, _, _) { was_seen_to_be_a_site() }
@@ -121,35 +123,34 @@ fn Rebuilder.publish(edit self, edit setbacks: Setbacks) {
   claim before io.Folder.remove_tree(_, _) { was_seen_to_be_a_site() }
   claim before io.Folder.remove_folder_if_empty(_, _) { was_seen_to_be_a_site() }
 
-  // The folder may have been put to another use while the pages were being rendered.
-  @folder.mark()
-
   paths = @pending.keys().sorted()
+  @folder.mark()  // The folder may have been put to another use while the pages were rendered.
+  @remove_all(paths, edit setbacks)  // A new page may need the name of an old folder.
+  drafts = @draft_and_sync(paths, edit setbacks)
+  @folder.mark()  // Drafting and syncing can take seconds too.
+  @install_all(drafts, edit setbacks)
+  setbacks.catching(drafts_folder, @folder.name_of(drafts_folder), () => @folder.discard_drafts())
+}
 
-  // Removals go first, from the deepest, since a new page may need the name of an old folder.
+// Removes those of the sorted paths that aren't pages, from the deepest.
+fn Rebuilder.remove_all(edit self, paths: [Text], edit setbacks: Setbacks) {
   for path in reverse paths {
     if @site.pages.has(path) { continue }
     setbacks.catching(path, @folder.name_of(path), () => {
       @settle(path, if @folder.remove(path) { "removed" } else { none })
     })
   }
+}
 
-  var drafts = @draft_all(paths, edit setbacks, syncs_each: false)
+fn Rebuilder.draft_and_sync(edit self, paths: [Text], edit setbacks: Setbacks) -> List<Draft> {
+  drafts = @draft_all(paths, edit setbacks, syncs_each: false)
   @folder.sync_drafts(drafts) catch _ {
     // One draft can fail them all, as when it has the mode of a page that can't be read. They're
     // written again, since a second sync could succeed without saving what the first one lost.
-    drafts = @draft_all(drafts.map(draft => copy draft.page), edit setbacks, syncs_each: true)
+    return @draft_all(drafts.map(draft => copy draft.page), edit setbacks, syncs_each: true)
   }
 
-  @folder.mark()  // Drafting and syncing can take seconds too.
-  for draft in drafts {
-    setbacks.catching(draft.page, @folder.name_of(draft.page), () => {
-      @folder.install(draft)
-      @settle(draft.page, "wrote")
-    })
-  }
-
-  setbacks.catching(drafts_folder, @folder.name_of(drafts_folder), () => @folder.discard_drafts())
+  drafts
 }
 
 // Replaces any earlier drafts with those of the pages that differ.
@@ -159,7 +160,7 @@ fn Rebuilder.draft_all(
   edit setbacks: Setbacks,
   syncs_each: Bool,
 ) -> List<Draft> {
-  var drafts = List<Draft>(), made_folders = Set<Text>()
+  var drafts = List<Draft>(), drafting = Drafting.new()
   for number, path in paths {
     invariant every draft in drafts {
       io.Folder.stage(at: draft.file, durable: syncs_each) returned _
@@ -172,12 +173,21 @@ fn Rebuilder.draft_all(
     }
 
     setbacks.catching(path, @folder.name_of(path), () => {
-      draft = @folder.draft(number, path, contents.value, edit made_folders, syncs_each)
+      draft = @folder.draft(number, path, contents.value, edit drafting, syncs_each)
       if draft is some(made) { drafts.push(made) } else { @settle(path, none) }
     })
   }
 
   drafts
+}
+
+fn Rebuilder.install_all(edit self, drafts: [Draft], edit setbacks: Setbacks) {
+  for draft in drafts {
+    setbacks.catching(draft.page, @folder.name_of(draft.page), () => {
+      @folder.install(draft)
+      @settle(draft.page, "wrote")
+    })
+  }
 }
 
 // Records that a path is now right, and says what was done to it, if anything.

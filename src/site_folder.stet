@@ -169,15 +169,19 @@ fn SiteFolder.holds(self, page: Str, contents: [u8]) -> Bool {
 
 pub type Draft { pub readonly page: Text, pub readonly file: Text }
 
-// A batch begins with no `made_folders`, and its first draft discards any earlier ones. Each draft
-// needs its own `number`. Returns none if the page is already right.
+// What a set of drafts has done to the folder so far, and needn't do again.
+pub type Drafting { has_begun: Bool, made_folders: Set<Text> }
+
+pub fn Drafting.new() -> Drafting { Drafting { has_begun: false, made_folders: Set() } }
+
+// Each draft needs its own `number`. Returns none if the page is already right.
 pub fn SiteFolder.draft(
   self,
   number: Int,
   page: Str,
   contents: [u8],
-  edit made_folders: Set<Text>,
-  is_synced: Bool = false,
+  edit drafting: Drafting,
+  syncs_each: Bool,
 ) -> Draft? {
   if @site_above(page) is some(site) { fail Blocked { site } }
 
@@ -187,24 +191,32 @@ pub fn SiteFolder.draft(
     stat is not none and (@holds(page, contents) catch io.Error { reason: :denied, .. } { false })
   if is_right { return none }
 
-  if not made_folders.has(drafts_folder) { @discard_drafts() }
-  @make_folder(drafts_folder, edit made_folders)
+  @begin(edit drafting)
   if stat is some(there) {
     if there.kind is not :file { @clear(page) }
   } else if page.cut_last('/') is (parent, some(_)) {
-    @make_folder(parent, edit made_folders)
+    @make_folder(parent, edit drafting)
   }
 
   file = "{drafts_folder}/{number}"
-  @folder.stage(page, contents, at: file, durable: is_synced)
+  @folder.stage(page, contents, at: file, durable: syncs_each)
   Draft { page, file }
 }
 
+// Discards any earlier drafts. That waits for the first new one, so that if it fails, each page
+// that it holds up is named.
+fn SiteFolder.begin(self, edit drafting: Drafting) {
+  if drafting.has_begun { return }
+  @discard_drafts()
+  @folder.make_folders(drafts_folder, durable: false)
+  drafting.has_begun = true
+}
+
 // A batch's pages share a few folders, so each is only made once.
-fn SiteFolder.make_folder(self, path: Str, edit made: Set<Text>) {
-  if made.has(path) { return }
+fn SiteFolder.make_folder(self, path: Str, edit drafting: Drafting) {
+  if drafting.made_folders.has(path) { return }
   @folder.make_folders(path, durable: false)
-  made.add(path)
+  drafting.made_folders.add(path)
 }
 
 pub fn SiteFolder.sync_drafts(self, drafts: [Draft]) {

@@ -9,8 +9,8 @@ fn listing() -> Text {
 }
 
 fn SiteFolder.write(self, page: Str, contents: [u8]) -> Bool {
-  var made_folders = Set<Text>()
-  draft = @draft(0, page, contents, edit made_folders) else return false
+  var drafting = Drafting.new()
+  draft = @draft(0, page, contents, edit drafting, syncs_each: false) else return false
   @sync_drafts([draft])
   @install(draft)
   @discard_drafts()
