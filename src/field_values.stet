@@ -1,5 +1,6 @@
 // The values that the recipes have in a field, such as all the site's tags, and their slugs.
 import unicode
+import ./field_names
 import ./recipe
 import ./sources { Source, Sources }
 
@@ -73,9 +74,9 @@ fn distinct(field: Str, typed: [List<Text>]) -> List<Text> {
   ranks.sorted().map(rank => rank.1)
 }
 
-// `nuts, eggs` is two tags, but the folder `soups, stews` is just one name.
+// Unlike a term's words, these are trimmed, since pages show them.
 fn pieces_of(field: Str, item: Str) -> List<Text> {
-  if field == "folder" { return [item] }
+  if not field_names.splits_at_commas(field) { return [item] }
   item.split(',').map(piece => copy unicode.trim(piece)).filter(piece => recipe.is_visible(piece))
 }
 

@@ -7,7 +7,7 @@
 //     pages/style.css             is copied to style.css
 //     parts/header.html           is only there to be included
 import system
-import ./recipe
+import ./field_names
 
 pub type Role =
   | recipe(id: Text)
@@ -67,7 +67,7 @@ pub fn pattern_of(path: Str) -> Pattern? {
   (folder, some(rest)) = (try path.strip_prefix("pages/")).cut_last('[') else return none
   (field, some(extension)) = rest.cut(']') else return none
   if not (folder.is_empty() or folder.ends_with("/")) { return none }
-  if extension is not ".html" | ".xml" or not recipe.is_field_name(field.lower_ascii()) {
+  if extension is not ".html" | ".xml" or not field_names.is_field_name(field.lower_ascii()) {
     return none
   }
 

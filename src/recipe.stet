@@ -10,6 +10,7 @@
 //     Soften the leeks.
 import time
 import unicode
+import ./field_names
 
 part recipe_rules
 
@@ -32,15 +33,6 @@ pub type Recipe {
   }
 
 pub data BadRecipe { message: Text }
-
-pub const name_letters = ascii_set_where(c => c is 'a'..='z' | '0'..='9' | '_')
-
-// The fields that the program supplies, which a recipe can't set.
-const reserved_names: List<Text> = ["id", "folder", "body", "url", "root", "item"]
-
-pub fn is_field_name(name: Str) -> Bool {
-  not name.is_empty() and name.skip(0, name_letters) == name.size
-}
 
 pub fn label(field: Str, item: Str) -> Text { "{field}:{item_key(item)}" }
 
@@ -153,14 +145,15 @@ fn labels_of(fields: Map<Text, Field>) -> Set<Text> {
 }
 
 // The line `- nuts, eggs` is one item, but a search that leaves out nuts must still see them.
-// The folder `soups, stews` is just one name.
+// Unlike a term's words, the pieces aren't sifted for empty ones, since no search asks for such a
+// label.
 fn add_labels(edit labels: Set<Text>, name: Str, item: Str) {
   claim every text: Text {
     labels.has(text) == ((old labels).has(text) or item_earns(name, item, text))
   }
 
   labels.add(label(name, item))
-  if name is "id" | "folder" { return }
+  if not field_names.splits_at_commas(name) { return }
 
   for at, piece in item.split(',') {
     invariant _rest.remaining() == item.parts(',')[at..]
@@ -225,11 +218,11 @@ fn parse_header(lines: [Str]) -> Map<Text, Field> {
 
     (written_name, some(rest)) = line.cut(':') else fail bad_line(index, "expected `name: value`")
     name = written_name.trim().lower_ascii()
-    if not is_field_name(name) {
+    if not field_names.is_field_name(name) {
       fail bad_line(index, "a name has only letters, digits and _")
     }
 
-    if reserved_names.has(name) { fail bad_line(index, "a recipe can't set `{name}`") }
+    if field_names.is_supplied(name) { fail bad_line(index, "a recipe can't set `{name}`") }
 
     // Letting a second `tags` line win could drop an allergen from the first.
     if fields.has(name) { fail bad_line(index, "`{name}` is given twice") }
@@ -244,15 +237,13 @@ fn parse_header(lines: [Str]) -> Map<Text, Field> {
   fields
 }
 
-const foreign_marks = ascii_set(`[];#"`)
-
-// Taken as they stand, `nuts]` and `'nuts'` would be tags that -tags:nuts doesn't leave out.
+// Refuses what would be a tag that -tags:nuts doesn't leave out, such as `nuts]` or `'nuts'`.
 fn check_tags(index: Int, items: [Text]) {
   claim if succeeds {
     every item in items { is_plain(item) }
   }
 
-  if items.any(item => item.bytes.find_in(foreign_marks) is not none) {
+  if items.any(item => field_names.has_list_mark_or_quote(item)) {
     fail bad_line(index, `tags go between commas, and can't have any of [ ] ; # "`)
   }
 

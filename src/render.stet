@@ -2,6 +2,7 @@
 // so a page can't depend on anything that isn't remembered.
 import scan
 import ./asker { Asker }
+import ./field_names
 import ./field_values
 import ./layout
 import ./listings { Picks }
@@ -476,11 +477,11 @@ fn add_term(edit query: Query, term: Term, values: [Text]) -> Bool {
   not (term.is_wanted and words.is_empty())
 }
 
-// `nuts, eggs` is two tags, but the folder `soups, stews` is just one name.
+// The words needn't be trimmed, since they're only made into labels.
 fn words_of(term: Term, values: [Text]) -> List<Text> {
   claim every word: Text { result.has(word) == stands_for(term, values, word) }
 
-  if term.field is "id" | "folder" { return values }
+  if not field_names.splits_at_commas(term.field) { return values }
   pieces = values.flat_map(value => value.split(',').map(piece => copy piece))
   pieces.filter(piece => recipe.is_visible(piece))
 }

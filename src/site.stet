@@ -1,5 +1,6 @@
 // The site as it should be, held in memory and kept in step with what's read from the sources.
 import ./explain { LeftOut, News, Reasons, Remade }
+import ./field_names
 import ./layout
 import ./makers { Maker, Plan }
 import ./memory { Memory, PageId, Shift }
@@ -93,7 +94,7 @@ pub fn Site.unknown_fields(self) -> List<Text> {
     for sheet in made.sheets { names.extend(sheet.excluding) }
   }
 
-  names.keys().filter(name => name is not "id" | "folder" and not @has_field(name)).sorted()
+  names.keys().filter(name => not field_names.is_path(name) and not @has_field(name)).sorted()
 }
 
 fn Site.has_field(self, name: Str) -> Bool {

@@ -1,6 +1,7 @@
 // Parses a template into a tree. README.md describes the language.
 import scan
 import unicode
+import ./field_names { can_be_searched }
 import ./recipe
 import ./search { Order }
 
@@ -114,7 +115,6 @@ const misplaced_fill = "`fill` goes once in an `each` that isn't `paged`"
 const keyword_letters = ascii_set_where(c => c is 'a'..='z' | '?')
 const digits = ascii_set("0123456789")
 const value_ends = ascii_set(" \t\r\n%")
-const not_in_tags = ascii_set("[];#")
 
 // Reads the rest of a tag. A block is returned empty, for the caller to fill.
 fn parse_tag(edit input: scan.Scanner, keyword: Str) -> Kind {
@@ -141,11 +141,9 @@ fn parse_tag(edit input: scan.Scanner, keyword: Str) -> Kind {
   }
 }
 
-fn can_be_searched(field: Str) -> Bool { field is not "body" | "url" | "root" | "item" }
-
 // Returns why a template can't go through a field's values, or none if it can.
 pub fn why_no_values(field: Str) -> Text? {
-  if not recipe.is_field_name(field) { return "a field is named in lower case" }
+  if not field_names.is_field_name(field) { return "a field is named in lower case" }
   if field == "id" {
     return "`id` has no values to go through, since each is one recipe's"
   }
@@ -209,11 +207,9 @@ fn why_mistyped(field: Str, written: Str, is_quoted: Bool) -> Text? {
     return "in a term, write `$item` or `$field` with no quotes or braces"
   }
 
-  if field == "tags" and value.bytes.find_in(not_in_tags) is not none {
-    return "no tag has any of [ ] ; #"
-  }
+  if field == "tags" and field_names.has_list_mark(value) { return "no tag has any of [ ] ; #" }
 
-  if field is "folder" | "id" and (value.starts_with("/") or value.ends_with("/")) {
+  if field_names.is_path(field) and (value.starts_with("/") or value.ends_with("/")) {
     return "no {field} begins or ends with /"
   }
 
@@ -230,7 +226,7 @@ fn parse_limit(edit input: scan.Scanner, word: Str) -> Limit {
 }
 
 fn parse_name(edit input: scan.Scanner) -> Text {
-  name = input.eat_word(recipe.name_letters)
+  name = input.eat_word(field_names.name_letters)
   if name.is_empty() { fail input.error("expected a name in lower case") }
   name
 }

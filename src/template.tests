@@ -72,6 +72,10 @@ test "a term on tags is accepted just if a recipe could have that tag" {
   }
 }
 
+test "a `\"` inside a term's value is ordinary, though no recipe's tag can have one" {
+  expect is_accepted(`-tags:a"b`)
+}
+
 test "a value in a term is refused for the mistakes that README.md lists, and for no others" {
   set_time_limit(120s)
   field = each("tags", "folder", "id", "note")
