@@ -132,13 +132,13 @@ fn makers_changed(
   after: [Maker],
 ) -> Set<Text> {
   if before == after { return Set() }
-  all = before + after
-  if all.first_where(maker => maker.value is none) is some(own) {
+  either = before + after
+  if either.first_where(maker => maker.value is none) is some(own) {
     return Set.of([comings_and_goings[own.source]])
   }
 
   var reasons = Set<Text>()
-  for path in Set.of(all.map(maker => copy maker.source)) {
+  for path in Set.of(either.map(maker => copy maker.source)) {
     (was, now) = (values_for(path, before), values_for(path, after))
     if comings_and_goings.get(path) is some(reason) {
       reasons.add(reason)
@@ -151,8 +151,8 @@ fn makers_changed(
   reasons
 }
 
-fn values_for(template: Str, all: [Maker]) -> List<Text> {
-  all.filter_map(maker => if maker.source == template { copy maker.value } else { none })
+fn values_for(template: Str, wanting: [Maker]) -> List<Text> {
+  wanting.filter_map(maker => if maker.source == template { copy maker.value } else { none })
 }
 
 // Words a shift once, for all the pages that made its lookup.

@@ -11,6 +11,7 @@
 import time
 import unicode
 import ./field_names
+import ./relative_paths
 
 part recipe_rules
 
@@ -104,7 +105,7 @@ pub fn parse(id: Str, contents: [u8]) -> Recipe {
 
   fields["id"] = Field { text: id, items: [id] }
   if id.cut_last('/') is (folder, some(_)) {
-    fields["folder"] = Field { text: folder, items: folders_above(id) }
+    fields["folder"] = Field { text: folder, items: relative_paths.folders_above(id) }
   }
 
   labels = labels_of(fields)
@@ -166,18 +167,6 @@ fn add_labels(edit labels: Set<Text>, name: Str, item: Str) {
 
     labels.add(label(name, piece))
   }
-}
-
-// Returns a, and then a/b, for a/b/c.
-pub fn folders_above(path: Str) -> List<Text> {
-  claim every folder: Text { result.has(folder) == path.starts_with(folder + "/") }
-
-  var folders = List<Text>()
-  for at, byte in path.bytes {
-    if byte == '/' { folders.push(path[..at]) }
-  }
-
-  folders
 }
 
 // Returns the fields that have a value.

@@ -67,7 +67,7 @@ pub fn Series.remake(
 
   var sheets = List<Sheet>(), faults = List<Fault>()
   if makers.sole(now_made_by) is some(maker) {
-    count = count_pages(first, maker, edit known) catch e {
+    count = count_again(first, maker, edit known) catch e {
       faults.push(Fault { number: 0, problem: e.message })
       0
     }
@@ -93,7 +93,7 @@ pub fn Series.remake(
 
 fn id_of(job: Job) -> PageId { PageId { series: job.first, number: job.number } }
 
-fn count_pages(first: Str, maker: Maker, edit known: Memory) -> Size {
+fn count_again(first: Str, maker: Maker, edit known: Memory) -> Size {
   claim is_counted(known, first, maker, if succeeds { result } else { 0 })
   claim keeps_all_but(known, old known, first, 0, 0)
 

@@ -5,6 +5,7 @@ import ./layout
 import ./makers { Maker, Plan }
 import ./memory { Memory, PageId, Shift }
 import ./recipe
+import ./relative_paths
 import ./render { Job }
 import ./series { Fault, Series, Stale }
 import ./sources { Edits, Source, Sources, Updates }
@@ -34,13 +35,13 @@ pub type Site {
 data Rejected { reason: Text, is_broken_recipe: Bool = false }
 
 pub fn Site.new() -> Site {
-  (known, all) = (Memory.new(), Map<Text, Series>())
+  (known, all_series) = (Memory.new(), Map<Text, Series>())
   plan = Plan(known.sources)
-  prove every first: Text { is_settled(known, plan, all, first) } by {
+  prove every first: Text { is_settled(known, plan, all_series, first) } by {
     makers.nothing_is_made_from_nothing(plan, known.sources, first)
   }
 
-  Site { memory: known, plan, series: all }
+  Site { memory: known, plan, series: all_series }
 }
 
 // One mistake in a shared template is one problem, however many pages it breaks.
@@ -64,23 +65,23 @@ pub fn Site.why_left_out(self, page: Str) -> LeftOut? {
 pub fn Site.is_unrenderable(self, page: Str) -> Bool { is_broken_among(@series, page) }
 
 // Returns the series that a page would be in, and its number there.
-fn place_among(all: Map<Text, Series>, page: Str) -> (Text, Int)? {
-  if all.has(page) { (page, 1) } else { layout.without_number(page) }
+fn place_among(all_series: Map<Text, Series>, page: Str) -> (Text, Int)? {
+  if all_series.has(page) { (page, 1) } else { layout.without_number(page) }
 }
 
-fn page_among(all: Map<Text, Series>, page: Str) -> Frozen<List<u8>>? {
-  (first, number) = try place_among(all, page)
-  (try all.get(first)).page(number)
+fn page_among(all_series: Map<Text, Series>, page: Str) -> Frozen<List<u8>>? {
+  (first, number) = try place_among(all_series, page)
+  (try all_series.get(first)).page(number)
 }
 
-fn fault_among(all: Map<Text, Series>, page: Str) -> Fault? {
-  (first, number) = try place_among(all, page)
-  made = try all.get(first)
+fn fault_among(all_series: Map<Text, Series>, page: Str) -> Fault? {
+  (first, number) = try place_among(all_series, page)
+  made = try all_series.get(first)
   if made.sheets.is_empty() or number <= made.sheets.size { made.faults.first() } else { none }
 }
 
-fn is_broken_among(all: Map<Text, Series>, page: Str) -> Bool {
-  fault_among(all, page) is some(fault) and fault.clash is none
+fn is_broken_among(all_series: Map<Text, Series>, page: Str) -> Bool {
+  fault_among(all_series, page) is some(fault) and fault.clash is none
 }
 
 fn broken_recipes(rejected: Map<Text, Rejected>) -> Set<Text> {
@@ -165,7 +166,7 @@ pub fn Site.update(edit self, snapshot: Snapshot) -> Map<Text, Reasons> {
 type Suspects = Map<Text, Set<Text>>
 
 fn remake_all(
-  edit all: Map<Text, Series>,
+  edit all_series: Map<Text, Series>,
   edit known: Memory,
   plan: Plan,
   affected: Set<Text>,
@@ -175,20 +176,20 @@ fn remake_all(
 ) -> Suspects {
   proved require every first: Text {
     if affected.has(first) {
-      is_kept(known, all, first, stale)
+      is_kept(known, all_series, first, stale)
     } else {
-      is_settled(known, plan, all, first)
+      is_settled(known, plan, all_series, first)
     }
   }
 
   claim identical(known.sources, old known.sources)
-  claim every first: Text { is_settled(known, plan, all, first) }
+  claim every first: Text { is_settled(known, plan, all_series, first) }
   claim every first: Text {
-    affected.has(first) or identical(all.get(first), (old all).get(first))
+    affected.has(first) or identical(all_series.get(first), (old all_series).get(first))
   }
 
   claim every page: Text {
-    result.has(page) or page_among(all, page) == page_among(old all, page)
+    result.has(page) or page_among(all_series, page) == page_among(old all_series, page)
   }
 
   var suspects = Suspects()
@@ -196,35 +197,37 @@ fn remake_all(
     invariant identical(known.sources, old known.sources)
     invariant every other: Text {
       if _rest.has(other) {
-        is_kept(known, all, other, stale)
+        is_kept(known, all_series, other, stale)
       } else {
-        is_settled(known, plan, all, other)
+        is_settled(known, plan, all_series, other)
       }
     }
 
     invariant every other: Text {
-      affected.has(other) or identical(all.get(other), (old all).get(other))
+      affected.has(other) or identical(all_series.get(other), (old all_series).get(other))
     }
 
     invariant every page: Text {
-      suspects.has(page) or page_among(all, page) == page_among(old all, page)
+      suspects.has(page) or page_among(all_series, page) == page_among(old all_series, page)
     }
 
-    spec earlier = all
+    spec earlier = all_series
     spec knew = known
-    was = all.get(first) else Series.new()
+    was = all_series.get(first) else Series.new()
     now = was.remake(first, plan.makers_of(known.sources, first), stale, edit known)
     add_suspects(edit suspects, Remade { first, was, now, stale, known, news, comings_and_goings })
-    if now.makers.is_empty() { all.swap_remove(first) } else { all[first] = now }
+    if now.makers.is_empty() { all_series.swap_remove(first) } else { all_series[first] = now }
 
-    prove is_settled(known, plan, all, first)
+    prove is_settled(known, plan, all_series, first)
     prove every other: Text {
       if other != first {
-        (if is_kept(knew, earlier, other, stale) { is_kept(known, all, other, stale) })
-          and (if is_settled(knew, plan, earlier, other) { is_settled(known, plan, all, other) })
+        (if is_kept(knew, earlier, other, stale) { is_kept(known, all_series, other, stale) })
+          and (if is_settled(knew, plan, earlier, other) {
+            is_settled(known, plan, all_series, other)
+          })
       }
     } by {
-      others_are_unharmed(knew, known, plan, earlier, all, first, other, stale)
+      others_are_unharmed(knew, known, plan, earlier, all_series, first, other, stale)
     }
   }
 
@@ -335,14 +338,14 @@ fn affected_series(
 // Brings the suspects into line with their series, and returns those that differed.
 fn take_pages(
   edit pages: Map<Text, Frozen<List<u8>>>,
-  all: Map<Text, Series>,
+  all_series: Map<Text, Series>,
   suspects: Suspects,
 ) -> Map<Text, Reasons> {
   proved require every page: Text {
-    suspects.has(page) or pages.get(page) == page_among(all, page)
+    suspects.has(page) or pages.get(page) == page_among(all_series, page)
   }
 
-  claim every page: Text { pages.get(page) == page_among(all, page) }
+  claim every page: Text { pages.get(page) == page_among(all_series, page) }
   claim every page: Text {
     result.has(page) == (pages.get(page) != (old pages).get(page))
   }
@@ -354,15 +357,15 @@ fn take_pages(
         and if _rest.has(other) {
           not touched.has(other)
         } else {
-          pages.get(other) == page_among(all, other)
+          pages.get(other) == page_among(all_series, other)
         }
     }
 
-    contents = page_among(all, page)
+    contents = page_among(all_series, page)
     if pages.get(page) == contents { continue }
 
     if contents is some(bytes) { pages[page] = bytes } else { pages.swap_remove(page) }
-    touched[page] = Reasons { sentences, is_unrenderable: is_broken_among(all, page) }
+    touched[page] = Reasons { sentences, is_unrenderable: is_broken_among(all_series, page) }
   }
 
   touched
@@ -409,7 +412,7 @@ pub fn Snapshot.covers(self, path: Str) -> Bool {
   claim result == @reaches(path)
 
   if @roots.has(path) { return true }
-  folders = recipe.folders_above(path)
+  folders = relative_paths.folders_above(path)
   prove every root in @roots { folders.has(root) == path.starts_with(root + "/") }
   folders.any(folder => @roots.has(folder))
 }

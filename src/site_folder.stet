@@ -2,7 +2,7 @@
 // renamed into place, so that it's whole whatever fails. One sync serves a whole batch of drafts.
 import file_trees
 import io
-import ./recipe
+import ./relative_paths
 import ./setbacks { Blocked, Setbacks }
 
 // Marks a folder as one that this program may remove files from.
@@ -75,7 +75,7 @@ fn SiteFolder.is_another_site(self, path: Str) -> Bool {
 // Returns the other site that a path is inside, if any. One can be made at any time, so this is
 // asked before each change.
 fn SiteFolder.site_above(self, path: Str) -> Text? {
-  for above in recipe.folders_above(path) {
+  for above in relative_paths.folders_above(path) {
     if @is_another_site(above) { return above }
   }
 
@@ -123,7 +123,7 @@ pub fn SiteFolder.survey(
   }
 
   var needed_folders = Set<Text>(), seen = Set<Text>()
-  for page, _ in pages { needed_folders.extend(recipe.folders_above(page)) }
+  for page, _ in pages { needed_folders.extend(relative_paths.folders_above(page)) }
 
   for entry in entries {
     if pages.get(entry.name) is some(contents) {
@@ -244,7 +244,7 @@ pub fn SiteFolder.remove(self, path: Str) -> Bool {
     return false
   }
 
-  for above in reverse recipe.folders_above(path) {
+  for above in reverse relative_paths.folders_above(path) {
     // The path itself is gone either way. A sweep takes a folder that's left for a stray.
     is_gone = @folder.remove_folder_if_empty(above, durable: false) catch _ { false }
     if not is_gone { break }

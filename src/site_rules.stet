@@ -2,18 +2,18 @@
 part of site
 
 // Whether the series that's kept under this name has the right makers, and the right pages.
-spec fn is_settled(known: Memory, plan: Plan, all: Map<Text, Series>, first: Text) -> Bool {
+spec fn is_settled(known: Memory, plan: Plan, all_series: Map<Text, Series>, first: Text) -> Bool {
   opaque
-  made = all.get(first) else return plan.makers_in(known.sources, first).is_empty()
+  made = all_series.get(first) else return plan.makers_in(known.sources, first).is_empty()
   not made.makers.is_empty()
     and made.makers == plan.makers_in(known.sources, first)
     and made.is_current(known, first, Stale())
 }
 
 // Whether its pages that aren't stale are right for the makers that it had.
-spec fn is_kept(known: Memory, all: Map<Text, Series>, first: Text, stale: Stale) -> Bool {
+spec fn is_kept(known: Memory, all_series: Map<Text, Series>, first: Text, stale: Stale) -> Bool {
   opaque
-  if all.get(first) is some(made) { made.is_current(known, first, stale) } else { true }
+  if all_series.get(first) is some(made) { made.is_current(known, first, stale) } else { true }
 }
 
 proof fn others_are_unharmed(
@@ -21,17 +21,17 @@ proof fn others_are_unharmed(
   known: Memory,
   plan: Plan,
   earlier: Map<Text, Series>,
-  all: Map<Text, Series>,
+  all_series: Map<Text, Series>,
   first: Text,
   other: Text,
   stale: Stale,
 ) {
   require series.keeps_all_but(known, knew, first, 0, Size.largest())
-  require other != first, identical(all.get(other), earlier.get(other))
-  claim if is_kept(knew, earlier, other, stale) { is_kept(known, all, other, stale) }
-  claim if is_settled(knew, plan, earlier, other) { is_settled(known, plan, all, other) }
+  require other != first, identical(all_series.get(other), earlier.get(other))
+  claim if is_kept(knew, earlier, other, stale) { is_kept(known, all_series, other, stale) }
+  claim if is_settled(knew, plan, earlier, other) { is_settled(known, plan, all_series, other) }
 
-  if all.get(other) is some(made) {
+  if all_series.get(other) is some(made) {
     if made.is_current(knew, other, Stale()) {
       series.stays_current(made, other, knew, Stale(), known, Stale())
     }

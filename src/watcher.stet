@@ -19,7 +19,8 @@ const longest_batch = 1s
 
 const first_retry = 1s
 
-type News = changed(List<Text>) | lost | nothing
+// What a wait for events came to.
+type Events = changed(List<Text>) | lost | nothing
 
 pub fn run(edit builder: Rebuilder, interval: Duration) {
   var retry = first_retry, reported = Complaints.new()
@@ -46,7 +47,7 @@ pub fn run(edit builder: Rebuilder, interval: Duration) {
     if failure is some(message) { trouble.push(message) }
     if not trouble.is_empty() and not tasks.is_canceled() {
       reported.update(trouble.map(message => "{message} (will try again)"))
-      _ = wait_for_news(edit watch, Clock.monotonic() + min(retry, interval))
+      _ = wait_for_events(edit watch, Clock.monotonic() + min(retry, interval))
       retry = min(retry * 2, interval)
     }
   }
@@ -56,7 +57,7 @@ pub fn run(edit builder: Rebuilder, interval: Duration) {
 fn follow(edit builder: Rebuilder, edit watch: TreeWatch?, next_sweep: MonotonicTime) -> Setbacks {
   var setbacks = Setbacks.new()
   while setbacks.is_empty() and Clock.monotonic() < next_sweep and not tasks.is_canceled() {
-    match wait_for_news(edit watch, next_sweep) {
+    match wait_for_events(edit watch, next_sweep) {
       :changed(paths) => setbacks = builder.refresh(paths)
       :lost => {
         complain("events were lost, so everything will be read again")
@@ -69,8 +70,8 @@ fn follow(edit builder: Rebuilder, edit watch: TreeWatch?, next_sweep: Monotonic
   setbacks
 }
 
-fn wait_for_news(edit watch: TreeWatch?, deadline: MonotonicTime) -> News {
-  some(events) = edit watch else {
+fn wait_for_events(edit watch: TreeWatch?, deadline: MonotonicTime) -> Events {
+  some(tree) = edit watch else {
     _ = tasks.sleep(deadline - Clock.monotonic())
     return :nothing
   }
@@ -78,7 +79,7 @@ fn wait_for_news(edit watch: TreeWatch?, deadline: MonotonicTime) -> News {
   var paths = Set<Text>(), is_lost = false
   var end = deadline, patience = deadline - Clock.monotonic()
   while patience > 0s {
-    received = tasks.limit_waits(patience, () => events.next_skipping(skips)) catch _ {
+    received = tasks.limit_waits(patience, () => tree.next_skipping(skips)) catch _ {
       // The sweep's new watch will report this if it lasts. The pause keeps that from spinning.
       _ = tasks.sleep(pause)
       return :lost

@@ -10,11 +10,11 @@ import ../main {
   Way, change_the_soups, files_in, in_kitchen, lines_of, marker, refusal, start_upkeep,
   start_watching, tree_of, with_files,
 }
-import ../recipe
+import ../relative_paths
 
 // Gives another site the names that the outer one uses too. Returns all that it then has.
 fn make_inner_site(place: Str) -> (List<Text>, Map<Text, List<u8>>) {
-  for above in recipe.folders_above("{place}/") {
+  for above in relative_paths.folders_above("{place}/") {
     if read_file(above) is not none { remove_file(above) }
   }
 
