@@ -1,4 +1,4 @@
-// Lemmas for the claims in render.stet.
+// Lemmas for the claims in render_searches.stet.
 part of render
 
 proof fn list_is_found(scope: Scope, all: Sources, wanted: Search, query: Query, found: [Text]) {
@@ -110,23 +110,6 @@ proof fn filter_twice(
   claim paths.filter(first).filter(second) == paths.filter(both)
 }
 
-spec fn is_without_repeats(paths: [Text]) -> Bool {
-  every j in 0..paths.size {
-    every i in 0..j { paths[i] != paths[j] }
-  }
-}
-
-proof fn nothing_is_listed_twice(scope: Scope, all: Sources, wanted: Search) {
-  spec found = scope.list_in(all, wanted)
-  spec extras = scope.extras_in(all, wanted)
-  claim is_without_repeats(found + extras)
-
-  search.has_no_repeats(Query { order: wanted.order }, all, search.in_order(wanted.order, all))
-  search.has_no_repeats(Query { order: :newest }, all, search.in_order(:newest, all))
-  prove is_without_repeats(found)
-  prove is_without_repeats(extras)
-}
-
 // A recipe that isn't among the candidates comes too late to matter.
 proof fn skips_enough(pool: [Text], skipped: Set<Text>, count: Size, candidates: [Text]) {
   require candidates == search.at_most(count + skipped.size, pool)
@@ -151,39 +134,4 @@ proof fn labels_suit(dish: Recipe, term: Term, values: [Text], words: [Text], la
 
   claim suits(dish, term, values)
     == every label in labels { dish.labels.has(label) == term.is_wanted }
-}
-
-pub proof fn no_source_has_its_name(all: Sources, job: Job, page: Text) {
-  require page_in(all, job) is not none,
-    job.number > 1,
-    layout.name_of(job.first, job.number) == page
-  claim not (layout.own_source(page) is some(path) and all.has(path))
-}
-
-// A search finds the same on each page of a series.
-proof fn numbers_dont_matter(a: Scope, b: Scope, all: Sources, wanted: Search) {
-  require a.first == b.first, a.item == b.item, a.recipe == b.recipe
-  claim a.list_in(all, wanted) == b.list_in(all, wanted)
-  claim a.can_search(all, wanted, 0) == b.can_search(all, wanted, 0)
-
-  filter_same(
-    search.in_order(wanted.order, all),
-    path => a.wants(all, wanted.terms, path),
-    path => b.wants(all, wanted.terms, path),
-  )
-}
-
-proof fn pages_so_far(scope: Scope, all: Sources, wanted: Search, size: Int, count: Int) {
-  spec listed = scope.list_in(all, wanted)
-
-  require scope.can_search(all, wanted, 0), wanted.page_size == some(size), size >= 1
-  require 0 <= count <= Size.largest(), (count - 1) * size <= listed.size
-
-  claim scope.shown_up_to(all, wanted, count) == listed[..min(count * size, listed.size)]
-
-  if count > 0 {
-    pages_so_far(scope, all, wanted, size, count - 1)
-    spec page = Scope { ..scope, number: count }
-    numbers_dont_matter(scope, page, all, wanted)
-  }
 }
