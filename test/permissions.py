@@ -7,7 +7,8 @@ import subprocess
 import time
 from pathlib import Path
 
-PROGRAM = os.environ["PROGRAM"]
+from harness import EXAMPLE, PROGRAM
+
 DAL = Path("site/recipes/mains/dal.html")
 
 
@@ -27,7 +28,7 @@ def build():
 def start_afresh():
     for folder in ("in", "site"):
         shutil.rmtree(folder, ignore_errors=True)
-    shutil.copytree(Path(__file__).parent.parent / "example", "in")
+    shutil.copytree(EXAMPLE, "in")
     assert build().returncode == 0
 
 

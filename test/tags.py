@@ -2,34 +2,19 @@
 """Watches 10,000 recipes with 500 tags, in pages of 20, and prints how long each step takes."""
 import os
 import re
-import subprocess
 import sys
-import time
 from pathlib import Path
+
+from harness import Watcher, expect_nothing_to_build, pages_in, put
 
 COUNT = int(sys.argv[1]) if len(sys.argv) > 1 else 10_000
 tags = {}
-
-
-def put(path, text):
-    Path(path).parent.mkdir(parents=True, exist_ok=True)
-    Path(path).write_text(text)
 
 
 def tag(n, *names):
     tags[n] = names
     header = f"title: Dish {n}\ndate: {2000 + n % 27}-01-01\ntags: {', '.join(names)}\n\n"
     put(f"in/recipes/{n:06}.recipe", header + "Stir it well.\n\n" * 60)
-
-
-def step(name, change, last_page):
-    """Makes a change, and returns the pages that the watcher reports, which it does in order."""
-    start, pages = time.monotonic(), []
-    change()
-    while last_page not in pages[-1:]:
-        pages.append(watcher.stdout.readline().split()[1].rstrip(":"))
-    print(f"{name}: {time.monotonic() - start:.2f} s")
-    return pages
 
 
 def check_lists():
@@ -59,18 +44,13 @@ put("in/pages/z.html", "{% values tags %}{{ item }} {% count tags:$item %}{% end
 for n in range(COUNT):
     tag(n, "dinner", f"a{n % 250}", f"b{n % 249}")
 
-# `timeout` ends the output, and so the test, if a page that's expected never comes.
-command = ["timeout", "240", os.environ["PROGRAM"], "watch", "in", "site", "--sweep", "1h"]
-watcher = subprocess.Popen(command, stdout=subprocess.PIPE, text=True)
-try:
-    step("first build", lambda: None, "z.html")
+with Watcher() as watcher:
+    watcher.step("first build", last_page="z.html")
     check_lists()
-    pages = step("a new tag", lambda: tag(26, "dinner", "a26", "b26", "cold"), "z.html")
+    retag = lambda: tag(26, "dinner", "a26", "b26", "cold")
+    pages = pages_in(watcher.step("a new tag", retag, last_page="z.html"))
     assert len(pages) == 6 and "tags/cold.html" in pages, pages
-    step("leaving the longest list", lambda: tag(26, "a1"), "z.html")
+    watcher.step("leaving the longest list", lambda: tag(26, "a1"), last_page="z.html")
     check_lists()
-finally:
-    watcher.terminate()
-    rest = watcher.communicate()[0]
-assert rest == "", rest
-assert subprocess.check_output([os.environ["PROGRAM"], "build", "in", "site"]) == b""
+
+expect_nothing_to_build()

@@ -10,13 +10,9 @@ import threading
 import time
 from pathlib import Path
 
-PROGRAM = os.environ["PROGRAM"]
+from harness import EXAMPLE, PROGRAM, put
+
 LIST = "{{% each {} %}}{{{{ id }}}} {{% end %}}."
-
-
-def put(path, text):
-    Path(path).parent.mkdir(parents=True, exist_ok=True)
-    Path(path).write_text(text)
 
 
 def recipe(day, tags):
@@ -190,7 +186,7 @@ with watching("300ms"):
 # The site is emptied, and used for something else, while the example is being watched.
 for folder in ("in", "site", "fresh"):
     shutil.rmtree(folder)
-shutil.copytree(Path(__file__).parent.parent / "example", "in")
+shutil.copytree(EXAMPLE, "in")
 with watching("2s") as watcher:
     wait_for("the example is built", lambda: "wrote tags/soup.html" in Path("log").read_text())
     wait_for("its drafts are gone", lambda: not Path("site/.larder-drafts").exists())
