@@ -1,30 +1,94 @@
 # larder
 
-Renders a recipe site from simple templates, and keeps it up to date on Linux. It remembers every
-lookup that each page makes, including searches and those that found nothing. When recipes are added,
-retagged, moved or removed, it rewrites just the pages whose answers changed, and says why.
+larder turns a folder of recipes and simple templates into a web site, and keeps that site up to date
+while you edit them. It runs on Linux.
 
-    larder build SOURCE SITE                     brings SITE up to date, once
-    larder watch SOURCE SITE [--sweep DURATION]  keeps it up to date, until it's stopped
+A page such as "the ten newest soups" or "dinners without nuts" depends on recipes that may not exist
+yet. So larder remembers every lookup that each page makes, including its searches and the lookups
+that found nothing. When you add, retag, move or remove a recipe, it rewrites just the pages whose
+answers changed, and tells you why.
 
 ## Try it
+
+From the top of this project, build the program, copy the example, and start watching the copy:
 
     stet build -o tmp/larder
     cp -r example tmp/kitchen
     tmp/larder watch tmp/kitchen tmp/site
 
-Open tmp/site/index.html. Then, in another terminal, take the nuts out of a soup:
+The watcher writes the whole site, and then waits:
+
+    wrote index.2.html: it was missing from the site
+    wrote index.html: it was missing from the site
+    wrote nut-free.html: it was missing from the site
+    wrote recipes/baking/soda-bread.html: it was missing from the site
+    wrote recipes/mains/dal.html: it was missing from the site
+    wrote recipes/soups/ajo-blanco.html: it was missing from the site
+    wrote recipes/soups/leek.html: it was missing from the site
+    wrote soups.html: it was missing from the site
+    wrote style.css: it was missing from the site
+    wrote tags.html: it was missing from the site
+    wrote tags/bread.html: it was missing from the site
+    wrote tags/dinner.2.html: it was missing from the site
+    wrote tags/dinner.html: it was missing from the site
+    wrote tags/nuts.html: it was missing from the site
+    wrote tags/soup.html: it was missing from the site
+
+Open tmp/site/index.html in a browser. Then, in another terminal in the same folder, take the nuts
+out of a soup:
 
     sed -i 's/, nuts//' tmp/kitchen/recipes/soups/ajo-blanco.recipe
 
 The watcher touches four pages, and says why:
 
-    removed tags/nuts.html: the values of tags lost nuts; the search [tags:nuts newest] lost …
+    removed tags/nuts.html: the values of tags lost nuts; the search [tags:nuts newest] lost recipes/soups/ajo-blanco.recipe (no longer matches)
     wrote nut-free.html: the search [tags:dinner -tags:nuts alphabetical] gained recipes/soups/ajo-blanco.recipe (now matches)
     wrote recipes/soups/ajo-blanco.html: the tags of recipes/soups/ajo-blanco.recipe changed
-    wrote tags.html: the values of tags lost nuts; the search [tags:nuts] lost …
+    wrote tags.html: the values of tags lost nuts; the search [tags:nuts] lost recipes/soups/ajo-blanco.recipe (no longer matches)
+
+Press Ctrl-C to stop it. For a site of your own, there are two commands:
+
+    larder build SOURCE SITE
+    larder watch SOURCE SITE [--sweep DURATION]
+
+`build` brings the folder SITE up to date with the folder SOURCE, once. `watch` does the same, and then
+keeps it up to date until you stop it. **Both remove any file from SITE that doesn't belong there,** so
+give the site a folder of its own.
+
+## What's proved, and what's only tested
+
+larder works out the whole site in memory, and then brings the disk into line with it. Most of the
+proofs are about the first half.
+
+- It's proved that after any history of changes, the pages in memory are just those that a full
+  rebuild would make from the sources that were read, and that a page which comes out the same isn't
+  picked to be written.
+- It's proved that a list shows just the recipes that its search finds, in order, and then any extras
+  that it asks for. A list with the term `-tags:nuts` never shows a recipe that has the tag `nuts`.
+- It's proved that no page is written in place, and that larder checks that a folder is a site before
+  it changes anything there.
+
+It's only tested that a template's text is read correctly, that changes to the sources are noticed,
+that the files in SITE come to match the pages in memory, and that each reason is true.
+[The proofs and tests in detail](#the-proofs-and-tests-in-detail) says exactly where the proofs stop.
+
+## Limits
+
+- **A hidden file among the sources is never published.** So pages/family/.htaccess is left out with no
+  warning, though the pages beside it are published. A copy that you put in site/family by hand is
+  removed, since only the hidden files at the top of SITE are kept.
+- **A tag cloud on every recipe's page takes much time and memory.** With 300 tags and their counts on
+  the pages of 10,000 recipes, the watcher can need several gigabytes.
+  [Speed and memory](#speed-and-memory) has the figures, and the other things that are costly.
+- **A control character in a recipe can make an .xml page ill-formed.** A word processor can paste one,
+  such as a vertical tab. larder copies it into the page, and doesn't report it.
+- **A mistyped tag is another tag,** so a list without nuts still shows a recipe that's tagged `nut`.
+  [Recipes](#recipes) and [Templates](#templates) say which mistakes are refused.
 
 ## The folders
+
+SOURCE has up to three folders, and each file in them has its place in SITE. A file or a folder whose
+name begins with a dot is ignored.
 
 | In SOURCE | In SITE |
 |-|-|
@@ -55,6 +119,8 @@ touches it. If that's a refusal, it changes nothing, says so once, and keeps try
 
 ## Recipes
 
+A recipe is a text file with its fields at the top, one on each line:
+
     title: Leek soup
     date: 2027-01-03
     tags: soup, dinner
@@ -80,6 +146,8 @@ or has a space before its colon.
 
 ## Templates
 
+A template is ordinary text, apart from these tags:
+
 | Write | To |
 |-|-|
 | `{{ title }}` | show a field of the recipe at hand, escaped for HTML |
@@ -95,8 +163,8 @@ or has a space before its colon.
 | `{% if serves %}…{% end %}` | test for a field |
 | `{% include top.html %}` | include a file from parts/. With `include?`, it may be missing |
 
-Any block can have an `{% else %}`, for when there's nothing to show. A search is any of these, as in
-`tags:soup newest first 10`:
+Any block can have an `{% else %}`, for when there's nothing to show. A search is made of any of these
+parts, as in `tags:soup newest first 10`:
 
 | Write | For |
 |-|-|
@@ -121,8 +189,8 @@ A template is broken if a search has two orders or two `first`s, or if a value t
 - is for `tags`, and has any of `[ ] ; #`;
 - is for `folder` or `id`, and begins or ends with `/`.
 
-So it is if a value is in single or curly quotes, or has a comma or a no-break space and no quotes.
-**No other mistyped value is refused,** and nor is any that comes from a `$field` or `$item`. So
+It's also broken if a value is in single or curly quotes, or has a comma or a no-break space and no
+quotes. **No other mistyped value is refused,** and nor is any that comes from a `$field` or `$item`. So
 `-tags:(nuts)`, `-tags:{item}`, `-allergens:[nuts]` and `-folder:./soups` silently leave out nothing.
 
 If a page makes a search with a `-` term on a field that no accepted recipe has, such as `-tag:nuts`,
@@ -168,9 +236,14 @@ with one slug, two templates that make one page, or a made page where pages/ has
 An empty folder doesn't clash. Made pages that clash are left out. **If one page of a list is broken or
 clashes, all its pages are left out.**
 
-## What's proved
+## The proofs and tests in detail
 
-**The site, as larder holds it in memory** (src/site_rules.stet, src/makers.stet, src/render_rules.stet)
+`stet prove` checks the proofs, and `stet test --scripts` runs the tests.
+
+### What's proved
+
+These are proved of **the site as larder holds it in memory,** in src/site_rules.stet, src/makers.stet
+and src/render_rules.stet:
 
 - After any history of changes, each page is byte for byte what its template means for the sources
   that have been read. No page is left over, whatever values came and went. A page is only missing
@@ -185,7 +258,7 @@ clashes, all its pages are left out.**
   picked if its lookups give the same answers, unless a source or value that would make it has come
   or gone. For a paged list, that means the lookups of all its pages.
 
-**Lists** (src/recipe_rules.stet, src/render_rules.stet)
+These are proved of **lists,** in src/recipe_rules.stet and src/render_rules.stet:
 
 - In a recipe that's accepted, a field's items are just those that are typed for it above the first
   blank line, between commas or on `- ` lines. A search's term matches just those, and the pieces
@@ -203,15 +276,17 @@ clashes, all its pages are left out.**
   them is in the site then all are, and `previous` and `next` only lead to those.
 - No accepted recipe has a tag with any of `[ ] ; # "`, or a line of its body that begins with `tags:`.
 
-**The site's folder** (src/main.stet, src/rebuilder.stet, src/site_folder.stet)
+These are proved of **the site's folder,** in src/main.stet, src/rebuilder.stet and src/site_folder.stet:
 
 - No page is written in place. Bytes only go to a draft or the .larder file, and a draft is only
   renamed once it has been synced.
 - A folder is only taken for a site if it has the .larder that larder writes, or no .larder and only
-  hidden names. It's proved that each sweep or batch of changes makes this check before it writes or
-  removes anything. That the folder it checks is SITE is only tested.
+  hidden names. A new run, and each sweep or batch of changes, makes this check before it writes or
+  removes anything in the folder. That the folder it checks is SITE is only tested.
 
-**Where the proofs stop.** They assume that these are right, so a slip in one is left to the tests:
+### Where the proofs stop
+
+The proofs assume that these are right, so a slip in one is left to the tests:
 
 - how a template's text is read, including that `-tags:nuts` is taken as a `-` term;
 - which files are sources, what each is for, and which recipes are broken;
@@ -225,15 +300,16 @@ The proofs don't say that the files in SITE match the pages in memory, which fil
 it, or that a reason is true. They don't cover a change to a folder just after larder has looked at
 it, or rule out a panic or running out of memory.
 
-## What's checked at run time
+### What's checked at run time
 
-The limits in package.stet only let it read SOURCE and write SITE.
+The limits in package.stet only let larder read SOURCE and write SITE.
 
-## What's only tested
+### What's only tested
 
-What the proofs assume, the explanations and error messages, reading the sources,
-following events, and bringing the disk into line with the pages in memory. So the whole promise, that
-the site on the disk settles to a full rebuild and other pages are untouched, is tested:
+Only tests cover what the proofs assume, the explanations and error messages, reading the sources,
+following events, and bringing the disk into line with the pages in memory. The tests that run the
+whole program are in src/commands/, by subject, and in test/. The whole promise, that the site on the
+disk settles to a full rebuild and other pages are untouched, is tested:
 
 - on generated recipes, templates and histories, against a model that shares no code with the program
   (src/model.tests). Tags are typed in many ways, values' pages and paged lists come, go and clash,
@@ -259,16 +335,19 @@ With 10,000 recipes (test/large.py), the first build took about 1.5 s, a sweep 0
 reached the site in under 0.1 s. They take about 170 MB. With 500 tags in pages of 20 as well
 (test/tags.py), the first build took 2 to 3 s, and retagging a recipe 0.1 to 0.3 s. With a list to
 top up on each recipe's page (test/fill.py), the first build took about 1.5 s, and a new recipe that's
-an extra on them all took 2.5 s. Three things cost much more:
+an extra on them all took 2.5 s. Four things cost much more:
 
-- **Listing every tag on every tag's page,** since one change can then rewrite them all. For those
-  1,500 pages, a new tag took about 1 s. With a `count` beside each tag, any retagging took 2 to 3 s,
-  and the site needed 375 MB.
-- **A search that differs on each recipe's page,** since each distinct search reads every recipe.
+- **A tag cloud on every recipe's page** has each page remember a search for each tag. With 300 tags
+  and their counts on 10,000 pages, the watcher took 0.7 to 1 GB. Renaming a folder of 500 recipes,
+  which changes no count, took from 4 to 14 s, and up to 3.4 GB.
+- **Listing every tag on every tag's page** lets one change rewrite them all. For the 1,500 pages of
+  those 500 tags, a new tag took about 1 s. With a `count` beside each tag, any retagging took 2 to
+  3 s, and the site needed 375 MB.
+- **A search that differs on each recipe's page** has to read every recipe for each page.
   With 10,000 recipes that nearly all have different tags, a build took about 5 s with
   `tags:$tags`, and 15 to 20 s with `-tags:$avoid newest first 3`, as did adding one recipe. With
   `count -tags:$avoid`, which remembers each whole list, it needed 6 GB. Short lists with the
   same `-` terms share their search for extras, but topping up `-tags:$avoid` on every page took half a
   minute.
-- **Large files in pages/,** since the whole site is held in memory, and a sweep reads it all again.
+- **Large files in pages/** are held in memory like the rest of the site, and a sweep reads them again.
   Watching 900 MB of photographs took 1.8 GB.

@@ -39,6 +39,12 @@ pub fn in_example(scene: fn()) {
   })
 }
 
+pub fn retype(path: Str, was: Str, now: Str) {
+  text = read_file(path) else panic("{path} is missing")
+  expect text.contains(was)
+  write_file(path, text.replace(was, now))
+}
+
 pub fn titles(search: Str) -> Text { "\{% each {search} %}\{\{ title }};\{% end %}" }
 
 // Builds a site that already has `kept`, and checks that it then has just those and `written`.

@@ -8,17 +8,11 @@ import server/scenarios {
 }
 import ../main {
   Upkeep, Way, after, change_the_soups, expect_site_to_match_a_rebuild, files_in, in_example,
-  in_kitchen, lines_of, marker, start_upkeep, start_watching, with_no_files,
+  in_kitchen, lines_of, marker, retype, start_upkeep, start_watching, with_no_files,
 }
 import ../samples { soup }
 
 const dal_recipe = "in/recipes/mains/dal.recipe"
-
-fn retype(path: Str, was: Str, now: Str) {
-  text = read_file(path) else panic("{path} is missing")
-  expect text.contains(was)
-  write_file(path, text.replace(was, now))
-}
 
 // Leaves out the reasons.
 fn actions(lines: [Text]) -> List<Text> { lines.map(line => copy line.cut(':').0) }

@@ -3,8 +3,8 @@ import io
 import server/scenarios { main_host, read_file, remove_file, run_command, wait, write_file }
 import ../kitchens
 import ../main {
-  after, change_the_soups, expect_site_to_match_a_rebuild, files_in, in_kitchen, lay_out, refusal,
-  start_watching, with_files,
+  after, change_the_soups, expect_site_to_match_a_rebuild, files_in, in_example, in_kitchen,
+  lay_out, lines_of, refusal, retype, start_watching, with_files,
 }
 import ../model { Kitchen }
 import ../true_reasons
@@ -46,6 +46,29 @@ test "the watcher rewrites just the pages whose answers changed" with scenarios 
     expect run_command("build in site") == refusal("another larder is writing this site")
     process.signal(:term)
     expect process.wait_for_exit(1s) == 143
+  })
+}
+
+test "the example prints what README.md shows" with scenarios {
+  in_example(() => {
+    process = start_watching()
+    pages: List<Text> = [
+      "index.2.html", "index.html", "nut-free.html", "recipes/baking/soda-bread.html",
+      "recipes/mains/dal.html", "recipes/soups/ajo-blanco.html", "recipes/soups/leek.html",
+      "soups.html", "style.css", "tags.html", "tags/bread.html", "tags/dinner.2.html",
+      "tags/dinner.html", "tags/nuts.html", "tags/soup.html",
+    ]
+    expect lines_of(process.stdout())
+      == pages.map(page => "wrote {page}: it was missing from the site")
+
+    ajo = "recipes/soups/ajo-blanco.recipe"
+    (no_nuts, lost) = ("the values of tags lost nuts", "lost {ajo} (no longer matches)")
+    expect after(process, () => retype("in/{ajo}", ", nuts", "")) == [
+      "removed tags/nuts.html: {no_nuts}; the search [tags:nuts newest] {lost}",
+      "wrote nut-free.html: the search [tags:dinner -tags:nuts alphabetical] gained {ajo} (now matches)",
+      "wrote recipes/soups/ajo-blanco.html: the tags of {ajo} changed",
+      "wrote tags.html: {no_nuts}; the search [tags:nuts] {lost}",
+    ]
   })
 }
 
