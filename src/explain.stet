@@ -13,7 +13,7 @@ import ./sources { Edits }
 // Why a page has to be written or removed.
 pub data Reasons {
   sentences: Set<Text> = Set(),
-  // The sentences stay true while a page waits to be published, but this may not.
+  // This is kept apart, since it may stop being true while the page waits to be removed.
   is_unrenderable: Bool = false,
 }
 
